@@ -1,0 +1,30 @@
+// The mat, and the units that everything else is measured in.
+
+// Milliseconds on the mat's clock.
+pub type Time = Int where 0 <= it < 1 << 32
+
+// One cell's reading, in the mat's own units.
+pub type Pressure = u16
+
+// A column or a row, counted from 0.
+pub type Coordinate = Int where 0 <= it < 1 << 16
+
+pub type Length = Int where 1 <= it < 1 << 16
+
+pub data Cell { column: Coordinate, row: Coordinate }
+
+pub Cell is Shown {
+  fn text(self) -> Text { "{@column},{@row}" }
+}
+
+// A grid of square cells. They're numbered from 0, a row at a time.
+pub data Mat {
+  columns: Length,
+  rows: Length,
+  cell_mm: Length,
+  noise: Pressure,  // A cell is pressed when it reads more than this.
+}
+
+pub fn Mat.cell_count(self) -> Size { @columns * @rows }
+
+pub fn Mat.has(self, cell: Cell) -> Bool { cell.column < @columns and cell.row < @rows }

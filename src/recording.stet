@@ -1,0 +1,105 @@
+// A recording, and how the pressures at any time are rebuilt from it.
+import ./mat { Mat, Pressure, Time }
+
+pub data Change { cell_number: u32, pressure: Pressure }
+
+pub type Readings = full(List<Pressure>) | changes(List<Change>)
+
+// A frame's pressures hold from its time until the next frame's.
+pub data Frame { time: Time, readings: Readings }
+
+pub table Flaw     | message: Str {
+  no_opening_frame | "it doesn't begin with a full frame"
+  frames_unordered | "its frames aren't in order of time"
+  frame_off_mat    | "a frame doesn't fit the mat"
+}
+
+pub type Recording { pub readonly mat: Mat, pub readonly frames: List<Frame> }
+  claim are_sound(@mat, @frames)
+
+spec fn are_sound(mat: Mat, frames: [Frame]) -> Bool {
+  frames.size > 0
+    and frames[0].readings is :full(_)
+    and (every i in 1..frames.size { frames[i - 1].time < frames[i].time })
+    and (every frame in frames { frame.fits(mat) })
+}
+
+pub fn Frame.fits(self, mat: Mat) -> Bool {
+  match @readings {
+    :full(pressures) => pressures.size == mat.cell_count()
+    :changes(changes) => changes.all(change => change.cell_number < mat.cell_count())
+  }
+}
+
+pub fn Recording.new(mat: Mat, take frames: List<Frame>) -> Recording {
+  claim succeeds == are_sound(mat, old frames)
+  claim if succeeds { result.mat == mat and result.frames == old frames }
+
+  if frames.is_empty() or frames[0].readings is not :full(_) { fail Flaw.no_opening_frame }
+  for i in 1..frames.size {
+    if frames[i - 1].time >= frames[i].time { fail Flaw.frames_unordered }
+  }
+
+  if not frames.all(frame => frame.fits(mat)) { fail Flaw.frame_off_mat }
+  Recording { mat, frames }
+}
+
+pub fn Recording.start(self) -> Time { @frames[0].time }
+
+pub fn Recording.end(self) -> Time { @frames[@frames.size - 1].time }
+
+// What a recording means: a cell's pressure is the last reading of it, at or before that time.
+pub spec fn pressure_at(frames: [Frame], time: Int, cell_number: Int) -> Int {
+  last = frames.last() else return 0
+  earlier = pressure_at(frames[..frames.size - 1], time, cell_number)
+  if last.time > time { earlier } else { reading_in(last.readings, cell_number) else earlier }
+}
+
+pub spec fn reading_in(readings: Readings, cell_number: Int) -> Pressure? {
+  match readings {
+    :full(pressures) => pressures.get(cell_number)
+    :changes(changes) => last_change(changes, cell_number)
+  }
+}
+
+spec fn last_change(changes: [Change], cell_number: Int) -> Pressure? {
+  last = try changes.last()
+  if last.cell_number == cell_number { return last.pressure }
+  last_change(changes[..changes.size - 1], cell_number)
+}
+
+// Brings the pressures of the frame before up to date.
+pub fn Frame.apply_to(self, edit pressures: [Pressure]) {
+  claim every number in 0..pressures.size {
+    pressures[number] == (reading_in(@readings, number) else (old pressures)[number])
+  }
+
+  match @readings {
+    :full(all) => pressures.copy_from(all)
+    :changes(changes) => for i, change in changes {
+      invariant every number in 0..pressures.size {
+        pressures[number] == (last_change(changes[..i], number) else (old pressures)[number])
+      }
+
+      pressures[change.cell_number] = change.pressure
+    }
+  }
+}
+
+// Rebuilds the whole mat as it was at this time.
+pub fn Recording.pressures_at(self, time: Time) -> List<Pressure> {
+  claim result.size == @mat.cell_count()
+  claim every number, pressure in result { pressure == pressure_at(@frames, time, number) }
+
+  var pressures = List.filled(@mat.cell_count(), Pressure(0))
+  for i, frame in @frames {
+    invariant pressures.size == @mat.cell_count()
+    invariant every number, pressure in pressures {
+      pressure == pressure_at(@frames[..i], time, number)
+    }
+
+    if frame.time <= time { frame.apply_to(edit pressures) }
+  }
+
+  pressures
+}
