@@ -1,0 +1,28 @@
+# The recording format
+A recording has these parts, in this order, with nothing between or after them.
+
+| Part | What it holds |
+|-|-|
+| Signature | The four bytes `STEP`, and then the version, which is the byte 1 |
+| Mat | The columns, the rows, a cell's side in millimeters, and the noise level |
+| Frames | Each frame, and then the number 0 |
+| Checksum | The CRC-32 (as in gzip) of all the bytes before it, in four bytes, highest first |
+
+Everything between the signature and the checksum is an unsigned LEB128 number: seven bits to a
+byte, lowest first, with the top bit set if another byte follows. A list is a count and then its items.
+
+## The mat
+The columns, the rows and the side are from 1 to 65,535. A pressure is from 0 to 65,535, and a cell
+is pressed when its pressure is above the noise level. A cell's number is `row * columns + column`,
+all counted from 0.
+
+## Frames
+A frame is its kind, its time and a list. A time is in milliseconds, and is below 2^32.
+
+| Kind | Its list |
+|-|-|
+| 1, a full frame | Every cell's pressure, in order of their numbers |
+| 2, changes | A cell's number and its new pressure, for each cell that changed. If one is listed twice, the last counts |
+
+The first frame is full, and each frame is later than the one before. A pressure holds until a later
+frame replaces it. The recording ends at its last frame, which may have no changes.
