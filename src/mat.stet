@@ -3,6 +3,27 @@
 // Milliseconds on the mat's clock.
 pub type Time = Int where 0 <= it < 1 << 32
 
+// A time as people type and read it, such as 1.25.
+pub data Seconds { time: Time }
+
+type Thousandths = Decimal(3)
+
+pub Seconds is Shown, FromText {
+  misfit = "must be a time in seconds, such as 1.25"
+
+  fn text(self) -> Text { seconds(@time) }
+
+  fn read(text: Str) -> Seconds? {
+    Seconds { time: try Time.of((try Thousandths.read(text)).units) }
+  }
+}
+
+pub fn seconds(ms: Int) -> Text { Thousandths.units(ms).text() }
+
+expect Seconds.read("1.25") == Seconds { time: 1250 }
+expect Seconds.read("4294967.295") == Seconds { time: 4294967295 }
+expect Seconds.read(each("4294967.296", "0.0005", "-1", "")) is none
+
 // One cell's reading, in the mat's own units.
 pub type Pressure = u16
 

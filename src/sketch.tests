@@ -1,0 +1,40 @@
+// Helpers that make recordings for the other tests.
+import ./mat { Mat, Pressure, Time }
+import ./recording { Change, Frame, Recording }
+
+// Records the mat as a real one would: a full frame, and then what has changed. Every fourth frame
+// is full again.
+pub fn record(mat: Mat, moments: [(Time, List<Pressure>)]) -> Recording {
+  var frames = List<Frame>()
+  for i, (time, pressures) in moments {
+    if i % 4 == 0 {
+      frames.push(Frame { time, readings: :full(pressures) })
+      continue
+    }
+
+    var changes = List<Change>()
+    for number, pressure in pressures {
+      if pressure != moments[i - 1].1[number] {
+        changes.push(Change { cell_number: u32(number), pressure })
+      }
+    }
+
+    frames.push(Frame { time, readings: :changes(changes) })
+  }
+
+  Recording(mat, frames)
+}
+
+// Makes a frame of each drawing, 10 ms apart, on cells of 50 mm. A drawing has a slash between its
+// rows, and a digit or a dot for each cell.
+pub fn drawn(drawings: [Str], noise: Pressure = 0) -> Recording {
+  rows = drawings[0].split('/').list()
+  mat = Mat { columns: rows[0].size, rows: rows.size, cell_mm: 50, noise }
+  record(mat, List.filled_by(drawings.size, i => (Time(10 * i), pressures_in(drawings[i]))))
+}
+
+fn pressures_in(drawing: Str) -> List<Pressure> {
+  drawing.bytes
+    .filter(c => c != '/')
+    .map(c => if c == '.' { Pressure(0) } else { Pressure(c - '0') })
+}
