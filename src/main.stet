@@ -3,22 +3,33 @@ import cli
 import io
 import system
 import ./file_format
-import ./recording { Recording }
+import ./mat { Seconds }
+import ./recording { NotRecorded, Recording }
 import ./report
 
 // Finds the strikes in a pressure mat's recording, and compares a step with its mirrored repeat.
 // Times are in seconds on the mat's clock, and a cell is COLUMN,ROW, counted from 0.
 type Command =
-  | info(recording: cli.File)  // describe a recording
+  | info(recording: cli.File)       // describe a recording
+  | frame(recording: cli.File, At)  // show the pressures and contacts at one time
+
+data At { at: Seconds }
 
 Command is cli.Cli
+At is cli.Cli { at as "--at TIME" }
 
 fn load(file: cli.File) -> Recording { file_format.decode(io.read(file.path())) }
+
+fn show_frame(recording: Recording, at: Seconds) -> Text {
+  recording.check_has(at.time)
+  report.frame(recording, at.time)
+}
 
 // Returns what to print.
 fn run(command: Command) -> Text {
   match command {
     :info(file) => report.summary(load(file))
+    :frame(file, options) => show_frame(load(file), options.at)
   }
 }
 
@@ -27,6 +38,7 @@ fn main() -> u8 {
   output = run(command) catch e {
     message = match e {
       io.Error(error) => "{error}"
+      NotRecorded(reason) => "{reason}"
       file_format.Unreadable(reason) => "can't read the recording: {reason}"
     }
 

@@ -39,3 +39,22 @@ test "a file that can't be read is refused" with scenarios {
     expect run_command("info").exit_code == 2
   })
 }
+
+test "frame shows the rebuilt pressures and their contacts" with scenarios {
+  with_recording(
+    sketch.drawn(["...../.....", ".9.../.....", ".9..1/.3..2", "...../....."], 1),
+    () => {
+      expect run_command("frame in --at 0.025") == printed([
+        "    1  2  3  4",
+        "0:  9  .  .  1",
+        "1:  3  .  .  2",
+        "contact at 1,0: 2 cells, force 12",
+        "contact at 4,1: 1 cell, force 2",
+      ])
+      expect run_command("frame in --at 0") == printed(["no pressure"])
+      expect run_command("frame in --at 0.031")
+        == refused("the recording runs from 0.000 to 0.030 s, and doesn't have 0.031 s")
+      expect run_command("frame in --at soon").exit_code == 2
+    },
+  )
+}

@@ -1,5 +1,5 @@
 // A recording, and how the pressures at any time are rebuilt from it.
-import ./mat { Mat, Pressure, Time }
+import ./mat { Mat, Pressure, Time, seconds }
 
 pub data Change { cell_number: u32, pressure: Pressure }
 
@@ -47,6 +47,20 @@ pub fn Recording.new(mat: Mat, take frames: List<Frame>) -> Recording {
 pub fn Recording.start(self) -> Time { @frames[0].time }
 
 pub fn Recording.end(self) -> Time { @frames[@frames.size - 1].time }
+
+pub data NotRecorded { time: Int, start: Time, end: Time }
+
+pub NotRecorded is Shown {
+  fn text(self) -> Text {
+    "the recording runs from {seconds(@start)} to {seconds(@end)} s, and doesn't have {seconds(@time)} s"
+  }
+}
+
+pub fn Recording.check_has(self, time: Int) {
+  claim succeeds == (@start() <= time <= @end())
+
+  if not (@start() <= time <= @end()) { fail NotRecorded { time, start: @start(), end: @end() } }
+}
 
 // What a recording means: a cell's pressure is the last reading of it, at or before that time.
 pub spec fn pressure_at(frames: [Frame], time: Int, cell_number: Int) -> Int {

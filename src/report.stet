@@ -1,6 +1,8 @@
 // What each command prints.
-import ./mat { seconds }
-import ./recording { Recording }
+import unicode
+import ./contacts { Floor }
+import ./mat { Cell, Time, seconds }
+import ./recording { Frame, Recording }
 
 pub fn summary(recording: Recording) -> Text {
   mat = recording.mat
@@ -10,4 +12,44 @@ pub fn summary(recording: Recording) -> Text {
   out.add("time    {seconds(recording.start())} to {seconds(recording.end())} s\n")
   out.add("frames  {recording.frames.size}, {full_count} of them full\n")
   out
+}
+
+// Shows the pressures at this time, on the part of the mat that has any, and lists the contacts.
+pub fn frame(recording: Recording, time: Time) -> Text {
+  var floor = Floor(recording.mat)
+  floor.advance(Frame { time, readings: :full(recording.pressures_at(time)) })
+  var out = pressure_grid(floor)
+  for contact in floor.contacts {
+    cells = contact.cells.size.with_noun("cell", "cells")
+    out.add("contact at {contact.center}: {cells}, force {contact.force}\n")
+  }
+
+  out
+}
+
+fn pressure_grid(floor: Floor) -> Text {
+  mat = floor.mat
+  var columns = List<Int>(), rows = List<Int>()
+  for number, pressure in floor.pressures {
+    if pressure == 0 { continue }
+    cell = mat.cell_numbered(number)
+    columns.push(cell.column)
+    rows.push(cell.row)
+  }
+
+  (some(left), some(right)) = (columns.min(), columns.max()) else return "no pressure\n"
+  var heading: List<Text> = [""]
+  for column in left..=right { heading.push("{column}") }
+  var lines: List<List<Text>> = [heading]
+  for row in rows[0]..=rows[rows.size - 1] {
+    var line: List<Text> = ["{row}:"]
+    for column in left..=right {
+      pressure = floor.pressures[mat.number_of(Cell { column, row })]
+      line.push(if pressure == 0 { "." } else { "{pressure}" })
+    }
+
+    lines.push(line)
+  }
+
+  unicode.format_table(lines, List.filled(heading.size, unicode.Align.right))
 }
