@@ -6,6 +6,9 @@ pub data Contact {
   cells: List<Cell>,
   force: Size,   // The sum of its cells' pressures.
   center: Cell,  // The cell nearest to its center of pressure.
+  // The positions of the contacts in the frame before that it overlaps or touches. It continues
+  // those, and if there are none it has just landed.
+  parents: List<Size>,
 }
 
 // The mat, as of the latest frame.
@@ -16,26 +19,35 @@ pub type Floor {
   pub readonly contacts: List<Contact> = [],
   // For each cell, the position of its contact.
   labels: List<u32?>,
+  // The same for the frame before, during `advance`. At other times it's blank.
+  earlier_labels: List<u32?>,
 }
 
 pub fn Floor.new(mat: Mat) -> Floor {
   count = mat.cell_count()
-  Floor { mat, pressures: List.filled(count, Pressure(0)), labels: List.filled(count, none) }
+  Floor {
+    mat,
+    pressures: List.filled(count, Pressure(0)),
+    labels: List.filled(count, none),
+    earlier_labels: List.filled(count, none),
+  }
 }
 
 pub fn Floor.advance(edit self, frame: Frame) {
   frame.apply_to(edit @pressures)
   pressed = @pressed_cells(frame)
-  for contact in replace(edit @contacts, []) {
-    for cell in contact.cells { @labels[@mat.number_of(cell)] = none }
-  }
-
+  earlier_contacts = replace(edit @contacts, [])
+  swap(edit @labels, edit @earlier_labels)
   for number in pressed {
     if @labels[number] is none { @add_contact(@mat.cell_numbered(number)) }
   }
+
+  for contact in earlier_contacts {
+    for cell in contact.cells { @earlier_labels[@mat.number_of(cell)] = none }
+  }
 }
 
-pub fn Floor.is_pressed(self, number: Size) -> Bool { @pressures[number] > @mat.noise }
+fn Floor.is_pressed(self, number: Size) -> Bool { @pressures[number] > @mat.noise }
 
 // Returns the pressed cells' numbers in order, perhaps with repeats. After a frame of changes it
 // looks only where they could be, so a large mat costs no more than a small one.
@@ -62,11 +74,15 @@ fn Floor.add_contact(edit self, first: Cell) {
   mat = @mat
   label = u32(@contacts.size)
   @labels[mat.number_of(first)] = label
-  var cells: List<Cell> = [first], next = 0
+  var cells: List<Cell> = [first], next = 0, parents = List<Size>()
   while cells.get(next) is some(cell) {
     next += 1
     mat.each_around(cell, neighbor => {
       number = mat.number_of(neighbor)
+      if @earlier_labels[number] is some(parent) and parents.last() != Size(parent) {
+        parents.push(parent)
+      }
+
       if @is_pressed(number) and @labels[number] is none {
         @labels[number] = label
         cells.push(neighbor)
@@ -74,7 +90,9 @@ fn Floor.add_contact(edit self, first: Cell) {
     })
   }
 
-  @contacts.push(Contact { force: @force_on(cells), center: @center_of(cells), cells })
+  parents.sort()
+  parents.dedup()
+  @contacts.push(Contact { force: @force_on(cells), center: @center_of(cells), cells, parents })
 }
 
 fn Floor.pressure_on(self, cell: Cell) -> Int { @pressures[@mat.number_of(cell)] }

@@ -6,12 +6,14 @@ import ./file_format
 import ./mat { Seconds }
 import ./recording { NotRecorded, Recording }
 import ./report
+import ./tracing
 
 // Finds the strikes in a pressure mat's recording, and compares a step with its mirrored repeat.
 // Times are in seconds on the mat's clock, and a cell is COLUMN,ROW, counted from 0.
 type Command =
   | info(recording: cli.File)       // describe a recording
   | frame(recording: cli.File, At)  // show the pressures and contacts at one time
+  | strikes(recording: cli.File)    // list the strikes
 
 data At { at: Seconds }
 
@@ -30,6 +32,7 @@ fn run(command: Command) -> Text {
   match command {
     :info(file) => report.summary(load(file))
     :frame(file, options) => show_frame(load(file), options.at)
+    :strikes(file) => report.strike_list(tracing.find_strikes(load(file)))
   }
 }
 

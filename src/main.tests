@@ -58,3 +58,13 @@ test "frame shows the rebuilt pressures and their contacts" with scenarios {
     },
   )
 }
+
+test "strikes lists each continuous contact once" with scenarios {
+  with_recording(sketch.drawn(["......", "3.....", "45...2", ".....1"]), () => {
+    expect run_command("strikes in") == printed([
+      "start    end  cell  peak",
+      "0.010  0.030  0,0      9",
+      "0.020      -  5,0      2",
+    ])
+  })
+}

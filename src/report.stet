@@ -3,6 +3,7 @@ import unicode
 import ./contacts { Floor }
 import ./mat { Cell, Time, seconds }
 import ./recording { Frame, Recording }
+import ./strike { Strike }
 
 pub fn summary(recording: Recording) -> Text {
   mat = recording.mat
@@ -52,4 +53,14 @@ fn pressure_grid(floor: Floor) -> Text {
   }
 
   unicode.format_table(lines, List.filled(heading.size, unicode.Align.right))
+}
+
+pub fn strike_list(strikes: [Strike]) -> Text {
+  var lines: List<List<Text>> = [["start", "end", "cell", "peak"]]
+  for strike in strikes {
+    end = if strike.end is some(time) { seconds(time) } else { "-" }
+    lines.push([seconds(strike.start), end, "{strike.cell}", "{strike.peak}"])
+  }
+
+  unicode.format_table(lines, [:right, :right, :left, :right])
 }
