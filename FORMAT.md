@@ -6,6 +6,7 @@ A recording has these parts, in this order, with nothing between or after them.
 | Signature | The four bytes `STEP`, and then the version, which is the byte 1 |
 | Mat | The columns, the rows, a cell's side in millimeters, and the noise level |
 | Frames | Each frame, and then the number 0 |
+| Marks | A list of marks |
 | Checksum | The CRC-32 (as in gzip) of all the bytes before it, in four bytes, highest first |
 
 Everything between the signature and the checksum is an unsigned LEB128 number: seven bits to a
@@ -26,3 +27,7 @@ A frame is its kind, its time and a list. A time is in milliseconds, and is belo
 
 The first frame is full, and each frame is later than the one before. A pressure holds until a later
 frame replaces it. The recording ends at its last frame, which may have no changes.
+
+## Marks
+A mark is a time, the left foot's column and row, and the right foot's column and row. The two cells
+are on the mat and differ. Each mark is within the recording, and later than the one before.

@@ -2,11 +2,14 @@
 //
 // Each part has a spec function that gives its bytes. Its writer claims to append those, and its
 // reader claims that if they come next, it returns the same value and moves past them.
+
+part annotation_format
+
 import crc
 import cursor { Cursor }
 import leb128
-import ./mat { Length, Mat, Pressure, Time }
-import ./recording { Change, Flaw, Frame, Recording }
+import ./mat { Cell, Length, Mat, Pressure, Time }
+import ./recording { Change, Flaw, Frame, Mark, Recording }
 
 const signature: [u8] = "STEP\u{1}".bytes
 const checksum_size = 4
@@ -29,22 +32,22 @@ pub Unreadable is Shown {
 }
 
 pub fn encode(recording: Recording) -> List<u8> {
-  claim is_sealed(result) and result[..result.size - 4] == recording_bytes(recording)
+  claim stores(result, recording)
 
   var out = copy signature
   put_mat(edit out, recording.mat)
   put_frames(edit out, recording.frames)
+  put_marks(edit out, recording.marks)
   out.put_be32(crc.crc32(0, out))
   out
 }
 
 pub fn decode(file: [u8]) -> Recording fails Unreadable {
   claim never panics
+  claim terminates
   claim if succeeds { is_sealed(file) }
   claim every recording: Recording {
-    if is_sealed(file) and file[..file.size - 4] == recording_bytes(recording) {
-      succeeds and result == recording
-    }
+    if stores(file, recording) { succeeds and result == recording }
   }
 
   if not file.starts_with(signature) { fail :not_a_recording }
@@ -61,13 +64,20 @@ pub fn decode(file: [u8]) -> Recording fails Unreadable {
 // Whatever is saved reads back exactly.
 pub proof fn reads_back(recording: Recording) { claim decode(encode(recording)) == recording }
 
+pub spec fn stores(file: [u8], recording: Recording) -> Bool {
+  is_sealed(file) and file[..file.size - 4] == recording_bytes(recording)
+}
+
 // Whether the file ends with the checksum of the rest.
 spec fn is_sealed(file: [u8]) -> Bool {
   file.size >= 4 and file.be32(file.size - 4) == crc.crc32_of(0, file[..file.size - 4])
 }
 
 spec fn recording_bytes(recording: Recording) -> List<u8> {
-  signature + mat_bytes(recording.mat) + frames_bytes(recording.frames)
+  signature
+    + mat_bytes(recording.mat)
+    + frames_bytes(recording.frames)
+    + marks_bytes(recording.marks)
 }
 
 fn read_recording(content: [u8]) -> Recording {
@@ -79,11 +89,12 @@ fn read_recording(content: [u8]) -> Recording {
   _ = input.bytes(signature.size)
   mat = read_mat(edit input)
   frames = read_frames(edit input)
+  marks = read_marks(edit input)
   if not input.is_at_end() {
     fail cursor.Error { offset: input.position(), kind: :too_large }
   }
 
-  Recording(mat, frames)
+  Recording(mat, frames, marks)
 }
 
 // ## Numbers
@@ -96,7 +107,10 @@ fn put_number(edit out: List<u8>, number: Size) {
 
 // Reads a number, and fails unless it's from `low` to `high`.
 fn read_number(edit input: Cursor, low: Size, high: Size) -> Size {
-  claim if succeeds { low <= result <= high }
+  claim if succeeds {
+    low <= result <= high and input.rest.size < old input.rest.size
+  }
+
   claim every number: Size {
     if low <= number <= high and (old input.rest).starts_with(leb128.encoding(number)) {
       succeeds and result == number and old input.rest == leb128.encoding(number) + input.rest
@@ -167,6 +181,7 @@ fn put_pressures(edit out: List<u8>, pressures: [Pressure]) {
 }
 
 fn read_pressures(edit input: Cursor) -> List<Pressure> {
+  claim input.rest.size <= old input.rest.size
   claim every pressures: List<Pressure> {
     if (old input.rest).starts_with(pressures_bytes(pressures)) {
       succeeds and result == pressures and old input.rest == pressures_bytes(pressures) + input.rest
@@ -225,6 +240,7 @@ fn read_change(edit input: Cursor) -> Change {
 }
 
 fn read_changes(edit input: Cursor) -> List<Change> {
+  claim input.rest.size <= old input.rest.size
   claim every changes: List<Change> {
     if (old input.rest).starts_with(changes_bytes(changes)) {
       succeeds and result == changes and old input.rest == changes_bytes(changes) + input.rest
@@ -290,6 +306,7 @@ fn put_frames(edit out: List<u8>, frames: [Frame]) {
 
 // Returns none at the end marker.
 fn read_frame(edit input: Cursor) -> Frame? {
+  claim if succeeds { input.rest.size < old input.rest.size }
   claim every frame: Frame {
     if (old input.rest).starts_with(frame_bytes(frame)) {
       succeeds and result == frame and old input.rest == frame_bytes(frame) + input.rest
@@ -319,12 +336,20 @@ fn read_frames(edit input: Cursor) -> List<Frame> {
 
   var found = List<Frame>()
   loop {
+    decreases input.rest.size
     invariant every frames: List<Frame> {
       if (old input.rest).starts_with(frames_bytes(frames)) {
         found.size <= frames.size
           and found == frames[..found.size]
-          and old input.rest == found.flat_map(frame_bytes) + input.rest
-          and input.rest.starts_with(frames_bytes(frames[found.size..]))
+          and input.rest
+            == frames_bytes(frames[found.size..]) + (old input.rest)[frames_bytes(frames).size..]
+      }
+    }
+
+    prove every frames: List<Frame> {
+      if found.size < frames.size {
+        frames_bytes(frames[found.size..])
+          == frame_bytes(frames[found.size]) + frames_bytes(frames[found.size + 1..])
       }
     }
 

@@ -1,12 +1,17 @@
 fn sample() -> Recording {
-  Recording(Mat { columns: 2, rows: 1, cell_mm: 20, noise: 3 }, [
-    Frame { time: 5, readings: :full([0, 300]) },
-    Frame { time: 128, readings: :changes([Change { cell_number: 1, pressure: 9 }]) },
-  ])
+  Recording(
+    Mat { columns: 2, rows: 1, cell_mm: 20, noise: 3 },
+    [
+      Frame { time: 5, readings: :full([0, 300]) },
+      Frame { time: 128, readings: :changes([Change { cell_number: 1, pressure: 9 }]) },
+    ],
+    [Mark { time: 6, left: Cell { column: 1, row: 0 }, right: Cell { column: 0, row: 0 } }],
+  )
 }
 
 const mat_part: [u8] = [2, 1, 20, 3]
 const frames_part: [u8] = [1, 5, 2, 0, 0xac, 2, 2, 0x80, 1, 1, 1, 9, 0]
+const marks_part: [u8] = [1, 6, 1, 0, 0, 0]
 
 // Makes a file with a good signature and checksum around these parts.
 fn sealed(parts: [[u8]]) -> List<u8> {
@@ -16,8 +21,8 @@ fn sealed(parts: [[u8]]) -> List<u8> {
 }
 
 test "the format, worked by hand" {
-  expect encode(sample()) == sealed([mat_part, frames_part])
-  expect decode(sealed([mat_part, frames_part])) == sample()
+  expect encode(sample()) == sealed([mat_part, frames_part, marks_part])
+  expect decode(sealed([mat_part, frames_part, marks_part])) == sample()
 }
 
 test "a file with any bit flipped, or cut short anywhere, is refused" {
@@ -44,6 +49,14 @@ test "a good checksum doesn't excuse bad contents" {
   expect decode(sealed([mat_part, [3]])) fails :malformed(9)  // An unknown kind of frame.
   expect decode(sealed([mat_part, [1, 5, 2, 0, 0x80, 0x80, 4]])) fails :malformed(13)  // 65,536.
   expect decode(sealed([mat_part, [1, 5, 0xff, 0xff, 0xff, 0xff, 0x7f]])) fails :malformed(16)
-  expect decode(sealed([mat_part, frames_part, [0]])) fails :malformed(22)
-  expect decode(sealed([mat_part, [1, 5, 1, 0, 0]])) fails :flawed(:frame_off_mat)
+  expect decode(sealed([mat_part, frames_part, marks_part, [0]])) fails :malformed(28)
+  expect decode(sealed([mat_part, [1, 5, 1, 0, 0], marks_part])) fails :flawed(:frame_off_mat)
+  expect decode(sealed([mat_part, frames_part, [1, 4, 1, 0, 0, 0]])) fails :flawed(:misplaced_mark)
+  expect decode(sealed([
+    mat_part,
+    frames_part,
+    [2],
+    marks_part[1..],
+    marks_part[1..],
+  ])) fails :flawed(:marks_unordered)
 }

@@ -2,25 +2,40 @@
 import cli
 import io
 import system
+import ./amendment { Amendment, NoMark }
 import ./file_format
-import ./mat { Seconds }
-import ./recording { NotRecorded, Recording }
+import ./mat { Cell, Seconds }
+import ./recording { Flaw, Mark, NotRecorded, Recording }
 import ./report
 import ./tracing
 
 // Finds the strikes in a pressure mat's recording, and compares a step with its mirrored repeat.
 // Times are in seconds on the mat's clock, and a cell is COLUMN,ROW, counted from 0.
 type Command =
-  | info(recording: cli.File)       // describe a recording
-  | frame(recording: cli.File, At)  // show the pressures and contacts at one time
-  | strikes(recording: cli.File)    // list the strikes
+  | info(recording: cli.File)        // describe a recording
+  | frame(recording: cli.File, At)   // show the pressures and contacts at one time
+  | mark(recording: cli.File, Feet)  // say where the feet are, so that they can be followed
+  | unmark(recording: cli.File, At)  // remove a mark
+  | strikes(recording: cli.File)     // list the strikes
 
 data At { at: Seconds }
+data Feet { at: Seconds, left: Cell, right: Cell }
 
 Command is cli.Cli
 At is cli.Cli { at as "--at TIME" }
 
+Feet is cli.Cli {
+  at as "--at TIME", left as "--left CELL", right as "--right CELL"
+}
+
 fn load(file: cli.File) -> Recording { file_format.decode(io.read(file.path())) }
+
+// Replaces the file all at once, and takes turns with other runs.
+fn amend(file: cli.File, amendment: Amendment) {
+  io.update(file.path(), contents => {
+    amendment.applied_to(contents else fail io.error(file.path(), :missing))
+  })
+}
 
 fn show_frame(recording: Recording, at: Seconds) -> Text {
   recording.check_has(at.time)
@@ -32,6 +47,14 @@ fn run(command: Command) -> Text {
   match command {
     :info(file) => report.summary(load(file))
     :frame(file, options) => show_frame(load(file), options.at)
+    :mark(file, feet) => {
+      amend(file, :mark(Mark { time: feet.at.time, left: feet.left, right: feet.right }))
+      ""
+    }
+    :unmark(file, options) => {
+      amend(file, :unmark(options.at.time))
+      ""
+    }
     :strikes(file) => report.strike_list(tracing.find_strikes(load(file)))
   }
 }
@@ -42,6 +65,8 @@ fn main() -> u8 {
     message = match e {
       io.Error(error) => "{error}"
       NotRecorded(reason) => "{reason}"
+      NoMark(reason) => "{reason}"
+      Flaw(flaw) => flaw.message
       file_format.Unreadable(reason) => "can't read the recording: {reason}"
     }
 

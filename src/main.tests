@@ -1,5 +1,7 @@
 // These tests run the real main on a simulated machine.
-import server/scenarios { CommandResult, run_command, write_file }
+import server/scenarios {
+  CommandResult, check_all_or_nothing, check_concurrent, read_file_bytes, run_command, write_file,
+}
 import ./sketch
 
 // Runs a test's commands on a machine that has this recording in the file "in".
@@ -67,4 +69,50 @@ test "strikes lists each continuous contact once" with scenarios {
       "0.020      -  5,0      2",
     ])
   })
+}
+
+test "marks are kept in order, and can be replaced and removed" with scenarios {
+  with_recording(sketch.drawn(["...", "...", "..."]), () => {
+    expect run_command("mark in --at 0.02 --left 0,0 --right 1,0") == CommandResult {}
+    expect run_command("mark in --at 0.01 --left 0,0 --right 1,0") == CommandResult {}
+    expect run_command("mark in --at 0 --left 0,0 --right 2,0") == CommandResult {}
+    expect run_command("mark in --at 0.02 --left 2,0 --right 1,0") == CommandResult {}
+    expect run_command("unmark in --at 0.01") == CommandResult {}
+    expect run_command("info in").stdout.lines().filter(line => line.starts_with("mark")) == [
+      "mark    0.000 s: left at 0,0, right at 2,0",
+      "mark    0.020 s: left at 2,0, right at 1,0",
+    ]
+  })
+}
+
+test "a mark that can't be made leaves the file alone" with scenarios {
+  recording = sketch.drawn(["...", "..."])
+  with_recording(recording, () => {
+    misplaced = refused("a mark needs two different cells on the mat, and a time in the recording")
+    expect run_command("mark in --at 0 --left 0,0 --right 0,0") == misplaced
+    expect run_command("mark in --at 0 --left 0,0 --right 3,0") == misplaced
+    expect run_command("mark in --at 1 --left 0,0 --right 1,0")
+      == refused("the recording runs from 0.000 to 0.010 s, and doesn't have 1.000 s")
+    expect run_command("unmark in --at 0") == refused("there's no mark at 0.000 s")
+    expect run_command("unmark x --at 0") == refused("\"x\": no such file or folder")
+    expect read_file_bytes("in") == file_format.encode(recording) and read_file_bytes("x") is none
+  })
+}
+
+table Writer  | arguments: Str {
+  first_mark  | "mark in --at 0 --left 0,0 --right 2,0"
+  second_mark | "mark in --at 0.01 --left 2,0 --right 0,0"
+}
+
+test "whatever fails, the file is the old one or the new one" with scenarios {
+  writer = each(Writer.all)
+  with_recording(sketch.drawn(["1.1", "1.."]), () => check_all_or_nothing(writer.arguments))
+}
+
+test "two changes at once act as if one ran after the other" with scenarios {
+  (first, second) = (each(Writer.all), each(Writer.all))
+  with_recording(
+    sketch.drawn(["1.1", "1.."]),
+    () => check_concurrent(first.arguments, second.arguments),
+  )
 }

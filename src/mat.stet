@@ -34,9 +34,22 @@ pub type Length = Int where 1 <= it < 1 << 16
 
 pub data Cell { column: Coordinate, row: Coordinate }
 
-pub Cell is Shown {
+pub Cell is Shown, FromText {
+  misfit = "must be a column and a row, such as 12,30"
+
   fn text(self) -> Text { "{@column},{@row}" }
+
+  fn read(text: Str) -> Cell? {
+    (column, some(row)) = text.cut(',') else return none
+    Cell {
+      column: try Coordinate.of(try column.to_int()),
+      row: try Coordinate.of(try row.to_int()),
+    }
+  }
 }
+
+expect Cell.read("12,0") == Cell { column: 12, row: 0 }
+expect Cell.read(each("12", "12,", "1,2,3", "-1,0", "0,65536")) is none
 
 // A grid of square cells. They're numbered from 0, a row at a time.
 pub data Mat {

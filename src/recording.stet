@@ -1,5 +1,5 @@
 // A recording, and how the pressures at any time are rebuilt from it.
-import ./mat { Mat, Pressure, Time, seconds }
+import ./mat { Cell, Mat, Pressure, Time, seconds }
 
 pub data Change { cell_number: u32, pressure: Pressure }
 
@@ -8,14 +8,23 @@ pub type Readings = full(List<Pressure>) | changes(List<Change>)
 // A frame's pressures hold from its time until the next frame's.
 pub data Frame { time: Time, readings: Readings }
 
+// Where someone says that the feet are. They're followed afresh from each mark.
+pub data Mark { time: Time, left: Cell, right: Cell }
+
 pub table Flaw     | message: Str {
   no_opening_frame | "it doesn't begin with a full frame"
   frames_unordered | "its frames aren't in order of time"
   frame_off_mat    | "a frame doesn't fit the mat"
+  marks_unordered  | "its marks aren't in order of time"
+  misplaced_mark   | "a mark needs two different cells on the mat, and a time in the recording"
 }
 
-pub type Recording { pub readonly mat: Mat, pub readonly frames: List<Frame> }
-  claim are_sound(@mat, @frames)
+pub type Recording {
+  pub readonly mat: Mat,
+  pub readonly frames: List<Frame>,
+  pub readonly marks: List<Mark>,
+}
+  claim are_sound(@mat, @frames) and are_sound_marks(@mat, @frames, @marks)
 
 spec fn are_sound(mat: Mat, frames: [Frame]) -> Bool {
   frames.size > 0
@@ -24,16 +33,29 @@ spec fn are_sound(mat: Mat, frames: [Frame]) -> Bool {
     and (every frame in frames { frame.fits(mat) })
 }
 
-pub fn Frame.fits(self, mat: Mat) -> Bool {
+spec fn are_sound_marks(mat: Mat, frames: [Frame], marks: [Mark]) -> Bool {
+  (every i in 1..marks.size { marks[i - 1].time < marks[i].time })
+    and (every mark in marks { mark.fits(mat) and spans(frames, mark.time) })
+}
+
+spec fn spans(frames: [Frame], time: Int) -> Bool {
+  frames.size > 0 and frames[0].time <= time <= frames[frames.size - 1].time
+}
+
+fn Mark.fits(self, mat: Mat) -> Bool { mat.has(@left) and mat.has(@right) and @left != @right }
+
+fn Frame.fits(self, mat: Mat) -> Bool {
   match @readings {
     :full(pressures) => pressures.size == mat.cell_count()
     :changes(changes) => changes.all(change => change.cell_number < mat.cell_count())
   }
 }
 
-pub fn Recording.new(mat: Mat, take frames: List<Frame>) -> Recording {
-  claim succeeds == are_sound(mat, old frames)
-  claim if succeeds { result.mat == mat and result.frames == old frames }
+pub fn Recording.new(mat: Mat, take frames: List<Frame>, take marks: List<Mark> = []) -> Recording {
+  claim succeeds == (are_sound(mat, old frames) and are_sound_marks(mat, old frames, old marks))
+  claim if succeeds {
+    result.mat == mat and result.frames == old frames and result.marks == old marks
+  }
 
   if frames.is_empty() or frames[0].readings is not :full(_) { fail Flaw.no_opening_frame }
   for i in 1..frames.size {
@@ -41,7 +63,25 @@ pub fn Recording.new(mat: Mat, take frames: List<Frame>) -> Recording {
   }
 
   if not frames.all(frame => frame.fits(mat)) { fail Flaw.frame_off_mat }
-  Recording { mat, frames }
+  var recording = Recording { mat, frames, marks: [] }
+  recording.set_marks(marks)
+  recording
+}
+
+pub fn Recording.set_marks(edit self, take marks: List<Mark>) {
+  claim succeeds == are_sound_marks(@mat, @frames, old marks)
+  claim @mat == old @mat and @frames == old @frames
+  claim if succeeds { @marks == old marks }
+
+  for i in 1..marks.size {
+    if marks[i - 1].time >= marks[i].time { fail Flaw.marks_unordered }
+  }
+
+  if not marks.all(mark => mark.fits(@mat) and @start() <= mark.time <= @end()) {
+    fail Flaw.misplaced_mark
+  }
+
+  @marks = marks
 }
 
 pub fn Recording.start(self) -> Time { @frames[0].time }

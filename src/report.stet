@@ -12,6 +12,10 @@ pub fn summary(recording: Recording) -> Text {
     "mat     {mat.columns} by {mat.rows} cells of {mat.cell_mm} mm, noise up to {mat.noise}\n"
   out.add("time    {seconds(recording.start())} to {seconds(recording.end())} s\n")
   out.add("frames  {recording.frames.size}, {full_count} of them full\n")
+  for mark in recording.marks {
+    out.add("mark    {seconds(mark.time)} s: left at {mark.left}, right at {mark.right}\n")
+  }
+
   out
 }
 
