@@ -61,12 +61,19 @@ test "frame shows the rebuilt pressures and their contacts" with scenarios {
   )
 }
 
-test "strikes lists each continuous contact once" with scenarios {
+test "strikes lists each continuous contact once, with its foot once there's a mark"
+    with scenarios {
   with_recording(sketch.drawn(["......", "3.....", "45...2", ".....1"]), () => {
     expect run_command("strikes in") == printed([
-      "start    end  cell  peak",
-      "0.010  0.030  0,0      9",
-      "0.020      -  5,0      2",
+      "start    end  foot       cell  peak",
+      "0.010  0.030  uncertain  0,0      9",
+      "0.020      -  uncertain  5,0      2",
+    ])
+    expect run_command("mark in --at 0 --left 0,0 --right 5,0") == CommandResult {}
+    expect run_command("strikes in") == printed([
+      "start    end  foot   cell  peak",
+      "0.010  0.030  left   0,0      9",
+      "0.020      -  right  5,0      2",
     ])
   })
 }

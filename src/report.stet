@@ -60,11 +60,11 @@ fn pressure_grid(floor: Floor) -> Text {
 }
 
 pub fn strike_list(strikes: [Strike]) -> Text {
-  var lines: List<List<Text>> = [["start", "end", "cell", "peak"]]
+  var lines: List<List<Text>> = [["start", "end", "foot", "cell", "peak"]]
   for strike in strikes {
     end = if strike.end is some(time) { seconds(time) } else { "-" }
-    lines.push([seconds(strike.start), end, "{strike.cell}", "{strike.peak}"])
+    lines.push([seconds(strike.start), end, strike.foot.name, "{strike.cell}", "{strike.peak}"])
   }
 
-  unicode.format_table(lines, [:right, :right, :left, :right])
+  unicode.format_table(lines, [:right, :right, :left, :left, :right])
 }

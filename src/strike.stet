@@ -1,9 +1,38 @@
 import ./mat { Cell, Time }
 
+pub type Foot = left | right | uncertain
+
+pub table Foot.mirrored(self) -> Foot {
+  :left      => :right
+  :right     => :left
+  :uncertain => :uncertain
+}
+
+// The foot that all of these name, if there is one.
+pub fn agreed(feet: [Foot]) -> Foot {
+  claim every foot: Foot {
+    if foot != :uncertain {
+      (result == foot) == (feet.size > 0 and feet.all(other => other == foot))
+    }
+  }
+
+  first = feet.first() else return :uncertain
+  if feet.all(foot => foot == first) { first } else { :uncertain }
+}
+
 // One continuous contact with the mat.
 pub data Strike {
   start: Time,
   end: Time?,  // When it had left the mat, or none if it's still there as the recording ends.
+  foot: Foot,  // It's uncertain unless the whole contact, from start to end, was one foot's.
   cell: Cell,  // Its center as it landed.
   peak: Size,  // The greatest force of any of its contacts.
+}
+
+// Takes in another part of the same continuous contact.
+pub fn Strike.absorb(edit self, foot: Foot, force: Size) {
+  claim if @foot != :uncertain { @foot == old @foot and @foot == foot }
+
+  @foot = agreed([@foot, foot])
+  @peak = max(@peak, force)
 }

@@ -1,17 +1,14 @@
 // Links each frame's contacts to those in the frame before, to find the strikes.
-import ./contacts { Contact, Floor }
+import ./contacts { Contact }
+import ./following { Follower, follow }
 import ./mat { Time }
 import ./recording { Recording }
-import ./strike { Strike }
+import ./strike { Foot, Strike }
 
 // Returns the strikes in order of their starts.
 pub fn find_strikes(recording: Recording) -> List<Strike> {
-  var floor = Floor(recording.mat), tracer = Tracer {}
-  for frame in recording.frames {
-    floor.advance(frame)
-    tracer.advance(frame.time, floor.contacts)
-  }
-
+  var tracer = Tracer {}
+  follow(recording, (time, follower) => tracer.advance(time, follower))
   tracer.finish()
 }
 
@@ -25,16 +22,18 @@ type Tracer {
   ids: List<Size> = [],
 }
 
-fn Tracer.advance(edit self, time: Time, contacts: [Contact]) {
+fn Tracer.advance(edit self, time: Time, follower: Follower) {
   // Every strike ends now, unless a contact below continues it.
   earlier_ids = replace(edit @ids, [])
   for id in earlier_ids { @strike(@root(id)).end = time }
 
-  for contact in contacts {
-    id = @joined(contact.parents.map(parent => earlier_ids[parent])) else @begin(time, contact)
+  for i, contact in follower.floor.contacts {
+    foot = follower.foot_of(i)
+    id = @joined(contact.parents.map(parent => earlier_ids[parent]))
+      else @begin(time, contact, foot)
     edit strike = @strike(id)
     strike.end = none
-    strike.peak = max(strike.peak, contact.force)
+    strike.absorb(foot, contact.force)
     @ids.push(id)
   }
 }
@@ -43,8 +42,15 @@ fn Tracer.finish(self) -> List<Strike> {
   @traces.filter_map(trace => if trace is :own(strike) { strike } else { none })
 }
 
-fn Tracer.begin(edit self, time: Time, contact: Contact) -> Size {
-  @traces.push(:own(Strike { start: time, end: none, cell: contact.center, peak: contact.force }))
+fn Tracer.begin(edit self, time: Time, contact: Contact, foot: Foot) -> Size {
+  @traces.push(:own(Strike {
+    start: time,
+    end: none,
+    foot,
+    cell: contact.center,
+    peak: contact.force,
+  }))
+
   @traces.size - 1
 }
 
@@ -55,8 +61,7 @@ fn Tracer.joined(edit self, ids: [Size]) -> Size? {
     later = @root(id)
     if later == earliest { continue }
     folded = copy @strike(later)
-    edit strike = @strike(earliest)
-    strike.peak = max(strike.peak, folded.peak)
+    @strike(earliest).absorb(folded.foot, folded.peak)
     @traces[later] = :folded_into(earliest)
   }
 

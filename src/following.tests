@@ -1,0 +1,105 @@
+import random
+import ./mat { Cell }
+import ./sketch
+import ./tracing
+
+fn mark(time: Time, left: Int, right: Int) -> Mark {
+  Mark { time, left: Cell { column: left, row: 0 }, right: Cell { column: right, row: 0 } }
+}
+
+// The strikes' feet, as L, R or ?. A cell is 50 mm, so a shoe is five cells long.
+fn feet(marks: [Mark], drawings: [Str]) -> Text {
+  var recording = sketch.drawn(drawings)
+  recording.set_marks(marks)
+  tracing.find_strikes(recording).map(strike => ["L", "R", "?"][Int(strike.foot)]).join("")
+}
+
+test "the mark says which foot is which, even if they're crossed" {
+  taps = ["1...1", "1....", "1...1", "....1", "1...1"]
+  expect feet([mark(0, 0, 4)], taps) == "LRRL"
+  expect feet([mark(0, 4, 0)], taps) == "RLLR"
+}
+
+test "a strike that began before the first mark is uncertain" {
+  taps = ["1....", "1....", "1...1", "....1", "1...1"]
+  expect feet([], taps) == "???"
+  expect feet([mark(9, 0, 4)], taps) == "LRL"
+  expect feet([mark(10, 0, 4)], taps) == "?RL"
+}
+
+test "a foot that's standing elsewhere can't have made a strike, so feet can pass each other" {
+  walk = [
+    "1..1...........", "...1...........", "...1.....1.....", ".........1.....", "1........1.....",
+  ]
+  expect feet([mark(0, 0, 3)], walk) == "LRLR"
+}
+
+test "a foot is followed as it slides" {
+  slide = [
+    "1.......1", ".1.......", "..1......", "...1.....", "....1....", ".........", "....1....",
+  ]
+  expect feet([mark(0, 0, 8)], slide) == "LRL"
+}
+
+test "a heel that drops while both feet stand belongs to the nearer" {
+  expect feet([mark(0, 0, 7)], ["1......1", "1.1....1"]) == "LRL"
+}
+
+test "a landing beside the only standing foot could be either, until the other shows itself" {
+  expect feet([mark(0, 0, 8)], ["1........", "1.1......", "1.1.....1"]) == "L?R"
+}
+
+test "a landing midway between two lifted feet is uncertain, and they can be found again" {
+  start = [mark(0, 0, 4)]
+  expect feet(start, [".....", "..1..", ".....", "..1.."]) == "??"
+  expect feet(start, [".....", "..1..", ".....", "1....", "1...1"]) == "?LR"
+}
+
+test "feet that may have changed places stay uncertain until the next mark" {
+  jump = ["..../..../..../..../....", "..1./..../..../..../..1."]
+  turned = [
+    Mark { time: 0, left: Cell { column: 0, row: 2 }, right: Cell { column: 3, row: 2 } },
+    Mark { time: 40, left: Cell { column: 2, row: 4 }, right: Cell { column: 2, row: 0 } },
+  ]
+  expect feet(turned, [jump[0], jump[1], jump[0], jump[1], jump[0], jump[1]]) == "????RL"
+}
+
+test "a jump that leaves both feet nearer to where one was is uncertain" {
+  expect feet([mark(0, 0, 9)], ["1........1....", "..............", "......1......1"]) == "LR??"
+}
+
+test "feet that touch make one uncertain strike" {
+  expect feet([mark(0, 0, 3)], ["1..1", "1111", "1..1", "....", "1...", "1..1"]) == "?LR"
+  expect feet([mark(0, 0, 3)], ["1111", "....", "1..1"]) == "?LR"
+}
+
+test "a third foot loses the first two" {
+  crowd = ["1......1......", "1......1.....1", "..............", "1............."]
+  expect feet([mark(0, 0, 7)], crowd) == "????"
+  expect feet([mark(0, 0, 7), mark(20, 0, 7)], crowd) == "???L"
+}
+
+test "something that's lying far from the marked feet is neither" {
+  expect feet([mark(0, 0, 3)], ["1..1......1", "1.........1", "1..1......1"]) == "LR?R"
+}
+
+test "too many explanations lose the feet" {
+  (blank, row) = ("......", "..1.1.")
+  rest = [blank; 9].join("/")
+  scatter = [row, blank, row, blank, row, blank, blank, blank, blank].join("/")
+  tap = [blank, blank, blank, blank, blank, blank, blank, blank, "1....."].join("/")
+  far = [Mark { time: 0, left: Cell { column: 0, row: 8 }, right: Cell { column: 5, row: 8 } }]
+  expect feet(far, [rest, tap]) == "L"
+  expect feet(far, [rest, scatter, rest, tap]) == "???????"
+}
+
+test "neither foot is favored" (seed: u32) {
+  var rng = random.new(seed)
+  drawings = List.filled_by(
+    12,
+    _ => List.filled_by(12, _ => if rng.below(9) == 0 { "1" } else { "." }).join(""),
+  )
+  lines = drawings.map(drawing => drawing[..])
+  swapped = feet([mark(0, 8, 3)], lines).replace("L", "x").replace("R", "L").replace("x", "R")
+  expect feet([mark(0, 3, 8)], lines) == swapped
+}

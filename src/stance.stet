@@ -1,0 +1,142 @@
+// The rules for telling which foot made a contact.
+import ./contacts { Contact }
+import ./mat { Cell, Mat }
+import ./recording { Mark }
+import ./strike { Foot, agreed }
+
+// The centers of one foot's heel and toe are never farther apart than this.
+const shoe_length_mm = 250
+
+// The centers of two different feet are never this close.
+const shoe_width_mm = 80
+
+// With more ways than this to explain the contacts, the feet are lost.
+pub const max_stances = 32
+
+pub data TooManyStances {}
+
+// One way to explain a frame's contacts.
+pub data Stance {
+  // For each contact, the foot that makes it. It's uncertain if that may be both, or neither.
+  owners: List<Foot>,
+  // The centers of each foot's contacts, as they were when it last had any.
+  left: List<Cell>,
+  right: List<Cell>,
+}
+
+// Gives each contact to the foot that's marked on it or beside it.
+pub fn Stance.marked(mat: Mat, mark: Mark, contacts: [Contact]) -> Stance {
+  owners = contacts.map(contact => {
+    (to_left, to_right) = (gap(mark.left, contact.cells), gap(mark.right, contact.cells))
+    is_near = is_within(mat, min(to_left, to_right), shoe_length_mm)
+    if is_near { clearly_nearer(to_left, to_right) } else { Foot.uncertain }
+  })
+
+  Stance { owners: [], left: [mark.left], right: [mark.right] }.moved(contacts, owners)
+}
+
+// Returns the ways in which this stance could lead to the next frame's contacts. There are none if
+// it would take a third foot.
+pub fn Stance.successors(self, mat: Mat, contacts: [Contact]) -> List<Stance> {
+  inherited = contacts.map(contact => @heir(contact))
+  var ways = share_out(mat, contacts, inherited, cell => @likely_foot(mat, cell))
+
+  // If the likely foot can't be there, then nearness is no guide.
+  if ways.is_empty() { ways = share_out(mat, contacts, inherited, _ => :uncertain) }
+  ways.map(owners => @moved(contacts, owners))
+}
+
+// A contact keeps its foot. If it joins the contacts of both, they can't be told apart.
+fn Stance.heir(self, contact: Contact) -> Foot {
+  agreed(contact.parents.map(parent => @owners[parent]))
+}
+
+// Judges by where the feet were last seen, which is all that a mat can tell of a foot in the air.
+fn Stance.likely_foot(self, mat: Mat, cell: Cell) -> Foot {
+  (to_left, to_right) = (gap(cell, @left), gap(cell, @right))
+  nearer = clearly_nearer(to_left, to_right)
+
+  // Beside a standing foot, this could be its heel or toe, or the other foot crossing over.
+  may_be_standing = @owners.has(nearer) or @owners.has(:uncertain)
+  has_room = not is_within(mat, min(to_left, to_right), shoe_width_mm)
+  if may_be_standing and has_room and not @owners.has(nearer.mirrored()) { return :uncertain }
+  nearer
+}
+
+// Returns each way to give the new landings to the feet, in which no foot is longer than a shoe.
+// It tries both feet wherever `likely_foot` is uncertain.
+fn share_out(
+  mat: Mat,
+  contacts: [Contact],
+  inherited: [Foot],
+  likely_foot: fn(Cell) -> Foot,
+) -> List<List<Foot>> {
+  var ways: List<List<Foot>> = [inherited]
+  for i, contact in contacts {
+    if not contact.parents.is_empty() { continue }
+    likely = likely_foot(contact.center)
+    for owners in replace(edit ways, []) {
+      for foot in [Foot.left, :right] {
+        if likely == foot.mirrored() { continue }
+        spots = centers_of(foot, contacts, owners)
+        if spots.all(spot => is_within(mat, gap(contact.center, [spot]), shoe_length_mm)) {
+          var way = copy owners
+          way[i] = foot
+          ways.push(way)
+        }
+      }
+    }
+
+    if ways.size > max_stances { fail TooManyStances {} }
+  }
+
+  ways
+}
+
+fn Stance.moved(self, contacts: [Contact], owners: [Foot]) -> Stance {
+  (left, right) = (centers_of(:left, contacts, owners), centers_of(:right, contacts, owners))
+  Stance {
+    owners,
+    left: if left.is_empty() { @left } else { left },
+    right: if right.is_empty() { @right } else { right },
+  }
+}
+
+fn centers_of(foot: Foot, contacts: [Contact], owners: [Foot]) -> List<Cell> {
+  var centers = List<Cell>()
+  for i, contact in contacts {
+    if owners[i] == foot { centers.push(contact.center) }
+  }
+
+  centers
+}
+
+// ## Distances
+
+// The square of a distance in cells, which keeps it exact.
+type Gap = Int where 0 <= it <= 1 << 33
+
+// The gap from a cell to the nearest of some others.
+fn gap(cell: Cell, others: [Cell]) -> Gap {
+  squares = others.map(other => (cell.column - other.column).pow(2) + (cell.row - other.row).pow(2))
+  squares.min() else panic("every foot and every contact is somewhere")
+}
+
+fn is_within(mat: Mat, distance: Gap, mm: u16) -> Bool {
+  distance <= Int(mm) * mm / (mat.cell_mm * mat.cell_mm)
+}
+
+// A foot is clearly nearer if the other is at least twice as far away.
+fn clearly_nearer(to_left: Gap, to_right: Gap) -> Foot {
+  // A tie is never broken in either foot's favor.
+  claim if to_left == to_right { result == :uncertain }
+
+  if to_left == to_right { return :uncertain }
+  if 4 * to_left <= to_right {
+    :left
+  } else if 4 * to_right <= to_left {
+    :right
+  } else {
+    :uncertain
+  }
+}
