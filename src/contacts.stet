@@ -9,6 +9,7 @@ pub data Contact {
   // The positions of the contacts in the frame before that it overlaps or touches. It continues
   // those, and if there are none it has just landed.
   parents: List<Size>,
+  growth: Cell?,  // The center of its cells that weren't pressed in the frame before.
 }
 
 // The mat, as of the latest frame.
@@ -92,7 +93,15 @@ fn Floor.add_contact(edit self, first: Cell) {
 
   parents.sort()
   parents.dedup()
-  @contacts.push(Contact { force: @force_on(cells), center: @center_of(cells), cells, parents })
+  fresh = cells.filter(cell => @earlier_labels[mat.number_of(cell)] is none)
+  growth: Cell? = if fresh.is_empty() { none } else { @center_of(fresh) }
+  @contacts.push(Contact {
+    force: @force_on(cells),
+    center: @center_of(cells),
+    cells,
+    parents,
+    growth,
+  })
 }
 
 fn Floor.pressure_on(self, cell: Cell) -> Int { @pressures[@mat.number_of(cell)] }

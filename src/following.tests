@@ -73,6 +73,15 @@ test "feet that touch make one uncertain strike" {
   expect feet([mark(0, 0, 3)], ["1111", "....", "1..1"]) == "?LR"
 }
 
+test "a foot that lands against the other makes their strike uncertain" {
+  expect feet([mark(0, 0, 3)], ["11.1", "11..", "1111", "....", "1..1"]) == "?RLR"
+  expect feet([mark(0, 0, 19)], ["1...................", "1111111111111......."]) == "?"
+}
+
+test "a heel that's lowered away from the other foot's place is still one foot" {
+  expect feet([mark(0, 3, 6)], ["...1..1", "...1...", "1111..."]) == "LR"
+}
+
 test "a third foot loses the first two" {
   crowd = ["1......1......", "1......1.....1", "..............", "1............."]
   expect feet([mark(0, 0, 7)], crowd) == "????"

@@ -38,7 +38,7 @@ pub fn Stance.marked(mat: Mat, mark: Mark, contacts: [Contact]) -> Stance {
 // Returns the ways in which this stance could lead to the next frame's contacts. There are none if
 // it would take a third foot.
 pub fn Stance.successors(self, mat: Mat, contacts: [Contact]) -> List<Stance> {
-  inherited = contacts.map(contact => @heir(contact))
+  inherited = contacts.map(contact => @heir(mat, contact))
   var ways = share_out(mat, contacts, inherited, cell => @likely_foot(mat, cell))
 
   // If the likely foot can't be there, then nearness is no guide.
@@ -47,8 +47,23 @@ pub fn Stance.successors(self, mat: Mat, contacts: [Contact]) -> List<Stance> {
 }
 
 // A contact keeps its foot. If it joins the contacts of both, they can't be told apart.
-fn Stance.heir(self, contact: Contact) -> Foot {
-  agreed(contact.parents.map(parent => @owners[parent]))
+fn Stance.heir(self, mat: Mat, contact: Contact) -> Foot {
+  claim if result != :uncertain {
+    every parent in contact.parents { @owners[parent] == result }
+  }
+
+  foot = agreed(contact.parents.map(parent => @owners[parent]))
+  if contact.growth is some(cell) and @may_be_joined(mat, foot, cell) { :uncertain } else { foot }
+}
+
+// A foot that lands against the other makes no contact of its own. All that shows is that the
+// standing foot's contact grows, where the lifted one was or farther than a shoe reaches.
+fn Stance.may_be_joined(self, mat: Mat, standing: Foot, growth: Cell) -> Bool {
+  if standing == :uncertain or @owners.has(standing.mirrored()) { return false }
+  (to_left, to_right) = (gap(growth, @left), gap(growth, @right))
+  to_standing = if standing == :left { to_left } else { to_right }
+  clearly_nearer(to_left, to_right) == standing.mirrored()
+    or not is_within(mat, to_standing, shoe_length_mm)
 }
 
 // Judges by where the feet were last seen, which is all that a mat can tell of a foot in the air.
