@@ -7,6 +7,7 @@ A recording has these parts, in this order, with nothing between or after them.
 | Mat | The columns, the rows, a cell's side in millimeters, and the noise level |
 | Frames | Each frame, and then the number 0 |
 | Marks | A list of marks |
+| Index | 0 if there's none, or else one more than the number of strikes, and then the strikes |
 | Checksum | The CRC-32 (as in gzip) of all the bytes before it, in four bytes, highest first |
 
 Everything between the signature and the checksum is an unsigned LEB128 number: seven bits to a
@@ -31,3 +32,12 @@ frame replaces it. The recording ends at its last frame, which may have no chang
 ## Marks
 A mark is a time, the left foot's column and row, and the right foot's column and row. The two cells
 are on the mat and differ. Each mark is within the recording, and later than the one before.
+
+## The index
+A mat writes no index. Its strikes are in order of their starts, and each is these numbers:
+
+1. The time of the first frame that has it.
+2. One more than the time of the frame in which it has gone, or 0 if it lasts to the end.
+3. Its foot: 0 for left, 1 for right and 2 for uncertain.
+4. The column and the row of its center as it landed.
+5. Its peak force.

@@ -2,8 +2,9 @@
 import ./file_format
 import ./mat { Time, seconds }
 import ./recording { Mark, Recording }
+import ./tracing
 
-pub type Amendment = mark(Mark) | unmark(Time)
+pub type Amendment = mark(Mark) | unmark(Time) | index
 
 pub data NoMark { time: Time }
 
@@ -11,7 +12,7 @@ pub NoMark is Shown {
   fn text(self) -> Text { "there's no mark at {seconds(@time)} s" }
 }
 
-// Returns the file's new contents.
+// Returns the file's new contents. An index that it has is made again, so it's never out of date.
 pub fn Amendment.applied_to(self, file: [u8]) -> List<u8> {
   // Nothing that the mat recorded is changed or lost.
   claim if succeeds {
@@ -23,7 +24,9 @@ pub fn Amendment.applied_to(self, file: [u8]) -> List<u8> {
   }
 
   var recording = file_format.decode(file)
+  needs_index = self == :index or recording.index is not none
   match self {
+    :index => {}
     :mark(mark) => {
       recording.check_has(mark.time)
       earlier = recording.marks.filter(other => other.time < mark.time)
@@ -36,5 +39,6 @@ pub fn Amendment.applied_to(self, file: [u8]) -> List<u8> {
     }
   }
 
+  if needs_index { recording.set_index(tracing.find_strikes(recording)) }
   file_format.encode(recording)
 }

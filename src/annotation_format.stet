@@ -84,3 +84,87 @@ fn read_marks(edit input: Cursor) -> List<Mark> {
 
   found
 }
+
+// ## A strike
+
+fn end_code(end: Time?) -> Size {
+  if end is some(time) { time + 1 } else { 0 }
+}
+
+spec fn strike_bytes(strike: Strike) -> List<u8> {
+  leb128.encoding(strike.start)
+    + leb128.encoding(end_code(strike.end))
+    + leb128.encoding(Int(strike.foot))
+    + cell_bytes(strike.cell)
+    + leb128.encoding(strike.peak)
+}
+
+fn put_strike(edit out: List<u8>, strike: Strike) {
+  claim out == old out + strike_bytes(strike)
+
+  put_number(edit out, strike.start)
+  put_number(edit out, end_code(strike.end))
+  put_number(edit out, Int(strike.foot))
+  put_cell(edit out, strike.cell)
+  put_number(edit out, strike.peak)
+}
+
+fn read_strike(edit input: Cursor) -> Strike {
+  claim every strike: Strike {
+    if (old input.rest).starts_with(strike_bytes(strike)) {
+      succeeds and result == strike and old input.rest == strike_bytes(strike) + input.rest
+    }
+  }
+
+  start = read_time(edit input)
+  end = Time.of(read_number(edit input, 0, 1 << 32) - 1)
+  foot = Foot.all[read_number(edit input, 0, Foot.all.size - 1)]
+  cell = read_cell(edit input)
+  Strike { start, end, foot, cell, peak: input.varint_size() }
+}
+
+// ## The index
+
+// Its count is one more than its strikes, so that 0 can mean that there's no index.
+spec fn index_bytes(index: List<Strike>?) -> List<u8> {
+  strikes = index else return leb128.encoding(0)
+  leb128.encoding(strikes.size + 1) + strikes.flat_map(strike_bytes)
+}
+
+fn put_index(edit out: List<u8>, index: List<Strike>?) {
+  claim out == old out + index_bytes(index)
+
+  strikes = index else return put_number(edit out, 0)
+  put_number(edit out, strikes.size + 1)
+  for i, strike in strikes {
+    invariant out
+      == old out + leb128.encoding(strikes.size + 1) + strikes[..i].flat_map(strike_bytes)
+
+    put_strike(edit out, strike)
+  }
+}
+
+fn read_index(edit input: Cursor) -> List<Strike>? {
+  claim every index: List<Strike>? {
+    if (old input.rest).starts_with(index_bytes(index)) {
+      succeeds and result == index and old input.rest == index_bytes(index) + input.rest
+    }
+  }
+
+  count = try Size.of(input.varint_size() - 1)
+  var found = List<Strike>()
+  for i in 0..count {
+    invariant every strikes: List<Strike> {
+      if (old input.rest).starts_with(index_bytes(strikes)) {
+        count == strikes.size
+          and found == strikes[..i]
+          and old input.rest
+            == leb128.encoding(count + 1) + strikes[..i].flat_map(strike_bytes) + input.rest
+      }
+    }
+
+    found.push(read_strike(edit input))
+  }
+
+  found
+}

@@ -10,6 +10,7 @@ import cursor { Cursor }
 import leb128
 import ./mat { Cell, Length, Mat, Pressure, Time }
 import ./recording { Change, Flaw, Frame, Mark, Recording }
+import ./strike { Foot, Strike }
 
 const signature: [u8] = "STEP\u{1}".bytes
 const checksum_size = 4
@@ -38,6 +39,7 @@ pub fn encode(recording: Recording) -> List<u8> {
   put_mat(edit out, recording.mat)
   put_frames(edit out, recording.frames)
   put_marks(edit out, recording.marks)
+  put_index(edit out, recording.index)
   out.put_be32(crc.crc32(0, out))
   out
 }
@@ -78,6 +80,7 @@ spec fn recording_bytes(recording: Recording) -> List<u8> {
     + mat_bytes(recording.mat)
     + frames_bytes(recording.frames)
     + marks_bytes(recording.marks)
+    + index_bytes(recording.index)
 }
 
 fn read_recording(content: [u8]) -> Recording {
@@ -90,11 +93,14 @@ fn read_recording(content: [u8]) -> Recording {
   mat = read_mat(edit input)
   frames = read_frames(edit input)
   marks = read_marks(edit input)
+  index = read_index(edit input)
   if not input.is_at_end() {
     fail cursor.Error { offset: input.position(), kind: :too_large }
   }
 
-  Recording(mat, frames, marks)
+  var recording = Recording(mat, frames, marks)
+  recording.set_index(index)
+  recording
 }
 
 // ## Numbers

@@ -16,6 +16,7 @@ type Command =
   | frame(recording: cli.File, At)   // show the pressures and contacts at one time
   | mark(recording: cli.File, Feet)  // say where the feet are, so that they can be followed
   | unmark(recording: cli.File, At)  // remove a mark
+  | index(recording: cli.File)       // add an index of the strikes to the file
   | strikes(recording: cli.File)     // list the strikes
 
 data At { at: Seconds }
@@ -55,7 +56,11 @@ fn run(command: Command) -> Text {
       amend(file, :unmark(options.at.time))
       ""
     }
-    :strikes(file) => report.strike_list(tracing.find_strikes(load(file)))
+    :index(file) => {
+      amend(file, :index)
+      ""
+    }
+    :strikes(file) => report.strike_list(tracing.strikes_of(load(file)))
   }
 }
 

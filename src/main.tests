@@ -12,6 +12,10 @@ fn with_recording(recording: Recording, scene: fn()) {
   })
 }
 
+fn saved(name: Str) -> Recording {
+  file_format.decode(read_file_bytes(name) else panic("no file"))
+}
+
 fn printed(lines: [Str]) -> CommandResult { CommandResult { stdout: lines.join("\n") + "\n" } }
 
 fn refused(message: Str) -> CommandResult {
@@ -24,6 +28,7 @@ test "info describes a recording" with scenarios {
       "mat     3 by 2 cells of 50 mm, noise up to 0",
       "time    0.000 to 0.010 s",
       "frames  2, 1 of them full",
+      "index   none",
     ])
   })
 }
@@ -106,9 +111,37 @@ test "a mark that can't be made leaves the file alone" with scenarios {
   })
 }
 
+test "index adds the strikes to the file, and they follow later marks" with scenarios {
+  recording = sketch.drawn(["1...1", "1....", "1...1"])
+  with_recording(recording, () => {
+    listed = run_command("strikes in")
+    expect run_command("index in") == CommandResult {}
+    expect run_command("strikes in") == listed
+    expect run_command("info in").stdout.ends_with("index   3 strikes\n")
+    expect saved("in").frames == recording.frames
+
+    once = read_file_bytes("in")
+    expect run_command("index in") == CommandResult {} and read_file_bytes("in") == once
+
+    expect run_command("mark in --at 0 --left 0,0 --right 4,0") == CommandResult {}
+    expect saved("in").index is some(strikes)
+      and strikes.map(strike => strike.foot) == [:left, :right, :right]
+    expect run_command("unmark in --at 0") == CommandResult {} and read_file_bytes("in") == once
+  })
+}
+
+test "strikes reads the index, and doesn't play the frames again" with scenarios {
+  var recording = sketch.drawn(["1", "."])
+  recording.set_index([])
+  with_recording(recording, () => {
+    expect run_command("strikes in") == printed(["start  end  foot  cell  peak"])
+  })
+}
+
 table Writer  | arguments: Str {
   first_mark  | "mark in --at 0 --left 0,0 --right 2,0"
   second_mark | "mark in --at 0.01 --left 2,0 --right 0,0"
+  index       | "index in"
 }
 
 test "whatever fails, the file is the old one or the new one" with scenarios {

@@ -1,5 +1,6 @@
 // A recording, and how the pressures at any time are rebuilt from it.
 import ./mat { Cell, Mat, Pressure, Time, seconds }
+import ./strike { Strike }
 
 pub data Change { cell_number: u32, pressure: Pressure }
 
@@ -17,14 +18,17 @@ pub table Flaw     | message: Str {
   frame_off_mat    | "a frame doesn't fit the mat"
   marks_unordered  | "its marks aren't in order of time"
   misplaced_mark   | "a mark needs two different cells on the mat, and a time in the recording"
+  unsound_index    | "its index has a strike that's out of order or outside the recording"
 }
 
 pub type Recording {
   pub readonly mat: Mat,
   pub readonly frames: List<Frame>,
   pub readonly marks: List<Mark>,
+  pub readonly index: List<Strike>?,
 }
   claim are_sound(@mat, @frames) and are_sound_marks(@mat, @frames, @marks)
+  claim is_sound_index(@mat, @frames, @index)
 
 spec fn are_sound(mat: Mat, frames: [Frame]) -> Bool {
   frames.size > 0
@@ -36,6 +40,15 @@ spec fn are_sound(mat: Mat, frames: [Frame]) -> Bool {
 spec fn are_sound_marks(mat: Mat, frames: [Frame], marks: [Mark]) -> Bool {
   (every i in 1..marks.size { marks[i - 1].time < marks[i].time })
     and (every mark in marks { mark.fits(mat) and spans(frames, mark.time) })
+}
+
+spec fn is_sound_index(mat: Mat, frames: [Frame], index: List<Strike>?) -> Bool {
+  strikes = index else return true
+  (every i in 1..strikes.size { strikes[i - 1].start <= strikes[i].start })
+    and frames.size > 0
+    and (every strike in strikes {
+      strike.fits(mat, frames[0].time, frames[frames.size - 1].time)
+    })
 }
 
 spec fn spans(frames: [Frame], time: Int) -> Bool {
@@ -57,21 +70,24 @@ pub fn Recording.new(mat: Mat, take frames: List<Frame>, take marks: List<Mark> 
     result.mat == mat and result.frames == old frames and result.marks == old marks
   }
 
+  claim if succeeds { result.index is none }
+
   if frames.is_empty() or frames[0].readings is not :full(_) { fail Flaw.no_opening_frame }
   for i in 1..frames.size {
     if frames[i - 1].time >= frames[i].time { fail Flaw.frames_unordered }
   }
 
   if not frames.all(frame => frame.fits(mat)) { fail Flaw.frame_off_mat }
-  var recording = Recording { mat, frames, marks: [] }
+  var recording = Recording { mat, frames, marks: [], index: none }
   recording.set_marks(marks)
   recording
 }
 
+// Drops the index, whose feet were worked out from the old marks.
 pub fn Recording.set_marks(edit self, take marks: List<Mark>) {
   claim succeeds == are_sound_marks(@mat, @frames, old marks)
   claim @mat == old @mat and @frames == old @frames
-  claim if succeeds { @marks == old marks }
+  claim if succeeds { @marks == old marks and @index is none }
 
   for i in 1..marks.size {
     if marks[i - 1].time >= marks[i].time { fail Flaw.marks_unordered }
@@ -82,6 +98,23 @@ pub fn Recording.set_marks(edit self, take marks: List<Mark>) {
   }
 
   @marks = marks
+  @index = none
+}
+
+pub fn Recording.set_index(edit self, take index: List<Strike>?) {
+  claim succeeds == is_sound_index(@mat, @frames, old index)
+  claim @mat == old @mat and @frames == old @frames and @marks == old @marks
+  claim if succeeds { @index == old index }
+
+  if index is some(strikes) {
+    for i in 1..strikes.size {
+      if strikes[i - 1].start > strikes[i].start { fail Flaw.unsound_index }
+    }
+
+    if not strikes.all(strike => strike.fits(@mat, @start(), @end())) { fail Flaw.unsound_index }
+  }
+
+  @index = index
 }
 
 pub fn Recording.start(self) -> Time { @frames[0].time }

@@ -16,7 +16,13 @@ pub fn summary(recording: Recording) -> Text {
     out.add("mark    {seconds(mark.time)} s: left at {mark.left}, right at {mark.right}\n")
   }
 
-  out
+  index = if recording.index is some(strikes) {
+    strikes.size.with_noun("strike", "strikes")
+  } else {
+    "none"
+  }
+
+  out + "index   {index}\n"
 }
 
 // Shows the pressures at this time, on the part of the mat that has any, and lists the contacts.

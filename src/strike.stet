@@ -1,5 +1,6 @@
-import ./mat { Cell, Time }
+import ./mat { Cell, Mat, Time }
 
+// The file format numbers these in this order.
 pub type Foot = left | right | uncertain
 
 pub table Foot.mirrored(self) -> Foot {
@@ -27,6 +28,12 @@ pub data Strike {
   foot: Foot,  // It's uncertain unless the whole contact, from start to end, was one foot's.
   cell: Cell,  // Its center as it landed.
   peak: Size,  // The greatest force of any of its contacts.
+}
+
+// Whether a recording on this mat, between these times, could have this strike.
+pub fn Strike.fits(self, mat: Mat, from: Time, to: Time) -> Bool {
+  ends_inside = if @end is some(end) { @start < end <= to } else { true }
+  from <= @start <= to and ends_inside and mat.has(@cell)
 }
 
 // Takes in another part of the same continuous contact.

@@ -5,6 +5,11 @@ import ./mat { Time }
 import ./recording { Recording }
 import ./strike { Foot, Strike }
 
+// Uses the recording's index if it has one.
+pub fn strikes_of(recording: Recording) -> List<Strike> {
+  recording.index else find_strikes(recording)
+}
+
 // Returns the strikes in order of their starts.
 pub fn find_strikes(recording: Recording) -> List<Strike> {
   var tracer = Tracer {}

@@ -24,6 +24,6 @@ def write(path, mat, moments, full_every=100):
             changed = [n for n in sorted(before.keys() | now.keys()) if before.get(n) != now.get(n)]
             out += numbers(2, time, len(changed), *(x for n in changed for x in (n, now.get(n, 0))))
         before = now
-    out += numbers(0, 0)  # The end of the frames, and no marks.
+    out += numbers(0, 0, 0)  # The end of the frames, no marks and no index.
     with open(path, "wb") as file:
         file.write(out + zlib.crc32(out).to_bytes(4, "big"))
