@@ -1,0 +1,180 @@
+// Compares a step with its repeat on the other foot.
+import ./mat { Time }
+import ./pairing
+import ./strike { Foot, Strike }
+
+pub type Percent = Int where 0 <= it <= 100
+
+pub data Comparison {
+  strikes: List<Strike>,  // All of the recording's strikes, in order of their starts.
+  recorded_from: Time,
+  recorded_to: Time,
+  // The step is the strikes that start at or after `from`, and before `to`.
+  from: Time,
+  to: Time,
+  repeat: Time,     // The moment of the repeat that matches `from`.
+  window_ms: Time,  // How far from its due time a strike's repeat is looked for.
+  late_ms: Time,
+  weak_percent: Percent,
+}
+
+// A strike of the step, by its position in `strikes`, and what became of it.
+pub data Finding { position: Size, outcome: Outcome }
+
+pub type Outcome = repeated(Repeat) | missing | uncertain
+
+pub data Repeat { position: Size, is_late: Bool, is_weak: Bool }
+
+pub fn Comparison.findings(self) -> List<Finding> {
+  require every j in 0..@strikes.size, i in 0..j { @strikes[i].start <= @strikes[j].start }
+
+  // Every strike of the step has just one finding.
+  claim every j in 0..result.size, i in 0..j { result[i].position < result[j].position }
+  claim every i, strike in @strikes {
+    (@from <= strike.start < @to) == any finding in result { finding.position == i }
+  }
+
+  claim every finding in result { @is_fair(finding) }
+
+  // One strike of the repeat never stands in for two of the step.
+  claim every a in result, b in result {
+    if a.outcome is :repeated(x) and b.outcome is :repeated(y) and x.position == y.position {
+      a.position == b.position
+    }
+  }
+
+  (left, right) = (@pairings(:left), @pairings(:right))
+  @positions_where(strike => @is_in_step(strike)).map(position => {
+    pairings = if @strikes[position].foot == :left { left } else { right }
+    Finding { position, outcome: @outcome(position, pairings) }
+  })
+}
+
+// What a dancer may be told. This is written from the rules, and shares no helper with the code.
+spec fn Comparison.is_fair(self, finding: Finding) -> Bool {
+  strike = @strikes.get(finding.position) else return false
+  due = strike.start + @repeat - @from
+  match finding.outcome {
+    :uncertain => true
+    :missing => strike.foot != :uncertain
+      and @recorded_from < due - @window_ms
+      and due + @window_ms <= @recorded_to
+      and every other in @strikes {
+        other.foot != :uncertain
+          or other.start > due + @window_ms
+          or (other.end is some(end) and end <= due - @window_ms)
+      }
+    :repeated(repeat) => @strikes.get(repeat.position) is some(other)
+      and ((strike.foot, other.foot) is (:left, :right) | (:right, :left))
+      and not (@from <= other.start < @to)
+      and (other.start - due).abs() <= @window_ms
+      and repeat.is_late == (other.start > due + @late_ms)
+      and repeat.is_weak == (100 * other.peak < @weak_percent * strike.peak)
+  }
+}
+
+// When this strike of the step should come again.
+pub fn Comparison.due(self, strike: Strike) -> Int { strike.start - @from + @repeat }
+
+fn Comparison.is_in_step(self, strike: Strike) -> Bool { @from <= strike.start < @to }
+
+// A strike that's down in the first frame may have landed earlier, and one that has only just
+// landed when the recording ends may not have reached its peak.
+fn Comparison.is_sure(self, strike: Strike) -> Bool {
+  is_cut_short = strike.end is none and strike.start + @window_ms > @recorded_to
+  strike.foot != :uncertain and strike.start > @recorded_from and not is_cut_short
+}
+
+// For each position in `strikes`, the position of its repeat. One foot's strikes are paired twice,
+// without the doubtful strikes and with them, to find out whether those make a difference.
+data Pairings { sure: List<Size?>, possible: List<Size?> }
+
+fn Comparison.pairings(self, foot: Foot) -> Pairings {
+  Pairings { sure: @partners(foot, false), possible: @partners(foot, true) }
+}
+
+fn Comparison.outcome(self, position: Size, pairings: Pairings) -> Outcome {
+  strike = @strikes[position]
+  partner = pairings.sure[position]
+  if not @is_sure(strike) or partner != pairings.possible[position] { return :uncertain }
+  due = @due(strike)
+  at = partner else return if @could_hide_strike(due) { :uncertain } else { :missing }
+  :repeated(Repeat {
+    position: at,
+    is_late: @strikes[at].start - due > @late_ms,
+    is_weak: 100 * @strikes[at].peak < @weak_percent * strike.peak,
+  })
+}
+
+// A strike leaves no sign of its own if it's outside the recording, or if it lands against a
+// contact that may be both feet.
+fn Comparison.could_hide_strike(self, due: Int) -> Bool {
+  (earliest, latest) = (due - @window_ms, due + @window_ms)
+  if earliest <= @recorded_from or latest > @recorded_to { return true }
+  @strikes.any(strike => {
+    strike.foot == :uncertain and strike.start <= latest and (strike.end else latest + 1) > earliest
+  })
+}
+
+// Pairs the step's strikes on this foot with strikes on the other.
+fn Comparison.partners(self, foot: Foot, includes_doubtful: Bool) -> List<Size?> {
+  claim result.size == @strikes.size
+  claim every i, partner in result {
+    if partner is some(at) {
+      at < @strikes.size
+        and not @is_in_step(@strikes[at])
+        and @takes_part(@strikes[at], foot.mirrored(), includes_doubtful)
+        and (@strikes[at].start - @due(@strikes[i])).abs() <= @window_ms
+    }
+  }
+
+  claim every i in 0..result.size, j in 0..result.size {
+    if result[i] is some(at) and result[j] == at { i == j }
+  }
+
+  step =
+    @positions_where(strike => @is_in_step(strike) and @takes_part(strike, foot, includes_doubtful))
+  others = @positions_where(strike => {
+    not @is_in_step(strike) and @takes_part(strike, foot.mirrored(), includes_doubtful)
+  })
+
+  due = step.map(position => @due(@strikes[position]))
+  pairs = pairing.pair(due, others.map(position => @strikes[position].start), @window_ms)
+  var partners: List<Size?> = List.filled(@strikes.size, none)
+  for i, pair in pairs {
+    invariant every position, partner in partners {
+      if partner is some(found) {
+        any k in 0..i {
+          step[k] == position and pairs[k] is some(at) and others[at] == found
+        }
+      }
+    }
+
+    if pair is some(at) { partners[step[i]] = others[at] }
+  }
+
+  partners
+}
+
+fn Comparison.takes_part(self, strike: Strike, foot: Foot, includes_doubtful: Bool) -> Bool {
+  if includes_doubtful {
+    strike.foot != foot.mirrored()
+  } else {
+    strike.foot == foot and @is_sure(strike)
+  }
+}
+
+fn Comparison.positions_where(self, is_wanted: pure fn(Strike) -> Bool) -> List<Size> {
+  claim every j in 0..result.size, i in 0..j { result[i] < result[j] }
+  claim every position in result { position < @strikes.size and is_wanted(@strikes[position]) }
+  claim every i, strike in @strikes {
+    if is_wanted(strike) { result.has(i) }
+  }
+
+  var positions = List<Size>()
+  for position, strike in @strikes {
+    if is_wanted(strike) { positions.push(position) }
+  }
+
+  positions
+}

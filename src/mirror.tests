@@ -1,0 +1,114 @@
+import ./mat { Cell }
+
+fn tap(start: Time, foot: Foot, peak: Size = 100) -> Strike {
+  Strike { start, end: start + 20, foot, cell: Cell { column: 0, row: 0 }, peak }
+}
+
+// The step is from 1 s to 2 s, and the repeat follows it.
+fn comparing(strikes: [Strike]) -> Comparison {
+  Comparison {
+    strikes: strikes.sorted_by(strike => strike.start),
+    recorded_from: 0,
+    recorded_to: 4000,
+    from: 1000,
+    to: 2000,
+    repeat: 2000,
+    window_ms: 150,
+    late_ms: 30,
+    weak_percent: 70,
+  }
+}
+
+fn Comparison.verdicts(self) -> Text {
+  @findings()
+    .map(finding => match finding.outcome {
+      :missing => "missing"
+      :uncertain => "?"
+      :repeated(Repeat { is_late: true, is_weak: true, .. }) => "late+weak"
+      :repeated(Repeat { is_late: true, .. }) => "late"
+      :repeated(Repeat { is_weak: true, .. }) => "weak"
+      :repeated(_) => "ok"
+    })
+    .join(" ")
+}
+
+fn verdicts(strikes: [Strike]) -> Text { comparing(strikes).verdicts() }
+
+test "late, weak and missing begin just past their limits" {
+  step = tap(1500, :right)
+  expect verdicts([step, tap(each(2350, 2500, 2530), :left, 70)]) == "ok"
+  expect verdicts([step, tap(each(2531, 2650), :left)]) == "late"
+  expect verdicts([step, tap(2500, :left, 69)]) == "weak"
+  expect verdicts([step, tap(2531, :left, 69)]) == "late+weak"
+  expect verdicts([step, tap(2349, :left), tap(2651, :left)]) == "missing"
+}
+
+test "a strike on the same foot isn't a mirrored repeat" {
+  expect verdicts([tap(1500, :right), tap(2500, :right)]) == "missing"
+}
+
+test "two feet that land together are each compared with the other" {
+  jumps = [
+    tap(1500, :left, 100),
+    tap(1500, :right, 50),
+    tap(2500, :left, 50),
+    tap(2500, :right, 50),
+  ]
+  expect verdicts(jumps) == "weak ok"
+}
+
+test "the step includes its start and not its end, and can't repeat itself" {
+  expect verdicts([tap(999, :left), tap(2000, :left)]) == ""
+  expect verdicts([tap(1000, :right), tap(1999, :left)]) == "missing missing"
+}
+
+test "the repeat may come before the step" {
+  strikes = [tap(540, :left), tap(1500, :right)]
+  expect Comparison { ..comparing(strikes), repeat: 0 }.verdicts() == "late"
+}
+
+test "an uncertain strike on either side is no evidence of a fault" {
+  expect verdicts([tap(1500, :uncertain)]) == "?"
+  expect verdicts([tap(1500, :right), tap(2600, :uncertain, 1)]) == "?"
+  expect verdicts([tap(1500, :right), tap(2500, :uncertain), tap(2600, :left)]) == "?"
+  expect verdicts([tap(1500, :right), tap(1600, :uncertain), tap(2600, :left)]) == "? ?"
+}
+
+test "an uncertain strike that makes no difference is ignored" {
+  expect verdicts([tap(1500, :right), tap(2540, :left), tap(2600, :uncertain)]) == "late"
+  expect verdicts([tap(1500, :right), tap(2330, :uncertain), tap(2651, :uncertain)]) == "missing"
+}
+
+test "a strike may be hidden in a long contact of both feet" {
+  together = Strike { ..tap(2100, :uncertain), end: each(Time.of(2351), none) }
+  expect verdicts([tap(1500, :right), together]) == "?"
+}
+
+test "the ends of the recording are no evidence of a fault" {
+  step = tap(1500, :right)
+  just_landed = Strike { ..tap(2600, :left, 1), end: none }
+  expect Comparison { ..comparing([step]), recorded_from: 1500 }.verdicts() == "?"
+  expect Comparison { ..comparing([step]), recorded_to: 2649 }.verdicts() == "?"
+  expect Comparison { ..comparing([step]), recorded_to: 2650 }.verdicts() == "missing"
+  expect Comparison { ..comparing([step, just_landed]), recorded_to: 2700 }.verdicts() == "?"
+  expect verdicts([step, just_landed]) == "late+weak"
+}
+
+type Beat = Int where 0 <= it < 20
+type Side = left | right
+data Note { beat: Beat, side: Side, is_left_out: Bool }
+
+fn Note.foot(self) -> Foot {
+  if @side == :left { :left } else { :right }
+}
+
+// The beats are 50 ms apart, so each window has several.
+test "in an exact repeat, just the strikes that were left out are missing" (notes: List<Note>) {
+  var step = notes.sorted_by(note => (note.beat, Int(note.side)))
+  step.dedup_by(note => (note.beat, note.side))
+  danced = step.map(note => tap(1000 + 50 * note.beat, note.foot()))
+  kept = step.filter(note => not note.is_left_out)
+  again = kept.map(note => tap(2000 + 50 * note.beat, note.foot().mirrored()))
+  expect verdicts(danced + again)
+    == step.map(note => if note.is_left_out { "missing" } else { "ok" }).join(" ")
+}
