@@ -4,7 +4,8 @@ import io
 import system
 import ./amendment { Amendment, NoMark }
 import ./file_format
-import ./mat { Cell, Seconds }
+import ./mat { Cell, Seconds, Time }
+import ./mirror { Comparison, Percent }
 import ./recording { Flaw, Mark, NotRecorded, Recording }
 import ./report
 import ./tracing
@@ -12,15 +13,29 @@ import ./tracing
 // Finds the strikes in a pressure mat's recording, and compares a step with its mirrored repeat.
 // Times are in seconds on the mat's clock, and a cell is COLUMN,ROW, counted from 0.
 type Command =
-  | info(recording: cli.File)        // describe a recording
-  | frame(recording: cli.File, At)   // show the pressures and contacts at one time
-  | mark(recording: cli.File, Feet)  // say where the feet are, so that they can be followed
-  | unmark(recording: cli.File, At)  // remove a mark
-  | index(recording: cli.File)       // add an index of the strikes to the file
-  | strikes(recording: cli.File)     // list the strikes
+  | info(recording: cli.File)              // describe a recording
+  | frame(recording: cli.File, At)         // show the pressures and contacts at one time
+  | mark(recording: cli.File, Feet)        // say where the feet are, so that they can be followed
+  | unmark(recording: cli.File, At)        // remove a mark
+  | index(recording: cli.File)             // add an index of the strikes to the file
+  | strikes(recording: cli.File)           // list the strikes
+  | compare(recording: cli.File, Compare)  // list what's missing, late or weak in a step's repeat
 
 data At { at: Seconds }
 data Feet { at: Seconds, left: Cell, right: Cell }
+
+data Compare {
+  from: Seconds,               // a moment just before the step's first strike
+  to: Seconds,                 // a moment after its last strike
+  repeat: Seconds?,            // the moment of the repeat that matches --from, if it isn't --to
+  late_ms: Time = 30,          // a strike is late if it's more than this behind
+  weak_percent: Percent = 70,  // it's weak if it has less than this much of the step's force
+  window_ms: Time = 150,       // it's missing if it isn't within this of when it's due
+}
+  where from.time < to.time, "--from has to be before --to",
+    ((repeat else to).time - from.time).abs() >= to.time - from.time,
+    "the repeat overlaps the step",
+    late_ms < window_ms, "--late-ms has to be less than --window-ms"
 
 Command is cli.Cli
 At is cli.Cli { at as "--at TIME" }
@@ -28,6 +43,12 @@ At is cli.Cli { at as "--at TIME" }
 Feet is cli.Cli {
   at as "--at TIME", left as "--left CELL", right as "--right CELL"
 }
+
+Compare is cli.Cli {
+  from as "--from TIME", to as "--to TIME", repeat as "--repeat TIME"
+}
+
+const no_mark_hint = "The feet can't be followed until `steps mark` says where they start.\n"
 
 fn load(file: cli.File) -> Recording { file_format.decode(io.read(file.path())) }
 
@@ -41,6 +62,23 @@ fn amend(file: cli.File, amendment: Amendment) {
 fn show_frame(recording: Recording, at: Seconds) -> Text {
   recording.check_has(at.time)
   report.frame(recording, at.time)
+}
+
+fn compare(recording: Recording, options: Compare) -> Text {
+  (from, to, repeat) = (options.from.time, options.to.time, (options.repeat else options.to).time)
+  for time in [from, to, repeat] { recording.check_has(time) }
+  hint = if recording.marks.any(mark => mark.time < to) { "" } else { no_mark_hint }
+  report.findings(Comparison {
+    strikes: tracing.strikes_of(recording),
+    recorded_from: recording.start(),
+    recorded_to: recording.end(),
+    from,
+    to,
+    repeat,
+    window_ms: options.window_ms,
+    late_ms: options.late_ms,
+    weak_percent: options.weak_percent,
+  }) + hint
 }
 
 // Returns what to print.
@@ -61,6 +99,7 @@ fn run(command: Command) -> Text {
       ""
     }
     :strikes(file) => report.strike_list(tracing.strikes_of(load(file)))
+    :compare(file, options) => compare(load(file), options)
   }
 }
 

@@ -2,7 +2,7 @@
 import server/scenarios {
   CommandResult, check_all_or_nothing, check_concurrent, read_file_bytes, run_command, write_file,
 }
-import ./sketch
+import ./sketch { Tap }
 
 // Runs a test's commands on a machine that has this recording in the file "in".
 fn with_recording(recording: Recording, scene: fn()) {
@@ -135,6 +135,67 @@ test "strikes reads the index, and doesn't play the frames again" with scenarios
   recording.set_index([])
   with_recording(recording, () => {
     expect run_command("strikes in") == printed(["start  end  foot  cell  peak"])
+  })
+}
+
+// A step from 1 s to 2 s, and then its repeat. The left foot is in column 0 and the right in 8.
+fn flawed_dance() -> Recording {
+  step = [(1100, 8), (1200, 8), (1300, 8), (1500, 0), (1700, 8), (1900, 0)]
+  repeat = [
+    Tap { start: 2100, column: 0 },
+    Tap { start: 2345, column: 0, pressure: 55 },
+    Tap { start: 2560, column: 8 },
+    Tap { start: 2690, column: 0, pressure: 69 },
+    Tap { start: 2900, column: 4 },
+  ]
+  sketch.tapped(step.map(((start, column)) => Tap { start, column }) + repeat, 4000)
+}
+
+test "compare lists the missing, late, weak and uncertain strikes" with scenarios {
+  with_recording(flawed_dance(), () => {
+    expect run_command("mark in --at 0 --left 0,0 --right 8,0") == CommandResult {}
+    if each(false, true) { expect run_command("index in") == CommandResult {} }
+    expect run_command("compare in --from 1 --to 2") == printed([
+      " step  foot     due  foot   in the repeat",
+      "1.200  right  2.200  left   missing",
+      "1.300  right  2.300  left   late by 45 ms, and weak, at 55% of the force",
+      "1.500  left   2.500  right  late by 60 ms",
+      "1.700  right  2.700  left   weak, at 69% of the force",
+      "1.900  left   2.900  right  uncertain",
+      "6 strikes in the step: 1 missing, 2 late, 2 weak, 1 uncertain",
+    ])
+    expect run_command("compare in --from 1.3 --to 1.8 --repeat 2.3 --late-ms 60 --weak-percent 55")
+      == printed(["3 strikes in the step: 0 missing, 0 late, 0 weak, 0 uncertain"])
+    expect run_command("compare in --from 1.4 --to 1.6 --repeat 2.4 --window-ms 59").stdout
+      .ends_with("1 missing, 0 late, 0 weak, 0 uncertain\n")
+  })
+}
+
+test "compare finds no fault until the feet are marked" with scenarios {
+  with_recording(flawed_dance(), () => {
+    expect run_command("compare in --from 1 --to 2").stdout.lines().last_items(2) == [
+      "6 strikes in the step: 0 missing, 0 late, 0 weak, 6 uncertain",
+      "The feet can't be followed until `steps mark` says where they start.",
+    ]
+  })
+}
+
+table Mistake    | arguments: Str                   | message: Str {
+  backward       | "--from 2 --to 2"                | "--from has to be before --to"
+  overlap_after  | "--from 1 --to 2 --repeat 1.999" | "the repeat overlaps the step"
+  overlap_before | "--from 1 --to 2 --repeat 0.001" | "the repeat overlaps the step"
+  never_late     | "--from 1 --to 2 --late-ms 150"  | "--late-ms has to be less than"
+}
+
+test "compare refuses times that make no sense" with scenarios {
+  with_recording(flawed_dance(), () => {
+    for mistake in Mistake.all {
+      result = run_command("compare in {mistake.arguments}")
+      expect result.exit_code == 2 and result.stderr.contains(mistake.message)
+    }
+
+    expect run_command("compare in --from 1 --to 2 --repeat 5")
+      == refused("the recording runs from 0.000 to 4.000 s, and doesn't have 5.000 s")
   })
 }
 

@@ -2,6 +2,7 @@
 import unicode
 import ./contacts { Floor }
 import ./mat { Cell, Time, seconds }
+import ./mirror { Comparison, Finding }
 import ./recording { Frame, Recording }
 import ./strike { Strike }
 
@@ -73,4 +74,45 @@ pub fn strike_list(strikes: [Strike]) -> Text {
   }
 
   unicode.format_table(lines, [:right, :right, :left, :left, :right])
+}
+
+// Lists the strikes that are missing, late, weak or uncertain, and counts each kind.
+pub fn findings(comparison: Comparison) -> Text {
+  all = comparison.findings()
+  var lines: List<List<Text>> = [["step", "foot", "due", "foot", "in the repeat"]]
+  for finding in all {
+    fault = describe_fault(comparison, finding) else continue
+    strike = comparison.strikes[finding.position]
+    due = seconds(comparison.due(strike))
+    lines.push([seconds(strike.start), strike.foot.name, due, strike.foot.mirrored().name, fault])
+  }
+
+  listing = if lines.size == 1 { "" } else { unicode.format_table(lines, [:right, :left, :right]) }
+  missing = all.count(finding => finding.outcome == :missing)
+  late = all.count(finding => finding.outcome is :repeated(repeat) and repeat.is_late)
+  weak = all.count(finding => finding.outcome is :repeated(repeat) and repeat.is_weak)
+  uncertain = all.count(finding => finding.outcome == :uncertain)
+  total = all.size.with_noun("strike", "strikes")
+  listing
+    + "{total} in the step: {missing} missing, {late} late, {weak} weak, {uncertain} uncertain\n"
+}
+
+fn describe_fault(comparison: Comparison, finding: Finding) -> Text? {
+  repeat = match finding.outcome {
+    :missing => return "missing"
+    :uncertain => return "uncertain"
+    :repeated(repeat) => repeat
+  }
+
+  (strike, again) = (comparison.strikes[finding.position], comparison.strikes[repeat.position])
+  var faults = List<Text>()
+  if repeat.is_late {
+    faults.push("late by {again.start - comparison.due(strike)} ms")
+  }
+
+  if repeat.is_weak {
+    faults.push("weak, at {100 * again.peak / strike.peak}% of the force")
+  }
+
+  if faults.is_empty() { none } else { faults.join(", and ") }
 }

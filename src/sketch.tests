@@ -38,3 +38,21 @@ fn pressures_in(drawing: Str) -> List<Pressure> {
     .filter(c => c != '/')
     .map(c => if c == '.' { Pressure(0) } else { Pressure(c - '0') })
 }
+
+// A toe on one cell for 40 ms.
+pub data Tap { start: Time, column: Size, pressure: Pressure = 100 }
+
+// Records taps on a strip of nine cells, from 0 to `end`.
+pub fn tapped(taps: [Tap], end: Time) -> Recording {
+  var times = taps.flat_map(tap => [tap.start, Time(tap.start + 40)]) + [Time(0), end]
+  times.sort()
+  times.dedup()
+  record(Mat { columns: 9, rows: 1, cell_mm: 50, noise: 0 }, times.map(time => {
+    var pressures = List.filled(9, Pressure(0))
+    for tap in taps {
+      if tap.start <= time < tap.start + 40 { pressures[tap.column] = tap.pressure }
+    }
+
+    (time, pressures)
+  }))
+}
