@@ -6,6 +6,7 @@ import ./amendment { Amendment, NoMark }
 import ./file_format
 import ./mat { Cell, Seconds, Time }
 import ./mirror { Comparison, Percent }
+import ./passage
 import ./recording { Flaw, Mark, NotRecorded, Recording }
 import ./report
 import ./tracing
@@ -20,6 +21,7 @@ type Command =
   | index(recording: cli.File)             // add an index of the strikes to the file
   | strikes(recording: cli.File)           // list the strikes
   | compare(recording: cli.File, Compare)  // list what's missing, late or weak in a step's repeat
+  | extract(recording: cli.File, Extract)  // save a passage as a new recording
 
 data At { at: Seconds }
 data Feet { at: Seconds, left: Cell, right: Cell }
@@ -37,6 +39,12 @@ data Compare {
     "the repeat overlaps the step",
     late_ms < window_ms, "--late-ms has to be less than --window-ms"
 
+data Extract {
+  from: Seconds,
+  to: Seconds,
+  out: cli.File,  // the new file, which mustn't exist yet
+} where from.time <= to.time, "--from can't be after --to"
+
 Command is cli.Cli
 At is cli.Cli { at as "--at TIME" }
 
@@ -47,6 +55,8 @@ Feet is cli.Cli {
 Compare is cli.Cli {
   from as "--from TIME", to as "--to TIME", repeat as "--repeat TIME"
 }
+
+Extract is cli.Cli { from as "--from TIME", to as "--to TIME", out as "-o --out" }
 
 const no_mark_hint = "The feet can't be followed until `steps mark` says where they start.\n"
 
@@ -81,6 +91,12 @@ fn compare(recording: Recording, options: Compare) -> Text {
   }) + hint
 }
 
+fn extract(recording: Recording, options: Extract) -> Text {
+  extracted = passage.extract(recording, options.from.time, options.to.time)
+  io.save_new(options.out.path(), file_format.encode(extracted))
+  report.summary(extracted)
+}
+
 // Returns what to print.
 fn run(command: Command) -> Text {
   match command {
@@ -100,6 +116,7 @@ fn run(command: Command) -> Text {
     }
     :strikes(file) => report.strike_list(tracing.strikes_of(load(file)))
     :compare(file, options) => compare(load(file), options)
+    :extract(file, options) => extract(load(file), options)
   }
 }
 

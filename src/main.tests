@@ -199,10 +199,33 @@ test "compare refuses times that make no sense" with scenarios {
   })
 }
 
+test "extract saves a passage, and never replaces a file" with scenarios {
+  recording = sketch.drawn(["1..", "12.", "123", ".23"])
+  with_recording(recording, () => {
+    expect run_command("extract in --from 0.015 --to 0.025 --out part") == printed([
+      "mat     3 by 1 cells of 50 mm, noise up to 0",
+      "time    0.015 to 0.025 s",
+      "frames  3, 1 of them full",
+      "index   none",
+    ])
+    for time in ["0.015", "0.02", "0.025"] {
+      expect run_command("frame part --at {time}") == run_command("frame in --at {time}")
+    }
+
+    expect run_command("extract in --from 0 --to 0.01 --out in")
+      == refused("\"in\": it already exists")
+    expect run_command("extract in --from 0 --to 0.031 --out long")
+      == refused("the recording runs from 0.000 to 0.030 s, and doesn't have 0.031 s")
+    expect run_command("extract in --from 0.01 --to 0 --out backward").exit_code == 2
+    expect saved("in") == recording and read_file_bytes("long") is none
+  })
+}
+
 table Writer  | arguments: Str {
   first_mark  | "mark in --at 0 --left 0,0 --right 2,0"
   second_mark | "mark in --at 0.01 --left 2,0 --right 0,0"
   index       | "index in"
+  extract     | "extract in --from 0 --to 0.005 --out part"
 }
 
 test "whatever fails, the file is the old one or the new one" with scenarios {

@@ -30,7 +30,7 @@ pub type Recording {
   claim are_sound(@mat, @frames) and are_sound_marks(@mat, @frames, @marks)
   claim is_sound_index(@mat, @frames, @index)
 
-spec fn are_sound(mat: Mat, frames: [Frame]) -> Bool {
+pub spec fn are_sound(mat: Mat, frames: [Frame]) -> Bool {
   frames.size > 0
     and frames[0].readings is :full(_)
     and (every i in 1..frames.size { frames[i - 1].time < frames[i].time })
@@ -55,7 +55,7 @@ spec fn spans(frames: [Frame], time: Int) -> Bool {
   frames.size > 0 and frames[0].time <= time <= frames[frames.size - 1].time
 }
 
-fn Mark.fits(self, mat: Mat) -> Bool { mat.has(@left) and mat.has(@right) and @left != @right }
+pub fn Mark.fits(self, mat: Mat) -> Bool { mat.has(@left) and mat.has(@right) and @left != @right }
 
 fn Frame.fits(self, mat: Mat) -> Bool {
   match @readings {
