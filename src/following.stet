@@ -12,21 +12,36 @@ pub type Follower {
   stances: List<Stance> = [],
 }
 
-// Plays the recording, and calls `visit` after each frame.
-pub fn follow(recording: Recording, visit: fn(Time, Follower)) {
+// Plays the recording up to a time, and calls `visit` after each frame.
+pub fn follow(recording: Recording, until: Time, visit: fn(Time, Follower)) -> Follower {
   var follower = Follower { floor: Floor(recording.mat) }, next_mark = 0
   for i, frame in recording.frames {
+    if frame.time > until { break }
     follower.advance(frame)
 
     // A mark between two frames describes the earlier one, which is still in force.
     last_moment = if recording.frames.get(i + 1) is some(next) { next.time - 1 } else { frame.time }
-    while recording.marks.get(next_mark) is some(mark) and mark.time <= last_moment {
+    while recording.marks.get(next_mark) is some(mark) and mark.time <= min(last_moment, until) {
       follower.restart(mark)
       next_mark += 1
     }
 
     visit(frame.time, follower)
   }
+
+  follower
+}
+
+// Returns a mark from which the feet would be followed just as they are from this time on. There's
+// none if they're in doubt then, since a mark would pass off a guess as a fact.
+pub fn mark_at(recording: Recording, time: Time) -> Mark? {
+  claim if result is some(mark) { mark.time == time and mark.fits(recording.mat) }
+
+  follower = follow(recording, time, (_, _) => {})
+  [stance] = follower.stances else return none
+  mark = Mark { time, left: stance.left[0], right: stance.right[0] }
+  is_faithful = Stance.marked(recording.mat, mark, follower.floor.contacts) == stance
+  if mark.fits(recording.mat) and is_faithful { mark } else { none }
 }
 
 // The foot that makes the contact at this position in the latest frame.

@@ -1,4 +1,5 @@
 // Cuts a passage out of a recording, as a recording of its own on the same clock.
+import ./following
 import ./mat { Time }
 import ./recording { Frame, Mark, Recording, are_sound, pressure_at }
 
@@ -21,11 +22,16 @@ pub fn extract(recording: Recording, from: Time, to: Time) -> Recording {
   Recording(recording.mat, frames_between(recording, from, to), marks)
 }
 
+// The marks inside the passage, after one that says where the feet had got to by its start.
 fn marks_between(recording: Recording, from: Time, to: Time) -> List<Mark> {
+  require from <= to
   claim every i in 1..result.size { result[i - 1].time < result[i].time }
   claim every mark in result { mark.fits(recording.mat) and from <= mark.time <= to }
 
-  recording.marks.filter(mark => from <= mark.time <= to)
+  inside = recording.marks.filter(mark => from <= mark.time <= to)
+  if inside.first() is some(first) and first.time == from { return inside }
+  opening = following.mark_at(recording, from) else return inside
+  [opening] + inside
 }
 
 fn frames_between(recording: Recording, from: Time, to: Time) -> List<Frame> {

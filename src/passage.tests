@@ -1,6 +1,9 @@
+import random
 import ./mat { Cell, Mat, Pressure }
 import ./recording { Change }
 import ./sketch
+import ./strike { Strike }
+import ./tracing
 
 test "a passage that starts and ends between frames" {
   recording = sketch.drawn(["1..", "12.", "123", ".23", "..3"])
@@ -33,4 +36,44 @@ test "every passage has what was on the mat, noise and all" (
   (from, to) = (min(one, other), max(one, other))
   passage = extract(recording, from, to)
   for time in from..=to { expect passage.pressures_at(time) == states[time / 3][..] }
+}
+
+fn marked(drawings: [Str], left: Int, right: Int) -> Recording {
+  var recording = sketch.drawn(drawings)
+  recording.set_marks([
+    Mark { time: 0, left: Cell { column: left, row: 0 }, right: Cell { column: right, row: 0 } },
+  ])
+  recording
+}
+
+test "a passage starts with a mark of where the feet have got to, unless that's in doubt" {
+  recording = marked(["1.......1", ".1.......", ".........", "....1....", "........."], 0, 8)
+  expect extract(recording, 15, 40).marks
+    == [Mark { time: 15, left: Cell { column: 1, row: 0 }, right: Cell { column: 8, row: 0 } }]
+  expect extract(recording, each(30, 40), 40).marks == []
+}
+
+test "a passage has the same strikes as the whole, with the same feet if it has a mark" (
+  seed: u32,
+) {
+  var rng = random.new(seed), cells = List.filled(10, ".")
+  drawings = List.filled_by(16, _ => {
+    at = rng.below(10)
+    if rng.below(3) == 0 { cells[at] = "1" } else { cells[cells.find("1") else at] = "." }
+    cells.join("")
+  })
+
+  recording = marked(drawings.map(drawing => drawing[..]), 2, 7)
+  whole = tracing.find_strikes(recording)
+  for from in 0..recording.end() by 5 {
+    passage = extract(recording, from, recording.end())
+
+    // A contact that's cut by the start may be part of an earlier strike, so it's left out.
+    found = tracing.find_strikes(passage).filter(strike => strike.start > from)
+    for strike in whole.filter(strike => strike.start > from) {
+      expect found.has(
+        if passage.marks.is_empty() { Strike { ..strike, foot: :uncertain } } else { strike }
+      )
+    }
+  }
 }

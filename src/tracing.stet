@@ -13,7 +13,7 @@ pub fn strikes_of(recording: Recording) -> List<Strike> {
 // Returns the strikes in order of their starts.
 pub fn find_strikes(recording: Recording) -> List<Strike> {
   var tracer = Tracer {}
-  follow(recording, (time, follower) => tracer.advance(time, follower))
+  _ = follow(recording, recording.end(), (time, follower) => tracer.advance(time, follower))
   tracer.finish()
 }
 
