@@ -30,8 +30,9 @@ The first frame is full, and each frame is later than the one before. A pressure
 frame replaces it. The recording ends at its last frame, which may have no changes.
 
 ## Marks
-A mark is a time, the left foot's column and row, and the right foot's column and row. The two cells
-are on the mat and differ. Each mark is within the recording, and later than the one before.
+A mark is a time, the left foot's column and row, the right foot's column and row, and a span. The
+span is how far apart the centers of one foot's contacts can be, from 1 to 65,535 millimeters. The two
+cells are on the mat and differ. Each mark is within the recording, and later than the one before.
 
 ## The index
 A mat writes no index. Its strikes are in order of their starts, and each is these numbers:

@@ -28,7 +28,10 @@ fn read_cell(edit input: Cursor) -> Cell {
 // ## Marks
 
 spec fn mark_bytes(mark: Mark) -> List<u8> {
-  leb128.encoding(mark.time) + cell_bytes(mark.left) + cell_bytes(mark.right)
+  leb128.encoding(mark.time)
+    + cell_bytes(mark.left)
+    + cell_bytes(mark.right)
+    + leb128.encoding(mark.span_mm)
 }
 
 spec fn marks_bytes(marks: [Mark]) -> List<u8> {
@@ -45,6 +48,7 @@ fn put_marks(edit out: List<u8>, marks: [Mark]) {
     put_number(edit out, mark.time)
     put_cell(edit out, mark.left)
     put_cell(edit out, mark.right)
+    put_number(edit out, mark.span_mm)
   }
 }
 
@@ -57,7 +61,8 @@ fn read_mark(edit input: Cursor) -> Mark {
 
   time = read_time(edit input)
   left = read_cell(edit input)
-  Mark { time, left, right: read_cell(edit input) }
+  right = read_cell(edit input)
+  Mark { time, left, right, span_mm: read_length(edit input) }
 }
 
 fn read_marks(edit input: Cursor) -> List<Mark> {

@@ -5,7 +5,8 @@ fn sample() -> Recording {
     Frame { time: 128, readings: :changes([Change { cell_number: 1, pressure: 9 }]) },
   ]
   mat = Mat { columns: 2, rows: 1, cell_mm: 20, noise: 3 }
-  var recording = Recording(mat, frames, [Mark { time: 6, left: second, right: first }])
+  var recording =
+    Recording(mat, frames, [Mark { time: 6, left: second, right: first, span_mm: 100 }])
   recording.set_index([
     Strike { start: 5, end: 7, foot: :right, cell: second, peak: 300 },
     Strike { start: 6, end: none, foot: :uncertain, cell: first, peak: 4 },
@@ -15,7 +16,7 @@ fn sample() -> Recording {
 
 const mat_part: [u8] = [2, 1, 20, 3]
 const frames_part: [u8] = [1, 5, 2, 0, 0xac, 2, 2, 0x80, 1, 1, 1, 9, 0]
-const marks_part: [u8] = [1, 6, 1, 0, 0, 0]
+const marks_part: [u8] = [1, 6, 1, 0, 0, 0, 100]
 const index_part: [u8] = [3, 5, 8, 1, 1, 0, 0xac, 2, 6, 0, 2, 0, 0, 4]
 
 // Makes a file with a good signature and checksum around these parts.
@@ -54,9 +55,9 @@ test "a good checksum doesn't excuse bad contents" {
   expect decode(sealed([mat_part, [3]])) fails :malformed(9)  // An unknown kind of frame.
   expect decode(sealed([mat_part, [1, 5, 2, 0, 0x80, 0x80, 4]])) fails :malformed(13)  // 65,536.
   expect decode(sealed([mat_part, [1, 5, 0xff, 0xff, 0xff, 0xff, 0x7f]])) fails :malformed(16)
-  expect decode(sealed([mat_part, frames_part, marks_part, [0, 0]])) fails :malformed(29)
+  expect decode(sealed([mat_part, frames_part, marks_part, [0, 0]])) fails :malformed(30)
   expect decode(sealed([mat_part, [1, 5, 1, 0, 0], marks_part, [0]])) fails :flawed(:frame_off_mat)
-  expect decode(sealed([mat_part, frames_part, [1, 4, 1, 0, 0, 0], [0]])) fails :flawed(
+  expect decode(sealed([mat_part, frames_part, [1, 4, 1, 0, 0, 0, 100], [0]])) fails :flawed(
     :misplaced_mark
   )
   two_marks = concat([[2], marks_part[1..], marks_part[1..]])
@@ -65,7 +66,7 @@ test "a good checksum doesn't excuse bad contents" {
 
 test "an index that doesn't fit the recording is refused" {
   before = concat([mat_part, frames_part, marks_part])
-  expect decode(sealed([before, [2, 5, 8, 3, 1, 0, 1]])) fails :malformed(31)  // No such foot.
+  expect decode(sealed([before, [2, 5, 8, 3, 1, 0, 1]])) fails :malformed(32)  // No such foot.
   index: List<u8> = each(
     [2, 4, 8, 0, 1, 0, 1],                    // It starts before the recording.
     [2, 5, 6, 0, 1, 0, 1],                    // It ends as it starts.

@@ -39,7 +39,7 @@ pub fn mark_at(recording: Recording, time: Time) -> Mark? {
 
   follower = follow(recording, time, (_, _) => {})
   [stance] = follower.stances else return none
-  mark = Mark { time, left: stance.left[0], right: stance.right[0] }
+  mark = Mark { time, left: stance.left[0], right: stance.right[0], span_mm: stance.span_mm }
   is_faithful = Stance.marked(recording.mat, mark, follower.floor.contacts) == stance
   if mark.fits(recording.mat) and is_faithful { mark } else { none }
 }

@@ -49,6 +49,12 @@ test "a landing beside the only standing foot could be either, until the other s
   expect feet([mark(0, 0, 8)], ["1........", "1.1......", "1.1.....1"]) == "L?R"
 }
 
+test "if the heels stay up, a landing beside the standing foot is the other foot" {
+  step_beside = ["1.......", "1..1....", "...1....", "1..1...."]
+  expect feet([mark(0, 0, 7)], step_beside) == "L??"
+  expect feet([Mark { ..mark(0, 0, 7), span_mm: 100 }], step_beside) == "LRL"
+}
+
 test "a landing midway between two lifted feet is uncertain, and they can be found again" {
   start = [mark(0, 0, 4)]
   expect feet(start, [".....", "..1..", ".....", "..1.."]) == "??"

@@ -4,10 +4,10 @@ import io
 import system
 import ./amendment { Amendment, NoMark }
 import ./file_format
-import ./mat { Cell, Seconds, Time }
+import ./mat { Cell, Length, Seconds, Time }
 import ./mirror { Comparison, Percent }
 import ./passage
-import ./recording { Flaw, Mark, NotRecorded, Recording }
+import ./recording { Flaw, Mark, NotRecorded, Recording, heel_to_toe_mm }
 import ./report
 import ./tracing
 
@@ -24,7 +24,13 @@ type Command =
   | extract(recording: cli.File, Extract)  // save a passage as a new recording
 
 data At { at: Seconds }
-data Feet { at: Seconds, left: Cell, right: Cell }
+
+data Feet {
+  at: Seconds,
+  left: Cell,
+  right: Cell,
+  span_mm: Length = heel_to_toe_mm,  // from heel to toe, or about 100 if the heels stay up
+}
 
 data Compare {
   from: Seconds,               // a moment just before the step's first strike
@@ -102,8 +108,8 @@ fn run(command: Command) -> Text {
   match command {
     :info(file) => report.summary(load(file))
     :frame(file, options) => show_frame(load(file), options.at)
-    :mark(file, feet) => {
-      amend(file, :mark(Mark { time: feet.at.time, left: feet.left, right: feet.right }))
+    :mark(file, Feet { at, left, right, span_mm }) => {
+      amend(file, :mark(Mark { time: at.time, left, right, span_mm }))
       ""
     }
     :unmark(file, options) => {

@@ -88,11 +88,11 @@ test "marks are kept in order, and can be replaced and removed" with scenarios {
     expect run_command("mark in --at 0.02 --left 0,0 --right 1,0") == CommandResult {}
     expect run_command("mark in --at 0.01 --left 0,0 --right 1,0") == CommandResult {}
     expect run_command("mark in --at 0 --left 0,0 --right 2,0") == CommandResult {}
-    expect run_command("mark in --at 0.02 --left 2,0 --right 1,0") == CommandResult {}
+    expect run_command("mark in --at 0.02 --left 2,0 --right 1,0 --span-mm 90") == CommandResult {}
     expect run_command("unmark in --at 0.01") == CommandResult {}
     expect run_command("info in").stdout.lines().filter(line => line.starts_with("mark")) == [
-      "mark    0.000 s: left at 0,0, right at 2,0",
-      "mark    0.020 s: left at 2,0, right at 1,0",
+      "mark    0.000 s: left at 0,0, right at 2,0, span 250 mm",
+      "mark    0.020 s: left at 2,0, right at 1,0, span 90 mm",
     ]
   })
 }

@@ -1,5 +1,5 @@
 // A recording, and how the pressures at any time are rebuilt from it.
-import ./mat { Cell, Mat, Pressure, Time, seconds }
+import ./mat { Cell, Length, Mat, Pressure, Time, seconds }
 import ./strike { Strike }
 
 pub data Change { cell_number: u32, pressure: Pressure }
@@ -10,7 +10,16 @@ pub type Readings = full(List<Pressure>) | changes(List<Change>)
 pub data Frame { time: Time, readings: Readings }
 
 // Where someone says that the feet are. They're followed afresh from each mark.
-pub data Mark { time: Time, left: Cell, right: Cell }
+pub data Mark {
+  time: Time,
+  left: Cell,
+  right: Cell,
+  // How far apart the centers of one foot's contacts can be. It's the dancer's, and not the mat's.
+  span_mm: Length = heel_to_toe_mm,
+}
+
+// This is generous for an adult, since too short a span would take a heel for the other foot.
+pub const heel_to_toe_mm = 250
 
 pub table Flaw     | message: Str {
   no_opening_frame | "it doesn't begin with a full frame"

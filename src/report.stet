@@ -14,7 +14,8 @@ pub fn summary(recording: Recording) -> Text {
   out.add("time    {seconds(recording.start())} to {seconds(recording.end())} s\n")
   out.add("frames  {recording.frames.size}, {full_count} of them full\n")
   for mark in recording.marks {
-    out.add("mark    {seconds(mark.time)} s: left at {mark.left}, right at {mark.right}\n")
+    feet = "left at {mark.left}, right at {mark.right}, span {mark.span_mm} mm"
+    out.add("mark    {seconds(mark.time)} s: {feet}\n")
   }
 
   index = if recording.index is some(strikes) {

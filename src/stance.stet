@@ -1,11 +1,8 @@
 // The rules for telling which foot made a contact.
 import ./contacts { Contact }
-import ./mat { Cell, Mat }
+import ./mat { Cell, Length, Mat }
 import ./recording { Mark }
 import ./strike { Foot, agreed }
-
-// The centers of one foot's heel and toe are never farther apart than this.
-const shoe_length_mm = 250
 
 // The centers of two different feet are never this close.
 const shoe_width_mm = 80
@@ -22,27 +19,30 @@ pub data Stance {
   // The centers of each foot's contacts, as they were when it last had any.
   left: List<Cell>,
   right: List<Cell>,
+  span_mm: Length,  // From the latest mark.
 }
 
 // Gives each contact to the foot that's marked on it or beside it.
 pub fn Stance.marked(mat: Mat, mark: Mark, contacts: [Contact]) -> Stance {
   owners = contacts.map(contact => {
     (to_left, to_right) = (gap(mark.left, contact.cells), gap(mark.right, contact.cells))
-    is_near = is_within(mat, min(to_left, to_right), shoe_length_mm)
+    is_near = is_within(mat, min(to_left, to_right), mark.span_mm)
     if is_near { clearly_nearer(to_left, to_right) } else { Foot.uncertain }
   })
 
-  Stance { owners: [], left: [mark.left], right: [mark.right] }.moved(contacts, owners)
+  Stance { owners: [], left: [mark.left], right: [mark.right], span_mm: mark.span_mm }.moved(
+    contacts, owners,
+  )
 }
 
 // Returns the ways in which this stance could lead to the next frame's contacts. There are none if
 // it would take a third foot.
 pub fn Stance.successors(self, mat: Mat, contacts: [Contact]) -> List<Stance> {
   inherited = contacts.map(contact => @heir(mat, contact))
-  var ways = share_out(mat, contacts, inherited, cell => @likely_foot(mat, cell))
+  var ways = @share_out(mat, contacts, inherited, cell => @likely_foot(mat, cell))
 
   // If the likely foot can't be there, then nearness is no guide.
-  if ways.is_empty() { ways = share_out(mat, contacts, inherited, _ => :uncertain) }
+  if ways.is_empty() { ways = @share_out(mat, contacts, inherited, _ => :uncertain) }
   ways.map(owners => @moved(contacts, owners))
 }
 
@@ -57,13 +57,13 @@ fn Stance.heir(self, mat: Mat, contact: Contact) -> Foot {
 }
 
 // A foot that lands against the other makes no contact of its own. All that shows is that the
-// standing foot's contact grows, where the lifted one was or farther than a shoe reaches.
+// standing foot's contact grows, where the lifted one was or farther than one foot spans.
 fn Stance.may_be_joined(self, mat: Mat, standing: Foot, growth: Cell) -> Bool {
   if standing == :uncertain or @owners.has(standing.mirrored()) { return false }
   (to_left, to_right) = (gap(growth, @left), gap(growth, @right))
   to_standing = if standing == :left { to_left } else { to_right }
   clearly_nearer(to_left, to_right) == standing.mirrored()
-    or not is_within(mat, to_standing, shoe_length_mm)
+    or not is_within(mat, to_standing, @span_mm)
 }
 
 // Judges by where the feet were last seen, which is all that a mat can tell of a foot in the air.
@@ -78,9 +78,10 @@ fn Stance.likely_foot(self, mat: Mat, cell: Cell) -> Foot {
   nearer
 }
 
-// Returns each way to give the new landings to the feet, in which no foot is longer than a shoe.
+// Returns each way to give the new landings to the feet, in which neither spans too much.
 // It tries both feet wherever `likely_foot` is uncertain.
-fn share_out(
+fn Stance.share_out(
+  self,
   mat: Mat,
   contacts: [Contact],
   inherited: [Foot],
@@ -94,7 +95,7 @@ fn share_out(
       for foot in [Foot.left, :right] {
         if likely == foot.mirrored() { continue }
         spots = centers_of(foot, contacts, owners)
-        if spots.all(spot => is_within(mat, gap(contact.center, [spot]), shoe_length_mm)) {
+        if spots.all(spot => is_within(mat, gap(contact.center, [spot]), @span_mm)) {
           var way = copy owners
           way[i] = foot
           ways.push(way)
@@ -114,6 +115,7 @@ fn Stance.moved(self, contacts: [Contact], owners: [Foot]) -> Stance {
     owners,
     left: if left.is_empty() { @left } else { left },
     right: if right.is_empty() { @right } else { right },
+    span_mm: @span_mm,
   }
 }
 
@@ -137,8 +139,8 @@ fn gap(cell: Cell, others: [Cell]) -> Gap {
   squares.min() else panic("every foot and every contact is somewhere")
 }
 
-fn is_within(mat: Mat, distance: Gap, mm: u16) -> Bool {
-  distance <= Int(mm) * mm / (mat.cell_mm * mat.cell_mm)
+fn is_within(mat: Mat, distance: Gap, mm: Length) -> Bool {
+  distance <= mm * mm / (mat.cell_mm * mat.cell_mm)
 }
 
 // A foot is clearly nearer if the other is at least twice as far away.
