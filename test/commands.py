@@ -1,18 +1,39 @@
 #!/usr/bin/env python3
-"""Runs the built program on a recording that another writer made."""
-import os
-import subprocess
+"""Runs the built program on the sample, and checks its files with a separate reader."""
+import pathlib
+import shutil
 import sys
 
 sys.dont_write_bytecode = True
+import dancer
 import matfile
+from program import steps
 
+shutil.copy(pathlib.Path(__file__).parent / "../samples/reel.mat", "reel.mat")
+mat, frames = matfile.read("reel.mat")
 
-def steps(*arguments):
-    done = subprocess.run([os.environ["PROGRAM"], *arguments], capture_output=True, text=True)
-    assert done.returncode == 0, done.stderr
-    return done.stdout
+steps("mark", "reel.mat", *dancer.MARK)
+steps("index", "reel.mat")
+assert matfile.read("reel.mat") == (mat, frames), "marking or indexing changed a pressure"
 
+found = [line.split()[:4] for line in steps("strikes", "reel.mat")[1:]]
+assert found == [
+    [f"{s.start / 1000:.3f}", f"{(s.start + s.length) / 1000:.3f}", s.foot, f"{s.column},{s.row}"]
+    for s in dancer.flawed_reel()
+], found
 
-matfile.write("in.mat", (4, 3, 20, 5), [(0, {}), (1500, {5: 300})])
-assert "time    0.000 to 1.500 s" in steps("info", "in.mat")
+findings = steps("compare", "reel.mat", "--from", "1", "--to", "4")
+assert findings == [
+    " step  foot     due  foot   in the repeat",
+    "1.220  right  4.220  left   missing",
+    "2.220  left   5.220  right  late by 60 ms",
+    "3.400  left   6.400  right  weak, at 54% of the force",
+    "12 strikes in the step: 1 missing, 1 late, 1 weak, 0 uncertain",
+], findings
+
+# The passage starts between two frames, while a foot is down, and after the only mark.
+steps("extract", "reel.mat", "--from", "0.955", "--to", "7.2", "--out", "passage.mat")
+before = [pressures for time, _, pressures in frames if time <= 955][-1]
+inside = [frame for frame in frames if 955 < frame[0] <= 7200]
+assert matfile.read("passage.mat") == (mat, [(955, True, before)] + inside)
+assert steps("compare", "passage.mat", "--from", "1", "--to", "4") == findings

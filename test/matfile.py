@@ -27,3 +27,28 @@ def write(path, mat, moments, full_every=100):
     out += numbers(0, 0, 0)  # The end of the frames, no marks and no index.
     with open(path, "wb") as file:
         file.write(out + zlib.crc32(out).to_bytes(4, "big"))
+
+
+def read(path):
+    """Returns the mat, and each frame as (time, whether it's full, every cell's pressure)."""
+    with open(path, "rb") as file:
+        data = file.read()
+    assert data[:5] == b"STEP\1" and data[-4:] == zlib.crc32(data[:-4]).to_bytes(4, "big")
+    rest = iter(data[5:-4])
+
+    def number():
+        byte = next(rest)
+        return byte if byte < 128 else byte - 128 + 128 * number()
+
+    mat = (number(), number(), number(), number())
+    frames, pressures = [], None
+    while kind := number():
+        time, count = number(), number()
+        if kind == 1:
+            pressures = [number() for _ in range(count)]
+        else:
+            for _ in range(count):
+                cell = number()
+                pressures[cell] = number()
+        frames.append((time, kind == 1, list(pressures)))
+    return mat, frames
