@@ -12,7 +12,9 @@ pub fn summary(recording: Recording) -> Text {
   var out =
     "mat     {mat.columns} by {mat.rows} cells of {mat.cell_mm} mm, noise up to {mat.noise}\n"
   out.add("time    {seconds(recording.start())} to {seconds(recording.end())} s\n")
-  out.add("frames  {recording.frames.size}, {full_count} of them full\n")
+  out.add(
+    "frames  {recording.frames.size.with_commas()}, {full_count.with_commas()} of them full\n"
+  )
   for mark in recording.marks {
     feet = "left at {mark.left}, right at {mark.right}, span {mark.span_mm} mm"
     out.add("mark    {seconds(mark.time)} s: {feet}\n")
@@ -89,10 +91,10 @@ pub fn findings(comparison: Comparison) -> Text {
   }
 
   listing = if lines.size == 1 { "" } else { unicode.format_table(lines, [:right, :left, :right]) }
-  missing = all.count(finding => finding.outcome == :missing)
-  late = all.count(finding => finding.outcome is :repeated(repeat) and repeat.is_late)
-  weak = all.count(finding => finding.outcome is :repeated(repeat) and repeat.is_weak)
-  uncertain = all.count(finding => finding.outcome == :uncertain)
+  missing = all.count(finding => finding.outcome == :missing).with_commas()
+  late = all.count(finding => finding.outcome is :repeated(repeat) and repeat.is_late).with_commas()
+  weak = all.count(finding => finding.outcome is :repeated(repeat) and repeat.is_weak).with_commas()
+  uncertain = all.count(finding => finding.outcome == :uncertain).with_commas()
   total = all.size.with_noun("strike", "strikes")
   listing
     + "{total} in the step: {missing} missing, {late} late, {weak} weak, {uncertain} uncertain\n"
