@@ -84,6 +84,10 @@ test "a foot that lands against the other makes their strike uncertain" {
   expect feet([mark(0, 0, 19)], ["1...................", "1111111111111......."]) == "?"
 }
 
+test "if the heels stay up, a foot that lands against the other is noticed wherever it came from" {
+  expect feet([Mark { ..mark(0, 0, 8), span_mm: 80 }], ["21.......", "2111....."]) == "?"
+}
+
 test "a heel that's lowered away from the other foot's place is still one foot" {
   expect feet([mark(0, 3, 6)], ["...1..1", "...1...", "1111..."]) == "LR"
 }
@@ -108,6 +112,19 @@ test "too many explanations lose the feet" {
   expect feet(far, [rest, scatter, rest, tap]) == "???????"
 }
 
+test "explanations that pile up over several frames lose the feet too" {
+  (blank, row) = (".......", "..1.1..")
+  var recording = sketch.drawn([
+    [blank, blank, blank, blank, blank, blank, blank, blank, blank].join("/"),
+    [row, blank, row, blank, blank, blank, blank, blank, blank].join("/"),
+    [row, blank, row, blank, blank, blank, blank, blank, "1.....1"].join("/"),
+  ])
+  (left, right) = (Cell { column: 2, row: 8 }, Cell { column: 4, row: 8 })
+  recording.set_marks([Mark { time: 0, left, right, span_mm: 1000 }])
+  expect follow(recording, 10, (_, _) => {}).stances.size == 16
+  expect follow(recording, 20, (_, _) => {}).stances.is_empty()
+}
+
 test "neither foot is favored" (seed: u32) {
   var rng = random.new(seed)
   drawings = List.filled_by(
@@ -117,4 +134,37 @@ test "neither foot is favored" (seed: u32) {
   lines = drawings.map(drawing => drawing[..])
   swapped = feet([mark(0, 8, 3)], lines).replace("L", "x").replace("R", "L").replace("x", "R")
   expect feet([mark(0, 3, 8)], lines) == swapped
+}
+
+// The dancer goes anywhere but against the other foot, or to where it was while it's in the air.
+// Those are the two moves that README.md says a mat can't see.
+test "a wandering dancer's strike never gets the wrong foot" (seed: u32) {
+  var rng = random.new(seed), places = [4, 11], is_down = [false, false]
+  var drawings = List<Text>(), truth = ""
+  for _ in 0..60 {
+    drawings.push(
+      List
+        .filled_by(16, column => {
+          if [0, 1].any(foot => is_down[foot] and places[foot] == column) { "1" } else { "." }
+        })
+        .join("")
+    )
+
+    foot = rng.below(2)
+    if is_down[foot] {
+      is_down[foot] = false
+      continue
+    }
+
+    place = (places[foot] + rng.below(9) - 4).clamp(0, 15)
+    (to_own, to_other) = ((place - places[foot]).abs(), (place - places[1 - foot]).abs())
+    if to_other <= 1 or (not is_down[1 - foot] and 2 * to_other <= to_own) { continue }
+    places[foot] = place
+    is_down[foot] = true
+    truth.add(["L", "R"][foot])
+  }
+
+  found =
+    feet([Mark { ..mark(0, 4, 11), span_mm: each(80, 250) }], drawings.map(drawing => drawing[..]))
+  for i, foot in found.bytes { expect foot == '?' or foot == truth[i] }
 }

@@ -29,7 +29,7 @@ data Feet {
   at: Seconds,
   left: Cell,
   right: Cell,
-  span_mm: Length = heel_to_toe_mm,  // from heel to toe, or about 100 if the heels stay up
+  span_mm: Length = heel_to_toe_mm,  // from heel to toe, or 80 if the heels stay up
 }
 
 data Compare {

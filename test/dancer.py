@@ -14,7 +14,7 @@ FIGURE = [
     Strike(400, 330, "left", 28, 36, 1100),  # hop,
     Strike(620, 700, "right", 35, 36, 900),  # and step.
 ]
-MARK = ["--at", "0", "--left", "28,36", "--right", "35,36", "--span-mm", "100"]
+MARK = ["--at", "0", "--left", "28,36", "--right", "35,36", "--span-mm", "80"]
 
 
 def dance(seconds):
