@@ -141,12 +141,7 @@ fn put_index(edit out: List<u8>, index: List<Strike>?) {
 
   strikes = index else return put_number(edit out, 0)
   put_number(edit out, strikes.size + 1)
-  for i, strike in strikes {
-    invariant out
-      == old out + leb128.encoding(strikes.size + 1) + strikes[..i].flat_map(strike_bytes)
-
-    put_strike(edit out, strike)
-  }
+  for strike in strikes { put_strike(edit out, strike) }
 }
 
 fn read_index(edit input: Cursor) -> List<Strike>? {

@@ -301,11 +301,7 @@ fn put_frame(edit out: List<u8>, frame: Frame) {
 fn put_frames(edit out: List<u8>, frames: [Frame]) {
   claim out == old out + frames_bytes(frames)
 
-  for i, frame in frames {
-    invariant out == old out + frames[..i].flat_map(frame_bytes)
-
-    put_frame(edit out, frame)
-  }
+  for frame in frames { put_frame(edit out, frame) }
 
   put_number(edit out, end_of_frames)
 }

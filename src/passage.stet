@@ -55,7 +55,6 @@ fn frames_between(recording: Recording, from: Time, to: Time) -> List<Frame> {
     later_frames_are_ignored(source, first, from, cell)
     pressure_holds(source[..first], from, time, cell)
     same_frames_follow(frames[..1], source[..first], source[first..last], time, cell)
-    prove source[..first] + source[first..last] == source[..last]
     later_frames_are_ignored(source, last, time, cell)
   }
 

@@ -172,13 +172,7 @@ pub fn Frame.apply_to(self, edit pressures: [Pressure]) {
 
   match @readings {
     :full(all) => pressures.copy_from(all)
-    :changes(changes) => for i, change in changes {
-      invariant every number in 0..pressures.size {
-        pressures[number] == (last_change(changes[..i], number) else (old pressures)[number])
-      }
-
-      pressures[change.cell_number] = change.pressure
-    }
+    :changes(changes) => for change in changes { pressures[change.cell_number] = change.pressure }
   }
 }
 
@@ -188,12 +182,7 @@ pub fn Recording.pressures_at(self, time: Time) -> List<Pressure> {
   claim every number, pressure in result { pressure == pressure_at(@frames, time, number) }
 
   var pressures = List.filled(@mat.cell_count(), Pressure(0))
-  for i, frame in @frames {
-    invariant pressures.size == @mat.cell_count()
-    invariant every number, pressure in pressures {
-      pressure == pressure_at(@frames[..i], time, number)
-    }
-
+  for frame in @frames {
     if frame.time <= time { frame.apply_to(edit pressures) }
   }
 
