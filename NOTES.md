@@ -39,7 +39,7 @@ SPEC.md is a short brief, so these were decided without the owner.
 
 ### Comparing
 - The step is the strikes that start at or after `--from` and before `--to`. The repeat may come before it, but can't overlap it.
-- Early and extra strikes aren't listed. A strike on the wrong foot leaves the right one missing.
+- Early and extra strikes aren't listed. A strike that is repeated on the same foot is missing.
 - Strikes are paired in order, as many as can be, and then with the least total offset. If uncertain strikes would change a strike's partner, its finding is uncertain.
 - A strike that's down in the first frame, or is still down at the end and landed less than a window before it, is compared as an uncertain one.
 
