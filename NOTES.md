@@ -46,6 +46,7 @@ SPEC.md is a short brief, so these were decided without the owner.
 ### Files
 - A mark replaces one at the same time. Changing the marks renews the index, if there is one.
 - `strikes` and `compare` use the index if there is one, and otherwise work the strikes out.
+- `frame` shows only the rows and columns that have pressure, and one from each gap between them.
 - `extract` never replaces a file. A passage includes both of its ends, keeps the recording's clock and has no index.
 - A passage keeps the marks inside it, and starts with one of where the feet had got to, if a mark can say that exactly.
 - A file with a wrong checksum is refused whole, even if it's only cut short.

@@ -52,9 +52,9 @@ test "frame shows the rebuilt pressures and their contacts" with scenarios {
     sketch.drawn(["...../.....", ".9.../.....", ".9..1/.3..2", "...../....."], 1),
     () => {
       expect run_command("frame in --at 0.025") == printed([
-        "    1  2  3  4",
-        "0:  9  .  .  1",
-        "1:  3  .  .  2",
+        "    1  2  4",
+        "0:  9  .  1",
+        "1:  3  .  2",
         "contact at 1,0: 2 cells, force 12",
         "contact at 4,1: 1 cell, force 2",
       ])

@@ -52,13 +52,14 @@ fn pressure_grid(floor: Floor) -> Text {
     rows.push(cell.row)
   }
 
-  (some(left), some(right)) = (columns.min(), columns.max()) else return "no pressure\n"
+  if rows.is_empty() { return "no pressure\n" }
+  shown_columns = worth_showing(columns)
   var heading: List<Text> = [""]
-  for column in left..=right { heading.push("{column}") }
+  for column in shown_columns { heading.push("{column}") }
   var lines: List<List<Text>> = [heading]
-  for row in rows[0]..=rows[rows.size - 1] {
+  for row in worth_showing(rows) {
     var line: List<Text> = ["{row}:"]
-    for column in left..=right {
+    for column in shown_columns {
       pressure = floor.pressures[mat.number_of(Cell { column, row })]
       line.push(if pressure == 0 { "." } else { "{pressure}" })
     }
@@ -67,6 +68,15 @@ fn pressure_grid(floor: Floor) -> Text {
   }
 
   unicode.format_table(lines, List.filled(heading.size, unicode.Align.right))
+}
+
+// Keeps the rows or columns that have pressure, and one from each gap between them. Otherwise a
+// speck of noise in a far corner would fill the screen with dots.
+fn worth_showing(with_pressure: [Int]) -> List<Int> {
+  var shown = with_pressure.flat_map(line => [line, line + 1]).sorted()
+  shown.dedup()
+  _ = shown.pop()
+  shown
 }
 
 pub fn strike_list(strikes: [Strike]) -> Text {
