@@ -1,5 +1,5 @@
 // Helpers that make recordings for the other tests.
-import ./mat { Mat, Pressure, Time }
+import ./mat { Length, Mat, Pressure, Time }
 import ./recording { Change, Frame, Recording }
 
 // Records the mat as a real one would: a full frame, and then what has changed. Every fourth frame
@@ -25,18 +25,25 @@ pub fn record(mat: Mat, moments: [(Time, List<Pressure>)]) -> Recording {
   Recording(mat, frames)
 }
 
-// Makes a frame of each drawing, 10 ms apart, on cells of 50 mm. A drawing has a slash between its
-// rows, and a digit or a dot for each cell.
-pub fn drawn(drawings: [Str], noise: Pressure = 0) -> Recording {
+// Makes a frame of each drawing. A drawing has a slash between its rows, and for each cell a dot, a
+// digit, or a # for a pressure of 50.
+pub fn drawn(
+  drawings: [Str],
+  noise: Pressure = 0,
+  cell_mm: Length = 50,
+  frame_ms: Time = 10,
+) -> Recording {
   rows = drawings[0].split('/').list()
-  mat = Mat { columns: rows[0].size, rows: rows.size, cell_mm: 50, noise }
-  record(mat, List.filled_by(drawings.size, i => (Time(10 * i), pressures_in(drawings[i]))))
+  mat = Mat { columns: rows[0].size, rows: rows.size, cell_mm, noise }
+  record(mat, List.filled_by(drawings.size, i => (Time(frame_ms * i), pressures_in(drawings[i]))))
 }
 
 fn pressures_in(drawing: Str) -> List<Pressure> {
-  drawing.bytes
-    .filter(c => c != '/')
-    .map(c => if c == '.' { Pressure(0) } else { Pressure(c - '0') })
+  drawing.bytes.filter(c => c != '/').map(c => match c {
+    '.' => Pressure(0)
+    '#' => Pressure(50)
+    else => Pressure(c - '0')
+  })
 }
 
 // A toe on one cell for 40 ms.
