@@ -1,0 +1,170 @@
+// A simulated dancer whose feet touch and shuffle. She knows where they are, so these tests check
+// the answers against what she did, and share no rule with the code.
+import random
+import ./mat { Cell, Mat, Pressure, Time }
+import ./mirror { Comparison, Repeat }
+import ./passage
+import ./recording { Mark, Recording }
+import ./sketch
+import ./strike { Foot }
+import ./tracing
+
+// She stands on both toes and flattens her feet until they join, the right lands against the left,
+// the left lands against the right, or they're already touching when they're marked.
+type Meeting = joined | right_lands | left_lands | marked
+
+// Her feet stay side by side in one row. A toe is one cell, in the middle of a flat foot.
+type Dancer {
+  mat: Mat,
+  width: Size,  // Of a flat foot, in cells. It's odd.
+  left: Cell,   // Her left toe.
+  moments: List<(Time, List<Pressure>)> = [],
+  marks: List<Mark> = [],
+}
+
+// She moves up to this many cells in any direction.
+const reach = 8
+
+const home = Cell { column: 12, row: reach }
+
+// Her toes are 140, 200 or 150 mm apart.
+fn any_dancer() -> Dancer {
+  (cell_mm, width) = each((20, 7), (40, 5), (50, 3))
+  Dancer { mat: Mat { columns: 32, rows: 2 * reach + 1, cell_mm, noise: 0 }, width, left: home }
+}
+
+// The time of the next frame.
+fn Dancer.now(self) -> Time { 10 * @moments.size }
+
+fn Dancer.toe(self, foot: Foot) -> Cell {
+  if foot == :left { @left } else { Cell { ..@left, column: @left.column + @width } }
+}
+
+fn Dancer.flat(self, foot: Foot) -> List<Cell> {
+  toe = @toe(foot)
+  List.filled_by(@width, i => Cell { ..toe, column: toe.column - @width / 2 + i })
+}
+
+fn Dancer.together(self) -> List<Cell> { @flat(:left) + @flat(:right) }
+
+fn Dancer.press(edit self, cells: [Cell]) {
+  var pressures = List.filled(@mat.cell_count(), Pressure(0))
+  for cell in cells { pressures[@mat.number_of(cell)] = 1 }
+  @moments.push((@now(), pressures))
+}
+
+// Marks her feet in the next frame.
+fn Dancer.mark(edit self) {
+  @marks.push(Mark { time: @now(), left: @left, right: @toe(:right), span_mm: 80 })
+}
+
+// Taps each foot in turn where it is, and returns the time of the pause before.
+fn Dancer.tap(edit self, feet: [Foot]) -> Time {
+  start = @now()
+  for foot in feet {
+    @press([])
+    @press([@toe(foot)])
+  }
+
+  @press([])
+  start
+}
+
+fn Dancer.meet(edit self, meeting: Meeting) {
+  match meeting {
+    :joined => @press([@left, @toe(:right)])
+    :right_lands => @press(@flat(:left))
+    :left_lands => @press(@flat(:right))
+    :marked => @mark()
+  }
+
+  @press(@together())
+}
+
+// Returns whether she pressed a new cell over 80 mm from both of the places where her feet began.
+fn Dancer.shuffle(edit self, seed: u32) -> Bool {
+  var rng = random.new(seed), has_spread = false
+  starts = [@left, @toe(:right)]
+  (across, down) = (rng.below(3) - 1, rng.below(3) - 1)
+  for _ in 0..rng.below(reach + 1) {
+    before = @together()
+
+    // She mostly keeps her heading, and may turn back to where she began.
+    (x, y) = if rng.below(3) > 0 { (across, down) } else { (rng.below(3) - 1, rng.below(3) - 1) }
+    @left = Cell { column: @left.column + x, row: @left.row + y }
+    @press(@together())
+    for cell in @together() {
+      if not before.has(cell) and starts.all(start => @mm_between(cell, start) > 80.0) {
+        has_spread = true
+      }
+    }
+  }
+
+  has_spread
+}
+
+fn Dancer.mm_between(self, a: Cell, b: Cell) -> F64 {
+  (x, y) = ((a.column - b.column) * @mat.cell_mm, (a.row - b.row) * @mat.cell_mm)
+  F64(x * x + y * y).sqrt()
+}
+
+fn Dancer.recording(self) -> Recording {
+  var recording = sketch.record(@mat, @moments)
+  recording.set_marks(@marks)
+  recording
+}
+
+fn Dancer.feet_since(self, time: Time) -> List<Foot> {
+  tracing.find_strikes(@recording())
+    .filter(strike => strike.start > time)
+    .map(strike => strike.foot)
+}
+
+test "after a shuffle, no strike gets the wrong foot and an exact repeat has no fault" (seed: u32) {
+  var dancer = any_dancer()
+  dancer.mark()
+  from = dancer.tap([:right, :left])
+  to = dancer.now()
+  dancer.meet(each(Meeting.all))
+  _ = dancer.shuffle(seed)
+  repeat = dancer.tap([:left, :right])
+  expect dancer.feet_since(repeat) is [:left | :uncertain, :right | :uncertain]
+
+  recording = dancer.recording()
+  findings = Comparison {
+    strikes: tracing.find_strikes(recording),
+    recorded_from: recording.start(),
+    recorded_to: recording.end(),
+    from,
+    to,
+    repeat,
+    window_ms: 5,
+    late_ms: 0,
+    weak_percent: 100,
+  }.findings()
+
+  expect findings.size == 2
+  for finding in findings {
+    expect finding.outcome is :uncertain | :repeated(Repeat { is_late: false, is_weak: false, .. })
+  }
+}
+
+test "a shuffle loses the feet exactly when it spreads past 80 mm, and a mark finds them" (
+  seed: u32,
+) {
+  var dancer = any_dancer()
+  dancer.mark()
+  _ = dancer.tap([:right, :left])
+  dancer.meet(each(Meeting.all))
+  has_spread = dancer.shuffle(seed)
+
+  // Back where they began, nothing but the shuffle could put her feet in doubt.
+  dancer.left = home
+  parted = dancer.tap([:left, :right])
+  dancer.mark()
+  _ = dancer.tap([:right, :left])
+
+  (left, right) = if has_spread { (Foot.uncertain, Foot.uncertain) } else { (:left, :right) }
+  expect dancer.feet_since(parted) == [left, right, :right, :left]
+  expect passage.extract(dancer.recording(), parted, parted).marks.is_empty() == has_spread
+}
