@@ -9,7 +9,8 @@ pub data Contact {
   // The positions of the contacts in the frame before that it overlaps or touches. It continues
   // those, and if there are none it has just landed.
   parents: List<Size>,
-  growth: Cell?,  // The center of its cells that weren't pressed in the frame before.
+  new_cells: List<Cell>,  // Its cells that weren't pressed in the frame before.
+  growth: Cell?,          // The center of those.
 }
 
 // The mat, as of the latest frame.
@@ -93,13 +94,14 @@ fn Floor.add_contact(edit self, first: Cell) {
 
   parents.sort()
   parents.dedup()
-  fresh = cells.filter(cell => @earlier_labels[mat.number_of(cell)] is none)
-  growth: Cell? = if fresh.is_empty() { none } else { @center_of(fresh) }
+  new_cells = cells.filter(cell => @earlier_labels[mat.number_of(cell)] is none)
+  growth: Cell? = if new_cells.is_empty() { none } else { @center_of(new_cells) }
   @contacts.push(Contact {
     force: @force_on(cells),
     center: @center_of(cells),
     cells,
     parents,
+    new_cells,
     growth,
   })
 }

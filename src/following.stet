@@ -47,10 +47,10 @@ pub fn mark_at(recording: Recording, time: Time) -> Mark? {
 // The foot that makes the contact at this position in the latest frame.
 pub fn Follower.foot_of(self, contact: Size) -> Foot {
   claim if result != :uncertain {
-    @stances.size > 0 and every stance in @stances { stance.owners[contact] == result }
+    @stances.size > 0 and every stance in @stances { stance.owners[contact].foot == result }
   }
 
-  agreed(@stances.map(stance => stance.owners[contact]))
+  agreed(@stances.map(stance => stance.owners[contact].foot))
 }
 
 fn Follower.restart(edit self, mark: Mark) {
@@ -58,6 +58,13 @@ fn Follower.restart(edit self, mark: Mark) {
 }
 
 fn Follower.advance(edit self, frame: Frame) {
+  // Any one explanation can lose the feet, and no later frame finds them again.
+  claim every stance in old @stances {
+    if stance.is_outrun(@floor.mat, @floor.contacts) { @stances.is_empty() }
+  }
+
+  claim if old @stances.is_empty() { @stances.is_empty() }
+
   @floor.advance(frame)
   @stances = @next_stances() else []
 }

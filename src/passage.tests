@@ -53,6 +53,12 @@ test "a passage starts with a mark of where the feet have got to, unless that's 
   expect extract(recording, each(30, 40), 40).marks == []
 }
 
+test "a passage has no opening mark that would take something lying on the mat for the feet" {
+  recording = marked(["1.1.....1", ".1.1....1"], 0, 2)
+  expect extract(recording, 5, 10).marks.size == 1
+  expect extract(recording, 10, 10).marks == []
+}
+
 test "a passage has the same strikes as the whole, with the same feet if it has a mark" (
   seed: u32,
 ) {

@@ -2,7 +2,7 @@
 import ./contacts { Contact }
 import ./mat { Cell, Length, Mat }
 import ./recording { Mark }
-import ./strike { Foot, agreed }
+import ./strike { Foot }
 
 // The centers of two different feet are never this close.
 const shoe_width_mm = 80
@@ -12,10 +12,25 @@ pub const max_stances = 32
 
 pub data TooManyStances {}
 
+// What makes a contact. One that's shared may hold both feet. One that's neither's lay beyond the
+// span of both marked feet, and no foot has joined it since.
+pub table Owner | foot: Foot {
+  left          | :left
+  right         | :right
+  shared        | :uncertain
+  neither       | :uncertain
+}
+
+// The owner of a contact that's known to hold a foot.
+table owner_of(foot: Foot) -> Owner {
+  :left      => :left
+  :right     => :right
+  :uncertain => :shared
+}
+
 // One way to explain a frame's contacts.
 pub data Stance {
-  // For each contact, the foot that makes it. It's uncertain if that may be both, or neither.
-  owners: List<Foot>,
+  owners: List<Owner>,  // One for each contact.
   // The centers of each foot's contacts, as they were when it last had any.
   left: List<Cell>,
   right: List<Cell>,
@@ -27,7 +42,7 @@ pub fn Stance.marked(mat: Mat, mark: Mark, contacts: [Contact]) -> Stance {
   owners = contacts.map(contact => {
     (to_left, to_right) = (gap(mark.left, contact.cells), gap(mark.right, contact.cells))
     is_near = is_within(mat, min(to_left, to_right), mark.span_mm)
-    if is_near { clearly_nearer(to_left, to_right) } else { Foot.uncertain }
+    if is_near { owner_of(clearly_nearer(to_left, to_right)) } else { Owner.neither }
   })
 
   Stance { owners: [], left: [mark.left], right: [mark.right], span_mm: mark.span_mm }.moved(
@@ -38,6 +53,8 @@ pub fn Stance.marked(mat: Mat, mark: Mark, contacts: [Contact]) -> Stance {
 // Returns the ways in which this stance could lead to the next frame's contacts. There are none if
 // it would take a third foot.
 pub fn Stance.successors(self, mat: Mat, contacts: [Contact]) -> List<Stance> {
+  claim if succeeds { not @is_outrun(mat, contacts) }
+
   inherited = contacts.map(contact => @heir(mat, contact))
   var ways = @share_out(mat, contacts, inherited, cell => @likely_foot(mat, cell))
 
@@ -46,20 +63,43 @@ pub fn Stance.successors(self, mat: Mat, contacts: [Contact]) -> List<Stance> {
   ways.map(owners => @moved(contacts, owners))
 }
 
-// A contact keeps its foot. If it joins the contacts of both, they can't be told apart.
-fn Stance.heir(self, mat: Mat, contact: Contact) -> Foot {
-  claim if result != :uncertain {
+// Whether a shared contact has pressed a new cell over 80 mm from everywhere that either foot was
+// last seen or marked.
+pub spec fn Stance.is_outrun(self, mat: Mat, contacts: [Contact]) -> Bool {
+  any contact in contacts {
+    @heir(mat, contact) == :shared and any cell in contact.new_cells {
+      every spot in @left + @right { is_over_80_mm(mat, cell, spot) }
+    }
+  }
+}
+
+spec fn is_over_80_mm(mat: Mat, a: Cell, b: Cell) -> Bool {
+  (across, down) = (a.column - b.column, a.row - b.row)
+  (across * across + down * down) * (mat.cell_mm * mat.cell_mm) > 80 * 80
+}
+
+// A contact keeps its owner, and is shared if it joins those of different owners. A new landing is
+// neither's until it's given to a foot.
+fn Stance.heir(self, mat: Mat, contact: Contact) -> Owner {
+  claim if result != :shared {
     every parent in contact.parents { @owners[parent] == result }
   }
 
-  foot = agreed(contact.parents.map(parent => @owners[parent]))
-  if contact.growth is some(cell) and @may_be_joined(mat, foot, cell) { :uncertain } else { foot }
+  owner = @owners[contact.parents.first() else return :neither]
+  if contact.parents.any(parent => @owners[parent] != owner) { return :shared }
+  if contact.growth is some(cell) and @may_be_joined(mat, owner.foot, cell) {
+    :shared
+  } else {
+    owner
+  }
 }
+
+fn Stance.has_contact(self, foot: Foot) -> Bool { @owners.any(owner => owner.foot == foot) }
 
 // A foot that lands against the other makes no contact of its own. All that shows is that the
 // standing foot's contact grows, where the lifted one was or farther than one foot spans.
 fn Stance.may_be_joined(self, mat: Mat, standing: Foot, growth: Cell) -> Bool {
-  if standing == :uncertain or @owners.has(standing.mirrored()) { return false }
+  if standing == :uncertain or @has_contact(standing.mirrored()) { return false }
   (to_left, to_right) = (gap(growth, @left), gap(growth, @right))
   to_standing = if standing == :left { to_left } else { to_right }
   clearly_nearer(to_left, to_right) == standing.mirrored()
@@ -72,9 +112,9 @@ fn Stance.likely_foot(self, mat: Mat, cell: Cell) -> Foot {
   nearer = clearly_nearer(to_left, to_right)
 
   // Beside a standing foot, this could be its heel or toe, or the other foot crossing over.
-  may_be_standing = @owners.has(nearer) or @owners.has(:uncertain)
+  may_be_standing = @has_contact(nearer) or @has_contact(:uncertain)
   has_room = not is_within(mat, min(to_left, to_right), shoe_width_mm)
-  if may_be_standing and has_room and not @owners.has(nearer.mirrored()) { return :uncertain }
+  if may_be_standing and has_room and not @has_contact(nearer.mirrored()) { return :uncertain }
   nearer
 }
 
@@ -84,10 +124,10 @@ fn Stance.share_out(
   self,
   mat: Mat,
   contacts: [Contact],
-  inherited: [Foot],
+  inherited: [Owner],
   likely_foot: fn(Cell) -> Foot,
-) -> List<List<Foot>> {
-  var ways: List<List<Foot>> = [inherited]
+) -> List<List<Owner>> {
+  var ways: List<List<Owner>> = [inherited]
   for i, contact in contacts {
     if not contact.parents.is_empty() { continue }
     likely = likely_foot(contact.center)
@@ -97,7 +137,7 @@ fn Stance.share_out(
         spots = centers_of(foot, contacts, owners)
         if spots.all(spot => is_within(mat, gap(contact.center, [spot]), @span_mm)) {
           var way = copy owners
-          way[i] = foot
+          way[i] = owner_of(foot)
           ways.push(way)
         }
       }
@@ -109,7 +149,7 @@ fn Stance.share_out(
   ways
 }
 
-fn Stance.moved(self, contacts: [Contact], owners: [Foot]) -> Stance {
+fn Stance.moved(self, contacts: [Contact], owners: [Owner]) -> Stance {
   (left, right) = (centers_of(:left, contacts, owners), centers_of(:right, contacts, owners))
   Stance {
     owners,
@@ -119,10 +159,10 @@ fn Stance.moved(self, contacts: [Contact], owners: [Foot]) -> Stance {
   }
 }
 
-fn centers_of(foot: Foot, contacts: [Contact], owners: [Foot]) -> List<Cell> {
+fn centers_of(foot: Foot, contacts: [Contact], owners: [Owner]) -> List<Cell> {
   var centers = List<Cell>()
   for i, contact in contacts {
-    if owners[i] == foot { centers.push(contact.center) }
+    if owners[i].foot == foot { centers.push(contact.center) }
   }
 
   centers
