@@ -1,18 +1,11 @@
 # Notes
 
 ## Open questions
-SPEC.md is a short brief, so these were decided without the owner.
-
-- **What does the mat write?** No format or sample was given, so FORMAT.md invents one.
-- **Who marks the start?** A mark is a time and a cell for each foot, kept in the recording. The mat
-  may write it, or a teacher adds it afterward.
-- **Are two feet that touch one strike or two?** They make one continuous contact, so they're one
-  strike, and its foot is uncertain. A heel and a toe that never join are two strikes.
-- **How readily should a foot be named?** A doubt gives "uncertain", which can last until the next
-  mark. Hard-shoe steps with heel work may need many marks. The distances below need a real mat's
-  recordings to tune them.
-- **Where are the step and its repeat?** The user gives their times. They aren't searched for.
-- **How late is late, and how weak is weak?** The defaults are guesses, and each has an option.
+- **Is a foot last seen at its center, or in every cell that it pressed?** The 80 mm that a shared
+  contact may spread are measured from the centers of the foot's contacts, as the other distances are.
+  So a long foot that's put down flat against the other can lose the feet without moving on.
+- **Can the frame that a mark describes lose the feet?** It's taken that it can't, however wide its
+  contacts are, so that a mark always finds them. The next frame can.
 
 ## Rules that must always hold
 1. An extracted passage begins with a full frame, and has exactly the pressures that I recorded.
@@ -22,22 +15,33 @@ SPEC.md is a short brief, so these were decided without the owner.
 5. I'm told that a strike was missing, late or weak only if it was, and never on the word of an
    uncertain strike. One strike in my repeat never stands in for two in my step.
 6. A damaged recording is refused, and never read as some other dance.
+7. Once a shared contact spreads far enough to lose my feet, no strike names a foot until I mark
+   again, and I'm never told of a fault on the word of such a strike.
 
 ## Other rules
 ### Strikes
+- Two feet that touch make one strike, whose foot is uncertain. A heel and a toe that never join are two strikes.
 - Cells touch at a side or a corner. A contact continues any in the frame before that it overlaps or touches.
 - A contact's force is the sum of its pressures. A strike's peak is its greatest force at any time, not only on landing.
 - Whatever is down in the first frame is a strike that starts then.
 
 ### Feet
+- A mark is a time and a cell for each foot, kept in the recording. The mat may write it, or a teacher adds it afterward.
+- A mark between two frames describes the earlier one.
+- A doubt gives "uncertain", which can last until the next mark.
 - A strike has a foot only if it was that foot's from start to end, so one that began before the first mark, or that a later mark contradicts, is uncertain.
 - A mark gives each contact to a foot that's marked within the span of it, if the other is at least twice as far away.
 - A landing belongs to the foot that was last seen nearest, if the other was at least twice as far away. But a standing foot can't land beyond its span.
 - A landing over 80 mm from the only standing foot, and within its span, could be either foot, unless it's clearly nearer to where the other was.
 - A standing foot's contact becomes uncertain if, with the other foot up, it grows beyond its span or clearly nearer to where the other was.
-- Where either foot would fit, both explanations are kept. If there are over 32, or none because it would take a third foot, every strike is uncertain until the next mark.
+- Where either foot would fit, both explanations are kept. If there are over 32, or none because it would take a third foot, the feet are lost.
+- A contact is shared when it's uncertain because it may hold both feet: their contacts joined, one may have landed against the other, or a mark couldn't give it to either. So is a foot's contact that joins any uncertain one, and each part of a shared contact that comes apart.
+- The feet are lost when a shared contact presses a new cell more than 80 mm from everywhere that either foot was last seen or marked. A new cell is one that wasn't pressed in the frame before. The frame in which the contact becomes shared counts, and so does any one explanation. Exactly 80 mm loses nothing.
+- Something lying beyond the span of both marked feet isn't shared, and loses nothing, until a foot's contact joins it.
+- Once the feet are lost, every strike is uncertain until the next mark, and a passage that starts there has no opening mark.
 
 ### Comparing
+- The user gives the times of the step and its repeat. They aren't searched for.
 - The step is the strikes that start at or after `--from` and before `--to`. The repeat may come before it, but can't overlap it.
 - Early and extra strikes aren't listed. A strike that is repeated on the same foot is missing.
 - Strikes are paired in order, as many as can be, and then with the least total offset. If uncertain strikes would change a strike's partner, its finding is uncertain.

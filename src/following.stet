@@ -69,7 +69,8 @@ fn Follower.advance(edit self, frame: Frame) {
   @stances = @next_stances() else []
 }
 
-// Returns none if there are too many. Keeping just some would name a foot that the rest deny.
+// Returns none if any stance loses the feet, or if there are too many. Keeping just some would name
+// a foot that the rest deny.
 fn Follower.next_stances(self) -> List<Stance>? {
   var next = List<Stance>()
   for stance in @stances {

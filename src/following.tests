@@ -102,6 +102,40 @@ test "something that's lying far from the marked feet is neither" {
   expect feet([mark(0, 0, 3)], ["1..1......1", "1.........1", "1..1......1"]) == "LR?R"
 }
 
+test "a foot that touches something lying on the mat is lost if their contact spreads" {
+  start = [Mark { ..mark(0, 0, 3), span_mm: 80 }]
+  (apart, touching, after) = ("1..1.1..", "1..111..", "1..1....")
+  expect feet(start, [apart, touching, "........", after]) == "L?LR"
+  expect feet(start, [apart, touching, "1..1111.", "........", after]) == "????"
+}
+
+test "things that join each other, far from the feet, lose nothing" {
+  expect feet([mark(0, 0, 3)], ["1..1......1.1", "1.........111", "1..1......111"]) == "LR?R"
+}
+
+test "the frame in which the feet join can lose them" {
+  expect feet([mark(0, 0, 3)], ["1..1..", "11111.", "......", "1..1.."]) == "?LR"
+  expect feet([mark(0, 0, 3)], ["1..1..", "111111", "......", "1..1.."]) == "???"
+}
+
+test "each part of a shared contact is still shared when they come apart" {
+  expect feet([mark(0, 0, 3)], ["1111..", "1..1..", "1...1.", "1....1", "......", "1....."]) == "??"
+}
+
+test "one explanation is enough to lose the feet" {
+  // The second contact is the left heel or the right foot, so joining it may or may not be a touch.
+  start = [mark(0, 0, 12)]
+  (toe, both, rest) = ("1............", "1...1........", ".............")
+  expect feet(start, [toe, both, rest, toe]) == "L?L"
+  expect feet(start, [toe, both, "11111........", rest, toe]) == "??"
+}
+
+test "a mark in the frame where the feet are lost, or before the next, finds them" {
+  spread = ["1..1..", "111111", "......", "1..1.."]
+  expect feet([mark(0, 0, 3), mark(each(10, 19), 0, 3)], spread) == "?LR"
+  expect feet([mark(0, 0, 3), mark(9, 0, 3)], spread) == "???"
+}
+
 test "too many explanations lose the feet" {
   (blank, row) = ("......", "..1.1.")
   rest = [blank; 9].join("/")

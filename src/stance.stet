@@ -7,10 +7,13 @@ import ./strike { Foot }
 // The centers of two different feet are never this close.
 const shoe_width_mm = 80
 
+// A shared contact may press new cells this far from where a foot was last seen.
+const max_spread_mm = 80
+
 // With more ways than this to explain the contacts, the feet are lost.
 pub const max_stances = 32
 
-pub data TooManyStances {}
+pub data FeetLost {}
 
 // What makes a contact. One that's shared may hold both feet. One that's neither's lay beyond the
 // span of both marked feet, and no foot has joined it since.
@@ -51,11 +54,18 @@ pub fn Stance.marked(mat: Mat, mark: Mark, contacts: [Contact]) -> Stance {
 }
 
 // Returns the ways in which this stance could lead to the next frame's contacts. There are none if
-// it would take a third foot.
+// it would take a third foot. It fails if the feet are lost, whatever other stances there are.
 pub fn Stance.successors(self, mat: Mat, contacts: [Contact]) -> List<Stance> {
   claim if succeeds { not @is_outrun(mat, contacts) }
 
   inherited = contacts.map(contact => @heir(mat, contact))
+
+  // Neither foot is seen in a shared contact, so once it moves on, their last places are no guide.
+  for i, contact in contacts {
+    if inherited[i] != :shared { continue }
+    if not contact.new_cells.all(cell => @is_near_a_foot(mat, cell)) { fail FeetLost {} }
+  }
+
   var ways = @share_out(mat, contacts, inherited, cell => @likely_foot(mat, cell))
 
   // If the likely foot can't be there, then nearness is no guide.
@@ -74,8 +84,18 @@ pub spec fn Stance.is_outrun(self, mat: Mat, contacts: [Contact]) -> Bool {
 }
 
 spec fn is_over_80_mm(mat: Mat, a: Cell, b: Cell) -> Bool {
+  squared_distance(a, b) * (mat.cell_mm * mat.cell_mm) > 80 * 80
+}
+
+spec fn squared_distance(a: Cell, b: Cell) -> Int {
   (across, down) = (a.column - b.column, a.row - b.row)
-  (across * across + down * down) * (mat.cell_mm * mat.cell_mm) > 80 * 80
+  across * across + down * down
+}
+
+fn Stance.is_near_a_foot(self, mat: Mat, cell: Cell) -> Bool {
+  claim result == any spot in @left + @right { not is_over_80_mm(mat, cell, spot) }
+
+  is_within(mat, min(gap(cell, @left), gap(cell, @right)), max_spread_mm)
 }
 
 // A contact keeps its owner, and is shared if it joins those of different owners. A new landing is
@@ -143,7 +163,7 @@ fn Stance.share_out(
       }
     }
 
-    if ways.size > max_stances { fail TooManyStances {} }
+    if ways.size > max_stances { fail FeetLost {} }
   }
 
   ways
@@ -175,11 +195,16 @@ type Gap = Int where 0 <= it <= 1 << 33
 
 // The gap from a cell to the nearest of some others.
 fn gap(cell: Cell, others: [Cell]) -> Gap {
+  claim every other in others { result <= squared_distance(cell, other) }
+  claim any other in others { result == squared_distance(cell, other) }
+
   squares = others.map(other => (cell.column - other.column).pow(2) + (cell.row - other.row).pow(2))
   squares.min() else panic("every foot and every contact is somewhere")
 }
 
 fn is_within(mat: Mat, distance: Gap, mm: Length) -> Bool {
+  claim result == (distance * (mat.cell_mm * mat.cell_mm) <= mm * mm)
+
   distance <= mm * mm / (mat.cell_mm * mat.cell_mm)
 }
 
