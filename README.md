@@ -31,6 +31,13 @@ The last prints:
   can be. The default, 250, allows for heel and toe. Use 80 if the heels stay up, or a step beside
   the standing foot could be its heel, and will be uncertain.
 - **If the feet become uncertain** and stay so, add another mark there. `unmark` removes one.
+- **Feet that touch are followed only while they stay in place.** If their contact presses a new cell
+  more than 80 mm from everywhere that either was last seen or marked, the feet are lost, and every
+  strike is uncertain until the next mark. The same goes for a foot that touches something lying on
+  the mat. Add a mark where the feet have parted.
+- **An old index stays until it's renewed,** and one from an earlier version may name the wrong foot
+  after a touch. Run `steps index` again. Extract an old passage again too, since its opening mark
+  may be wrong.
 - **Put `--from` in the pause before the step's first strike.** The repeat is timed from `--to`, or
   from `--repeat` if it begins at another moment.
 - A strike is late if it's more than 30 ms behind, weak if it has under 70% of the force, and missing
@@ -38,7 +45,9 @@ The last prints:
 
 A mat can't see a foot in the air, so two moves can fool it. If both feet are up and one lands where
 the other was, it's taken for the other, until the next mark. And a foot that lands touching the
-other, within the span and away from its own last place, is taken for part of it.
+other, within the span and away from its own last place, is taken for part of it. Nor is it
+noticed when touching feet change places within the 80 mm, or when a foot lands straight against
+something lying on the mat.
 
 ## What's proved
 - Rebuilding a frame gives each cell its last recorded pressure.
@@ -51,12 +60,17 @@ other, within the span and away from its own last place, is taken for part of it
   is uncertain, and it stands in for no other. It's called late or weak exactly when it's past the limit.
 - A strike isn't called missing if it's uncertain, if an uncertain contact is on the mat when it's
   due, or if that time wasn't recorded.
+- If any one explanation has a shared contact, which may hold both feet, press a new cell past the
+  80 mm, the feet are lost in that frame. No later frame finds them without a mark, and no contact is
+  given a foot while they're lost.
 
 ## What's only tested
 - That the comparison finds the best pairs, and doesn't say "missing" or "uncertain" needlessly. The
   pairing is compared with a search of every pairing.
 - That each continuous contact is one strike, against a plain model, and that the index is up to date.
 - Which foot made a strike, on worked cases and simulated dancers. No real mat has been tried.
+- Which contacts are shared and which cells are new, that a touch in place loses nothing, and that
+  lost feet give uncertain strikes and no opening mark.
 - That a crash, a full disk or a second run leaves the old file or the new one.
 - That the bytes are those of FORMAT.md, against a separate reader and writer in test/.
 - The command line, and all that's printed.
