@@ -69,8 +69,8 @@ something lying on the mat.
   pairing is compared with a search of every pairing.
 - That each continuous contact is one strike, against a plain model, and that the index is up to date.
 - Which foot made a strike, on worked cases and simulated dancers. No real mat has been tried.
-- Which contacts are shared and which cells are new, that a touch in place loses nothing, and that
-  lost feet give uncertain strikes and no opening mark.
+- Which contacts are shared, which cells are new and where each foot was last seen. That a touch in
+  place loses nothing, and that lost feet give uncertain strikes and no opening mark.
 - That a crash, a full disk or a second run leaves the old file or the new one.
 - That the bytes are those of FORMAT.md, against a separate reader and writer in test/.
 - The command line, and all that's printed.
