@@ -31,10 +31,11 @@ The last prints:
   can be. The default, 250, allows for heel and toe. Use 80 if the heels stay up, or a step beside
   the standing foot could be its heel, and will be uncertain.
 - **If the feet become uncertain** and stay so, add another mark there. `unmark` removes one.
-- **Feet that touch are followed only while they stay in place.** If their contact presses a new cell
-  more than 80 mm from everywhere that either was last seen or marked, the feet are lost, and every
-  strike is uncertain until the next mark. The same goes for a foot that touches something lying on
-  the mat. Add a mark where the feet have parted.
+- **Feet that touch are easily lost.** If their contact presses a new cell more than 80 mm from
+  everywhere that either was last seen or marked, the feet are lost, and every strike is uncertain
+  until the next mark. That's measured from the centers of their contacts, so a flat sole of 80 by
+  240 mm that's put down against the other loses them without moving on. The same goes for a foot
+  that touches something lying on the mat. Add a mark where the feet have parted.
 - **An old index stays until it's renewed,** and one from an earlier version may name the wrong foot
   after a touch. Run `steps index` again. Extract an old passage again too, since its opening mark
   may be wrong.
@@ -69,8 +70,9 @@ something lying on the mat.
   pairing is compared with a search of every pairing.
 - That each continuous contact is one strike, against a plain model, and that the index is up to date.
 - Which foot made a strike, on worked cases and simulated dancers. No real mat has been tried.
-- Which contacts are shared, which cells are new and where each foot was last seen. That a touch in
-  place loses nothing, and that lost feet give uncertain strikes and no opening mark.
+- Which contacts are shared, which cells are new and where each foot was last seen. That a touch loses
+  nothing while its new cells stay within the 80 mm, and that lost feet give uncertain strikes and
+  no opening mark.
 - That a crash, a full disk or a second run leaves the old file or the new one.
 - That the bytes are those of FORMAT.md, against a separate reader and writer in test/.
 - The command line, and all that's printed.

@@ -16,7 +16,7 @@ type Meeting = joined | right_lands | left_lands | marked
 // Her feet stay side by side in one row. A toe is one cell, in the middle of a flat foot.
 type Dancer {
   mat: Mat,
-  width: Size,  // Of a flat foot, in cells. It's odd.
+  width: Size,  // Of a flat foot, in cells. `flat` needs it to be odd.
   left: Cell,   // Her left toe.
   moments: List<(Time, List<Pressure>)> = [],
   marks: List<Mark> = [],
@@ -167,4 +167,24 @@ test "a shuffle loses the feet exactly when it spreads past 80 mm, and a mark fi
   (left, right) = if has_spread { (Foot.uncertain, Foot.uncertain) } else { (:left, :right) }
   expect dancer.feet_since(parted) == [left, right, :right, :left]
   expect passage.extract(dancer.recording(), parted, parted).marks.is_empty() == has_spread
+}
+
+// A sole that's 80 mm wide and this many rows of 20 mm long, around a cell.
+fn sole(center: Cell, rows: Size) -> List<Cell> {
+  List.filled_by(4 * rows, i => {
+    Cell { column: center.column - 2 + i % 4, row: center.row - rows / 2 + i / 4 }
+  })
+}
+
+// The second case is the first open question in NOTES.md.
+test "soles that touch in place keep the feet if they're 120 mm long, and lose them at 240 mm" {
+  (rows, feet_after) = each((6, [Foot.left, :right]), (12, [Foot.uncertain, :uncertain]))
+  mat = Mat { columns: 32, rows: 2 * reach + 1, cell_mm: 20, noise: 0 }
+  var dancer = Dancer { mat, width: 4, left: home }
+  (left, right) = (sole(dancer.toe(:left), rows), sole(dancer.toe(:right), rows))
+  dancer.mark()
+  dancer.press(each(left, right))
+  dancer.press(left + right)
+  parted = dancer.tap([:left, :right])
+  expect dancer.feet_since(parted) == feet_after
 }
