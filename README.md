@@ -54,7 +54,9 @@ something lying on the mat.
 - Rebuilding a frame gives each cell its last recorded pressure.
 - Any passage within a recording can be extracted. It begins with a full frame, and has the same
   pressure as the recording in every cell at every millisecond.
-- What's written reads back exactly. Marking and indexing keep the mat and every frame.
+- What's written reads back exactly. Marking and indexing keep the mat, every frame and every mark
+  but the one that's named. The index that they save has just the strikes that would be worked out
+  from the saved marks, and only `index` adds one to a file that has none.
 - No file can crash or hang the reader, short of filling memory, and one whose checksum is wrong is
   refused.
 - Each strike of the step gets one finding. A repeat that's found is on the other foot, neither strike
@@ -68,7 +70,7 @@ something lying on the mat.
 ## What's only tested
 - That the comparison finds the best pairs, and doesn't say "missing" or "uncertain" needlessly. The
   pairing is compared with a search of every pairing.
-- That each continuous contact is one strike, against a plain model, and that the index is up to date.
+- That each continuous contact is one strike, against a plain model.
 - Which foot made a strike, on worked cases and simulated dancers. No real mat has been tried.
 - Which contacts are shared, which cells are new and where each foot was last seen. That a touch loses
   nothing while its new cells stay within the 80 mm, and that lost feet give uncertain strikes and

@@ -14,31 +14,61 @@ pub NoMark is Shown {
 
 // Returns the file's new contents. An index that it has is made again, so it's never out of date.
 pub fn Amendment.applied_to(self, file: [u8]) -> List<u8> {
-  // Nothing that the mat recorded is changed or lost.
   claim if succeeds {
     any saved: Recording {
-      file_format.stores(result, saved)
-        and saved.mat == file_format.decode(file).mat
-        and saved.frames == file_format.decode(file).frames
+      file_format.stores(result, saved) and @leads_to(file_format.decode(file), saved)
     }
   }
 
   var recording = file_format.decode(file)
   needs_index = self == :index or recording.index is not none
+  recording.set_marks(@marks_for(recording))
+  if needs_index { recording.set_index(tracing.find_strikes(recording)) }
+  file_format.encode(recording)
+}
+
+// Nothing that the mat recorded is changed or lost, and no mark but the one that's named. An index
+// has just the strikes that would be worked out, from the new marks, if there weren't one.
+spec fn Amendment.leads_to(self, was: Recording, saved: Recording) -> Bool {
+  saved.mat == was.mat
+    and saved.frames == was.frames
+    and (every mark: Mark { saved.marks.has(mark) == @leaves(was.marks, mark) })
+    and if self == :index or was.index is not none {
+      any bare: Recording {
+        (bare.mat, bare.frames, bare.marks) == (saved.mat, saved.frames, saved.marks)
+          and bare.index is none
+          and saved.index == tracing.find_strikes(bare)
+      }
+    } else {
+      saved.index is none
+    }
+}
+
+// Whether this is one of the marks afterward.
+spec fn Amendment.leaves(self, marks: [Mark], mark: Mark) -> Bool {
   match self {
-    :index => {}
+    :index => marks.has(mark)
+    :mark(added) => mark == added or (marks.has(mark) and mark.time != added.time)
+    :unmark(time) => marks.has(mark) and mark.time != time
+  }
+}
+
+fn Amendment.marks_for(self, recording: Recording) -> List<Mark> {
+  claim if succeeds {
+    every mark: Mark { result.has(mark) == @leaves(recording.marks, mark) }
+  }
+
+  match self {
+    :index => recording.marks
     :mark(mark) => {
       recording.check_has(mark.time)
       earlier = recording.marks.filter(other => other.time < mark.time)
       later = recording.marks.filter(other => other.time > mark.time)
-      recording.set_marks(earlier + [mark] + later)
+      earlier + [mark] + later
     }
     :unmark(time) => {
       if not recording.marks.any(mark => mark.time == time) { fail NoMark { time } }
-      recording.set_marks(recording.marks.filter(mark => mark.time != time))
+      recording.marks.filter(mark => mark.time != time)
     }
   }
-
-  if needs_index { recording.set_index(tracing.find_strikes(recording)) }
-  file_format.encode(recording)
 }

@@ -64,6 +64,10 @@ Compare is cli.Cli {
 
 Extract is cli.Cli { from as "--from TIME", to as "--to TIME", out as "-o --out" }
 
+// A file is only written by `amend`, which replaces it all at once, or under a name that's free.
+claim never uses files except [files.read, io.update, io.save_new]
+claim never uses io.update except [amend]
+
 const no_mark_hint = "The feet can't be followed until `steps mark` says where they start.\n"
 
 fn load(file: cli.File) -> Recording { file_format.decode(io.read(file.path())) }
