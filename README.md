@@ -61,6 +61,8 @@ something lying on the mat.
   refused.
 - Each strike of the step gets one finding. A repeat that's found is on the other foot, neither strike
   is uncertain, and it stands in for no other. It's called late or weak exactly when it's past the limit.
+- Of all the ways to pair one foot's due times with the other's strikes, the one that's used has the
+  most pairs, and then the least total offset.
 - A strike isn't called missing if it's uncertain, if an uncertain contact is on the mat when it's
   due, or if that time wasn't recorded.
 - If any one explanation has a shared contact, which may hold both feet, press a new cell past the
@@ -68,8 +70,7 @@ something lying on the mat.
   given a foot while they're lost.
 
 ## What's only tested
-- That the comparison finds the best pairs, and doesn't say "missing" or "uncertain" needlessly. The
-  pairing is compared with a search of every pairing.
+- That the comparison doesn't say "missing" or "uncertain" needlessly.
 - That each continuous contact is one strike, against a plain model.
 - Which foot made a strike, on worked cases and simulated dancers. No real mat has been tried.
 - Which contacts are shared, which cells are new and where each foot was last seen. That a touch loses

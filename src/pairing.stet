@@ -2,6 +2,9 @@
 //
 // Taking the nearest for each would go wrong in a treble, where a late strike is nearer to the next
 // one's time than to its own. So this aligns the two lists as a whole.
+
+part proofs/pairing
+
 import ./mat { Time }
 
 // The number of pairs, and then their total offset negated, so that a greater score is better.
@@ -15,6 +18,32 @@ fn Row.score(self, count: Size) -> Score { @scores[min(count, @last) - @first] }
 
 spec fn Row.is_window_of(self, time: Int, actual: [Time], window_ms: Time) -> Bool {
   @last <= actual.size and every at in @first..@last { (actual[at] - time).abs() <= window_ms }
+}
+
+// Whether each partner is within the window, and none is used twice. They may be in any order.
+spec fn is_pairing(due: [Int], actual: [Time], window_ms: Int, partners: [Size?]) -> Bool {
+  partners.size == due.size
+    and (every i, partner in partners {
+      if partner is some(at) {
+        at < actual.size and (actual[at] - due[i]).abs() <= window_ms
+      }
+    })
+    and (every j in 0..partners.size, i in 0..j {
+      partners[i] is none or partners[i] != partners[j]
+    })
+}
+
+spec fn score_of(due: [Int], actual: [Time], partners: [Size?]) -> (Int, Int) {
+  require partners.size <= due.size
+
+  if partners.size == 0 { return (0, 0) }
+  i = partners.size - 1
+  (before, last) = (score_of(due, actual, partners[..i]), worth(due[i], actual, partners[i]))
+  (before.0 + last.0, before.1 + last.1)
+}
+
+spec fn worth(due: Int, actual: [Time], partner: Size?) -> (Int, Int) {
+  if partner is some(at) and at < actual.size { (1, -(actual[at] - due).abs()) } else { (0, 0) }
 }
 
 // For each due time, returns the position of its actual time. It makes as many pairs as it can, and
@@ -32,16 +61,89 @@ pub fn pair(due: [Int], actual: [Time], window_ms: Time) -> List<Size?> {
     if result[i] is some(earlier) and result[j] is some(later) { earlier < later }
   }
 
+  // No other way has more pairs, or as many with less total offset.
+  claim every other: List<Size?> {
+    if is_pairing(due, actual, window_ms, other) {
+      score_of(due, actual, other) <= score_of(due, actual, result)
+    }
+  }
+
+  // A time in the window is only passed over for one that's at least as near.
+  claim every i, time in due {
+    every at in 0..actual.size {
+      if (actual[at] - time).abs() <= window_ms and not result.has(at) {
+        result[i] is some(chosen) and (actual[chosen] - time).abs() <= (actual[at] - time).abs()
+      }
+    }
+  }
+
   require due.is_sorted() and actual.is_sorted()
+
+  partners = best_pairing(due, actual, window_ms)
+  prove every other: List<Size?> {
+    if is_pairing(due, actual, window_ms, other) {
+      score_of(due, actual, other) <= score_of(due, actual, partners)
+    }
+  } by {
+    none_beats_best(due, actual, window_ms, other, actual.size)
+  }
+
+  prove every i in 0..due.size, at in 0..actual.size {
+    if (actual[at] - due[i]).abs() <= window_ms and not partners.has(at) {
+      partners[i] is some(chosen) and (actual[chosen] - due[i]).abs() <= (actual[at] - due[i]).abs()
+    }
+  } by {
+    none_beats_best(due, actual, window_ms, partners.with_item_at(i, at), actual.size)
+    score_of_change(due, actual, partners, i, at)
+  }
+
+  partners
+}
+
+// Reads the pairs off the table of scores, from the last to the first.
+fn best_pairing(due: [Int], actual: [Time], window_ms: Time) -> List<Size?> {
+  proved require are_sorted(due, actual)
+  claim is_pairing(due, actual, window_ms, result)
+  claim every j in 0..result.size, i in 0..j {
+    if result[i] is some(earlier) and result[j] is some(later) { earlier < later }
+  }
+
+  claim score_of(due, actual, result) == best(due, actual, window_ms, due.size, actual.size)
 
   rows = score_rows(due, actual, window_ms)
   var partners: List<Size?> = List.filled(due.size, none), count: Size = actual.size
+  proof no_pairs_score_nothing(due, actual, partners)
   for i in reverse 0..due.size {
+    spec made = score_of(due, actual, partners)
+    spec left = best(due, actual, window_ms, i, count)
+
+    invariant partners.size == due.size and count <= actual.size
+    invariant every k, partner in partners {
+      if partner is some(at) {
+        i <= k and count <= at < actual.size and (actual[at] - due[k]).abs() <= window_ms
+      }
+    }
+
+    invariant every j in 0..partners.size, k in 0..j {
+      if partners[k] is some(earlier) and partners[j] is some(later) { earlier < later }
+    }
+
+    invariant (made.0 + left.0, made.1 + left.1)
+      == best(due, actual, window_ms, due.size, actual.size)
+
     (above, row) = (rows[i], rows[i + 1])
+    prove above.is_best(due, actual, window_ms, i) and row.is_best(due, actual, window_ms, i + 1)
+    spec score = best(due, actual, window_ms, i + 1, count)
     count = min(count, row.last)
-    while count > row.first and row.score(count) == row.score(count - 1) { count -= 1 }
+    while count > row.first and row.score(count) == row.score(count - 1) {
+      invariant count <= row.last and best(due, actual, window_ms, i + 1, count) == score
+
+      count -= 1
+    }
+
     if count > row.first and row.score(count) != above.score(count) {
       count -= 1
+      proof score_of_change(due, actual, partners, i, count)
       partners[i] = count
     }
   }
@@ -50,23 +152,49 @@ pub fn pair(due: [Int], actual: [Time], window_ms: Time) -> List<Size?> {
 }
 
 fn score_rows(due: [Int], actual: [Time], window_ms: Time) -> List<Row> {
-  require actual.is_sorted()
+  proved require are_sorted(due, actual)
   claim result.size == due.size + 1
   claim every i, time in due { result[i + 1].is_window_of(time, actual, window_ms) }
+  claim every i, row in result { row.is_best(due, actual, window_ms, i) }
 
   var rows: List<Row> = [Row { first: 0, last: 0, scores: [(0, 0)] }]
-  for i, time in due {
-    first = actual.partition_point(other => other < time - window_ms)
-    last = actual.partition_point(other => other <= time + window_ms)
-    var scores: List<Score> = [rows[i].score(first)]
-    for at in first..last {
-      (pairs, offset) = rows[i].score(at)
-      paired = (pairs + 1, offset - (actual[at] - time).abs())
-      scores.push(max(paired, max(scores[at - first], rows[i].score(at + 1))))
-    }
+  for i in 0..due.size { rows.push(rows[i].next(due, actual, window_ms, i)) }
+  rows
+}
 
-    rows.push(Row { first, last, scores })
+// The row that takes in the due time at `i`.
+fn Row.next(self, due: [Int], actual: [Time], window_ms: Time, i: Size) -> Row {
+  proved require are_sorted(due, actual), i < due.size, @is_best(due, actual, window_ms, i)
+  claim result.is_window_of(due[i], actual, window_ms)
+  claim result.is_best(due, actual, window_ms, i + 1)
+
+  time = due[i]
+  first = actual.partition_point(other => other < time - window_ms)
+  last = actual.partition_point(other => other <= time + window_ms)
+  prove every at in last..actual.size { actual[at] > time + window_ms }
+  prove every count in 0..=first {
+    best(due, actual, window_ms, i + 1, count) == best(due, actual, window_ms, i, count)
+  } by {
+    early_times_are_no_use(due, actual, window_ms, i, count)
   }
 
-  rows
+  prove every count in last..=actual.size {
+    best(due, actual, window_ms, i + 1, count) == best(due, actual, window_ms, i + 1, last)
+  } by {
+    late_times_are_no_use(due, actual, window_ms, i + 1, last, count)
+  }
+
+  var scores: List<Score> = [@score(first)]
+  for at in first..last {
+    invariant scores.size == at - first + 1
+    invariant every count in first..=at {
+      scores[count - first] == best(due, actual, window_ms, i + 1, count)
+    }
+
+    (pairs, offset) = @score(at)
+    paired = (pairs + 1, offset - (actual[at] - time).abs())
+    scores.push(max(paired, max(scores[at - first], @score(at + 1))))
+  }
+
+  Row { first, last, scores }
 }
