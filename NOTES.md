@@ -6,6 +6,10 @@
   So a long foot that's put down flat against the other can lose the feet without moving on.
 - **Can the frame that a mark describes lose the feet?** It's taken that it can't, however wide its
   contacts are, so that a mark always finds them. The next frame can.
+- **Should something that lies on the mat put late and weak strikes in doubt?** The index can't tell it
+  from a shared contact, which may hide the real repeat. An uncertain contact that's down as both a
+  strike and its repeat land is taken to be lying there, and leaves "late" and "weak" standing. It
+  does turn "missing" into "uncertain".
 
 ## Rules that must always hold
 1. An extracted passage begins with a full frame, and has exactly the pressures that I recorded.
@@ -45,6 +49,7 @@
 - The step is the strikes that start at or after `--from` and before `--to`. The repeat may come before it, but can't overlap it.
 - Early and extra strikes aren't listed. A strike that is repeated on the same foot is missing.
 - Strikes are paired in order, as many as can be, and then with the least total offset. If uncertain strikes would change a strike's partner, its finding is uncertain.
+- A strike isn't called late or weak if its real repeat could be as near to the due time as the one that was found: if an uncertain contact is on the mat then, or some of that time wasn't recorded. For "missing", that goes for the whole window.
 - A strike that's down in the first frame, or is still down at the end and landed less than a window before it, is compared as an uncertain one.
 
 ### Files

@@ -180,6 +180,20 @@ test "compare finds no fault until the feet are marked" with scenarios {
   })
 }
 
+test "a repeat that lands against the standing foot isn't called late for a tap after it"
+    with scenarios {
+  (rest, right, left, both) = ("....", "...#", "#...", "####")
+  dance = [rest, right, rest, right, right, right, right, both, rest, left, rest]
+  with_recording(sketch.drawn(dance, frame_ms: 50), () => {
+    mark_toes("0", 0, 3)
+    expect run_command("compare in --from 0 --to 0.1 --repeat 0.3") == printed([
+      " step  foot     due  foot  in the repeat",
+      "0.050  right  0.350  left  uncertain",
+      "1 strike in the step: 0 missing, 0 late, 0 weak, 1 uncertain",
+    ])
+  })
+}
+
 table Mistake    | arguments: Str                   | message: Str {
   backward       | "--from 2 --to 2"                | "--from has to be before --to"
   overlap_after  | "--from 1 --to 2 --repeat 1.999" | "the repeat overlaps the step"

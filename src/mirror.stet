@@ -44,9 +44,10 @@ pub fn Comparison.findings(self) -> List<Finding> {
   }
 
   (left, right) = (@pairings(:left), @pairings(:right))
+  doubtful = @strikes.filter(strike => not @is_sure(strike))
   @positions_where(strike => @is_in_step(strike)).map(position => {
     pairings = if @strikes[position].foot == :left { left } else { right }
-    Finding { position, outcome: @outcome(position, pairings) }
+    Finding { position, outcome: @outcome(position, pairings, doubtful) }
   })
 }
 
@@ -93,26 +94,44 @@ fn Comparison.pairings(self, foot: Foot) -> Pairings {
   Pairings { sure: @partners(foot, false), possible: @partners(foot, true) }
 }
 
-fn Comparison.outcome(self, position: Size, pairings: Pairings) -> Outcome {
+fn Comparison.outcome(self, position: Size, pairings: Pairings, doubtful: [Strike]) -> Outcome {
   strike = @strikes[position]
   partner = pairings.sure[position]
   if not @is_sure(strike) or partner != pairings.possible[position] { return :uncertain }
-  due = @due(strike)
-  at = partner else return if @could_hide_strike(due) { :uncertain } else { :missing }
-  :repeated(Repeat {
-    position: at,
-    is_late: @strikes[at].start - due > @late_ms,
-    is_weak: 100 * @strikes[at].peak < @weak_percent * strike.peak,
-  })
+  outcome: Outcome = if partner is some(at) { :repeated(@repeat_of(strike, at)) } else { :missing }
+  if outcome is :repeated(Repeat { is_late: false, is_weak: false, .. }) { return outcome }
+  again = partner.map(at => @strikes[at])
+  if @could_hide_repeat(strike, again, doubtful) { :uncertain } else { outcome }
 }
 
-// A strike leaves no sign of its own if it's outside the recording, or if it lands against a
-// contact that may be both feet.
-fn Comparison.could_hide_strike(self, due: Int) -> Bool {
-  (earliest, latest) = (due - @window_ms, due + @window_ms)
+fn Comparison.repeat_of(self, strike: Strike, position: Size) -> Repeat {
+  again = @strikes[position]
+  Repeat {
+    position,
+    is_late: again.start - @due(strike) > @late_ms,
+    is_weak: 100 * again.peak < @weak_percent * strike.peak,
+  }
+}
+
+// Whether the real repeat could be as near to its time as the one that was found, or anywhere in
+// the window if none was. It leaves no sign of its own if it's outside the recording, or if it
+// lands against a contact that may be both feet.
+fn Comparison.could_hide_repeat(self, strike: Strike, again: Strike?, doubtful: [Strike]) -> Bool {
+  due = @due(strike)
+  reach = if again is some(found) { (found.start - due).abs() } else { @window_ms }
+  (earliest, latest) = (due - reach, due + reach)
   if earliest <= @recorded_from or latest > @recorded_to { return true }
-  @strikes.any(strike => {
-    strike.foot == :uncertain and strike.start <= latest and (strike.end else latest + 1) > earliest
+  doubtful.any(other => {
+    if other.foot != :uncertain {
+      return other.foot != strike.foot and earliest <= other.start <= latest
+    }
+
+    // What lies there while each foot strikes elsewhere isn't taken for the feet. Otherwise one
+    // stuck cell would excuse every late or weak strike.
+    is_lying = again is some(found)
+      and other.is_down_during(strike.start, strike.start)
+      and other.is_down_during(found.start, found.start)
+    other.is_down_during(earliest, latest) and not is_lying
   })
 }
 

@@ -84,6 +84,42 @@ test "a strike may be hidden in a long contact of both feet" {
   expect verdicts([tap(1500, :right), together]) == "?"
 }
 
+test "a strike isn't late or weak if its real repeat may be hidden in a contact of both feet" {
+  (step, extra) = (tap(1500, :right), each(tap(2600, :left), tap(2400, :left, 1)))
+  expect verdicts([step, extra, Strike { ..tap(2100, :uncertain), end: 2401 }]) == "?"
+  expect verdicts([step, extra, Strike { ..tap(2100, :uncertain), end: 2400 }])
+    == verdicts([step, extra])
+}
+
+test "nor if a nearer uncertain strike could be paired with another" {
+  (step, late) = (tap(1500, :right), tap(2560, :left))
+  expect verdicts([tap(1480, :uncertain), step, tap(2490, :uncertain), late]) == "? ?"
+}
+
+test "nor if a nearer repeat wouldn't have been recorded" {
+  ending = comparing([tap(1500, :right), tap(2400, :left, 1)])
+  expect Comparison { ..ending, recorded_to: 2599 }.verdicts() == "?"
+  expect Comparison { ..ending, recorded_to: 2600 }.verdicts() == "weak"
+
+  opening = Comparison { ..comparing([tap(1100, :right), tap(160, :left)]), repeat: 0 }
+  expect Comparison { ..opening, recorded_from: 40 }.verdicts() == "?"
+  expect Comparison { ..opening, recorded_from: 39 }.verdicts() == "late"
+}
+
+test "something that lies on the mat through a strike and its repeat doesn't excuse it" {
+  (step, late) = (tap(1500, :right), tap(2560, :left, 1))
+  lying = Strike { ..tap(900, :uncertain), end: each(Time.of(2561), none) }
+  expect verdicts([lying, step, late]) == "late+weak"
+  expect verdicts([Strike { ..lying, end: 2560 }, step, late]) == "?"
+  expect verdicts([Strike { ..lying, start: 1501 }, step, late]) == "? ?"
+}
+
+test "a strike isn't missing if one that the end cut short could be its repeat" {
+  cut_short = Strike { ..tap(2600, :left), end: none }
+  step = [tap(1500, :right), tap(1600, :uncertain)]
+  expect Comparison { ..comparing(step + [cut_short]), recorded_to: 2700 }.verdicts() == "? ?"
+}
+
 test "the ends of the recording are no evidence of a fault" {
   step = tap(1500, :right)
   just_landed = Strike { ..tap(2600, :left, 1), end: none }
