@@ -86,12 +86,21 @@ fn Comparison.is_sure(self, strike: Strike) -> Bool {
   strike.foot != :uncertain and strike.start > @recorded_from and not is_cut_short
 }
 
+// Some strikes of the step, and the strikes that could repeat them, by their positions in
+// `strikes`.
+data Candidates { step: List<Size>, others: List<Size> }
+
 // For each position in `strikes`, the position of its repeat. One foot's strikes are paired twice,
 // without the doubtful strikes and with them, to find out whether those make a difference.
-data Pairings { sure: List<Size?>, possible: List<Size?> }
+data Pairings { sure: List<Size?>, possible: List<Size?>, candidates: Candidates }
 
 fn Comparison.pairings(self, foot: Foot) -> Pairings {
-  Pairings { sure: @partners(foot, false), possible: @partners(foot, true) }
+  candidates = @candidates(foot, true)
+  Pairings {
+    sure: @partners(@candidates(foot, false)),
+    possible: @partners(candidates),
+    candidates,
+  }
 }
 
 fn Comparison.outcome(self, position: Size, pairings: Pairings, doubtful: [Strike]) -> Outcome {
@@ -100,8 +109,9 @@ fn Comparison.outcome(self, position: Size, pairings: Pairings, doubtful: [Strik
   if not @is_sure(strike) or partner != pairings.possible[position] { return :uncertain }
   outcome: Outcome = if partner is some(at) { :repeated(@repeat_of(strike, at)) } else { :missing }
   if outcome is :repeated(Repeat { is_late: false, is_weak: false, .. }) { return outcome }
-  again = partner.map(at => @strikes[at])
-  if @could_hide_repeat(strike, again, doubtful) { :uncertain } else { outcome }
+  is_in_doubt = @could_hide_repeat(strike, partner.map(at => @strikes[at]), doubtful)
+    or @could_shift(position, partner, pairings.candidates)
+  if is_in_doubt { :uncertain } else { outcome }
 }
 
 fn Comparison.repeat_of(self, strike: Strike, position: Size) -> Repeat {
@@ -135,14 +145,71 @@ fn Comparison.could_hide_repeat(self, strike: Strike, again: Strike?, doubtful: 
   })
 }
 
-// Pairs the step's strikes on this foot with strikes on the other.
-fn Comparison.partners(self, foot: Foot, includes_doubtful: Bool) -> List<Size?> {
+// Whether just some of the doubtful strikes would give this strike another partner. All of them
+// together may not, since they can pair with each other, or pull in opposite directions.
+fn Comparison.could_shift(self, position: Size, partner: Size?, candidates: Candidates) -> Bool {
+  run = @run_around(position, candidates)
+  if (run.step + run.others).all(at => @is_sure(@strikes[at])) { return false }
+
+  // A missing strike has its best chance with every doubtful repeat, and no doubtful rival.
+  found = partner else return @partner_in(run, position, _ => false, _ => true) is not none
+
+  // Later rivals and earlier repeats pull its partner one way, and the rest pull it the other.
+  @partner_in(run, position, at => at > position, at => at < found) != partner
+    or @partner_in(run, position, at => at < position, at => at > found) != partner
+}
+
+// The candidates that can affect this strike: its run of the step, in which each strike's window
+// overlaps the next one's, and what's in those windows.
+fn Comparison.run_around(self, position: Size, candidates: Candidates) -> Candidates {
+  step = candidates.step
+  var first = step.partition_point(at => at < position), last = first
+  while first > 0 and @are_rivals(step[first - 1], step[first]) { first -= 1 }
+  while last + 1 < step.size and @are_rivals(step[last], step[last + 1]) { last += 1 }
+  earliest = @due(@strikes[step[first]]) - @window_ms
+  latest = @due(@strikes[step[last]]) + @window_ms
+  from = candidates.others.partition_point(at => @strikes[at].start < earliest)
+  to = candidates.others.partition_point(at => @strikes[at].start <= latest)
+  Candidates { step: step[first..=last], others: candidates.others[from..to] }
+}
+
+fn Comparison.are_rivals(self, earlier: Size, later: Size) -> Bool {
+  @strikes[later].start - @strikes[earlier].start <= 2 * @window_ms
+}
+
+// This strike's partner, if the run has only the doubtful strikes that these two tests pick.
+fn Comparison.partner_in(
+  self,
+  run: Candidates,
+  position: Size,
+  has_rival: pure fn(Size) -> Bool,
+  has_repeat: pure fn(Size) -> Bool,
+) -> Size? {
+  step = run.step.filter(at => @is_sure(@strikes[at]) or has_rival(at))
+  others = run.others.filter(at => @is_sure(@strikes[at]) or has_repeat(at))
+  pairs = @pair(step, others)
+  pairs[step.find(position) else panic("a sure strike is in its own run")].map(at => others[at])
+}
+
+// The step's strikes on this foot, and the strikes on the other.
+fn Comparison.candidates(self, foot: Foot, includes_doubtful: Bool) -> Candidates {
+  Candidates {
+    step: @positions_where(strike => {
+      @is_in_step(strike) and @takes_part(strike, foot, includes_doubtful)
+    }),
+    others: @positions_where(strike => {
+      not @is_in_step(strike) and @takes_part(strike, foot.mirrored(), includes_doubtful)
+    }),
+  }
+}
+
+fn Comparison.partners(self, candidates: Candidates) -> List<Size?> {
+  proved require @has_in_order(candidates.step) and @has_in_order(candidates.others)
   claim result.size == @strikes.size
   claim every i, partner in result {
     if partner is some(at) {
-      at < @strikes.size
-        and not @is_in_step(@strikes[at])
-        and @takes_part(@strikes[at], foot.mirrored(), includes_doubtful)
+      candidates.step.has(i)
+        and candidates.others.has(at)
         and (@strikes[at].start - @due(@strikes[i])).abs() <= @window_ms
     }
   }
@@ -151,14 +218,8 @@ fn Comparison.partners(self, foot: Foot, includes_doubtful: Bool) -> List<Size?>
     if result[i] is some(at) and result[j] == at { i == j }
   }
 
-  step =
-    @positions_where(strike => @is_in_step(strike) and @takes_part(strike, foot, includes_doubtful))
-  others = @positions_where(strike => {
-    not @is_in_step(strike) and @takes_part(strike, foot.mirrored(), includes_doubtful)
-  })
-
-  due = step.map(position => @due(@strikes[position]))
-  pairs = pairing.pair(due, others.map(position => @strikes[position].start), @window_ms)
+  (step, others) = (candidates.step, candidates.others)
+  pairs = @pair(step, others)
   var partners: List<Size?> = List.filled(@strikes.size, none)
   for i, pair in pairs {
     invariant every position, partner in partners {
@@ -173,6 +234,16 @@ fn Comparison.partners(self, foot: Foot, includes_doubtful: Bool) -> List<Size?>
   }
 
   partners
+}
+
+spec fn Comparison.has_in_order(self, positions: [Size]) -> Bool {
+  (every position in positions { position < @strikes.size })
+    and (every j in 0..positions.size, i in 0..j { positions[i] < positions[j] })
+}
+
+inline fn Comparison.pair(self, step: [Size], others: [Size]) -> List<Size?> {
+  due = step.map(position => @due(@strikes[position]))
+  pairing.pair(due, others.map(position => @strikes[position].start), @window_ms)
 }
 
 fn Comparison.takes_part(self, strike: Strike, foot: Foot, includes_doubtful: Bool) -> Bool {

@@ -1,3 +1,4 @@
+import random
 import ./mat { Cell }
 
 fn tap(start: Time, foot: Foot, peak: Size = 100) -> Strike {
@@ -79,6 +80,17 @@ test "an uncertain strike that makes no difference is ignored" {
   expect verdicts([tap(1500, :right), tap(2330, :uncertain), tap(2651, :uncertain)]) == "missing"
 }
 
+test "a fault is uncertain if just some of the uncertain strikes would change its partner" {
+  // If only the one in the step was the right foot's, then it has this repeat, and is early.
+  (step, late) = (tap(1480, :right), tap(2580, :left))
+  expect verdicts([step, tap(1630, :uncertain), late, tap(2710, :uncertain)]) == "? ?"
+
+  // If only the one in the repeat was the left foot's, then the whole treble is there.
+  treble = [tap(1400, :right), tap(1500, :right), tap(1600, :right)]
+  again = [tap(2500, :left), tap(2600, :left), tap(2700, :uncertain)]
+  expect verdicts(treble + [tap(1700, :uncertain)] + again) == "? ok ok ?"
+}
+
 test "a strike may be hidden in a long contact of both feet" {
   together = Strike { ..tap(2100, :uncertain), end: each(Time.of(2351), none) }
   expect verdicts([tap(1500, :right), together]) == "?"
@@ -147,4 +159,55 @@ test "in an exact repeat, just the strikes that were left out are missing" (note
   again = kept.map(note => tap(2000 + 50 * note.beat, note.foot().mirrored()))
   expect verdicts(danced + again)
     == step.map(note => if note.is_left_out { "missing" } else { "ok" }).join(" ")
+}
+
+// A crowded step and its repeat, in which up to four strikes are uncertain. Times often tie.
+fn crowded_dance(seed: u32) -> Comparison {
+  var rng = random.new(seed), strikes = List<Strike>(), doubts = 0
+  (count, beats) = (2 + rng.below(13), 4 + rng.below(17))
+  for i in 0..count {
+    is_in_step = i % 2 == 0
+    var foot: Foot = if is_in_step == (rng.below(6) > 0) { :right } else { :left }
+    if doubts < 4 and rng.below(3) == 0 {
+      foot = :uncertain
+      doubts += 1
+    }
+
+    start = (if is_in_step { 1000 } else { 2000 }) + 40 * rng.below(beats)
+    strikes.push(tap(start, foot, 50 + rng.below(51)))
+  }
+
+  comparing(strikes)
+}
+
+// The same dance, for each way that its uncertain strikes could really have been.
+fn Comparison.resolutions(self) -> List<Comparison> {
+  at = @strikes.find_where(strike => strike.foot == :uncertain) else return [self]
+  [Foot.left, :right].flat_map(foot => {
+    var resolved = copy self
+    resolved.strikes[at].foot = foot
+    resolved.resolutions()
+  })
+}
+
+test "a fault stands whichever feet made the uncertain strikes, and no doubt is needless" (
+  seed: u32,
+) {
+  dance = crowded_dance(seed)
+  truths = dance.resolutions().map(resolved => resolved.findings())
+  for i, finding in dance.findings() {
+    match finding.outcome {
+      :repeated(Repeat { is_late: false, is_weak: false, .. }) => {}
+      :repeated(_) | :missing => expect truths.all(truth => truth[i] == finding)
+      :uncertain => {
+        strike = dance.strikes[finding.position]
+        due = strike.start + 1000
+        expect strike.foot == :uncertain
+          or truths.any(truth => truth[i] != truths[0][i])
+          or dance.strikes.any(other => {
+            other.foot == :uncertain and due - 170 < other.start <= due + 150
+          })
+      }
+    }
+  }
 }
