@@ -59,18 +59,27 @@ something lying on the mat.
   from the saved marks, and only `index` adds one to a file that has none.
 - No file can crash or hang the reader, short of filling memory, and one whose checksum is wrong is
   refused.
-- Each strike of the step gets one finding. A repeat that's found is on the other foot, neither strike
-  is uncertain, and it stands in for no other. It's called late or weak exactly when it's past the limit.
+- Each strike of the step gets one finding. A repeat that's found is on the other foot, and stands in
+  for no other. It's called late or weak exactly when it's past the limit.
+- A strike is *doubtful* if it's uncertain, or if the recording's start or end cut it short. A doubtful
+  strike is never given a fault, or used as a repeat.
+- A strike isn't called missing if part of its window wasn't recorded, if an uncertain contact is on
+  the mat then, or if a doubtful strike on the other foot lands then. Nor is it called late or weak if
+  any of those is as near to the due time as its repeat. The exception is an uncertain contact that's
+  down as both the strike and its repeat land, which is taken for something lying on the mat.
+- A strike is only called missing, or given a repeat when a nearer one would do, if each one that's
+  passed over stands in for another strike, or is within reach of one whose finding is uncertain.
 - Of all the ways to pair one foot's due times with the other's strikes, the one that's used has the
   most pairs, and then the least total offset.
-- A strike isn't called missing if it's uncertain, if an uncertain contact is on the mat when it's
-  due, or if that time wasn't recorded.
+- A finding isn't uncertain if its window was recorded, no uncertain contact is on the mat then, and
+  no doubtful strike lands in the step or within a window of the repeat.
 - If any one explanation has a shared contact, which may hold both feet, press a new cell past the
   80 mm, the feet are lost in that frame. No later frame finds them without a mark, and no contact is
   given a foot while they're lost.
 
 ## What's only tested
-- That the comparison doesn't say "missing" or "uncertain" needlessly.
+- That a fault stands whichever feet made the uncertain strikes, and that one outside a strike's
+  window leaves its finding alone unless it could change it. Every foot is tried for each of them.
 - That each continuous contact is one strike, against a plain model.
 - Which foot made a strike, on worked cases and simulated dancers. No real mat has been tried.
 - Which contacts are shared, which cells are new and where each foot was last seen. That a touch loses

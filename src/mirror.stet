@@ -1,4 +1,7 @@
 // Compares a step with its repeat on the other foot.
+
+part fairness, proofs/mirror
+
 import ./mat { Time }
 import ./pairing
 import ./strike { Foot, Strike }
@@ -35,6 +38,7 @@ pub fn Comparison.findings(self) -> List<Finding> {
   }
 
   claim every finding in result { @is_fair(finding) }
+  claim every finding in result { @overlooks_nothing(finding, result) }
 
   // One strike of the repeat never stands in for two of the step.
   claim every a in result, b in result {
@@ -51,33 +55,15 @@ pub fn Comparison.findings(self) -> List<Finding> {
   })
 }
 
-// What a dancer may be told. This is written from the rules, and shares no helper with the code.
-spec fn Comparison.is_fair(self, finding: Finding) -> Bool {
-  strike = @strikes.get(finding.position) else return false
-  due = strike.start + @repeat - @from
-  match finding.outcome {
-    :uncertain => true
-    :missing => strike.foot != :uncertain
-      and @recorded_from < due - @window_ms
-      and due + @window_ms <= @recorded_to
-      and every other in @strikes {
-        other.foot != :uncertain
-          or other.start > due + @window_ms
-          or (other.end is some(end) and end <= due - @window_ms)
-      }
-    :repeated(repeat) => @strikes.get(repeat.position) is some(other)
-      and ((strike.foot, other.foot) is (:left, :right) | (:right, :left))
-      and not (@from <= other.start < @to)
-      and (other.start - due).abs() <= @window_ms
-      and repeat.is_late == (other.start > due + @late_ms)
-      and repeat.is_weak == (100 * other.peak < @weak_percent * strike.peak)
-  }
-}
-
 // When this strike of the step should come again.
 pub fn Comparison.due(self, strike: Strike) -> Int { strike.start - @from + @repeat }
 
 fn Comparison.is_in_step(self, strike: Strike) -> Bool { @from <= strike.start < @to }
+
+// Whether it's outside the step, and could be in the window of some strike of the step.
+fn Comparison.is_near_repeat(self, strike: Strike) -> Bool {
+  not @is_in_step(strike) and -@window_ms <= strike.start - @repeat < @to - @from + @window_ms
+}
 
 // A strike that's down in the first frame may have landed earlier, and one that has only just
 // landed when the recording ends may not have reached its peak.
@@ -95,15 +81,30 @@ data Candidates { step: List<Size>, others: List<Size> }
 data Pairings { sure: List<Size?>, possible: List<Size?>, candidates: Candidates }
 
 fn Comparison.pairings(self, foot: Foot) -> Pairings {
-  candidates = @candidates(foot, true)
-  Pairings {
-    sure: @partners(@candidates(foot, false)),
-    possible: @partners(candidates),
-    candidates,
+  proved require foot != :uncertain
+  claim @are_pairings(result, foot)
+  claim @uses_the_nearest(result.sure, foot)
+
+  (sure, candidates) = (@candidates(foot, false), @candidates(foot, true))
+  proof if @trusts_step_and_repeat() {
+    same_members_sorted(sure.step, candidates.step, (a, b) => a < b)
+    same_members_sorted(sure.others, candidates.others, (a, b) => a < b)
   }
+
+  Pairings { sure: @partners(sure), possible: @partners(candidates), candidates }
 }
 
 fn Comparison.outcome(self, position: Size, pairings: Pairings, doubtful: [Strike]) -> Outcome {
+  proved require position < @strikes.size and @is_in_step(@strikes[position])
+  proved require @are_pairings(
+    pairings,
+    if @strikes[position].foot == :left { :left } else { :right },
+  )
+  proved require @lists_doubtful(doubtful)
+  claim @is_fair(Finding { position, outcome: result })
+  claim if result is :repeated(repeat) { pairings.sure[position] == repeat.position }
+  claim if result == :missing { pairings.sure[position] is none }
+
   strike = @strikes[position]
   partner = pairings.sure[position]
   if not @is_sure(strike) or partner != pairings.possible[position] { return :uncertain }
@@ -148,6 +149,8 @@ fn Comparison.could_hide_repeat(self, strike: Strike, again: Strike?, doubtful: 
 // Whether just some of the doubtful strikes would give this strike another partner. All of them
 // together may not, since they can pair with each other, or pull in opposite directions.
 fn Comparison.could_shift(self, position: Size, partner: Size?, candidates: Candidates) -> Bool {
+  claim if @trusts(candidates) { not result }
+
   run = @run_around(position, candidates)
   if (run.step + run.others).all(at => @is_sure(@strikes[at])) { return false }
 
@@ -162,6 +165,8 @@ fn Comparison.could_shift(self, position: Size, partner: Size?, candidates: Cand
 // The candidates that can affect this strike: its run of the step, in which each strike's window
 // overlaps the next one's, and what's in those windows.
 fn Comparison.run_around(self, position: Size, candidates: Candidates) -> Candidates {
+  claim if @trusts(candidates) { @trusts(result) }
+
   step = candidates.step
   var first = step.partition_point(at => at < position), last = first
   while first > 0 and @are_rivals(step[first - 1], step[first]) { first -= 1 }
@@ -193,12 +198,22 @@ fn Comparison.partner_in(
 
 // The step's strikes on this foot, and the strikes on the other.
 fn Comparison.candidates(self, foot: Foot, includes_doubtful: Bool) -> Candidates {
+  claim @has_in_order(result.step) and @has_in_order(result.others)
+  claim every at, strike in @strikes {
+    result.step.has(at) == (@is_in_step(strike) and @takes_part(strike, foot, includes_doubtful))
+  }
+
+  claim every at, strike in @strikes {
+    result.others.has(at)
+      == (@is_near_repeat(strike) and @takes_part(strike, foot.mirrored(), includes_doubtful))
+  }
+
   Candidates {
     step: @positions_where(strike => {
       @is_in_step(strike) and @takes_part(strike, foot, includes_doubtful)
     }),
     others: @positions_where(strike => {
-      not @is_in_step(strike) and @takes_part(strike, foot.mirrored(), includes_doubtful)
+      @is_near_repeat(strike) and @takes_part(strike, foot.mirrored(), includes_doubtful)
     }),
   }
 }
@@ -208,14 +223,18 @@ fn Comparison.partners(self, candidates: Candidates) -> List<Size?> {
   claim result.size == @strikes.size
   claim every i, partner in result {
     if partner is some(at) {
-      candidates.step.has(i)
-        and candidates.others.has(at)
-        and (@strikes[at].start - @due(@strikes[i])).abs() <= @window_ms
+      candidates.step.has(i) and candidates.others.has(at) and @offset(i, at) <= @window_ms
     }
   }
 
   claim every i in 0..result.size, j in 0..result.size {
     if result[i] is some(at) and result[j] == at { i == j }
+  }
+
+  claim every i in candidates.step, at in candidates.others {
+    if @offset(i, at) <= @window_ms and not result.has(at) {
+      result[i] is some(chosen) and @offset(i, chosen) <= @offset(i, at)
+    }
   }
 
   (step, others) = (candidates.step, candidates.others)
@@ -230,15 +249,15 @@ fn Comparison.partners(self, candidates: Candidates) -> List<Size?> {
       }
     }
 
+    invariant partners.size == @strikes.size
+    invariant every k in 0..i {
+      if pairs[k] is some(at) { partners[step[k]] == others[at] }
+    }
+
     if pair is some(at) { partners[step[i]] = others[at] }
   }
 
   partners
-}
-
-spec fn Comparison.has_in_order(self, positions: [Size]) -> Bool {
-  (every position in positions { position < @strikes.size })
-    and (every j in 0..positions.size, i in 0..j { positions[i] < positions[j] })
 }
 
 inline fn Comparison.pair(self, step: [Size], others: [Size]) -> List<Size?> {

@@ -1,0 +1,113 @@
+// What a dancer may be told. This is written from the rules, and shares no helper with the code.
+part of mirror
+
+spec fn Comparison.is_fair(self, finding: Finding) -> Bool {
+  strike = @strikes.get(finding.position) else return false
+  due = strike.start + @repeat - @from
+  match finding.outcome {
+    :uncertain => @has_cause_for_doubt(strike, due)
+    :missing => @is_trusted(strike)
+      and @has_recorded(due, @window_ms)
+      and every other in @strikes { not @may_hold_repeat(other, strike, due, @window_ms) }
+    :repeated(repeat) => @strikes.get(repeat.position) is some(again)
+      and @is_trusted(strike)
+      and @may_repeat(again, strike)
+      and repeat.is_late == (again.start > due + @late_ms)
+      and repeat.is_weak == (100 * again.peak < @weak_percent * strike.peak)
+      and (not (repeat.is_late or repeat.is_weak) or @hides_none_as_near(again, strike, due))
+  }
+}
+
+// A strike is only called missing, or given a repeat that's farther from its time than another, if
+// that other one stands in for a different strike of the step, or may do so.
+spec fn Comparison.overlooks_nothing(self, finding: Finding, findings: [Finding]) -> Bool {
+  strike = @strikes.get(finding.position) else return false
+  due = strike.start + @repeat - @from
+  every at, other in @strikes {
+    is_better = match finding.outcome {
+      :uncertain => false
+      :missing => true
+      :repeated(repeat) => @strikes.get(repeat.position) is some(again)
+        and (other.start - due).abs() < (again.start - due).abs()
+    }
+
+    if is_better and @may_repeat(other, strike) {
+      any rival in findings { @may_use(rival, at) }
+    }
+  }
+}
+
+spec fn Comparison.may_use(self, finding: Finding, position: Int) -> Bool {
+  match finding.outcome {
+    :missing => false
+    :repeated(repeat) => repeat.position == position
+    :uncertain => @strikes.get(finding.position) is some(strike)
+      and @strikes.get(position) is some(other)
+      and @may_repeat(other, strike)
+  }
+}
+
+// Its foot is known, and neither end of the recording cut it short.
+spec fn Comparison.is_trusted(self, strike: Strike) -> Bool {
+  strike.foot != :uncertain
+    and @recorded_from < strike.start
+    and (strike.end is not none or strike.start + @window_ms <= @recorded_to)
+}
+
+// Whether `other` is a trusted strike on the other foot, outside the step and within the window.
+spec fn Comparison.may_repeat(self, other: Strike, strike: Strike) -> Bool {
+  @is_trusted(other)
+    and ((strike.foot, other.foot) is (:left, :right) | (:right, :left))
+    and not (@from <= other.start < @to)
+    and (other.start - (strike.start + @repeat - @from)).abs() <= @window_ms
+}
+
+// Whether a strike that landed within `reach` of this time would have been seen to land.
+spec fn Comparison.has_recorded(self, time: Int, reach: Int) -> Bool {
+  @recorded_from < time - reach and time + reach <= @recorded_to
+}
+
+// Whether `other` can't be trusted, and could be or hide a repeat within `reach` of its time.
+spec fn Comparison.may_hold_repeat(
+  self,
+  other: Strike,
+  strike: Strike,
+  due: Int,
+  reach: Int,
+) -> Bool {
+  if other.foot == :uncertain { return lasts(other, due + reach, due - reach) }
+  not @is_trusted(other) and other.foot != strike.foot and (other.start - due).abs() <= reach
+}
+
+// The one exception is for an uncertain contact that's down as both the strike and its repeat land.
+spec fn Comparison.hides_none_as_near(self, again: Strike, strike: Strike, due: Int) -> Bool {
+  reach = (again.start - due).abs()
+  @has_recorded(due, reach) and every other in @strikes {
+    if @may_hold_repeat(other, strike, due, reach) {
+      other.foot == :uncertain
+        and lasts(other, strike.start, strike.start)
+        and lasts(other, again.start, again.start)
+    }
+  }
+}
+
+// Whether it has landed by one time, and hasn't lifted by another.
+spec fn lasts(strike: Strike, landed_by: Int, down_at: Int) -> Bool {
+  strike.start <= landed_by and (strike.end is none or (strike.end is some(end) and down_at < end))
+}
+
+// Part of its window wasn't recorded, an uncertain contact is on the mat then, or a strike that
+// can't be trusted lands in the step or within a window of the repeat.
+spec fn Comparison.has_cause_for_doubt(self, strike: Strike, due: Int) -> Bool {
+  not @has_recorded(due, @window_ms)
+    or (any other in @strikes { @may_hold_repeat(other, strike, due, @window_ms) })
+    or not @trusts_step_and_repeat()
+}
+
+spec fn Comparison.trusts_step_and_repeat(self) -> Bool {
+  every strike in @strikes {
+    is_in_step = @from <= strike.start < @to
+    is_in_repeat = @repeat - @window_ms <= strike.start < @repeat + (@to - @from) + @window_ms
+    if is_in_step or is_in_repeat { @is_trusted(strike) }
+  }
+}

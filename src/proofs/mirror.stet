@@ -1,0 +1,54 @@
+// The terms in which the comparison's helpers say what they return.
+part of mirror
+
+spec fn Comparison.are_pairings(self, pairings: Pairings, foot: Foot) -> Bool {
+  sure = pairings.sure
+  sure.size == @strikes.size
+    and (every i, strike in @strikes {
+      if sure[i] is some(at) {
+        at < @strikes.size
+          and strike.foot == foot
+          and @is_in_step(strike)
+          and @may_repeat(@strikes[at], strike)
+      }
+    })
+    and (every j in 0..sure.size, i in 0..j { sure[i] is none or sure[i] != sure[j] })
+    and (not @trusts_step_and_repeat()
+      or (pairings.possible == sure and @trusts(pairings.candidates)))
+}
+
+spec fn Comparison.trusts(self, candidates: Candidates) -> Bool {
+  every at in candidates.step + candidates.others {
+    at < @strikes.size and @is_trusted(@strikes[at])
+  }
+}
+
+// No strike on this foot passes over an unused repeat, except for one that's at least as near.
+spec fn Comparison.uses_the_nearest(self, partners: [Size?], foot: Foot) -> Bool {
+  partners.size == @strikes.size and every i in 0..partners.size, at in 0..partners.size {
+    strike = @strikes[i]
+    is_compared = strike.foot == foot and @is_in_step(strike) and @is_trusted(strike)
+    if is_compared and @may_repeat(@strikes[at], strike) and not partners.has(at) {
+      partners[i] is some(chosen)
+        and chosen < partners.size
+        and @offset(i, chosen) <= @offset(i, at)
+    }
+  }
+}
+
+spec fn Comparison.lists_doubtful(self, doubtful: [Strike]) -> Bool {
+  (every strike in doubtful { @strikes.has(strike) and not @is_trusted(strike) })
+    and (every strike in @strikes { @is_trusted(strike) or doubtful.has(strike) })
+}
+
+// How far the strike at one position is from when the repeat of another was due.
+spec fn Comparison.offset(self, position: Size, other: Size) -> Int {
+  require position < @strikes.size, other < @strikes.size
+
+  (@strikes[other].start - @due(@strikes[position])).abs()
+}
+
+spec fn Comparison.has_in_order(self, positions: [Size]) -> Bool {
+  (every position in positions { position < @strikes.size })
+    and (every j in 0..positions.size, i in 0..j { positions[i] < positions[j] })
+}
