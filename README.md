@@ -52,6 +52,9 @@ something lying on the mat.
 
 ## What's proved
 - Rebuilding a frame gives each cell its last recorded pressure.
+- In each frame, every pressed cell is in exactly one contact. Cells that touch are in the same one, each
+  is in one piece, and its force is the sum of its pressures. It continues just the contacts in the
+  frame before that it overlaps or touches, and its new cells are just those that weren't pressed then.
 - Any passage within a recording can be extracted. It begins with a full frame, and has the same
   pressure as the recording in every cell at every millisecond.
 - What's written reads back exactly. Marking and indexing keep the mat, every frame and every mark
@@ -82,7 +85,7 @@ something lying on the mat.
   window leaves its finding alone unless it could change it. Every foot is tried for each of them.
 - That each continuous contact is one strike, against a plain model.
 - Which foot made a strike, on worked cases and simulated dancers. No real mat has been tried.
-- Which contacts are shared, which cells are new and where each foot was last seen. That a touch loses
+- Which contacts are shared, and where each foot was last seen. That a touch loses
   nothing while its new cells stay within the 80 mm, and that lost feet give uncertain strikes and
   no opening mark.
 - That a crash, a full disk or a second run leaves the old file or the new one.

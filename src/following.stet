@@ -11,6 +11,7 @@ pub type Follower {
   // There are none before the first mark, or once the feet are lost, until the next.
   stances: List<Stance> = [],
 }
+  claim @floor.is_settled()
 
 // Plays the recording up to a time, and calls `visit` after each frame.
 pub fn follow(recording: Recording, until: Time, visit: fn(Time, Follower)) -> Follower {

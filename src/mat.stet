@@ -63,20 +63,15 @@ pub fn Mat.cell_count(self) -> Size { @columns * @rows }
 
 pub fn Mat.has(self, cell: Cell) -> Bool { cell.column < @columns and cell.row < @rows }
 
-pub fn Mat.number_of(self, cell: Cell) -> Size { cell.row * @columns + cell.column }
+pub fn Mat.number_of(self, cell: Cell) -> Size {
+  claim if @has(cell) { result < @cell_count() }
+
+  cell.row * @columns + cell.column
+}
 
 pub fn Mat.cell_numbered(self, number: Size) -> Cell {
   require number < @cell_count()
   claim @has(result) and @number_of(result) == number
 
   Cell { column: number % @columns, row: number / @columns }
-}
-
-// Visits this cell, and those that share a side or a corner with it.
-pub inline fn Mat.each_around(self, cell: Cell, visit: fn(Cell)) {
-  for row in max(cell.row - 1, 0)..min(cell.row + 2, @rows) {
-    for column in max(cell.column - 1, 0)..min(cell.column + 2, @columns) {
-      visit(Cell { column, row })
-    }
-  }
 }

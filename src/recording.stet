@@ -159,6 +159,8 @@ pub spec fn reading_in(readings: Readings, cell_number: Int) -> Pressure? {
 }
 
 spec fn last_change(changes: [Change], cell_number: Int) -> Pressure? {
+  claim result is none or any change in changes { change.cell_number == cell_number }
+
   last = try changes.last()
   if last.cell_number == cell_number { return last.pressure }
   last_change(changes[..changes.size - 1], cell_number)
