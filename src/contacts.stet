@@ -28,6 +28,17 @@ pub type Floor {
   earlier_labels: List<u32?>,
 }
 
+// Whether it has the pressures and the contacts that this frame leaves on an earlier floor.
+pub spec fn Floor.has_advanced(self, earlier: Floor, frame: Frame) -> Bool {
+  @mat == earlier.mat
+    and @pressures.size == earlier.pressures.size
+    and (every number, pressure in @pressures {
+      pressure == (reading_in(frame.readings, number) else earlier.pressures[number])
+    })
+    and are_contacts(@mat, @pressures, @contacts)
+    and (every contact in @contacts { contact.follows(earlier.contacts) })
+}
+
 // Each pressed cell is in exactly one of these contacts, and each of them is whole.
 pub spec fn are_contacts(mat: Mat, pressures: [Pressure], contacts: [Contact]) -> Bool {
   (every contact in contacts { contact.is_whole(mat, pressures) })
@@ -103,13 +114,7 @@ pub fn Floor.new(mat: Mat) -> Floor {
 
 pub fn Floor.advance(edit self, frame: Frame) {
   proved require @is_settled()
-  claim @is_settled() and @mat == old @mat and @pressures.size == old @pressures.size
-  claim every number, pressure in @pressures {
-    pressure == (reading_in(frame.readings, number) else (old @pressures)[number])
-  }
-
-  claim are_contacts(@mat, @pressures, @contacts)
-  claim every contact in @contacts { contact.follows(old @contacts) }
+  claim @is_settled() and @has_advanced(old self, frame)
 
   frame.apply_to(edit @pressures)
   pressed = @pressed_cells(frame)

@@ -1,8 +1,11 @@
 // Follows the feet from each mark. Where either foot could have made a contact, it keeps both
 // explanations, and names a foot only when all that it has kept agree.
-import ./contacts { Floor }
-import ./mat { Time }
-import ./recording { Frame, Mark, Recording }
+
+part history
+
+import ./contacts { Contact, Floor, are_contacts }
+import ./mat { Mat, Time }
+import ./recording { Frame, Mark, Recording, later_frames_are_ignored, pressure_at }
 import ./stance { Stance, max_stances }
 import ./strike { Foot, agreed }
 
@@ -10,27 +13,41 @@ pub type Follower {
   pub readonly floor: Floor,
   // There are none before the first mark, or once the feet are lost, until the next.
   stances: List<Stance> = [],
+  next_mark: Size = 0,  // The position of the first mark that hasn't been reached.
 }
   claim @floor.is_settled()
 
-// Plays the recording up to a time, and calls `visit` after each frame.
-pub fn follow(recording: Recording, until: Time, visit: fn(Time, Follower)) -> Follower {
-  var follower = Follower { floor: Floor(recording.mat) }, next_mark = 0
+pub fn Follower.new(mat: Mat) -> Follower { Follower { floor: Floor(mat) } }
+
+// Plays the recording up to a time.
+fn follow(recording: Recording, until: Time) -> Follower {
+  var follower = Follower(recording.mat)
   for i, frame in recording.frames {
     if frame.time > until { break }
-    follower.advance(frame)
-
-    // A mark between two frames describes the earlier one, which is still in force.
-    last_moment = if recording.frames.get(i + 1) is some(next) { next.time - 1 } else { frame.time }
-    while recording.marks.get(next_mark) is some(mark) and mark.time <= min(last_moment, until) {
-      follower.restart(mark)
-      next_mark += 1
-    }
-
-    visit(frame.time, follower)
+    follower.play(recording, i, until)
   }
 
   follower
+}
+
+// Plays the next frame, which is at this position, and then its marks up to a time.
+pub fn Follower.play(edit self, recording: Recording, position: Size, until: Time) {
+  claim @floor.has_advanced(old @floor, recording.frames[position])
+
+  frame = recording.frames[position]
+  @advance(frame)
+
+  // A mark between two frames describes the earlier one, which is still in force.
+  last_moment = if recording.frames.get(position + 1) is some(next) {
+    next.time - 1
+  } else {
+    frame.time
+  }
+
+  while recording.marks.get(@next_mark) is some(mark) and mark.time <= min(last_moment, until) {
+    @restart(mark)
+    @next_mark += 1
+  }
 }
 
 // Returns a mark from which the feet would be followed just as they are from this time on. There's
@@ -38,7 +55,7 @@ pub fn follow(recording: Recording, until: Time, visit: fn(Time, Follower)) -> F
 pub fn mark_at(recording: Recording, time: Time) -> Mark? {
   claim if result is some(mark) { mark.time == time and mark.fits(recording.mat) }
 
-  follower = follow(recording, time, (_, _) => {})
+  follower = follow(recording, time)
   [stance] = follower.stances else return none
   mark = Mark { time, left: stance.left[0], right: stance.right[0], span_mm: stance.span_mm }
   is_faithful = Stance.marked(recording.mat, mark, follower.floor.contacts) == stance
@@ -50,6 +67,8 @@ pub fn Follower.foot_of(self, contact: Size) -> Foot {
   claim if result != :uncertain {
     @stances.size > 0 and every stance in @stances { stance.owners[contact].foot == result }
   }
+
+  claim result == @agreed_foot(contact)
 
   agreed(@stances.map(stance => stance.owners[contact].foot))
 }
@@ -65,6 +84,7 @@ fn Follower.advance(edit self, frame: Frame) {
   }
 
   claim if old @stances.is_empty() { @stances.is_empty() }
+  claim @floor.has_advanced(old @floor, frame)
 
   @floor.advance(frame)
   @stances = @next_stances() else []

@@ -155,8 +155,8 @@ test "explanations that pile up over several frames lose the feet too" {
   ])
   (left, right) = (Cell { column: 2, row: 8 }, Cell { column: 4, row: 8 })
   recording.set_marks([Mark { time: 0, left, right, span_mm: 1000 }])
-  expect follow(recording, 10, (_, _) => {}).stances.size == 16
-  expect follow(recording, 20, (_, _) => {}).stances.is_empty()
+  expect follow(recording, 10).stances.size == 16
+  expect follow(recording, 20).stances.is_empty()
 }
 
 test "neither foot is favored" (seed: u32) {

@@ -1,7 +1,7 @@
 // Cuts a passage out of a recording, as a recording of its own on the same clock.
 import ./following
 import ./mat { Time }
-import ./recording { Frame, Mark, Recording, are_sound, pressure_at }
+import ./recording { Frame, Mark, Recording, are_sound, later_frames_are_ignored, pressure_at }
 
 pub fn extract(recording: Recording, from: Time, to: Time) -> Recording {
   require from <= to
@@ -70,15 +70,6 @@ fn count_until(frames: [Frame], time: Time) -> Size {
   claim every i, frame in frames { (i < result) == (frame.time <= time) }
 
   frames.partition_point(frame => frame.time <= time)
-}
-
-proof fn later_frames_are_ignored(frames: [Frame], count: Int, time: Int, cell: Int) {
-  require 0 <= count <= frames.size, every i in count..frames.size { frames[i].time > time }
-  claim pressure_at(frames, time, cell) == pressure_at(frames[..count], time, cell)
-
-  if count < frames.size {
-    later_frames_are_ignored(frames[..frames.size - 1], count, time, cell)
-  }
 }
 
 proof fn pressure_holds(frames: [Frame], since: Int, time: Int, cell: Int) {

@@ -166,6 +166,15 @@ spec fn last_change(changes: [Change], cell_number: Int) -> Pressure? {
   last_change(changes[..changes.size - 1], cell_number)
 }
 
+pub proof fn later_frames_are_ignored(frames: [Frame], count: Int, time: Int, cell: Int) {
+  require 0 <= count <= frames.size, every i in count..frames.size { frames[i].time > time }
+  claim pressure_at(frames, time, cell) == pressure_at(frames[..count], time, cell)
+
+  if count < frames.size {
+    later_frames_are_ignored(frames[..frames.size - 1], count, time, cell)
+  }
+}
+
 // Brings the pressures of the frame before up to date.
 pub fn Frame.apply_to(self, edit pressures: [Pressure]) {
   claim every number in 0..pressures.size {

@@ -1,6 +1,6 @@
 // Links each frame's contacts to those in the frame before, to find the strikes.
 import ./contacts { Contact }
-import ./following { Follower, follow }
+import ./following { Follower }
 import ./mat { Time }
 import ./recording { Recording }
 import ./strike { Foot, Strike }
@@ -12,8 +12,16 @@ pub fn strikes_of(recording: Recording) -> List<Strike> {
 
 // Returns the strikes in order of their starts.
 pub fn find_strikes(recording: Recording) -> List<Strike> {
-  var tracer = Tracer {}
-  _ = follow(recording, recording.end(), (time, follower) => tracer.advance(time, follower))
+  claim following.follower_after(recording, recording.frames.size) is not none
+
+  var follower = Follower(recording.mat), tracer = Tracer {}
+  for i, frame in recording.frames {
+    invariant following.follower_after(recording, i) == follower
+
+    follower.play(recording, i, recording.end())
+    tracer.advance(frame.time, follower)
+  }
+
   tracer.finish()
 }
 
