@@ -55,6 +55,11 @@ something lying on the mat.
 - In each frame, every pressed cell is in exactly one contact. Cells that touch are in the same one, each
   is in one piece, and its force is the sum of its pressures. It continues just the contacts in the
   frame before that it overlaps or touches, and its new cells are just those that weren't pressed then.
+- Each continuous contact is one strike. Every contact in every frame belongs to a strike, and two
+  belong to the same one exactly when a chain of contacts that continue each other joins them. A
+  strike's start, end, cell and peak are those of its contacts.
+- A strike names a foot exactly when, in every frame, all the explanations give its contacts to that
+  foot. So it's uncertain if it holds an uncertain contact, or contacts of both feet.
 - Any passage within a recording can be extracted. It begins with a full frame, and has the same
   pressure as the recording in every cell at every millisecond.
 - What's written reads back exactly. Marking and indexing keep the mat, every frame and every mark
@@ -83,7 +88,6 @@ something lying on the mat.
 ## What's only tested
 - That a fault stands whichever feet made the uncertain strikes, and that one outside a strike's
   window leaves its finding alone unless it could change it. Every foot is tried for each of them.
-- That each continuous contact is one strike, against a plain model.
 - Which foot made a strike, on worked cases and simulated dancers. No real mat has been tried.
 - Which contacts are shared, and where each foot was last seen. That a touch loses
   nothing while its new cells stay within the 80 mm, and that lost feet give uncertain strikes and

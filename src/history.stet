@@ -21,8 +21,11 @@ pub spec fn sightings_in(recording: Recording, position: Int) -> [Sighting] {
   require 0 <= position < recording.frames.size
 
   follower = follower_after(recording, position + 1) else return []
-  until: Time? = if recording.frames.get(position + 1) is some(next) { next.time } else { none }
-  follower.sightings(recording.frames[position].time, until)
+  follower.sightings(recording.frames[position].time, time_of(recording, position + 1))
+}
+
+pub spec fn time_of(recording: Recording, position: Int) -> Time? {
+  recording.frames.get(position)?.time
 }
 
 pub spec fn Follower.sightings(self, time: Time, until: Time?) -> [Sighting] {

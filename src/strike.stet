@@ -44,6 +44,7 @@ pub fn Strike.is_down_during(self, earliest: Int, latest: Int) -> Bool {
 // Takes in another part of the same continuous contact.
 pub fn Strike.absorb(edit self, foot: Foot, force: Size) {
   claim if @foot != :uncertain { @foot == old @foot and @foot == foot }
+  claim if old @foot == foot { @foot == foot }
 
   @foot = agreed([@foot, foot])
   @peak = max(@peak, force)

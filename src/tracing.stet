@@ -1,6 +1,9 @@
 // Links each frame's contacts to those in the frame before, to find the strikes.
+
+part continuity, proofs/chains, proofs/tracing
+
 import ./contacts { Contact }
-import ./following { Follower }
+import ./following { Follower, Sighting }
 import ./mat { Time }
 import ./recording { Recording }
 import ./strike { Foot, Strike }
@@ -12,14 +15,21 @@ pub fn strikes_of(recording: Recording) -> List<Strike> {
 
 // Returns the strikes in order of their starts.
 pub fn find_strikes(recording: Recording) -> List<Strike> {
+  spec seen = following.sightings(recording, recording.frames.size)
   claim following.follower_after(recording, recording.frames.size) is not none
+  claim any holders: Holders { are_strikes(seen, holders.strikes, result) }
+  claim every i in 1..result.size { result[i - 1].start <= result[i].start }
 
-  var follower = Follower(recording.mat), tracer = Tracer {}
+  var follower = Follower(recording.mat)
+  var tracer = Tracer { ledger: proof_only(Ledger { until: recording.start() }) }
   for i, frame in recording.frames {
     invariant following.follower_after(recording, i) == follower
+    invariant tracer.has_traced(follower.floor.contacts)
+    invariant tracer.ledger.seen == following.sightings(recording, i)
+    invariant tracer.ledger.until == following.time_of(recording, i)
 
     follower.play(recording, i, recording.end())
-    tracer.advance(frame.time, follower)
+    tracer.advance(frame.time, follower, proof_only(following.time_of(recording, i + 1)))
   }
 
   tracer.finish()
@@ -33,57 +43,195 @@ type Tracer {
   traces: List<Trace> = [],
   // For each contact in the latest frame, the id of its trace, which may have been folded since.
   ids: List<Size> = [],
+  ledger: ProofOnly<Ledger>,
 }
 
-fn Tracer.advance(edit self, time: Time, follower: Follower) {
-  // Every strike ends now, unless a contact below continues it.
-  earlier_ids = replace(edit @ids, [])
-  for id in earlier_ids { @strike(@root(id)).end = time }
+fn Tracer.advance(edit self, time: Time, follower: Follower, until: ProofOnly<Time?>) {
+  proved require @has_traced(@ledger.contacts) and @ledger.until == time
+  proved require every contact in follower.floor.contacts { contact.follows(@ledger.contacts) }
+  proved require if until is some(next) { time < next }
+  claim @has_traced(follower.floor.contacts) and @ledger.until == until
+  claim @ledger.seen == old @ledger.seen + follower.sightings(time, until)
 
+  spec (earlier_first, first) = (@ledger.seen.size - @ids.size, @ledger.seen.size)
+  earlier_ids = replace(edit @ids, [])
+  @end_all(earlier_ids, time)
+
+  spec (before, more) = (self, follower.sightings(time, until))
+  @ledger = proof_only(
+    Ledger { ..@ledger, seen: @ledger.seen + more, contacts: follower.floor.contacts, until }
+  )
+  proof more_may_follow(before, self, more)
+  spec (opened, seen) = (@ledger, @ledger.seen)
+  prove is_latest(seen, first, time, until)
   for i, contact in follower.floor.contacts {
-    foot = follower.foot_of(i)
-    id = @joined(contact.parents.map(parent => earlier_ids[parent]))
-      else @begin(time, contact, foot)
-    edit strike = @strike(id)
-    strike.end = none
-    strike.absorb(foot, contact.force)
+    invariant @is_sound() and @has_ends(-1)
+    invariant @ledger.is_in_frame_of(opened)
+      and @ledger.holders.size == first + i
+      and @ids.size == i
+    invariant @ledger.holds(earlier_ids, earlier_first) and @ledger.holds(@ids, first)
+
+    parents = contact.parents.map(parent => earlier_ids[parent])
+    prove seen[first + i] == more[i]
+    prove every k in 0..first + i {
+      continues(seen[k], more[i])
+        == (earlier_first <= k < first and contact.parents.has(k - earlier_first))
+    }
+
+    proof parents_are_listed(@ledger, earlier_ids, earlier_first, contact.parents, parents)
+    id = @take_in(time, contact, follower.foot_of(i), parents)
     @ids.push(id)
   }
 }
 
+// Every strike ends now, unless a contact in this frame goes on to continue it.
+fn Tracer.end_all(edit self, ids: [Size], time: Time) {
+  spec first = old @ledger.seen.size - ids.size
+  proved require @is_sound() and @has_ends(-1) and @ledger.holds(ids, first)
+  proved require is_latest(@ledger.seen, first, @ledger.now, time)
+  claim @is_sound() and @has_ends(-1) and @ids == old @ids
+  claim @ledger == Ledger { ..old @ledger, now: time }
+
+  for i, id in ids {
+    invariant @ledger == old @ledger and @ids == old @ids and @traces.size == old @traces.size
+    invariant are_roots(@traces, @ledger.roots)
+    invariant every root, trace in old @traces {
+      @traces[root]
+        == if trace is :own(strike) and @ledger.holders[first..first + i].has(root) {
+          :own(Strike { ..strike, end: time })
+        } else {
+          trace
+        }
+    }
+
+    @strike(@root(id)).end = time
+  }
+
+  @ledger = proof_only(Ledger { ..@ledger, now: time })
+}
+
+// Adds a contact to the traces of the contacts that it continues, and returns its own.
+fn Tracer.take_in(edit self, time: Time, contact: Contact, foot: Foot, parents: [Size]) -> Size {
+  proved require @is_sound() and @has_ends(-1)
+  proved require @ledger.is_open() and @ledger.now == time and @ledger.are_parents(parents)
+  proved require @ledger.next().contact == contact and @ledger.next().foot == foot
+  claim @is_sound() and @has_ends(-1) and @ids == old @ids
+  claim @ledger.grows_from(old @ledger) and @ledger.holders.size == old @ledger.holders.size + 1
+  claim @ledger.holds([result], old @ledger.holders.size)
+
+  id = @joined(parents) else return @begin(time, contact, foot)
+  @extend(id, contact, foot)
+  id
+}
+
 fn Tracer.finish(self) -> List<Strike> {
-  @traces.filter_map(trace => if trace is :own(strike) { strike } else { none })
+  proved require @has_traced(@ledger.contacts) and @ledger.until is none
+  claim any holders: Holders { are_strikes(@ledger.seen, holders.strikes, result) }
+  claim every i in 1..result.size { result[i - 1].start <= result[i].start }
+
+  strikes = @traces.filter_map(trace => if trace is :own(strike) { strike } else { none })
+  proof roots_are_listed(@traces)
+  proof roots_are_the_strikes(self, strikes)
+  strikes
 }
 
 fn Tracer.begin(edit self, time: Time, contact: Contact, foot: Foot) -> Size {
-  @traces.push(:own(Strike {
-    start: time,
-    end: none,
-    foot,
-    cell: contact.center,
-    peak: contact.force,
-  }))
+  proved require @is_sound() and @has_ends(-1)
+  proved require @ledger.is_open() and @ledger.now == time and @ledger.are_parents([])
+  proved require @ledger.next().contact == contact and @ledger.next().foot == foot
+  claim @is_sound() and @has_ends(-1) and @ids == old @ids and result == old @traces.size
+  claim @ledger == Ledger { ..old @ledger.taken_into(result), roots: old @ledger.roots + [result] }
 
-  @traces.size - 1
+  id = @traces.size
+  strike = Strike { start: time, end: none, foot, cell: contact.center, peak: contact.force }
+  @traces.push(:own(strike))
+  proof joins_itself(@ledger.seen, @ledger.holders.size)
+  @ledger = proof_only(Ledger { ..@ledger.taken_into(id), roots: @ledger.roots + [id] })
+  prove @ledger.holders[old @ledger.holders.size] == id
+  prove sums_up(strike, @ledger.seen, @ledger.holders, id)
+  proof others_are_left_alone(old self, self, id, id)
+  id
+}
+
+fn Tracer.extend(edit self, root: Size, contact: Contact, foot: Foot) {
+  proved require @is_sound() and @has_ends(root) and @traces.get(root) is some(:own(_))
+  proved require @ledger.is_open() and @ledger.reaches(root) and @ledger.has_parents_in(root)
+  proved require @ledger.next().contact == contact and @ledger.next().foot == foot
+  claim @is_sound() and @has_ends(-1) and @ids == old @ids
+  claim @ledger == old @ledger.taken_into(root)
+
+  edit strike = @strike(root)
+  strike.end = none
+  strike.absorb(foot, contact.force)
+  proof next_is_joined(@ledger, root)
+  @ledger = proof_only(@ledger.taken_into(root))
+  prove @ledger.holders[old @ledger.holders.size] == root
+  prove @traces[root] is :own(extended) and sums_up(extended, @ledger.seen, @ledger.holders, root)
+  proof others_are_left_alone(old self, self, root, root)
 }
 
 // Makes these traces one, and returns its id.
 fn Tracer.joined(edit self, ids: [Size]) -> Size? {
+  proved require @is_sound() and @has_ends(-1) and @ledger.are_parents(ids)
+  claim if result is none { ids.is_empty() and self == old self }
+  claim @is_sound() and @ids == old @ids
+  claim @ledger.grows_from(old @ledger) and @ledger.holders.size == old @ledger.holders.size
+  claim if result is some(root) {
+    @traces.get(root) is some(:own(_))
+      and @has_ends(root)
+      and @ledger.reaches(root)
+      and @ledger.has_parents_in(root)
+  }
+
   earliest = try ids.map(id => @root(id)).min()
-  for id in ids {
+  prove every id in ids { @ledger.reaches(@ledger.roots[id]) } by {
+    parent_is_reached(@ledger, ids, id)
+  }
+
+  for i, id in ids {
+    invariant @is_sound() and @has_ends(earliest) and @ids == old @ids
+    invariant @ledger.grows_from(old @ledger) and @ledger.holders.size == old @ledger.holders.size
+    invariant @traces.get(earliest) is some(:own(_)) and @ledger.reaches(earliest)
+    invariant every k, other in ids {
+      root = @ledger.roots[other]
+      @ledger.reaches(root) and if k < i { root == earliest } else { root >= earliest }
+    }
+
     later = @root(id)
-    if later == earliest { continue }
-    folded = copy @strike(later)
-    @strike(earliest).absorb(folded.foot, folded.peak)
-    @traces[later] = :folded_into(earliest)
+    if later != earliest { @fold(later, earliest) }
   }
 
   earliest
 }
 
+fn Tracer.fold(edit self, later: Size, earliest: Size) {
+  proved require @is_sound() and @has_ends(earliest) and earliest < later < @traces.size
+  proved require @traces[earliest] is :own(_) and @traces[later] is :own(_)
+  proved require @ledger.reaches(earliest) and @ledger.reaches(later)
+  claim @is_sound() and @has_ends(earliest) and @ids == old @ids
+  claim @ledger == old @ledger.folded(later, earliest)
+
+  folded = copy @strike(later)
+  @strike(earliest).absorb(folded.foot, folded.peak)
+  @traces[later] = :folded_into(earliest)
+  proof folded_are_joined(@ledger, later, earliest)
+  @ledger = proof_only(@ledger.folded(later, earliest))
+  prove @traces[earliest] is :own(strike)
+    and sums_up(strike, @ledger.seen, @ledger.holders, earliest)
+  proof others_are_left_alone(old self, self, earliest, later)
+}
+
 fn Tracer.root(self, id: Size) -> Size {
+  proved require are_roots(@traces, @ledger.roots)
+  claim id < @traces.size and result == @ledger.roots[id]
+
   var root = id
-  while @traces[root] is :folded_into(earlier) { root = earlier }
+  while @traces[root] is :folded_into(earlier) {
+    invariant root <= id and @ledger.roots.get(root) == @ledger.roots.get(id)
+
+    root = earlier
+  }
+
   root
 }
 
