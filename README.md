@@ -82,16 +82,15 @@ something lying on the mat.
 - A finding isn't uncertain if its window was recorded, no uncertain contact is on the mat then, and
   no doubtful strike lands in the step or within a window of the repeat.
 - If any one explanation has a shared contact, which may hold both feet, press a new cell past the
-  80 mm, the feet are lost in that frame. No later frame finds them without a mark, and no contact is
-  given a foot while they're lost.
+  80 mm, the feet are lost in that frame. From then until a frame that's marked, and likewise before
+  the first mark, every contact is uncertain, and so is every strike that lands.
 
 ## What's only tested
 - That a fault stands whichever feet made the uncertain strikes, and that one outside a strike's
   window leaves its finding alone unless it could change it. Every foot is tried for each of them.
 - Which foot made a strike, on worked cases and simulated dancers. No real mat has been tried.
 - Which contacts are shared, and where each foot was last seen. That a touch loses
-  nothing while its new cells stay within the 80 mm, and that lost feet give uncertain strikes and
-  no opening mark.
+  nothing while its new cells stay within the 80 mm, and that lost feet give no opening mark.
 - That a crash, a full disk or a second run leaves the old file or the new one.
 - That the bytes are those of FORMAT.md, against a separate reader and writer in test/.
 - The command line, and all that's printed.

@@ -34,8 +34,16 @@ fn follow(recording: Recording, until: Time) -> Follower {
 pub fn Follower.play(edit self, recording: Recording, position: Size, until: Time) {
   claim @floor.has_advanced(old @floor, recording.frames[position])
 
+  // Lost feet are only found by a mark.
+  claim if (old self).is_lost_on(@floor) and @next_mark == old @next_mark { @stances.is_empty() }
+  claim if until == recording.end() and (old self).is_ready_for(recording, position) {
+    @is_ready_for(recording, position + 1)
+      and (@next_mark == old @next_mark or is_marked(recording, position))
+  }
+
   frame = recording.frames[position]
   @advance(frame)
+  spec advanced = self
 
   // A mark between two frames describes the earlier one, which is still in force.
   last_moment = if recording.frames.get(position + 1) is some(next) {
@@ -45,6 +53,12 @@ pub fn Follower.play(edit self, recording: Recording, position: Size, until: Tim
   }
 
   while recording.marks.get(@next_mark) is some(mark) and mark.time <= min(last_moment, until) {
+    invariant @floor == advanced.floor and @next_mark >= advanced.next_mark
+    invariant if @next_mark == advanced.next_mark { self == advanced }
+    invariant if @next_mark > advanced.next_mark {
+      recording.marks.get(advanced.next_mark) is some(first) and first.time <= last_moment
+    }
+
     @restart(mark)
     @next_mark += 1
   }
@@ -84,7 +98,7 @@ fn Follower.advance(edit self, frame: Frame) {
   }
 
   claim if old @stances.is_empty() { @stances.is_empty() }
-  claim @floor.has_advanced(old @floor, frame)
+  claim @floor.has_advanced(old @floor, frame) and @next_mark == old @next_mark
 
   @floor.advance(frame)
   @stances = @next_stances() else []

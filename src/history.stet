@@ -89,6 +89,69 @@ pub proof fn sightings_are_recorded(recording: Recording, position: Int) {
   }
 }
 
+// Whether a mark describes the frame at this position.
+pub spec fn is_marked(recording: Recording, position: Int) -> Bool {
+  start = time_of(recording, position) else return false
+  next = time_of(recording, position + 1)
+  any mark in recording.marks {
+    start <= mark.time and (next is none or (next is some(time) and mark.time < time))
+  }
+}
+
+// Whether the feet haven't been marked yet or were lost before this frame, or a shared contact
+// spreads too far in it, in any one explanation.
+pub spec fn are_lost_in(recording: Recording, position: Int) -> Bool {
+  require 0 <= position < recording.frames.size
+
+  follower_after(recording, position) is some(before)
+    and follower_after(recording, position + 1) is some(after)
+    and before.is_lost_on(after.floor)
+}
+
+spec fn Follower.is_lost_on(self, floor: Floor) -> Bool {
+  @stances.is_empty() or any stance in @stances { stance.is_outrun(floor.mat, floor.contacts) }
+}
+
+// Whether it has passed all the marks before the frame at this position.
+spec fn Follower.is_ready_for(self, recording: Recording, position: Int) -> Bool {
+  mark = recording.marks.get(@next_mark) else return true
+  (time_of(recording, position) else mark.time) <= mark.time
+}
+
+// From the frame that loses the feet until one that's marked, every contact is uncertain.
+pub proof fn stay_lost(recording: Recording, lost: Int, position: Int) {
+  require 0 <= lost <= position < recording.frames.size, are_lost_in(recording, lost)
+  require every i in lost..=position { not is_marked(recording, i) }
+  claim if follower_after(recording, position + 1) is some(after) { after.stances.is_empty() }
+  claim every sighting in sightings_in(recording, position) { sighting.foot == :uncertain }
+
+  no_mark_is_skipped(recording, position)
+  if lost < position { stay_lost(recording, lost, position - 1) }
+}
+
+proof fn no_mark_is_skipped(recording: Recording, count: Int) {
+  require 0 <= count <= recording.frames.size
+  claim if follower_after(recording, count) is some(follower) {
+    follower.is_ready_for(recording, count)
+  }
+
+  if count > 0 { no_mark_is_skipped(recording, count - 1) }
+}
+
+// Each sighting is of the frame that has its time.
+pub proof fn sightings_have_frames(recording: Recording, count: Int, position: Int) {
+  require 0 <= count <= recording.frames.size, 0 <= position < recording.frames.size
+  claim every sighting in sightings(recording, count) {
+    if sighting.time == recording.frames[position].time {
+      sightings_in(recording, position).has(sighting)
+    }
+  }
+
+  frames = recording.frames
+  prove every j in 0..frames.size, i in 0..j { frames[i].time < frames[j].time }
+  if count > 0 { sightings_have_frames(recording, count - 1, position) }
+}
+
 proof fn floor_is_rebuilt(recording: Recording, count: Int, time: Int) {
   require 0 <= count <= recording.frames.size
   require every i in 0..count { recording.frames[i].time <= time }

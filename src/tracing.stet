@@ -35,6 +35,18 @@ pub fn find_strikes(recording: Recording) -> List<Strike> {
   tracer.finish()
 }
 
+// Once the feet are lost, no strike that lands names a foot until they're marked again.
+pub proof fn lost_feet_are_not_named(recording: Recording, lost: Int, position: Int) {
+  require 0 <= lost <= position < recording.frames.size, following.are_lost_in(recording, lost)
+  require every i in lost..=position { not following.is_marked(recording, i) }
+  claim every strike in find_strikes(recording) {
+    if strike.start == recording.frames[position].time { strike.foot == :uncertain }
+  }
+
+  following.stay_lost(recording, lost, position)
+  following.sightings_have_frames(recording, recording.frames.size, position)
+}
+
 // Each landing starts a trace. When two traces turn out to be one contact, the later is folded into
 // the earlier, as in union-find.
 type Trace = own(Strike) | folded_into(Size)
