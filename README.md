@@ -64,7 +64,8 @@ something lying on the mat.
   pressure as the recording in every cell at every millisecond.
 - What's written reads back exactly. Marking and indexing keep the mat, every frame and every mark
   but the one that's named. The index that they save has just the strikes that would be worked out
-  from the saved marks, and only `index` adds one to a file that has none.
+  from the saved marks, and only `index` adds one to a file that has none. A file that can be
+  read can always be indexed, take any mark that fits it, and give up any that it has.
 - No file can crash or hang the reader, short of filling memory, and one whose checksum is wrong is
   refused.
 - Each strike of the step gets one finding. A repeat that's found is on the other foot, and stands in

@@ -20,11 +20,21 @@ pub fn Amendment.applied_to(self, file: [u8]) -> List<u8> {
     }
   }
 
+  claim if file_format.decode(file) returns was { succeeds == @suits(was) }
+
   var recording = file_format.decode(file)
   needs_index = self == :index or recording.index is not none
   recording.set_marks(@marks_for(recording))
   if needs_index { recording.set_index(tracing.find_strikes(recording)) }
   file_format.encode(recording)
+}
+
+spec fn Amendment.suits(self, recording: Recording) -> Bool {
+  match self {
+    :index => true
+    :mark(mark) => mark.fits(recording.mat) and recording.start() <= mark.time <= recording.end()
+    :unmark(time) => any mark in recording.marks { mark.time == time }
+  }
 }
 
 // Nothing that the mat recorded is changed or lost, and no mark but the one that's named. An index
@@ -58,12 +68,22 @@ fn Amendment.marks_for(self, recording: Recording) -> List<Mark> {
     every mark: Mark { result.has(mark) == @leaves(recording.marks, mark) }
   }
 
+  claim if succeeds {
+    every i in 1..result.size { result[i - 1].time < result[i].time }
+  }
+
+  prove every j in 0..recording.marks.size, i in 0..j {
+    recording.marks[i].time < recording.marks[j].time
+  }
+
   match self {
     :index => recording.marks
     :mark(mark) => {
       recording.check_has(mark.time)
       earlier = recording.marks.filter(other => other.time < mark.time)
       later = recording.marks.filter(other => other.time > mark.time)
+      prove every i in 1..earlier.size { earlier[i - 1].time < earlier[i].time }
+      prove every i in 1..later.size { later[i - 1].time < later[i].time }
       earlier + [mark] + later
     }
     :unmark(time) => {

@@ -152,6 +152,22 @@ pub proof fn sightings_have_frames(recording: Recording, count: Int, position: I
   if count > 0 { sightings_have_frames(recording, count - 1, position) }
 }
 
+pub proof fn sightings_fit(recording: Recording, count: Int) {
+  require 0 <= count <= recording.frames.size
+  claim every sighting in sightings(recording, count) {
+    recording.mat.has(sighting.contact.center)
+      and recording.start() <= sighting.time <= recording.end()
+      and (sighting.until else 0) <= recording.end()
+  }
+
+  frames = recording.frames
+  prove every j in 0..frames.size, i in 0..j { frames[i].time < frames[j].time }
+  if count > 0 {
+    sightings_fit(recording, count - 1)
+    sightings_are_recorded(recording, count - 1)
+  }
+}
+
 proof fn floor_is_rebuilt(recording: Recording, count: Int, time: Int) {
   require 0 <= count <= recording.frames.size
   require every i in 0..count { recording.frames[i].time <= time }

@@ -19,6 +19,9 @@ pub fn find_strikes(recording: Recording) -> List<Strike> {
   claim following.follower_after(recording, recording.frames.size) is not none
   claim any holders: Holders { are_strikes(seen, holders.strikes, result) }
   claim every i in 1..result.size { result[i - 1].start <= result[i].start }
+  claim every strike in result {
+    strike.fits(recording.mat, recording.start(), recording.end())
+  }
 
   var follower = Follower(recording.mat)
   var tracer = Tracer { ledger: proof_only(Ledger { until: recording.start() }) }
@@ -32,6 +35,7 @@ pub fn find_strikes(recording: Recording) -> List<Strike> {
     tracer.advance(frame.time, follower, proof_only(following.time_of(recording, i + 1)))
   }
 
+  proof following.sightings_fit(recording, recording.frames.size)
   tracer.finish()
 }
 
