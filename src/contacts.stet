@@ -118,12 +118,6 @@ pub fn Floor.advance(edit self, frame: Frame) {
 
   frame.apply_to(edit @pressures)
   pressed = @pressed_cells(frame)
-  prove every cell: Cell {
-    if presses(@mat, @pressures, cell) { pressed.has(@mat.number_of(cell)) }
-  } by {
-    prove reading_in(frame.readings, @mat.number_of(cell)) is not none
-      or presses(@mat, old @pressures, cell)
-  }
 
   earlier_contacts = replace(edit @contacts, [])
   swap(edit @labels, edit @earlier_labels)
@@ -178,15 +172,12 @@ fn Floor.group(edit self, pressed: [Size]) {
   claim (@mat, @pressures, @earlier_labels) == old (@mat, @pressures, @earlier_labels)
 
   for i, number in pressed {
-    invariant (@mat, @pressures, @earlier_labels) == old (@mat, @pressures, @earlier_labels)
-    invariant @is_grouping()
     invariant every k in 0..i, cell: Cell {
       if @mat.has(cell) and @mat.number_of(cell) == pressed[k] {
         label_in(@mat, @labels, cell) is not none
       }
     }
 
-    proof numbers_differ(@mat, @mat.cell_numbered(number))
     if @labels[number] is none { @add_contact(@mat.cell_numbered(number)) }
   }
 }
@@ -200,7 +191,6 @@ fn erase(mat: Mat, edit labels: List<u32?>, contacts: [Contact]) {
     invariant is_erased_until(mat, labels, old labels, i)
 
     for k, cell in contact.cells {
-      invariant is_erased_until(mat, labels, old labels, i)
       invariant every j in 0..k { label_in(mat, labels, contact.cells[j]) is none }
 
       labels[mat.number_of(cell)] = none
@@ -237,7 +227,6 @@ fn Floor.add_contact(edit self, first: Cell) {
 
   prove contact.is_whole(@mat, @pressures)
   prove contact.follows_labels(@mat, @earlier_labels)
-  prove are_labels(@mat, @labels, @contacts + [contact])
   @contacts.push(contact)
 }
 
@@ -253,12 +242,10 @@ fn Floor.flood(edit self, first: Cell, edit parents: List<Size>) -> List<Cell> {
   }
 
   label = u32(@contacts.size)
-  proof numbers_differ(@mat, first)
   @labels[@mat.number_of(first)] = label
   var cells: List<Cell> = [first], next = 0
   while cells.get(next) is some(cell) {
-    invariant self == Floor { ..old self, labels: @labels }
-    invariant @has_flooded(old @labels, cells, parents) and cells[0] == first
+    // Everything around the cells before this one has been looked at.
     invariant 0 <= next <= cells.size and every k in 0..next, other: Cell {
       if touches(cells[k], other) { @has_looked_at(other, parents) }
     }
@@ -266,18 +253,7 @@ fn Floor.flood(edit self, first: Cell, edit parents: List<Size>) -> List<Cell> {
     next += 1
     spec (before, cells_before, parents_before) = (self, cells, parents)
     for row in max(cell.row - 1, 0)..min(cell.row + 2, @mat.rows) {
-      invariant self == Floor { ..old self, labels: @labels }
-      invariant @has_flooded(old @labels, cells, parents) and cells_before.is_prefix_of(cells)
-      invariant every other: Cell {
-        if before.has_looked_at(other, parents_before)
-            or (touches(cell, other) and other.row < row) {
-          @has_looked_at(other, parents)
-        }
-      }
-
       for column in max(cell.column - 1, 0)..min(cell.column + 2, @mat.columns) {
-        invariant self == Floor { ..old self, labels: @labels }
-        invariant @has_flooded(old @labels, cells, parents) and cells_before.is_prefix_of(cells)
         invariant every other: Cell {
           is_passed = other.row < row or (other.row == row and other.column < column)
           if before.has_looked_at(other, parents_before) or (touches(cell, other) and is_passed) {
@@ -285,7 +261,6 @@ fn Floor.flood(edit self, first: Cell, edit parents: List<Size>) -> List<Cell> {
           }
         }
 
-        prove cells[next - 1] == cell
         @look_at(Cell { column, row }, label, edit cells, edit parents, proof_only(old @labels))
       }
     }
@@ -314,7 +289,6 @@ fn Floor.look_at(
   }
 
   number = @mat.number_of(neighbor)
-  proof numbers_differ(@mat, neighbor)
   if @earlier_labels[number] is some(parent) and parents.last() != Size(parent) {
     parents.push(parent)
   }

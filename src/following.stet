@@ -43,7 +43,6 @@ pub fn Follower.play(edit self, recording: Recording, position: Size, until: Tim
 
   frame = recording.frames[position]
   @advance(frame)
-  spec advanced = self
 
   // A mark between two frames describes the earlier one, which is still in force.
   last_moment = if recording.frames.get(position + 1) is some(next) {
@@ -53,12 +52,6 @@ pub fn Follower.play(edit self, recording: Recording, position: Size, until: Tim
   }
 
   while recording.marks.get(@next_mark) is some(mark) and mark.time <= min(last_moment, until) {
-    invariant @floor == advanced.floor and @next_mark >= advanced.next_mark
-    invariant if @next_mark == advanced.next_mark { self == advanced }
-    invariant if @next_mark > advanced.next_mark {
-      recording.marks.get(advanced.next_mark) is some(first) and first.time <= last_moment
-    }
-
     @restart(mark)
     @next_mark += 1
   }

@@ -79,7 +79,6 @@ pub proof fn sightings_are_recorded(recording: Recording, position: Int) {
   }
 
   frames = recording.frames
-  prove every j in 0..frames.size, i in 0..j { frames[i].time < frames[j].time }
   floor_is_rebuilt(recording, position + 1, frames[position].time)
   prove every number in 0..recording.mat.cell_count() {
     pressure_at(frames, frames[position].time, number)

@@ -249,7 +249,6 @@ fn Comparison.partners(self, candidates: Candidates) -> List<Size?> {
       }
     }
 
-    invariant partners.size == @strikes.size
     invariant every k in 0..i {
       if pairs[k] is some(at) { partners[step[k]] == others[at] }
     }

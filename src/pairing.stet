@@ -93,6 +93,7 @@ pub fn pair(due: [Int], actual: [Time], window_ms: Time) -> List<Size?> {
       partners[i] is some(chosen) and (actual[chosen] - due[i]).abs() <= (actual[at] - due[i]).abs()
     }
   } by {
+    // Otherwise, taking the unused time would beat the best score.
     none_beats_best(due, actual, window_ms, partners.with_item_at(i, at), actual.size)
     score_of_change(due, actual, partners, i, at)
   }
@@ -112,20 +113,14 @@ fn best_pairing(due: [Int], actual: [Time], window_ms: Time) -> List<Size?> {
 
   rows = score_rows(due, actual, window_ms)
   var partners: List<Size?> = List.filled(due.size, none), count: Size = actual.size
-  proof no_pairs_score_nothing(due, actual, partners)
   for i in reverse 0..due.size {
     spec made = score_of(due, actual, partners)
     spec left = best(due, actual, window_ms, i, count)
 
-    invariant partners.size == due.size and count <= actual.size
     invariant every k, partner in partners {
       if partner is some(at) {
         i <= k and count <= at < actual.size and (actual[at] - due[k]).abs() <= window_ms
       }
-    }
-
-    invariant every j in 0..partners.size, k in 0..j {
-      if partners[k] is some(earlier) and partners[j] is some(later) { earlier < later }
     }
 
     invariant (made.0 + left.0, made.1 + left.1)

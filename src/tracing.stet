@@ -81,18 +81,11 @@ fn Tracer.advance(edit self, time: Time, follower: Follower, until: ProofOnly<Ti
   spec (opened, seen) = (@ledger, @ledger.seen)
   prove is_latest(seen, first, time, until)
   for i, contact in follower.floor.contacts {
-    invariant @is_sound() and @has_ends(-1)
     invariant @ledger.is_in_frame_of(opened)
       and @ledger.holders.size == first + i
       and @ids.size == i
-    invariant @ledger.holds(earlier_ids, earlier_first) and @ledger.holds(@ids, first)
 
     parents = contact.parents.map(parent => earlier_ids[parent])
-    prove seen[first + i] == more[i]
-    prove every k in 0..first + i {
-      continues(seen[k], more[i])
-        == (earlier_first <= k < first and contact.parents.has(k - earlier_first))
-    }
 
     proof parents_are_listed(@ledger, earlier_ids, earlier_first, contact.parents, parents)
     id = @take_in(time, contact, follower.foot_of(i), parents)
@@ -109,8 +102,6 @@ fn Tracer.end_all(edit self, ids: [Size], time: Time) {
   claim @ledger == Ledger { ..old @ledger, now: time }
 
   for i, id in ids {
-    invariant @ledger == old @ledger and @ids == old @ids and @traces.size == old @traces.size
-    invariant are_roots(@traces, @ledger.roots)
     invariant every root, trace in old @traces {
       @traces[root]
         == if trace is :own(strike) and @ledger.holders[first..first + i].has(root) {
@@ -163,9 +154,6 @@ fn Tracer.begin(edit self, time: Time, contact: Contact, foot: Foot) -> Size {
   @traces.push(:own(strike))
   proof joins_itself(@ledger.seen, @ledger.holders.size)
   @ledger = proof_only(Ledger { ..@ledger.taken_into(id), roots: @ledger.roots + [id] })
-  prove @ledger.holders[old @ledger.holders.size] == id
-  prove sums_up(strike, @ledger.seen, @ledger.holders, id)
-  proof others_are_left_alone(old self, self, id, id)
   id
 }
 
@@ -181,9 +169,6 @@ fn Tracer.extend(edit self, root: Size, contact: Contact, foot: Foot) {
   strike.absorb(foot, contact.force)
   proof next_is_joined(@ledger, root)
   @ledger = proof_only(@ledger.taken_into(root))
-  prove @ledger.holders[old @ledger.holders.size] == root
-  prove @traces[root] is :own(extended) and sums_up(extended, @ledger.seen, @ledger.holders, root)
-  proof others_are_left_alone(old self, self, root, root)
 }
 
 // Makes these traces one, and returns its id.
@@ -205,7 +190,6 @@ fn Tracer.joined(edit self, ids: [Size]) -> Size? {
   }
 
   for i, id in ids {
-    invariant @is_sound() and @has_ends(earliest) and @ids == old @ids
     invariant @ledger.grows_from(old @ledger) and @ledger.holders.size == old @ledger.holders.size
     invariant @traces.get(earliest) is some(:own(_)) and @ledger.reaches(earliest)
     invariant every k, other in ids {

@@ -27,9 +27,6 @@ proof fn joins_through(seen: [Sighting], a: Int, b: Int, third: Int) {
   } by {
     chains_meet(seen, there.positions, back.positions, a, b, third)
   }
-
-  unfold are_joined(seen, a, third)
-  unfold are_joined(seen, b, third)
 }
 
 proof fn chains_meet(seen: [Sighting], there: [Int], back: [Int], a: Int, b: Int, third: Int) {
@@ -37,9 +34,7 @@ proof fn chains_meet(seen: [Sighting], there: [Int], back: [Int], a: Int, b: Int
   decreases back.size
   claim are_joined(seen, a, b)
 
-  if back.size == 1 {
-    chain_joins(seen, Chain { positions: there }, a, b)
-  } else {
+  if back.size > 1 {
     step = back[back.size - 2]
     chains_meet(seen, there + [step], back[..back.size - 1], a, b, step)
   }
@@ -48,21 +43,11 @@ proof fn chains_meet(seen: [Sighting], there: [Int], back: [Int], a: Int, b: Int
 proof fn chain_joins(seen: [Sighting], chain: Chain, a: Int, b: Int) {
   require leads(seen, chain.positions, a, b)
   claim are_joined(seen, a, b)
-
-  unfold are_joined(seen, a, b)
 }
 
 proof fn stay_joined(seen: [Sighting], more: [Sighting], a: Int, b: Int) {
   require are_joined(seen, a, b)
   claim are_joined(seen + more, a, b)
-
-  prove every chain: Chain {
-    if leads(seen, chain.positions, a, b) { are_joined(seen + more, a, b) }
-  } by {
-    chain_joins(seen + more, chain, a, b)
-  }
-
-  unfold are_joined(seen, a, b)
 }
 
 // If no link is split between two strikes, then no chain is.
@@ -76,8 +61,6 @@ proof fn chains_are_not_split(seen: [Sighting], holders: [Int], a: Int, b: Int) 
   } by {
     prove every i in 0..chain.positions.size { holders[chain.positions[i]] == holders[a] }
   }
-
-  unfold are_joined(seen, a, b)
 }
 
 spec fn keeps_links(seen: [Sighting], holders: [Int]) -> Bool {

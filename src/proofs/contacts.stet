@@ -95,13 +95,6 @@ proof fn labels_give_parents(contact: Contact, mat: Mat, labels: [u32?], earlier
   claim contact.follows(earlier)
 }
 
-proof fn numbers_differ(mat: Mat, cell: Cell) {
-  require mat.has(cell)
-  claim every other: Cell {
-    if mat.has(other) and mat.number_of(other) == mat.number_of(cell) { other == cell }
-  }
-}
-
 proof fn center_is_on_the_mat(mat: Mat, pressures: [Pressure], cells: [Cell]) {
   require every cell in cells { mat.has(cell) }
 

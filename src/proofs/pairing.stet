@@ -69,21 +69,7 @@ proof fn score_of_change(due: [Int], actual: [Time], partners: [Size?], i: Int, 
     == (before.0 - lost.0 + gained.0, before.1 - lost.1 + gained.1)
 
   rest = partners[..partners.size - 1]
-  if i < rest.size {
-    score_of_change(due, actual, rest, i, partner)
-    prove partners.with_item_at(i, partner)[..rest.size] == rest.with_item_at(i, partner)
-  } else {
-    prove partners.with_item_at(i, partner)[..rest.size] == rest
-  }
-}
-
-proof fn no_pairs_score_nothing(due: [Int], actual: [Time], partners: [Size?]) {
-  require partners.size <= due.size, every partner in partners { partner is none }
-  claim score_of(due, actual, partners) == (0, 0)
-
-  if partners.size > 0 {
-    no_pairs_score_nothing(due, actual, partners[..partners.size - 1])
-  }
+  if i < rest.size { score_of_change(due, actual, rest, i, partner) }
 }
 
 // Two pairs that cross can trade partners at no loss, so keeping them in order costs nothing.
@@ -99,12 +85,10 @@ proof fn none_beats_best(
   decreases partners.size + count
   claim score_of(due, actual, partners) <= best(due, actual, window_ms, partners.size, count)
 
-  if partners.size == 0 { return }
+  if partners.size == 0 or count == 0 { return }
   i = partners.size - 1
   rest = partners[..i]
-  if count == 0 {
-    no_pairs_score_nothing(due, actual, partners)
-  } else if partners[i] is none {
+  if partners[i] is none {
     none_beats_best(due, actual, window_ms, rest, count)
   } else if partners[i] is some(at) and at == count - 1 {
     none_beats_best(due, actual, window_ms, rest, count - 1)

@@ -174,14 +174,6 @@ proof fn others_are_left_alone(before: Tracer, after: Tracer, a: Int, b: Int) {
       sums_up(strike, seen, is_now, id) and is_end(strike, seen, is_now, id, now)
     }
   }
-
-  prove every id, trace in after.traces {
-    if id != a and id != b and trace is :own(strike) {
-      sums_up(strike, seen, is_now, id) and is_end(strike, seen, is_now, id, now)
-    }
-  } by {
-    if trace is :own(strike) { same_sightings(strike, seen, was, id, seen, is_now, id, now) }
-  }
 }
 
 // What's said of a strike depends only on the sightings that it holds.
@@ -223,16 +215,6 @@ proof fn more_may_follow(before: Tracer, after: Tracer, more: [Sighting]) {
   } by {
     stay_joined(seen, more, a, b)
   }
-
-  prove every id, trace in after.traces {
-    if trace is :own(strike) {
-      sums_up(strike, seen + more, holders, id) and is_end(strike, seen + more, holders, id, now)
-    }
-  } by {
-    if trace is :own(strike) {
-      same_sightings(strike, seen, holders, id, seen + more, holders, id, now)
-    }
-  }
 }
 
 proof fn parents_are_listed(
@@ -251,11 +233,6 @@ proof fn parents_are_listed(
   }
 
   claim ledger.are_parents(listed)
-
-  prove every i, parent in parents {
-    ledger.holders[first + parent] == ledger.roots[listed[i]]
-      and continues(ledger.seen[first + parent], ledger.next())
-  }
 }
 
 proof fn parent_is_reached(ledger: Ledger, ids: [Size], id: Size) {
@@ -274,7 +251,6 @@ proof fn parent_is_reached(ledger: Ledger, ids: [Size], id: Size) {
     link_joins(seen, parent, next)
     joins_itself(seen, next)
     joins_through(seen, next, parent, next)
-    joins_through(seen, k, next, parent)
   }
 }
 
@@ -351,7 +327,6 @@ proof fn roots_are_the_strikes(tracer: Tracer, strikes: [Strike]) {
   prove every at, strike in strikes {
     sums_up(strike, seen, holders.strikes, at) and ends_with(strike, seen, holders.strikes, at)
   } by {
-    prove ends_with(strike, seen, roots, ids[at])
     same_sightings(strike, seen, roots, ids[at], seen, holders.strikes, at, tracer.ledger.now)
   }
 
@@ -360,6 +335,4 @@ proof fn roots_are_the_strikes(tracer: Tracer, strikes: [Strike]) {
   } by {
     chains_are_not_split(seen, roots, a, b)
   }
-
-  prove are_strikes(seen, holders.strikes, strikes)
 }
