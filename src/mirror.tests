@@ -85,6 +85,10 @@ test "a fault is uncertain if just some of the uncertain strikes would change it
   (step, late) = (tap(1480, :right), tap(2580, :left))
   expect verdicts([step, tap(1630, :uncertain), late, tap(2710, :uncertain)]) == "? ?"
 
+  // The same goes for one in the step whose window only just meets this strike's.
+  edge = [tap(1000, :uncertain), tap(1300, :right), tap(2000, :uncertain), tap(2150, :left, 1)]
+  expect verdicts(edge) == "? ?"
+
   // If only the one in the repeat was the left foot's, then the whole treble is there.
   treble = [tap(1400, :right), tap(1500, :right), tap(1600, :right)]
   again = [tap(2500, :left), tap(2600, :left), tap(2700, :uncertain)]
@@ -161,10 +165,11 @@ test "in an exact repeat, just the strikes that were left out are missing" (note
     == step.map(note => if note.is_left_out { "missing" } else { "ok" }).join(" ")
 }
 
-// A crowded step and its repeat, in which up to four strikes are uncertain. Times often tie.
+// A crowded step and its repeat, in which up to four strikes are uncertain. Times often tie, or
+// fall on the edge of a window.
 fn crowded_dance(seed: u32) -> Comparison {
   var rng = random.new(seed), strikes = List<Strike>(), doubts = 0
-  (count, beats) = (2 + rng.below(13), 4 + rng.below(17))
+  (count, beats, beat_ms) = (2 + rng.below(13), 4 + rng.below(17), 30 + 10 * rng.below(3))
   for i in 0..count {
     is_in_step = i % 2 == 0
     var foot: Foot = if is_in_step == (rng.below(6) > 0) { :right } else { :left }
@@ -173,7 +178,7 @@ fn crowded_dance(seed: u32) -> Comparison {
       doubts += 1
     }
 
-    start = (if is_in_step { 1000 } else { 2000 }) + 40 * rng.below(beats)
+    start = (if is_in_step { 1000 } else { 2000 }) + beat_ms * rng.below(beats)
     strikes.push(tap(start, foot, 50 + rng.below(51)))
   }
 
