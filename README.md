@@ -42,7 +42,8 @@ The last prints:
 - **Put `--from` in the pause before the step's first strike.** The repeat is timed from `--to`, or
   from `--repeat` if it begins at another moment.
 - A strike is late if it's more than 30 ms behind, weak if it has under 70% of the force, and missing
-  if it isn't within 150 ms. `steps compare --help` has the options that change these.
+  if it isn't within 150 ms. `steps compare --help` has the options that change these. The
+  finding is "uncertain" in place of any of those if an uncertain strike could be the real repeat.
 
 A mat can't see a foot in the air, so two moves can fool it. If both feet are up and one lands where
 the other was, it's taken for the other, until the next mark. And a foot that lands touching the
@@ -51,50 +52,65 @@ noticed when touching feet change places within the 80 mm, or when a foot lands 
 something lying on the mat.
 
 ## What's proved
+These hold whenever a command gives an answer. Only the reader is proved never to crash.
+
+**Recordings**
 - Rebuilding a frame gives each cell its last recorded pressure.
-- In each frame, every pressed cell is in exactly one contact. Cells that touch are in the same one, each
-  is in one piece, and its force is the sum of its pressures. It continues just the contacts in the
-  frame before that it overlaps or touches, and its new cells are just those that weren't pressed then.
+- Any passage within a recording can be extracted. It begins with a full frame, and has the same
+  pressure as the recording in every cell at every millisecond.
+- What's written reads back exactly. No file can crash or hang the reader, short of filling memory,
+  and one whose checksum is wrong is refused.
+- Marking and indexing keep the mat, every frame and every mark but the one that's named. The index
+  that they save has just the strikes that would be worked out from the saved marks. They never drop
+  an index, and only `index` adds one. An index that some other program wrote is taken on trust.
+- If a file can be read, nothing in it makes them refuse an index, a mark that fits it, or the
+  removal of a mark that it has.
+
+**Strikes and feet**
+- In each frame, every pressed cell is in exactly one contact, with all the pressed cells that touch
+  it. A contact is in one piece, and its force is the sum of its pressures. It continues just the
+  contacts in the frame before that it overlaps or touches, and its new cells are just those that
+  weren't pressed then.
 - Each continuous contact is one strike. Every contact in every frame belongs to a strike, and two
   belong to the same one exactly when a chain of contacts that continue each other joins them. A
   strike's start, end, cell and peak are those of its contacts.
-- A strike names a foot exactly when, in every frame, all the explanations give its contacts to that
-  foot. So it's uncertain if it holds an uncertain contact, or contacts of both feet.
-- Any passage within a recording can be extracted. It begins with a full frame, and has the same
-  pressure as the recording in every cell at every millisecond.
-- What's written reads back exactly. Marking and indexing keep the mat, every frame and every mark
-  but the one that's named. The index that they save has just the strikes that would be worked out
-  from the saved marks, and only `index` adds one to a file that has none. A file that can be
-  read can always be indexed, take any mark that fits it, and give up any that it has.
-- No file can crash or hang the reader, short of filling memory, and one whose checksum is wrong is
-  refused.
-- Each strike of the step gets one finding. A repeat that's found is on the other foot, and stands in
-  for no other. It's called late or weak exactly when it's past the limit.
-- A strike is *doubtful* if it's uncertain, or if the recording's start or end cut it short. A doubtful
-  strike is never given a fault, or used as a repeat.
-- A strike isn't called missing if part of its window wasn't recorded, if an uncertain contact is on
-  the mat then, or if a doubtful strike on the other foot lands then. Nor is it called late or weak if
-  any of those is as near to the due time as its repeat. The exception is an uncertain contact that's
-  down as both the strike and its repeat land, which is taken for something lying on the mat.
-- A strike is only called missing, or given a repeat when a nearer one would do, if each one that's
-  passed over stands in for another strike, or is within reach of one whose finding is uncertain.
-- Of all the ways to pair one foot's due times with the other's strikes, the one that's used has the
-  most pairs, and then the least total offset.
-- A finding isn't uncertain if its window was recorded, no uncertain contact is on the mat then, and
-  no doubtful strike lands in the step or within a window of the repeat.
+- A strike names a foot exactly when all the explanations give each of its contacts to that foot. So
+  it's uncertain if it holds an uncertain contact, or contacts of both feet.
 - If any one explanation has a shared contact, which may hold both feet, press a new cell past the
   80 mm, the feet are lost in that frame. From then until a frame that's marked, and likewise before
   the first mark, every contact is uncertain, and so is every strike that lands.
 
+**Comparing.** A strike is *doubtful* if it's uncertain, was down in the first frame, or is still down
+at the end and landed less than a window before it.
+- Each strike of the step gets one finding. A repeat that's found is on the other foot, and stands in
+  for no other. It's called late or weak exactly when it's past the limit.
+- A doubtful strike's finding is uncertain, and it's never given as a repeat.
+- A strike isn't called missing if part of its window wasn't recorded, if an uncertain contact is on
+  the mat then, or if a doubtful strike on the other foot lands then. Nor is it called late or weak if
+  any of those is as near to the due time as its repeat. The exception is an uncertain contact that's
+  down as both the strike and its repeat land, which is taken for something lying on the mat.
+- A strike isn't called missing while a possible repeat is left over, nor given a repeat while a
+  nearer one is. One that's in the window of a strike whose finding is uncertain may be that strike's,
+  and doesn't count as left over.
+- A finding isn't uncertain if its window was recorded, no uncertain contact is on the mat then, and
+  no doubtful strike lands in the step or within a window of the repeat.
+- Pairing a list of due times with a list of landings makes as many pairs as there can be, and then
+  has the least total offset.
+
 ## What's only tested
-- That a fault stands whichever feet made the uncertain strikes, and that one outside a strike's
-  window leaves its finding alone unless it could change it. Every foot is tried for each of them.
-- Which foot made a strike, on worked cases and simulated dancers. No real mat has been tried.
-- Which contacts are shared, and where each foot was last seen. That a touch loses
-  nothing while its new cells stay within the 80 mm, and that lost feet give no opening mark.
+- That a fault stands whichever feet made the uncertain strikes, and that an uncertain strike outside
+  a window leaves that finding alone unless it could change it. Small dances are tried with each foot
+  for each of them.
+- That the findings are that best pairing, beyond what's said above.
+- Which foot the explanations give a contact, on worked cases and simulated dancers. No real mat has
+  been tried.
+- Where a contact's center is, which contacts are shared, and where each foot was last seen. That a
+  touch loses nothing while its new cells stay within the 80 mm, and that lost feet give no opening mark.
 - That a crash, a full disk or a second run leaves the old file or the new one.
-- That the bytes are those of FORMAT.md, against a separate reader and writer in test/.
-- The command line, and all that's printed.
+- That the bytes and the cells' numbers are those of FORMAT.md, against a separate reader and writer
+  in test/.
+- The command line, what it passes to the proved code, and all that's printed.
 
 A recording is held in memory. An hour at 100 frames a second is about 40 MB, and indexing it takes
-half a second and 160 MB.
+half a second and 160 MB. Comparing takes a few seconds more if a step has thousands of faults and
+some uncertain strikes, with no pause as long as two windows.

@@ -251,7 +251,7 @@ fn Floor.flood(edit self, first: Cell, edit parents: List<Size>) -> List<Cell> {
     }
 
     next += 1
-    spec (before, cells_before, parents_before) = (self, cells, parents)
+    spec (before, parents_before) = (self, parents)
     for row in max(cell.row - 1, 0)..min(cell.row + 2, @mat.rows) {
       for column in max(cell.column - 1, 0)..min(cell.column + 2, @mat.columns) {
         invariant every other: Cell {
@@ -269,7 +269,8 @@ fn Floor.flood(edit self, first: Cell, edit parents: List<Size>) -> List<Cell> {
   cells
 }
 
-// Looks at a cell that touches the contact that's being flooded.
+// Looks at a cell that touches the contact that's being flooded. `others` is the labels from before
+// the flood.
 fn Floor.look_at(
   edit self,
   neighbor: Cell,

@@ -72,8 +72,7 @@ fn Comparison.is_sure(self, strike: Strike) -> Bool {
   strike.foot != :uncertain and strike.start > @recorded_from and not is_cut_short
 }
 
-// Some strikes of the step, and the strikes that could repeat them, by their positions in
-// `strikes`.
+// The positions of some strikes of the step, and of the strikes that could repeat them.
 data Candidates { step: List<Size>, others: List<Size> }
 
 // For each position in `strikes`, the position of its repeat. One foot's strikes are paired twice,

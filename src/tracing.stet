@@ -59,7 +59,7 @@ type Tracer {
   traces: List<Trace> = [],
   // For each contact in the latest frame, the id of its trace, which may have been folded since.
   ids: List<Size> = [],
-  ledger: ProofOnly<Ledger>,
+  ledger: ProofOnly<Ledger>,  // Which sightings each trace holds.
 }
 
 fn Tracer.advance(edit self, time: Time, follower: Follower, until: ProofOnly<Time?>) {
