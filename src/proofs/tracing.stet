@@ -228,8 +228,7 @@ proof fn parents_are_listed(
   require listed.size == parents.size
   require every i, parent in parents { parent < ids.size and listed[i] == ids[parent] }
   require every k in 0..ledger.holders.size {
-    continues(ledger.seen[k], ledger.next())
-      == (first <= k < first + ids.size and parents.has(k - first))
+    continues(ledger.seen[k], ledger.next()) == any parent in parents { first + parent == k }
   }
 
   claim ledger.are_parents(listed)
