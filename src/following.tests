@@ -84,6 +84,13 @@ test "a foot that lands against the other makes their strike uncertain" {
   expect feet([mark(0, 0, 19)], ["1...................", "1111111111111......."]) == "?"
 }
 
+test "feet that land together, each in its own place, make an uncertain strike" {
+  expect feet([mark(0, 0, 3)], ["....", each("1111", "9111", "1119"), "....", "1..1"]) == "?LR"
+
+  // One of them is down a frame before the other.
+  expect feet([mark(0, 0, 4)], [each("1....", "....1"), "11111", ".....", "1...1"]) == "?LR"
+}
+
 test "if the heels stay up, a foot that lands against the other is noticed wherever it came from" {
   expect feet([Mark { ..mark(0, 0, 8), span_mm: 80 }], ["21.......", "2111....."]) == "?"
 }
