@@ -10,8 +10,9 @@ import ./strike { Foot }
 import ./tracing
 
 // She stands on both toes and flattens her feet until they join, the right lands against the left,
-// the left lands against the right, or they're already touching when they're marked.
-type Meeting = joined | right_lands | left_lands | marked
+// the left lands against the right, both land at once, or they're already touching when they're
+// marked.
+type Meeting = joined | right_lands | left_lands | both_land | marked
 
 // Her feet stay side by side in one row. A toe is one cell, in the middle of a flat foot.
 type Dancer {
@@ -53,6 +54,19 @@ fn Dancer.press(edit self, cells: [Cell]) {
   @moments.push((@now(), pressures))
 }
 
+// Presses each of these cells with its own weight, and leans on one foot or neither.
+fn Dancer.lean_on(edit self, cells: [Cell], edit rng: random.Rng) {
+  heavier = @flat(if rng.below(2) == 0 { :left } else { :right })
+  var pressures = List.filled(@mat.cell_count(), Pressure(0))
+  lean = 1 + rng.below(9)
+  for cell in cells {
+    weight = if heavier.has(cell) { lean } else { 1 }
+    pressures[@mat.number_of(cell)] = Pressure(weight * (1 + rng.below(9)))
+  }
+
+  @moments.push((@now(), pressures))
+}
+
 // Marks her feet in the next frame.
 fn Dancer.mark(edit self) {
   @marks.push(Mark { time: @now(), left: @left, right: @toe(:right), span_mm: 80 })
@@ -75,6 +89,7 @@ fn Dancer.meet(edit self, meeting: Meeting) {
     :joined => @press([@left, @toe(:right)])
     :right_lands => @press(@flat(:left))
     :left_lands => @press(@flat(:right))
+    :both_land => {}
     :marked => @mark()
   }
 
@@ -167,6 +182,27 @@ test "a shuffle loses the feet exactly when it spreads past 80 mm, and a mark fi
   (left, right) = if has_spread { (Foot.uncertain, Foot.uncertain) } else { (:left, :right) }
   expect dancer.feet_since(parted) == [left, right, :right, :left]
   expect passage.extract(dancer.recording(), parted, parted).marks.is_empty() == has_spread
+}
+
+test "a contact of both feet in their own places names neither, however they come down" (
+  seed: u32,
+) {
+  var rng = random.new(seed), dancer = any_dancer()
+  dancer.mark()
+  dancer.marks[0].span_mm = each(80, 250)
+  landing = dancer.tap([:right, :left])
+
+  // Any stretch of her feet may touch the mat first, and spread from there.
+  cells = dancer.together()
+  var first = rng.below(cells.size), last = first + rng.below(cells.size - first)
+  loop {
+    dancer.lean_on(cells[first..=last], edit rng)
+    if first == 0 and last == cells.size - 1 { break }
+    first = rng.below(first + 1)
+    last += rng.below(cells.size - last)
+  }
+
+  expect dancer.feet_since(landing + 40) == [:uncertain]
 }
 
 // A sole that's 80 mm wide and this many rows of 20 mm long, around a cell.
