@@ -37,9 +37,11 @@
 - A mark gives each contact to a foot that's marked within the span of it, if the other is at least twice as far away.
 - A landing belongs to the foot that was last seen nearest, if the other was at least twice as far away. But a standing foot can't land beyond its span.
 - A landing over 80 mm from the only standing foot, and within its span, could be either foot, unless it's clearly nearer to where the other was.
-- A standing foot's contact becomes uncertain if, with the other foot up, it grows beyond its span or clearly nearer to where the other was.
+- A cell is in a foot's place if it's within 40 mm of where that foot was last seen, and the other was at least twice as far away.
+- A standing foot's contact becomes uncertain if, with the other foot up, it presses a new cell in the other's place, or the center of its new cells is beyond its span or clearly nearer to where the other was.
+- With both feet up, a landing may hold both if its center isn't clearly nearer to a foot, but it has a cell in that foot's place and another over 80 mm from that cell.
 - Where either foot would fit, both explanations are kept. If there are over 32, or none because it would take a third foot, the feet are lost.
-- A contact is shared when it's uncertain because it may hold both feet: their contacts joined, one may have landed against the other, or a mark couldn't give it to either. So is a foot's contact that joins any uncertain one, and each part of a shared contact that comes apart.
+- A contact is shared when it's uncertain because it may hold both feet: their contacts joined, one may have landed against the other or with it, or a mark couldn't give it to either. So is a foot's contact that joins any uncertain one, and each part of a shared contact that comes apart.
 - The feet are lost when a shared contact presses a new cell more than 80 mm from everywhere that either foot was last seen or marked. A new cell is one that wasn't pressed in the frame before. The frame in which the contact becomes shared counts, and so does any one explanation. Exactly 80 mm loses nothing.
 - Something lying beyond the span of both marked feet isn't shared, and loses nothing, until a foot's contact joins it.
 - Once the feet are lost, every strike is uncertain until the next mark, and a passage that starts there has no opening mark.

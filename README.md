@@ -47,9 +47,10 @@ The last prints:
 
 A mat can't see a foot in the air, so two moves can fool it. If both feet are up and one lands where
 the other was, it's taken for the other, until the next mark. And a foot that lands touching the
-other, within the span and away from its own last place, is taken for part of it. Nor is it
-noticed when touching feet change places within the 80 mm, or when a foot lands straight against
-something lying on the mat.
+other, more than 40 mm clear of its own last place, can be taken for part of it: within the span if
+the other is standing, and at any distance if they land together. Nor is it noticed when touching
+feet change places within the 80 mm, or when a foot lands straight against something lying on the
+mat.
 
 ## What's proved
 These hold whenever a command gives an answer. Only the reader is proved never to crash.

@@ -87,8 +87,19 @@ test "a foot that lands against the other makes their strike uncertain" {
 test "feet that land together, each in its own place, make an uncertain strike" {
   expect feet([mark(0, 0, 3)], ["....", each("1111", "9111", "1119"), "....", "1..1"]) == "?LR"
 
+  // The left foot's inner edge takes the weight, before it's flat.
+  expect feet([mark(0, 1, 4)], ["......", "..911.", "111111", "......"]) == "?"
+
   // One of them is down a frame before the other.
-  expect feet([mark(0, 0, 4)], [each("1....", "....1"), "11111", ".....", "1...1"]) == "?LR"
+  expect feet([mark(0, 0, 4)], [each("1....", "....1"), "11111", "....."]) == "?"
+}
+
+test "one toe that lands between the lifted feet isn't taken for both, so it doesn't lose them" {
+  (rest, toe) = (["........"; 5].join("/"), "...1..../..111.../.11111../..111.../...1....")
+  var recording = sketch.drawn([rest, toe, rest], cell_mm: 20)
+  (left, right) = (Cell { column: 0, row: 3 }, Cell { column: 7, row: 3 })
+  recording.set_marks([Mark { time: 0, left, right }])
+  expect follow(recording, 20).stances.size == 2
 }
 
 test "if the heels stay up, a foot that lands against the other is noticed wherever it came from" {

@@ -99,31 +99,53 @@ fn Stance.is_near_a_foot(self, mat: Mat, cell: Cell) -> Bool {
 }
 
 // A contact keeps its owner, and is shared if it joins those of different owners. A new landing is
-// neither's until it's given to a foot.
+// neither's until it's given to a foot, unless it may be both.
 fn Stance.heir(self, mat: Mat, contact: Contact) -> Owner {
   claim if result != :shared {
     every parent in contact.parents { @owners[parent] == result }
   }
 
-  owner = @owners[contact.parents.first() else return :neither]
-  if contact.parents.any(parent => @owners[parent] != owner) { return :shared }
-  if contact.growth is some(cell) and @may_be_joined(mat, owner.foot, cell) {
-    :shared
-  } else {
-    owner
+  if contact.parents.is_empty() {
+    return if @may_be_both(mat, contact) { :shared } else { :neither }
   }
+
+  owner = @owners[contact.parents[0]]
+  if contact.parents.any(parent => @owners[parent] != owner) { return :shared }
+  if @may_be_joined(mat, owner.foot, contact) { :shared } else { owner }
 }
 
 fn Stance.has_contact(self, foot: Foot) -> Bool { @owners.any(owner => owner.foot == foot) }
 
+// Whether this cell would be under this foot, and not the other, where they were last seen.
+fn Stance.is_in_place_of(self, mat: Mat, foot: Foot, cell: Cell) -> Bool {
+  (to_left, to_right) = (gap(cell, @left), gap(cell, @right))
+  clearly_nearer(to_left, to_right) == foot
+    and is_within(mat, min(to_left, to_right), shoe_width_mm / 2)
+}
+
+// Feet that come down together make one contact, whose center only shows which has more weight.
+// But it's wider than a shoe, and reaches the place of a foot that its center doesn't point to.
+fn Stance.may_be_both(self, mat: Mat, landing: Contact) -> Bool {
+  if @has_contact(:left) or @has_contact(:right) { return false }
+  heavier = clearly_nearer(gap(landing.center, @left), gap(landing.center, @right))
+  landing.cells.any(cell => {
+    [Foot.left, :right].any(foot => foot != heavier and @is_in_place_of(mat, foot, cell))
+      and landing.cells.any(other => not is_within(mat, gap(cell, [other]), shoe_width_mm))
+  })
+}
+
 // A foot that lands against the other makes no contact of its own. All that shows is that the
 // standing foot's contact grows, where the lifted one was or farther than one foot spans.
-fn Stance.may_be_joined(self, mat: Mat, standing: Foot, growth: Cell) -> Bool {
-  if standing == :uncertain or @has_contact(standing.mirrored()) { return false }
+fn Stance.may_be_joined(self, mat: Mat, standing: Foot, contact: Contact) -> Bool {
+  growth = contact.growth else return false
+  lifted = standing.mirrored()
+  if standing == :uncertain or @has_contact(lifted) { return false }
+
+  // The standing foot may spread in the same frame, and draw the center of the growth toward it.
+  if contact.new_cells.any(cell => @is_in_place_of(mat, lifted, cell)) { return true }
   (to_left, to_right) = (gap(growth, @left), gap(growth, @right))
   to_standing = if standing == :left { to_left } else { to_right }
-  clearly_nearer(to_left, to_right) == standing.mirrored()
-    or not is_within(mat, to_standing, @span_mm)
+  clearly_nearer(to_left, to_right) == lifted or not is_within(mat, to_standing, @span_mm)
 }
 
 // Judges by where the feet were last seen, which is all that a mat can tell of a foot in the air.
@@ -149,7 +171,7 @@ fn Stance.share_out(
 ) -> List<List<Owner>> {
   var ways: List<List<Owner>> = [inherited]
   for i, contact in contacts {
-    if not contact.parents.is_empty() { continue }
+    if not contact.parents.is_empty() or inherited[i] == :shared { continue }
     likely = likely_foot(contact.center)
     for owners in replace(edit ways, []) {
       for foot in [Foot.left, :right] {

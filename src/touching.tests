@@ -224,3 +224,12 @@ test "soles that touch in place keep the feet if they're 120 mm long, and lose t
   parted = dancer.tap([:left, :right])
   expect dancer.feet_since(parted) == feet_after
 }
+
+test "a long sole that lands alone is named, though the other foot was just ahead of it" {
+  mat = Mat { columns: 32, rows: 3 * reach, cell_mm: 20, noise: 0 }
+  var dancer = Dancer { mat, width: 4, left: home }
+  ahead = Cell { column: home.column + 6, row: home.row + 7 }
+  dancer.marks = [Mark { time: 0, left: home, right: ahead }]
+  for cells in [[], sole(home, 12), [], sole(ahead, 12)] { dancer.press(cells) }
+  expect dancer.feet_since(0) == [:left, :right]
+}
