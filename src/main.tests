@@ -194,6 +194,22 @@ test "a repeat that lands against the standing foot isn't called late for a tap 
   })
 }
 
+test "a late treble that the passage's end cuts short isn't called missing" with scenarios {
+  step = [1500, 1600, 1700].map(start => Tap { start, column: 8 })
+  repeat = [2560, 2660, 2760].map(start => Tap { start, column: 0 })
+  with_recording(sketch.tapped(step + repeat, 4000), () => {
+    mark_toes("0", 0, 8)
+    expect run_command("compare in --from 1 --to 2").stdout
+      .ends_with("0 missing, 3 late, 0 weak, 0 uncertain\n")
+    expect run_command("extract in --from 0.5 --to 2.75 --out part").exit_code == 0
+    expect run_command("compare part --from 1 --to 2") == printed([
+      " step  foot     due  foot  in the repeat",
+      "1.500  right  2.500  left  uncertain",
+      "3 strikes in the step: 0 missing, 0 late, 0 weak, 1 uncertain",
+    ])
+  })
+}
+
 table Mistake    | arguments: Str                   | message: Str {
   backward       | "--from 2 --to 2"                | "--from has to be before --to"
   overlap_after  | "--from 1 --to 2 --repeat 1.999" | "the repeat overlaps the step"

@@ -122,6 +122,17 @@ test "nor if a nearer repeat wouldn't have been recorded" {
   expect Comparison { ..opening, recorded_from: 39 }.verdicts() == "late"
 }
 
+test "a fault is uncertain if a strike that's hidden nearby would change its partner" {
+  // The treble is repeated 60 ms early, and its first strike lands against the standing foot.
+  treble = [tap(1500, :right), tap(1600, :right), tap(1700, :right)]
+  standing = Strike { ..tap(2200, :uncertain), end: 2480 }
+  expect verdicts(treble + [standing, tap(2540, :left), tap(2640, :left)]) == "? ? ?"
+
+  // It's the step's last strike that does so, and the repeat is 70 ms early.
+  leaning = Strike { ..tap(1200, :uncertain), end: 1660 }
+  expect verdicts([leaning, tap(1500, :right), tap(2430, :left), tap(2550, :left)]) == "? ?"
+}
+
 test "something that lies on the mat through a strike and its repeat doesn't excuse it" {
   (step, late) = (tap(1500, :right), tap(2560, :left, 1))
   lying = Strike { ..tap(900, :uncertain), end: each(Time.of(2561), none) }
