@@ -227,3 +227,79 @@ test "a fault stands whichever feet made the uncertain strikes, and no doubt is 
     }
   }
 }
+
+// ## Dances that the mat saw only part of
+
+// A crowded dance in which every strike is seen. Each has its own cell, to tell them apart.
+fn plain_dance(seed: u32) -> Comparison {
+  var dance = crowded_dance(seed)
+  for i in 0..dance.strikes.size {
+    edit strike = dance.strikes[i]
+    strike.cell.column = i + 1
+    if strike.foot == :uncertain {
+      strike.foot = if strike.start < 2000 { :right } else { :left }
+    }
+  }
+
+  dance
+}
+
+// Each strike that's called missing, late or weak, with its repeat.
+fn Comparison.faults(self) -> List<(Cell, Cell?)> {
+  @findings().filter_map(finding => {
+    cell = @strikes[finding.position].cell
+    match finding.outcome {
+      :missing => (cell, none)
+      :repeated(repeat) if repeat.is_late or repeat.is_weak =>
+        (cell, @strikes[repeat.position].cell)
+      else => none
+    }
+  })
+}
+
+// Her feet touch for a while, and some of the strikes in that time are lost in their contact.
+fn Comparison.with_touch(self, edit rng: random.Rng) -> Comparison {
+  start = 800 + 10 * rng.below(220)
+  end = start + 10 + 10 * rng.below(40)
+  var strikes: List<Strike> = [Strike { ..tap(start, :uncertain), end }]
+  for strike in @strikes {
+    is_lost = strike.foot != :uncertain and start <= strike.start < end and rng.below(3) > 0
+    if not is_lost { strikes.push(strike) }
+  }
+
+  Comparison { ..self, strikes: strikes.sorted_by(strike => strike.start) }
+}
+
+// What a passage between these times would show.
+fn Comparison.cut(self, first: Time, last: Time) -> Comparison {
+  strikes = @strikes.filter(strike => strike.is_down_during(first, last)).map(strike => {
+    has_lifted = strike.end is some(end) and end <= last
+    Strike {
+      ..strike,
+      start: max(strike.start, first),
+      end: if has_lifted { strike.end } else { none },
+    }
+  })
+
+  Comparison { ..self, strikes, recorded_from: first, recorded_to: last }
+}
+
+test "a fault is one that she really made, whatever the mat didn't see" (seed: u32) {
+  var rng = random.new(seed), dance = plain_dance(seed)
+  is_backward = each(false, true)
+  if is_backward {
+    dance = Comparison { ..dance, from: 2100, to: 3000, repeat: 1100 }
+  }
+
+  real = dance.faults()
+  for _ in 0..20 {
+    var seen = copy dance
+    for _ in 0..rng.below(3) { seen = seen.with_touch(edit rng) }
+    (first, last) = (1000 + 10 * rng.below(11), 2000 + 10 * rng.below(100))
+    if rng.below(2) == 0 {
+      seen = if is_backward { seen.cut(first, 4000) } else { seen.cut(0, last) }
+    }
+
+    for fault in seen.faults() { expect real.has(fault) }
+  }
+}
