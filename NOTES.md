@@ -50,7 +50,8 @@
 - The user gives the times of the step and its repeat. They aren't searched for.
 - The step is the strikes that start at or after `--from` and before `--to`. The repeat may come before it, but can't overlap it.
 - Early and extra strikes aren't listed. A strike that is repeated on the same foot is missing.
-- Strikes are paired in order, as many as can be, and then with the least total offset. If uncertain strikes would change a strike's partner, its finding is uncertain. For a missing, late or weak strike, it's enough that some of them would.
+- Strikes are paired in order, as many as can be, and then with the least total offset. If uncertain strikes would change a strike's partner, its finding is uncertain.
+- An uncertain contact may hide any number of either foot's strikes, at any time that it's down, and so may the time before and after the recording. A strike isn't called missing, late or weak if any of those, in the step or in the repeat, would change its partner. One that looks right isn't put in doubt by hidden strikes.
 - A strike isn't called late or weak if its real repeat could be as near to the due time as the one that was found: if an uncertain contact is on the mat then, or some of that time wasn't recorded. For "missing", that goes for the whole window.
 - A strike that's down in the first frame, or is still down at the end and landed less than a window before it, is compared as an uncertain one.
 

@@ -43,7 +43,8 @@ The last prints:
   from `--repeat` if it begins at another moment.
 - A strike is late if it's more than 30 ms behind, weak if it has under 70% of the force, and missing
   if it isn't within 150 ms. `steps compare --help` has the options that change these. The
-  finding is "uncertain" in place of any of those if an uncertain strike could be the real repeat.
+  finding is "uncertain" in place of any of those if a strike that wasn't clearly seen could be the
+  real repeat, or could move a treble's strikes along by a place.
 
 A mat can't see a foot in the air, so two moves can fool it. If both feet are up and one lands where
 the other was, it's taken for the other, until the next mark. And a foot that lands touching the
@@ -93,15 +94,15 @@ at the end and landed less than a window before it.
 - A strike isn't called missing while a possible repeat is left over, nor given a repeat while a
   nearer one is. One that's in the window of a strike whose finding is uncertain may be that strike's,
   and doesn't count as left over.
-- A finding isn't uncertain if its window was recorded, no uncertain contact is on the mat then, and
-  no doubtful strike lands in the step or within a window of the repeat.
+- No finding is uncertain if every strike's window was recorded, and during the step and within a
+  window of the repeat, no uncertain contact is on the mat and no doubtful strike lands.
 - Pairing a list of due times with a list of landings makes as many pairs as there can be, and then
   has the least total offset.
 
 ## What's only tested
-- That a fault stands whichever feet made the uncertain strikes, and that an uncertain strike outside
-  a window leaves that finding alone unless it could change it. Small dances are tried with each foot
-  for each of them.
+- That a fault stands whichever feet made the uncertain strikes, and whatever was hidden in them or
+  left out of the recording. That a doubt outside a strike's window leaves its finding alone unless it
+  could change it. Both are tried on small dances, of which every strike is known.
 - That the findings are that best pairing, beyond what's said above.
 - Which foot the explanations give a contact, on worked cases and simulated dancers. No real mat has
   been tried.

@@ -5,7 +5,7 @@ spec fn Comparison.is_fair(self, finding: Finding) -> Bool {
   strike = @strikes.get(finding.position) else return false
   due = strike.start + @repeat - @from
   match finding.outcome {
-    :uncertain => @has_cause_for_doubt(strike, due)
+    :uncertain => @has_cause_for_doubt()
     :missing => @is_trusted(strike)
       and @has_recorded(due, @window_ms)
       and every other in @strikes { not @may_hold_repeat(other, strike, due, @window_ms) }
@@ -96,12 +96,20 @@ spec fn lasts(strike: Strike, landed_by: Int, down_at: Int) -> Bool {
   strike.start <= landed_by and (strike.end is none or (strike.end is some(end) and down_at < end))
 }
 
-// Part of its window wasn't recorded, an uncertain contact is on the mat then, or a strike that
-// can't be trusted lands in the step or within a window of the repeat.
-spec fn Comparison.has_cause_for_doubt(self, strike: Strike, due: Int) -> Bool {
-  not @has_recorded(due, @window_ms)
-    or (any other in @strikes { @may_hold_repeat(other, strike, due, @window_ms) })
-    or not @trusts_step_and_repeat()
+// Part of some strike's window wasn't recorded, or in the step or within a window of the repeat, an
+// uncertain contact is on the mat or a strike that can't be trusted lands.
+spec fn Comparison.has_cause_for_doubt(self) -> Bool {
+  not @sees_step_and_repeat() or not @trusts_step_and_repeat()
+}
+
+spec fn Comparison.sees_step_and_repeat(self) -> Bool {
+  (first, last) = (@repeat - @window_ms, @repeat + (@to - @from) + @window_ms - 1)
+  every strike in @strikes {
+    is_in_step = @from <= strike.start < @to
+    is_in_the_way = lasts(strike, @to - 1, @from) or lasts(strike, last, first)
+    (not is_in_step or @has_recorded(strike.start + @repeat - @from, @window_ms))
+      and not (strike.foot == :uncertain and is_in_the_way)
+  }
 }
 
 spec fn Comparison.trusts_step_and_repeat(self) -> Bool {

@@ -4,6 +4,7 @@ part fairness, proofs/mirror
 
 import ./mat { Time }
 import ./pairing
+import ./shifting { Span, Times, within }
 import ./strike { Foot, Strike }
 
 pub type Percent = Int where 0 <= it <= 100
@@ -49,10 +50,14 @@ pub fn Comparison.findings(self) -> List<Finding> {
 
   (left, right) = (@pairings(:left), @pairings(:right))
   doubtful = @strikes.filter(strike => not @is_sure(strike))
-  @positions_where(strike => @is_in_step(strike)).map(position => {
+  findings = @positions_where(strike => @is_in_step(strike)).map(position => {
     pairings = if @strikes[position].foot == :left { left } else { right }
     Finding { position, outcome: @outcome(position, pairings, doubtful) }
   })
+
+  prove @accounts_for(findings, left.sure)
+  prove @accounts_for(findings, right.sure)
+  findings
 }
 
 // When this strike of the step should come again.
@@ -77,7 +82,7 @@ data Candidates { step: List<Size>, others: List<Size> }
 
 // For each position in `strikes`, the position of its repeat. One foot's strikes are paired twice,
 // without the doubtful strikes and with them, to find out whether those make a difference.
-data Pairings { sure: List<Size?>, possible: List<Size?>, candidates: Candidates }
+data Pairings { sure: List<Size?>, possible: List<Size?>, sure_candidates: Candidates }
 
 fn Comparison.pairings(self, foot: Foot) -> Pairings {
   proved require foot != :uncertain
@@ -90,7 +95,7 @@ fn Comparison.pairings(self, foot: Foot) -> Pairings {
     same_members_sorted(sure.others, candidates.others, (a, b) => a < b)
   }
 
-  Pairings { sure: @partners(sure), possible: @partners(candidates), candidates }
+  Pairings { sure: @partners(sure), possible: @partners(candidates), sure_candidates: sure }
 }
 
 fn Comparison.outcome(self, position: Size, pairings: Pairings, doubtful: [Strike]) -> Outcome {
@@ -110,7 +115,7 @@ fn Comparison.outcome(self, position: Size, pairings: Pairings, doubtful: [Strik
   outcome: Outcome = if partner is some(at) { :repeated(@repeat_of(strike, at)) } else { :missing }
   if outcome is :repeated(Repeat { is_late: false, is_weak: false, .. }) { return outcome }
   is_in_doubt = @could_hide_repeat(strike, partner.map(at => @strikes[at]), doubtful)
-    or @could_shift(position, partner, pairings.candidates)
+    or @could_shift(position, partner, pairings.sure_candidates, doubtful)
   if is_in_doubt { :uncertain } else { outcome }
 }
 
@@ -123,55 +128,92 @@ fn Comparison.repeat_of(self, strike: Strike, position: Size) -> Repeat {
   }
 }
 
-// Whether the real repeat could be as near to its time as the one that was found, or anywhere in
-// the window if none was. It leaves no sign of its own if it's outside the recording, or if it
-// lands against a contact that may be both feet.
-fn Comparison.could_hide_repeat(self, strike: Strike, again: Strike?, doubtful: [Strike]) -> Bool {
-  due = @due(strike)
-  reach = if again is some(found) { (found.start - due).abs() } else { @window_ms }
-  (earliest, latest) = (due - reach, due + reach)
-  if earliest <= @recorded_from or latest > @recorded_to { return true }
-  doubtful.any(other => {
-    if other.foot != :uncertain {
-      return other.foot != strike.foot and earliest <= other.start <= latest
-    }
-
+// When this foot could have struck without making a sure strike, for judging `strike` against
+// `again`. A foot leaves no sign of its own if it lands against a contact that may be both feet.
+fn Comparison.blind_spots(
+  self,
+  foot: Foot,
+  strike: Strike,
+  again: Strike?,
+  doubtful: [Strike],
+) -> List<Span> {
+  doubtful.filter(other => other.foot != foot.mirrored()).map(other => {
     // What lies there while each foot strikes elsewhere isn't taken for the feet. Otherwise one
     // stuck cell would excuse every late or weak strike.
     is_lying = again is some(found)
       and other.is_down_during(strike.start, strike.start)
       and other.is_down_during(found.start, found.start)
-    other.is_down_during(earliest, latest) and not is_lying
+    may_hide = other.foot == :uncertain and not is_lying
+    last_down = (other.end else Int.max_value()) - 1
+    Span {
+      first: other.start,
+      last: if may_hide { max(other.start, last_down) } else { other.start },
+    }
   })
 }
 
-// Whether just some of the doubtful strikes would give this strike another partner. All of them
-// together may not, since they can pair with each other, or pull in opposite directions.
-fn Comparison.could_shift(self, position: Size, partner: Size?, candidates: Candidates) -> Bool {
-  claim if @trusts(candidates) { not result }
+// When a repeat of this strike's foot could have gone unseen.
+fn Comparison.unseen_repeats(
+  self,
+  strike: Strike,
+  again: Strike?,
+  doubtful: [Strike],
+) -> List<Span> {
+  @blind_spots(strike.foot.mirrored(), strike, again, doubtful) + [
+    Span { first: Int.min_value(), last: @recorded_from },
+    Span { first: @recorded_to + 1, last: Int.max_value() },
+  ]
+}
 
-  run = @run_around(position, candidates)
-  if (run.step + run.others).all(at => @is_sure(@strikes[at])) { return false }
+// Whether the real repeat could be as near to its time as the one that was found, or anywhere in
+// the window if none was.
+fn Comparison.could_hide_repeat(self, strike: Strike, again: Strike?, doubtful: [Strike]) -> Bool {
+  due = @due(strike)
+  reach = if again is some(found) { (found.start - due).abs() } else { @window_ms }
+  @unseen_repeats(strike, again, doubtful).any(span => span.meets(due - reach, due + reach))
+}
 
-  // A missing strike has its best chance with every doubtful repeat, and no doubtful rival.
-  found = partner else return @partner_in(run, position, _ => false, _ => true) is not none
+// Whether unseen strikes, in the step or in the repeat, could give this strike another partner.
+fn Comparison.could_shift(
+  self,
+  position: Size,
+  partner: Size?,
+  sure: Candidates,
+  doubtful: [Strike],
+) -> Bool {
+  (strike, again) = (@strikes[position], partner.map(at => @strikes[at]))
+  run = @run_around(position, sure)
+  rivals = within(@blind_spots(strike.foot, strike, again, doubtful), @from, @to - 1)
+  (earliest, latest) = @windows_of(run.step)
+  repeats = within(@unseen_repeats(strike, again, doubtful), earliest, latest)
+  if rivals.is_empty() and repeats.is_empty() { return false }
 
-  // Later rivals and earlier repeats pull its partner one way, and the rest pull it the other.
-  @partner_in(run, position, at => at > position, at => at < found) != partner
-    or @partner_in(run, position, at => at < position, at => at > found) != partner
+  delay = @repeat - @from
+  due = Times {
+    seen: run.step.map(at => @due(@strikes[at])),
+    unseen: rivals.map(span => Span { first: span.first + delay, last: span.last + delay }),
+  }
+
+  // The step can't repeat itself.
+  actual = Times {
+    seen: run.others.map(at => @strikes[at].start),
+    unseen: within(repeats, earliest, @from - 1) + within(repeats, @to, latest),
+  }
+
+  in_step = run.step.find(position) else panic("a sure strike is in its own run")
+  found = partner else return shifting.could_be_paired(due, actual, in_step, @window_ms)
+  in_others = run.others.find(found) else panic("a partner is in the window")
+  shifting.could_be_parted(due, actual, in_step, in_others, @window_ms)
 }
 
 // The candidates that can affect this strike: its run of the step, in which each strike's window
 // overlaps the next one's, and what's in those windows.
 fn Comparison.run_around(self, position: Size, candidates: Candidates) -> Candidates {
-  claim if @trusts(candidates) { @trusts(result) }
-
   step = candidates.step
   var first = step.partition_point(at => at < position), last = first
   while first > 0 and @are_rivals(step[first - 1], step[first]) { first -= 1 }
   while last + 1 < step.size and @are_rivals(step[last], step[last + 1]) { last += 1 }
-  earliest = @due(@strikes[step[first]]) - @window_ms
-  latest = @due(@strikes[step[last]]) + @window_ms
+  (earliest, latest) = @windows_of(step[first..=last])
   from = candidates.others.partition_point(at => @strikes[at].start < earliest)
   to = candidates.others.partition_point(at => @strikes[at].start <= latest)
   Candidates { step: step[first..=last], others: candidates.others[from..to] }
@@ -181,18 +223,10 @@ fn Comparison.are_rivals(self, earlier: Size, later: Size) -> Bool {
   @strikes[later].start - @strikes[earlier].start <= 2 * @window_ms
 }
 
-// This strike's partner, if the run has only the doubtful strikes that these two tests pick.
-fn Comparison.partner_in(
-  self,
-  run: Candidates,
-  position: Size,
-  has_rival: pure fn(Size) -> Bool,
-  has_repeat: pure fn(Size) -> Bool,
-) -> Size? {
-  step = run.step.filter(at => @is_sure(@strikes[at]) or has_rival(at))
-  others = run.others.filter(at => @is_sure(@strikes[at]) or has_repeat(at))
-  pairs = @pair(step, others)
-  pairs[step.find(position) else panic("a sure strike is in its own run")].map(at => others[at])
+// When the first one's window opens, and the last one's closes.
+fn Comparison.windows_of(self, step: [Size]) -> (Int, Int) {
+  (first, last) = (@strikes[step[0]], @strikes[step[step.size - 1]])
+  (@due(first) - @window_ms, @due(last) + @window_ms)
 }
 
 // The step's strikes on this foot, and the strikes on the other.
@@ -237,7 +271,8 @@ fn Comparison.partners(self, candidates: Candidates) -> List<Size?> {
   }
 
   (step, others) = (candidates.step, candidates.others)
-  pairs = @pair(step, others)
+  due = step.map(position => @due(@strikes[position]))
+  pairs = pairing.pair(due, others.map(position => Int(@strikes[position].start)), @window_ms)
   var partners: List<Size?> = List.filled(@strikes.size, none)
   for i, pair in pairs {
     invariant every position, partner in partners {
@@ -256,11 +291,6 @@ fn Comparison.partners(self, candidates: Candidates) -> List<Size?> {
   }
 
   partners
-}
-
-inline fn Comparison.pair(self, step: [Size], others: [Size]) -> List<Size?> {
-  due = step.map(position => @due(@strikes[position]))
-  pairing.pair(due, others.map(position => @strikes[position].start), @window_ms)
 }
 
 fn Comparison.takes_part(self, strike: Strike, foot: Foot, includes_doubtful: Bool) -> Bool {

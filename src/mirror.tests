@@ -133,6 +133,15 @@ test "a fault is uncertain if a strike that's hidden nearby would change its par
   expect verdicts([leaning, tap(1500, :right), tap(2430, :left), tap(2550, :left)]) == "? ?"
 }
 
+test "but it stands if the strikes between them are on time, or there's a pause" {
+  step = [1100, 1500, 1600, 1700].map(start => tap(start, :right))
+  on_time = comparing(step + [tap(2500, :left, 1), tap(2600, :left), tap(2700, :left)])
+  expect Comparison { ..on_time, recorded_to: 2750 }.verdicts() == "missing weak ok ok"
+
+  standing = Strike { ..tap(2660, :uncertain), end: none }
+  expect verdicts(step + [tap(2500, :left, 1), tap(2600, :left), standing]) == "missing weak ok ?"
+}
+
 test "something that lies on the mat through a strike and its repeat doesn't excuse it" {
   (step, late) = (tap(1500, :right), tap(2560, :left, 1))
   lying = Strike { ..tap(900, :uncertain), end: each(Time.of(2561), none) }
@@ -177,7 +186,7 @@ test "in an exact repeat, just the strikes that were left out are missing" (note
 }
 
 // A crowded step and its repeat, in which up to four strikes are uncertain. Times often tie, or
-// fall on the edge of a window.
+// fall on the edge of a window. Each strike has its own cell, to tell them apart.
 fn crowded_dance(seed: u32) -> Comparison {
   var rng = random.new(seed), strikes = List<Strike>(), doubts = 0
   (count, beats, beat_ms) = (2 + rng.below(13), 4 + rng.below(17), 30 + 10 * rng.below(3))
@@ -190,7 +199,8 @@ fn crowded_dance(seed: u32) -> Comparison {
     }
 
     start = (if is_in_step { 1000 } else { 2000 }) + beat_ms * rng.below(beats)
-    strikes.push(tap(start, foot, 50 + rng.below(51)))
+    cell = Cell { column: i + 1, row: 0 }
+    strikes.push(Strike { ..tap(start, foot, 50 + rng.below(51)), cell })
   }
 
   comparing(strikes)
@@ -206,42 +216,17 @@ fn Comparison.resolutions(self) -> List<Comparison> {
   })
 }
 
-test "a fault stands whichever feet made the uncertain strikes, and no doubt is needless" (
-  seed: u32,
-) {
-  dance = crowded_dance(seed)
-  truths = dance.resolutions().map(resolved => resolved.findings())
-  for i, finding in dance.findings() {
-    match finding.outcome {
-      :repeated(Repeat { is_late: false, is_weak: false, .. }) => {}
-      :repeated(_) | :missing => expect truths.all(truth => truth[i] == finding)
-      :uncertain => {
-        strike = dance.strikes[finding.position]
-        due = strike.start + 1000
-        expect strike.foot == :uncertain
-          or truths.any(truth => truth[i] != truths[0][i])
-          or dance.strikes.any(other => {
-            other.foot == :uncertain and due - 170 < other.start <= due + 150
-          })
-      }
-    }
-  }
-}
-
-// ## Dances that the mat saw only part of
-
-// A crowded dance in which every strike is seen. Each has its own cell, to tell them apart.
-fn plain_dance(seed: u32) -> Comparison {
-  var dance = crowded_dance(seed)
-  for i in 0..dance.strikes.size {
-    edit strike = dance.strikes[i]
-    strike.cell.column = i + 1
-    if strike.foot == :uncertain {
-      strike.foot = if strike.start < 2000 { :right } else { :left }
-    }
-  }
-
-  dance
+// The same dance, if each uncertain contact hid a flurry of one foot's strikes. They're listed
+// on both sides of any others that land at the same time.
+fn Comparison.flurries(self) -> List<Comparison> {
+  at = @strikes.find_where(strike => strike.foot == :uncertain) else return [self]
+  start = @strikes[at].start
+  [Foot.left, :right].flat_map(foot => {
+    flurry = [0, 10, 19].flat_map(ms => List.filled(4, tap(start + ms, foot)))
+    strikes =
+      (flurry + @strikes[..at] + @strikes[at + 1..] + flurry).sorted_by(strike => strike.start)
+    Comparison { ..self, strikes }.flurries()
+  })
 }
 
 // Each strike that's called missing, late or weak, with its repeat.
@@ -255,6 +240,46 @@ fn Comparison.faults(self) -> List<(Cell, Cell?)> {
       else => none
     }
   })
+}
+
+test "a fault stands whichever feet made the uncertain strikes, and no doubt is needless" (
+  seed: u32,
+) {
+  dance = crowded_dance(seed)
+  resolutions = dance.resolutions()
+  truths = resolutions.map(resolved => resolved.findings())
+  for i, finding in dance.findings() {
+    match finding.outcome {
+      :repeated(Repeat { is_late: false, is_weak: false, .. }) => {}
+      :repeated(_) | :missing => expect truths.all(truth => truth[i] == finding)
+      :uncertain => {
+        strike = dance.strikes[finding.position]
+        due = strike.start + 1000
+        expect strike.foot == :uncertain
+          or truths.any(truth => truth[i] != truths[0][i])
+          or dance.strikes.any(other => {
+            other.foot == :uncertain and due - 170 < other.start <= due + 150
+          })
+          or resolutions[0].faults().any(fault => {
+            fault.0 == strike.cell and dance.flurries().any(other => not other.faults().has(fault))
+          })
+      }
+    }
+  }
+}
+
+// ## Dances that the mat saw only part of
+
+// A crowded dance in which every strike is seen.
+fn plain_dance(seed: u32) -> Comparison {
+  var dance = crowded_dance(seed)
+  for edit strike in dance.strikes {
+    if strike.foot == :uncertain {
+      strike.foot = if strike.start < 2000 { :right } else { :left }
+    }
+  }
+
+  dance
 }
 
 // Her feet touch for a while, and some of the strikes in that time are lost in their contact.

@@ -16,12 +16,12 @@ data Row { first: Size, last: Size, scores: List<Score> }
 
 fn Row.score(self, count: Size) -> Score { @scores[min(count, @last) - @first] }
 
-spec fn Row.is_window_of(self, time: Int, actual: [Time], window_ms: Time) -> Bool {
+spec fn Row.is_window_of(self, time: Int, actual: [Int], window_ms: Time) -> Bool {
   @last <= actual.size and every at in @first..@last { (actual[at] - time).abs() <= window_ms }
 }
 
 // Whether each partner is within the window, and none is used twice. They may be in any order.
-spec fn is_pairing(due: [Int], actual: [Time], window_ms: Int, partners: [Size?]) -> Bool {
+spec fn is_pairing(due: [Int], actual: [Int], window_ms: Int, partners: [Size?]) -> Bool {
   partners.size == due.size
     and (every i, partner in partners {
       if partner is some(at) {
@@ -33,7 +33,7 @@ spec fn is_pairing(due: [Int], actual: [Time], window_ms: Int, partners: [Size?]
     })
 }
 
-spec fn score_of(due: [Int], actual: [Time], partners: [Size?]) -> (Int, Int) {
+spec fn score_of(due: [Int], actual: [Int], partners: [Size?]) -> (Int, Int) {
   require partners.size <= due.size
 
   if partners.size == 0 { return (0, 0) }
@@ -42,13 +42,13 @@ spec fn score_of(due: [Int], actual: [Time], partners: [Size?]) -> (Int, Int) {
   (before.0 + last.0, before.1 + last.1)
 }
 
-spec fn worth(due: Int, actual: [Time], partner: Size?) -> (Int, Int) {
+spec fn worth(due: Int, actual: [Int], partner: Size?) -> (Int, Int) {
   if partner is some(at) and at < actual.size { (1, -(actual[at] - due).abs()) } else { (0, 0) }
 }
 
 // For each due time, returns the position of its actual time. It makes as many pairs as it can, and
 // of those ways, picks the one with the least total offset. Both lists have to be sorted.
-pub fn pair(due: [Int], actual: [Time], window_ms: Time) -> List<Size?> {
+pub fn pair(due: [Int], actual: [Int], window_ms: Time) -> List<Size?> {
   claim result.size == due.size
   claim every i, partner in result {
     if partner is some(at) {
@@ -102,7 +102,7 @@ pub fn pair(due: [Int], actual: [Time], window_ms: Time) -> List<Size?> {
 }
 
 // Reads the pairs off the table of scores, from the last to the first.
-fn best_pairing(due: [Int], actual: [Time], window_ms: Time) -> List<Size?> {
+fn best_pairing(due: [Int], actual: [Int], window_ms: Time) -> List<Size?> {
   proved require are_sorted(due, actual)
   claim is_pairing(due, actual, window_ms, result)
   claim every j in 0..result.size, i in 0..j {
@@ -146,7 +146,7 @@ fn best_pairing(due: [Int], actual: [Time], window_ms: Time) -> List<Size?> {
   partners
 }
 
-fn score_rows(due: [Int], actual: [Time], window_ms: Time) -> List<Row> {
+fn score_rows(due: [Int], actual: [Int], window_ms: Time) -> List<Row> {
   proved require are_sorted(due, actual)
   claim result.size == due.size + 1
   claim every i, time in due { result[i + 1].is_window_of(time, actual, window_ms) }
@@ -158,7 +158,7 @@ fn score_rows(due: [Int], actual: [Time], window_ms: Time) -> List<Row> {
 }
 
 // The row that takes in the due time at `i`.
-fn Row.next(self, due: [Int], actual: [Time], window_ms: Time, i: Size) -> Row {
+fn Row.next(self, due: [Int], actual: [Int], window_ms: Time, i: Size) -> Row {
   proved require are_sorted(due, actual), i < due.size, @is_best(due, actual, window_ms, i)
   claim result.is_window_of(due[i], actual, window_ms)
   claim result.is_best(due, actual, window_ms, i + 1)

@@ -21,7 +21,7 @@ test "either list may be empty" {
 }
 
 // Tries every way to pair them, in order or not.
-fn best_score(due: [Int], actual: [Time], window_ms: Int) -> Score {
+fn best_score(due: [Int], actual: [Int], window_ms: Int) -> Score {
   time = due.first() else return (0, 0)
   var best = best_score(due[1..], actual, window_ms)
   for at, other in actual {
@@ -38,7 +38,7 @@ type Ticks = List<Tick> where it.size <= 6
 
 test "no other pairing is better" (due_ticks: Ticks, actual_ticks: Ticks, window_ms: Tick) {
   due = due_ticks.map(tick => Int(tick)).sorted()
-  actual = actual_ticks.map(tick => Time(tick)).sorted()
+  actual = actual_ticks.map(tick => Int(tick)).sorted()
   var score: Score = (0, 0)
   for i, partner in pair(due, actual, window_ms) {
     if partner is some(at) { score = (score.0 + 1, score.1 - (actual[at] - due[i]).abs()) }

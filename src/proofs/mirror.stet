@@ -13,14 +13,10 @@ spec fn Comparison.are_pairings(self, pairings: Pairings, foot: Foot) -> Bool {
       }
     })
     and (every j in 0..sure.size, i in 0..j { sure[i] is none or sure[i] != sure[j] })
-    and (not @trusts_step_and_repeat()
-      or (pairings.possible == sure and @trusts(pairings.candidates)))
-}
-
-spec fn Comparison.trusts(self, candidates: Candidates) -> Bool {
-  every at in candidates.step + candidates.others {
-    at < @strikes.size and @is_trusted(@strikes[at])
-  }
+    and (every at in pairings.sure_candidates.step {
+      at < @strikes.size and @is_in_step(@strikes[at])
+    })
+    and (not @trusts_step_and_repeat() or pairings.possible == sure)
 }
 
 // No strike on this foot passes over an unused repeat, except for one that's at least as near.
@@ -32,6 +28,15 @@ spec fn Comparison.uses_the_nearest(self, partners: [Size?], foot: Foot) -> Bool
       partners[i] is some(chosen)
         and chosen < partners.size
         and @offset(i, chosen) <= @offset(i, at)
+    }
+  }
+}
+
+// Each of these partners is some finding's repeat, or may be.
+spec fn Comparison.accounts_for(self, findings: [Finding], partners: [Size?]) -> Bool {
+  every at: Size {
+    if partners.has(at) {
+      any finding in findings { @may_use(finding, at) }
     }
   }
 }

@@ -2,7 +2,7 @@
 part of pairing
 
 // The best score for the first `i` due times and the first `count` actual ones, in a full table.
-spec fn best(due: [Int], actual: [Time], window_ms: Int, i: Int, count: Int) -> (Int, Int) {
+spec fn best(due: [Int], actual: [Int], window_ms: Int, i: Int, count: Int) -> (Int, Int) {
   require 0 <= i <= due.size, 0 <= count <= actual.size
   decreases i + count
 
@@ -20,7 +20,7 @@ spec fn better(a: (Int, Int), b: (Int, Int)) -> (Int, Int) {
 }
 
 // Whether this has row `i` of that table, from its first count on.
-spec fn Row.is_best(self, due: [Int], actual: [Time], window_ms: Int, i: Int) -> Bool {
+spec fn Row.is_best(self, due: [Int], actual: [Int], window_ms: Int, i: Int) -> Bool {
   0 <= i <= due.size
     and @first <= @last <= actual.size
     and @scores.size == @last - @first + 1
@@ -32,7 +32,7 @@ spec fn Row.is_best(self, due: [Int], actual: [Time], window_ms: Int, i: Int) ->
     })
 }
 
-proof fn early_times_are_no_use(due: [Int], actual: [Time], window_ms: Int, i: Int, count: Int) {
+proof fn early_times_are_no_use(due: [Int], actual: [Int], window_ms: Int, i: Int, count: Int) {
   require 0 <= i < due.size, 0 <= count <= actual.size
   require every at in 0..count { actual[at] < due[i] - window_ms }
   claim best(due, actual, window_ms, i + 1, count) == best(due, actual, window_ms, i, count)
@@ -42,7 +42,7 @@ proof fn early_times_are_no_use(due: [Int], actual: [Time], window_ms: Int, i: I
 
 proof fn late_times_are_no_use(
   due: [Int],
-  actual: [Time],
+  actual: [Int],
   window_ms: Int,
   i: Int,
   last: Int,
@@ -59,7 +59,7 @@ proof fn late_times_are_no_use(
   }
 }
 
-proof fn score_of_change(due: [Int], actual: [Time], partners: [Size?], i: Int, partner: Size?) {
+proof fn score_of_change(due: [Int], actual: [Int], partners: [Size?], i: Int, partner: Size?) {
   require 0 <= i < partners.size <= due.size
 
   spec before = score_of(due, actual, partners)
@@ -73,13 +73,7 @@ proof fn score_of_change(due: [Int], actual: [Time], partners: [Size?], i: Int, 
 }
 
 // Two pairs that cross can trade partners at no loss, so keeping them in order costs nothing.
-proof fn none_beats_best(
-  due: [Int],
-  actual: [Time],
-  window_ms: Int,
-  partners: [Size?],
-  count: Int,
-) {
+proof fn none_beats_best(due: [Int], actual: [Int], window_ms: Int, partners: [Size?], count: Int) {
   require are_sorted(due, actual), partners.size <= due.size, 0 <= count <= actual.size
   require is_pairing(due[..partners.size], actual[..count], window_ms, partners)
   decreases partners.size + count
@@ -100,7 +94,7 @@ proof fn none_beats_best(
   }
 }
 
-spec fn are_sorted(due: [Int], actual: [Time]) -> Bool {
+spec fn are_sorted(due: [Int], actual: [Int]) -> Bool {
   (every j in 0..due.size, i in 0..j { due[i] <= due[j] })
     and (every j in 0..actual.size, i in 0..j { actual[i] <= actual[j] })
 }
