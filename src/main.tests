@@ -210,6 +210,18 @@ test "a late treble that the passage's end cuts short isn't called missing" with
   })
 }
 
+test "a repeat isn't called weak if the passage ends before her weight is on it" with scenarios {
+  (rest, right, left) = ("....", ["...5", "...5", "...#"], ["5...", "5...", "#..."])
+  with_recording(sketch.drawn([rest] + right + [rest] + left + [rest], frame_ms: 100), () => {
+    mark_toes("0", 0, 3)
+    expect run_command("compare in --from 0 --to 0.4")
+      == printed(["1 strike in the step: 0 missing, 0 late, 0 weak, 0 uncertain"])
+    expect run_command("extract in --from 0 --to 0.69 --out part").exit_code == 0
+    expect run_command("compare part --from 0 --to 0.4").stdout
+      .ends_with("0 missing, 0 late, 0 weak, 1 uncertain\n")
+  })
+}
+
 table Mistake    | arguments: Str                   | message: Str {
   backward       | "--from 2 --to 2"                | "--from has to be before --to"
   overlap_after  | "--from 1 --to 2 --repeat 1.999" | "the repeat overlaps the step"
