@@ -14,6 +14,8 @@ spec fn Comparison.is_fair(self, finding: Finding) -> Bool {
       and @may_repeat(again, strike)
       and repeat.is_late == (again.start > due + @late_ms)
       and repeat.is_weak == (100 * again.peak < @weak_percent * strike.peak)
+      // Until it has lifted, its greatest force may be still to come.
+      and (not repeat.is_weak or again.end is not none)
       and (not (repeat.is_late or repeat.is_weak) or @hides_none_as_near(again, strike, due))
   }
 }

@@ -270,10 +270,11 @@ test "a fault stands whichever feet made the uncertain strikes, and no doubt is 
 
 // ## Dances that the mat saw only part of
 
-// A crowded dance in which every strike is seen.
+// A crowded dance in which every strike is seen, and some stay down for longer than a window.
 fn plain_dance(seed: u32) -> Comparison {
   var dance = crowded_dance(seed)
   for edit strike in dance.strikes {
+    if strike.cell.column % 3 == 0 { strike.end = strike.start + 400 }
     if strike.foot == :uncertain {
       strike.foot = if strike.start < 2000 { :right } else { :left }
     }
@@ -295,15 +296,11 @@ fn Comparison.with_touch(self, edit rng: random.Rng) -> Comparison {
   Comparison { ..self, strikes: strikes.sorted_by(strike => strike.start) }
 }
 
-// What a passage between these times would show.
+// What a passage between these times would show, if each strike is at its peak as it lifts.
 fn Comparison.cut(self, first: Time, last: Time) -> Comparison {
   strikes = @strikes.filter(strike => strike.is_down_during(first, last)).map(strike => {
-    has_lifted = strike.end is some(end) and end <= last
-    Strike {
-      ..strike,
-      start: max(strike.start, first),
-      end: if has_lifted { strike.end } else { none },
-    }
+    seen = Strike { ..strike, start: max(strike.start, first) }
+    if strike.is_down_during(last, last) { Strike { ..seen, end: none, peak: 1 } } else { seen }
   })
 
   Comparison { ..self, strikes, recorded_from: first, recorded_to: last }
