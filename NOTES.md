@@ -54,6 +54,7 @@
 - An uncertain contact may hide any number of either foot's strikes, at any time that it's down, and so may the time before and after the recording. A strike isn't called missing, late or weak if any of those, in the step or in the repeat, would change its partner. One that looks right isn't put in doubt by hidden strikes.
 - A strike isn't called late or weak if its real repeat could be as near to the due time as the one that was found: if an uncertain contact is on the mat then, or some of that time wasn't recorded. For "missing", that goes for the whole window.
 - A strike that's down in the first frame, or is still down at the end and landed less than a window before it, is compared as an uncertain one.
+- A repeat that's weak so far, and still down at the end, gives "uncertain", even if it's also late.
 
 ### Files
 - A mark replaces one at the same time. Changing the marks renews the index, if there is one.

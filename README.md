@@ -85,7 +85,8 @@ These hold whenever a command gives an answer. Only the reader is proved never t
 **Comparing.** A strike is *doubtful* if it's uncertain, was down in the first frame, or is still down
 at the end and landed less than a window before it.
 - Each strike of the step gets one finding. A repeat that's found is on the other foot, and stands in
-  for no other. It's called late or weak exactly when it's past the limit.
+  for no other. It's called late or weak exactly when it's past the limit, and it's never called weak
+  while it's still down at the end.
 - A doubtful strike's finding is uncertain, and it's never given as a repeat.
 - A strike isn't called missing if part of its window wasn't recorded, if an uncertain contact is on
   the mat then, or if a doubtful strike on the other foot lands then. Nor is it called late or weak if
@@ -95,7 +96,8 @@ at the end and landed less than a window before it.
   nearer one is. One that's in the window of a strike whose finding is uncertain may be that strike's,
   and doesn't count as left over.
 - No finding is uncertain if every strike's window was recorded, and during the step and within a
-  window of the repeat, no uncertain contact is on the mat and no doubtful strike lands.
+  window of the repeat, no uncertain contact is on the mat and no doubtful strike lands. The
+  exception is a repeat that's weak so far, and still down at the end.
 - Pairing a list of due times with a list of landings makes as many pairs as there can be, and then
   has the least total offset.
 

@@ -5,7 +5,7 @@ spec fn Comparison.is_fair(self, finding: Finding) -> Bool {
   strike = @strikes.get(finding.position) else return false
   due = strike.start + @repeat - @from
   match finding.outcome {
-    :uncertain => @has_cause_for_doubt()
+    :uncertain => @has_cause_for_doubt(strike)
     :missing => @is_trusted(strike)
       and @has_recorded(due, @window_ms)
       and every other in @strikes { not @may_hold_repeat(other, strike, due, @window_ms) }
@@ -99,9 +99,14 @@ spec fn lasts(strike: Strike, landed_by: Int, down_at: Int) -> Bool {
 }
 
 // Part of some strike's window wasn't recorded, or in the step or within a window of the repeat, an
-// uncertain contact is on the mat or a strike that can't be trusted lands.
-spec fn Comparison.has_cause_for_doubt(self) -> Bool {
-  not @sees_step_and_repeat() or not @trusts_step_and_repeat()
+// uncertain contact is on the mat or a strike that can't be trusted lands. Or what may be this
+// strike's repeat is weak so far, and hasn't lifted.
+spec fn Comparison.has_cause_for_doubt(self, strike: Strike) -> Bool {
+  not @sees_step_and_repeat() or not @trusts_step_and_repeat() or any other in @strikes {
+    @may_repeat(other, strike)
+      and other.end is none
+      and 100 * other.peak < @weak_percent * strike.peak
+  }
 }
 
 spec fn Comparison.sees_step_and_repeat(self) -> Bool {

@@ -114,6 +114,12 @@ fn Comparison.outcome(self, position: Size, pairings: Pairings, doubtful: [Strik
   if not @is_sure(strike) or partner != pairings.possible[position] { return :uncertain }
   outcome: Outcome = if partner is some(at) { :repeated(@repeat_of(strike, at)) } else { :missing }
   if outcome is :repeated(Repeat { is_late: false, is_weak: false, .. }) { return outcome }
+
+  // A repeat that's still down at the end may not have reached its peak.
+  if outcome is :repeated(repeat) and repeat.is_weak and @strikes[repeat.position].end is none {
+    return :uncertain
+  }
+
   is_in_doubt = @could_hide_repeat(strike, partner.map(at => @strikes[at]), doubtful)
     or @could_shift(position, partner, pairings.sure_candidates, doubtful)
   if is_in_doubt { :uncertain } else { outcome }

@@ -163,7 +163,9 @@ test "the ends of the recording are no evidence of a fault" {
   expect Comparison { ..comparing([step]), recorded_to: 2649 }.verdicts() == "?"
   expect Comparison { ..comparing([step]), recorded_to: 2650 }.verdicts() == "missing"
   expect Comparison { ..comparing([step, just_landed]), recorded_to: 2700 }.verdicts() == "?"
-  expect verdicts([step, just_landed]) == "late+weak"
+  expect verdicts([step, just_landed]) == "?"
+  expect verdicts([step, Strike { ..just_landed, peak: 70 }]) == "late"
+  expect verdicts([step, Strike { ..just_landed, end: 4000 }]) == "late+weak"
 }
 
 type Beat = Int where 0 <= it < 20
