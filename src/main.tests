@@ -222,6 +222,27 @@ test "a repeat isn't called weak if the passage ends before her weight is on it"
   })
 }
 
+test "a stamp isn't weak because its arch comes down a frame after its heel and toe"
+    with scenarios {
+  rest = "..........."
+  stamps = [
+    rest,
+    "........919",
+    "........313",
+    rest,
+    rest,
+    "9.9........",
+    "313........",
+    rest,
+    rest,
+  ]
+  with_recording(sketch.drawn(stamps, frame_ms: 100), () => {
+    expect run_command("mark in --at 0 --left 1,0 --right 9,0") == CommandResult {}
+    expect run_command("compare in --from 0 --to 0.4")
+      == printed(["1 strike in the step: 0 missing, 0 late, 0 weak, 0 uncertain"])
+  })
+}
+
 table Mistake    | arguments: Str                   | message: Str {
   backward       | "--from 2 --to 2"                | "--from has to be before --to"
   overlap_after  | "--from 1 --to 2 --repeat 1.999" | "the repeat overlaps the step"
