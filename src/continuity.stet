@@ -14,7 +14,9 @@ pub spec fn are_strikes(seen: [Sighting], holders: [Int], strikes: [Strike]) -> 
       (holders[a] == holders[b]) == are_joined(seen, a, b)
     })
     and (every at, strike in strikes {
-      sums_up(strike, seen, holders, at) and ends_with(strike, seen, holders, at)
+      sums_up(strike, seen, holders, at)
+        and ends_with(strike, seen, holders, at)
+        and peaks_with(strike, seen, holders, at)
     })
 }
 
@@ -41,18 +43,15 @@ spec fn leads(seen: [Sighting], chain: [Int], from: Int, to: Int) -> Bool {
     })
 }
 
-// The strike at this position starts where and when its first sighting does, and peaks at the
-// greatest force. It names a foot exactly when every sighting is that foot's, so it's uncertain if
-// it holds an uncertain contact, or contacts of both feet.
+// The strike at this position starts where and when its first sighting does. It names a foot
+// exactly when every sighting is that foot's, so it's uncertain if it holds an uncertain contact,
+// or contacts of both feet.
 spec fn sums_up(strike: Strike, seen: [Sighting], holders: [Int], at: Int) -> Bool {
   holders.size <= seen.size
-    and (every k, holder in holders {
-      holder != at or (strike.start <= seen[k].time and seen[k].contact.force <= strike.peak)
-    })
+    and (every k, holder in holders { holder != at or strike.start <= seen[k].time })
     and (any k, holder in holders {
       holder == at and seen[k].time == strike.start and seen[k].contact.center == strike.cell
     })
-    and (any k, holder in holders { holder == at and seen[k].contact.force == strike.peak })
     and (strike.foot == :left) == are_all(:left, seen, holders, at)
     and (strike.foot == :right) == are_all(:right, seen, holders, at)
 }
@@ -70,4 +69,20 @@ spec fn ends_with(strike: Strike, seen: [Sighting], holders: [Int], at: Int) -> 
     and (every k, holder in holders {
       if holder == at and strike.end is some(end) { seen[k].time < end }
     })
+}
+
+// Its peak is the greatest force that it puts on the mat at one time, in however many pieces.
+spec fn peaks_with(strike: Strike, seen: [Sighting], holders: [Int], at: Int) -> Bool {
+  holders.size <= seen.size
+    and (every time: Int { force_at(seen, holders, at, time) <= strike.peak })
+    and (any time: Int { force_at(seen, holders, at, time) == strike.peak })
+}
+
+spec fn force_at(seen: [Sighting], holders: [Int], at: Int, time: Int) -> Int {
+  require holders.size <= seen.size
+
+  if holders.size == 0 { return 0 }
+  k = holders.size - 1
+  is_counted = holders[k] == at and seen[k].time == time
+  force_at(seen, holders[..k], at, time) + if is_counted { seen[k].contact.force } else { 0 }
 }

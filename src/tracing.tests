@@ -72,10 +72,7 @@ test "the strikes are the connected groups of pressed cells" (seed: u32) {
   for i, group in groups {
     frames = group.map(point => point.frame).sorted()
     after = frames[frames.size - 1] + 1
-    forces = frames.flat_map(
-      frame => connected_groups(group.filter(p => p.frame == frame))
-        .map(part => part.sum(p => p.pressure))
-    )
+    forces = frames.map(frame => group.filter(p => p.frame == frame).sum(p => p.pressure))
     expect strikes[i].start == 10 * frames[0]
     expect strikes[i].end == if after < frame_count { Time.of(10 * after) } else { none }
     expect forces.max() == strikes[i].peak
