@@ -26,7 +26,7 @@
 ### Strikes
 - Two feet that touch make one strike, whose foot is uncertain. A heel and a toe that never join are two strikes.
 - Cells touch at a side or a corner. A contact continues any in the frame before that it overlaps or touches.
-- A contact's force is the sum of its pressures. A strike's peak is its greatest force at any time, not only on landing.
+- A contact's force is the sum of its pressures. A strike's peak is its greatest force at any time, not only on landing. While it's in several contacts, their forces are added.
 - Whatever is down in the first frame is a strike that starts then.
 
 ### Feet

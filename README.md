@@ -37,8 +37,8 @@ The last prints:
   240 mm that's put down against the other loses them without moving on. The same goes for a foot
   that touches something lying on the mat. Add a mark where the feet have parted.
 - **An old index stays until it's renewed,** and one from an earlier version may name the wrong foot
-  after a touch. Run `steps index` again. Extract an old passage again too, since its opening mark
-  may be wrong.
+  when the feet touch, or have too low a peak. Run `steps index` again. Extract an old passage again
+  too, since its opening mark may be wrong.
 - **Put `--from` in the pause before the step's first strike.** The repeat is timed from `--to`, or
   from `--repeat` if it begins at another moment.
 - A strike is late if it's more than 30 ms behind, weak if it has under 70% of the force, and missing
@@ -75,7 +75,8 @@ These hold whenever a command gives an answer. Only the reader is proved never t
   weren't pressed then.
 - Each continuous contact is one strike. Every contact in every frame belongs to a strike, and two
   belong to the same one exactly when a chain of contacts that continue each other joins them. A
-  strike's start, end, cell and peak are those of its contacts.
+  strike's start, end and cell are those of its contacts, and its peak is the greatest force that they
+  add up to in one frame.
 - A strike names a foot exactly when all the explanations give each of its contacts to that foot. So
   it's uncertain if it holds an uncertain contact, or contacts of both feet.
 - If any one explanation has a shared contact, which may hold both feet, press a new cell past the
@@ -116,5 +117,5 @@ at the end and landed less than a window before it.
 - The command line, what it passes to the proved code, and all that's printed.
 
 A recording is held in memory. An hour at 100 frames a second is about 40 MB, and indexing it takes
-half a second and 160 MB. Comparing takes a few seconds more if a step has thousands of faults and
+half a second and 170 MB. Comparing takes a few seconds more if a step has thousands of faults and
 some uncertain strikes, with no pause as long as two windows.

@@ -16,7 +16,7 @@ pub spec fn are_strikes(seen: [Sighting], holders: [Int], strikes: [Strike]) -> 
     and (every at, strike in strikes {
       sums_up(strike, seen, holders, at)
         and ends_with(strike, seen, holders, at)
-        and peaks_with(strike, seen, holders, at)
+        and is_peak(strike.peak, seen, holders, at)
     })
 }
 
@@ -72,10 +72,10 @@ spec fn ends_with(strike: Strike, seen: [Sighting], holders: [Int], at: Int) -> 
 }
 
 // Its peak is the greatest force that it puts on the mat at one time, in however many pieces.
-spec fn peaks_with(strike: Strike, seen: [Sighting], holders: [Int], at: Int) -> Bool {
+spec fn is_peak(peak: Int, seen: [Sighting], holders: [Int], at: Int) -> Bool {
   holders.size <= seen.size
-    and (every time: Int { force_at(seen, holders, at, time) <= strike.peak })
-    and (any time: Int { force_at(seen, holders, at, time) == strike.peak })
+    and (every time: Int { force_at(seen, holders, at, time) <= peak })
+    and (any time: Int { force_at(seen, holders, at, time) == peak })
 }
 
 spec fn force_at(seen: [Sighting], holders: [Int], at: Int, time: Int) -> Int {

@@ -27,7 +27,7 @@ pub data Strike {
   end: Time?,  // When it had left the mat, or none if it's still there as the recording ends.
   foot: Foot,  // It's uncertain unless the whole contact, from start to end, was one foot's.
   cell: Cell,  // Its center as it landed.
-  peak: Size,  // The greatest force of any of its contacts.
+  peak: Size,  // Its greatest force in any frame, which is the sum of its contacts' there.
 }
 
 // Whether a recording on this mat, between these times, could have this strike.
@@ -42,10 +42,9 @@ pub fn Strike.is_down_during(self, earliest: Int, latest: Int) -> Bool {
 }
 
 // Takes in another part of the same continuous contact.
-pub fn Strike.absorb(edit self, foot: Foot, force: Size) {
+pub fn Strike.absorb(edit self, foot: Foot) {
   claim if @foot != :uncertain { @foot == old @foot and @foot == foot }
   claim if old @foot == foot { @foot == foot }
 
   @foot = agreed([@foot, foot])
-  @peak = max(@peak, force)
 }

@@ -27,7 +27,7 @@ pub fn find_strikes(recording: Recording) -> List<Strike> {
   var tracer = Tracer { ledger: proof_only(Ledger { until: recording.start() }) }
   for i, frame in recording.frames {
     invariant following.follower_after(recording, i) == follower
-    invariant tracer.has_traced(follower.floor.contacts)
+    invariant tracer.has_traced(follower.floor.contacts) and tracer.has_loads()
     invariant tracer.ledger.seen == following.sightings(recording, i)
     invariant tracer.ledger.until == following.time_of(recording, i)
 
@@ -55,18 +55,23 @@ pub proof fn lost_feet_are_not_named(recording: Recording, lost: Int, position: 
 // the earlier, as in union-find.
 type Trace = own(Strike) | folded_into(Size)
 
+// One contact's force in one frame. Which of these add up isn't known until the end, since a heel
+// and a toe may join long after they land.
+data Load { time: Time, id: Size, force: Size }
+
 type Tracer {
   traces: List<Trace> = [],
   // For each contact in the latest frame, the id of its trace, which may have been folded since.
   ids: List<Size> = [],
+  loads: List<Load> = [],
   ledger: ProofOnly<Ledger>,  // Which sightings each trace holds.
 }
 
 fn Tracer.advance(edit self, time: Time, follower: Follower, until: ProofOnly<Time?>) {
-  proved require @has_traced(@ledger.contacts) and @ledger.until == time
+  proved require @has_traced(@ledger.contacts) and @has_loads() and @ledger.until == time
   proved require every contact in follower.floor.contacts { contact.follows(@ledger.contacts) }
   proved require if until is some(next) { time < next }
-  claim @has_traced(follower.floor.contacts) and @ledger.until == until
+  claim @has_traced(follower.floor.contacts) and @has_loads() and @ledger.until == until
   claim @ledger.seen == old @ledger.seen + follower.sightings(time, until)
 
   spec (earlier_first, first) = (@ledger.seen.size - @ids.size, @ledger.seen.size)
@@ -84,12 +89,14 @@ fn Tracer.advance(edit self, time: Time, follower: Follower, until: ProofOnly<Ti
     invariant @ledger.is_in_frame_of(opened)
       and @ledger.holders.size == first + i
       and @ids.size == i
+    invariant @has_loads()
 
     parents = contact.parents.map(parent => earlier_ids[parent])
 
     proof parents_are_listed(@ledger, earlier_ids, earlier_first, contact.parents, parents)
     id = @take_in(time, contact, follower.foot_of(i), parents)
     @ids.push(id)
+    @loads.push(Load { time, id, force: contact.force })
   }
 }
 
@@ -127,19 +134,66 @@ fn Tracer.take_in(edit self, time: Time, contact: Contact, foot: Foot, parents: 
   claim @ledger.holds([result], old @ledger.holders.size)
 
   id = @joined(parents) else return @begin(time, contact, foot)
-  @extend(id, contact, foot)
+  @extend(id, foot)
   id
 }
 
-fn Tracer.finish(self) -> List<Strike> {
-  proved require @has_traced(@ledger.contacts) and @ledger.until is none
+fn Tracer.finish(edit self) -> List<Strike> {
+  proved require @has_traced(@ledger.contacts) and @has_loads() and @ledger.until is none
+  claim @ledger == old @ledger
   claim any holders: Holders { are_strikes(@ledger.seen, holders.strikes, result) }
   claim every i in 1..result.size { result[i - 1].start <= result[i].start }
 
+  @set_peaks()
   strikes = @traces.filter_map(trace => if trace is :own(strike) { strike } else { none })
   proof roots_are_listed(@traces)
   proof roots_are_the_strikes(self, strikes)
   strikes
+}
+
+fn Tracer.set_peaks(edit self) {
+  proved require @has_traced(@ledger.contacts) and @has_loads()
+  claim @has_traced(@ledger.contacts) and @has_peaks() and @ledger == old @ledger
+
+  peaks = @peaks()
+  for i, peak in peaks {
+    invariant @traces.size == peaks.size and every id, trace in old @traces {
+      @traces[id]
+        == if id < i and trace is :own(strike) {
+          :own(Strike { ..strike, peak: peaks[id] })
+        } else {
+          trace
+        }
+    }
+
+    if edit @traces[i] is :own(strike) { strike.peak = peak }
+  }
+}
+
+// For each trace, the greatest total of its loads in one frame.
+fn Tracer.peaks(self) -> List<Size> {
+  proved require @is_sound() and @has_loads()
+  claim result.size == @traces.size
+  claim every id, peak in result { is_peak(peak, @ledger.seen, @ledger.holders, id) }
+
+  var tallies = List.filled(@traces.size, Tally {})
+  for k, load in @loads {
+    invariant tallies.size == @traces.size
+    invariant every id, tally in tallies { tally.counts(@ledger.seen, @ledger.holders[..k], id) }
+
+    tallies[@root(load.id)].add(load)
+  }
+
+  tallies.map(tally => tally.peak)
+}
+
+// A strike's force in the latest frame that has it, and the greatest so far.
+data Tally { time: Time = 0, force: Size = 0, peak: Size = 0 }
+
+fn Tally.add(edit self, load: Load) {
+  @force = if load.time == @time { @force + load.force } else { load.force }
+  @time = load.time
+  @peak = max(@peak, @force)
 }
 
 fn Tracer.begin(edit self, time: Time, contact: Contact, foot: Foot) -> Size {
@@ -150,23 +204,23 @@ fn Tracer.begin(edit self, time: Time, contact: Contact, foot: Foot) -> Size {
   claim @ledger == Ledger { ..old @ledger.taken_into(result), roots: old @ledger.roots + [result] }
 
   id = @traces.size
-  strike = Strike { start: time, end: none, foot, cell: contact.center, peak: contact.force }
+  strike = Strike { start: time, end: none, foot, cell: contact.center, peak: 0 }
   @traces.push(:own(strike))
   proof joins_itself(@ledger.seen, @ledger.holders.size)
   @ledger = proof_only(Ledger { ..@ledger.taken_into(id), roots: @ledger.roots + [id] })
   id
 }
 
-fn Tracer.extend(edit self, root: Size, contact: Contact, foot: Foot) {
+fn Tracer.extend(edit self, root: Size, foot: Foot) {
   proved require @is_sound() and @has_ends(root) and @traces.get(root) is some(:own(_))
   proved require @ledger.is_open() and @ledger.reaches(root) and @ledger.has_parents_in(root)
-  proved require @ledger.next().contact == contact and @ledger.next().foot == foot
+  proved require @ledger.next().foot == foot
   claim @is_sound() and @has_ends(-1) and @ids == old @ids
   claim @ledger == old @ledger.taken_into(root)
 
   edit strike = @strike(root)
   strike.end = none
-  strike.absorb(foot, contact.force)
+  strike.absorb(foot)
   proof next_is_joined(@ledger, root)
   @ledger = proof_only(@ledger.taken_into(root))
 }
@@ -211,8 +265,8 @@ fn Tracer.fold(edit self, later: Size, earliest: Size) {
   claim @is_sound() and @has_ends(earliest) and @ids == old @ids
   claim @ledger == old @ledger.folded(later, earliest)
 
-  folded = copy @strike(later)
-  @strike(earliest).absorb(folded.foot, folded.peak)
+  foot = @strike(later).foot
+  @strike(earliest).absorb(foot)
   @traces[later] = :folded_into(earliest)
   proof folded_are_joined(@ledger, later, earliest)
   @ledger = proof_only(@ledger.folded(later, earliest))

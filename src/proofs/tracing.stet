@@ -38,7 +38,7 @@ spec fn are_in_order(traces: [Trace]) -> Bool {
   }
 }
 
-// All that's known of the traces, apart from their ends.
+// All that's known of the traces, apart from their ends and peaks.
 spec fn Tracer.is_sound(self) -> Bool {
   Ledger { seen, holders, roots, .. } = @ledger
   are_roots(@traces, roots)
@@ -98,6 +98,46 @@ spec fn Tracer.has_traced(self, contacts: [Contact]) -> Bool {
     and @ledger.holds(@ids, first)
     and is_latest(seen, first, @ledger.now, @ledger.until)
     and (every i, contact in contacts { seen[first + i].contact == contact })
+}
+
+// Whether there's a load for each sighting that has been taken in, in order of time.
+spec fn Tracer.has_loads(self) -> Bool {
+  Ledger { seen, holders, roots, .. } = @ledger
+  @loads.size == holders.size <= seen.size
+    and (every k, load in @loads {
+      (load.time, load.force) == (seen[k].time, seen[k].contact.force)
+        and load.id < roots.size
+        and roots[load.id] == holders[k]
+    })
+    and (every j in 0..@loads.size, i in 0..j { @loads[i].time <= @loads[j].time })
+}
+
+spec fn Tracer.has_peaks(self) -> Bool {
+  every id, trace in @traces {
+    if trace is :own(strike) { is_peak(strike.peak, @ledger.seen, @ledger.holders, id) }
+  }
+}
+
+// Whether it has counted this trace's sightings, among those that have these holders.
+spec fn Tally.counts(self, seen: [Sighting], holders: [Int], id: Int) -> Bool {
+  is_peak(@peak, seen, holders, id)
+    and @force == force_at(seen, holders, id, @time)
+    and (every time: Int { time <= @time or force_at(seen, holders, id, time) == 0 })
+    and (@time == 0 or any k in 0..holders.size { seen[k].time == @time })
+}
+
+// A strike's force depends only on the sightings that it holds.
+proof fn same_force(seen: [Sighting], holders: [Int], at: Int, new_holders: [Int], new_at: Int) {
+  require holders.size == new_holders.size <= seen.size
+  require every k, holder in holders { (holder == at) == (new_holders[k] == new_at) }
+  claim every time: Int {
+    force_at(seen, holders, at, time) == force_at(seen, new_holders, new_at, time)
+  }
+
+  last = holders.size - 1
+  if last >= 0 {
+    same_force(seen, holders[..last], at, new_holders[..last], new_at)
+  }
 }
 
 // Whether the next sighting to be taken in is joined to all those in this root trace.
@@ -316,7 +356,7 @@ proof fn roots_are_the_strikes(tracer: Tracer, strikes: [Strike]) {
   spec (seen, roots) = (tracer.ledger.seen, tracer.ledger.holders)
 
   require tracer.has_traced(tracer.ledger.contacts), tracer.ledger.until is none
-  require lists_roots(tracer.traces, strikes)
+  require tracer.has_peaks(), lists_roots(tracer.traces, strikes)
 
   claim any holders: Holders { are_strikes(seen, holders.strikes, strikes) }
 
@@ -327,6 +367,10 @@ proof fn roots_are_the_strikes(tracer: Tracer, strikes: [Strike]) {
     sums_up(strike, seen, holders.strikes, at) and ends_with(strike, seen, holders.strikes, at)
   } by {
     same_sightings(strike, seen, roots, ids[at], seen, holders.strikes, at, tracer.ledger.now)
+  }
+
+  prove every at, strike in strikes { is_peak(strike.peak, seen, holders.strikes, at) } by {
+    same_force(seen, roots, ids[at], holders.strikes, at)
   }
 
   prove every a in 0..seen.size, b in 0..seen.size {
