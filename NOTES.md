@@ -9,7 +9,14 @@
 - **Should something that lies on the mat put late and weak strikes in doubt?** The index can't tell it
   from a shared contact, which may hide the real repeat. An uncertain contact that's down as both a
   strike and its repeat land is taken to be lying there, and leaves "late" and "weak" standing. It
-  does turn "missing" into "uncertain".
+  does turn "missing" into "uncertain". So if the toes stay together from a strike until its repeat,
+  and a heel lands against them on time, a tap after that is called late. Telling the two apart would
+  take a new kind of strike in the index.
+- **Should a mark take everything within the span for a foot?** It does. So a stuck cell there is a
+  foot that never lifts, and that foot's steps beyond the span of it are given to the other foot.
+- **Should a landing that's wider than the span be taken for both feet?** It isn't, unless it reaches
+  the other foot's place. So feet that land together at one foot's place are taken for that foot.
+  The alternative would lose the feet at every flat stamp, with a span of 80 mm.
 
 ## Rules that must always hold
 1. An extracted passage begins with a full frame, and has exactly the pressures that I recorded.

@@ -44,14 +44,16 @@ The last prints:
 - A strike is late if it's more than 30 ms behind, weak if it has under 70% of the force, and missing
   if it isn't within 150 ms. `steps compare --help` has the options that change these. The
   finding is "uncertain" in place of any of those if a strike that wasn't clearly seen could be the
-  real repeat, or could move a treble's strikes along by a place.
+  real repeat, or could move a treble's strikes along by a place. Such a strike can also hide a
+  fault, so let the recording run on after the repeat.
 
 A mat can't see a foot in the air, so two moves can fool it. If both feet are up and one lands where
 the other was, it's taken for the other, until the next mark. And a foot that lands touching the
 other, more than 40 mm clear of its own last place, can be taken for part of it: within the span if
 the other is standing, and at any distance if they land together. Nor is it noticed when touching
 feet change places within the 80 mm, or when a foot lands straight against something lying on the
-mat.
+mat. A stuck cell within the span of a marked foot is taken for that foot, and can give its steps to
+the other, so look for one with `frame`.
 
 ## What's proved
 These hold whenever a command gives an answer. Only the reader is proved never to crash.
@@ -92,7 +94,8 @@ at the end and landed less than a window before it.
 - A strike isn't called missing if part of its window wasn't recorded, if an uncertain contact is on
   the mat then, or if a doubtful strike on the other foot lands then. Nor is it called late or weak if
   any of those is as near to the due time as its repeat. The exception is an uncertain contact that's
-  down as both the strike and its repeat land, which is taken for something lying on the mat.
+  down as both the strike and its repeat land, which is taken for something lying on the mat even if
+  it's both feet.
 - A strike isn't called missing while a possible repeat is left over, nor given a repeat while a
   nearer one is. One that's in the window of a strike whose finding is uncertain may be that strike's,
   and doesn't count as left over.
