@@ -190,11 +190,7 @@ fn erase(mat: Mat, edit labels: List<u32?>, contacts: [Contact]) {
   for i, contact in contacts {
     invariant is_erased_until(mat, labels, old labels, i)
 
-    for k, cell in contact.cells {
-      invariant every j in 0..k { label_in(mat, labels, contact.cells[j]) is none }
-
-      labels[mat.number_of(cell)] = none
-    }
+    for cell in contact.cells { labels[mat.number_of(cell)] = none }
   }
 }
 

@@ -127,7 +127,6 @@ fn best_pairing(due: [Int], actual: [Int], window_ms: Time) -> List<Size?> {
       == best(due, actual, window_ms, due.size, actual.size)
 
     (above, row) = (rows[i], rows[i + 1])
-    prove above.is_best(due, actual, window_ms, i) and row.is_best(due, actual, window_ms, i + 1)
     spec score = best(due, actual, window_ms, i + 1, count)
     count = min(count, row.last)
     while count > row.first and row.score(count) == row.score(count - 1) {
@@ -170,6 +169,7 @@ fn Row.next(self, due: [Int], actual: [Int], window_ms: Time, i: Size) -> Row {
   prove every count in 0..=first {
     best(due, actual, window_ms, i + 1, count) == best(due, actual, window_ms, i, count)
   } by {
+    // This step and the next are why a row need only cover its own window.
     early_times_are_no_use(due, actual, window_ms, i, count)
   }
 

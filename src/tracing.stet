@@ -89,7 +89,6 @@ fn Tracer.advance(edit self, time: Time, follower: Follower, until: ProofOnly<Ti
     invariant @ledger.is_in_frame_of(opened)
       and @ledger.holders.size == first + i
       and @ids.size == i
-    invariant @has_loads()
 
     parents = contact.parents.map(parent => earlier_ids[parent])
 
@@ -157,15 +156,6 @@ fn Tracer.set_peaks(edit self) {
 
   peaks = @peaks()
   for i, peak in peaks {
-    invariant @traces.size == peaks.size and every id, trace in old @traces {
-      @traces[id]
-        == if id < i and trace is :own(strike) {
-          :own(Strike { ..strike, peak: peaks[id] })
-        } else {
-          trace
-        }
-    }
-
     if edit @traces[i] is :own(strike) { strike.peak = peak }
   }
 }
@@ -178,7 +168,6 @@ fn Tracer.peaks(self) -> List<Size> {
 
   var tallies = List.filled(@traces.size, Tally {})
   for k, load in @loads {
-    invariant tallies.size == @traces.size
     invariant every id, tally in tallies { tally.counts(@ledger.seen, @ledger.holders[..k], id) }
 
     tallies[@root(load.id)].add(load)
@@ -244,7 +233,6 @@ fn Tracer.joined(edit self, ids: [Size]) -> Size? {
   }
 
   for i, id in ids {
-    invariant @ledger.grows_from(old @ledger) and @ledger.holders.size == old @ledger.holders.size
     invariant @traces.get(earliest) is some(:own(_)) and @ledger.reaches(earliest)
     invariant every k, other in ids {
       root = @ledger.roots[other]
