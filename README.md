@@ -120,5 +120,5 @@ at the end and landed less than a window before it.
 - The command line, what it passes to the proved code, and all that's printed.
 
 A recording is held in memory. An hour at 100 frames a second is about 40 MB, and indexing it takes
-half a second and 170 MB. Comparing takes a few seconds more if a step has thousands of faults and
-some uncertain strikes, with no pause as long as two windows.
+half a second and 170 MB, with 8 MB more for each stuck cell. Comparing takes a few seconds more if a
+step has thousands of faults and some uncertain strikes, with no pause as long as two windows.
