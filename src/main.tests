@@ -194,6 +194,54 @@ test "a repeat that lands against the standing foot isn't called late for a tap 
   })
 }
 
+// The right foot strikes at 0.020, and the left lands against a contact at 0.070 and taps at 0.080.
+fn expect_hidden_repeat() {
+  expect run_command("compare in --from 0.01 --to 0.04 --repeat 0.06 --late-ms 5 --window-ms 15")
+    == printed([
+      " step  foot     due  foot  in the repeat",
+      "0.020  right  0.070  left  uncertain",
+      "1 strike in the step: 0 missing, 0 late, 0 weak, 1 uncertain",
+    ])
+}
+
+test "nor is one that lands against a cell that was stuck until then" with scenarios {
+  trodden: List<(Time, Str)> = [
+    (0, "b........."),
+    (20, "b.......#."),
+    (24, "b........."),
+    (70, "b#........"),
+    (74, "b........."),
+    (80, "b..#......"),
+    (84, "b........."),
+    (120, "b........."),
+  ]
+  with_recording(sketch.timed(trodden, noise: 8), () => {
+    mark_toes("0", 3, 8)
+    mark_toes("0.076", 3, 8)
+    expect_hidden_repeat()
+  })
+}
+
+test "nor is a heel that lands against toes that have stayed together" with scenarios {
+  toes: List<(Time, Str)> = [
+    (0, "............"),
+    (2, "....#...#..."),
+    (4, "....#####..."),
+    (20, "....#####.#."),
+    (24, "....#####..."),
+    (70, "...######..."),
+    (74, "....#####..."),
+    (80, "..#.#####..."),
+    (84, "....#####..."),
+    (100, "............"),
+    (120, "............"),
+  ]
+  with_recording(sketch.timed(toes, cell_mm: 40), () => {
+    expect run_command("mark in --at 0 --left 4,0 --right 8,0 --span-mm 120") == CommandResult {}
+    expect_hidden_repeat()
+  })
+}
+
 test "a late treble that the passage's end cuts short isn't called missing" with scenarios {
   step = [1500, 1600, 1700].map(start => Tap { start, column: 8 })
   repeat = [2560, 2660, 2760].map(start => Tap { start, column: 0 })

@@ -26,22 +26,28 @@ pub fn record(mat: Mat, moments: [(Time, List<Pressure>)]) -> Recording {
 }
 
 // Makes a frame of each drawing. A drawing has a slash between its rows, and for each cell a dot, a
-// digit, or a # for a pressure of 50.
+// digit, a # for a pressure of 50, or a letter from a to i for 10 to 90.
 pub fn drawn(
   drawings: [Str],
   noise: Pressure = 0,
   cell_mm: Length = 50,
   frame_ms: Time = 10,
 ) -> Recording {
-  rows = drawings[0].split('/').list()
+  timed(List.filled_by(drawings.size, i => (Time(frame_ms * i), drawings[i])), noise, cell_mm)
+}
+
+// The same, with a time for each drawing.
+pub fn timed(drawings: [(Time, Str)], noise: Pressure = 0, cell_mm: Length = 50) -> Recording {
+  rows = drawings[0].1.split('/').list()
   mat = Mat { columns: rows[0].size, rows: rows.size, cell_mm, noise }
-  record(mat, List.filled_by(drawings.size, i => (Time(frame_ms * i), pressures_in(drawings[i]))))
+  record(mat, drawings.map(((time, drawing)) => (time, pressures_in(drawing))))
 }
 
 fn pressures_in(drawing: Str) -> List<Pressure> {
   drawing.bytes.filter(c => c != '/').map(c => match c {
     '.' => Pressure(0)
     '#' => Pressure(50)
+    'a'..='i' => Pressure(10 * (c - 'a' + 1))
     else => Pressure(c - '0')
   })
 }
