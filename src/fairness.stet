@@ -6,9 +6,7 @@ spec fn Comparison.is_fair(self, finding: Finding) -> Bool {
   due = strike.start + @repeat - @from
   match finding.outcome {
     :uncertain => @has_cause_for_doubt(strike)
-    :missing => @is_trusted(strike)
-      and @has_recorded(due, @window_ms)
-      and every other in @strikes { not @may_hold_repeat(other, strike, due, @window_ms) }
+    :missing => @is_trusted(strike) and @hides_no_repeat(strike, due, @window_ms)
     :repeated(repeat) => @strikes.get(repeat.position) is some(again)
       and @is_trusted(strike)
       and @may_repeat(again, strike)
@@ -16,7 +14,8 @@ spec fn Comparison.is_fair(self, finding: Finding) -> Bool {
       and repeat.is_weak == (100 * again.peak < @weak_percent * strike.peak)
       // Until it has lifted, its greatest force may be still to come.
       and (not repeat.is_weak or again.end is not none)
-      and (not (repeat.is_late or repeat.is_weak) or @hides_none_as_near(again, strike, due))
+      and (not (repeat.is_late or repeat.is_weak)
+        or @hides_no_repeat(strike, due, (again.start - due).abs()))
   }
 }
 
@@ -81,16 +80,10 @@ spec fn Comparison.may_hold_repeat(
   not @is_trusted(other) and other.foot != strike.foot and (other.start - due).abs() <= reach
 }
 
-// The one exception is for an uncertain contact that's down as both the strike and its repeat land.
-spec fn Comparison.hides_none_as_near(self, again: Strike, strike: Strike, due: Int) -> Bool {
-  reach = (again.start - due).abs()
-  @has_recorded(due, reach) and every other in @strikes {
-    if @may_hold_repeat(other, strike, due, reach) {
-      other.foot == :uncertain
-        and lasts(other, strike.start, strike.start)
-        and lasts(other, again.start, again.start)
-    }
-  }
+// Whether any repeat within `reach` of its time would have been plainly seen.
+spec fn Comparison.hides_no_repeat(self, strike: Strike, due: Int, reach: Int) -> Bool {
+  @has_recorded(due, reach)
+    and every other in @strikes { not @may_hold_repeat(other, strike, due, reach) }
 }
 
 // Whether it has landed by one time, and hasn't lifted by another.

@@ -286,9 +286,9 @@ fn plain_dance(seed: u32) -> Comparison {
 }
 
 // Her feet touch for a while, and some of the strikes in that time are lost in their contact.
-fn Comparison.with_touch(self, edit rng: random.Rng) -> Comparison {
+fn Comparison.with_touch(self, longest_ms: Time, edit rng: random.Rng) -> Comparison {
   start = 800 + 10 * rng.below(220)
-  end = start + 10 + 10 * rng.below(40)
+  end = min(start + 10 + 10 * rng.below(longest_ms / 10), @recorded_to)
   var strikes: List<Strike> = [Strike { ..tap(start, :uncertain), end }]
   for strike in @strikes {
     is_lost = strike.foot != :uncertain and start <= strike.start < end and rng.below(3) > 0
@@ -315,10 +315,12 @@ test "a fault is one that she really made, whatever the mat didn't see" (seed: u
     dance = Comparison { ..dance, from: 2100, to: 3000, repeat: 1100 }
   }
 
+  // A touch is brief, or may last from the step until after its repeat.
+  longest_ms: Time = each(400, 2500)
   real = dance.faults()
   for _ in 0..20 {
     var seen = copy dance
-    for _ in 0..rng.below(3) { seen = seen.with_touch(edit rng) }
+    for _ in 0..rng.below(3) { seen = seen.with_touch(longest_ms, edit rng) }
     (first, last) = (1000 + 10 * rng.below(11), 2000 + 10 * rng.below(100))
     if rng.below(2) == 0 {
       seen = if is_backward { seen.cut(first, 4000) } else { seen.cut(0, last) }
