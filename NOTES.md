@@ -6,12 +6,6 @@
   So a long foot that's put down flat against the other can lose the feet without moving on.
 - **Can the frame that a mark describes lose the feet?** It's taken that it can't, however wide its
   contacts are, so that a mark always finds them. The next frame can.
-- **Should something that lies on the mat put late and weak strikes in doubt?** The index can't tell it
-  from a shared contact, which may hide the real repeat. An uncertain contact that's down as both a
-  strike and its repeat land is taken to be lying there, and leaves "late" and "weak" standing. It
-  does turn "missing" into "uncertain". So if the toes stay together from a strike until its repeat,
-  and a heel lands against them on time, a tap after that is called late. Telling the two apart would
-  take a new kind of strike in the index.
 - **Should a mark take everything within the span for a foot?** It does. So a stuck cell there is a
   foot that never lifts, and that foot's steps beyond the span of it are given to the other foot.
 - **Should a landing that's wider than the span be taken for both feet?** It isn't, unless it reaches

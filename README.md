@@ -93,9 +93,7 @@ at the end and landed less than a window before it.
 - A doubtful strike's finding is uncertain, and it's never given as a repeat.
 - A strike isn't called missing if part of its window wasn't recorded, if an uncertain contact is on
   the mat then, or if a doubtful strike on the other foot lands then. Nor is it called late or weak if
-  any of those is as near to the due time as its repeat. The exception is an uncertain contact that's
-  down as both the strike and its repeat land, which is taken for something lying on the mat even if
-  it's both feet.
+  any of those is as near to the due time as its repeat.
 - A strike isn't called missing while a possible repeat is left over, nor given a repeat while a
   nearer one is. One that's in the window of a strike whose finding is uncertain may be that strike's,
   and doesn't count as left over.

@@ -134,38 +134,21 @@ fn Comparison.repeat_of(self, strike: Strike, position: Size) -> Repeat {
   }
 }
 
-// When this foot could have struck without making a sure strike, for judging `strike` against
-// `again`. A foot leaves no sign of its own if it lands against a contact that may be both feet.
-fn Comparison.blind_spots(
-  self,
-  foot: Foot,
-  strike: Strike,
-  again: Strike?,
-  doubtful: [Strike],
-) -> List<Span> {
+// When this foot could have struck without making a sure strike. A foot leaves no sign of its own
+// if it lands against an uncertain contact.
+fn blind_spots(foot: Foot, doubtful: [Strike]) -> List<Span> {
   doubtful.filter(other => other.foot != foot.mirrored()).map(other => {
-    // What lies there while each foot strikes elsewhere isn't taken for the feet. Otherwise one
-    // stuck cell would excuse every late or weak strike.
-    is_lying = again is some(found)
-      and other.is_down_during(strike.start, strike.start)
-      and other.is_down_during(found.start, found.start)
-    may_hide = other.foot == :uncertain and not is_lying
     last_down = (other.end else Int.max_value()) - 1
     Span {
       first: other.start,
-      last: if may_hide { max(other.start, last_down) } else { other.start },
+      last: if other.foot == :uncertain { max(other.start, last_down) } else { other.start },
     }
   })
 }
 
 // When a repeat of this strike's foot could have gone unseen.
-fn Comparison.unseen_repeats(
-  self,
-  strike: Strike,
-  again: Strike?,
-  doubtful: [Strike],
-) -> List<Span> {
-  @blind_spots(strike.foot.mirrored(), strike, again, doubtful) + [
+fn Comparison.unseen_repeats(self, strike: Strike, doubtful: [Strike]) -> List<Span> {
+  blind_spots(strike.foot.mirrored(), doubtful) + [
     Span { first: Int.min_value(), last: @recorded_from },
     Span { first: @recorded_to + 1, last: Int.max_value() },
   ]
@@ -176,7 +159,7 @@ fn Comparison.unseen_repeats(
 fn Comparison.could_hide_repeat(self, strike: Strike, again: Strike?, doubtful: [Strike]) -> Bool {
   due = @due(strike)
   reach = if again is some(found) { (found.start - due).abs() } else { @window_ms }
-  @unseen_repeats(strike, again, doubtful).any(span => span.meets(due - reach, due + reach))
+  @unseen_repeats(strike, doubtful).any(span => span.meets(due - reach, due + reach))
 }
 
 // Whether unseen strikes, in the step or in the repeat, could give this strike another partner.
@@ -187,11 +170,11 @@ fn Comparison.could_shift(
   sure: Candidates,
   doubtful: [Strike],
 ) -> Bool {
-  (strike, again) = (@strikes[position], partner.map(at => @strikes[at]))
+  strike = @strikes[position]
   run = @run_around(position, sure)
-  rivals = within(@blind_spots(strike.foot, strike, again, doubtful), @from, @to - 1)
+  rivals = within(blind_spots(strike.foot, doubtful), @from, @to - 1)
   (earliest, latest) = @windows_of(run.step)
-  repeats = within(@unseen_repeats(strike, again, doubtful), earliest, latest)
+  repeats = within(@unseen_repeats(strike, doubtful), earliest, latest)
   if rivals.is_empty() and repeats.is_empty() { return false }
 
   delay = @repeat - @from

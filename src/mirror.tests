@@ -142,11 +142,10 @@ test "but it stands if the strikes between them are on time, or there's a pause"
   expect verdicts(step + [tap(2500, :left, 1), tap(2600, :left), standing]) == "missing weak ok ?"
 }
 
-test "something that lies on the mat through a strike and its repeat doesn't excuse it" {
+test "a contact that's down through a strike and its repeat may hide the real one" {
   (step, late) = (tap(1500, :right), tap(2560, :left, 1))
-  lying = Strike { ..tap(900, :uncertain), end: each(Time.of(2561), none) }
-  expect verdicts([lying, step, late]) == "late+weak"
-  expect verdicts([Strike { ..lying, end: 2560 }, step, late]) == "?"
+  lying = Strike { ..tap(900, :uncertain), end: each(Time.of(2560), Time.of(2561), none) }
+  expect verdicts([lying, step, late]) == "?"
   expect verdicts([Strike { ..lying, start: 1501 }, step, late]) == "? ?"
 }
 
@@ -296,6 +295,11 @@ fn Comparison.with_touch(self, longest_ms: Time, edit rng: random.Rng) -> Compar
   }
 
   Comparison { ..self, strikes: strikes.sorted_by(strike => strike.start) }
+}
+
+// Whether it's on the mat at any time from `earliest` to `latest`.
+fn Strike.is_down_during(self, earliest: Int, latest: Int) -> Bool {
+  @start <= latest and (@end else latest + 1) > earliest
 }
 
 // What a passage between these times would show, if each strike is at its peak as it lifts.

@@ -36,11 +36,6 @@ pub fn Strike.fits(self, mat: Mat, from: Time, to: Time) -> Bool {
   from <= @start <= to and ends_inside and mat.has(@cell)
 }
 
-// Whether it's on the mat at any time from `earliest` to `latest`.
-pub fn Strike.is_down_during(self, earliest: Int, latest: Int) -> Bool {
-  @start <= latest and (@end else latest + 1) > earliest
-}
-
 // Takes in another part of the same continuous contact.
 pub fn Strike.absorb(edit self, foot: Foot) {
   claim if @foot != :uncertain { @foot == old @foot and @foot == foot }
