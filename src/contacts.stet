@@ -53,7 +53,7 @@ pub spec fn are_contacts(mat: Mat, pressures: [Pressure], contacts: [Contact]) -
 }
 
 // Its cells are pressed and in one piece, and it has every pressed cell that touches one of them.
-spec fn Contact.is_whole(self, mat: Mat, pressures: [Pressure]) -> Bool {
+pub spec fn Contact.is_whole(self, mat: Mat, pressures: [Pressure]) -> Bool {
   is_one_piece(@cells)
     and (every cell in @cells { presses(mat, pressures, cell) })
     and (every cell in @cells, other: Cell {
@@ -87,7 +87,7 @@ pub spec fn Contact.meets(self, other: Contact) -> Bool {
 }
 
 // Whether they're the same cell, or share a side or a corner.
-spec fn touches(a: Cell, b: Cell) -> Bool {
+pub spec fn touches(a: Cell, b: Cell) -> Bool {
   -1 <= a.column - b.column <= 1 and -1 <= a.row - b.row <= 1
 }
 

@@ -1,7 +1,9 @@
 // Cuts a passage out of a recording, as a recording of its own on the same clock.
 import ./following
 import ./mat { Time }
-import ./recording { Frame, Mark, Recording, are_sound, later_frames_are_ignored, pressure_at }
+import ./recording {
+  Frame, Mark, Recording, are_sound, later_frames_are_ignored, pressure_at, pressure_holds,
+}
 
 pub fn extract(recording: Recording, from: Time, to: Time) -> Recording {
   require from <= to
@@ -70,13 +72,6 @@ fn count_until(frames: [Frame], time: Time) -> Size {
   claim every i, frame in frames { (i < result) == (frame.time <= time) }
 
   frames.partition_point(frame => frame.time <= time)
-}
-
-proof fn pressure_holds(frames: [Frame], since: Int, time: Int, cell: Int) {
-  require since <= time, every frame in frames { frame.time <= since }
-  claim pressure_at(frames, time, cell) == pressure_at(frames, since, cell)
-
-  if frames.size > 0 { pressure_holds(frames[..frames.size - 1], since, time, cell) }
 }
 
 proof fn same_frames_follow(a: [Frame], b: [Frame], rest: [Frame], time: Int, cell: Int) {

@@ -175,6 +175,35 @@ pub proof fn later_frames_are_ignored(frames: [Frame], count: Int, time: Int, ce
   }
 }
 
+// At a frame's time, a cell has its reading in that frame, or else its pressure in the one before.
+pub proof fn frame_is_applied(frames: [Frame], position: Int, cell: Int) {
+  require 0 <= position < frames.size
+  require every i in 1..frames.size { frames[i - 1].time < frames[i].time }
+
+  spec earlier = if position == 0 {
+    0
+  } else {
+    pressure_at(frames, frames[position - 1].time, cell)
+  }
+
+  claim pressure_at(frames, frames[position].time, cell)
+    == (reading_in(frames[position].readings, cell) else earlier)
+
+  prove every j in 0..frames.size, i in 0..j { frames[i].time < frames[j].time }
+  later_frames_are_ignored(frames, position + 1, frames[position].time, cell)
+  if position > 0 {
+    later_frames_are_ignored(frames, position, frames[position - 1].time, cell)
+    pressure_holds(frames[..position], frames[position - 1].time, frames[position].time, cell)
+  }
+}
+
+pub proof fn pressure_holds(frames: [Frame], since: Int, time: Int, cell: Int) {
+  require since <= time, every frame in frames { frame.time <= since }
+  claim pressure_at(frames, time, cell) == pressure_at(frames, since, cell)
+
+  if frames.size > 0 { pressure_holds(frames[..frames.size - 1], since, time, cell) }
+}
+
 // Brings the pressures of the frame before up to date.
 pub fn Frame.apply_to(self, edit pressures: [Pressure]) {
   claim every number in 0..pressures.size {

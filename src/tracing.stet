@@ -23,6 +23,28 @@ pub fn find_strikes(recording: Recording) -> List<Strike> {
     strike.fits(recording.mat, recording.start(), recording.end())
   }
 
+  var tracer = trace_all(recording)
+  proof following.sightings_fit(recording, recording.frames.size)
+  tracer.finish()
+}
+
+// For each strike, the number of the landing that began it. The first frame's contacts are the
+// first landings, in their order.
+pub fn first_landings(recording: Recording) -> List<Size> {
+  var landings = List<Size>()
+  for id, trace in trace_all(recording).traces {
+    if trace is :own(_) { landings.push(id) }
+  }
+
+  landings
+}
+
+fn trace_all(recording: Recording) -> Tracer {
+  claim following.follower_after(recording, recording.frames.size) is not none
+  claim result.has_traced(result.ledger.contacts) and result.has_loads()
+  claim result.ledger.seen == following.sightings(recording, recording.frames.size)
+  claim result.ledger.until is none
+
   var follower = Follower(recording.mat)
   var tracer = Tracer { ledger: proof_only(Ledger { until: recording.start() }) }
   for i, frame in recording.frames {
@@ -35,8 +57,7 @@ pub fn find_strikes(recording: Recording) -> List<Strike> {
     tracer.advance(frame.time, follower, proof_only(following.time_of(recording, i + 1)))
   }
 
-  proof following.sightings_fit(recording, recording.frames.size)
-  tracer.finish()
+  tracer
 }
 
 // Once the feet are lost, no strike that lands names a foot until they're marked again.
