@@ -22,6 +22,9 @@
 6. A damaged recording is refused, and never read as some other dance.
 7. Once a shared contact spreads far enough to lose my feet, no strike names a foot until I mark
    again, and I'm never told of a fault on the word of such a strike.
+8. I'm never told that a strike was missing, late or weak if its repeat could be hidden in an
+   uncertain contact that changed.
+9. A stuck contact is never taken to hide a strike after the first frame.
 
 ## Other rules
 ### Strikes
@@ -52,14 +55,16 @@
 - The step is the strikes that start at or after `--from` and before `--to`. The repeat may come before it, but can't overlap it.
 - Early and extra strikes aren't listed. A strike that is repeated on the same foot is missing.
 - Strikes are paired in order, as many as can be, and then with the least total offset. If uncertain strikes would change a strike's partner, its finding is uncertain.
-- An uncertain contact may hide any number of either foot's strikes, at any time that it's down, and so may the time before and after the recording. A strike isn't called missing, late or weak if any of those, in the step or in the repeat, would change its partner. One that looks right isn't put in doubt by hidden strikes.
-- A strike isn't called late or weak if its real repeat could be as near to the due time as the one that was found: if an uncertain contact is on the mat then, or some of that time wasn't recorded. For "missing", that goes for the whole window.
+- A contact is stuck if it's in the first frame, and has exactly the same cells and pressures in every frame to the last. Noise in the cells beside it doesn't count. A passage is judged by its own frames.
+- A stuck contact whose foot is uncertain hides nothing after the first frame. It's still listed and compared as an uncertain strike that starts then.
+- Every other uncertain contact may hide any number of either foot's strikes, at any time that it's down, and so may the time before and after the recording. A strike isn't called missing, late or weak if any of those, in the step or in the repeat, would change its partner. One that looks right isn't put in doubt by hidden strikes.
+- A strike isn't called late or weak if its real repeat could be as near to the due time as the one that was found: if an uncertain contact that isn't stuck is on the mat then, or some of that time wasn't recorded. For "missing", that goes for the whole window.
 - A strike that's down in the first frame, or is still down at the end and landed less than a window before it, is compared as an uncertain one.
 - A repeat that's weak so far, and still down at the end, gives "uncertain", even if it's also late.
 
 ### Files
 - A mark replaces one at the same time. Changing the marks renews the index, if there is one.
-- `strikes` and `compare` use the index if there is one, and otherwise work the strikes out.
+- `strikes` and `compare` use the index if there is one, and otherwise work the strikes out. Which contacts are stuck always comes from the frames.
 - `frame` shows only the rows and columns that have pressure, and one from each gap between them.
 - `extract` never replaces a file. A passage includes both of its ends, keeps the recording's clock and has no index.
 - A passage keeps the marks inside it, and starts with one of where the feet had got to, if a mark can say that exactly.

@@ -46,6 +46,10 @@ The last prints:
   finding is "uncertain" in place of any of those if a strike that wasn't clearly seen could be the
   real repeat, or could move a treble's strikes along by a place. Such a strike can also hide a
   fault, so let the recording run on after the repeat.
+- **One cell that's trodden on or flickers can make every fault uncertain.** A contact is *stuck* if it
+  has exactly the same cells and pressures from the first frame to the last, and then it hides no
+  strike. Any other uncertain contact may hide one whenever it's down, and one change of pressure is
+  enough, at any time. A passage is judged by its own frames, so extract one that leaves the change out.
 
 A mat can't see a foot in the air, so two moves can fool it. If both feet are up and one lands where
 the other was, it's taken for the other, until the next mark. And a foot that lands touching the
@@ -84,21 +88,24 @@ These hold whenever a command gives an answer. Only the reader is proved never t
 - If any one explanation has a shared contact, which may hold both feet, press a new cell past the
   80 mm, the feet are lost in that frame. From then until a frame that's marked, and likewise before
   the first mark, every contact is uncertain, and so is every strike that lands.
+- Of the first frame's contacts, just those are found to be stuck whose cells keep their pressures in
+  every frame, with no cell pressed beside them.
 
 **Comparing.** A strike is *doubtful* if it's uncertain, was down in the first frame, or is still down
-at the end and landed less than a window before it.
+at the end and landed less than a window before it. An uncertain strike is *hiding* whenever it's down,
+unless it's a stuck contact.
 - Each strike of the step gets one finding. A repeat that's found is on the other foot, and stands in
   for no other. It's called late or weak exactly when it's past the limit, and it's never called weak
   while it's still down at the end.
 - A doubtful strike's finding is uncertain, and it's never given as a repeat.
-- A strike isn't called missing if part of its window wasn't recorded, if an uncertain contact is on
-  the mat then, or if a doubtful strike on the other foot lands then. Nor is it called late or weak if
+- A strike isn't called missing if part of its window wasn't recorded, if an uncertain strike lands or
+  is hiding then, or if a doubtful strike on the other foot lands then. Nor is it called late or weak if
   any of those is as near to the due time as its repeat.
 - A strike isn't called missing while a possible repeat is left over, nor given a repeat while a
   nearer one is. One that's in the window of a strike whose finding is uncertain may be that strike's,
   and doesn't count as left over.
 - No finding is uncertain if every strike's window was recorded, and during the step and within a
-  window of the repeat, no uncertain contact is on the mat and no doubtful strike lands. The
+  window of the repeat, no uncertain strike is hiding and no doubtful strike lands. The
   exception is a repeat that's weak so far, and still down at the end.
 - Pairing a list of due times with a list of landings makes as many pairs as there can be, and then
   has the least total offset.
@@ -107,6 +114,7 @@ at the end and landed less than a window before it.
 - That a fault stands whichever feet made the uncertain strikes, and whatever was hidden in them or
   left out of the recording. That a doubt outside a strike's window leaves its finding alone unless it
   could change it. Both are tried on small dances, of which every strike is known.
+- Which strike is a stuck contact's, which the proofs about comparing take as given.
 - That the findings are that best pairing, beyond what's said above.
 - Which foot the explanations give a contact, on worked cases and simulated dancers. No real mat has
   been tried.

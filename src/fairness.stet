@@ -68,22 +68,28 @@ spec fn Comparison.has_recorded(self, time: Int, reach: Int) -> Bool {
   @recorded_from < time - reach and time + reach <= @recorded_to
 }
 
-// Whether `other` can't be trusted, and could be or hide a repeat within `reach` of its time.
-spec fn Comparison.may_hold_repeat(
-  self,
-  other: Strike,
-  strike: Strike,
-  due: Int,
-  reach: Int,
-) -> Bool {
-  if other.foot == :uncertain { return lasts(other, due + reach, due - reach) }
-  not @is_trusted(other) and other.foot != strike.foot and (other.start - due).abs() <= reach
-}
-
 // Whether any repeat within `reach` of its time would have been plainly seen.
 spec fn Comparison.hides_no_repeat(self, strike: Strike, due: Int, reach: Int) -> Bool {
-  @has_recorded(due, reach)
-    and every other in @strikes { not @may_hold_repeat(other, strike, due, reach) }
+  not @may_miss_repeat(strike.foot, due - reach, due + reach)
+}
+
+// Whether a repeat of this foot's strike could land between these times, and not be plainly seen.
+spec fn Comparison.may_miss_repeat(self, foot: Foot, first: Int, last: Int) -> Bool {
+  other_foot: Foot = if foot == :left { :right } else { :left }
+  first <= @recorded_from or @recorded_to < last or @may_conceal(other_foot, first, last)
+}
+
+// Whether a strike that can't be trusted could be this foot's between these times, or could hide
+// one. An uncertain contact can hide one whenever it's down, unless it's stuck.
+spec fn Comparison.may_conceal(self, foot: Foot, first: Int, last: Int) -> Bool {
+  any at, other in @strikes {
+    lands = not @is_trusted(other) and first <= other.start <= last
+    if other.foot == :uncertain {
+      lands or (not @stuck.has(at) and lasts(other, last, first))
+    } else {
+      lands and other.foot == foot
+    }
+  }
 }
 
 // Whether it has landed by one time, and hasn't lifted by another.
@@ -92,8 +98,8 @@ spec fn lasts(strike: Strike, landed_by: Int, down_at: Int) -> Bool {
 }
 
 // Part of some strike's window wasn't recorded, or in the step or within a window of the repeat, an
-// uncertain contact is on the mat or a strike that can't be trusted lands. Or what may be this
-// strike's repeat is weak so far, and hasn't lifted.
+// uncertain contact that isn't stuck is on the mat or a strike that can't be trusted lands. Or what
+// may be this strike's repeat is weak so far, and hasn't lifted.
 spec fn Comparison.has_cause_for_doubt(self, strike: Strike) -> Bool {
   not @sees_step_and_repeat() or not @trusts_step_and_repeat() or any other in @strikes {
     @may_repeat(other, strike)
@@ -104,9 +110,10 @@ spec fn Comparison.has_cause_for_doubt(self, strike: Strike) -> Bool {
 
 spec fn Comparison.sees_step_and_repeat(self) -> Bool {
   (first, last) = (@repeat - @window_ms, @repeat + (@to - @from) + @window_ms - 1)
-  every strike in @strikes {
+  every at, strike in @strikes {
     is_in_step = @from <= strike.start < @to
-    is_in_the_way = lasts(strike, @to - 1, @from) or lasts(strike, last, first)
+    is_in_the_way =
+      not @stuck.has(at) and (lasts(strike, @to - 1, @from) or lasts(strike, last, first))
     (not is_in_step or @has_recorded(strike.start + @repeat - @from, @window_ms))
       and not (strike.foot == :uncertain and is_in_the_way)
   }

@@ -9,6 +9,7 @@ import ./mirror { Comparison, Percent }
 import ./passage
 import ./recording { Flaw, Mark, NotRecorded, Recording, heel_to_toe_mm }
 import ./report
+import ./stuck
 import ./tracing
 
 // Finds the strikes in a pressure mat's recording, and compares a step with its mirrored repeat.
@@ -88,8 +89,10 @@ fn compare(recording: Recording, options: Compare) -> Text {
   (from, to, repeat) = (options.from.time, options.to.time, (options.repeat else options.to).time)
   for time in [from, to, repeat] { recording.check_has(time) }
   hint = if recording.marks.any(mark => mark.time < to) { "" } else { no_mark_hint }
+  strikes = tracing.strikes_of(recording)
   report.findings(Comparison {
-    strikes: tracing.strikes_of(recording),
+    stuck: stuck.among(strikes, recording),
+    strikes,
     recorded_from: recording.start(),
     recorded_to: recording.end(),
     from,

@@ -1,4 +1,5 @@
 // These tests run the real main on a simulated machine.
+import random
 import server/scenarios {
   CommandResult, check_all_or_nothing, check_concurrent, read_file_bytes, run_command, write_file,
 }
@@ -240,6 +241,100 @@ test "nor is a heel that lands against toes that have stayed together" with scen
     expect run_command("mark in --at 0 --left 4,0 --right 8,0 --span-mm 120") == CommandResult {}
     expect_hidden_repeat()
   })
+}
+
+// A step with one fault of each kind, danced away from a cell that's pressed throughout.
+const corner: List<(Time, Str)> = [
+  (0, "b........."),
+  (12, "b.......#."),
+  (16, "b........."),
+  (30, "b..#......"),
+  (34, "b........."),
+  (48, "b.......#."),
+  (52, "b........."),
+  (96, "b.......#."),
+  (100, "b........."),
+  (108, "b..b......"),
+  (112, "b........."),
+  (124, "b........."),
+]
+
+fn compare_three(file: Str) -> CommandResult {
+  run_command("compare {file} --from 0.01 --to 0.056 --repeat 0.07 --late-ms 4 --window-ms 8")
+}
+
+fn three_faults() -> CommandResult {
+  printed([
+    " step  foot     due  foot   in the repeat",
+    "0.012  right  0.072  left   missing",
+    "0.030  left   0.090  right  late by 6 ms",
+    "0.048  right  0.108  left   weak, at 40% of the force",
+    "3 strikes in the step: 1 missing, 1 late, 1 weak, 0 uncertain",
+  ])
+}
+
+test "a stuck cell leaves every fault standing, with or without an index" with scenarios {
+  with_recording(sketch.timed(corner), () => {
+    mark_toes("0", 3, 8)
+    if each(false, true) { expect run_command("index in") == CommandResult {} }
+    expect compare_three("in") == three_faults()
+    expect run_command("strikes in").stdout.lines()[1] == "0.000      -  uncertain  0,0     20"
+  })
+}
+
+test "one that flickers puts them all in doubt, except in a passage that leaves that out"
+    with scenarios {
+  flicker: List<(Time, Str)> = [(4, "c........."), (6, "b.........")]
+  with_recording(sketch.timed(corner[..1] + flicker + corner[1..]), () => {
+    mark_toes("0", 3, 8)
+    if each(false, true) { expect run_command("index in") == CommandResult {} }
+    expect compare_three("in") == printed([
+      " step  foot     due  foot   in the repeat",
+      "0.012  right  0.072  left   uncertain",
+      "0.030  left   0.090  right  uncertain",
+      "0.048  right  0.108  left   uncertain",
+      "3 strikes in the step: 0 missing, 0 late, 0 weak, 3 uncertain",
+    ])
+    expect run_command("extract in --from 0.006 --to 0.124 --out part").exit_code == 0
+    expect compare_three("part") == three_faults()
+  })
+}
+
+// She taps with one foot or the other in every other frame, and her feet are marked between taps.
+// The left is in column 3, or in column 1, which touches the cell in column 0.
+fn tapping(columns: [Size], forces: [Str], corner_cell: Str) -> Recording {
+  var drawings = List<Text>(), marks = List<Mark>()
+  for i, column in columns {
+    left = Cell { column: if column == 1 { 2 } else { 3 }, row: 0 }
+    marks.push(Mark { time: 20 * i, left, right: Cell { column: 8, row: 0 }, span_mm: 80 })
+    drawings.push(corner_cell + ".".repeat(8))
+    drawings.push(corner_cell + ".".repeat(column - 1) + forces[i] + ".".repeat(8 - column))
+  }
+
+  drawings.push(drawings[0])
+  var recording = sketch.drawn(drawings.map(drawing => drawing[..]))
+  recording.set_marks(marks)
+  recording
+}
+
+test "a cell that's pressed throughout adds no fault, and hides none unless it's trodden on" (
+  seed: u32,
+) {
+  var rng = random.new(seed)
+  places: List<Size> = each([3, 8], [1, 3, 3, 8, 8, 8])
+  columns = List.filled_by(24, _ => places[rng.below(places.size)])
+  forces: List<Str> = List.filled_by(24, _ => [".", "a", "#", "#"][rng.below(4)])
+  (from, to) = (Seconds { time: 5 }, Seconds { time: 205 })
+  options = Compare { from, to, repeat: none, late_ms: 10, window_ms: 25 }
+  real = compare(tapping(columns, forces, "."), options)
+  seen = compare(tapping(columns, forces, "b"), options)
+  if not places.has(1) { expect seen == real }
+
+  real_lines = real.lines().map(line => line.words().list())
+  for line in seen.lines() {
+    words = line.words().list()
+    if line.starts_with("0.") and not words.has("uncertain") { expect real_lines.has(words) }
+  }
 }
 
 test "a late treble that the passage's end cuts short isn't called missing" with scenarios {

@@ -11,6 +11,7 @@ pub type Percent = Int where 0 <= it <= 100
 
 pub data Comparison {
   strikes: List<Strike>,  // All of the recording's strikes, in order of their starts.
+  stuck: Set<Size>,  // The positions of those that never change, from the first frame to the last.
   recorded_from: Time,
   recorded_to: Time,
   // The step is the strikes that start at or after `from`, and before `to`.
@@ -49,10 +50,9 @@ pub fn Comparison.findings(self) -> List<Finding> {
   }
 
   (left, right) = (@pairings(:left), @pairings(:right))
-  doubtful = @strikes.filter(strike => not @is_sure(strike))
   findings = @positions_where(strike => @is_in_step(strike)).map(position => {
     pairings = if @strikes[position].foot == :left { left } else { right }
-    Finding { position, outcome: @outcome(position, pairings, doubtful) }
+    Finding { position, outcome: @outcome(position, pairings) }
   })
 
   prove @accounts_for(findings, left.sure)
@@ -82,7 +82,14 @@ data Candidates { step: List<Size>, others: List<Size> }
 
 // For each position in `strikes`, the position of its repeat. One foot's strikes are paired twice,
 // without the doubtful strikes and with them, to find out whether those make a difference.
-data Pairings { sure: List<Size?>, possible: List<Size?>, sure_candidates: Candidates }
+data Pairings {
+  sure: List<Size?>,
+  possible: List<Size?>,
+  sure_candidates: Candidates,
+  // When that foot could have struck unseen, and when the other could.
+  unseen_rivals: List<Span>,
+  unseen_repeats: List<Span>,
+}
 
 fn Comparison.pairings(self, foot: Foot) -> Pairings {
   proved require foot != :uncertain
@@ -95,16 +102,21 @@ fn Comparison.pairings(self, foot: Foot) -> Pairings {
     same_members_sorted(sure.others, candidates.others, (a, b) => a < b)
   }
 
-  Pairings { sure: @partners(sure), possible: @partners(candidates), sure_candidates: sure }
+  Pairings {
+    sure: @partners(sure),
+    possible: @partners(candidates),
+    sure_candidates: sure,
+    unseen_rivals: @blind_spots(foot),
+    unseen_repeats: @blind_spots(foot.mirrored()) + @unrecorded(),
+  }
 }
 
-fn Comparison.outcome(self, position: Size, pairings: Pairings, doubtful: [Strike]) -> Outcome {
+fn Comparison.outcome(self, position: Size, pairings: Pairings) -> Outcome {
   proved require position < @strikes.size and @is_in_step(@strikes[position])
   proved require @are_pairings(
     pairings,
     if @strikes[position].foot == :left { :left } else { :right },
   )
-  proved require @lists_doubtful(doubtful)
   claim @is_fair(Finding { position, outcome: result })
   claim if result is :repeated(repeat) { pairings.sure[position] == repeat.position }
   claim if result == :missing { pairings.sure[position] is none }
@@ -120,8 +132,8 @@ fn Comparison.outcome(self, position: Size, pairings: Pairings, doubtful: [Strik
     return :uncertain
   }
 
-  is_in_doubt = @could_hide_repeat(strike, partner.map(at => @strikes[at]), doubtful)
-    or @could_shift(position, partner, pairings.sure_candidates, doubtful)
+  is_in_doubt = @could_hide_repeat(strike, partner.map(at => @strikes[at]), pairings.unseen_repeats)
+    or @could_shift(position, pairings)
   if is_in_doubt { :uncertain } else { outcome }
 }
 
@@ -135,20 +147,24 @@ fn Comparison.repeat_of(self, strike: Strike, position: Size) -> Repeat {
 }
 
 // When this foot could have struck without making a sure strike. A foot leaves no sign of its own
-// if it lands against an uncertain contact.
-fn blind_spots(foot: Foot, doubtful: [Strike]) -> List<Span> {
-  doubtful.filter(other => other.foot != foot.mirrored()).map(other => {
-    last_down = (other.end else Int.max_value()) - 1
-    Span {
-      first: other.start,
-      last: if other.foot == :uncertain { max(other.start, last_down) } else { other.start },
-    }
+// if it lands against an uncertain contact, but nothing has landed against one that's stuck.
+fn Comparison.blind_spots(self, foot: Foot) -> List<Span> {
+  proved require foot != :uncertain
+  claim every first: Int, last: Int {
+    if first <= last { meet(result, first, last) == @may_conceal(foot, first, last) }
+  }
+
+  @positions_where(strike => strike.foot != foot.mirrored() and not @is_sure(strike)).map(at => {
+    Strike { start, end, .. } = @strikes[at]
+    may_hide = @strikes[at].foot == :uncertain and not @stuck.has(at)
+    last_down = if end is some(time) { max(start, time - 1) } else { Int.max_value() }
+    Span { first: start, last: if may_hide { last_down } else { start } }
   })
 }
 
-// When a repeat of this strike's foot could have gone unseen.
-fn Comparison.unseen_repeats(self, strike: Strike, doubtful: [Strike]) -> List<Span> {
-  blind_spots(strike.foot.mirrored(), doubtful) + [
+// When a landing wouldn't have been recorded.
+fn Comparison.unrecorded(self) -> List<Span> {
+  [
     Span { first: Int.min_value(), last: @recorded_from },
     Span { first: @recorded_to + 1, last: Int.max_value() },
   ]
@@ -156,25 +172,18 @@ fn Comparison.unseen_repeats(self, strike: Strike, doubtful: [Strike]) -> List<S
 
 // Whether the real repeat could be as near to its time as the one that was found, or anywhere in
 // the window if none was.
-fn Comparison.could_hide_repeat(self, strike: Strike, again: Strike?, doubtful: [Strike]) -> Bool {
+fn Comparison.could_hide_repeat(self, strike: Strike, again: Strike?, unseen: [Span]) -> Bool {
   due = @due(strike)
   reach = if again is some(found) { (found.start - due).abs() } else { @window_ms }
-  @unseen_repeats(strike, doubtful).any(span => span.meets(due - reach, due + reach))
+  unseen.any(span => span.meets(due - reach, due + reach))
 }
 
 // Whether unseen strikes, in the step or in the repeat, could give this strike another partner.
-fn Comparison.could_shift(
-  self,
-  position: Size,
-  partner: Size?,
-  sure: Candidates,
-  doubtful: [Strike],
-) -> Bool {
-  strike = @strikes[position]
-  run = @run_around(position, sure)
-  rivals = within(blind_spots(strike.foot, doubtful), @from, @to - 1)
+fn Comparison.could_shift(self, position: Size, pairings: Pairings) -> Bool {
+  run = @run_around(position, pairings.sure_candidates)
+  rivals = within(pairings.unseen_rivals, @from, @to - 1)
   (earliest, latest) = @windows_of(run.step)
-  repeats = within(@unseen_repeats(strike, doubtful), earliest, latest)
+  repeats = within(pairings.unseen_repeats, earliest, latest)
   if rivals.is_empty() and repeats.is_empty() { return false }
 
   delay = @repeat - @from
@@ -190,7 +199,8 @@ fn Comparison.could_shift(
   }
 
   in_step = run.step.find(position) else panic("a sure strike is in its own run")
-  found = partner else return shifting.could_be_paired(due, actual, in_step, @window_ms)
+  found =
+    pairings.sure[position] else return shifting.could_be_paired(due, actual, in_step, @window_ms)
   in_others = run.others.find(found) else panic("a partner is in the window")
   shifting.could_be_parted(due, actual, in_step, in_others, @window_ms)
 }

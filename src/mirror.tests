@@ -9,6 +9,7 @@ fn tap(start: Time, foot: Foot, peak: Size = 100) -> Strike {
 fn comparing(strikes: [Strike]) -> Comparison {
   Comparison {
     strikes: strikes.sorted_by(strike => strike.start),
+    stuck: Set(),
     recorded_from: 0,
     recorded_to: 4000,
     from: 1000,
@@ -149,6 +150,24 @@ test "a contact that's down through a strike and its repeat may hide the real on
   expect verdicts([Strike { ..lying, start: 1501 }, step, late]) == "? ?"
 }
 
+// The same dance, with an uncertain contact that's stuck. It's the first of the strikes.
+fn Comparison.with_stuck_contact(self) -> Comparison {
+  lying = Strike { ..tap(@recorded_from, :uncertain), end: none }
+  Comparison { ..self, strikes: [lying] + @strikes, stuck: Set.of([0]) }
+}
+
+test "a stuck contact hides nothing, but is compared as an uncertain strike in the first frame" {
+  dance = comparing([tap(1100, :right), tap(1500, :right), tap(1900, :left), tap(2940, :right, 1)])
+  expect dance.with_stuck_contact().verdicts() == "missing missing late+weak"
+
+  opening = Comparison { ..dance, recorded_from: 1000 }
+  expect opening.with_stuck_contact().verdicts() == "? missing missing late+weak"
+
+  // It may be the one that's repeated at 2 s.
+  early = Comparison { ..opening, strikes: [tap(1100, :right), tap(2000, :left, 1)] }
+  expect early.verdicts() == "weak" and early.with_stuck_contact().verdicts() == "? ?"
+}
+
 test "a strike isn't missing if one that the end cut short could be its repeat" {
   cut_short = Strike { ..tap(2600, :left), end: none }
   step = [tap(1500, :right), tap(1600, :uncertain)]
@@ -267,6 +286,11 @@ test "a fault stands whichever feet made the uncertain strikes, and no doubt is 
       }
     }
   }
+}
+
+test "a stuck contact changes no finding of a step that's after the first frame" (seed: u32) {
+  dance = crowded_dance(seed)
+  expect dance.with_stuck_contact().verdicts() == dance.verdicts()
 }
 
 // ## Dances that the mat saw only part of

@@ -148,6 +148,7 @@ test "after a shuffle, no strike gets the wrong foot and an exact repeat has no 
   recording = dancer.recording()
   findings = Comparison {
     strikes: tracing.find_strikes(recording),
+    stuck: Set(),
     recorded_from: recording.start(),
     recorded_to: recording.end(),
     from,

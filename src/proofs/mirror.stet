@@ -17,6 +17,12 @@ spec fn Comparison.are_pairings(self, pairings: Pairings, foot: Foot) -> Bool {
       at < @strikes.size and @is_in_step(@strikes[at])
     })
     and (not @trusts_step_and_repeat() or pairings.possible == sure)
+    and (every first: Int, last: Int {
+      if first <= last {
+        meet(pairings.unseen_rivals, first, last) == @may_conceal(foot, first, last)
+          and meet(pairings.unseen_repeats, first, last) == @may_miss_repeat(foot, first, last)
+      }
+    })
 }
 
 // No strike on this foot passes over an unused repeat, except for one that's at least as near.
@@ -41,9 +47,8 @@ spec fn Comparison.accounts_for(self, findings: [Finding], partners: [Size?]) ->
   }
 }
 
-spec fn Comparison.lists_doubtful(self, doubtful: [Strike]) -> Bool {
-  (every strike in doubtful { @strikes.has(strike) and not @is_trusted(strike) })
-    and (every strike in @strikes { @is_trusted(strike) or doubtful.has(strike) })
+spec fn meet(spans: [Span], first: Int, last: Int) -> Bool {
+  any span in spans { max(span.first, first) <= min(span.last, last) }
 }
 
 // How far the strike at one position is from when the repeat of another was due.
