@@ -104,9 +104,11 @@ unless it's a stuck contact.
 - A strike isn't called missing while a possible repeat is left over, nor given a repeat while a
   nearer one is. One that's in the window of a strike whose finding is uncertain may be that strike's,
   and doesn't count as left over.
-- No finding is uncertain if every strike's window was recorded, and during the step and within a
-  window of the repeat, no uncertain strike is hiding and no doubtful strike lands. The
-  exception is a repeat that's weak so far, and still down at the end.
+- A strike's *run* is the strikes on its foot in the step, other than doubtful ones, that are linked
+  to it by gaps of two windows or less. Its finding is only uncertain if a doubtful strike lands in
+  the step or within a window of the repeat, if an uncertain strike is hiding in the step within two
+  windows of the run, or if one is hiding or a time wasn't recorded within a window of when the run
+  is due. The exception is a repeat that's weak so far, and still down at the end.
 - Pairing a list of due times with a list of landings makes as many pairs as there can be, and then
   has the least total offset.
 

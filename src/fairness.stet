@@ -63,11 +63,6 @@ spec fn Comparison.may_repeat(self, other: Strike, strike: Strike) -> Bool {
     and (other.start - (strike.start + @repeat - @from)).abs() <= @window_ms
 }
 
-// Whether a strike that landed within `reach` of this time would have been seen to land.
-spec fn Comparison.has_recorded(self, time: Int, reach: Int) -> Bool {
-  @recorded_from < time - reach and time + reach <= @recorded_to
-}
-
 // Whether any repeat within `reach` of its time would have been plainly seen.
 spec fn Comparison.hides_no_repeat(self, strike: Strike, due: Int, reach: Int) -> Bool {
   not @may_miss_repeat(strike.foot, due - reach, due + reach)
@@ -97,26 +92,40 @@ spec fn lasts(strike: Strike, landed_by: Int, down_at: Int) -> Bool {
   strike.start <= landed_by and (strike.end is none or (strike.end is some(end) and down_at < end))
 }
 
-// Part of some strike's window wasn't recorded, or in the step or within a window of the repeat, an
-// uncertain contact that isn't stuck is on the mat or a strike that can't be trusted lands. Or what
-// may be this strike's repeat is weak so far, and hasn't lifted.
+// A strike that can't be trusted lands in the step or within a window of the repeat, or something
+// unseen can reach this strike's run. Or what may be its repeat is weak so far, and hasn't lifted.
 spec fn Comparison.has_cause_for_doubt(self, strike: Strike) -> Bool {
-  not @sees_step_and_repeat() or not @trusts_step_and_repeat() or any other in @strikes {
+  not @trusts_step_and_repeat() or @has_doubt_near_run(strike) or any other in @strikes {
     @may_repeat(other, strike)
       and other.end is none
       and 100 * other.peak < @weak_percent * strike.peak
   }
 }
 
-spec fn Comparison.sees_step_and_repeat(self) -> Bool {
-  (first, last) = (@repeat - @window_ms, @repeat + (@to - @from) + @window_ms - 1)
-  every at, strike in @strikes {
-    is_in_step = @from <= strike.start < @to
-    is_in_the_way =
-      not @stuck.has(at) and (lasts(strike, @to - 1, @from) or lasts(strike, last, first))
-    (not is_in_step or @has_recorded(strike.start + @repeat - @from, @window_ms))
-      and not (strike.foot == :uncertain and is_in_the_way)
+// However closely its run is bounded, a strike could go unseen within reach of it.
+spec fn Comparison.has_doubt_near_run(self, strike: Strike) -> Bool {
+  every first in @from..=strike.start, last in strike.start..@to {
+    if @cuts_no_run(strike.foot, first, last) { @is_in_reach_of_doubt(strike.foot, first, last) }
   }
+}
+
+// A run is one foot's trusted strikes in the step, each within two windows of the next. So this
+// stretch of the step holds whole runs if that foot has none within two windows on either side.
+spec fn Comparison.cuts_no_run(self, foot: Foot, first: Int, last: Int) -> Bool {
+  every strike in @strikes {
+    is_near = first - 2 * @window_ms <= strike.start <= last + 2 * @window_ms
+    if is_near and strike.foot == foot and @is_trusted(strike) and @from <= strike.start < @to {
+      first <= strike.start <= last
+    }
+  }
+}
+
+// This foot could strike unseen in the step, within two windows of this stretch, or the other
+// could within one window of when the stretch is due again.
+spec fn Comparison.is_in_reach_of_doubt(self, foot: Foot, first: Int, last: Int) -> Bool {
+  delay = @repeat - @from
+  @may_conceal(foot, max(first - 2 * @window_ms, @from), min(last + 2 * @window_ms, @to - 1))
+    or @may_miss_repeat(foot, first + delay - @window_ms, last + delay + @window_ms)
 }
 
 spec fn Comparison.trusts_step_and_repeat(self) -> Bool {

@@ -353,6 +353,32 @@ test "a late treble that the passage's end cuts short isn't called missing" with
   })
 }
 
+test "a fault that's far from the end stands, though another strike's window runs past it"
+    with scenarios {
+  cut: List<(Time, Str)> = [
+    (0, ".........."),
+    (12, "........#."),
+    (16, ".........."),
+    (30, "...#......"),
+    (34, ".........."),
+    (48, "........#."),
+    (52, ".........."),
+    (90, "........#."),
+    (94, ".........."),
+    (108, "...#......"),
+    (110, ".........."),
+    (112, ".........."),
+  ]
+  with_recording(sketch.timed(cut, noise: 1), () => {
+    mark_toes("0", 3, 8)
+    expect compare_three("in") == printed([
+      " step  foot     due  foot  in the repeat",
+      "0.012  right  0.072  left  missing",
+      "3 strikes in the step: 1 missing, 0 late, 0 weak, 0 uncertain",
+    ])
+  })
+}
+
 test "a repeat isn't called weak if the passage ends before her weight is on it" with scenarios {
   (rest, right, left) = ("....", ["...5", "...5", "...#"], ["5...", "5...", "#..."])
   with_recording(sketch.drawn([rest] + right + [rest] + left + [rest], frame_ms: 100), () => {

@@ -92,7 +92,7 @@ data Pairings {
 }
 
 fn Comparison.pairings(self, foot: Foot) -> Pairings {
-  proved require foot != :uncertain
+  proved require foot != :uncertain and @is_sorted()
   claim @are_pairings(result, foot)
   claim @uses_the_nearest(result.sure, foot)
 
@@ -180,11 +180,21 @@ fn Comparison.could_hide_repeat(self, strike: Strike, again: Strike?, unseen: [S
 
 // Whether unseen strikes, in the step or in the repeat, could give this strike another partner.
 fn Comparison.could_shift(self, position: Size, pairings: Pairings) -> Bool {
+  spec strike = @strikes[position]
+  proved require position < @strikes.size and @are_pairings(pairings, strike.foot)
+  proved require @is_in_step(strike) and @is_trusted(strike)
+  claim if result { @has_doubt_near_run(strike) }
+
   run = @run_around(position, pairings.sure_candidates)
-  rivals = within(pairings.unseen_rivals, @from, @to - 1)
   (earliest, latest) = @windows_of(run.step)
   repeats = within(pairings.unseen_repeats, earliest, latest)
+
+  // A rival only matters if its window overlaps one of the run's.
+  (first, last) = (@strikes[run.step[0]].start, @strikes[run.step[run.step.size - 1]].start)
+  reach = 2 * @window_ms
+  rivals = within(pairings.unseen_rivals, max(first - reach, @from), min(last + reach, @to - 1))
   if rivals.is_empty() and repeats.is_empty() { return false }
+  proof @doubt_is_near_run(position, pairings, first, last)
 
   delay = @repeat - @from
   due = Times {
@@ -208,10 +218,40 @@ fn Comparison.could_shift(self, position: Size, pairings: Pairings) -> Bool {
 // The candidates that can affect this strike: its run of the step, in which each strike's window
 // overlaps the next one's, and what's in those windows.
 fn Comparison.run_around(self, position: Size, candidates: Candidates) -> Candidates {
+  proved require @is_sorted() and @has_in_order(candidates.step) and candidates.step.has(position)
+  claim @has_in_order(result.step) and result.step.has(position)
+  claim every at in result.step { candidates.step.has(at) }
+  claim every from: Time, to: Time {
+    if @is_apart(candidates.step, from, to) and @starts_between(position, from, to) {
+      every at in result.step { @starts_between(at, from, to) }
+    }
+  }
+
   step = candidates.step
   var first = step.partition_point(at => at < position), last = first
-  while first > 0 and @are_rivals(step[first - 1], step[first]) { first -= 1 }
-  while last + 1 < step.size and @are_rivals(step[last], step[last + 1]) { last += 1 }
+  while first > 0 and @are_rivals(step[first - 1], step[first]) {
+    invariant 0 <= first <= last < step.size and step[last] == position
+    invariant every from: Time, to: Time {
+      if @is_apart(step, from, to) and @starts_between(position, from, to) {
+        @starts_between(step[first], from, to)
+      }
+    }
+
+    first -= 1
+  }
+
+  spec middle = last
+  while last + 1 < step.size and @are_rivals(step[last], step[last + 1]) {
+    invariant middle <= last < step.size
+    invariant every from: Time, to: Time {
+      if @is_apart(step, from, to) and @starts_between(position, from, to) {
+        @starts_between(step[last], from, to)
+      }
+    }
+
+    last += 1
+  }
+
   (earliest, latest) = @windows_of(step[first..=last])
   from = candidates.others.partition_point(at => @strikes[at].start < earliest)
   to = candidates.others.partition_point(at => @strikes[at].start <= latest)

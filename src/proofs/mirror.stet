@@ -3,7 +3,8 @@ part of mirror
 
 spec fn Comparison.are_pairings(self, pairings: Pairings, foot: Foot) -> Bool {
   sure = pairings.sure
-  sure.size == @strikes.size
+  @is_sorted()
+    and sure.size == @strikes.size
     and (every i, strike in @strikes {
       if sure[i] is some(at) {
         at < @strikes.size
@@ -13,8 +14,10 @@ spec fn Comparison.are_pairings(self, pairings: Pairings, foot: Foot) -> Bool {
       }
     })
     and (every j in 0..sure.size, i in 0..j { sure[i] is none or sure[i] != sure[j] })
-    and (every at in pairings.sure_candidates.step {
-      at < @strikes.size and @is_in_step(@strikes[at])
+    and @has_in_order(pairings.sure_candidates.step)
+    and (every at, strike in @strikes {
+      pairings.sure_candidates.step.has(at)
+        == (strike.foot == foot and @is_in_step(strike) and @is_trusted(strike))
     })
     and (not @trusts_step_and_repeat() or pairings.possible == sure)
     and (every first: Int, last: Int {
@@ -61,4 +64,52 @@ spec fn Comparison.offset(self, position: Size, other: Size) -> Int {
 spec fn Comparison.has_in_order(self, positions: [Size]) -> Bool {
   (every position in positions { position < @strikes.size })
     and (every j in 0..positions.size, i in 0..j { positions[i] < positions[j] })
+}
+
+spec fn Comparison.is_sorted(self) -> Bool {
+  every j in 0..@strikes.size, i in 0..j { @strikes[i].start <= @strikes[j].start }
+}
+
+spec fn Comparison.starts_between(self, position: Size, first: Int, last: Int) -> Bool {
+  position < @strikes.size and first <= @strikes[position].start <= last
+}
+
+// None of these strikes starts just outside this stretch, within two windows of it.
+spec fn Comparison.is_apart(self, positions: [Size], first: Int, last: Int) -> Bool {
+  every at in positions {
+    if @starts_between(at, first - 2 * @window_ms, last + 2 * @window_ms) {
+      @starts_between(at, first, last)
+    }
+  }
+}
+
+// A doubt within reach of the run is within reach of any stretch that holds it.
+proof fn Comparison.doubt_is_near_run(
+  self,
+  position: Size,
+  pairings: Pairings,
+  from: Int,
+  to: Int,
+) {
+  require position < @strikes.size
+
+  spec strike = @strikes[position]
+
+  require @are_pairings(pairings, strike.foot) and @from <= from <= strike.start <= to < @to
+  require every first: Time, last: Time {
+    if @is_apart(pairings.sure_candidates.step, first, last) and first <= strike.start <= last {
+      first <= from and to <= last
+    }
+  }
+
+  require @is_in_reach_of_doubt(strike.foot, from, to)
+
+  claim @has_doubt_near_run(strike)
+
+  prove every first in @from..=strike.start, last in strike.start..@to {
+    if @cuts_no_run(strike.foot, first, last) { @is_in_reach_of_doubt(strike.foot, first, last) }
+  } by {
+    prove @is_apart(pairings.sure_candidates.step, first, last)
+    prove first <= from and to <= last
+  }
 }
