@@ -104,18 +104,21 @@ unless it's a stuck contact.
 - A strike isn't called missing while a possible repeat is left over, nor given a repeat while a
   nearer one is. One that's in the window of a strike whose finding is uncertain may be that strike's,
   and doesn't count as left over.
-- A strike's *run* is the strikes on its foot in the step, other than doubtful ones, that are linked
-  to it by gaps of two windows or less. Its finding is only uncertain if a doubtful strike lands in
-  the step or within a window of the repeat, if an uncertain strike is hiding in the step within two
-  windows of the run, or if one is hiding or a time wasn't recorded within a window of when the run
-  is due. The exception is a repeat that's weak so far, and still down at the end.
+- A doubt has a cause that can reach it. A strike's *run* is itself and the others on its foot in the
+  step that are linked to it by gaps of two windows or less, leaving out doubtful ones. If it isn't
+  doubtful itself, its finding is only uncertain for one of these reasons:
+  - In the step, within two windows of the run, an uncertain strike is hiding, or a doubtful one lands
+    that may be on its foot.
+  - Within a window of when the run is due, an uncertain strike is hiding, a doubtful one lands that
+    may be on the other foot, or a time wasn't recorded.
+  - What may be its repeat is weak so far, and still down at the end.
 - Pairing a list of due times with a list of landings makes as many pairs as there can be, and then
   has the least total offset.
 
 ## What's only tested
 - That a fault stands whichever feet made the uncertain strikes, and whatever was hidden in them or
-  left out of the recording. That a doubt outside a strike's window leaves its finding alone unless it
-  could change it. Both are tried on small dances, of which every strike is known.
+  left out of the recording. That a doubt within reach of a strike's run leaves its finding alone
+  unless it could change it. Both are tried on small dances, of which every strike is known.
 - Which strike is a stuck contact's, which the proofs about comparing take as given.
 - That the findings are that best pairing, beyond what's said above.
 - Which foot the explanations give a contact, on worked cases and simulated dancers. No real mat has

@@ -92,10 +92,10 @@ spec fn lasts(strike: Strike, landed_by: Int, down_at: Int) -> Bool {
   strike.start <= landed_by and (strike.end is none or (strike.end is some(end) and down_at < end))
 }
 
-// A strike that can't be trusted lands in the step or within a window of the repeat, or something
-// unseen can reach this strike's run. Or what may be its repeat is weak so far, and hasn't lifted.
+// It can't be trusted, or something unseen can reach its run. Or what may be its repeat is weak so
+// far, and hasn't lifted.
 spec fn Comparison.has_cause_for_doubt(self, strike: Strike) -> Bool {
-  not @trusts_step_and_repeat() or @has_doubt_near_run(strike) or any other in @strikes {
+  not @is_trusted(strike) or @has_doubt_near_run(strike) or any other in @strikes {
     @may_repeat(other, strike)
       and other.end is none
       and 100 * other.peak < @weak_percent * strike.peak
@@ -126,12 +126,4 @@ spec fn Comparison.is_in_reach_of_doubt(self, foot: Foot, first: Int, last: Int)
   delay = @repeat - @from
   @may_conceal(foot, max(first - 2 * @window_ms, @from), min(last + 2 * @window_ms, @to - 1))
     or @may_miss_repeat(foot, first + delay - @window_ms, last + delay + @window_ms)
-}
-
-spec fn Comparison.trusts_step_and_repeat(self) -> Bool {
-  every strike in @strikes {
-    is_in_step = @from <= strike.start < @to
-    is_in_repeat = @repeat - @window_ms <= strike.start < @repeat + (@to - @from) + @window_ms
-    if is_in_step or is_in_repeat { @is_trusted(strike) }
-  }
 }

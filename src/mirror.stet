@@ -1,6 +1,6 @@
 // Compares a step with its repeat on the other foot.
 
-part fairness, proofs/mirror
+part fairness, proofs/mirror, proofs/runs
 
 import ./mat { Time }
 import ./pairing
@@ -97,11 +97,7 @@ fn Comparison.pairings(self, foot: Foot) -> Pairings {
   claim @uses_the_nearest(result.sure, foot)
 
   (sure, candidates) = (@candidates(foot, false), @candidates(foot, true))
-  proof if @trusts_step_and_repeat() {
-    same_members_sorted(sure.step, candidates.step, (a, b) => a < b)
-    same_members_sorted(sure.others, candidates.others, (a, b) => a < b)
-  }
-
+  proof @far_doubts_change_no_partner(foot, sure, candidates)
   Pairings {
     sure: @partners(sure),
     possible: @partners(candidates),
@@ -270,15 +266,7 @@ fn Comparison.windows_of(self, step: [Size]) -> (Int, Int) {
 
 // The step's strikes on this foot, and the strikes on the other.
 fn Comparison.candidates(self, foot: Foot, includes_doubtful: Bool) -> Candidates {
-  claim @has_in_order(result.step) and @has_in_order(result.others)
-  claim every at, strike in @strikes {
-    result.step.has(at) == (@is_in_step(strike) and @takes_part(strike, foot, includes_doubtful))
-  }
-
-  claim every at, strike in @strikes {
-    result.others.has(at)
-      == (@is_near_repeat(strike) and @takes_part(strike, foot.mirrored(), includes_doubtful))
-  }
+  claim @are_candidates(result, foot, includes_doubtful)
 
   Candidates {
     step: @positions_where(strike => {
@@ -309,9 +297,15 @@ fn Comparison.partners(self, candidates: Candidates) -> List<Size?> {
     }
   }
 
+  claim every i, position in candidates.step {
+    (result[position] else -1) == @partner_among(candidates.step, candidates.others, i)
+  }
+
   (step, others) = (candidates.step, candidates.others)
   due = step.map(position => @due(@strikes[position]))
-  pairs = pairing.pair(due, others.map(position => Int(@strikes[position].start)), @window_ms)
+  actual = others.map(position => Int(@strikes[position].start))
+  prove due == @due_times(step) and actual == @starts(others)
+  pairs = pairing.pair(due, actual, @window_ms)
   var partners: List<Size?> = List.filled(@strikes.size, none)
   for i, pair in pairs {
     invariant every position, partner in partners {

@@ -3,7 +3,7 @@
 // Taking the nearest for each would go wrong in a treble, where a late strike is nearer to the next
 // one's time than to its own. So this aligns the two lists as a whole.
 
-part proofs/pairing
+part proofs/pairing, proofs/pauses
 
 import ./mat { Time }
 
@@ -77,6 +77,9 @@ pub fn pair(due: [Int], actual: [Int], window_ms: Time) -> List<Size?> {
     }
   }
 
+  // Ties are always broken in the same way, so what's beyond a pause makes no difference.
+  claim every i, partner in result { (partner else -1) == choice(due, actual, window_ms, i) }
+
   require due.is_sorted() and actual.is_sorted()
 
   partners = best_pairing(due, actual, window_ms)
@@ -110,6 +113,7 @@ fn best_pairing(due: [Int], actual: [Int], window_ms: Time) -> List<Size?> {
   }
 
   claim score_of(due, actual, result) == best(due, actual, window_ms, due.size, actual.size)
+  claim every i, partner in result { (partner else -1) == choice(due, actual, window_ms, i) }
 
   rows = score_rows(due, actual, window_ms)
   var partners: List<Size?> = List.filled(due.size, none), count: Size = actual.size
@@ -126,14 +130,26 @@ fn best_pairing(due: [Int], actual: [Int], window_ms: Time) -> List<Size?> {
     invariant (made.0 + left.0, made.1 + left.1)
       == best(due, actual, window_ms, due.size, actual.size)
 
+    invariant every k, partner in partners {
+      choice(due, actual, window_ms, k)
+        == if k < i { read_off(due, actual, window_ms, i, count, k) } else { partner else -1 }
+    }
+
+    invariant every k in 0..i { partners[k] is none }
+
     (above, row) = (rows[i], rows[i + 1])
-    spec score = best(due, actual, window_ms, i + 1, count)
+    spec (score, before) = (best(due, actual, window_ms, i + 1, count), count)
     count = min(count, row.last)
     while count > row.first and row.score(count) == row.score(count - 1) {
       invariant count <= row.last and best(due, actual, window_ms, i + 1, count) == score
+      invariant count <= before
+      invariant every more in count..=before { best(due, actual, window_ms, i + 1, more) == score }
 
       count -= 1
     }
+
+    proof skips_columns(due, actual, window_ms, i + 1, count, before)
+    proof if count <= row.first { skips_row(due, actual, window_ms, i, count) }
 
     if count > row.first and row.score(count) != above.score(count) {
       count -= 1

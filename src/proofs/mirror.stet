@@ -14,18 +14,31 @@ spec fn Comparison.are_pairings(self, pairings: Pairings, foot: Foot) -> Bool {
       }
     })
     and (every j in 0..sure.size, i in 0..j { sure[i] is none or sure[i] != sure[j] })
-    and @has_in_order(pairings.sure_candidates.step)
-    and (every at, strike in @strikes {
-      pairings.sure_candidates.step.has(at)
-        == (strike.foot == foot and @is_in_step(strike) and @is_trusted(strike))
+    and @are_candidates(pairings.sure_candidates, foot, false)
+    and pairings.possible.size == sure.size
+    and (every at in pairings.sure_candidates.step {
+      @has_doubt_near_run(@strikes[at]) or pairings.possible[at] == sure[at]
     })
-    and (not @trusts_step_and_repeat() or pairings.possible == sure)
     and (every first: Int, last: Int {
       if first <= last {
         meet(pairings.unseen_rivals, first, last) == @may_conceal(foot, first, last)
           and meet(pairings.unseen_repeats, first, last) == @may_miss_repeat(foot, first, last)
       }
     })
+}
+
+spec fn Comparison.are_candidates(
+  self,
+  candidates: Candidates,
+  foot: Foot,
+  includes_doubtful: Bool,
+) -> Bool {
+  Candidates { step, others } = candidates
+  @has_in_order(step) and @has_in_order(others) and every at, strike in @strikes {
+    step.has(at) == (@is_in_step(strike) and @takes_part(strike, foot, includes_doubtful))
+      and others.has(at)
+        == (@is_near_repeat(strike) and @takes_part(strike, foot.mirrored(), includes_doubtful))
+  }
 }
 
 // No strike on this foot passes over an unused repeat, except for one that's at least as near.
