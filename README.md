@@ -85,7 +85,11 @@ These hold whenever a command gives an answer. Only the reader is proved never t
   add up to in one frame.
 - A strike names a foot exactly when all the explanations give each of its contacts to that foot. So
   it's uncertain if it holds an uncertain contact, or contacts of both feet.
-- If any one explanation has a shared contact, which may hold both feet, press a new cell past the
+- A cell is in a foot's *place* if it's within 40 mm of where that foot was last seen, and the other
+  was at least twice as far away. In an explanation that has both feet up, a landing is *shared*, and
+  may hold both, exactly when it has a cell in the place of a foot that its center isn't clearly nearer
+  to, and another over 80 mm from that cell.
+- If any one explanation has a shared contact press a new cell past the
   80 mm, the feet are lost in that frame. From then until a frame that's marked, and likewise before
   the first mark, every contact is uncertain, and so is every strike that lands.
 - Of the first frame's contacts, just those are found to be stuck whose cells keep their pressures in
@@ -123,7 +127,7 @@ unless it's a stuck contact.
 - That the findings are that best pairing, beyond what's said above.
 - Which foot the explanations give a contact, on worked cases and simulated dancers. No real mat has
   been tried.
-- Where a contact's center is, which contacts are shared, and where each foot was last seen. That a
+- Where a contact's center is, which other contacts are shared, and where each foot was last seen. That a
   touch loses nothing while its new cells stay within the 80 mm, and that lost feet give no opening mark.
 - That a crash, a full disk or a second run leaves the old file or the new one.
 - That the bytes and the cells' numbers are those of FORMAT.md, against a separate reader and writer

@@ -595,6 +595,29 @@ test "a wide contact that stays still loses nothing, nor does a far one that gro
   })
 }
 
+test "a standing foot's contact that spreads to 40 mm from the lifted foot may hold both"
+    with scenarios {
+  place = ["......", "....#.", ".####.", "......", "......"]
+  with_recording(sketch.drawn(place, noise: 2, cell_mm: 40), () => {
+    expect run_command("mark in --at 0 --left 0,0 --right 4,0 --span-mm 120") == CommandResult {}
+    expect run_command("strikes in")
+      == printed(["start    end  foot       cell  peak", "0.010  0.030  uncertain  4,0    200"])
+  })
+}
+
+test "a landing that's 90 mm wide may hold both feet, and one that's 80 mm can't" with scenarios {
+  rest = ".........."
+  wide = [rest, ".aaaaaaaii", rest, "aaaaaaaaii", rest, rest]
+  with_recording(sketch.drawn(wide, noise: 1, cell_mm: 10), () => {
+    expect run_command("mark in --at 0 --left 0,0 --right 9,0 --span-mm 120") == CommandResult {}
+    expect run_command("strikes in") == printed([
+      "start    end  foot       cell  peak",
+      "0.010  0.020  right      7,0    250",
+      "0.030  0.040  uncertain  7,0    260",
+    ])
+  })
+}
+
 test "a passage that starts after a shuffle has no opening mark" with scenarios {
   jump = [
     "........", "#..#....", "####....", ".####...", "..####..", "...####.", "........", "........",

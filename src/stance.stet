@@ -57,6 +57,11 @@ pub fn Stance.marked(mat: Mat, mark: Mark, contacts: [Contact]) -> Stance {
 // it would take a third foot. It fails if the feet are lost, whatever other stances there are.
 pub fn Stance.successors(self, mat: Mat, contacts: [Contact]) -> List<Stance> {
   claim if succeeds { not @is_outrun(mat, contacts) }
+  claim if succeeds {
+    every next in result, i, contact in contacts {
+      (next.owners.get(i) == :shared) == (@heir(mat, contact) == :shared)
+    }
+  }
 
   inherited = contacts.map(contact => @heir(mat, contact))
 
@@ -78,13 +83,13 @@ pub fn Stance.successors(self, mat: Mat, contacts: [Contact]) -> List<Stance> {
 pub spec fn Stance.is_outrun(self, mat: Mat, contacts: [Contact]) -> Bool {
   any contact in contacts {
     @heir(mat, contact) == :shared and any cell in contact.new_cells {
-      every spot in @left + @right { is_over_80_mm(mat, cell, spot) }
+      every spot in @left + @right { is_over(80, mat, cell, spot) }
     }
   }
 }
 
-spec fn is_over_80_mm(mat: Mat, a: Cell, b: Cell) -> Bool {
-  squared_distance(a, b) * (mat.cell_mm * mat.cell_mm) > 80 * 80
+spec fn is_over(mm: Int, mat: Mat, a: Cell, b: Cell) -> Bool {
+  squared_distance(a, b) * (mat.cell_mm * mat.cell_mm) > mm * mm
 }
 
 spec fn squared_distance(a: Cell, b: Cell) -> Int {
@@ -93,7 +98,7 @@ spec fn squared_distance(a: Cell, b: Cell) -> Int {
 }
 
 fn Stance.is_near_a_foot(self, mat: Mat, cell: Cell) -> Bool {
-  claim result == any spot in @left + @right { not is_over_80_mm(mat, cell, spot) }
+  claim result == any spot in @left + @right { not is_over(80, mat, cell, spot) }
 
   is_within(mat, min(gap(cell, @left), gap(cell, @right)), max_spread_mm)
 }
@@ -105,6 +110,19 @@ fn Stance.heir(self, mat: Mat, contact: Contact) -> Owner {
     every parent in contact.parents { @owners[parent] == result }
   }
 
+  claim if contact.parents.is_empty() and @are_both_up() {
+    (result == :shared) == @is_wide_enough_for_both(mat, contact)
+  }
+
+  // A standing foot's contact that spreads into the lifted foot's place may hold both.
+  claim every parent in contact.parents, cell in contact.new_cells {
+    lifted = (@owners.get(parent) else :neither).foot.mirrored()
+    is_up = every owner in @owners { owner.foot != lifted }
+    if contact.growth is not none and is_up and @is_place_of(mat, lifted, cell) {
+      result == :shared
+    }
+  }
+
   if contact.parents.is_empty() {
     return if @may_be_both(mat, contact) { :shared } else { :neither }
   }
@@ -114,20 +132,66 @@ fn Stance.heir(self, mat: Mat, contact: Contact) -> Owner {
   if @may_be_joined(mat, owner.foot, contact) { :shared } else { owner }
 }
 
+spec fn Stance.are_both_up(self) -> Bool {
+  every owner in @owners { owner != :left and owner != :right }
+}
+
+// It has a cell in the place of a foot that its center isn't clearly nearer to, and another cell
+// that's over 80 mm from that one.
+spec fn Stance.is_wide_enough_for_both(self, mat: Mat, landing: Contact) -> Bool {
+  any foot in [Foot.left, :right], cell in landing.cells {
+    @is_place_of(mat, foot, cell)
+      and not @is_clearly_nearer(foot, landing.center)
+      and any other in landing.cells { is_over(80, mat, cell, other) }
+  }
+}
+
+// It's within 40 mm of where this foot was last seen, and clearly nearer to it than to the other.
+spec fn Stance.is_place_of(self, mat: Mat, foot: Foot, cell: Cell) -> Bool {
+  @is_clearly_nearer(foot, cell) and any spot in @spots(foot) { not is_over(40, mat, cell, spot) }
+}
+
+// Wherever the other foot was last seen is at least twice as far away, and isn't this very cell.
+spec fn Stance.is_clearly_nearer(self, foot: Foot, cell: Cell) -> Bool {
+  any spot in @spots(foot) {
+    every other in @spots(foot.mirrored()) {
+      squared_distance(cell, other) >= max(4 * squared_distance(cell, spot), 1)
+    }
+  }
+}
+
+spec fn Stance.spots(self, foot: Foot) -> [Cell] {
+  match foot {
+    :left => @left
+    :right => @right
+    :uncertain => []
+  }
+}
+
 fn Stance.has_contact(self, foot: Foot) -> Bool { @owners.any(owner => owner.foot == foot) }
 
 // Whether this cell would be under this foot, and not the other, where they were last seen.
 fn Stance.is_in_place_of(self, mat: Mat, foot: Foot, cell: Cell) -> Bool {
-  (to_left, to_right) = (gap(cell, @left), gap(cell, @right))
-  clearly_nearer(to_left, to_right) == foot
-    and is_within(mat, min(to_left, to_right), shoe_width_mm / 2)
+  claim if foot != :uncertain { result == @is_place_of(mat, foot, cell) }
+
+  @nearer_foot(cell) == foot
+    and is_within(mat, min(gap(cell, @left), gap(cell, @right)), shoe_width_mm / 2)
+}
+
+fn Stance.nearer_foot(self, cell: Cell) -> Foot {
+  claim (result == :left) == @is_clearly_nearer(:left, cell)
+  claim (result == :right) == @is_clearly_nearer(:right, cell)
+
+  clearly_nearer(gap(cell, @left), gap(cell, @right))
 }
 
 // Feet that come down together make one contact, whose center only shows which has more weight.
 // But it's wider than a shoe, and reaches the place of a foot that its center doesn't point to.
 fn Stance.may_be_both(self, mat: Mat, landing: Contact) -> Bool {
+  claim if @are_both_up() { result == @is_wide_enough_for_both(mat, landing) }
+
   if @has_contact(:left) or @has_contact(:right) { return false }
-  heavier = clearly_nearer(gap(landing.center, @left), gap(landing.center, @right))
+  heavier = @nearer_foot(landing.center)
   landing.cells.any(cell => {
     [Foot.left, :right].any(foot => foot != heavier and @is_in_place_of(mat, foot, cell))
       and landing.cells.any(other => not is_within(mat, gap(cell, [other]), shoe_width_mm))
@@ -169,6 +233,10 @@ fn Stance.share_out(
   inherited: [Owner],
   likely_foot: fn(Cell) -> Foot,
 ) -> List<List<Owner>> {
+  claim if succeeds {
+    every way in result { shares_the_same(way, inherited) }
+  }
+
   var ways: List<List<Owner>> = [inherited]
   for i, contact in contacts {
     if not contact.parents.is_empty() or inherited[i] == :shared { continue }
@@ -189,6 +257,10 @@ fn Stance.share_out(
   }
 
   ways
+}
+
+spec fn shares_the_same(a: [Owner], b: [Owner]) -> Bool {
+  a.size == b.size and every i, owner in a { (owner == :shared) == (b[i] == :shared) }
 }
 
 fn Stance.moved(self, contacts: [Contact], owners: [Owner]) -> Stance {
