@@ -86,9 +86,9 @@ These hold whenever a command gives an answer. Only the reader is proved never t
 - A strike names a foot exactly when all the explanations give each of its contacts to that foot. So
   it's uncertain if it holds an uncertain contact, or contacts of both feet.
 - A cell is in a foot's *place* if it's within 40 mm of where that foot was last seen, and the other
-  was at least twice as far away. In an explanation that has both feet up, a landing is *shared*, and
-  may hold both, exactly when it has a cell in the place of a foot that its center isn't clearly nearer
-  to, and another over 80 mm from that cell.
+  was at least twice as far away. In each explanation, a landing is *shared*, and may hold both feet,
+  exactly when neither foot had a contact of its own in the frame before, it has a cell in the place of
+  a foot that its center isn't clearly nearer to, and it has another over 80 mm from that cell.
 - If any one explanation has a shared contact press a new cell past the
   80 mm, the feet are lost in that frame. From then until a frame that's marked, and likewise before
   the first mark, every contact is uncertain, and so is every strike that lands.

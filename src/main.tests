@@ -618,6 +618,18 @@ test "a landing that's 90 mm wide may hold both feet, and one that's 80 mm can't
   })
 }
 
+test "a wide landing is the lifted foot's alone while the other is standing" with scenarios {
+  standing = ["......", "#.....", "#.iaa.", "#.....", "......", "......"]
+  with_recording(sketch.drawn(standing, noise: 8), () => {
+    mark_toes("0", 0, 4)
+    expect run_command("strikes in") == printed([
+      "start    end  foot   cell  peak",
+      "0.010  0.040  left   0,0     50",
+      "0.020  0.030  right  2,0    110",
+    ])
+  })
+}
+
 test "a passage that starts after a shuffle has no opening mark" with scenarios {
   jump = [
     "........", "#..#....", "####....", ".####...", "..####..", "...####.", "........", "........",

@@ -110,8 +110,8 @@ fn Stance.heir(self, mat: Mat, contact: Contact) -> Owner {
     every parent in contact.parents { @owners[parent] == result }
   }
 
-  claim if contact.parents.is_empty() and @are_both_up() {
-    (result == :shared) == @is_wide_enough_for_both(mat, contact)
+  claim if contact.parents.is_empty() {
+    (result == :shared) == (@are_both_up() and @is_wide_enough_for_both(mat, contact))
   }
 
   // A standing foot's contact that spreads into the lifted foot's place may hold both.
@@ -132,6 +132,7 @@ fn Stance.heir(self, mat: Mat, contact: Contact) -> Owner {
   if @may_be_joined(mat, owner.foot, contact) { :shared } else { owner }
 }
 
+// No contact is known to be either foot's.
 spec fn Stance.are_both_up(self) -> Bool {
   every owner in @owners { owner != :left and owner != :right }
 }
@@ -188,7 +189,7 @@ fn Stance.nearer_foot(self, cell: Cell) -> Foot {
 // Feet that come down together make one contact, whose center only shows which has more weight.
 // But it's wider than a shoe, and reaches the place of a foot that its center doesn't point to.
 fn Stance.may_be_both(self, mat: Mat, landing: Contact) -> Bool {
-  claim if @are_both_up() { result == @is_wide_enough_for_both(mat, landing) }
+  claim result == (@are_both_up() and @is_wide_enough_for_both(mat, landing))
 
   if @has_contact(:left) or @has_contact(:right) { return false }
   heavier = @nearer_foot(landing.center)
