@@ -1,16 +1,7 @@
 # Notes
 
 ## Open questions
-- **Is a foot last seen at its center, or in every cell that it pressed?** The 80 mm that a shared
-  contact may spread are measured from the centers of the foot's contacts, as the other distances are.
-  So a long foot that's put down flat against the other can lose the feet without moving on.
-- **Can the frame that a mark describes lose the feet?** It's taken that it can't, however wide its
-  contacts are, so that a mark always finds them. The next frame can.
-- **Should a mark take everything within the span for a foot?** It does. So a stuck cell there is a
-  foot that never lifts, and that foot's steps beyond the span of it are given to the other foot.
-- **Should a landing that's wider than the span be taken for both feet?** It isn't, unless it reaches
-  the other foot's place. So feet that land together at one foot's place are taken for that foot.
-  The alternative would lose the feet at every flat stamp, with a span of 80 mm.
+None.
 
 ## Rules that must always hold
 1. An extracted passage begins with a full frame, and has exactly the pressures that I recorded.
@@ -38,12 +29,14 @@
 - A mark between two frames describes the earlier one.
 - A doubt gives "uncertain", which can last until the next mark.
 - A strike has a foot only if it was that foot's from start to end, so one that began before the first mark, or that a later mark contradicts, is uncertain.
-- A mark gives each contact to a foot that's marked within the span of it, if the other is at least twice as far away.
+- A mark gives each contact to a foot that's marked within the span of it, if the other is at least twice as far away. That goes even for a stuck cell.
+- The frame that a mark describes never loses the feet, however wide its contacts are. The next frame can.
+- A foot is last seen at the centers of its contacts, and not in every cell that it pressed.
 - A landing belongs to the foot that was last seen nearest, if the other was at least twice as far away. But a standing foot can't land beyond its span.
 - A landing over 80 mm from the only standing foot, and within its span, could be either foot, unless it's clearly nearer to where the other was.
 - A cell is in a foot's place if it's within 40 mm of where that foot was last seen, and the other was at least twice as far away.
 - A standing foot's contact becomes uncertain if, with the other foot up, it presses a new cell in the other's place, or the center of its new cells is beyond its span or clearly nearer to where the other was.
-- With both feet up, a landing may hold both if its center isn't clearly nearer to a foot, but it has a cell in that foot's place and another over 80 mm from that cell.
+- With both feet up, a landing may hold both if its center isn't clearly nearer to a foot, but it has a cell in that foot's place and another over 80 mm from that cell. Any other wide landing at one foot's place is that foot's, even if it's wider than the span.
 - Where either foot would fit, both explanations are kept. If there are over 32, or none because it would take a third foot, the feet are lost.
 - A contact is shared when it's uncertain because it may hold both feet: their contacts joined, one may have landed against the other or with it, or a mark couldn't give it to either. So is a foot's contact that joins any uncertain one, and each part of a shared contact that comes apart.
 - The feet are lost when a shared contact presses a new cell more than 80 mm from everywhere that either foot was last seen or marked. A new cell is one that wasn't pressed in the frame before. The frame in which the contact becomes shared counts, and so does any one explanation. Exactly 80 mm loses nothing.

@@ -35,7 +35,8 @@ The last prints:
   everywhere that either was last seen or marked, the feet are lost, and every strike is uncertain
   until the next mark. That's measured from the centers of their contacts, so a flat sole of 80 by
   240 mm that's put down against the other loses them without moving on. The same goes for a foot
-  that touches something lying on the mat. Add a mark where the feet have parted.
+  that touches something lying on the mat. Add a mark where the feet have parted. The frame that a
+  mark describes never loses them, however wide its contacts are, so a wrong mark isn't noticed there.
 - **An old index stays until it's renewed,** and one from an earlier version may name the wrong foot
   when the feet touch, or have too low a peak. Run `steps index` again. Extract an old passage again
   too, since its opening mark may be wrong.
@@ -54,10 +55,11 @@ The last prints:
 A mat can't see a foot in the air, so two moves can fool it. If both feet are up and one lands where
 the other was, it's taken for the other, until the next mark. And a foot that lands touching the
 other, more than 40 mm clear of its own last place, can be taken for part of it: within the span if
-the other is standing, and at any distance if they land together. Nor is it noticed when touching
-feet change places within the 80 mm, or when a foot lands straight against something lying on the
-mat. A stuck cell within the span of a marked foot is taken for that foot, and can give its steps to
-the other, so look for one with `frame`.
+the other is standing, and at any distance if they land together. So a wide landing at one foot's
+place is that foot's, even if it's both. Nor is it noticed when touching feet change places within
+the 80 mm, or when a foot lands straight against something lying on the mat. A mark takes everything
+within the span for a foot, so a stuck cell there is a foot that never lifts, and can give that
+foot's steps to the other. Look for one with `frame`.
 
 ## What's proved
 These hold whenever a command gives an answer. Only the reader is proved never to crash.

@@ -213,7 +213,7 @@ fn sole(center: Cell, rows: Size) -> List<Cell> {
   })
 }
 
-// The second case is the first open question in NOTES.md.
+// A foot is last seen at its center, and the ends of a long sole are over 80 mm from there.
 test "soles that touch in place keep the feet if they're 120 mm long, and lose them at 240 mm" {
   (rows, feet_after) = each((6, [Foot.left, :right]), (12, [Foot.uncertain, :uncertain]))
   mat = Mat { columns: 32, rows: 2 * reach + 1, cell_mm: 20, noise: 0 }
