@@ -31,3 +31,14 @@ steps("index", "dots.mat")
 assert steps("info", "dots.mat")[-1] == "index   65,537 strikes"
 assert steps("compare", "dots.mat", "--from", "0", "--to", "0.002")[-1].endswith("65,536 uncertain")
 assert steps("frame", "dots.mat", "--at", "0.004")[-1].startswith("contact at 256,256: 262,144 cells")
+
+# The dots are stuck, and a tap beside them isn't repeated. Then one of them flickers.
+last = max(dots)
+for flicker, counts in [(9, "1 missing, 0 late, 0 weak, 0"), (8, "0 missing, 0 late, 0 weak, 1")]:
+    frames = [dots, {**dots, 520 * side: 9}, {**dots, last: flicker}, dots, dots]
+    matfile.write("stuck.mat", (side, 600, 2, 0), enumerate(frames))
+    steps("mark", "stuck.mat", "--at", "0", "--left", "0,520", "--right", "99,520", "--span-mm", "9")
+    steps("index", "stuck.mat")
+    times = ["--from", "0.001", "--to", "0.002", "--repeat", "0.003", "--late-ms", "0"]
+    found = steps("compare", "stuck.mat", *times, "--window-ms", "1")
+    assert found[-1] == f"1 strike in the step: {counts} uncertain", found
