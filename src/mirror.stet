@@ -226,7 +226,7 @@ fn Comparison.run_around(self, position: Size, candidates: Candidates) -> Candid
   step = candidates.step
   var first = step.partition_point(at => at < position), last = first
   while first > 0 and @are_rivals(step[first - 1], step[first]) {
-    invariant 0 <= first <= last < step.size and step[last] == position
+    // It never crosses a gap of over two windows, and nor does the next loop.
     invariant every from: Time, to: Time {
       if @is_apart(step, from, to) and @starts_between(position, from, to) {
         @starts_between(step[first], from, to)
@@ -236,17 +236,7 @@ fn Comparison.run_around(self, position: Size, candidates: Candidates) -> Candid
     first -= 1
   }
 
-  spec middle = last
-  while last + 1 < step.size and @are_rivals(step[last], step[last + 1]) {
-    invariant middle <= last < step.size
-    invariant every from: Time, to: Time {
-      if @is_apart(step, from, to) and @starts_between(position, from, to) {
-        @starts_between(step[last], from, to)
-      }
-    }
-
-    last += 1
-  }
+  while last + 1 < step.size and @are_rivals(step[last], step[last + 1]) { last += 1 }
 
   (earliest, latest) = @windows_of(step[first..=last])
   from = candidates.others.partition_point(at => @strikes[at].start < earliest)

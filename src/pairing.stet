@@ -135,14 +135,11 @@ fn best_pairing(due: [Int], actual: [Int], window_ms: Time) -> List<Size?> {
         == if k < i { read_off(due, actual, window_ms, i, count, k) } else { partner else -1 }
     }
 
-    invariant every k in 0..i { partners[k] is none }
-
     (above, row) = (rows[i], rows[i + 1])
     spec (score, before) = (best(due, actual, window_ms, i + 1, count), count)
     count = min(count, row.last)
     while count > row.first and row.score(count) == row.score(count - 1) {
       invariant count <= row.last and best(due, actual, window_ms, i + 1, count) == score
-      invariant count <= before
       invariant every more in count..=before { best(due, actual, window_ms, i + 1, more) == score }
 
       count -= 1

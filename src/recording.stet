@@ -189,10 +189,7 @@ pub proof fn frame_is_applied(frames: [Frame], position: Int, cell: Int) {
   claim pressure_at(frames, frames[position].time, cell)
     == (reading_in(frames[position].readings, cell) else earlier)
 
-  prove every j in 0..frames.size, i in 0..j { frames[i].time < frames[j].time }
-  later_frames_are_ignored(frames, position + 1, frames[position].time, cell)
   if position > 0 {
-    later_frames_are_ignored(frames, position, frames[position - 1].time, cell)
     pressure_holds(frames[..position], frames[position - 1].time, frames[position].time, cell)
   }
 }

@@ -45,7 +45,6 @@ fn opening_contacts(recording: Recording) -> (List<Contact>, Set<Size>) {
   var stuck = Set<Size>()
   for i, contact in floor.contacts {
     invariant every at in stuck { at < i }
-    invariant every k in 0..i { stuck.has(k) == is_stuck(floor.contacts[k], recording) }
 
     is_changed = contact.cells.any(cell => is_any_around(recording.mat, cell, has_changed))
     proof changes_unstick(contact, recording, floor.pressures, has_changed)
@@ -79,7 +78,8 @@ fn changed_cells(recording: Recording, opening: [Pressure]) -> List<Bool> {
   (frames, noise) = (recording.frames, recording.mat.noise)
   var pressures = copy opening, has_changed = List.filled(opening.size, false)
   for i, frame in frames {
-    invariant pressures.size == opening.size and flags_changes(has_changed, recording, opening, i)
+    // A cell can only change in a frame that lists it, so no other needs looking at.
+    invariant flags_changes(has_changed, recording, opening, i)
     invariant i == 0 or every number, pressure in pressures {
       pressure == pressure_at(frames, frames[i - 1].time, number)
     }

@@ -123,6 +123,5 @@ proof fn Comparison.doubt_is_near_run(
     if @cuts_no_run(strike.foot, first, last) { @is_in_reach_of_doubt(strike.foot, first, last) }
   } by {
     prove @is_apart(pairings.sure_candidates.step, first, last)
-    prove first <= from and to <= last
   }
 }

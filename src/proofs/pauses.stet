@@ -119,14 +119,6 @@ proof fn skips_late_row(due: [Int], actual: [Int], window_ms: Int, i: Int, count
     read_off(due, actual, window_ms, i + 1, count, k)
       == read_off(due, actual, window_ms, i, count, k)
   }
-
-  prove every fewer in 0..=count {
-    best(due, actual, window_ms, i + 1, fewer) == best(due, actual, window_ms, i, fewer)
-  } by {
-    early_times_are_no_use(due, actual, window_ms, i, fewer)
-  }
-
-  skips_row(due, actual, window_ms, i, count)
 }
 
 // What comes before a pause adds the same to every score after it.

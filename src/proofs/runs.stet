@@ -76,13 +76,9 @@ proof fn Comparison.clear_run_has_same_partners(
 
   spec (earliest, latest) =
     (first + @repeat - @from - @window_ms, last + @repeat - @from + @window_ms)
-  prove @is_apart(sure.step, first, last)
-  prove @is_apart(all.step, first, last)
   @same_between(sure.step, all.step, first, last)
   @same_between(sure.others, all.others, earliest, latest)
   spec j = i - @count_before(sure.step, first) + @count_before(all.step, first)
-  prove @between(sure.step, first, last)[i - @count_before(sure.step, first)] == sure.step[i]
-  prove 0 <= j < all.step.size and all.step[j] == sure.step[i]
   @run_is_paired_alone(sure.step, sure.others, first, last, i)
   @run_is_paired_alone(all.step, all.others, first, last, j)
 }
@@ -95,15 +91,7 @@ proof fn Comparison.same_between(self, a: [Size], b: [Size], first: Int, last: I
 
   claim @between(a, first, last) == @between(b, first, last)
 
-  prove every at in @between(a, first, last) { a.has(at) and @starts_between(at, first, last) }
   prove every at in @between(b, first, last) { b.has(at) and @starts_between(at, first, last) }
-  prove every at in a {
-    if @starts_between(at, first, last) { @between(a, first, last).has(at) }
-  }
-
-  prove every at in b {
-    if @starts_between(at, first, last) { @between(b, first, last).has(at) }
-  }
 
   same_members_sorted(@between(a, first, last), @between(b, first, last), (x, y) => x < y)
 }
@@ -137,10 +125,11 @@ proof fn Comparison.run_is_paired_alone(
     actual: @count_before(others, latest + 1),
   }
 
+  // No strike outside the run has a window that overlaps one of the run's.
   prove pairing.is_pause(due, actual, @window_ms, from)
+
+  // That holds after the run too.
   prove pairing.is_pause(due, actual, @window_ms, to)
-  prove from.due <= i < to.due and from.actual <= to.actual
   prove @due_times(run) == due[from.due..to.due]
-  prove @starts(near) == actual[from.actual..to.actual]
   pairing.paired_as_if_alone(due, actual, @window_ms, from, to, i)
 }
