@@ -87,15 +87,16 @@ These hold whenever a command gives an answer. Only the reader is proved never t
   add up to in one frame.
 - A strike names a foot exactly when all the explanations give each of its contacts to that foot. So
   it's uncertain if it holds an uncertain contact, or contacts of both feet.
-- A cell is in a foot's *place* if it's within 40 mm of where that foot was last seen, and the other
-  was at least twice as far away. In each explanation, a landing is *shared*, and may hold both feet,
-  exactly when neither foot had a contact of its own in the frame before, it has a cell in the place of
-  a foot that its center isn't clearly nearer to, and it has another over 80 mm from that cell.
-- If any one explanation has a shared contact press a new cell past the
-  80 mm, the feet are lost in that frame. From then until a frame that's marked, and likewise before
-  the first mark, every contact is uncertain, and so is every strike that lands.
+- A cell is *clearly nearer* to a foot if the other was last seen at least twice as far away, and is
+  in that foot's *place* if it's also within 40 mm. In each explanation of a frame that isn't marked,
+  a landing is *shared*, and may hold both feet, exactly when neither foot had a contact of its own in
+  the frame before, it has a cell in the place of a foot that its center isn't clearly nearer to, and
+  it has another over 80 mm from that cell.
+- If any one explanation has a shared contact press a new cell past the 80 mm, the feet are lost in
+  that frame. From then until a frame that's marked, and likewise before the first mark, every contact
+  is uncertain, and so is every strike that lands.
 - Of the first frame's contacts, just those are found to be stuck whose cells keep their pressures in
-  every frame, with no cell pressed beside them.
+  every frame, with no other cell pressed beside them.
 
 **Comparing.** A strike is *doubtful* if it's uncertain, was down in the first frame, or is still down
 at the end and landed less than a window before it. An uncertain strike is *hiding* whenever it's down,
@@ -129,8 +130,9 @@ unless it's a stuck contact.
 - That the findings are that best pairing, beyond what's said above.
 - Which foot the explanations give a contact, on worked cases and simulated dancers. No real mat has
   been tried.
-- Where a contact's center is, which other contacts are shared, and where each foot was last seen. That a
-  touch loses nothing while its new cells stay within the 80 mm, and that lost feet give no opening mark.
+- Where a contact's center is, which other contacts are shared, and where each foot was last seen.
+  That a touch loses nothing while its new cells stay within the 80 mm, and that lost feet give no
+  opening mark.
 - That a crash, a full disk or a second run leaves the old file or the new one.
 - That the bytes and the cells' numbers are those of FORMAT.md, against a separate reader and writer
   in test/.
