@@ -1,7 +1,8 @@
 # Notes
 
 ## Open questions
-None.
+- Should `--find` accept a `--repeat` that overlaps the step? The ticket lets the times that are tried overlap it, and doesn't lift the check on the given time, so that's still refused with 2.
+- If `--to` is so late that the repeat's first strikes land in the step, they're strikes of the step and can't be repeats, so what they repeat is called missing. Should `--find` refuse then? It doesn't, as the ticket lists no such refusal.
 
 ## Rules that must always hold
 1. An extracted passage begins with a full frame, and has exactly the pressures that I recorded.
@@ -16,6 +17,11 @@ None.
 8. I'm never told that a strike was missing, late or weak if its repeat could be hidden in an
    uncertain contact that changed.
 9. A stuck contact is never taken to hide a strike after the first frame.
+10. With `--find`, I'm only told of faults against the best timing tried, and never when it should be
+    refused.
+11. A doubtful strike, in the step or the repeat, never adds to a score.
+12. A found timing gives the same findings as that `--repeat` and `--pace` by hand, wherever those are
+    accepted.
 
 ## Other rules
 ### Strikes
@@ -44,8 +50,10 @@ None.
 - Once the feet are lost, every strike is uncertain until the next mark, and a passage that starts there has no opening mark.
 
 ### Comparing
-- The user gives the times of the step and its repeat. They aren't searched for.
-- The step is the strikes that start at or after `--from` and before `--to`. The repeat may come before it, but can't overlap it.
+- The user gives the times of the step. The repeat's time and pace are given too, or searched for by `--find`. Every finding is against that timing.
+- The step is the strikes that start at or after `--from` and before `--to`. The repeat may come before it. The time that's given for the repeat can't overlap it, and that check ignores the pace.
+- `--pace` is how much of the step's time the repeat takes: 50 to 200 percent, with one decimal at most, and 100 by default.
+- A strike is due at the repeat's time plus (its start − `--from`) × pace, to the nearest millisecond, halves up. Windows are around due times, and gaps in the step are measured between them, for doubtful and hidden strikes too.
 - Early and extra strikes aren't listed. A strike that is repeated on the same foot is missing.
 - Strikes are paired in order, as many as can be, and then with the least total offset. If uncertain strikes would change a strike's partner, its finding is uncertain.
 - A contact is stuck if it's in the first frame, and has exactly the same cells and pressures in every frame to the last. Noise in the cells beside it doesn't count. A passage is judged by its own frames.
@@ -54,6 +62,17 @@ None.
 - A strike isn't called late or weak if its real repeat could be as near to the due time as the one that was found: if an uncertain contact that isn't stuck is on the mat then, or some of that time wasn't recorded. For "missing", that goes for the whole window.
 - A strike that's down in the first frame, or is still down at the end and landed less than a window before it, is compared as an uncertain one.
 - A repeat that's weak so far, and still down at the end, gives "uncertain", even if it's also late.
+
+### Finding the repeat
+- A *timing* is a repeat's time and a pace. The *given time* is `--repeat`, or else `--to`. The *reach* is `--search-ms`, or else half of `--to` − `--from`, rounded down. Only strikes that aren't doubtful *count*.
+- Every millisecond of the recording within twice the reach of the given time is tried, even if the repeat would then overlap the step.
+- Each is tried with every pace from 90.0 to 110.0, by tenths. If `--pace` is given, that alone is tried. Otherwise, if under six of the step's strikes count, 100 alone is.
+- A counting strike of the step scores the window less the distance from its due time to the nearest start of a counting strike on the other foot, outside the step, and at least 0. It's *on time* if that distance is at most `--late-ms`, early or late. Two may have the same nearest, here only.
+- The best timing has the highest total. Ties go to the pace nearest 100, then the lower pace, then the time nearest the given one, then the earlier time.
+- There's "no repeat" if half or fewer of all the step's strikes are on time in the best timing, if its time is beyond the reach, or if several paces were tried and its pace is 90.0 or 110.0. The error gives the first of those reasons that holds. An empty step has no repeat.
+- That error also gives the start of the first uncertain strike that lands in the step, or from the given time to the step's length after it, inclusive.
+- Otherwise there's "more than one" if another timing that was tried scores at least 90% of the best, and has the step's first counting strike due over a window from where the best has it. The error gives the best timing, and the best of those rivals.
+- A refusal exits with 1, and prints only its error. A bad pace, `--search-ms` over 30,000 or without `--find`, and `--find` with a step over 60 s exit with 2.
 
 ### Files
 - A mark replaces one at the same time. Changing the marks renews the index, if there is one.
