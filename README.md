@@ -41,7 +41,7 @@ The last prints:
   when the feet touch, or have too low a peak. Run `steps index` again. Extract an old passage again
   too, since its opening mark may be wrong.
 - **Put `--from` in the pause before the step's first strike.** The repeat is timed from `--to`, or
-  from `--repeat` if it begins at another moment.
+  from `--repeat` if it begins at another moment. `--pace 105` says that it takes 5% longer.
 - A strike is late if it's more than 30 ms behind, weak if it has under 70% of the force, and missing
   if it isn't within 150 ms. `steps compare --help` has the options that change these. The
   finding is "uncertain" in place of any of those if a strike that wasn't clearly seen could be the
@@ -100,7 +100,8 @@ These hold whenever a command gives an answer. Only the reader is proved never t
 
 **Comparing.** A strike is *doubtful* if it's uncertain, was down in the first frame, or is still down
 at the end and landed less than a window before it. An uncertain strike is *hiding* whenever it's down,
-unless it's a stuck contact.
+unless it's a stuck contact. A strike is *due* at the repeat's time plus (its start − `--from`) × pace,
+to the nearest millisecond, halves up. Gaps in the step are measured between due times.
 - Each strike of the step gets one finding. A repeat that's found is on the other foot, and stands in
   for no other. It's called late or weak exactly when it's past the limit, and it's never called weak
   while it's still down at the end.

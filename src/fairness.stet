@@ -3,7 +3,7 @@ part of mirror
 
 spec fn Comparison.is_fair(self, finding: Finding) -> Bool {
   strike = @strikes.get(finding.position) else return false
-  due = strike.start + @repeat - @from
+  due = @when_due(strike.start)
   match finding.outcome {
     :uncertain => @has_cause_for_doubt(strike)
     :missing => @is_trusted(strike) and @hides_no_repeat(strike, due, @window_ms)
@@ -23,7 +23,7 @@ spec fn Comparison.is_fair(self, finding: Finding) -> Bool {
 // that other one stands in for a different strike of the step, or may do so.
 spec fn Comparison.overlooks_nothing(self, finding: Finding, findings: [Finding]) -> Bool {
   strike = @strikes.get(finding.position) else return false
-  due = strike.start + @repeat - @from
+  due = @when_due(strike.start)
   every at, other in @strikes {
     is_better = match finding.outcome {
       :uncertain => false
@@ -48,6 +48,12 @@ spec fn Comparison.may_use(self, finding: Finding, position: Int) -> Bool {
   }
 }
 
+// The repeat's time plus (time - from) × pace, to the nearest millisecond, halves up.
+spec fn Comparison.when_due(self, time: Int) -> Int {
+  thousandths = 1000 * @repeat + (time - @from) * @pace.per_mille
+  thousandths.floor_div(1000) + if thousandths.floor_mod(1000) >= 500 { 1 } else { 0 }
+}
+
 // Its foot is known, and neither end of the recording cut it short.
 spec fn Comparison.is_trusted(self, strike: Strike) -> Bool {
   strike.foot != :uncertain
@@ -60,7 +66,7 @@ spec fn Comparison.may_repeat(self, other: Strike, strike: Strike) -> Bool {
   @is_trusted(other)
     and ((strike.foot, other.foot) is (:left, :right) | (:right, :left))
     and not (@from <= other.start < @to)
-    and (other.start - (strike.start + @repeat - @from)).abs() <= @window_ms
+    and (other.start - @when_due(strike.start)).abs() <= @window_ms
 }
 
 // Whether any repeat within `reach` of its time would have been plainly seen.
@@ -109,21 +115,27 @@ spec fn Comparison.has_doubt_near_run(self, strike: Strike) -> Bool {
   }
 }
 
-// A run is one foot's trusted strikes in the step, each within two windows of the next. So this
-// stretch of the step holds whole runs if that foot has none within two windows on either side.
+// Whether this moment of the step is due within two windows of when this stretch is.
+spec fn Comparison.is_due_near(self, time: Int, first: Int, last: Int) -> Bool {
+  @when_due(first) - 2 * @window_ms <= @when_due(time) <= @when_due(last) + 2 * @window_ms
+}
+
+// A run is one foot's trusted strikes in the step, each due within two windows of the next. So this
+// stretch of the step holds whole runs if that foot has none that near on either side.
 spec fn Comparison.cuts_no_run(self, foot: Foot, first: Int, last: Int) -> Bool {
   every strike in @strikes {
-    is_near = first - 2 * @window_ms <= strike.start <= last + 2 * @window_ms
+    is_near = @is_due_near(strike.start, first, last)
     if is_near and strike.foot == foot and @is_trusted(strike) and @from <= strike.start < @to {
       first <= strike.start <= last
     }
   }
 }
 
-// This foot could strike unseen in the step, within two windows of this stretch, or the other
-// could within one window of when the stretch is due again.
+// This foot could strike unseen at a moment of the step that's due near this stretch, or the other
+// could within one window of when the stretch is due.
 spec fn Comparison.is_in_reach_of_doubt(self, foot: Foot, first: Int, last: Int) -> Bool {
-  delay = @repeat - @from
-  @may_conceal(foot, max(first - 2 * @window_ms, @from), min(last + 2 * @window_ms, @to - 1))
-    or @may_miss_repeat(foot, first + delay - @window_ms, last + delay + @window_ms)
+  @may_miss_repeat(foot, @when_due(first) - @window_ms, @when_due(last) + @window_ms)
+    or any time in @from..@to {
+      @is_due_near(time, first, last) and @may_conceal(foot, time, time)
+    }
 }

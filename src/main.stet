@@ -6,6 +6,7 @@ import ./amendment { Amendment, NoMark }
 import ./file_format
 import ./mat { Cell, Length, Seconds, Time }
 import ./mirror { Comparison, Percent }
+import ./pace { Pace, same_pace }
 import ./passage
 import ./recording { Flaw, Mark, NotRecorded, Recording, heel_to_toe_mm }
 import ./report
@@ -37,6 +38,7 @@ data Compare {
   from: Seconds,               // a moment just before the step's first strike
   to: Seconds,                 // a moment after its last strike
   repeat: Seconds?,            // the moment of the repeat that matches --from, if it isn't --to
+  pace: Pace?,                 // how much of the step's time the repeat takes, if it isn't 100
   late_ms: Time = 30,          // a strike is late if it's more than this behind
   weak_percent: Percent = 70,  // it's weak if it has less than this much of the step's force
   window_ms: Time = 150,       // it's missing if it isn't within this of when it's due
@@ -60,7 +62,7 @@ Feet is cli.Cli {
 }
 
 Compare is cli.Cli {
-  from as "--from TIME", to as "--to TIME", repeat as "--repeat TIME"
+  from as "--from TIME", to as "--to TIME", repeat as "--repeat TIME", pace as "--pace PERCENT"
 }
 
 Extract is cli.Cli { from as "--from TIME", to as "--to TIME", out as "-o --out" }
@@ -98,6 +100,7 @@ fn compare(recording: Recording, options: Compare) -> Text {
     from,
     to,
     repeat,
+    pace: options.pace else same_pace,
     window_ms: options.window_ms,
     late_ms: options.late_ms,
     weak_percent: options.weak_percent,

@@ -325,7 +325,7 @@ test "a cell that's pressed throughout adds no fault, and hides none unless it's
   columns = List.filled_by(24, _ => places[rng.below(places.size)])
   forces: List<Str> = List.filled_by(24, _ => [".", "a", "#", "#"][rng.below(4)])
   (from, to) = (Seconds { time: 5 }, Seconds { time: 205 })
-  options = Compare { from, to, repeat: none, late_ms: 10, window_ms: 25 }
+  options = Compare { from, to, repeat: none, pace: none, late_ms: 10, window_ms: 25 }
   real = compare(tapping(columns, forces, "."), options)
   seen = compare(tapping(columns, forces, "b"), options)
   if not places.has(1) { expect seen == real }
@@ -412,11 +412,49 @@ test "a stamp isn't weak because its arch comes down a frame after its heel and 
   })
 }
 
-table Mistake    | arguments: Str                   | message: Str {
-  backward       | "--from 2 --to 2"                | "--from has to be before --to"
-  overlap_after  | "--from 1 --to 2 --repeat 1.999" | "the repeat overlaps the step"
-  overlap_before | "--from 1 --to 2 --repeat 0.001" | "the repeat overlaps the step"
-  never_late     | "--from 1 --to 2 --late-ms 150"  | "--late-ms has to be less than"
+// Taps that last 2 ms, by the left foot in column 3 and the right in column 8. The left's are weak
+// if they're listed in `weak` too. The recording ends at 0.127 s.
+fn brisk(left: [Time], right: [Time], weak: [Time] = []) -> Recording {
+  var drawings: List<(Time, Str)> = [(0, ".........."), (127, "..........")]
+  for time in left {
+    drawings.push((time, if weak.has(time) { "...b......" } else { "...#......" }))
+  }
+
+  for time in right { drawings.push((time, "........#.")) }
+  for time in left + right { drawings.push((time + 2, "..........")) }
+  sketch.timed(drawings.sorted())
+}
+
+// Marks the feet of a brisk dance, and compares it with limits to match.
+fn compare_brisk(options: Str, marked_at: Str = "0") -> CommandResult {
+  mark_toes(marked_at, 3, 8)
+  run_command("compare in {options} --late-ms 1 --window-ms 4")
+}
+
+test "--pace stretches the due times" with scenarios {
+  with_recording(brisk([17, 47, 66, 93], [7, 32, 80], weak: [93]), () => {
+    expect compare_brisk("--from 0.002 --to 0.052 --repeat 0.060 --pace 110") == printed([
+      " step  foot     due  foot   in the repeat",
+      "0.017  left   0.077  right  late by 3 ms",
+      "0.032  right  0.093  left   weak, at 40% of the force",
+      "0.047  left   0.110  right  missing",
+      "4 strikes in the step: 1 missing, 1 late, 1 weak, 0 uncertain",
+    ])
+
+    // The check for overlap ignores the pace.
+    expect compare_brisk("--from 0.06 --to 0.1 --repeat 0.02 --pace 200").exit_code == 0
+  })
+}
+
+table Mistake    | arguments: Str                             | message: Str {
+  backward       | "--from 2 --to 2"                          | "--from has to be before --to"
+  overlap_after  | "--from 1 --to 2 --repeat 1.999"           | "the repeat overlaps the step"
+  overlap_before | "--from 1 --to 2 --repeat 0.001"           | "the repeat overlaps the step"
+  overlap_paced  | "--from 1 --to 2 --repeat 0.001 --pace 50" | "the repeat overlaps the step"
+  too_fast       | "--from 1 --to 2 --pace 49.9"              | "from 50 to 200"
+  too_slow       | "--from 1 --to 2 --pace 200.1"             | "from 50 to 200"
+  too_exact      | "--from 1 --to 2 --pace 100.25"            | "one decimal at most"
+  never_late     | "--from 1 --to 2 --late-ms 150"            | "--late-ms has to be less than"
 }
 
 test "compare refuses times that make no sense" with scenarios {

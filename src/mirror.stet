@@ -3,6 +3,7 @@
 part fairness, proofs/mirror, proofs/runs
 
 import ./mat { Time }
+import ./pace { Pace, same_pace }
 import ./pairing
 import ./shifting { Span, Times, within }
 import ./strike { Foot, Strike }
@@ -17,7 +18,8 @@ pub data Comparison {
   // The step is the strikes that start at or after `from`, and before `to`.
   from: Time,
   to: Time,
-  repeat: Time,     // The moment of the repeat that matches `from`.
+  repeat: Time,  // The moment of the repeat that matches `from`.
+  pace: Pace = same_pace,
   window_ms: Time,  // How far from its due time a strike's repeat is looked for.
   late_ms: Time,
   weak_percent: Percent,
@@ -61,13 +63,33 @@ pub fn Comparison.findings(self) -> List<Finding> {
 }
 
 // When this strike of the step should come again.
-pub fn Comparison.due(self, strike: Strike) -> Int { strike.start - @from + @repeat }
+pub fn Comparison.due(self, strike: Strike) -> Int { @due_at(strike.start) }
+
+// The moment of the repeat that matches this moment of the step.
+fn Comparison.due_at(self, time: Int) -> Int {
+  claim result == @when_due(time)
+
+  @repeat + @pace.stretch(time - @from)
+}
+
+// The moments of the step that are due from `earliest` to `latest`.
+fn Comparison.due_between(self, earliest: Int, latest: Int) -> Span {
+  claim every time: Int {
+    (result.first <= time <= result.last)
+      == (@from <= time < @to and earliest <= @when_due(time) <= latest)
+  }
+
+  Span {
+    first: max(@from + @pace.least_lasting(earliest - @repeat), @from),
+    last: min(@from + @pace.least_lasting(latest + 1 - @repeat), @to) - 1,
+  }
+}
 
 fn Comparison.is_in_step(self, strike: Strike) -> Bool { @from <= strike.start < @to }
 
 // Whether it's outside the step, and could be in the window of some strike of the step.
 fn Comparison.is_near_repeat(self, strike: Strike) -> Bool {
-  not @is_in_step(strike) and -@window_ms <= strike.start - @repeat < @to - @from + @window_ms
+  not @is_in_step(strike) and @repeat - @window_ms <= strike.start <= @due_at(@to - 1) + @window_ms
 }
 
 // A strike that's down in the first frame may have landed earlier, and one that has only just
@@ -186,16 +208,16 @@ fn Comparison.could_shift(self, position: Size, pairings: Pairings) -> Bool {
   repeats = within(pairings.unseen_repeats, earliest, latest)
 
   // A rival only matters if its window overlaps one of the run's.
-  (first, last) = (@strikes[run.step[0]].start, @strikes[run.step[run.step.size - 1]].start)
-  reach = 2 * @window_ms
-  rivals = within(pairings.unseen_rivals, max(first - reach, @from), min(last + reach, @to - 1))
+  near = @due_between(earliest - @window_ms, latest + @window_ms)
+  rivals = within(pairings.unseen_rivals, near.first, near.last)
   if rivals.is_empty() and repeats.is_empty() { return false }
+  spec (first, last) = (@strikes[run.step[0]].start, @strikes[run.step[run.step.size - 1]].start)
+  proof if not rivals.is_empty() { @conceals_at_some_time(strike.foot, near.first, near.last) }
   proof @doubt_is_near_run(position, pairings, first, last)
 
-  delay = @repeat - @from
   due = Times {
     seen: run.step.map(at => @due(@strikes[at])),
-    unseen: rivals.map(span => Span { first: span.first + delay, last: span.last + delay }),
+    unseen: rivals.map(span => Span { first: @due_at(span.first), last: @due_at(span.last) }),
   }
 
   // The step can't repeat itself.
@@ -245,7 +267,7 @@ fn Comparison.run_around(self, position: Size, candidates: Candidates) -> Candid
 }
 
 fn Comparison.are_rivals(self, earlier: Size, later: Size) -> Bool {
-  @strikes[later].start - @strikes[earlier].start <= 2 * @window_ms
+  @due(@strikes[later]) - @due(@strikes[earlier]) <= 2 * @window_ms
 }
 
 // When the first one's window opens, and the last one's closes.

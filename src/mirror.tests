@@ -1,5 +1,6 @@
 import random
 import ./mat { Cell }
+import ./pace { PerMille }
 
 fn tap(start: Time, foot: Foot, peak: Size = 100) -> Strike {
   Strike { start, end: start + 20, foot, cell: Cell { column: 0, row: 0 }, peak }
@@ -186,6 +187,32 @@ test "the ends of the recording are no evidence of a fault" {
   expect verdicts([step, Strike { ..just_landed, end: 4000 }]) == "late+weak"
 }
 
+fn paced(per_mille: PerMille, strikes: [Strike]) -> Comparison {
+  Comparison { ..comparing(strikes), pace: Pace { per_mille }, recorded_to: 5000 }
+}
+
+test "a window is around the paced due time, and the pace doesn't change its size" {
+  step = tap(1999, :right)
+  (per_mille, due) = each((PerMille(500), 2500), (PerMille(1015), 3014), (PerMille(2000), 3998))
+  expect paced(per_mille, [step, tap(due + each(-150, 30), :left)]).verdicts() == "ok"
+  expect paced(per_mille, [step, tap(due + each(31, 150), :left)]).verdicts() == "late"
+  expect paced(per_mille, [step, tap(due - 151, :left), tap(due + 151, :left)]).verdicts()
+    == "missing"
+  expect paced(per_mille, [step, tap(due + 150, :uncertain)]).verdicts() == "?"
+}
+
+test "a hidden strike of the step is a rival if it would be due within two windows" {
+  // It lands 598 ms after the other, but at this pace they're due 299 ms apart.
+  quick = [tap(1100, :right), tap(2200, :left)]
+  expect paced(500, quick + [tap(1698, :uncertain)]).verdicts() == "? ?"
+  expect paced(500, quick + [tap(1701, :uncertain)]).verdicts() == "late ?"
+
+  // At this one, they only have to be over 150 ms apart.
+  slow = [tap(1100, :right), tap(2350, :left)]
+  expect paced(2000, slow + [tap(1249, :uncertain)]).verdicts() == "? ?"
+  expect paced(2000, slow + [tap(1251, :uncertain)]).verdicts() == "late ?"
+}
+
 type Beat = Int where 0 <= it < 20
 type Side = left | right
 data Note { beat: Beat, side: Side, is_left_out: Bool }
@@ -293,6 +320,27 @@ test "a stuck contact changes no finding of a step that's after the first frame"
   expect dance.with_stuck_contact().verdicts() == dance.verdicts()
 }
 
+// The step takes twice or half as long, and the pace makes up for it.
+test "the findings depend on the due times, and not on the pace that gave them" (seed: u32) {
+  var dance = crowded_dance(seed)
+  per_mille: PerMille = each(500, 2000)
+  for edit strike in dance.strikes {
+    if strike.cell.column % 2 == 0 { strike.start += 8000 }
+    strike.end = strike.start + 1
+  }
+
+  dance.strikes.sort_by(strike => strike.start)
+  dance = Comparison { ..dance, to: 5000, repeat: 10_000, recorded_to: 20_000 }
+  var scaled = Comparison { ..dance, pace: Pace { per_mille } }
+  for edit strike in scaled.strikes {
+    if strike.start >= 5000 { continue }
+    strike.start = 1000 + (strike.start - 1000) * 1000 / per_mille
+    strike.end = strike.start + 1
+  }
+
+  expect scaled.verdicts() == dance.verdicts()
+}
+
 // ## Dances that the mat saw only part of
 
 // A crowded dance in which every strike is seen, and some stay down for longer than a window.
@@ -342,6 +390,8 @@ test "a fault is one that she really made, whatever the mat didn't see" (seed: u
   if is_backward {
     dance = Comparison { ..dance, from: 2100, to: 3000, repeat: 1100 }
   }
+
+  dance.pace = Pace { per_mille: each(1000, 500 + rng.below(1501)) }
 
   // A touch is brief, or may last from the step until after its repeat.
   longest_ms: Time = each(400, 2500)

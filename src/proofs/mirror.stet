@@ -87,11 +87,23 @@ spec fn Comparison.starts_between(self, position: Size, first: Int, last: Int) -
   position < @strikes.size and first <= @strikes[position].start <= last
 }
 
-// None of these strikes starts just outside this stretch, within two windows of it.
+// None of these strikes starts just outside this stretch, and is due within two windows of it.
 spec fn Comparison.is_apart(self, positions: [Size], first: Int, last: Int) -> Bool {
   every at in positions {
-    if @starts_between(at, first - 2 * @window_ms, last + 2 * @window_ms) {
+    if at < @strikes.size and @is_due_near(@strikes[at].start, first, last) {
       @starts_between(at, first, last)
+    }
+  }
+}
+
+proof fn Comparison.conceals_at_some_time(self, foot: Foot, first: Int, last: Int) {
+  require first <= last and @may_conceal(foot, first, last)
+  claim any time in first..=last { @may_conceal(foot, time, time) }
+
+  prove every other in @strikes {
+    time = max(first, other.start)
+    if @may_conceal(foot, time, time) and time <= last {
+      any moment in first..=last { @may_conceal(foot, moment, moment) }
     }
   }
 }

@@ -11,7 +11,7 @@ spec fn Comparison.start_of(self, position: Size) -> Int { @strikes.get(position
 spec fn Comparison.starts(self, positions: [Size]) -> [Int] { positions.map(at => @start_of(at)) }
 
 spec fn Comparison.due_times(self, step: [Size]) -> [Int] {
-  step.map(at => @start_of(at) + @repeat - @from)
+  step.map(at => @when_due(@start_of(at)))
 }
 
 // How many of these strikes start before this time.
@@ -74,8 +74,13 @@ proof fn Comparison.clear_run_has_same_partners(
   require @cuts_no_run(foot, first, last) and not @is_in_reach_of_doubt(foot, first, last)
   claim @keeps_partner(sure, all, i)
 
-  spec (earliest, latest) =
-    (first + @repeat - @from - @window_ms, last + @repeat - @from + @window_ms)
+  spec (earliest, latest) = (@when_due(first) - @window_ms, @when_due(last) + @window_ms)
+  prove every strike in @strikes {
+    if first <= strike.start <= last {
+      @is_due_near(strike.start, first, last) and not @may_conceal(foot, strike.start, strike.start)
+    }
+  }
+
   @same_between(sure.step, all.step, first, last)
   @same_between(sure.others, all.others, earliest, latest)
   spec j = i - @count_before(sure.step, first) + @count_before(all.step, first)
@@ -109,8 +114,7 @@ proof fn Comparison.run_is_paired_alone(
     and 0 <= i < step.size
     and first <= @start_of(step[i]) <= last
 
-  spec (earliest, latest) =
-    (first + @repeat - @from - @window_ms, last + @repeat - @from + @window_ms)
+  spec (earliest, latest) = (@when_due(first) - @window_ms, @when_due(last) + @window_ms)
   spec (run, near) = (@between(step, first, last), @between(others, earliest, latest))
   claim @partner_among(step, others, i) == @partner_among(run, near, i - @count_before(step, first))
 
