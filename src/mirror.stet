@@ -85,7 +85,7 @@ fn Comparison.due_between(self, earliest: Int, latest: Int) -> Span {
   }
 }
 
-fn Comparison.is_in_step(self, strike: Strike) -> Bool { @from <= strike.start < @to }
+pub fn Comparison.is_in_step(self, strike: Strike) -> Bool { @from <= strike.start < @to }
 
 // Whether it's outside the step, and could be in the window of some strike of the step.
 fn Comparison.is_near_repeat(self, strike: Strike) -> Bool {
@@ -94,7 +94,7 @@ fn Comparison.is_near_repeat(self, strike: Strike) -> Bool {
 
 // A strike that's down in the first frame may have landed earlier, and one that has only just
 // landed when the recording ends may not have reached its peak.
-fn Comparison.is_sure(self, strike: Strike) -> Bool {
+pub fn Comparison.is_sure(self, strike: Strike) -> Bool {
   is_cut_short = strike.end is none and strike.start + @window_ms > @recorded_to
   strike.foot != :uncertain and strike.start > @recorded_from and not is_cut_short
 }

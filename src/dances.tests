@@ -1,0 +1,93 @@
+// Helpers that make dances for the tests of the search, and a slow, plain way to score them.
+import random
+import ./mat { Cell, Time }
+import ./mirror { Comparison }
+import ./strike { Foot, Strike }
+
+pub fn tap(start: Time, foot: Foot) -> Strike {
+  Strike { start, end: start + 2, foot, cell: Cell { column: 0, row: 0 }, peak: 100 }
+}
+
+// The step is from 100 to 200 ms, and the repeat is expected to follow it.
+pub fn comparing(strikes: [Strike]) -> Comparison {
+  Comparison {
+    strikes: strikes.sorted_by(strike => strike.start),
+    stuck: Set(),
+    recorded_from: 0,
+    recorded_to: 500,
+    from: 100,
+    to: 200,
+    repeat: 200,
+    window_ms: 4,
+    late_ms: 1,
+    weak_percent: 70,
+  }
+}
+
+// A step, and up to two rough repeats of it, before or after it and at various paces. Some strikes
+// are left out or uncertain, and the recording's ends may cut it close.
+pub fn rough_dance(seed: u32) -> Comparison {
+  var rng = random.new(seed)
+  (given, beat_ms) = ([0, 200, 200, 215][rng.below(4)], [1, 5, 10][rng.below(3)])
+  step = List.filled_by(rng.below(11), _ => {
+    tap(100 + beat_ms * rng.below(100 / beat_ms), [Foot.left, :right][rng.below(2)])
+  })
+
+  var strikes = copy step
+  for _ in 0..[0, 1, 1, 1, 2, 2][rng.below(6)] {
+    (repeat, percent) = (given - 12 + rng.below(25), [100, 88 + rng.below(25)][rng.below(2)])
+    for strike in step {
+      start = repeat + (strike.start - 100) * percent / 100 + [0, 0, 0, 0, -1, 2][rng.below(6)]
+      if start >= 0 and rng.below(10) > 0 { strikes.push(tap(start, strike.foot.mirrored())) }
+    }
+  }
+
+  for edit strike in strikes {
+    if rng.below(15) == 0 { strike.foot = :uncertain }
+    if rng.below(15) == 0 { strike.end = none }
+  }
+
+  starts = strikes.map(strike => strike.start)
+  Comparison {
+    ..comparing(strikes),
+    recorded_from: min(starts.min() else 0, min(given, 100)),
+    recorded_to: max(starts.max() else 0, max(given, 200)) + 2 + rng.below(3),
+    repeat: given,
+    window_ms: [2, 4, 4, 15][rng.below(4)],
+  }
+}
+
+pub fn counts(dance: Comparison, strike: Strike) -> Bool {
+  is_cut_short = strike.end is none and dance.recorded_to - strike.start < dance.window_ms
+  not (strike.foot == :uncertain or strike.start == dance.recorded_from or is_cut_short)
+}
+
+pub fn step_of(dance: Comparison) -> List<Strike> {
+  dance.strikes.filter(strike => dance.from <= strike.start < dance.to)
+}
+
+pub fn plain_due(dance: Comparison, strike: Strike, repeat: Int, per_mille: Int) -> Int {
+  exact = (strike.start - dance.from) * per_mille
+  repeat + exact / 1000 + if exact % 1000 >= 500 { 1 } else { 0 }
+}
+
+// The total score, and how many strikes are on time.
+pub fn plain_score(dance: Comparison, repeat: Int, per_mille: Int) -> (Int, Int) {
+  var total = 0, on_time = 0
+  for strike in dance.strikes {
+    if not (dance.from <= strike.start < dance.to and counts(dance, strike)) { continue }
+    due = plain_due(dance, strike, repeat, per_mille)
+    var distance = Int.max_value()
+    for other in dance.strikes {
+      is_outside = other.start < dance.from or other.start >= dance.to
+      if is_outside and other.foot != strike.foot and counts(dance, other) {
+        distance = min(distance, (other.start - due).abs())
+      }
+    }
+
+    total += max(dance.window_ms - distance, 0)
+    if distance <= dance.late_ms { on_time += 1 }
+  }
+
+  (total, on_time)
+}

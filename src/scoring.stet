@@ -1,0 +1,114 @@
+// Scores how well a step fits the recording, at each timing that its repeat could have.
+import ./mat { Time }
+import ./mirror { Comparison }
+import ./pace { Pace }
+import ./strike { Foot, Strike }
+
+// It scores repeats at the times from `first` to `last`. The comparison's own timing plays no part.
+pub type Scorer {
+  pub readonly comparison: Comparison,
+  pub readonly first: Time,
+  pub readonly last: Time,
+  pub readonly step: List<Strike>,  // The step's strikes that count, in order.
+  left: Landings,
+  right: Landings,
+}
+
+pub fn Scorer.new(comparison: Comparison, first: Time, last: Time) -> Scorer {
+  require first <= last
+
+  // At the slowest pace, the repeat takes twice as long as the step.
+  last_due = last + 2 * (comparison.to - comparison.from)
+  Scorer {
+    comparison,
+    first,
+    last,
+    step: comparison.strikes.filter(strike => {
+      comparison.is_in_step(strike) and comparison.is_sure(strike)
+    }),
+    left: Landings(comparison, :left, first, last_due),
+    right: Landings(comparison, :right, first, last_due),
+  }
+}
+
+// The total for each of the times, at this pace.
+//
+// Scoring every strike at every time would be too slow. But a strike's score is a straight line
+// between a few bends, so this adds up just the bends, and then draws the line through them.
+pub fn Scorer.totals(self, pace: Pace) -> List<Int> {
+  var bends = List.filled(@last - @first + 1, 0)
+  for strike in @step {
+    @repeats_of(strike).add_bends(edit bends, @due(strike, @first, pace))
+  }
+
+  var totals = List<Int>(), before = @total(@first - 2, pace), latest = @total(@first - 1, pace)
+  totals.reserve(bends.size)
+  for bend in bends {
+    total = 2 * latest - before + bend
+    totals.push(total)
+    before = latest
+    latest = total
+  }
+
+  totals
+}
+
+pub fn Scorer.on_time(self, repeat: Int, pace: Pace) -> Size {
+  @step.count(strike => {
+    distance = @repeats_of(strike).distance(@due(strike, repeat, pace))
+    distance is some(ms) and ms <= @comparison.late_ms
+  })
+}
+
+pub fn Scorer.due(self, strike: Strike, repeat: Int, pace: Pace) -> Int {
+  repeat + pace.stretch(strike.start - @comparison.from)
+}
+
+fn Scorer.total(self, repeat: Int, pace: Pace) -> Int {
+  @step.sum(strike => @repeats_of(strike).score(@due(strike, repeat, pace)))
+}
+
+fn Scorer.repeats_of(self, strike: Strike) -> read Landings {
+  if strike.foot == :left { @right } else { @left }
+}
+
+// One foot's strikes that count and are outside the step, as a strike that's due would find them.
+data Landings { starts: List<Time>, window_ms: Time, bends: List<Bend> }
+
+// How much more the score rises on reaching this time than it did a millisecond before.
+data Bend { time: Int, change: Int }
+
+// It has the bends from `first` to `last`.
+fn Landings.new(comparison: Comparison, foot: Foot, first: Int, last: Int) -> Landings {
+  strikes = comparison.strikes.filter(strike => {
+    strike.foot == foot and comparison.is_sure(strike) and not comparison.is_in_step(strike)
+  })
+
+  starts = strikes.map(strike => strike.start)
+  var landings = Landings { starts, window_ms: comparison.window_ms, bends: [] }
+  for time in first..last + 1 {
+    change = landings.score(time) - 2 * landings.score(time - 1) + landings.score(time - 2)
+    if change != 0 { landings.bends.push(Bend { time, change }) }
+  }
+
+  landings
+}
+
+// How far this time is from the nearest start, if there are any.
+fn Landings.distance(self, due: Int) -> Int? {
+  next = @starts.partition_point(start => start < due)
+  before = @starts.get(next - 1) else return @starts.first().map(after => after - due)
+  after = @starts.get(next) else return due - before
+  min(due - before, after - due)
+}
+
+fn Landings.score(self, due: Int) -> Int {
+  if @distance(due) is some(ms) { max(@window_ms - ms, 0) } else { 0 }
+}
+
+// Adds each bend to the sum for its time. The sums are a millisecond apart, from `first` on.
+fn Landings.add_bends(self, edit sums: [Int], first: Int) {
+  from = @bends.partition_point(bend => bend.time < first)
+  to = @bends.partition_point(bend => bend.time < first + sums.size)
+  for bend in @bends[from..to] { sums[bend.time - first] += bend.change }
+}
