@@ -1,0 +1,125 @@
+// Finds the time and the pace of a step's repeat, from a rough time.
+import ./mat { Time }
+import ./mirror { Comparison }
+import ./pace { Pace, same_pace }
+import ./scoring { Scorer }
+
+pub data Search {
+  rough: Comparison,  // Its `repeat` is the given time, and its `pace` plays no part.
+  reach_ms: Time,     // How far the repeat may be from the given time.
+  pace: Pace?,        // The only pace to try, if one was given.
+}
+
+pub data Timing { repeat: Time, pace: Pace }
+
+// The comparison at the best timing, and how many of all the step's strikes are on time in it.
+pub data Found { comparison: Comparison, on_time: Size, strike_count: Size }
+
+pub type Refusal =
+  | no_repeat(best: Timing, why: Misfit, first_uncertain: Time?)
+  | more_than_one(best: Timing, rival: Timing)
+
+pub type Misfit =
+  | few_on_time(on_time: Size, strike_count: Size)
+  | beyond_reach(given: Time, reach_ms: Time)
+  | extreme_pace
+
+const fastest_tried = Pace { per_mille: 900 }
+const slowest_tried = Pace { per_mille: 1100 }
+
+// With fewer strikes than this, some pace would fit by chance.
+const strikes_for_a_pace = 6
+
+data Scored { timing: Timing, total: Int }
+
+pub fn Search.find(self) -> Found {
+  require @rough.recorded_from <= @rough.repeat <= @rough.recorded_to
+
+  // Looking past the reach shows when what's within it is only the edge of a better fit.
+  first = max(@rough.repeat - 2 * @reach_ms, @rough.recorded_from)
+  last = min(@rough.repeat + 2 * @reach_ms, @rough.recorded_to)
+  scorer = Scorer(@rough, first, last)
+  paces = @paces(scorer.step.size)
+  Scored { timing: best, total } =
+    @best_where(scorer, paces, _ => true) else panic("the given time is always tried")
+
+  on_time = scorer.on_time(best.repeat, best.pace)
+  strike_count = @rough.strikes.count(strike => @rough.is_in_step(strike))
+  if @misfit(best, on_time, strike_count, paces.size) is some(why) {
+    fail Refusal.no_repeat(best, why, @first_uncertain())
+  }
+
+  opening = scorer.step[0]
+  due = scorer.due(opening, best.repeat, best.pace)
+  elsewhere = @best_where(scorer, paces, timing => {
+    (scorer.due(opening, timing.repeat, timing.pace) - due).abs() > @rough.window_ms
+  })
+
+  if elsewhere is some(rival) and 10 * rival.total >= 9 * total {
+    fail Refusal.more_than_one(best, rival.timing)
+  }
+
+  comparison = Comparison { ..@rough, repeat: best.repeat, pace: best.pace }
+  Found { comparison, on_time, strike_count }
+}
+
+// Why the best timing can't be taken for a repeat, if it can't.
+fn Search.misfit(
+  self,
+  best: Timing,
+  on_time: Size,
+  strike_count: Size,
+  pace_count: Size,
+) -> Misfit? {
+  if 2 * on_time <= strike_count { return :few_on_time(on_time, strike_count) }
+  if (best.repeat - @rough.repeat).abs() > @reach_ms {
+    return :beyond_reach(@rough.repeat, @reach_ms)
+  }
+
+  is_extreme = best.pace == fastest_tried or best.pace == slowest_tried
+  if pace_count > 1 and is_extreme { :extreme_pace } else { none }
+}
+
+// When the first uncertain strike lands, in the step or within its length after the given time.
+fn Search.first_uncertain(self) -> Time? {
+  Comparison { strikes, from, to, repeat, .. } = @rough
+  first = strikes.first_where(strike => {
+    strike.foot == :uncertain
+      and (@rough.is_in_step(strike) or 0 <= strike.start - repeat <= to - from)
+  })
+
+  first?.start
+}
+
+fn Search.paces(self, counting_strikes: Size) -> List<Pace> {
+  if @pace is some(given) { return [given] }
+  if counting_strikes < strikes_for_a_pace { return [same_pace] }
+  count = slowest_tried.per_mille - fastest_tried.per_mille + 1
+  List.filled_by(count, i => Pace { per_mille: fastest_tried.per_mille + i })
+}
+
+// The best of the timings that are wanted, if any is.
+fn Search.best_where(
+  self,
+  scorer: Scorer,
+  paces: [Pace],
+  is_wanted: pure fn(Timing) -> Bool,
+) -> Scored? {
+  var best: Scored? = none
+  for pace in paces {
+    for i, total in scorer.totals(pace) {
+      scored = Scored { timing: Timing { repeat: scorer.first + i, pace }, total }
+      if best is some(leader) and @rank(leader) <= @rank(scored) { continue }
+      if is_wanted(scored.timing) { best = scored }
+    }
+  }
+
+  best
+}
+
+// The least is the best.
+fn Search.rank(self, scored: Scored) -> (Int, Int, Int, Int, Int) {
+  Timing { repeat, pace } = scored.timing
+  off_pace = (pace.per_mille - same_pace.per_mille).abs()
+  (-scored.total, off_pace, pace.per_mille, (repeat - @rough.repeat).abs(), repeat)
+}

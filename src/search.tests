@@ -1,0 +1,155 @@
+import random
+import ./dances { comparing, counts, plain_due, plain_score, rough_dance, step_of, tap }
+import ./pace { PerMille }
+import ./strike { Strike }
+
+// The right foot dances the step, and the left dances the rest.
+fn searching(step: [Time], rest: [Time], reach_ms: Time = 10) -> Search {
+  strikes = step.map(time => tap(time, :right)) + rest.map(time => tap(time, :left))
+  Search { rough: comparing(strikes), reach_ms, pace: none }
+}
+
+fn Search.plus(self, strike: Strike) -> Search {
+  Search { ..self, rough: comparing(@rough.strikes + [strike]) }
+}
+
+fn Timing.words(self) -> Text { "{@repeat} at {@pace}" }
+
+fn Search.answer(self) -> Text {
+  found = @find() catch refusal {
+    return match refusal {
+      :no_repeat(best, :few_on_time(on_time, count), _) =>
+        "{best.words()}: only {on_time} of {count}"
+      :no_repeat(best, :beyond_reach(_, _), _) => "{best.words()}: too far"
+      :no_repeat(best, :extreme_pace, _) => "{best.words()}: extreme"
+      :more_than_one(best, rival) => "{best.words()}: or {rival.words()}"
+    }
+  }
+
+  Comparison { repeat, pace, .. } = found.comparison
+  "{repeat} at {pace}: {found.on_time} of {found.strike_count}"
+}
+
+test "the repeat may be as far as the reach, and a better fit beyond it is refused" {
+  expect searching([150], [260]).answer() == "210 at 100.0: 1 of 1"
+  expect searching([150], [240]).answer() == "190 at 100.0: 1 of 1"
+  expect searching([150], [261]).answer() == "211 at 100.0: too far"
+  expect searching([150], [230]).answer() == "180 at 100.0: too far"
+  expect searching([150], [250], reach_ms: 0).answer() == "200 at 100.0: 1 of 1"
+
+  // Nothing is tried beyond twice the reach.
+  expect searching([150], [272]).answer() == "220 at 100.0: only 0 of 1"
+}
+
+test "more than half of the step has to be on time, counting its doubtful strikes" {
+  search = searching([110, 130, 170], [210, 230])
+  expect search.answer() == "200 at 100.0: 2 of 3"
+  expect search.plus(tap(190, :uncertain)).answer() == "200 at 100.0: only 2 of 4"
+  expect searching([], [210]).answer() == "200 at 100.0: only 0 of 0"
+}
+
+test "paces are tried if six strikes count, and the first and last of them are refused" {
+  var search = searching([100, 200, 300, 500, 800, 1100], [])
+  search.rough = Comparison { ..search.rough, to: 2000, repeat: 2000, recorded_to: 4000 }
+  (per_mille, expected) = each(
+    (900, "2000 at 90.0: extreme"),
+    (901, "2000 at 90.1: 6 of 6"),
+    (1099, "2000 at 109.9: 6 of 6"),
+    (1100, "2000 at 110.0: extreme"),
+  )
+
+  for strike in copy search.rough.strikes {
+    search.rough.strikes.push(tap(plain_due(search.rough, strike, 2000, per_mille), :left))
+  }
+
+  expect search.answer() == expected
+
+  pace = Pace { per_mille: PerMille(per_mille) }
+  expect Search { ..search, pace }.answer() == "2000 at {pace}: 6 of 6"
+
+  search.rough.strikes[5].foot = :uncertain
+  expect search.answer() == "2000 at 100.0: only 1 of 6"
+}
+
+test "ties go to the time nearest the given one, and then to the earlier" {
+  expect searching([150], [247, 251]).answer() == "201 at 100.0: 1 of 1"
+  expect searching([150], [248, 252]).answer() == "198 at 100.0: 1 of 1"
+}
+
+test "before that, they go to the pace nearest 100, and then to the lower" {
+  // Five strikes are at the very start, so the pace only moves the sixth.
+  step: List<Time> = [100, 100, 100, 100, 100, 150]
+  expect searching(step, [200, 252]).answer() == "200 at 103.0: 6 of 6"
+  expect searching(step, [200, 248, 252]).answer() == "200 at 103.0: 6 of 6"
+
+  var search = searching([100, 100, 100, 100, 100, 1100], [2000, 2990, 3010])
+  search.rough = Comparison { ..search.rough, to: 2000, repeat: 2000, recorded_to: 4000 }
+  expect search.answer() == "2000 at 99.0: 6 of 6"
+}
+
+test "a rival is over a window from the best, and has at least 90% of its score" {
+  expect searching([150], [250, 254]).answer() == "200 at 100.0: 1 of 1"
+  expect searching([150], [250, 255]).answer() == "200 at 100.0: or 205 at 100.0"
+
+  // These score 20 and 18, and then 20 and 17. A rival may be beyond the reach.
+  step: List<Time> = [100, 120, 140, 160, 180]
+  exact: List<Time> = [200, 220, 240, 260, 280]
+  expect searching(step, exact + [209, 229, 249, 269, 291], reach_ms: 5).answer()
+    == "200 at 100.0: or 209 at 100.0"
+  expect searching(step, exact + [209, 229, 249, 269, 292], reach_ms: 5).answer()
+    == "200 at 100.0: 5 of 5"
+}
+
+test "the first uncertain strike is in the step, or within its length after the given time" {
+  start: Time = each(99, 100, 199, 200, 299, 300, 400, 401)
+  var search = searching([150], []).plus(tap(start, :uncertain))
+  search.rough.repeat = 300
+  expect search.first_uncertain() == if start is 100 | 199 | 300 | 400 { start } else { none }
+  expect search.plus(tap(120, :uncertain)).first_uncertain() == if start == 100 { 100 } else { 120 }
+}
+
+// ## A slow model, from the rules
+
+fn Search.plain_answer(self) -> Text {
+  (dance, given) = (@rough, @rough.repeat)
+  counting = step_of(dance).filter(strike => counts(dance, strike))
+  var paces: List<Int> = [@pace?.per_mille else 1000]
+  if @pace is none and counting.size >= 6 {
+    for off in 1..=100 { paces.extend([1000 - off, 1000 + off]) }
+  }
+
+  var times: List<Int> = [given]
+  for off in 1..=2 * @reach_ms { times.extend([given - off, given + off]) }
+  times.retain(time => dance.recorded_from <= time <= dance.recorded_to)
+
+  // They're listed in the order that ties go, and the sort keeps that.
+  var tried =
+    paces.flat_map(pace => times.map(time => (time, pace, plain_score(dance, time, pace))))
+  tried.sort_by(((_, _, (total, _))) => -total)
+  (time, pace, (total, on_time)) = tried[0]
+  (best, count) = ("{time} at {pace / 10}.{pace % 10}", step_of(dance).size)
+  if on_time <= count / 2 { return "{best}: only {on_time} of {count}" }
+  if time < given - @reach_ms or time > given + @reach_ms { return "{best}: too far" }
+  if paces.size > 1 and pace is 900 | 1100 { return "{best}: extreme" }
+  for (other_time, other_pace, (other_total, _)) in tried {
+    gap = plain_due(dance, counting[0], other_time, other_pace)
+      - plain_due(dance, counting[0], time, pace)
+    if 100 * other_total >= 90 * total and gap.abs() > dance.window_ms {
+      return "{best}: or {other_time} at {other_pace / 10}.{other_pace % 10}"
+    }
+  }
+
+  "{best}: {on_time} of {count}"
+}
+
+test "the answer is that of trying every timing" (seed: u32) {
+  var rng = random.new(~seed)
+  pace = Pace { per_mille: [900, 1000, 850 + rng.below(300)][rng.below(3)] }
+  search = Search {
+    rough: rough_dance(seed),
+    reach_ms: rng.below(16),
+    pace: if rng.below(4) == 0 { pace } else { none },
+  }
+
+  expect search.answer() == search.plain_answer()
+}
