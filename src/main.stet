@@ -10,6 +10,7 @@ import ./pace { Pace, same_pace }
 import ./passage
 import ./recording { Flaw, Mark, NotRecorded, Recording, heel_to_toe_mm }
 import ./report
+import ./search { Refusal, Search }
 import ./stuck
 import ./tracing
 
@@ -39,6 +40,8 @@ data Compare {
   to: Seconds,                 // a moment after its last strike
   repeat: Seconds?,            // the moment of the repeat that matches --from, if it isn't --to
   pace: Pace?,                 // how much of the step's time the repeat takes, if it isn't 100
+  find: Bool,                  // search for the repeat's time, and for its pace unless that's given
+  search_ms: Reach?,           // how far off the given time may be, if it isn't half of the step
   late_ms: Time = 30,          // a strike is late if it's more than this behind
   weak_percent: Percent = 70,  // it's weak if it has less than this much of the step's force
   window_ms: Time = 150,       // it's missing if it isn't within this of when it's due
@@ -46,7 +49,11 @@ data Compare {
   where from.time < to.time, "--from has to be before --to",
     ((repeat else to).time - from.time).abs() >= to.time - from.time,
     "the repeat overlaps the step",
-    late_ms < window_ms, "--late-ms has to be less than --window-ms"
+    late_ms < window_ms, "--late-ms has to be less than --window-ms",
+    find or search_ms is none, "--search-ms needs --find",
+    not find or to.time - from.time <= 60_000, "--find can't take a step that's over 60 s"
+
+type Reach = Int where 0 <= it <= 30_000
 
 data Extract {
   from: Seconds,
@@ -92,7 +99,7 @@ fn compare(recording: Recording, options: Compare) -> Text {
   for time in [from, to, repeat] { recording.check_has(time) }
   hint = if recording.marks.any(mark => mark.time < to) { "" } else { no_mark_hint }
   strikes = tracing.strikes_of(recording)
-  report.findings(Comparison {
+  given = Comparison {
     stuck: stuck.among(strikes, recording),
     strikes,
     recorded_from: recording.start(),
@@ -104,7 +111,12 @@ fn compare(recording: Recording, options: Compare) -> Text {
     window_ms: options.window_ms,
     late_ms: options.late_ms,
     weak_percent: options.weak_percent,
-  }) + hint
+  }
+
+  if not options.find { return report.findings(given) + hint }
+  reach_ms = options.search_ms else (to - from) / 2
+  found = Search { rough: given, reach_ms, pace: options.pace }.find()
+  report.timing(found) + report.findings(found.comparison) + hint
 }
 
 fn extract(recording: Recording, options: Extract) -> Text {
@@ -143,6 +155,7 @@ fn main() -> u8 {
       io.Error(error) => "{error}"
       NotRecorded(reason) => "{reason}"
       NoMark(reason) => "{reason}"
+      Refusal(refusal) => report.refusal(refusal)
       Flaw(flaw) => flaw.message
       file_format.Unreadable(reason) => "can't read the recording: {reason}"
     }

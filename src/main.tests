@@ -325,7 +325,17 @@ test "a cell that's pressed throughout adds no fault, and hides none unless it's
   columns = List.filled_by(24, _ => places[rng.below(places.size)])
   forces: List<Str> = List.filled_by(24, _ => [".", "a", "#", "#"][rng.below(4)])
   (from, to) = (Seconds { time: 5 }, Seconds { time: 205 })
-  options = Compare { from, to, repeat: none, pace: none, late_ms: 10, window_ms: 25 }
+  options = Compare {
+    from,
+    to,
+    repeat: none,
+    pace: none,
+    find: false,
+    search_ms: none,
+    late_ms: 10,
+    window_ms: 25,
+  }
+
   real = compare(tapping(columns, forces, "."), options)
   seen = compare(tapping(columns, forces, "b"), options)
   if not places.has(1) { expect seen == real }
@@ -446,6 +456,122 @@ test "--pace stretches the due times" with scenarios {
   })
 }
 
+test "--find gives the best timing, even if it overlaps the step" with scenarios {
+  dance = brisk([15, 36, 56, 80, 98, 103], [10, 24, 42, 47, 71, 95, 112], weak: [103])
+  with_recording(dance, () => {
+    expect compare_brisk("--from 0.002 --to 0.062 --find") == printed([
+      "repeat at 0.058, pace 100.0%, 5 of 7 on time",
+      " step  foot     due  foot   in the repeat",
+      "0.010  right  0.066  left   missing",
+      "0.036  left   0.092  right  late by 3 ms",
+      "0.047  right  0.103  left   weak, at 40% of the force",
+      "7 strikes in the step: 1 missing, 1 late, 1 weak, 0 uncertain",
+    ])
+  })
+}
+
+test "it finds the pace too, unless that's given" with scenarios {
+  with_recording(brisk([9, 30, 54, 64, 79, 101, 105], [4, 18, 36, 43, 69, 92, 117]), () => {
+    expect compare_brisk("--from 0.002 --to 0.058 --find") == printed([
+      "repeat at 0.062, pace 105.4%, 6 of 7 on time",
+      " step  foot     due  foot  in the repeat",
+      "0.036  right  0.098  left  late by 3 ms",
+      "7 strikes in the step: 0 missing, 1 late, 0 weak, 0 uncertain",
+    ])
+    expect compare_brisk("--from 0.002 --to 0.058 --find --pace 100").stdout
+      .starts_with("repeat at 0.064, pace 100.0%, 4 of 7 on time\n")
+  })
+}
+
+test "or the step has under six strikes" with scenarios {
+  with_recording(brisk([9, 30, 64, 78, 117], [4, 18, 54, 69, 91]), () => {
+    expect compare_brisk("--from 0.002 --to 0.058 --find") == printed([
+      "repeat at 0.062, pace 100.0%, 4 of 5 on time",
+      " step  foot     due  foot  in the repeat",
+      "0.054  right  0.114  left  late by 3 ms",
+      "5 strikes in the step: 0 missing, 1 late, 0 weak, 0 uncertain",
+    ])
+  })
+}
+
+test "an even rhythm fits more than once, until the search is narrowed" with scenarios {
+  with_recording(brisk([14, 26, 50, 62, 74, 86], [10, 22, 54, 66, 79, 90]), () => {
+    expect compare_brisk("--from 0.008 --to 0.032 --repeat 0.052 --find") == refused(
+      "more than one repeat fits: at 0.048 s and pace 100.0%, and at 0.060 s and pace 100.0%. "
+        + "Narrow the search with --repeat and --search-ms"
+    )
+    expect compare_brisk("--from 0.008 --to 0.032 --repeat 0.050 --find --search-ms 3") == printed([
+      "repeat at 0.048, pace 100.0%, 4 of 4 on time",
+      "4 strikes in the step: 0 missing, 0 late, 0 weak, 0 uncertain",
+    ])
+  })
+}
+
+test "there's no repeat if half of the step is uncertain, and the error shows where to mark"
+    with scenarios {
+  with_recording(brisk([9, 30, 54, 64, 78, 96], [4, 18, 36, 69, 90, 114]), () => {
+    expect compare_brisk("--from 0.002 --to 0.058 --find", marked_at: "0.025") == refused(
+      "no repeat was found: the best fit, at 0.062 s and pace 100.0%, has only 3 of 6 on time. "
+        + "The first uncertain strike lands at 0.004 s"
+    )
+  })
+}
+
+test "nor if it's beyond the reach, which is half of the step, rounded down" with scenarios {
+  with_recording(brisk([9, 30, 54, 68], [4, 18, 59, 80]), () => {
+    too_far = "no repeat was found: the best fit, at 0.052 s and pace 100.0%, is over 16 ms from"
+    expect compare_brisk("--from 0.002 --to 0.034 --find") == refused("{too_far} 0.034 s")
+    expect compare_brisk("--from 0.002 --to 0.035 --find") == refused("{too_far} 0.035 s")
+    expect compare_brisk("--from 0.002 --to 0.036 --find").exit_code == 0
+    expect compare_brisk("--from 0.002 --to 0.034 --find --search-ms 30000").exit_code == 0
+  })
+}
+
+test "nor if its pace is the last that was tried" with scenarios {
+  step = [0, 200, 300, 500, 800, 900].map(ms => Tap { start: 1000 + ms, column: 8 })
+  repeat = [0, 222, 333, 555, 888, 999].map(ms => Tap { start: 2000 + ms, column: 0 })
+  with_recording(sketch.tapped(step + repeat, 4000), () => {
+    mark_toes("0", 0, 8)
+    expect run_command("compare in --from 1 --to 2 --find") == refused(
+      "no repeat was found: the best fit, at 2.003 s and pace 110.0%, "
+        + "is at the limit of the paces that were tried"
+    )
+    expect run_command("compare in --from 1 --to 2 --find --pace 111").exit_code == 0
+  })
+}
+
+test "a found timing gives the same findings as it does by hand" (seed: u32) {
+  var rng = random.new(seed), taps = List<Tap>()
+  (repeat, percent) = (2000 + rng.below(300), 93 + rng.below(15))
+  for beat in 0..10 {
+    (ms, column) = (90 * beat + rng.below(30), [0, 0, 0, 0, 8, 8, 8, 8, 4][rng.below(9)])
+    start = repeat + ms * percent / 100 + [0, 0, 0, 0, 0, 35][rng.below(6)]
+    taps.push(Tap { start: 1000 + ms, column })
+    taps.push(Tap {
+      start,
+      column: 8 - column,
+      pressure: u16([100, 100, 100, 50, 0][rng.below(5)]),
+    })
+  }
+
+  var recording = sketch.tapped(taps, 4000)
+  (left, right) = (Cell { column: 0, row: 0 }, Cell { column: 8, row: 0 })
+  recording.set_marks(List.filled_by(400, i => Mark { time: 10 * i, left, right, span_mm: 80 }))
+  (from, to) = (Seconds { time: 1000 }, Seconds { time: 1950 })
+  rough = Compare { from, to, repeat: none, pace: none, find: true, search_ms: none }
+  output = compare(recording, rough) catch Refusal(_) { return }
+  (heading, some(findings)) = output.cut('\n') else panic("no findings")
+  words = heading.replace(",", "").replace("%", "").words().map(word => "{word}")
+  by_hand = Compare {
+    ..rough,
+    repeat: Seconds.read(words[2]),
+    pace: Pace.read(words[4]),
+    find: false,
+  }
+
+  expect compare(recording, by_hand) == findings
+}
+
 table Mistake    | arguments: Str                             | message: Str {
   backward       | "--from 2 --to 2"                          | "--from has to be before --to"
   overlap_after  | "--from 1 --to 2 --repeat 1.999"           | "the repeat overlaps the step"
@@ -454,6 +580,10 @@ table Mistake    | arguments: Str                             | message: Str {
   too_fast       | "--from 1 --to 2 --pace 49.9"              | "from 50 to 200"
   too_slow       | "--from 1 --to 2 --pace 200.1"             | "from 50 to 200"
   too_exact      | "--from 1 --to 2 --pace 100.25"            | "one decimal at most"
+  overlap_rough  | "--from 1 --to 2 --repeat 1.9 --find"      | "the repeat overlaps the step"
+  idle_reach     | "--from 1 --to 2 --search-ms 0"            | "--search-ms needs --find"
+  long_reach     | "--from 1 --to 2 --find --search-ms 30001" | "--search-ms"
+  long_step      | "--from 1 --to 61.001 --find"              | "over 60 s"
   never_late     | "--from 1 --to 2 --late-ms 150"            | "--late-ms has to be less than"
 }
 

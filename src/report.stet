@@ -4,6 +4,7 @@ import ./contacts { Floor }
 import ./mat { Cell, Time, seconds }
 import ./mirror { Comparison, Finding }
 import ./recording { Frame, Recording }
+import ./search { Found, Refusal, Timing }
 import ./strike { Strike }
 
 pub fn summary(recording: Recording) -> Text {
@@ -88,6 +89,33 @@ pub fn strike_list(strikes: [Strike]) -> Text {
 
   unicode.format_table(lines, [:right, :right, :left, :left, :right])
 }
+
+pub fn timing(found: Found) -> Text {
+  Comparison { repeat, pace, .. } = found.comparison
+  counts = "{found.on_time.with_commas()} of {found.strike_count.with_commas()}"
+  "repeat at {seconds(repeat)}, pace {pace}%, {counts} on time\n"
+}
+
+pub fn refusal(refused: Refusal) -> Text {
+  match refused {
+    :no_repeat(best, why, first_uncertain) => {
+      reason = match why {
+        :few_on_time(on_time, strike_count) =>
+          "has only {on_time.with_commas()} of {strike_count.with_commas()} on time"
+        :beyond_reach(given, reach_ms) => "is over {reach_ms} ms from {seconds(given)} s"
+        :extreme_pace => "is at the limit of the paces that were tried"
+      }
+
+      hint = first_uncertain.map(time => ". The first uncertain strike lands at {seconds(time)} s")
+      "no repeat was found: the best fit, {describe_timing(best)}, {reason}" + (hint else "")
+    }
+    :more_than_one(best, rival) =>
+      "more than one repeat fits: {describe_timing(best)}, and {describe_timing(rival)}. "
+        + "Narrow the search with --repeat and --search-ms"
+  }
+}
+
+fn describe_timing(fit: Timing) -> Text { "at {seconds(fit.repeat)} s and pace {fit.pace}%" }
 
 // Lists the strikes that are missing, late, weak or uncertain, and counts each kind.
 pub fn findings(comparison: Comparison) -> Text {
