@@ -17,10 +17,11 @@ in seconds, and a cell is `COLUMN,ROW`.
     out/steps index reel.mat                 # adds the strikes to the file
     out/steps strikes reel.mat
     out/steps extract reel.mat --from 0.9 --to 4 --out step.mat
-    out/steps compare reel.mat --from 1 --to 4
+    out/steps compare reel.mat --from 1 --to 3.9 --find
 
 The last prints:
 
+    repeat at 4.000, pace 100.0%, 10 of 12 on time
      step  foot     due  foot   in the repeat
     1.220  right  4.220  left   missing
     2.220  left   5.220  right  late by 60 ms
@@ -40,8 +41,20 @@ The last prints:
 - **An old index stays until it's renewed,** and one from an earlier version may name the wrong foot
   when the feet touch, or have too low a peak. Run `steps index` again. Extract an old passage again
   too, since its opening mark may be wrong.
-- **Put `--from` in the pause before the step's first strike.** The repeat is timed from `--to`, or
-  from `--repeat` if it begins at another moment. `--pace 105` says that it takes 5% longer.
+- **Put `--from` in the pause before the step's first strike,** and `--to` in the pause after its last.
+  A strike of the repeat that lands before `--to` is taken for part of the step.
+- **`--find` only needs a rough time for the repeat.** That's `--to`, or `--repeat` if it begins at
+  another moment. It may be off by half of the step's length, or by `--search-ms`. The step can be up
+  to 60 s long. Without `--find`, the time has to be exact, and so does any change of pace: `--pace 105`
+  says that the repeat takes 5% longer than the step.
+- **It allows for one steady pace only,** between 90% and 110% of the step's time, and only if six of
+  the step's strikes were clearly seen. So a dancer who speeds up or slows down within the repeat can
+  be told of faults for that, and one who is steadily slow, or behind throughout, isn't called late.
+  `--pace 100` holds a dancer to the music.
+- **It refuses to guess.** It says "no repeat" if half of the step or more isn't on time in the best
+  fit, or if that fit is too far off or at 90% or 110%. If it names an uncertain strike too, add a mark
+  there. It says "more than one" if another fit is nearly as good, as in an even rhythm. Then give the
+  right one's time as `--repeat`, with a small `--search-ms`.
 - A strike is late if it's more than 30 ms behind, weak if it has under 70% of the force, and missing
   if it isn't within 150 ms. `steps compare --help` has the options that change these. The
   finding is "uncertain" in place of any of those if a strike that wasn't clearly seen could be the

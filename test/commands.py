@@ -31,6 +31,9 @@ assert findings == [
     "12 strikes in the step: 1 missing, 1 late, 1 weak, 0 uncertain",
 ], findings
 
+found = steps("compare", "reel.mat", "--from", "1", "--to", "3.9", "--find")
+assert found == ["repeat at 4.000, pace 100.0%, 10 of 12 on time"] + findings, found
+
 # The passage starts between two frames, while a foot is down, and after the only mark.
 steps("extract", "reel.mat", "--from", "0.955", "--to", "7.2", "--out", "passage.mat")
 before = [pressures for time, _, pressures in frames if time <= 955][-1]
