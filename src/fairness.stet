@@ -48,14 +48,16 @@ spec fn Comparison.may_use(self, finding: Finding, position: Int) -> Bool {
   }
 }
 
+spec fn Comparison.when_due(self, time: Int) -> Int { @due_with(time, @repeat, @pace) }
+
 // The repeat's time plus (time - from) × pace, to the nearest millisecond, halves up.
-spec fn Comparison.when_due(self, time: Int) -> Int {
-  thousandths = 1000 * @repeat + (time - @from) * @pace.per_mille
-  thousandths.floor_div(1000) + if thousandths.floor_mod(1000) >= 500 { 1 } else { 0 }
+pub spec fn Comparison.due_with(self, time: Int, repeat: Int, pace: Pace) -> Int {
+  thousandths = (time - @from) * pace.per_mille
+  repeat + thousandths.floor_div(1000) + if thousandths.floor_mod(1000) >= 500 { 1 } else { 0 }
 }
 
 // Its foot is known, and neither end of the recording cut it short.
-spec fn Comparison.is_trusted(self, strike: Strike) -> Bool {
+pub spec fn Comparison.is_trusted(self, strike: Strike) -> Bool {
   strike.foot != :uncertain
     and @recorded_from < strike.start
     and (strike.end is not none or strike.start + @window_ms <= @recorded_to)

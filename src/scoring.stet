@@ -1,4 +1,7 @@
 // Scores how well a step fits the recording, at each timing that its repeat could have.
+
+part merit, proofs/scoring
+
 import ./mat { Time }
 import ./mirror { Comparison }
 import ./pace { Pace }
@@ -13,9 +16,14 @@ pub type Scorer {
   left: Landings,
   right: Landings,
 }
+  claim @first <= @last and @step == counting_step(@comparison)
+  claim @left.are_of(@comparison, :left, @first, @last + 2 * (@comparison.to - @comparison.from))
+  claim @right.are_of(@comparison, :right, @first, @last + 2 * (@comparison.to - @comparison.from))
 
 pub fn Scorer.new(comparison: Comparison, first: Time, last: Time) -> Scorer {
   require first <= last
+  proved require comparison.is_sorted()
+  claim identical(result.comparison, comparison) and result.first == first and result.last == last
 
   // At the slowest pace, the repeat takes twice as long as the step.
   last_due = last + 2 * (comparison.to - comparison.from)
@@ -23,12 +31,16 @@ pub fn Scorer.new(comparison: Comparison, first: Time, last: Time) -> Scorer {
     comparison,
     first,
     last,
-    step: comparison.strikes.filter(strike => {
-      comparison.is_in_step(strike) and comparison.is_sure(strike)
-    }),
+    step: sure_strikes(comparison).filter(strike => comparison.is_in_step(strike)),
     left: Landings(comparison, :left, first, last_due),
     right: Landings(comparison, :right, first, last_due),
   }
+}
+
+fn sure_strikes(comparison: Comparison) -> List<Strike> {
+  claim result == counting(comparison)
+
+  comparison.strikes.filter(strike => comparison.is_sure(strike))
 }
 
 // The total for each of the times, at this pace.
@@ -36,14 +48,24 @@ pub fn Scorer.new(comparison: Comparison, first: Time, last: Time) -> Scorer {
 // Scoring every strike at every time would be too slow. But a strike's score is a straight line
 // between a few bends, so this adds up just the bends, and then draws the line through them.
 pub fn Scorer.totals(self, pace: Pace) -> List<Int> {
+  claim result.size == @last - @first + 1
+  claim every i, total in result { total == total_score(@comparison, @first + i, pace) }
+
   var bends = List.filled(@last - @first + 1, 0)
-  for strike in @step {
+  for at, strike in @step {
+    invariant every i, bend in bends { bend == @bend_of(@step[..at], @first + i, pace) }
+
     @repeats_of(strike).add_bends(edit bends, @due(strike, @first, pace))
   }
 
   var totals = List<Int>(), before = @total(@first - 2, pace), latest = @total(@first - 1, pace)
   totals.reserve(bends.size)
-  for bend in bends {
+  for at, bend in bends {
+    invariant totals.size == at
+    invariant before == total_score(@comparison, @first + at - 2, pace)
+    invariant latest == total_score(@comparison, @first + at - 1, pace)
+    invariant every i, total in totals { total == total_score(@comparison, @first + i, pace) }
+
     total = 2 * latest - before + bend
     totals.push(total)
     before = latest
@@ -54,6 +76,8 @@ pub fn Scorer.totals(self, pace: Pace) -> List<Int> {
 }
 
 pub fn Scorer.on_time(self, repeat: Int, pace: Pace) -> Size {
+  claim result == on_time_count(@comparison, repeat, pace)
+
   @step.count(strike => {
     distance = @repeats_of(strike).distance(@due(strike, repeat, pace))
     distance is some(ms) and ms <= @comparison.late_ms
@@ -61,10 +85,14 @@ pub fn Scorer.on_time(self, repeat: Int, pace: Pace) -> Size {
 }
 
 pub fn Scorer.due(self, strike: Strike, repeat: Int, pace: Pace) -> Int {
+  claim result == @comparison.due_with(strike.start, repeat, pace)
+
   repeat + pace.stretch(strike.start - @comparison.from)
 }
 
 fn Scorer.total(self, repeat: Int, pace: Pace) -> Int {
+  claim result == total_score(@comparison, repeat, pace)
+
   @step.sum(strike => @repeats_of(strike).score(@due(strike, repeat, pace)))
 }
 
@@ -80,13 +108,17 @@ data Bend { time: Int, change: Int }
 
 // It has the bends from `first` to `last`.
 fn Landings.new(comparison: Comparison, foot: Foot, first: Int, last: Int) -> Landings {
-  strikes = comparison.strikes.filter(strike => {
-    strike.foot == foot and comparison.is_sure(strike) and not comparison.is_in_step(strike)
-  })
+  proved require comparison.is_sorted()
+  claim result.are_of(comparison, foot, first, last)
+
+  strikes = sure_strikes(comparison)
+    .filter(strike => { strike.foot == foot and not comparison.is_in_step(strike) })
 
   starts = strikes.map(strike => strike.start)
   var landings = Landings { starts, window_ms: comparison.window_ms, bends: [] }
   for time in first..last + 1 {
+    invariant landings.are_of(comparison, foot, first, time - 1)
+
     change = landings.score(time) - 2 * landings.score(time - 1) + landings.score(time - 2)
     if change != 0 { landings.bends.push(Bend { time, change }) }
   }
@@ -96,6 +128,12 @@ fn Landings.new(comparison: Comparison, foot: Foot, first: Int, last: Int) -> La
 
 // How far this time is from the nearest start, if there are any.
 fn Landings.distance(self, due: Int) -> Int? {
+  proved require @starts.is_sorted()
+  claim every start in @starts { result is some(ms) and ms <= (start - due).abs() }
+  claim if result is some(ms) {
+    any start in @starts { ms == (start - due).abs() }
+  }
+
   next = @starts.partition_point(start => start < due)
   before = @starts.get(next - 1) else return @starts.first().map(after => after - due)
   after = @starts.get(next) else return due - before
@@ -103,12 +141,25 @@ fn Landings.distance(self, due: Int) -> Int? {
 }
 
 fn Landings.score(self, due: Int) -> Int {
+  proved require @starts.is_sorted()
+  claim result == @score_at(due)
+
   if @distance(due) is some(ms) { max(@window_ms - ms, 0) } else { 0 }
 }
 
 // Adds each bend to the sum for its time. The sums are a millisecond apart, from `first` on.
 fn Landings.add_bends(self, edit sums: [Int], first: Int) {
+  proved require any last: Int { first + sums.size - 1 <= last and @has_bends(first, last) }
+  claim every i, sum in sums { sum == (old sums)[i] + @bend_at(first + i) }
+
   from = @bends.partition_point(bend => bend.time < first)
   to = @bends.partition_point(bend => bend.time < first + sums.size)
-  for bend in @bends[from..to] { sums[bend.time - first] += bend.change }
+  for at in from..to {
+    invariant every i, sum in sums {
+      is_added = at >= to or first + i < @bends[at].time
+      sum == (old sums)[i] + if is_added { @bend_at(first + i) } else { 0 }
+    }
+
+    sums[@bends[at].time - first] += @bends[at].change
+  }
 }

@@ -34,6 +34,7 @@ data Scored { timing: Timing, total: Int }
 
 pub fn Search.find(self) -> Found {
   require @rough.recorded_from <= @rough.repeat <= @rough.recorded_to
+  proved require @rough.is_sorted()
 
   // Looking past the reach shows when what's within it is only the edge of a better fit.
   first = max(@rough.repeat - 2 * @reach_ms, @rough.recorded_from)

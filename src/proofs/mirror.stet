@@ -79,7 +79,7 @@ spec fn Comparison.has_in_order(self, positions: [Size]) -> Bool {
     and (every j in 0..positions.size, i in 0..j { positions[i] < positions[j] })
 }
 
-spec fn Comparison.is_sorted(self) -> Bool {
+pub spec fn Comparison.is_sorted(self) -> Bool {
   every j in 0..@strikes.size, i in 0..j { @strikes[i].start <= @strikes[j].start }
 }
 

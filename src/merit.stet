@@ -1,0 +1,65 @@
+// What a timing is worth. This is written from the rules, and shares no helper with the code.
+part of scoring
+
+pub spec fn total_score(dance: Comparison, repeat: Int, pace: Pace) -> Int {
+  counting_step(dance).sum(strike => {
+    score_among(
+      other_foot(dance, strike),
+      dance.window_ms,
+      dance.due_with(strike.start, repeat, pace),
+    )
+  })
+}
+
+pub spec fn on_time_count(dance: Comparison, repeat: Int, pace: Pace) -> Int {
+  counting_step(dance).count(strike => {
+    has_within(other_foot(dance, strike), dance.late_ms, dance.due_with(strike.start, repeat, pace))
+  })
+}
+
+// The strikes that aren't doubtful.
+pub spec fn counting(dance: Comparison) -> [Strike] {
+  dance.strikes.filter(strike => dance.is_trusted(strike))
+}
+
+pub spec fn counting_step(dance: Comparison) -> [Strike] {
+  counting(dance).filter(strike => dance.from <= strike.start < dance.to)
+}
+
+// The starts of the counting strikes that are on the other foot from this one, outside the step.
+spec fn other_foot(dance: Comparison, strike: Strike) -> [Time] {
+  counting_starts(dance, if strike.foot == :left { :right } else { :left })
+}
+
+spec fn counting_starts(dance: Comparison, foot: Foot) -> [Time] {
+  counting(dance)
+    .filter(other => other.foot == foot and not (dance.from <= other.start < dance.to))
+    .map(other => other.start)
+}
+
+// The window less the distance to the nearest start, or 0 if that's negative.
+spec fn score_among(starts: [Time], window_ms: Int, due: Int) -> Int {
+  claim result >= 0 and every start in starts { result >= window_ms - (start - due).abs() }
+  claim result == 0 or any start in starts { result == window_ms - (start - due).abs() }
+
+  last = starts.last() else return 0
+  max(score_among(starts[..starts.size - 1], window_ms, due), window_ms - (last - due).abs())
+}
+
+spec fn has_within(starts: [Time], reach_ms: Int, due: Int) -> Bool {
+  any start in starts { (start - due).abs() <= reach_ms }
+}
+
+// Doubtful strikes can be added, moved or taken away, in the step or anywhere else, and no score
+// changes.
+pub proof fn doubtful_strikes_score_nothing(a: Comparison, b: Comparison, repeat: Int, pace: Pace) {
+  require a.from == b.from, a.to == b.to, a.window_ms == b.window_ms, a.late_ms == b.late_ms
+  require counting(a) == counting(b)
+
+  claim total_score(a, repeat, pace) == total_score(b, repeat, pace)
+  claim on_time_count(a, repeat, pace) == on_time_count(b, repeat, pace)
+
+  prove counting_step(a) == counting_step(b)
+  prove counting_starts(a, :left) == counting_starts(b, :left)
+  prove counting_starts(a, :right) == counting_starts(b, :right)
+}
