@@ -136,10 +136,22 @@ to the nearest millisecond, halves up. Gaps in the step are measured between due
 - Pairing a list of due times with a list of landings makes as many pairs as there can be, and then
   has the least total offset.
 
+**Finding the repeat.** A *timing* is a repeat's time and a pace. [NOTES.md](NOTES.md) says which are
+tried, how they're scored and when they're refused.
+- With `--find`, findings are only listed if the search succeeded, and are from the comparison that it
+  gave. That differs from the one that it was given in nothing but the timing.
+- That timing is the best of all that are to be tried, with ties broken as the rules say, and it's never
+  one that should be refused. The count of strikes that are on time in it is right.
+- A refusal names the best timing, and its reason is true. "More than one" names a real rival, and is
+  only said when "no repeat" doesn't apply.
+- A doubtful strike, in the step or anywhere else, changes no score and is never on time.
+
 ## What's only tested
 - That a fault stands whichever feet made the uncertain strikes, and whatever was hidden in them or
   left out of the recording. That a doubt within reach of a strike's run leaves its finding alone
   unless it could change it. Both are tried on small dances, of which every strike is known.
+- That a found timing prints the same findings as that `--repeat` and `--pace` by hand. Which uncertain
+  strike a refusal names, and that the rival that it names is the best of them.
 - Which strike is a stuck contact's, which the proofs about comparing take as given.
 - That the findings are that best pairing, beyond what's said above.
 - Which foot the explanations give a contact, on worked cases and simulated dancers. No real mat has
@@ -154,4 +166,6 @@ to the nearest millisecond, halves up. Gaps in the step are measured between due
 
 A recording is held in memory. An hour at 100 frames a second is about 40 MB, and indexing it takes
 half a second and 170 MB, with 8 MB more for each stuck cell. Comparing takes a few seconds more if a
-step has thousands of faults and some uncertain strikes, with no pause as long as two windows.
+step has thousands of faults and some uncertain strikes, with no pause as long as two windows. Finding
+the repeat of a 60 s step of 400 strikes takes half a second, and that grows with the square of the
+strikes.

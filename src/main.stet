@@ -95,6 +95,11 @@ fn show_frame(recording: Recording, at: Seconds) -> Text {
 }
 
 fn compare(recording: Recording, options: Compare) -> Text {
+  // With --find, no findings are listed unless the search succeeded, and then only its own.
+  claim before report.findings(listed) {
+    not options.find or (last Search.find returned found and identical(listed, found.comparison))
+  }
+
   (from, to, repeat) = (options.from.time, options.to.time, (options.repeat else options.to).time)
   for time in [from, to, repeat] { recording.check_has(time) }
   hint = if recording.marks.any(mark => mark.time < to) { "" } else { no_mark_hint }

@@ -1,8 +1,11 @@
 // Finds the time and the pace of a step's repeat, from a rough time.
+
+part choice, proofs/search
+
 import ./mat { Time }
 import ./mirror { Comparison }
 import ./pace { Pace, same_pace }
-import ./scoring { Scorer }
+import ./scoring { Scorer, counting_step, on_time_count, total_score }
 
 pub data Search {
   rough: Comparison,  // Its `repeat` is the given time, and its `pace` plays no part.
@@ -35,6 +38,27 @@ data Scored { timing: Timing, total: Int }
 pub fn Search.find(self) -> Found {
   require @rough.recorded_from <= @rough.repeat <= @rough.recorded_to
   proved require @rough.is_sorted()
+
+  // It only gives the best timing, and never one that should be refused.
+  claim if succeeds {
+    best = Timing { repeat: result.comparison.repeat, pace: result.comparison.pace }
+    @is_best(best)
+      and @is_a_repeat(best)
+      and @are_counts(best, result.on_time, result.strike_count)
+      and every other: Timing { not @is_rival(other, best) }
+  }
+
+  // The comparison is the one that would be made by hand with that timing.
+  claim if succeeds {
+    Comparison { repeat, pace, .. } = result.comparison
+    identical(result.comparison, Comparison { ..@rough, repeat, pace })
+  }
+
+  // It never refuses without the reason that it gives.
+  claim if fails :no_repeat(best, why, _) { @is_best(best) and @is_true(why, best) }
+  claim if fails :more_than_one(best, rival) {
+    @is_best(best) and @is_a_repeat(best) and @is_rival(rival, best)
+  }
 
   // Looking past the reach shows when what's within it is only the edge of a better fit.
   first = max(@rough.repeat - 2 * @reach_ms, @rough.recorded_from)
@@ -93,10 +117,19 @@ fn Search.first_uncertain(self) -> Time? {
 }
 
 fn Search.paces(self, counting_strikes: Size) -> List<Pace> {
+  proved require counting_strikes == counting_step(@rough).size
+  claim (result.size > 1) == @tries_several_paces()
+  claim every pace: Pace { result.has(pace) == @tries_pace(pace) }
+
   if @pace is some(given) { return [given] }
   if counting_strikes < strikes_for_a_pace { return [same_pace] }
   count = slowest_tried.per_mille - fastest_tried.per_mille + 1
-  List.filled_by(count, i => Pace { per_mille: fastest_tried.per_mille + i })
+  paces = List.filled_by(count, i => Pace { per_mille: fastest_tried.per_mille + i })
+  prove every pace: Pace {
+    if @tries_pace(pace) { paces[pace.per_mille - 900] == pace }
+  }
+
+  paces
 }
 
 // The best of the timings that are wanted, if any is.
@@ -106,9 +139,38 @@ fn Search.best_where(
   paces: [Pace],
   is_wanted: pure fn(Timing) -> Bool,
 ) -> Scored? {
+  proved require identical(scorer.comparison, @rough)
+  claim if result is some(Scored { timing, total }) {
+    is_among(timing, scorer, paces) and is_wanted(timing) and total == @score(timing)
+  }
+
+  claim every other: Timing {
+    if is_among(other, scorer, paces) and is_wanted(other) { @is_no_worse(result, other) }
+  }
+
   var best: Scored? = none
-  for pace in paces {
+  for at, pace in paces {
+    invariant if best is some(Scored { timing, total }) {
+      is_among(timing, scorer, paces) and is_wanted(timing) and total == @score(timing)
+    }
+
+    invariant every other: Timing {
+      if is_among(other, scorer, paces[..at]) and is_wanted(other) { @is_no_worse(best, other) }
+    }
+
     for i, total in scorer.totals(pace) {
+      invariant if best is some(leader) {
+        is_among(leader.timing, scorer, paces)
+          and is_wanted(leader.timing)
+          and leader.total == @score(leader.timing)
+      }
+
+      invariant every other: Timing {
+        is_done = is_among(other, scorer, paces[..at])
+          or (other.pace == pace and scorer.first <= other.repeat < scorer.first + i)
+        if is_done and is_wanted(other) { @is_no_worse(best, other) }
+      }
+
       scored = Scored { timing: Timing { repeat: scorer.first + i, pace }, total }
       if best is some(leader) and @rank(leader) <= @rank(scored) { continue }
       if is_wanted(scored.timing) { best = scored }
