@@ -61,6 +61,7 @@ pub fn Scorer.totals(self, pace: Pace) -> List<Int> {
   var totals = List<Int>(), before = @total(@first - 2, pace), latest = @total(@first - 1, pace)
   totals.reserve(bends.size)
   for at, bend in bends {
+    // Each total follows from the two before it, and the bend there.
     invariant totals.size == at
     invariant before == total_score(@comparison, @first + at - 2, pace)
     invariant latest == total_score(@comparison, @first + at - 1, pace)
