@@ -138,8 +138,8 @@ to the nearest millisecond, halves up. Gaps in the step are measured between due
 
 **Finding the repeat.** A *timing* is a repeat's time and a pace. [NOTES.md](NOTES.md) says which are
 tried, how they're scored and when they're refused.
-- With `--find`, findings are only listed if the search succeeded, and are from the comparison that it
-  gave. That differs from the one that it was given in nothing but the timing.
+- With `--find`, findings are only listed if the search succeeded, and are against the timing that it
+  found. The search changes nothing else about the comparison.
 - That timing is the best of all that are to be tried, with ties broken as the rules say, and it's never
   one that should be refused. The count of strikes that are on time in it is right.
 - A refusal names the best timing, and its reason is true. "More than one" names a real rival, and is

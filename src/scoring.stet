@@ -113,7 +113,7 @@ fn Landings.new(comparison: Comparison, foot: Foot, first: Int, last: Int) -> La
   claim result.are_of(comparison, foot, first, last)
 
   strikes = sure_strikes(comparison)
-    .filter(strike => { strike.foot == foot and not comparison.is_in_step(strike) })
+    .filter(strike => strike.foot == foot and not comparison.is_in_step(strike))
 
   starts = strikes.map(strike => strike.start)
   var landings = Landings { starts, window_ms: comparison.window_ms, bends: [] }
