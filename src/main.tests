@@ -540,6 +540,53 @@ test "nor if its pace is the last that was tried" with scenarios {
   })
 }
 
+// A step whose last strike is at 0.049 s, and a repeat that's due from 0.060 s. It lacks its first
+// strike, but for these.
+fn reel_with(left: [Time], right: [Time] = []) -> Recording {
+  brisk(left + [9, 30, 49, 74, 92, 99], right + [4, 18, 36, 43, 65, 86, 105], weak: [92])
+}
+
+fn late_to(start: Str) -> CommandResult {
+  refused(
+    "the strike at {start} s is inside the step, but may belong to the repeat at 0.058 s and "
+      + "pace 100.0%. Move --to back to that strike, or before it"
+  )
+}
+
+test "a --to that takes in the repeat's first strikes is refused, and the first is named"
+    with scenarios {
+  with_recording(reel_with([60]), () => {
+    expect compare_brisk("--from 0.002 --to 0.063 --find") == late_to("0.060")
+    expect compare_brisk("--from 0.002 --to 0.068 --find") == late_to("0.060")
+    expect compare_brisk("--from 0.002 --to 0.060 --find") == printed([
+      "repeat at 0.058, pace 100.0%, 7 of 7 on time",
+      " step  foot     due  foot  in the repeat",
+      "0.036  right  0.092  left  weak, at 40% of the force",
+      "7 strikes in the step: 0 missing, 0 late, 1 weak, 0 uncertain",
+    ])
+  })
+}
+
+test "so is one that takes in a strike that's early, or on the wrong foot" with scenarios {
+  (dance, to, start) =
+    each((reel_with([57]), "0.059", "0.057"), (reel_with([], [61]), "0.063", "0.061"))
+
+  with_recording(dance, () => {
+    expect compare_brisk("--from 0.002 --to {to} --find") == late_to(start)
+  })
+}
+
+test "but a step may end just before a repeat whose first strike is there" with scenarios {
+  with_recording(reel_with([57, 60], [113]), () => {
+    expect compare_brisk("--from 0.002 --to 0.059 --find") == printed([
+      "repeat at 0.058, pace 100.0%, 8 of 8 on time",
+      " step  foot     due  foot  in the repeat",
+      "0.036  right  0.092  left  weak, at 40% of the force",
+      "8 strikes in the step: 0 missing, 0 late, 1 weak, 0 uncertain",
+    ])
+  })
+}
+
 test "a found timing gives the same findings as it does by hand" (seed: u32) {
   var rng = random.new(seed), taps = List<Tap>()
   (repeat, percent) = (2000 + rng.below(300), 93 + rng.below(15))

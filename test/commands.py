@@ -7,7 +7,7 @@ import sys
 sys.dont_write_bytecode = True
 import dancer
 import matfile
-from program import steps
+from program import refusal, steps
 
 shutil.copy(pathlib.Path(__file__).parent / "../samples/reel.mat", "reel.mat")
 mat, frames = matfile.read("reel.mat")
@@ -33,6 +33,11 @@ assert findings == [
 
 found = steps("compare", "reel.mat", "--from", "1", "--to", "3.9", "--find")
 assert found == ["repeat at 4.000, pace 100.0%, 10 of 12 on time"] + findings, found
+
+# The repeat's first strike is at 4.1 s.
+error = refusal("compare", "reel.mat", "--from", "1", "--to", "4.3", "--find")
+assert "the strike at 4.100 s is inside the step" in error, error
+assert steps("compare", "reel.mat", "--from", "1", "--to", "4.1", "--find") == found
 
 # The passage starts between two frames, while a foot is down, and after the only mark.
 steps("extract", "reel.mat", "--from", "0.955", "--to", "7.2", "--out", "passage.mat")
