@@ -74,3 +74,30 @@ spec fn Search.is_rival(self, other: Timing, best: Timing) -> Bool {
     and 100 * @score(other) >= 90 * @score(best)
     and (@rough.due_with(strike.start, other.repeat, other.pace) - due).abs() > @rough.window_ms
 }
+
+// Whether it's a stray: a counting strike of the step that may be the repeat's.
+spec fn Search.is_stray(self, strike: Strike, best: Timing) -> Bool {
+  step = counting_step(@rough)
+  step.has(strike)
+    and (@is_during_repeat(strike, best)
+      or any original in step { @could_repeat(strike, original, best) })
+}
+
+// From when the step's first strike is due to when its last is, whether those two count or not.
+spec fn Search.is_during_repeat(self, strike: Strike, best: Timing) -> Bool {
+  step = @rough.strikes.filter(other => @rough.from <= other.start < @rough.to)
+  (some(first), some(last)) = (step.first(), step.last()) else return false
+  @rough.due_with(first.start, best.repeat, best.pace)
+    <= strike.start
+    <= @rough.due_with(last.start, best.repeat, best.pace)
+}
+
+// It's on the other foot and in the window, and none on its foot outside the step is nearer.
+spec fn Search.could_repeat(self, strike: Strike, original: Strike, best: Timing) -> Bool {
+  due = @rough.due_with(original.start, best.repeat, best.pace)
+  strike.foot != original.foot
+    and (strike.start - due).abs() <= @rough.window_ms
+    and every start in counting_starts(@rough, strike.foot) {
+      (start - due).abs() >= (strike.start - due).abs()
+    }
+}

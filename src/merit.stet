@@ -31,7 +31,8 @@ spec fn other_foot(dance: Comparison, strike: Strike) -> [Time] {
   counting_starts(dance, if strike.foot == :left { :right } else { :left })
 }
 
-spec fn counting_starts(dance: Comparison, foot: Foot) -> [Time] {
+// The starts of this foot's counting strikes, outside the step.
+pub spec fn counting_starts(dance: Comparison, foot: Foot) -> [Time] {
   counting(dance)
     .filter(other => other.foot == foot and not (dance.from <= other.start < dance.to))
     .map(other => other.start)

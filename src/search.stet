@@ -5,7 +5,8 @@ part choice, proofs/search
 import ./mat { Time }
 import ./mirror { Comparison }
 import ./pace { Pace, same_pace }
-import ./scoring { Scorer, counting_step, on_time_count, total_score }
+import ./scoring { Scorer, counting_starts, counting_step, on_time_count, total_score }
+import ./strike { Strike }
 
 pub data Search {
   rough: Comparison,  // Its `repeat` is the given time, and its `pace` plays no part.
@@ -46,6 +47,12 @@ pub fn Search.find(self) -> Found {
       and @is_a_repeat(best)
       and @are_counts(best, result.on_time, result.strike_count)
       and every other: Timing { not @is_rival(other, best) }
+  }
+
+  // It gives nothing to compare while a strike of the step may be the repeat's.
+  claim if succeeds {
+    best = Timing { repeat: result.comparison.repeat, pace: result.comparison.pace }
+    every strike: Strike { not @is_stray(strike, best) }
   }
 
   // The comparison is the one that would be made by hand with that timing.

@@ -1,7 +1,7 @@
 import random
 import ./dances { comparing, counts, plain_due, plain_score, rough_dance, step_of, tap }
 import ./pace { PerMille }
-import ./strike { Strike }
+import ./strike { Foot }
 
 // The right foot dances the step, and the left dances the rest.
 fn searching(step: [Time], rest: [Time], reach_ms: Time = 10) -> Search {
@@ -106,6 +106,31 @@ test "the first uncertain strike is in the step, or within its length after the 
   search.rough.repeat = 300
   expect search.first_uncertain() == if start is 100 | 199 | 300 | 400 { start } else { none }
   expect search.plus(tap(120, :uncertain)).first_uncertain() == if start == 100 { 100 } else { 120 }
+}
+
+test "a faultless repeat has no faults, wherever the step is said to meet it" (seed: u32) {
+  // She dances an uneven rhythm twice with no pause, and may begin the repeat a little early.
+  var rng = random.new(seed), gaps = List.filled_by(8 + rng.below(4), i => 9 + 2 * i)
+  rng.shuffle(edit gaps)
+  (count, length) = (gaps.size, gaps.sum())
+  once = List.filled_by(count, i => tap(100 + gaps[..i].sum(), [Foot.left, :right][rng.below(2)]))
+  var strikes = once + once.map(strike => tap(strike.start + length, strike.foot.mirrored()))
+
+  // Either half may be the step, and it may take in a few strikes of the other.
+  (is_backward, taken) = (each(false, true), each(0..4))
+  (first, last) = if is_backward { (count - taken, 2 * count - 1) } else { (0, count - 1 + taken) }
+  strikes[if is_backward { 0 } else { count }].start -= rng.below(5)
+  (from, to) = (strikes[first].start, strikes[last].start + 1)
+  repeat = if is_backward { from - length } else { from + length }
+  rough = Comparison { ..comparing(strikes), from, to, repeat, recorded_to: 1000 }
+  found = Search { rough, reach_ms: 5, pace: none }.find() catch _ {
+    expect taken > 0
+    return
+  }
+
+  for finding in found.comparison.findings() {
+    expect finding.outcome is :repeated(again) and not again.is_late and not again.is_weak
+  }
 }
 
 // ## A slow model, from the rules
