@@ -2,7 +2,6 @@
 
 ## Open questions
 - Should `--find` accept a `--repeat` that overlaps the step? The ticket lets the times that are tried overlap it, and doesn't lift the check on the given time, so that's still refused with 2.
-- If `--to` is so late that the repeat's first strikes land in the step, they're strikes of the step and can't be repeats, so what they repeat is called missing. Should `--find` refuse then? It doesn't, as the ticket lists no such refusal.
 
 ## Rules that must always hold
 1. An extracted passage begins with a full frame, and has exactly the pressures that I recorded.
@@ -22,6 +21,8 @@
 11. A doubtful strike, in the step or the repeat, never adds to a score.
 12. A found timing gives the same findings as that `--repeat` and `--pace` by hand, wherever those are
     accepted.
+13. With `--find`, I'm never told of a fault while a strike of the step may be the repeat's.
+14. It only says "inside the step" when there's such a strike.
 
 ## Other rules
 ### Strikes
@@ -72,6 +73,9 @@
 - There's "no repeat" if half or fewer of all the step's strikes are on time in the best timing, if its time is beyond the reach, or if several paces were tried and its pace is 90.0 or 110.0. The error gives the first of those reasons that holds. An empty step has no repeat.
 - That error also gives the start of the first uncertain strike that lands in the step, or from the given time to the step's length after it, inclusive.
 - Otherwise there's "more than one" if another timing that was tried scores at least 90% of the best, and has the step's first counting strike due over a window from where the best has it. The error gives the best timing, and the best of those rivals.
+- At the best timing, a counting strike of the step *may be the repeat's* if it starts from when the step's first strike is due to when its last is due, inclusive, whether those two count or not.
+- It also may be if it's on the other foot from a counting strike of the step, starts within the window of that one's due time, and no counting strike on its own foot outside the step is nearer to that time. One that's just as near doesn't clear it.
+- If there's such a strike, and neither of the refusals above applies, the error says "inside the step". It gives the best timing and the first such strike's start, and says to move `--to`. If the best time is before `--from`, it gives the last, and says to move `--from`.
 - A refusal exits with 1, and prints only its error. A bad pace, `--search-ms` over 30,000 or without `--find`, and `--find` with a step over 60 s exit with 2.
 
 ### Files

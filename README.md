@@ -42,7 +42,7 @@ The last prints:
   when the feet touch, or have too low a peak. Run `steps index` again. Extract an old passage again
   too, since its opening mark may be wrong.
 - **Put `--from` in the pause before the step's first strike,** and `--to` in the pause after its last.
-  A strike of the repeat that lands before `--to` is taken for part of the step.
+  Without `--find`, a strike of the repeat that lands before `--to` is taken for part of the step.
 - **`--find` only needs a rough time for the repeat.** That's `--to`, or `--repeat` if it begins at
   another moment. It may be off by half of the step's length, or by `--search-ms`. The step can be up
   to 60 s long. Without `--find`, the time has to be exact, and so does any change of pace: `--pace 105`
@@ -55,6 +55,11 @@ The last prints:
   fit, or if that fit is too far off or at 90% or 110%. If it names an uncertain strike too, add a mark
   there. It says "more than one" if another fit is nearly as good, as in an even rhythm. Then give the
   right one's time as `--repeat`, with a small `--search-ms`.
+- **It says "inside the step" if a strike of the step may be the repeat's,** as it does for 4.100 with
+  `--to 4.3` above. Move `--to` back to that strike, or `--from` past it if the repeat comes first. A
+  step that really ends that near to a missing first strike of the repeat is refused too, and has to be
+  compared by hand, with `--repeat` and `--pace` in place of `--find`. If that's said to overlap, put
+  `--from` at the step's first strike, and `--repeat` at when that one is due.
 - A strike is late if it's more than 30 ms behind, weak if it has under 70% of the force, and missing
   if it isn't within 150 ms. `steps compare --help` has the options that change these. The
   finding is "uncertain" in place of any of those if a strike that wasn't clearly seen could be the

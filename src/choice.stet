@@ -101,3 +101,12 @@ spec fn Search.could_repeat(self, strike: Strike, original: Strike, best: Timing
       (start - due).abs() >= (strike.start - due).abs()
     }
 }
+
+// It's the last stray if the repeat comes before the step, and otherwise the first.
+spec fn Search.clears_strays(self, stray: Strike, to_move: Bound, best: Timing) -> Bool {
+  (to_move == :from) == (best.repeat < @rough.from) and every other: Strike {
+    if @is_stray(other, best) {
+      if to_move == :from { other.start <= stray.start } else { stray.start <= other.start }
+    }
+  }
+}

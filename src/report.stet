@@ -112,6 +112,15 @@ pub fn refusal(refused: Refusal) -> Text {
     :more_than_one(best, rival) =>
       "more than one repeat fits: {describe_timing(best)}, and {describe_timing(rival)}. "
         + "Narrow the search with --repeat and --search-ms"
+    :inside_step(best, stray, to_move) => {
+      advice = match to_move {
+        :from => "Move --from past that strike"
+        :to => "Move --to back to that strike, or before it"
+      }
+
+      "the strike at {seconds(stray.start)} s is inside the step, but may belong to the repeat "
+        + "{describe_timing(best)}. {advice}"
+    }
   }
 }
 

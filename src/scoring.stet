@@ -85,6 +85,15 @@ pub fn Scorer.on_time(self, repeat: Int, pace: Pace) -> Size {
   })
 }
 
+// Whether `strike` is on the other foot from `original` and in its window, with none on that foot
+// outside the step any nearer.
+pub fn Scorer.could_repeat(self, strike: Strike, original: Strike, due: Int) -> Bool {
+  off_ms = (strike.start - due).abs()
+  strike.foot != original.foot
+    and off_ms <= @comparison.window_ms
+    and not (@repeats_of(original).distance(due) is some(ms) and ms < off_ms)
+}
+
 pub fn Scorer.due(self, strike: Strike, repeat: Int, pace: Pace) -> Int {
   claim result == @comparison.due_with(strike.start, repeat, pace)
 

@@ -22,6 +22,10 @@ pub data Found { comparison: Comparison, on_time: Size, strike_count: Size }
 pub type Refusal =
   | no_repeat(best: Timing, why: Misfit, first_uncertain: Time?)
   | more_than_one(best: Timing, rival: Timing)
+  | inside_step(best: Timing, stray: Strike, to_move: Bound)
+
+// The step's ends.
+pub type Bound = from | to
 
 pub type Misfit =
   | few_on_time(on_time: Size, strike_count: Size)
@@ -67,6 +71,14 @@ pub fn Search.find(self) -> Found {
     @is_best(best) and @is_a_repeat(best) and @is_rival(rival, best)
   }
 
+  claim if fails :inside_step(best, stray, to_move) {
+    @is_best(best)
+      and @is_a_repeat(best)
+      and (every other: Timing { not @is_rival(other, best) })
+      and @is_stray(stray, best)
+      and @clears_strays(stray, to_move, best)
+  }
+
   // Looking past the reach shows when what's within it is only the edge of a better fit.
   first = max(@rough.repeat - 2 * @reach_ms, @rough.recorded_from)
   last = min(@rough.repeat + 2 * @reach_ms, @rough.recorded_to)
@@ -91,6 +103,15 @@ pub fn Search.find(self) -> Found {
     fail Refusal.more_than_one(best, rival.timing)
   }
 
+  strays = @strays(scorer, best)
+  (stray, to_move) = if best.repeat < @rough.from {
+    (strays.last(), Bound.from)
+  } else {
+    (strays.first(), Bound.to)
+  }
+
+  if stray is some(strike) { fail Refusal.inside_step(best, strike, to_move) }
+
   comparison = Comparison { ..@rough, repeat: best.repeat, pace: best.pace }
   Found { comparison, on_time, strike_count }
 }
@@ -110,6 +131,23 @@ fn Search.misfit(
 
   is_extreme = best.pace == fastest_tried or best.pace == slowest_tried
   if pace_count > 1 and is_extreme { :extreme_pace } else { none }
+}
+
+// The step's counting strikes that may be the repeat's, in order.
+fn Search.strays(self, scorer: Scorer, best: Timing) -> List<Strike> {
+  Timing { repeat, pace } = best
+  step = @rough.strikes.filter(strike => @rough.is_in_step(strike))
+  first_due = scorer.due(step[0], repeat, pace)
+  last_due = scorer.due(step[step.size - 1], repeat, pace)
+  scorer.step.filter(strike => {
+    if first_due <= strike.start <= last_due { return true }
+
+    // Most strikes are outside every window, and needn't be tried against each.
+    first_due - @rough.window_ms <= strike.start <= last_due + @rough.window_ms
+      and scorer.step.any(original => {
+        scorer.could_repeat(strike, original, scorer.due(original, repeat, pace))
+      })
+  })
 }
 
 // When the first uncertain strike lands, in the step or within its length after the given time.

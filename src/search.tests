@@ -10,7 +10,8 @@ fn searching(step: [Time], rest: [Time], reach_ms: Time = 10) -> Search {
 }
 
 fn Search.plus(self, strike: Strike) -> Search {
-  Search { ..self, rough: comparing(@rough.strikes + [strike]) }
+  strikes = (@rough.strikes + [strike]).sorted_by(other => other.start)
+  Search { ..self, rough: Comparison { ..@rough, strikes } }
 }
 
 fn Timing.words(self) -> Text { "{@repeat} at {@pace}" }
@@ -23,6 +24,7 @@ fn Search.answer(self) -> Text {
       :no_repeat(best, :beyond_reach(_, _), _) => "{best.words()}: too far"
       :no_repeat(best, :extreme_pace, _) => "{best.words()}: extreme"
       :more_than_one(best, rival) => "{best.words()}: or {rival.words()}"
+      :inside_step(best, stray, to_move) => "{best.words()}: move {to_move.name} for {stray.start}"
     }
   }
 
@@ -108,6 +110,54 @@ test "the first uncertain strike is in the step, or within its length after the 
   expect search.plus(tap(120, :uncertain)).first_uncertain() == if start == 100 { 100 } else { 120 }
 }
 
+// The repeat is at 180, so the step's first strike is due at 190, before the step has ended.
+fn overlapping(rest: [Time] = []) -> Search {
+  searching([110, 127, 141, 168], rest + [207, 221, 248], reach_ms: 20)
+}
+
+test "a strike may be the repeat's from when the first is due, whether that one counts or not" {
+  (found, refused) = ("180 at 100.0: 3 of 5", "180 at 100.0: move to for 190")
+  var search = overlapping()
+  search.rough.strikes[0].foot = each(:right, :uncertain)
+  expect search.plus(tap(189, :right)).answer() == found
+  expect search.plus(tap(190, :right)).answer() == refused
+  expect search.plus(tap(190, :uncertain)).answer() == found
+}
+
+test "before that, it has to be on the other foot and in a counting strike's window" {
+  var search = overlapping()
+  expect search.plus(tap(185, :left)).answer() == "180 at 100.0: 3 of 5"
+  expect search.plus(tap(186, :left)).answer() == "180 at 100.0: move to for 186"
+
+  search.rough.strikes[0].foot = :uncertain
+  expect search.plus(tap(186, :left)).answer() == "180 at 100.0: 3 of 5"
+}
+
+test "and only a nearer counting strike on its foot, outside the step, clears it" {
+  var search = overlapping().plus(tap(187, :left))
+  search.rough.to = 188
+  search.rough.repeat = 180
+  refused = "180 at 100.0: move to for 187"
+  expect search.plus(tap(192, :left)).answer() == "180 at 100.0: 3 of 5"
+  expect search.plus(tap(193, :left)).answer() == refused
+  expect search.plus(tap(190, each(:right, :uncertain))).answer() == refused
+}
+
+test "if the repeat comes first, the last such strike is named, up to when the last is due" {
+  var search = searching([130, 143, 161, 170, 195], [40, 53, 71, 80]).plus(tap(101, :right))
+  search.rough.repeat = 0
+  search.pace = Pace { per_mille: 1000 }
+  (start, named): (Time, Time) = each((105, 105), (106, 101))
+  expect search.plus(tap(start, :right)).answer() == "10 at 100.0: move from for {named}"
+}
+
+test "no repeat and more than one come before that" {
+  search = overlapping().plus(tap(190, :left))
+  expect Search { ..search, reach_ms: 19 }.answer() == "180 at 100.0: too far"
+  expect overlapping([202, 216, 243]).plus(tap(190, :left)).answer()
+    == "180 at 100.0: or 175 at 100.0"
+}
+
 test "a faultless repeat has no faults, wherever the step is said to meet it" (seed: u32) {
   // She dances an uneven rhythm twice with no pause, and may begin the repeat a little early.
   var rng = random.new(seed), gaps = List.filled_by(8 + rng.below(4), i => 9 + 2 * i)
@@ -164,7 +214,27 @@ fn Search.plain_answer(self) -> Text {
     }
   }
 
+  strays = counting.filter(strike => may_be_the_repeats(dance, strike, time, pace))
+  starts = strays.map(strike => strike.start)
+  if time < dance.from and starts.max() is some(last) { return "{best}: move from for {last}" }
+  if starts.min() is some(first) { return "{best}: move to for {first}" }
   "{best}: {on_time} of {count}"
+}
+
+fn may_be_the_repeats(dance: Comparison, strike: Strike, time: Int, pace: Int) -> Bool {
+  step = step_of(dance)
+  dues = step.map(original => plain_due(dance, original, time, pace))
+  if dues.any(due => due <= strike.start) and dues.any(due => due >= strike.start) { return true }
+  outside = dance.strikes.filter(other => counts(dance, other) and not step.has(other))
+  for i, original in step {
+    off = (strike.start - dues[i]).abs()
+    if not counts(dance, original) or original.foot == strike.foot { continue }
+    nearer =
+      outside.count(other => other.foot == strike.foot and (other.start - dues[i]).abs() < off)
+    if off <= dance.window_ms and nearer == 0 { return true }
+  }
+
+  false
 }
 
 test "the answer is that of trying every timing" (seed: u32) {
