@@ -1,7 +1,7 @@
 # Notes
 
 ## Open questions
-- Should `--find` accept a `--repeat` that overlaps the step? The ticket lets the times that are tried overlap it, and doesn't lift the check on the given time, so that's still refused with 2.
+None.
 
 ## Rules that must always hold
 1. An extracted passage begins with a full frame, and has exactly the pressures that I recorded.
@@ -52,7 +52,7 @@
 
 ### Comparing
 - The user gives the times of the step. The repeat's time and pace are given too, or searched for by `--find`. Every finding is against that timing.
-- The step is the strikes that start at or after `--from` and before `--to`. The repeat may come before it. The time that's given for the repeat can't overlap it, and that check ignores the pace.
+- The step is the strikes that start at or after `--from` and before `--to`. The repeat may come before it. Without `--find`, the time that's given for the repeat can't overlap it, and that check ignores the pace.
 - `--pace` is how much of the step's time the repeat takes: 50 to 200 percent, with one decimal at most, and 100 by default.
 - A strike is due at the repeat's time plus (its start − `--from`) × pace, to the nearest millisecond, halves up. Windows are around due times, and gaps in the step are measured between them, for doubtful and hidden strikes too.
 - Early and extra strikes aren't listed. A strike that is repeated on the same foot is missing.

@@ -44,9 +44,9 @@ The last prints:
 - **Put `--from` in the pause before the step's first strike,** and `--to` in the pause after its last.
   Without `--find`, a strike of the repeat that lands before `--to` is taken for part of the step.
 - **`--find` only needs a rough time for the repeat.** That's `--to`, or `--repeat` if it begins at
-  another moment. It may be off by half of the step's length, or by `--search-ms`. The step can be up
-  to 60 s long. Without `--find`, the time has to be exact, and so does any change of pace: `--pace 105`
-  says that the repeat takes 5% longer than the step.
+  another moment. It may be off by half of the step's length, or by `--search-ms`, and may overlap the
+  step. The step can be up to 60 s long. Without `--find`, the time has to be exact, and so does any
+  change of pace: `--pace 105` says that the repeat takes 5% longer than the step.
 - **It allows for one steady pace only,** between 90% and 110% of the step's time, and only if six of
   the step's strikes were clearly seen. So a dancer who speeds up or slows down within the repeat can
   be told of faults for that, and one who is steadily slow, or behind throughout, isn't called late.

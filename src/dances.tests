@@ -24,11 +24,11 @@ pub fn comparing(strikes: [Strike]) -> Comparison {
   }
 }
 
-// A step, and up to two rough repeats of it, before or after it and at various paces. Some strikes
-// are left out or uncertain, and the recording's ends may cut it close.
+// A step, and up to two rough repeats of it, before or after it and at various paces. They may
+// overlap it. Some strikes are left out or uncertain, and the recording's ends may cut it close.
 pub fn rough_dance(seed: u32) -> Comparison {
   var rng = random.new(seed)
-  (given, beat_ms) = ([0, 200, 200, 215][rng.below(4)], [1, 5, 10][rng.below(3)])
+  (given, beat_ms) = ([0, 15, 185, 200, 200, 215][rng.below(6)], [1, 5, 10][rng.below(3)])
   step = List.filled_by(rng.below(11), _ => {
     tap(100 + beat_ms * rng.below(100 / beat_ms), [Foot.left, :right][rng.below(2)])
   })

@@ -47,7 +47,7 @@ data Compare {
   window_ms: Time = 150,       // it's missing if it isn't within this of when it's due
 }
   where from.time < to.time, "--from has to be before --to",
-    ((repeat else to).time - from.time).abs() >= to.time - from.time,
+    find or ((repeat else to).time - from.time).abs() >= to.time - from.time,
     "the repeat overlaps the step",
     late_ms < window_ms, "--late-ms has to be less than --window-ms",
     find or search_ms is none, "--search-ms needs --find",

@@ -587,6 +587,26 @@ test "but a step may end just before a repeat whose first strike is there" with 
   })
 }
 
+test "if the repeat comes first, the last such strike is named, and --from" with scenarios {
+  with_recording(brisk([29, 50, 69, 76, 90, 108, 115], [24, 38, 56, 63, 81, 102, 121]), () => {
+    expect compare_brisk("--from 0.061 --to 0.123 --repeat 0.012 --find") == refused(
+      "the strike at 0.069 s is inside the step, but may belong to the repeat at 0.009 s and "
+        + "pace 100.0%. Move --from past that strike"
+    )
+  })
+}
+
+test "with --find, the given time may overlap the step" with scenarios {
+  with_recording(brisk([25, 46, 60, 77, 92], [20, 34, 52, 65, 86]), () => {
+    expect compare_brisk("--from 0.002 --to 0.056 --repeat 0.043 --find --search-ms 3") == printed([
+      "repeat at 0.042, pace 100.0%, 4 of 5 on time",
+      " step  foot     due  foot  in the repeat",
+      "0.034  right  0.074  left  late by 3 ms",
+      "5 strikes in the step: 0 missing, 1 late, 0 weak, 0 uncertain",
+    ])
+  })
+}
+
 test "a found timing gives the same findings as it does by hand" (seed: u32) {
   var rng = random.new(seed), taps = List<Tap>()
   (repeat, percent) = (2000 + rng.below(300), 93 + rng.below(15))
@@ -627,7 +647,6 @@ table Mistake    | arguments: Str                             | message: Str {
   too_fast       | "--from 1 --to 2 --pace 49.9"              | "from 50 to 200"
   too_slow       | "--from 1 --to 2 --pace 200.1"             | "from 50 to 200"
   too_exact      | "--from 1 --to 2 --pace 100.25"            | "one decimal at most"
-  overlap_rough  | "--from 1 --to 2 --repeat 1.9 --find"      | "the repeat overlaps the step"
   idle_reach     | "--from 1 --to 2 --search-ms 0"            | "--search-ms needs --find"
   long_reach     | "--from 1 --to 2 --find --search-ms 30001" | "--search-ms"
   long_step      | "--from 1 --to 61.001 --find"              | "over 60 s"
