@@ -149,6 +149,9 @@ tried, how they're scored and when they're refused.
   one that should be refused. The count of strikes that are on time in it is right.
 - A refusal names the best timing, and its reason is true. "More than one" names a real rival, and is
   only said when "no repeat" doesn't apply.
+- No findings are listed while a strike of the step may be the repeat's, as NOTES.md defines that. It's
+  only refused as "inside the step" if there's such a strike, and neither other refusal applies. That
+  names the first of them and `--to`, or the last and `--from` if the best time is before `--from`.
 - A doubtful strike, in the step or anywhere else, changes no score and is never on time.
 
 ## What's only tested
@@ -157,6 +160,8 @@ tried, how they're scored and when they're refused.
   unless it could change it. Both are tried on small dances, of which every strike is known.
 - That a found timing prints the same findings as that `--repeat` and `--pace` by hand. Which uncertain
   strike a refusal names, and that the rival that it names is the best of them.
+- That `--find` finds no fault in a repeat that's danced on time, when the step takes in a few of its
+  strikes.
 - Which strike is a stuck contact's, which the proofs about comparing take as given.
 - That the findings are that best pairing, beyond what's said above.
 - Which foot the explanations give a contact, on worked cases and simulated dancers. No real mat has

@@ -79,8 +79,10 @@ spec fn Search.is_rival(self, other: Timing, best: Timing) -> Bool {
 spec fn Search.is_stray(self, strike: Strike, best: Timing) -> Bool {
   step = counting_step(@rough)
   step.has(strike)
-    and (@is_during_repeat(strike, best)
-      or any original in step { @could_repeat(strike, original, best) })
+    and (@is_during_repeat(strike, best) or any original in step {
+      due = @rough.due_with(original.start, best.repeat, best.pace)
+      is_nearest_repeat(@rough, strike, original, due)
+    })
 }
 
 // From when the step's first strike is due to when its last is, whether those two count or not.
@@ -90,16 +92,6 @@ spec fn Search.is_during_repeat(self, strike: Strike, best: Timing) -> Bool {
   @rough.due_with(first.start, best.repeat, best.pace)
     <= strike.start
     <= @rough.due_with(last.start, best.repeat, best.pace)
-}
-
-// It's on the other foot and in the window, and none on its foot outside the step is nearer.
-spec fn Search.could_repeat(self, strike: Strike, original: Strike, best: Timing) -> Bool {
-  due = @rough.due_with(original.start, best.repeat, best.pace)
-  strike.foot != original.foot
-    and (strike.start - due).abs() <= @rough.window_ms
-    and every start in counting_starts(@rough, strike.foot) {
-      (start - due).abs() >= (strike.start - due).abs()
-    }
 }
 
 // It's the last stray if the repeat comes before the step, and otherwise the first.

@@ -17,6 +17,21 @@ pub spec fn on_time_count(dance: Comparison, repeat: Int, pace: Pace) -> Int {
   })
 }
 
+// It's on the other foot and in the window, and no counting strike on its foot outside the step is
+// nearer to when the original is due.
+pub spec fn is_nearest_repeat(
+  dance: Comparison,
+  strike: Strike,
+  original: Strike,
+  due: Int,
+) -> Bool {
+  strike.foot != original.foot
+    and (strike.start - due).abs() <= dance.window_ms
+    and every start in counting_starts(dance, strike.foot) {
+      (start - due).abs() >= (strike.start - due).abs()
+    }
+}
+
 // The strikes that aren't doubtful.
 pub spec fn counting(dance: Comparison) -> [Strike] {
   dance.strikes.filter(strike => dance.is_trusted(strike))
@@ -31,8 +46,7 @@ spec fn other_foot(dance: Comparison, strike: Strike) -> [Time] {
   counting_starts(dance, if strike.foot == :left { :right } else { :left })
 }
 
-// The starts of this foot's counting strikes, outside the step.
-pub spec fn counting_starts(dance: Comparison, foot: Foot) -> [Time] {
+spec fn counting_starts(dance: Comparison, foot: Foot) -> [Time] {
   counting(dance)
     .filter(other => other.foot == foot and not (dance.from <= other.start < dance.to))
     .map(other => other.start)

@@ -88,6 +88,9 @@ pub fn Scorer.on_time(self, repeat: Int, pace: Pace) -> Size {
 // Whether `strike` is on the other foot from `original` and in its window, with none on that foot
 // outside the step any nearer.
 pub fn Scorer.could_repeat(self, strike: Strike, original: Strike, due: Int) -> Bool {
+  proved require strike.foot != :uncertain and original.foot != :uncertain
+  claim result == is_nearest_repeat(@comparison, strike, original, due)
+
   off_ms = (strike.start - due).abs()
   strike.foot != original.foot
     and off_ms <= @comparison.window_ms

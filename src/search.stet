@@ -5,7 +5,8 @@ part choice, proofs/search
 import ./mat { Time }
 import ./mirror { Comparison }
 import ./pace { Pace, same_pace }
-import ./scoring { Scorer, counting_starts, counting_step, on_time_count, total_score }
+import ./scoring { Scorer, counting_step, is_nearest_repeat, on_time_count, total_score }
+import ./shifting { Span }
 import ./strike { Strike }
 
 pub data Search {
@@ -135,19 +136,49 @@ fn Search.misfit(
 
 // The step's counting strikes that may be the repeat's, in order.
 fn Search.strays(self, scorer: Scorer, best: Timing) -> List<Strike> {
-  Timing { repeat, pace } = best
-  step = @rough.strikes.filter(strike => @rough.is_in_step(strike))
-  first_due = scorer.due(step[0], repeat, pace)
-  last_due = scorer.due(step[step.size - 1], repeat, pace)
-  scorer.step.filter(strike => {
-    if first_due <= strike.start <= last_due { return true }
+  proved require identical(scorer.comparison, @rough) and @rough.is_sorted()
+  claim every strike: Strike { result.has(strike) == @is_stray(strike, best) }
+  claim every j in 0..result.size, i in 0..j { result[i].start <= result[j].start }
 
-    // Most strikes are outside every window, and needn't be tried against each.
-    first_due - @rough.window_ms <= strike.start <= last_due + @rough.window_ms
-      and scorer.step.any(original => {
-        scorer.could_repeat(strike, original, scorer.due(original, repeat, pace))
-      })
-  })
+  step = @rough.strikes.filter(strike => @rough.is_in_step(strike))
+  due = Span {
+    first: scorer.due(step[0], best.repeat, best.pace),
+    last: scorer.due(step[step.size - 1], best.repeat, best.pace),
+  }
+
+  prove every j in 0..step.size, i in 0..j { step[i].start <= step[j].start }
+  prove every original in scorer.step { step.has(original) and original.foot != :uncertain }
+  prove every original in scorer.step {
+    step[0].start <= original.start <= step[step.size - 1].start
+  }
+
+  prove every j in 0..scorer.step.size, i in 0..j { scorer.step[i].start <= scorer.step[j].start }
+  scorer.step.filter(strike => @may_be_the_repeats(scorer, strike, best, due))
+}
+
+// `due` runs from when the step's first strike is due to when its last is.
+fn Search.may_be_the_repeats(
+  self,
+  scorer: Scorer,
+  strike: Strike,
+  best: Timing,
+  due: Span,
+) -> Bool {
+  proved require identical(scorer.comparison, @rough) and scorer.step.has(strike)
+  proved require @is_during_repeat(strike, best) == (due.first <= strike.start <= due.last)
+  proved require every original in scorer.step {
+    due.first <= @rough.due_with(original.start, best.repeat, best.pace) <= due.last
+  }
+
+  claim result == @is_stray(strike, best)
+
+  if due.first <= strike.start <= due.last { return true }
+
+  // Most strikes are outside every window, and needn't be tried against each.
+  due.first - @rough.window_ms <= strike.start <= due.last + @rough.window_ms
+    and scorer.step.any(original => {
+      scorer.could_repeat(strike, original, scorer.due(original, best.repeat, best.pace))
+    })
 }
 
 // When the first uncertain strike lands, in the step or within its length after the given time.
