@@ -1,7 +1,7 @@
 # Notes
 
 ## Open questions
-None.
+- Should a rushed treble be refused too? Say that two strikes on one foot are due at 4.100 and 4.220, and are danced at 4.030 and 4.160, with `--to 4.1`. The second is nearer to 4.100, so by the rule 4.030 can't be the repeat's. It's taken for the step's, and `--find` calls two strikes missing and one late. That's left, since rule 14 forbids refusing it, and a step that really ended at 4.030 would look the same.
 
 ## Rules that must always hold
 1. An extracted passage begins with a full frame, and has exactly the pressures that I recorded.

@@ -59,7 +59,8 @@ The last prints:
   `--to 4.3` above. Move `--to` back to that strike, or `--from` past it if the repeat comes first. A
   step that really ends that near to a missing first strike of the repeat is refused too, and has to be
   compared by hand, with `--repeat` and `--pace` in place of `--find`. If that's said to overlap, put
-  `--from` at the step's first strike, and `--repeat` at when that one is due.
+  `--from` at the step's first strike, and `--repeat` at when that one is due. A repeat's first strike
+  can still pass for the step's if it's so early that the next on that foot is nearer to its due time.
 - A strike is late if it's more than 30 ms behind, weak if it has under 70% of the force, and missing
   if it isn't within 150 ms. `steps compare --help` has the options that change these. The
   finding is "uncertain" in place of any of those if a strike that wasn't clearly seen could be the
