@@ -150,8 +150,8 @@ tried, how they're scored and when they're refused.
   one that should be refused. The count of strikes that are on time in it is right.
 - A refusal names the best timing, and its reason is true. "More than one" names a real rival, and is
   only said when "no repeat" doesn't apply.
-- No findings are listed while a strike of the step may be the repeat's, as NOTES.md defines that. It's
-  only refused as "inside the step" if there's such a strike, and neither other refusal applies. That
+- The search never succeeds while a strike of the step may be the repeat's, as NOTES.md defines that.
+  It only says "inside the step" if there's such a strike, and neither other refusal applies. That
   names the first of them and `--to`, or the last and `--from` if the best time is before `--from`.
 - A doubtful strike, in the step or anywhere else, changes no score and is never on time.
 

@@ -140,6 +140,8 @@ fn best_pairing(due: [Int], actual: [Int], window_ms: Time) -> List<Size?> {
     count = min(count, row.last)
     while count > row.first and row.score(count) == row.score(count - 1) {
       invariant count <= row.last and best(due, actual, window_ms, i + 1, count) == score
+
+      // The landings that have been passed over add nothing to the score.
       invariant every more in count..=before { best(due, actual, window_ms, i + 1, more) == score }
 
       count -= 1

@@ -65,6 +65,8 @@ pub fn Scorer.totals(self, pace: Pace) -> List<Int> {
     invariant totals.size == at
     invariant before == total_score(@comparison, @first + at - 2, pace)
     invariant latest == total_score(@comparison, @first + at - 1, pace)
+
+    // So those that have been drawn are right.
     invariant every i, total in totals { total == total_score(@comparison, @first + i, pace) }
 
     total = 2 * latest - before + bend

@@ -146,6 +146,7 @@ fn Search.strays(self, scorer: Scorer, best: Timing) -> List<Strike> {
     last: scorer.due(step[step.size - 1], best.repeat, best.pace),
   }
 
+  // Every strike that counts lies between those two, so it's due between them too.
   prove every j in 0..step.size, i in 0..j { step[i].start <= step[j].start }
   prove every original in scorer.step { step.has(original) and original.foot != :uncertain }
   prove every original in scorer.step {
