@@ -1,7 +1,7 @@
 # Notes
 
 ## Open questions
-- Should a rushed treble be refused too? Say that two strikes on one foot are due at 4.100 and 4.220, and are danced at 4.030 and 4.160, with `--to 4.1`. The second is nearer to 4.100, so by the rule 4.030 can't be the repeat's. It's taken for the step's, and `--find` calls two strikes missing and one late. That's left, since rule 14 forbids refusing it, and a step that really ended at 4.030 would look the same.
+- Should a speck that's still down at the end be left out altogether? The ticket leaves out every speck, but that one may be a real tap whose peak came after the recording or passage ended. Calling it missing would break rules 5 and 8, so a fault that it could explain is "uncertain", as "Specks" says below. A foot that lands against an uncertain speck is taken to reach `--min-peak` within a window, or else one flickering cell would still put every fault in doubt.
 
 ## Rules that must always hold
 1. An extracted passage begins with a full frame, and has exactly the pressures that I recorded.
@@ -23,6 +23,8 @@
     accepted.
 13. With `--find`, I'm never told of a fault while a strike of the step may be the repeat's.
 14. It only says "inside the step" when there's such a strike.
+15. A speck in my step is never reported as a fault.
+16. Without `--min-peak`, or with 0, no strike is left out, and the answer is the same either way.
 
 ## Other rules
 ### Strikes
@@ -64,6 +66,13 @@
 - A strike that's down in the first frame, or is still down at the end and landed less than a window before it, is compared as an uncertain one.
 - A repeat that's weak so far, and still down at the end, gives "uncertain", even if it's also late.
 
+### Specks
+- A *speck* is a strike whose peak, as `strikes` lists it, is under `--min-peak`, whether it has a foot or is uncertain. That's a whole number from 0 to 4294967295, and 0 by default. Anything else exits with 2.
+- `compare` leaves specks out of the step, the repeat and the search, so the rules for comparing and finding are about the other strikes. A speck gets no line, isn't in the totals, adds nothing to a score and is never named in a refusal.
+- A strike whose only repeat is a speck is missing. An uncertain speck that has lifted hides nothing, since any strike within it would be a speck too.
+- A speck that's still down at the end, and isn't stuck, may not have reached its peak. So it may hide a strike of its foot as it lands, unless that's in the first frame. If it's uncertain, that goes for either foot, and also for any time that it's down less than a window before the end.
+- If any specks start in the step, the line after the totals is `specks left out of the step: N`. A refusal doesn't have it.
+
 ### Finding the repeat
 - A *timing* is a repeat's time and a pace. The *given time* is `--repeat`, or else `--to`. The *reach* is `--search-ms`, or else half of `--to` − `--from`, rounded down. Only strikes that aren't doubtful *count*.
 - Every millisecond of the recording within twice the reach of the given time is tried, even if the repeat would then overlap the step.
@@ -75,6 +84,7 @@
 - Otherwise there's "more than one" if another timing that was tried scores at least 90% of the best, and has the step's first counting strike due over a window from where the best has it. The error gives the best timing, and the best of those rivals.
 - At the best timing, a counting strike of the step *may be the repeat's* if it starts from when the step's first strike is due to when its last is due, inclusive, whether those two count or not.
 - It also may be if it's on the other foot from a counting strike of the step, starts within the window of that one's due time, and no counting strike on its own foot outside the step is nearer to that time. One that's just as near doesn't clear it.
+- A rushed treble isn't refused, and can get false faults, if its first strike lands before `--to` and before it's due, and its second is nearer to that due time.
 - If there's such a strike, and neither of the refusals above applies, the error says "inside the step". It gives the best timing and the first such strike's start, and says to move `--to`. If the best time is before `--from`, it gives the last, and says to move `--from`.
 - A refusal exits with 1, and prints only its error. A bad pace, `--search-ms` over 30,000 or without `--find`, and `--find` with a step over 60 s exit with 2.
 
