@@ -11,6 +11,7 @@ import ./passage
 import ./recording { Flaw, Mark, NotRecorded, Recording, heel_to_toe_mm }
 import ./report
 import ./search { Refusal, Search }
+import ./specks
 import ./stuck
 import ./tracing
 
@@ -45,6 +46,7 @@ data Compare {
   late_ms: Time = 30,          // a strike is late if it's more than this behind
   weak_percent: Percent = 70,  // it's weak if it has less than this much of the step's force
   window_ms: Time = 150,       // it's missing if it isn't within this of when it's due
+  min_peak: u32 = 0,           // a strike whose peak is under this is a speck, and is left out
 }
   where from.time < to.time, "--from has to be before --to",
     find or ((repeat else to).time - from.time).abs() >= to.time - from.time,
@@ -104,7 +106,7 @@ fn compare(recording: Recording, options: Compare) -> Text {
   for time in [from, to, repeat] { recording.check_has(time) }
   hint = if recording.marks.any(mark => mark.time < to) { "" } else { no_mark_hint }
   strikes = tracing.strikes_of(recording)
-  given = Comparison {
+  whole = Comparison {
     stuck: stuck.among(strikes, recording),
     strikes,
     recorded_from: recording.start(),
@@ -118,6 +120,7 @@ fn compare(recording: Recording, options: Compare) -> Text {
     weak_percent: options.weak_percent,
   }
 
+  given = specks.leave_out(whole, options.min_peak)
   if not options.find { return report.findings(given) + hint }
   reach_ms = options.search_ms else (to - from) / 2
   found = Search { rough: given, reach_ms, pace: options.pace }.find()

@@ -639,6 +639,157 @@ test "a found timing gives the same findings as it does by hand" (seed: u32) {
   expect compare(recording, by_hand) == findings
 }
 
+// The left foot taps in column 3 and the right in column 8. Each tap has a peak of 90 and lasts
+// 2 ms. Each speck is a time and a column, and has a peak of 10 for 1 ms.
+fn speckled(left: [Time], right: [Time], faint: [(Time, Size)]) -> Recording {
+  rest = ".".repeat(14)
+  var drawings: List<(Time, Text)> = [(0, rest), (126, rest)]
+  for (time, column) in left.map(time => (time, 3)) + right.map(time => (time, 8)) {
+    drawings.extend([(time, rest[..column] + "i" + rest[column + 1..]), (time + 2, rest)])
+  }
+
+  for (time, column) in faint {
+    drawings.extend([(time, rest[..column] + "a" + rest[column + 1..]), (time + 1, rest)])
+  }
+
+  drawings.sort()
+  sketch.timed(drawings.map(((time, drawing)) => (time, drawing[..])))
+}
+
+const speckled_times = "--from 0.005 --to 0.060 --repeat 0.065"
+
+test "a speck in the step gets no line, but a peak of exactly --min-peak does" with scenarios {
+  with_recording(speckled([34, 70, 113], [10, 50, 94], [(22, 3)]), () => {
+    expect compare_brisk("{speckled_times} --min-peak 11") == printed([
+      " step  foot     due  foot  in the repeat",
+      "0.050  right  0.110  left  late by 3 ms",
+      "3 strikes in the step: 0 missing, 1 late, 0 weak, 0 uncertain",
+    ])
+    for option in ["--min-peak 10", "--min-peak 0", ""] {
+      expect compare_brisk("{speckled_times} {option}") == printed([
+        " step  foot     due  foot   in the repeat",
+        "0.022  left   0.082  right  missing",
+        "0.050  right  0.110  left   late by 3 ms",
+        "4 strikes in the step: 1 missing, 1 late, 0 weak, 0 uncertain",
+      ])
+    }
+  })
+}
+
+test "a speck in the repeat doesn't make the tap beside it look weak" with scenarios {
+  with_recording(speckled([34, 72, 110], [10, 50, 94], [(70, 3)]), () => {
+    mark_toes("0", 3, 8)
+    if each(false, true) { expect run_command("index in") == CommandResult {} }
+    command = "compare in {speckled_times} --late-ms 2 --window-ms 5"
+    expect run_command(command).stdout.contains("weak, at 11% of the force")
+    expect run_command("{command} --min-peak 50")
+      == printed(["3 strikes in the step: 0 missing, 0 late, 0 weak, 0 uncertain"])
+  })
+}
+
+test "nor does it stand in for a tap, or put a missing one in doubt" with scenarios {
+  (column, finding) = each((Size(3), "weak"), (Size(5), "uncertain"))
+  with_recording(speckled([], [10], [(70, column)]), () => {
+    expect compare_brisk(speckled_times).stdout.contains("1 {finding}")
+    expect compare_brisk("{speckled_times} --min-peak 50") == printed([
+      " step  foot     due  foot  in the repeat",
+      "0.010  right  0.070  left  missing",
+      "1 strike in the step: 1 missing, 0 late, 0 weak, 0 uncertain",
+    ])
+  })
+}
+
+test "uncertain specks are left out too, but strikes still lists them all" with scenarios {
+  with_recording(speckled([40, 80], [20, 100], [(5, 6), (30, 8), (60, 3)]), () => {
+    mark_toes("0.008", 3, 8)
+    expect compare_brisk("{speckled_times} --min-peak 50")
+      == printed(["2 strikes in the step: 0 missing, 0 late, 0 weak, 0 uncertain"])
+    expect run_command("strikes in") == printed([
+      "start    end  foot       cell  peak",
+      "0.005  0.006  uncertain  6,0     10",
+      "0.020  0.022  right      8,0     90",
+      "0.030  0.031  right      8,0     10",
+      "0.040  0.042  left       3,0     90",
+      "0.060  0.061  left       3,0     10",
+      "0.080  0.082  left       3,0     90",
+      "0.100  0.102  right      8,0     90",
+    ])
+  })
+}
+
+test "--find doesn't count specks among the step's strikes" with scenarios {
+  with_recording(speckled([34, 70, 110], [10, 50, 94], [(16, 8), (22, 3), (42, 3)]), () => {
+    times = "--from 0.005 --to 0.060 --repeat 0.060 --find"
+    expect compare_brisk(times).stderr.contains("has only 3 of 6 on time")
+    expect compare_brisk("{times} --min-peak 50") == printed([
+      "repeat at 0.065, pace 100.0%, 3 of 3 on time",
+      "3 strikes in the step: 0 missing, 0 late, 0 weak, 0 uncertain",
+    ])
+  })
+}
+
+test "a step of nothing but specks has no repeat, and none of them is named" with scenarios {
+  first: Size = each(8, 6)
+  faint: List<(Time, Size)> = [(10, first), (34, 3), (50, 8), (70, 3), (94, 8), (110, 3)]
+  with_recording(speckled([], [], faint), () => {
+    expect compare_brisk("--from 0.005 --to 0.060 --repeat 0.060 --find --min-peak 50") == refused(
+      "no repeat was found: the best fit, at 0.060 s and pace 100.0%, has only 0 of 0 on time"
+    )
+  })
+}
+
+test "a speck isn't said to be inside the step" with scenarios {
+  with_recording(speckled([22, 34, 110], [10, 50, 82, 94], [(70, 3)]), () => {
+    times = "--from 0.005 --to 0.072 --repeat 0.065 --find"
+    expect compare_brisk(times).stderr.contains("the strike at 0.070 s is inside the step")
+    expect compare_brisk("{times} --min-peak 50") == printed([
+      "repeat at 0.065, pace 100.0%, 3 of 4 on time",
+      " step  foot     due  foot  in the repeat",
+      "0.010  right  0.070  left  missing",
+      "4 strikes in the step: 1 missing, 0 late, 0 weak, 0 uncertain",
+    ])
+  })
+}
+
+test "a speck that's stuck or flickers leaves every fault standing" with scenarios {
+  flicker: List<(Time, Str)> = [(4, each("b.........", "c.........")), (6, "b.........")]
+  dance = corner.map(((time, drawing)) => (time, if time == 108 { "b..d......" } else { drawing }))
+  with_recording(sketch.timed(dance[..1] + flicker + dance[1..]), () => {
+    mark_toes("0", 3, 8)
+    options = "--from 0.01 --to 0.056 --repeat 0.07 --late-ms 4 --window-ms 8 --min-peak 40"
+    expect run_command("compare in {options} --weak-percent 90").stdout
+      .ends_with("3 strikes in the step: 1 missing, 1 late, 1 weak, 0 uncertain\n")
+  })
+}
+
+test "a tap that lands against a speck makes it a strike, which may hide the repeat"
+    with scenarios {
+  trodden: List<(Time, Str)> = [
+    (0, "b........."),
+    (20, "b.......#."),
+    (24, "b........."),
+    (70, "b#........"),
+    (74, "b........."),
+    (120, "b........."),
+  ]
+  with_recording(sketch.timed(trodden), () => {
+    mark_toes("0", 3, 8)
+    expect run_command(
+      "compare in --from 0.01 --to 0.04 --repeat 0.06 --window-ms 31 --min-peak 50"
+    ).stdout.ends_with("1 strike in the step: 0 missing, 0 late, 0 weak, 1 uncertain\n")
+  })
+}
+
+test "--min-peak is a whole number from 0 to 4294967295" with scenarios {
+  with_recording(speckled([], [], []), () => {
+    expect compare_brisk("--from 0.005 --to 0.060 --min-peak 4294967295").exit_code == 0
+    for wrong in ["1.5", "-1", "4294967296", "faint"] {
+      result = compare_brisk("--from 0.005 --to 0.060 --min-peak {wrong}")
+      expect result.exit_code == 2 and result.stdout == "" and result.stderr.contains("--min-peak")
+    }
+  })
+}
+
 table Mistake    | arguments: Str                             | message: Str {
   backward       | "--from 2 --to 2"                          | "--from has to be before --to"
   overlap_after  | "--from 1 --to 2 --repeat 1.999"           | "the repeat overlaps the step"
