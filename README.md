@@ -66,6 +66,12 @@ The last prints:
   finding is "uncertain" in place of any of those if a strike that wasn't clearly seen could be the
   real repeat, or could move a treble's strikes along by a place. Such a strike can also hide a
   fault, so let the recording run on after the repeat.
+- **`--min-peak 100` leaves out specks,** which are the strikes whose peak in `strikes` is under 100,
+  such as a cell that reads just above the noise for a frame. They're left out of the step, the repeat
+  and `--find`, and a line after the totals counts those in the step. Keep it well below the lightest
+  tap, or a soft repeat is called missing. `strikes` and the index still have every speck.
+- **A speck can still lose the feet,** since they're followed as if it were a tap. If the strikes after
+  one are uncertain, or on the wrong foot, add a mark after it.
 - **One cell that's trodden on or flickers can make every fault uncertain.** A contact is *stuck* if it
   has exactly the same cells and pressures from the first frame to the last, and then it hides no
   strike. Any other uncertain contact may hide one whenever it's down, and one change of pressure is

@@ -121,10 +121,11 @@ fn compare(recording: Recording, options: Compare) -> Text {
   }
 
   given = specks.leave_out(whole, options.min_peak)
-  if not options.find { return report.findings(given) + hint }
+  footer = report.specks_left_out(specks.count_in_step(whole, options.min_peak)) + hint
+  if not options.find { return report.findings(given) + footer }
   reach_ms = options.search_ms else (to - from) / 2
   found = Search { rough: given, reach_ms, pace: options.pace }.find()
-  report.timing(found) + report.findings(found.comparison) + hint
+  report.timing(found) + report.findings(found.comparison) + footer
 }
 
 fn extract(recording: Recording, options: Extract) -> Text {

@@ -664,6 +664,7 @@ test "a speck in the step gets no line, but a peak of exactly --min-peak does" w
       " step  foot     due  foot  in the repeat",
       "0.050  right  0.110  left  late by 3 ms",
       "3 strikes in the step: 0 missing, 1 late, 0 weak, 0 uncertain",
+      "specks left out of the step: 1",
     ])
     for option in ["--min-peak 10", "--min-peak 0", ""] {
       expect compare_brisk("{speckled_times} {option}") == printed([
@@ -702,8 +703,10 @@ test "nor does it stand in for a tap, or put a missing one in doubt" with scenar
 test "uncertain specks are left out too, but strikes still lists them all" with scenarios {
   with_recording(speckled([40, 80], [20, 100], [(5, 6), (30, 8), (60, 3)]), () => {
     mark_toes("0.008", 3, 8)
-    expect compare_brisk("{speckled_times} --min-peak 50")
-      == printed(["2 strikes in the step: 0 missing, 0 late, 0 weak, 0 uncertain"])
+    expect compare_brisk("{speckled_times} --min-peak 50") == printed([
+      "2 strikes in the step: 0 missing, 0 late, 0 weak, 0 uncertain",
+      "specks left out of the step: 2",
+    ])
     expect run_command("strikes in") == printed([
       "start    end  foot       cell  peak",
       "0.005  0.006  uncertain  6,0     10",
@@ -724,6 +727,7 @@ test "--find doesn't count specks among the step's strikes" with scenarios {
     expect compare_brisk("{times} --min-peak 50") == printed([
       "repeat at 0.065, pace 100.0%, 3 of 3 on time",
       "3 strikes in the step: 0 missing, 0 late, 0 weak, 0 uncertain",
+      "specks left out of the step: 3",
     ])
   })
 }
@@ -747,6 +751,7 @@ test "a speck isn't said to be inside the step" with scenarios {
       " step  foot     due  foot  in the repeat",
       "0.010  right  0.070  left  missing",
       "4 strikes in the step: 1 missing, 0 late, 0 weak, 0 uncertain",
+      "specks left out of the step: 1",
     ])
   })
 }
@@ -777,6 +782,74 @@ test "a tap that lands against a speck makes it a strike, which may hide the rep
     expect run_command(
       "compare in --from 0.01 --to 0.04 --repeat 0.06 --window-ms 31 --min-peak 50"
     ).stdout.ends_with("1 strike in the step: 0 missing, 0 late, 0 weak, 1 uncertain\n")
+  })
+}
+
+test "the specks are counted straight after the totals, before any hint" with scenarios {
+  with_recording(speckled([], [10], [(22, 3)]), () => {
+    expect run_command("compare in {speckled_times} --min-peak 50").stdout.lines().last_items(3)
+      == [
+        "1 strike in the step: 0 missing, 0 late, 0 weak, 1 uncertain",
+        "specks left out of the step: 1",
+        "The feet can't be followed until `steps mark` says where they start.",
+      ]
+  })
+}
+
+// What compare says of these taps, or why it refuses. The feet are marked too often to be lost.
+fn answer_for(taps: [Tap], options: Compare) -> Text {
+  var recording = sketch.tapped(taps, 4000)
+  (left, right) = (Cell { column: 0, row: 0 }, Cell { column: 8, row: 0 })
+  recording.set_marks(List.filled_by(80, i => Mark { time: 50 * i, left, right, span_mm: 80 }))
+  compare(recording, options) catch e {
+    Refusal(refusal) = e else panic("the times are in the recording")
+    report.refusal(refusal)
+  }
+}
+
+test "with its specks left out, a dance gets the answer that it would without them" (seed: u32) {
+  var rng = random.new(seed), taps = List<Tap>(), faint = List<Tap>()
+  for beat in 0..10 {
+    (start, column) = (1000 + 100 * beat, [0, 0, 0, 0, 8, 8, 8, 8, 4][rng.below(9)])
+    if rng.below(4) == 0 { continue }
+    taps.push(Tap { start, column })
+    pressure = u16([100, 100, 100, 50, 0][rng.below(5)])
+    taps.push(Tap { start: start + 1000 + rng.below(10), column: 8 - column, pressure })
+  }
+
+  // They come between the taps, under either foot or under neither.
+  for beat in 0..30 {
+    speck = Tap { start: 550 + 100 * beat, column: 4 * rng.below(3), pressure: 49 }
+    if rng.below(3) == 0 { faint.push(speck) }
+  }
+
+  (from, to, find) = (Seconds { time: 1000 }, Seconds { time: 2000 }, each(false, true))
+  options = Compare { from, to, repeat: none, pace: none, find, search_ms: none, late_ms: 5 }
+  var expected = answer_for(taps, options)
+  count = faint.count(speck => 1000 <= speck.start < 2000)
+  if count > 0 and expected.contains(" in the step: ") {
+    expected.add("specks left out of the step: {count}\n")
+  }
+
+  expect answer_for(taps + faint, Compare { ..options, min_peak: 50 }) == expected
+}
+
+test "a speck can still lose the feet" with scenarios {
+  // She stands on both feet, so it would take a third.
+  stance: List<(Time, Str)> = [
+    (0, ".............."),
+    (2, "...i....i....."),
+    (6, "...i....i....a"),
+    (7, "...i....i....."),
+    (8, ".............."),
+    (10, "........i....."),
+    (12, ".............."),
+    (126, ".............."),
+  ]
+  with_recording(sketch.timed(stance), () => {
+    expect compare_brisk("{speckled_times} --min-peak 50").stdout.contains("0 weak, 1 uncertain")
+    mark_toes("0.009", 3, 8)
+    expect compare_brisk("{speckled_times} --min-peak 50").stdout.contains("1 missing")
   })
 }
 

@@ -147,6 +147,10 @@ pub fn findings(comparison: Comparison) -> Text {
     + "{total} in the step: {missing} missing, {late} late, {weak} weak, {uncertain} uncertain\n"
 }
 
+pub fn specks_left_out(count: Size) -> Text {
+  if count == 0 { "" } else { "specks left out of the step: {count.with_commas()}\n" }
+}
+
 fn describe_fault(comparison: Comparison, finding: Finding) -> Text? {
   repeat = match finding.outcome {
     :missing => return "missing"

@@ -17,3 +17,8 @@ pub fn leave_out(whole: Comparison, min_peak: u32) -> Comparison {
 
   Comparison { ..whole, strikes, stuck }
 }
+
+// How many of the step's strikes `leave_out` takes away.
+pub fn count_in_step(whole: Comparison, min_peak: u32) -> Size {
+  whole.strikes.count(strike => whole.is_in_step(strike) and is_speck(strike, min_peak))
+}
