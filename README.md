@@ -70,6 +70,8 @@ The last prints:
   such as a cell that reads just above the noise for a frame. They're left out of the step, the repeat
   and `--find`, and a line after the totals counts those in the step. Keep it well below the lightest
   tap, or a soft repeat is called missing. `strikes` and the index still have every speck.
+- **A speck that's still down at the end** may be a tap that hadn't reached its peak, so a fault that it
+  could explain is "uncertain". Let the recording run on after the repeat.
 - **A speck can still lose the feet,** since they're followed as if it were a tap. If the strikes after
   one are uncertain, or on the wrong foot, add a mark after it.
 - **One cell that's trodden on or flickers can make every fault uncertain.** A contact is *stuck* if it

@@ -85,12 +85,25 @@ spec fn Comparison.may_miss_repeat(self, foot: Foot, first: Int, last: Int) -> B
 // Whether a strike that can't be trusted could be this foot's between these times, or could hide
 // one. An uncertain contact can hide one whenever it's down, unless it's stuck.
 spec fn Comparison.may_conceal(self, foot: Foot, first: Int, last: Int) -> Bool {
-  any at, other in @strikes {
+  @may_pass_for_speck(foot, first, last) or any at, other in @strikes {
     lands = not @is_trusted(other) and first <= other.start <= last
     if other.foot == :uncertain {
       lands or (not @stuck.has(at) and lasts(other, last, first))
     } else {
       lands and other.foot == foot
+    }
+  }
+}
+
+// Whether a tap of this foot could land between these times, and be part of a speck only because
+// the recording ended.
+spec fn Comparison.may_pass_for_speck(self, foot: Foot, first: Int, last: Int) -> Bool {
+  any speck in @unfinished_specks {
+    lands = @recorded_from < speck.start and first <= speck.start <= last
+    if speck.foot == :uncertain {
+      lands or (speck.start <= last and @recorded_to < last + @window_ms)
+    } else {
+      lands and speck.foot == foot
     }
   }
 }

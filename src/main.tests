@@ -834,6 +834,18 @@ test "with its specks left out, a dance gets the answer that it would without th
   expect answer_for(taps + faint, Compare { ..options, min_peak: 50 }) == expected
 }
 
+test "a repeat isn't called missing if the passage ends while it's still a speck" with scenarios {
+  (rest, right, left) = ("....", ["...5", "...5", "...#"], ["5...", "5...", "#..."])
+  with_recording(sketch.drawn([rest] + right + [rest] + left + [rest], frame_ms: 100), () => {
+    mark_toes("0", 0, 3)
+    expect run_command("compare in --from 0 --to 0.4 --min-peak 10")
+      == printed(["1 strike in the step: 0 missing, 0 late, 0 weak, 0 uncertain"])
+    expect run_command("extract in --from 0 --to 0.69 --out part").exit_code == 0
+    expect run_command("compare part --from 0 --to 0.4 --min-peak 10").stdout
+      .ends_with("0 missing, 0 late, 0 weak, 1 uncertain\n")
+  })
+}
+
 test "a speck can still lose the feet" with scenarios {
   // She stands on both feet, so it would take a third.
   stance: List<(Time, Str)> = [

@@ -11,8 +11,11 @@ import ./strike { Foot, Strike }
 pub type Percent = Int where 0 <= it <= 100
 
 pub data Comparison {
-  strikes: List<Strike>,  // All of the recording's strikes, in order of their starts.
+  strikes: List<Strike>,  // The recording's strikes, but for any specks, in order of their starts.
   stuck: Set<Size>,  // The positions of those that never change, from the first frame to the last.
+  // The specks that are still down at the end, and aren't stuck. They aren't compared, but may be
+  // taps that hadn't reached their peaks.
+  unfinished_specks: List<Strike> = [],
   recorded_from: Time,
   recorded_to: Time,
   // The step is the strikes that start at or after `from`, and before `to`.
@@ -172,12 +175,37 @@ fn Comparison.blind_spots(self, foot: Foot) -> List<Span> {
     if first <= last { meet(result, first, last) == @may_conceal(foot, first, last) }
   }
 
-  @positions_where(strike => strike.foot != foot.mirrored() and not @is_sure(strike)).map(at => {
+  doubtful = @positions_where(strike => strike.foot != foot.mirrored() and not @is_sure(strike))
+  spans = doubtful.map(at => {
     Strike { start, end, .. } = @strikes[at]
     may_hide = @strikes[at].foot == :uncertain and not @stuck.has(at)
     last_down = if end is some(time) { max(start, time - 1) } else { Int.max_value() }
     Span { first: start, last: if may_hide { last_down } else { start } }
   })
+
+  spans + @speck_spots(foot)
+}
+
+// When this foot could have begun a tap that was still only a speck at the end. It may have landed
+// as that speck, or against an uncertain one too late to show its weight.
+fn Comparison.speck_spots(self, foot: Foot) -> List<Span> {
+  proved require foot != :uncertain
+  claim every first: Int, last: Int {
+    if first <= last {
+      meet(result, first, last) == @may_pass_for_speck(foot, first, last)
+    }
+  }
+
+  landings = @unfinished_specks
+    .filter(speck => speck.foot != foot.mirrored() and speck.start > @recorded_from)
+    .map(speck => Span { first: speck.start, last: speck.start })
+
+  last_window = @recorded_to - @window_ms + 1
+  endings = @unfinished_specks
+    .filter(speck => speck.foot == :uncertain)
+    .map(speck => Span { first: max(speck.start, last_window), last: Int.max_value() })
+
+  landings + endings
 }
 
 // When a landing wouldn't have been recorded.

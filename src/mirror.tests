@@ -1,6 +1,7 @@
 import random
 import ./mat { Cell }
 import ./pace { PerMille }
+import ./specks
 
 fn tap(start: Time, foot: Foot, peak: Size = 100) -> Strike {
   Strike { start, end: start + 20, foot, cell: Cell { column: 0, row: 0 }, peak }
@@ -405,5 +406,53 @@ test "a fault is one that she really made, whatever the mat didn't see" (seed: u
     }
 
     for fault in seen.faults() { expect real.has(fault) }
+  }
+}
+
+// ## Specks that the end cut short
+
+fn Comparison.verdicts_above_specks(self) -> Text { specks.leave_out(self, 10).verdicts() }
+
+fn unfinished(start: Time, foot: Foot) -> Strike { Strike { ..tap(start, foot, 1), end: none } }
+
+test "a speck that's still down at the end may be the repeat, if it lands in time" {
+  step = tap(1500, :right)
+  foot: Foot = each(:left, :uncertain)
+  expect comparing([step, unfinished(each(2350, 2650), foot)]).verdicts_above_specks() == "?"
+  expect comparing([step, unfinished(each(2349, 2651), foot)]).verdicts_above_specks() == "missing"
+  expect comparing([step, unfinished(2500, :right)]).verdicts_above_specks() == "missing"
+  expect comparing([step, unfinished(2500, foot), tap(2560, :left)]).verdicts_above_specks() == "?"
+  expect comparing([step, unfinished(2500, foot), tap(2520, :left)]).verdicts_above_specks() == "ok"
+}
+
+test "an uncertain one may hide a repeat in the last window, unless it's stuck" {
+  dance = Comparison {
+    ..comparing([unfinished(0, :uncertain), tap(1500, :right)]),
+    recorded_to: 2799,
+  }
+
+  expect dance.verdicts_above_specks() == "?"
+  expect Comparison { ..dance, recorded_to: 2800 }.verdicts_above_specks() == "missing"
+  expect Comparison { ..dance, stuck: Set.of([0]) }.verdicts_above_specks() == "missing"
+}
+
+test "one that was down in the first frame isn't a rival in the step" {
+  dance = comparing([unfinished(1000, :uncertain), tap(1100, :right), tap(2000, :left, 50)])
+  expect Comparison { ..dance, recorded_from: 1000 }.verdicts_above_specks() == "weak"
+  expect Comparison { ..dance, recorded_from: 999 }.verdicts_above_specks() == "?"
+}
+
+test "a fault is one that she really made, though the end makes specks of her last taps" (
+  seed: u32,
+) {
+  var dance = plain_dance(seed)
+  is_backward = each(false, true)
+  for last in 2110..3000 by 10 {
+    if is_backward {
+      dance = Comparison { ..dance, from: 2100, to: last, repeat: 1100 }
+    }
+
+    real = dance.faults()
+    for fault in specks.leave_out(dance.cut(0, last), 10).faults() { expect real.has(fault) }
   }
 }

@@ -6,16 +6,19 @@ fn is_speck(strike: Strike, min_peak: u32) -> Bool { strike.peak < min_peak }
 
 // The same comparison, of just the strikes that aren't specks.
 pub fn leave_out(whole: Comparison, min_peak: u32) -> Comparison {
-  var strikes = List<Strike>(), stuck = Set<Size>()
+  var strikes = List<Strike>(), stuck = Set<Size>(), unfinished_specks = List<Strike>()
   for at, strike in whole.strikes {
-    if is_speck(strike, min_peak) { continue }
+    if is_speck(strike, min_peak) {
+      if strike.end is none and not whole.stuck.has(at) { unfinished_specks.push(strike) }
+      continue
+    }
 
     // A stuck contact is known by its position, which moves up for each speck before it.
     if whole.stuck.has(at) { stuck.add(strikes.size) }
     strikes.push(strike)
   }
 
-  Comparison { ..whole, strikes, stuck }
+  Comparison { ..whole, strikes, stuck, unfinished_specks }
 }
 
 // How many of the step's strikes `leave_out` takes away.
