@@ -128,7 +128,14 @@ These hold whenever a command gives an answer. Only the reader is proved never t
 **Comparing.** A strike is *doubtful* if it's uncertain, was down in the first frame, or is still down
 at the end and landed less than a window before it. An uncertain strike is *hiding* whenever it's down,
 unless it's a stuck contact. A strike is *due* at the repeat's time plus (its start − `--from`) × pace,
-to the nearest millisecond, halves up. Gaps in the step are measured between due times.
+to the nearest millisecond, halves up. Gaps in the step are measured between due times. From here on,
+a speck isn't called a strike. But one that's still down at the end, and isn't stuck, casts the doubt of
+a doubtful strike as it lands after the first frame. If it's uncertain, it's also hiding whenever it's
+down less than a window before the end.
+- The findings and the search are given every strike but the specks. So a speck is never a fault or a
+  repeat, and is never scored or counted by the search. The number of specks in the step is right.
+- Leaving out specks doesn't change which of the other strikes are stuck, or any of the times and
+  limits. With a `--min-peak` of 0, it changes nothing.
 - Each strike of the step gets one finding. A repeat that's found is on the other foot, and stands in
   for no other. It's called late or weak exactly when it's past the limit, and it's never called weak
   while it's still down at the end.
@@ -171,6 +178,8 @@ tried, how they're scored and when they're refused.
   strike a refusal names, and that the rival that it names is the best of them.
 - That `--find` finds no fault in a repeat that's danced on time, when the step takes in a few of its
   strikes.
+- That a dance with its specks left out prints what it would without them, but for their number, if the
+  feet are followed alike. That no fault is invented when the end makes specks of the last taps.
 - Which strike is a stuck contact's, which the proofs about comparing take as given.
 - That the findings are that best pairing, beyond what's said above.
 - Which foot the explanations give a contact, on worked cases and simulated dancers. No real mat has

@@ -102,6 +102,12 @@ fn compare(recording: Recording, options: Compare) -> Text {
     not options.find or (last Search.find returned found and identical(listed, found.comparison))
   }
 
+  // The search and the findings have every strike but the specks. So no speck is ever a fault, a
+  // repeat, part of a score or named in a refusal.
+  spec taps = tracing.strikes_of(recording).filter(strike => strike.peak >= options.min_peak)
+  claim before Search.find(search) { search.rough.strikes == taps }
+  claim before report.findings(listed) { listed.strikes == taps }
+
   (from, to, repeat) = (options.from.time, options.to.time, (options.repeat else options.to).time)
   for time in [from, to, repeat] { recording.check_has(time) }
   hint = if recording.marks.any(mark => mark.time < to) { "" } else { no_mark_hint }

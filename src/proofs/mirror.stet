@@ -100,6 +100,17 @@ proof fn Comparison.conceals_at_some_time(self, foot: Foot, first: Int, last: In
   require first <= last and @may_conceal(foot, first, last)
   claim any time in first..=last { @may_conceal(foot, time, time) }
 
+  // An unfinished speck conceals as it lands, or else from some time on.
+  prove every speck in @unfinished_specks {
+    if first <= speck.start <= last and @may_conceal(foot, speck.start, speck.start) {
+      any moment in first..=last { @may_conceal(foot, moment, moment) }
+    }
+  }
+
+  prove if @may_conceal(foot, last, last) {
+    any moment in first..=last { @may_conceal(foot, moment, moment) }
+  }
+
   prove every other in @strikes {
     time = max(first, other.start)
     if @may_conceal(foot, time, time) and time <= last {
