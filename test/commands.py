@@ -45,3 +45,13 @@ before = [pressures for time, _, pressures in frames if time <= 955][-1]
 inside = [frame for frame in frames if 955 < frame[0] <= 7200]
 assert matfile.read("passage.mat") == (mat, [(955, True, before)] + inside)
 assert steps("compare", "passage.mat", "--from", "1", "--to", "4") == findings
+
+# One cell reads just above the noise for a frame, where the right foot has been tapping.
+moments = list(dancer.moments(dancer.flawed_reel(), 7400))
+dict(moments)[1330][28 * dancer.SIDE + 35] = 13
+matfile.write("speck.mat", dancer.MAT, moments)
+steps("mark", "speck.mat", *dancer.MARK)
+compare = ["compare", "speck.mat", "--from", "1", "--to", "4"]
+assert "1.330  right  4.330  left   missing" in steps(*compare)
+assert steps(*compare, "--min-peak", "14") == findings + ["specks left out of the step: 1"]
+assert steps(*compare, "--min-peak", "14", "--find") == found + ["specks left out of the step: 1"]

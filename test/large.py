@@ -30,6 +30,10 @@ steps("mark", "dots.mat", "--at", "0", "--left", "0,0", "--right", "511,511")
 steps("index", "dots.mat")
 assert steps("info", "dots.mat")[-1] == "index   65,537 strikes"
 assert steps("compare", "dots.mat", "--from", "0", "--to", "0.002")[-1].endswith("65,536 uncertain")
+assert steps("compare", "dots.mat", "--from", "0", "--to", "0.002", "--min-peak", "10") == [
+    "0 strikes in the step: 0 missing, 0 late, 0 weak, 0 uncertain",
+    "specks left out of the step: 65,536",
+]
 assert steps("frame", "dots.mat", "--at", "0.004")[-1].startswith("contact at 256,256: 262,144 cells")
 
 # The dots are stuck, and a tap beside them isn't repeated. Then one of them flickers.
