@@ -91,19 +91,27 @@ foot's steps to the other. Look for one with `frame`.
 ## What's proved
 These hold whenever a command gives an answer. Only the reader is proved never to crash.
 
+**It isn't proved that a strike gets the right foot,** or that it gets one at all. The rules about
+comparing take the feet as given, and a wrong foot can give a false fault with no warning. One speck can
+cause that, even with `--min-peak`, so check the feet in `strikes` if a fault surprises you. An index from
+another program or an earlier version is taken on trust too.
+
 **Recordings**
 - Rebuilding a frame gives each cell its last recorded pressure.
 - Any passage within a recording can be extracted. It begins with a full frame, and has the same
-  pressure as the recording in every cell at every millisecond.
+  pressure as the recording in every cell at every millisecond. Its marks are only tested.
 - What's written reads back exactly. No file can crash or hang the reader, short of filling memory,
   and one whose checksum is wrong is refused.
 - Marking and indexing keep the mat, every frame and every mark but the one that's named. The index
   that they save has just the strikes that would be worked out from the saved marks. They never drop
-  an index, and only `index` adds one. An index that some other program wrote is taken on trust.
+  an index, and only `index` adds one.
 - If a file can be read, nothing in it makes them refuse an index, a mark that fits it, or the
   removal of a mark that it has.
 
-**Strikes and feet**
+**Strikes and feet.** An *explanation* is one way to give a frame's contacts to the feet, and several are
+kept when either foot would fit. A contact is *shared* if it may hold both feet. A cell is *clearly nearer*
+to a foot if the other was last seen at least twice as far away. It's in that foot's *place* if it's also
+within 40 mm of where that foot was last seen.
 - In each frame, every pressed cell is in exactly one contact, with all the pressed cells that touch
   it. A contact is in one piece, and its force is the sum of its pressures. It continues just the
   contacts in the frame before that it overlaps or touches, and its new cells are just those that
@@ -114,28 +122,27 @@ These hold whenever a command gives an answer. Only the reader is proved never t
   add up to in one frame.
 - A strike names a foot exactly when all the explanations give each of its contacts to that foot. So
   it's uncertain if it holds an uncertain contact, or contacts of both feet.
-- A cell is *clearly nearer* to a foot if the other was last seen at least twice as far away, and is
-  in that foot's *place* if it's also within 40 mm. In each explanation of a frame that isn't marked,
-  a landing is *shared*, and may hold both feet, exactly when neither foot had a contact of its own in
-  the frame before, it has a cell in the place of a foot that its center isn't clearly nearer to, and
-  it has another over 80 mm from that cell.
-- If any one explanation has a shared contact press a new cell past the 80 mm, the feet are lost in
-  that frame. From then until a frame that's marked, and likewise before the first mark, every contact
-  is uncertain, and so is every strike that lands.
-- Of the first frame's contacts, just those are found to be stuck whose cells keep their pressures in
-  every frame, with no other cell pressed beside them.
+- In a frame that isn't marked, an explanation takes a landing for shared exactly when all of these hold:
+  - Neither foot had a contact of its own in the frame before.
+  - One of its cells is in a foot's place, but its center isn't clearly nearer to that foot.
+  - Another of its cells is over 80 mm from that one.
+- The feet are lost if, in any one explanation, a shared contact presses a new cell over 80 mm from
+  everywhere that either foot was last seen or marked. From that frame until one that's marked, every
+  contact is uncertain, and so is every strike that lands.
+- A contact in the first frame is found to be stuck exactly when its cells keep their pressures in
+  every frame, and no other cell is ever pressed beside them.
 
-**Comparing.** A strike is *doubtful* if it's uncertain, was down in the first frame, or is still down
-at the end and landed less than a window before it. An uncertain strike is *hiding* whenever it's down,
-unless it's a stuck contact. A strike is *due* at the repeat's time plus (its start − `--from`) × pace,
-to the nearest millisecond, halves up. Gaps in the step are measured between due times. From here on,
-a speck isn't called a strike. But one that's still down at the end, and isn't stuck, casts the doubt of
-a doubtful strike as it lands after the first frame. If it's uncertain, it's also hiding whenever it's
-down less than a window before the end.
-- The findings and the search are given every strike but the specks. So a speck is never a fault or a
-  repeat, and is never scored or counted by the search. The number of specks in the step is right.
+**Specks**
+- The findings and the search are given every strike but the specks. So a speck is never itself a fault
+  or a repeat, and is never scored or counted by the search. The number of specks in the step is right.
 - Leaving out specks doesn't change which of the other strikes are stuck, or any of the times and
   limits. With a `--min-peak` of 0, it changes nothing.
+
+**Comparing.** From here on, "strike" leaves out the specks. A strike is *due* at the repeat's time plus
+(its start − `--from`) × pace, to the nearest millisecond, halves up. Its *window* is `--window-ms` on each
+side of that, and gaps in the step are measured between due times. A strike is *doubtful* if it's
+uncertain, was down in the first frame, or is still down at the end and landed less than `--window-ms`
+before it. An uncertain strike is *hiding* whenever it's down, unless it's a stuck contact.
 - Each strike of the step gets one finding. A repeat that's found is on the other foot, and stands in
   for no other. It's called late or weak exactly when it's past the limit, and it's never called weak
   while it's still down at the end.
@@ -146,23 +153,29 @@ down less than a window before the end.
 - A strike isn't called missing while a possible repeat is left over, nor given a repeat while a
   nearer one is. One that's in the window of a strike whose finding is uncertain may be that strike's,
   and doesn't count as left over.
-- A doubt has a cause that can reach it. A strike's *run* is itself and the others on its foot in the
-  step that are linked to it by gaps of two windows or less, leaving out doubtful ones. If it isn't
+- A finding is never uncertain for no reason. A strike's *run* is itself and the others on its foot in the
+  step that are linked to it by gaps of twice `--window-ms` or less, leaving out doubtful ones. If it isn't
   doubtful itself, its finding is only uncertain for one of these reasons:
-  - In the step, within two windows of the run, an uncertain strike is hiding, or a doubtful one lands
-    that may be on its foot.
-  - Within a window of when the run is due, an uncertain strike is hiding, a doubtful one lands that
-    may be on the other foot, or a time wasn't recorded.
+  - In the step, within twice `--window-ms` of the run, an uncertain strike is hiding, or a doubtful one
+    lands that may be on its foot.
+  - In the run's windows, an uncertain strike is hiding, a doubtful one lands that may be on the other
+    foot, or a time wasn't recorded.
   - What may be its repeat is weak so far, and still down at the end.
+- A speck that's still down at the end, and isn't stuck, can cause those doubts too. It counts as a
+  doubtful strike's landing, unless it was down in the first frame. If it's uncertain, it's also hiding
+  while it's down in the last `--window-ms` of the recording.
 - Pairing a list of due times with a list of landings makes as many pairs as there can be, and then
-  has the least total offset.
+  has the least total offset. That may not be what was danced: if a treble's first tap is left out, and
+  another tap follows its last, all three can be called late.
 
 **Finding the repeat.** A *timing* is a repeat's time and a pace. [NOTES.md](NOTES.md) says which are
 tried, how they're scored and when they're refused.
 - With `--find`, findings are only listed if the search succeeded, and are against the timing that it
   found. The search changes nothing else about the comparison.
 - That timing is the best of all that are to be tried, with ties broken as the rules say, and it's never
-  one that should be refused. The count of strikes that are on time in it is right.
+  one that should be refused.
+- The number "on time" is how many of the step's strikes have one on the other foot, outside the step,
+  within `--late-ms` of when they're due. It ignores the pairing, so it can disagree with the findings.
 - A refusal names the best timing, and its reason is true. "More than one" names a real rival, and is
   only said when "no repeat" doesn't apply.
 - The search never succeeds while a strike of the step may be the repeat's, as NOTES.md defines that.
@@ -182,11 +195,12 @@ tried, how they're scored and when they're refused.
   feet are followed alike. That no fault is invented when the end makes specks of the last taps.
 - Which strike is a stuck contact's, which the proofs about comparing take as given.
 - That the findings are that best pairing, beyond what's said above.
-- Which foot the explanations give a contact, on worked cases and simulated dancers. No real mat has
-  been tried.
+- Which explanations are kept, and which foot they give a contact, on worked cases and simulated
+  dancers. No real mat has been tried.
 - Where a contact's center is, which other contacts are shared, and where each foot was last seen.
-  That a touch loses nothing while its new cells stay within the 80 mm, and that lost feet give no
-  opening mark.
+  That a touch loses nothing while its new cells stay within the 80 mm, and that strikes before the
+  first mark are uncertain.
+- That a passage keeps the marks inside it, that its opening mark is right, and that lost feet give none.
 - That a crash, a full disk or a second run leaves the old file or the new one.
 - That the bytes and the cells' numbers are those of FORMAT.md, against a separate reader and writer
   in test/.
