@@ -67,3 +67,67 @@ make, with no warning, against rule 5. The worst is first.
 7. **A heel that drops where the lifted foot last was is given to that foot.** Mark `--left 30,39 --right 30,30`,
    stand `1.2–1.8 at 30,30`, and drop that heel `1.5–1.6 at 30,39`. It's called left, and not uncertain.
    That isn't one of the "two moves" that README.md says can fool it.
+
+## 2027-01-09, a second review, at 4b94949
+Two more bugs: a false fault from `--find`, and minutes of work on a noisy mat. I found no lost data and
+no panic. The code hasn't changed since the review above, so its findings stand and aren't repeated.
+
+**Tried, with nothing wrong:** 150 runs of `index` that were killed at random, a limit on file size, a full
+standard output, odd and very long file names, oddly written times, padded numbers in a file, and the
+clock's last millisecond. 400 passages of passages, each byte for byte the one cut from the whole.
+4,000 random dances, given as frames, with three passages of each: none had a wrong foot or a false
+fault. And `--find` on 12,000 faultless repeats, before or after the step, which found bug 1 and gap 7.
+
+The mat, the taps and dance W are as above, and so is the mark unless another is given.
+
+### Bugs
+1. **`--find` invents a pace and a late strike if the repeat comes first, near the recording's start.**
+   - Input: 50 ms taps at 35,36 at 1.0, 1.2, 1.8 and 2.6, and at 28,36 at 1.6, 1.9 and 2.0. Their exact
+     mirror image comes 3 s later, and the recording ends at 7 s. Run `extract --from 0.9 --to 7 -o p.mat`, and
+     `compare p.mat --from 3.8 --to 6 --repeat 0.9 --find`.
+   - Right: no fault, or else a refusal. The passage has every tap, `--from` is in the pause as README.md
+     asks, and the given time is only 100 ms off. The whole recording gives `pace 100.0%, 7 of 7 on time`,
+     and so does the passage with `--from 3.95`. NOTES.md does say that only times in the recording are
+     tried, but this breaks rule 5, and README.md's "only needs a rough time".
+   - Seen: `repeat at 0.900, pace 91.1%, 4 of 7 on time`, and 5.600 is `late by 60 ms`, with no warning.
+     With `--from 3.5` it says "no repeat". In 2,312 random dances where the moment that matches `--from`
+     fell before the recording, 48 got a false fault, and 1,722 were refused.
+2. **`compare` takes minutes and gigabytes if the mat's noise level is a little too low.**
+   - Input: `dance(122)` of test/dancer.py, recorded to 124 s, with its `MARK`. In each frame, 50 random cells
+     of the 4,096 also read 13, unless they already have a reading. The file is 4.9 MB. Run
+     `compare --from 1 --to 60`.
+   - Right: an answer in seconds. README.md's worst case for comparing is "a few seconds more". `strikes`
+     takes 0.5 s on this file, and the same comparison with `--min-peak 100` takes 0.1 s.
+   - Seen: 225 s and 7.8 GB, to say that all 247,139 strikes are uncertain. A 15 s step took 18 s and 2 GB,
+     or 2 s and 440 MB with 20 such cells a frame.
+
+### For the owner to decide
+README.md or NOTES.md allows each of these, or is silent. All but the last tell a dancer of a fault that
+she may not have made, with no warning. The worst is first.
+
+1. **A tap close behind the standing foot is missing.** The step is `1.0–1.3 at 28,36` and `1.1–1.15 at 35,36`.
+   In the repeat she stands `2.0–2.3 at 35,36`, and taps the left `2.1–2.15 at 35,40`, which is 80 mm away and
+   doesn't touch. With either span that tap is called right, and `compare --from 0.9 --to 1.9` says that 1.100
+   is missing. That isn't one of README.md's "two moves". At 35,39 it touches, as README.md warns, and is
+   missing too. Irish dancers keep their feet this close. Should these be uncertain?
+2. **One faint cell under the arch halves a stamp's force.** Mark `--left 25,35 --right 38,35`. Stamp
+   `1.0–1.1` at both 38,33 and 38,37, and `2.0–2.1` at both 25,33 and 25,37. If 38,35 reads 13 during the first and
+   25,35 reads 12 during the second, the repeat is `weak, at 49% of the force`. The other way round, one
+   strike is missing. The two stamps have the same force.
+3. **A cell that's slow to recover swallows the next tap, even with `--min-peak 100`.** With 50 ms taps at
+   35,36 at 1.0 and 1.12, and at 28,36 at 2.0 and 2.12, let 28,36 read 13 from 2.05 to 2.12. Then 1.120 is
+   missing. So is W's 1.400 if 35,37 sticks at 13 from 1.3 on, which `frame` at the mark wouldn't show.
+4. **A tap on the mat's edge is weak.** Mark `--left 2,36 --right 12,36`, and tap `1.0–1.05 at 12,36` and
+   `2.0–2.05 at 0,36`, so that a third of it is off the mat. It's `weak, at 66% of the force`. The ends of the
+   recording give "uncertain". Should the edges of the mat?
+5. **Pushing off counts as the strike's force.** In W, let the tap at 1.4 read 800 from 1.65 to 1.7, as she
+   springs into the repeat. Its repeat lands just as hard, but is `weak, at 62% of the force`.
+6. **Without `--find`, a first tap that's 10 ms early makes two strikes missing.** In W, move 2.0 to 1.99,
+   and run `compare --from 1 --to 2`. README.md warns of it, but only `--find` refuses.
+7. **With under six strikes, `--find` calls a steadily slow repeat late.** The step has 50 ms taps at 35,36 at
+   1.0, 1.1 and 2.0, and at 28,36 at 1.3. Its mirror image starts at 2.5, and takes 5% longer.
+   `compare --from 0.9 --to 2.4 --find` prints `pace 100.0%` and `late by 45 ms`, as if it had measured that pace.
+8. **`--find` can slide past a missing strike.** Six taps alternate every 250 ms from 1.0, right first. Their
+   repeat is due at 2.5 and lacks its first, and she goes on for two more. `compare --from 0.9 --to 2.4` gives
+   1 missing. With `--find` it gives `repeat at 2.900, pace 100.0%, 6 of 6 on time` and no fault, though
+   README.md says that an even rhythm gives "more than one".
