@@ -3,7 +3,8 @@ import random
 import server/scenarios {
   CommandResult, check_all_or_nothing, check_concurrent, read_file_bytes, run_command, write_file,
 }
-import ./sketch { Tap }
+import ./mat { Mat, Pressure }
+import ./sketch { Press, Tap }
 
 // Runs a test's commands on a machine that has this recording in the file "in".
 fn with_recording(recording: Recording, scene: fn()) {
@@ -862,6 +863,65 @@ test "a speck can still lose the feet" with scenarios {
     expect compare_brisk("{speckled_times} --min-peak 50").stdout.contains("0 weak, 1 uncertain")
     mark_toes("0.009", 3, 8)
     expect compare_brisk("{speckled_times} --min-peak 50").stdout.contains("1 missing")
+  })
+}
+
+fn press(start: Time, end: Time, column: Size, pressure: Pressure = 90) -> Press {
+  Press { start, end, column, pressure }
+}
+
+// The mat of REVIEWS.md, on which a tap presses the 3 by 3 cells around one.
+const square_mat = Mat { columns: 64, rows: 64, cell_mm: 20, noise: 12 }
+
+fn wide_tap(start: Time, end: Time, column: Size, row: Size) -> List<Press> {
+  List.filled_by(9, i => {
+    Press { start, end, column: column - 1 + i % 3, row: row - 1 + i / 3, pressure: 500 }
+  })
+}
+
+test "dust doesn't swap the feet of a faultless dance" with scenarios {
+  taps: List<(Time, Size)> = [(1000, 35), (1400, 28), (2000, 28), (2400, 35)]
+  dance = taps.flat_map(((start, column)) => wide_tap(start, start + 300, column, 36))
+  speck = Press { start: 1100, end: 1110, column: 5, row: 5, pressure: 13 }
+  with_recording(sketch.pressed(square_mat, dance + [speck], 3500), () => {
+    expect run_command("mark in --at 0 --left 28,36 --right 35,36") == CommandResult {}
+    expect run_command("compare in --from 0.9 --to 1.9 --min-peak 100") == printed([
+      "2 strikes in the step: 0 missing, 0 late, 0 weak, 0 uncertain",
+      "specks left out of the step: 1",
+    ])
+  })
+}
+
+test "dust is under half of --min-peak, and only compare follows the feet without it"
+    with scenarios {
+  dance = [press(10, 30, 8), press(35, 40, 3), press(60, 80, 3), press(88, 93, 8)]
+  with_recording(sketch.pressed(sketch.strip(21, 1), dance + [press(15, 16, 20, 10)], 120), () => {
+    mark_toes("0", 3, 8)
+    if each(false, true) { expect run_command("index in") == CommandResult {} }
+    command = "compare in --from 0.005 --to 0.055 --late-ms 2 --window-ms 5"
+    expect run_command("{command} --min-peak 21") == printed([
+      " step  foot    due  foot   in the repeat",
+      "0.035  left  0.085  right  late by 3 ms",
+      "2 strikes in the step: 0 missing, 1 late, 0 weak, 0 uncertain",
+      "specks left out of the step: 1",
+    ])
+    expect run_command("{command} --min-peak 20").stdout.contains("0.035  right")
+    expect run_command("strikes in").stdout.lines()[2..4]
+      == ["0.015  0.016  left   20,0    10", "0.035  0.040  right  3,0     90"]
+  })
+}
+
+test "dust isn't a third foot, with --find either" with scenarios {
+  standing = [press(3, 9, 3), press(3, 9, 8), press(5, 6, 15, 10)]
+  step = [press(15, 18, 8), press(22, 25, 8), press(40, 43, 3)]
+  repeat = [press(67, 70, 3), press(74, 77, 3, 40), press(92, 95, 8)]
+  with_recording(sketch.pressed(sketch.strip(21), standing[..] + step + repeat, 120), () => {
+    expect compare_brisk("--from 0.010 --to 0.060 --find --min-peak 30") == printed([
+      "repeat at 0.062, pace 100.0%, 3 of 3 on time",
+      " step  foot     due  foot  in the repeat",
+      "0.022  right  0.074  left  weak, at 44% of the force",
+      "3 strikes in the step: 0 missing, 0 late, 1 weak, 0 uncertain",
+    ])
   })
 }
 

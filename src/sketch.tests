@@ -52,20 +52,38 @@ fn pressures_in(drawing: Str) -> List<Pressure> {
   })
 }
 
+// One cell that's pressed from `start` until `end`.
+pub data Press { start: Time, end: Time, column: Size, pressure: Pressure = 90, row: Size = 0 }
+
+// Records from 0 to `end`, with a frame wherever a press starts or ends, even one with no pressure.
+pub fn pressed(mat: Mat, presses: [Press], end: Time) -> Recording {
+  var times = presses.flat_map(press => [press.start, min(press.end, end)]) + [Time(0), end]
+  times.sort()
+  times.dedup()
+  record(mat, times.map(time => {
+    var pressures = List.filled(mat.cell_count(), Pressure(0))
+    for press in presses {
+      number = press.row * mat.columns + press.column
+      if press.start <= time < press.end { pressures[number] = press.pressure }
+    }
+
+    (time, pressures)
+  }))
+}
+
+// A mat of one row, whose cells are 50 mm.
+pub fn strip(columns: Length, noise: Pressure = 0) -> Mat {
+  Mat { columns, rows: 1, cell_mm: 50, noise }
+}
+
 // A toe on one cell for 40 ms.
 pub data Tap { start: Time, column: Size, pressure: Pressure = 100 }
 
 // Records taps on a strip of nine cells, from 0 to `end`.
 pub fn tapped(taps: [Tap], end: Time) -> Recording {
-  var times = taps.flat_map(tap => [tap.start, Time(tap.start + 40)]) + [Time(0), end]
-  times.sort()
-  times.dedup()
-  record(Mat { columns: 9, rows: 1, cell_mm: 50, noise: 0 }, times.map(time => {
-    var pressures = List.filled(9, Pressure(0))
-    for tap in taps {
-      if tap.start <= time < tap.start + 40 { pressures[tap.column] = tap.pressure }
-    }
+  presses = taps.map(tap => {
+    Press { start: tap.start, end: tap.start + 40, column: tap.column, pressure: tap.pressure }
+  })
 
-    (time, pressures)
-  }))
+  pressed(strip(9), presses, end)
 }
