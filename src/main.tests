@@ -802,6 +802,10 @@ fn answer_for(taps: [Tap], options: Compare) -> Text {
   var recording = sketch.tapped(taps, 4000)
   (left, right) = (Cell { column: 0, row: 0 }, Cell { column: 8, row: 0 })
   recording.set_marks(List.filled_by(80, i => Mark { time: 50 * i, left, right, span_mm: 80 }))
+  answer(recording, options)
+}
+
+fn answer(recording: Recording, options: Compare) -> Text {
   compare(recording, options) catch e {
     Refusal(refusal) = e else panic("the times are in the recording")
     report.refusal(refusal)
@@ -923,6 +927,52 @@ test "dust isn't a third foot, with --find either" with scenarios {
       "3 strikes in the step: 0 missing, 0 late, 1 weak, 0 uncertain",
     ])
   })
+}
+
+// Whether they're part of one continuous contact.
+fn Press.meets(self, other: Press) -> Bool {
+  (@column - other.column).abs() <= 1
+    and (@row - other.row).abs() <= 1
+    and @start <= other.end
+    and other.start <= @end
+}
+
+test "dust never changes a finding or a found timing, wherever and whenever it lands" (seed: u32) {
+  // Her repeat may be late, soft or missing, and something may lie in the corner.
+  var rng = random.new(seed), dance = List<Press>()
+  for beat in 0..5 {
+    (start, length, column) = (100 + 40 * beat, 5 + rng.below(50), [3, 8][rng.below(2)])
+    again = start + 200 + [0, 0, 0, 8][rng.below(4)]
+    pressure = Pressure([200, 200, 200, 120, 60, 0][rng.below(6)])
+    dance.push(press(start, start + length, column, 200))
+    dance.push(press(again, again + length, 11 - column, pressure))
+  }
+
+  if rng.below(3) == 0 { dance.push(Press { ..press(0, 601, 19, 200), row: 2 }) }
+
+  // Some of it lies for a long time, or from the first frame, and some joins up.
+  var faint = List<Press>()
+  for _ in 0..1 + rng.below(12) {
+    start = max(rng.below(600) - 50, 0)
+    end = min(start + 1 + rng.below([5, 300][rng.below(2)]), 600)
+    speck = Press { ..press(start, end, rng.below(20), u16(1 + rng.below(4))), row: rng.below(3) }
+    if not dance.any(tap => tap.meets(speck)) { faint.push(speck) }
+  }
+
+  (left, right) = (Cell { column: 3, row: 0 }, Cell { column: 8, row: 0 })
+  marks = [0, 1 + rng.below(600)].map(time => Mark { time, left, right, span_mm: 80 })
+  (mark_count, has_index) = (1 + rng.below(2), each(false, true))
+  (from, to, find) = (Seconds { time: 90 }, Seconds { time: 290 }, each(false, true))
+  rough = Compare { from, to, repeat: none, pace: none, find, search_ms: none }
+  options = Compare { ..rough, late_ms: 5, window_ms: 15, min_peak: 100 }
+  answers = [faint, faint.map(speck => Press { ..speck, pressure: 0 })].map(specks => {
+    var recording = sketch.pressed(Mat { ..sketch.strip(20), rows: 3 }, dance + specks, 600)
+    recording.set_marks(marks[..mark_count])
+    if has_index { recording.set_index(tracing.find_strikes(recording)) }
+    answer(recording, options).cut_text("specks left out").0 + ""
+  })
+
+  expect answers[0] == answers[1]
 }
 
 test "--min-peak is a whole number from 0 to 4294967295" with scenarios {
