@@ -25,6 +25,7 @@
 14. It only says "inside the step" when there's such a strike.
 15. A speck in my step is never reported as a fault.
 16. Without `--min-peak`, or with 0, no strike is left out, and the answer is the same either way.
+17. Dust never changes a finding or a found timing.
 
 ## Other rules
 ### Strikes
@@ -69,6 +70,7 @@
 ### Specks
 - A *speck* is a strike whose peak, as `strikes` lists it, is under `--min-peak`, whether it has a foot or is uncertain. That's a whole number from 0 to 4294967295, and 0 by default. Anything else exits with 2.
 - `compare` leaves specks out of the step, the repeat and the search, so the rules for comparing and finding are about the other strikes. A speck gets no line, isn't in the totals, adds nothing to a score and is never named in a refusal.
+- *Dust* is a speck that has lifted, and whose peak is under half of `--min-peak`. `compare` follows the feet as if its cells had read 0, in the same frames. It's still counted among the specks.
 - A strike whose only repeat is a speck is missing. An uncertain speck that has lifted hides nothing, since any strike within it would be a speck too.
 - A speck that's still down at the end, and isn't stuck, may not have reached its peak. So it may hide a strike of its foot as it lands, unless that's in the first frame. If it's uncertain, that goes for either foot, and also for any time that it's down less than a window before the end.
 - If any specks start in the step, the line after the totals is `specks left out of the step: N`. A refusal doesn't have it.
@@ -90,7 +92,7 @@
 
 ### Files
 - A mark replaces one at the same time. Changing the marks renews the index, if there is one.
-- `strikes` and `compare` use the index if there is one, and otherwise work the strikes out. Which contacts are stuck always comes from the frames.
+- `strikes` and `compare` use the index if there is one, and otherwise work the strikes out. But if the index lists any dust, `compare` works them all out from the frames. Which contacts are stuck always comes from the frames.
 - `frame` shows only the rows and columns that have pressure, and one from each gap between them.
 - `extract` never replaces a file. A passage includes both of its ends, keeps the recording's clock and has no index.
 - A passage keeps the marks inside it, and starts with one of where the feet had got to, if a mark can say that exactly.

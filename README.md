@@ -72,8 +72,11 @@ The last prints:
   tap, or a soft repeat is called missing. `strikes` and the index still have every speck.
 - **A speck that's still down at the end** may be a tap that hadn't reached its peak, so a fault that it
   could explain is "uncertain". Let the recording run on after the repeat.
-- **A speck can still lose the feet,** since they're followed as if it were a tap. If the strikes after
-  one are uncertain, or on the wrong foot, add a mark after it.
+- **`compare` follows the feet as if there were no *dust*,** which is any speck that has lifted and whose
+  peak is under half of `--min-peak`. `strikes`, the index and passages keep it, so their feet can differ
+  from `compare`'s. That goes for a passage's opening mark too: if dust came before it, check it with `info`.
+- **Any other speck can still lose or swap the feet,** since they're followed as if it were a tap. If the
+  strikes after one are uncertain, or on the wrong foot, add a mark after it.
 - **One cell that's trodden on or flickers can make every fault uncertain.** A contact is *stuck* if it
   has exactly the same cells and pressures from the first frame to the last, and then it hides no
   strike. Any other uncertain contact may hide one whenever it's down, and one change of pressure is
@@ -92,8 +95,8 @@ foot's steps to the other. Look for one with `frame`.
 These hold whenever a command gives an answer. Only the reader is proved never to crash.
 
 **It isn't proved that a strike gets the right foot,** or that it gets one at all. The rules about
-comparing take the feet as given, and a wrong foot can give a false fault with no warning. One speck can
-cause that, even with `--min-peak`, so check the feet in `strikes` if a fault surprises you. An index from
+comparing take the feet as given, and a wrong foot can give a false fault with no warning. One speck that
+isn't dust can cause that, so check the feet in `strikes` if a fault surprises you. An index from
 another program or an earlier version is taken on trust too.
 
 **Recordings**
@@ -191,6 +194,7 @@ tried, how they're scored and when they're refused.
   strike a refusal names, and that the rival that it names is the best of them.
 - That `--find` finds no fault in a repeat that's danced on time, when the step takes in a few of its
   strikes.
+- That dust changes no finding and no found timing, and which feet the other strikes get without it.
 - That a dance with its specks left out prints what it would without them, but for their number, if the
   feet are followed alike. That no fault is invented when the end makes specks of the last taps.
 - Which strike is a stuck contact's, which the proofs about comparing take as given.

@@ -3,6 +3,7 @@ import cli
 import io
 import system
 import ./amendment { Amendment, NoMark }
+import ./dust
 import ./file_format
 import ./mat { Cell, Length, Seconds, Time }
 import ./mirror { Comparison, Percent }
@@ -104,14 +105,15 @@ fn compare(recording: Recording, options: Compare) -> Text {
 
   // The search and the findings have every strike but the specks. So no speck is ever a fault, a
   // repeat, part of a score or named in a refusal.
-  spec taps = tracing.strikes_of(recording).filter(strike => strike.peak >= options.min_peak)
+  spec taps = dust.strikes_despite(recording, options.min_peak)
+    .filter(strike => strike.peak >= options.min_peak)
   claim before Search.find(search) { search.rough.strikes == taps }
   claim before report.findings(listed) { listed.strikes == taps }
 
   (from, to, repeat) = (options.from.time, options.to.time, (options.repeat else options.to).time)
   for time in [from, to, repeat] { recording.check_has(time) }
   hint = if recording.marks.any(mark => mark.time < to) { "" } else { no_mark_hint }
-  strikes = tracing.strikes_of(recording)
+  strikes = dust.strikes_despite(recording, options.min_peak)
   whole = Comparison {
     stuck: stuck.among(strikes, recording),
     strikes,

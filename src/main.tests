@@ -851,7 +851,7 @@ test "a repeat isn't called missing if the passage ends while it's still a speck
   })
 }
 
-test "a speck can still lose the feet" with scenarios {
+test "a speck that isn't dust can still lose the feet" with scenarios {
   // She stands on both feet, so it would take a third.
   stance: List<(Time, Str)> = [
     (0, ".............."),
@@ -864,9 +864,10 @@ test "a speck can still lose the feet" with scenarios {
     (126, ".............."),
   ]
   with_recording(sketch.timed(stance), () => {
-    expect compare_brisk("{speckled_times} --min-peak 50").stdout.contains("0 weak, 1 uncertain")
+    expect compare_brisk("{speckled_times} --min-peak 21").stdout.contains("1 missing")
+    expect compare_brisk("{speckled_times} --min-peak 20").stdout.contains("0 weak, 1 uncertain")
     mark_toes("0.009", 3, 8)
-    expect compare_brisk("{speckled_times} --min-peak 50").stdout.contains("1 missing")
+    expect compare_brisk("{speckled_times} --min-peak 20").stdout.contains("1 missing")
   })
 }
 

@@ -39,6 +39,13 @@ pub fn first_landings(recording: Recording) -> List<Size> {
   landings
 }
 
+// For each contact of each frame, in order, whether the strike that holds it passes a test.
+pub fn contacts_where(recording: Recording, passes: fn(Strike) -> Bool) -> List<Bool> {
+  var tracer = trace_all(recording)
+  tracer.set_peaks()
+  tracer.loads.map(load => passes(tracer.strike(tracer.root(load.id))))
+}
+
 fn trace_all(recording: Recording) -> Tracer {
   claim following.follower_after(recording, recording.frames.size) is not none
   claim result.has_traced(result.ledger.contacts) and result.has_loads()

@@ -1,0 +1,74 @@
+// Follows the feet as if the faintest specks had never been pressed.
+import ./contacts { Floor }
+import ./recording { Change, Frame, Readings, Recording }
+import ./strike { Strike }
+import ./tracing
+
+// One that's still down at the end may not have reached its peak.
+pub fn is_dust(strike: Strike, min_peak: u32) -> Bool {
+  strike.end is not none and 2 * strike.peak < min_peak
+}
+
+// All the recording's strikes. Those that aren't dust have the feet that they would without it.
+pub fn strikes_despite(recording: Recording, min_peak: u32) -> List<Strike> {
+  spec has_dust = tracing.strikes_of(recording)
+    .any(strike => { strike.end is not none and 2 * strike.peak < min_peak })
+
+  claim if not has_dust { result == tracing.strikes_of(recording) }
+  claim if has_dust { differ_only_in_feet(result, tracing.find_strikes(recording)) }
+  claim every j in 0..result.size, i in 0..j { result[i].start <= result[j].start }
+
+  listed = tracing.strikes_of(recording)
+  if not listed.any(strike => is_dust(strike, min_peak)) { return listed }
+
+  // Dust touches no other strike, so the rest are found again in the same order.
+  clean = tracing.find_strikes(swept(recording, min_peak))
+  var strikes = if recording.index is none { listed } else { tracing.find_strikes(recording) }
+  var next = 0
+  for edit strike in strikes {
+    if is_dust(strike, min_peak) { continue }
+    strike.foot = clean[next].foot
+    next += 1
+  }
+
+  strikes
+}
+
+spec fn differ_only_in_feet(a: [Strike], b: [Strike]) -> Bool {
+  a.size == b.size and every i, strike in a { b[i] == Strike { ..strike, foot: b[i].foot } }
+}
+
+// The same frames and marks, with no pressure wherever there was dust.
+fn swept(recording: Recording, min_peak: u32) -> Recording {
+  are_dust = tracing.contacts_where(recording, strike => is_dust(strike, min_peak))
+  var floor = Floor(recording.mat), frames = List<Frame>(), next = 0
+  for frame in recording.frames {
+    floor.advance(frame)
+    var dusty = Set<Size>()
+    for contact in floor.contacts {
+      if are_dust[next] {
+        dusty.extend(contact.cells.map(cell => recording.mat.number_of(cell)))
+      }
+
+      next += 1
+    }
+
+    frames.push(Frame { time: frame.time, readings: blanked(frame.readings, dusty) })
+  }
+
+  Recording(recording.mat, frames, recording.marks) catch _ { panic("only pressures have changed") }
+}
+
+// A cell of dust that a frame doesn't list was dust in the frame before, so it's blank already.
+fn blanked(readings: Readings, cells: Set<Size>) -> Readings {
+  match readings {
+    :full(pressures) => {
+      var kept = copy pressures
+      for number in cells { kept[number] = 0 }
+      :full(kept)
+    }
+    :changes(changes) => :changes(changes.map(change => {
+      if cells.has(change.cell_number) { Change { ..change, pressure: 0 } } else { change }
+    }))
+  }
+}
