@@ -976,6 +976,38 @@ test "dust never changes a finding or a found timing, wherever and whenever it l
   expect answers[0] == answers[1]
 }
 
+test "a soft tap of half of --min-peak isn't called missing, unless it's on the wrong foot"
+    with scenarios {
+  step = [press(10, 13, 8), press(25, 28, 3), press(40, 43, 8)]
+  repeat = [press(60, 63, 3, 40), press(75, 78, 8, 30), press(90, 93, 8, 40)]
+  with_recording(sketch.pressed(sketch.strip(14, 2), step[..] + repeat, 120), () => {
+    expect compare_brisk("--from 0.005 --to 0.055 --min-peak 80") == printed([
+      " step  foot     due  foot   in the repeat",
+      "0.010  right  0.060  left   uncertain",
+      "0.025  left   0.075  right  missing",
+      "0.040  right  0.090  left   missing",
+      "3 strikes in the step: 2 missing, 0 late, 0 weak, 1 uncertain",
+    ])
+  })
+}
+
+test "a soft tap puts a late strike in doubt if it's nearer, but not one that looks right"
+    with scenarios {
+  taps: List<(Time, Size)> = [(8, 8), (28, 3), (48, 8), (72, 3), (88, 8), (111, 3)]
+  soft = [press(68, 70, 3, 40), press(92, 94, 8, 40), press(103, 105, 3, 40)]
+  dance = taps.map(((start, column)) => press(start, start + 2, column)) + soft
+  with_recording(sketch.pressed(sketch.strip(14), dance, 127), () => {
+    mark_toes("0", 3, 8)
+    expect run_command("compare in {speckled_times} --late-ms 2 --window-ms 6 --min-peak 45")
+      == printed([
+        " step  foot     due  foot  in the repeat",
+        "0.008  right  0.068  left  uncertain",
+        "0.048  right  0.108  left  late by 3 ms",
+        "3 strikes in the step: 0 missing, 1 late, 0 weak, 1 uncertain",
+      ])
+  })
+}
+
 test "--min-peak is a whole number from 0 to 4294967295" with scenarios {
   with_recording(speckled([], [], []), () => {
     expect compare_brisk("--from 0.005 --to 0.060 --min-peak 4294967295").exit_code == 0

@@ -34,6 +34,10 @@ assert findings == [
 found = steps("compare", "reel.mat", "--from", "1", "--to", "3.9", "--find")
 assert found == ["repeat at 4.000, pace 100.0%, 10 of 12 on time"] + findings, found
 
+# The soft repeat at 6.4 s has a peak of 4440.
+soft = steps("compare", "reel.mat", "--from", "1", "--to", "4", "--min-peak", "4500")
+assert "3.400  left   6.400  right  uncertain" in soft, soft
+
 # The repeat's first strike is at 4.1 s.
 error = refusal("compare", "reel.mat", "--from", "1", "--to", "4.3", "--find")
 assert "the strike at 4.100 s is inside the step" in error, error
