@@ -456,3 +456,36 @@ test "a fault is one that she really made, though the end makes specks of her la
     for fault in specks.leave_out(dance.cut(0, last), 10).faults() { expect real.has(fault) }
   }
 }
+
+// ## Specks that may be soft taps
+
+test "a fault stands whichever specks of half of --min-peak or more were real taps" (seed: u32) {
+  var rng = random.new(~seed), dance = plain_dance(seed)
+  if each(false, true) {
+    dance = Comparison { ..dance, from: 2000, to: 3000, repeat: 1000 }
+  }
+
+  dance.pace = Pace { per_mille: each(1000, 500 + rng.below(1501)) }
+
+  // Every peak is from 50 to 100, so none is dust. The mat may not know a speck's foot.
+  min_peak = u32(51 + rng.below(30))
+  var seen = copy dance
+  for edit strike in seen.strikes {
+    if strike.peak < min_peak and rng.below(3) == 0 { strike.foot = :uncertain }
+  }
+
+  told = specks.leave_out(seen, min_peak)
+  for _ in 0..10 {
+    var danced = copy dance
+    danced.strikes.retain(strike => strike.peak >= min_peak or rng.below(3) > 0)
+    real = danced.faults()
+    for fault in told.faults() { expect real.has(fault) }
+  }
+
+  // They change nothing else, so a strike that looks right stays so.
+  plain = Comparison { ..dance, strikes: told.strikes }.findings()
+  for i, finding in told.findings() {
+    looks_right = plain[i].outcome is :repeated(Repeat { is_late: false, is_weak: false, .. })
+    expect finding == plain[i] or (finding.outcome == :uncertain and not looks_right)
+  }
+}
