@@ -1,8 +1,5 @@
 # Notes
 
-## Open questions
-- Should a speck that's still down at the end be left out altogether? The ticket leaves out every speck, but that one may be a real tap whose peak came after the recording or passage ended. Calling it missing would break rules 5 and 8, so a fault that it could explain is "uncertain", as "Specks" says below. A foot that lands against an uncertain speck is taken to reach `--min-peak` within a window, or else one flickering cell would still put every fault in doubt.
-
 ## Rules that must always hold
 1. An extracted passage begins with a full frame, and has exactly the pressures that I recorded.
 2. Indexing or marking my recording never changes or loses a pressure in it, even in a crash.
@@ -26,6 +23,8 @@
 15. A speck in my step is never reported as a fault.
 16. Without `--min-peak`, or with 0, no strike is left out, and the answer is the same either way.
 17. Dust never changes a finding or a found timing.
+18. I'm never told of a fault that a speck of half of `--min-peak` or more could explain by landing as a
+    real tap.
 
 ## Other rules
 ### Strikes
@@ -71,7 +70,8 @@
 - A *speck* is a strike whose peak, as `strikes` lists it, is under `--min-peak`, whether it has a foot or is uncertain. That's a whole number from 0 to 4294967295, and 0 by default. Anything else exits with 2.
 - `compare` leaves specks out of the step, the repeat and the search, so the rules for comparing and finding are about the other strikes. A speck gets no line, isn't in the totals, adds nothing to a score and is never named in a refusal.
 - *Dust* is a speck that has lifted, and whose peak is under half of `--min-peak`. `compare` follows the feet as if its cells had read 0, in the same frames. It's still counted among the specks.
-- A strike whose only repeat is a speck is missing. An uncertain speck that has lifted hides nothing, since any strike within it would be a speck too.
+- A strike whose only repeat is dust is missing. Dust hides nothing, whatever its foot.
+- Any other speck that has lifted may be a real tap as it lands, unless that's in the first frame. That tap is its own foot's, or either's if it's uncertain. It's a hidden strike, in the step or the repeat, so a fault that it could change is uncertain, and a strike that looks right stays so. It hides nothing after it has landed.
 - A speck that's still down at the end, and isn't stuck, may not have reached its peak. So it may hide a strike of its foot as it lands, unless that's in the first frame. If it's uncertain, that goes for either foot, and also for any time that it's down less than a window before the end.
 - If any specks start in the step, the line after the totals is `specks left out of the step: N`. A refusal doesn't have it.
 

@@ -68,8 +68,11 @@ The last prints:
   fault, so let the recording run on after the repeat.
 - **`--min-peak 100` leaves out specks,** which are the strikes whose peak in `strikes` is under 100,
   such as a cell that reads just above the noise for a frame. They're left out of the step, the repeat
-  and `--find`, and a line after the totals counts those in the step. Keep it well below the lightest
-  tap, or a soft repeat is called missing. `strikes` and the index still have every speck.
+  and `--find`, and a line after the totals counts those in the step. `strikes` and the index still have
+  every speck.
+- **A speck of half of `--min-peak` or more may be a soft tap,** so a fault that it could explain by landing
+  is "uncertain". A real tap under half of `--min-peak` isn't seen, and can be called missing. So keep
+  `--min-peak` below the lightest tap, and over twice the specks.
 - **A speck that's still down at the end** may be a tap that hadn't reached its peak, so a fault that it
   could explain is "uncertain". Let the recording run on after the repeat.
 - **`compare` follows the feet as if there were no *dust*,** which is any speck that has lifted and whose
@@ -164,9 +167,9 @@ before it. An uncertain strike is *hiding* whenever it's down, unless it's a stu
   - In the run's windows, an uncertain strike is hiding, a doubtful one lands that may be on the other
     foot, or a time wasn't recorded.
   - What may be its repeat is weak so far, and still down at the end.
-- A speck that's still down at the end, and isn't stuck, can cause those doubts too. It counts as a
-  doubtful strike's landing, unless it was down in the first frame. If it's uncertain, it's also hiding
-  while it's down in the last `--window-ms` of the recording.
+- A speck that's neither dust nor stuck can cause those doubts too, and rules out the same faults. It
+  counts as a doubtful strike's landing, unless it was down in the first frame. If it's uncertain and
+  still down at the end, it's also hiding while it's down in the last `--window-ms` of the recording.
 - Pairing a list of due times with a list of landings makes as many pairs as there can be, and then
   has the least total offset. That may not be what was danced: if a treble's first tap is left out, and
   another tap follows its last, all three can be called late.
@@ -195,8 +198,8 @@ tried, how they're scored and when they're refused.
 - That `--find` finds no fault in a repeat that's danced on time, when the step takes in a few of its
   strikes.
 - That dust changes no finding and no found timing, and which feet the other strikes get without it.
-- That a dance with its specks left out prints what it would without them, but for their number, if the
-  feet are followed alike. That no fault is invented when the end makes specks of the last taps.
+- That a fault stands whichever specks of half of `--min-peak` or more were real taps, and that they leave
+  alone a strike that looks right. That no fault is invented when the end makes specks of the last taps.
 - Which strike is a stuck contact's, which the proofs about comparing take as given.
 - That the findings are that best pairing, beyond what's said above.
 - Which explanations are kept, and which foot they give a contact, on worked cases and simulated

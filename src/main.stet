@@ -110,6 +110,15 @@ fn compare(recording: Recording, options: Compare) -> Text {
   claim before Search.find(search) { search.rough.strikes == taps }
   claim before report.findings(listed) { listed.strikes == taps }
 
+  // The findings allow for every speck of half of the limit or more that lands after the first
+  // frame.
+  claim before report.findings(listed) {
+    every speck in dust.strikes_despite(recording, options.min_peak) {
+      is_soft = speck.peak < options.min_peak <= 2 * speck.peak
+      if is_soft and speck.start > recording.start() { listed.doubtful_specks.has(speck) }
+    }
+  }
+
   (from, to, repeat) = (options.from.time, options.to.time, (options.repeat else options.to).time)
   for time in [from, to, repeat] { recording.check_has(time) }
   hint = if recording.marks.any(mark => mark.time < to) { "" } else { no_mark_hint }

@@ -812,7 +812,7 @@ fn answer(recording: Recording, options: Compare) -> Text {
   }
 }
 
-test "with its specks left out, a dance gets the answer that it would without them" (seed: u32) {
+test "with its dust left out, a dance gets the answer that it would without it" (seed: u32) {
   var rng = random.new(seed), taps = List<Tap>(), faint = List<Tap>()
   for beat in 0..10 {
     (start, column) = (1000 + 100 * beat, [0, 0, 0, 0, 8, 8, 8, 8, 4][rng.below(9)])
@@ -824,7 +824,7 @@ test "with its specks left out, a dance gets the answer that it would without th
 
   // They come between the taps, under either foot or under neither.
   for beat in 0..30 {
-    speck = Tap { start: 550 + 100 * beat, column: 4 * rng.below(3), pressure: 49 }
+    speck = Tap { start: 550 + 100 * beat, column: 4 * rng.below(3), pressure: 24 }
     if rng.below(3) == 0 { faint.push(speck) }
   }
 

@@ -13,9 +13,9 @@ pub type Percent = Int where 0 <= it <= 100
 pub data Comparison {
   strikes: List<Strike>,  // The recording's strikes, but for any specks, in order of their starts.
   stuck: Set<Size>,  // The positions of those that never change, from the first frame to the last.
-  // The specks that are still down at the end, and aren't stuck. They aren't compared, but may be
-  // taps that hadn't reached their peaks.
-  unfinished_specks: List<Strike> = [],
+  // The specks that are neither dust nor stuck. They aren't compared, but may be soft taps, or taps
+  // that hadn't reached their peaks by the end.
+  doubtful_specks: List<Strike> = [],
   recorded_from: Time,
   recorded_to: Time,
   // The step is the strikes that start at or after `from`, and before `to`.
@@ -186,8 +186,8 @@ fn Comparison.blind_spots(self, foot: Foot) -> List<Span> {
   spans + @speck_spots(foot)
 }
 
-// When this foot could have begun a tap that was still only a speck at the end. It may have landed
-// as that speck, or against an uncertain one too late to show its weight.
+// When this foot could have begun a tap that passes for a speck. It may have landed as that speck,
+// or against an uncertain one too near to the end to show its weight.
 fn Comparison.speck_spots(self, foot: Foot) -> List<Span> {
   proved require foot != :uncertain
   claim every first: Int, last: Int {
@@ -196,13 +196,13 @@ fn Comparison.speck_spots(self, foot: Foot) -> List<Span> {
     }
   }
 
-  landings = @unfinished_specks
+  landings = @doubtful_specks
     .filter(speck => speck.foot != foot.mirrored() and speck.start > @recorded_from)
     .map(speck => Span { first: speck.start, last: speck.start })
 
   last_window = @recorded_to - @window_ms + 1
-  endings = @unfinished_specks
-    .filter(speck => speck.foot == :uncertain)
+  endings = @doubtful_specks
+    .filter(speck => speck.foot == :uncertain and speck.end is none)
     .map(speck => Span { first: max(speck.start, last_window), last: Int.max_value() })
 
   landings + endings

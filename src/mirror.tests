@@ -459,6 +459,26 @@ test "a fault is one that she really made, though the end makes specks of her la
 
 // ## Specks that may be soft taps
 
+test "a speck that has lifted may be the repeat as it lands, unless it's dust" {
+  step = tap(1500, :right)
+  foot: Foot = each(:left, :uncertain)
+  expect comparing([step, tap(each(2350, 2650), foot, 5)]).verdicts_above_specks() == "?"
+  expect comparing([step, tap(each(2349, 2651), foot, 9)]).verdicts_above_specks() == "missing"
+  expect comparing([step, tap(2500, foot, 4)]).verdicts_above_specks() == "missing"
+  expect comparing([step, tap(2500, :right, 9)]).verdicts_above_specks() == "missing"
+
+  // It hides nothing once it's down, even in the last window.
+  lying = Strike { ..tap(2300, :uncertain, 9), end: 2700 }
+  expect Comparison { ..comparing([step, lying]), recorded_to: 2700 }.verdicts_above_specks()
+    == "missing"
+}
+
+test "it may be a rival in the step too, unless it's in the first frame" {
+  dance = comparing([tap(1000, :right, 5), tap(1100, :right), tap(2000, :left, 50)])
+  expect Comparison { ..dance, recorded_from: 999 }.verdicts_above_specks() == "?"
+  expect Comparison { ..dance, recorded_from: 1000 }.verdicts_above_specks() == "weak"
+}
+
 test "a fault stands whichever specks of half of --min-peak or more were real taps" (seed: u32) {
   var rng = random.new(~seed), dance = plain_dance(seed)
   if each(false, true) {

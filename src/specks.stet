@@ -1,4 +1,5 @@
 // Leaves out of a comparison the strikes that are too faint to be taps.
+import ./dust { is_dust }
 import ./mirror { Comparison }
 import ./strike { Strike }
 
@@ -16,25 +17,26 @@ pub fn leave_out(whole: Comparison, min_peak: u32) -> Comparison {
   }
 
   claim every speck: Strike {
-    result.unfinished_specks.has(speck) == any at, strike in whole.strikes {
-      strike == speck and strike.peak < min_peak and strike.end is none and not whole.stuck.has(at)
+    result.doubtful_specks.has(speck) == any at, strike in whole.strikes {
+      may_be_a_tap = strike.end is none or 2 * strike.peak >= min_peak
+      strike == speck and strike.peak < min_peak and may_be_a_tap and not whole.stuck.has(at)
     }
   }
 
   // Nothing else changes.
   claim {
-    Comparison { strikes, stuck, unfinished_specks, .. } = result
-    identical(result, Comparison { ..whole, strikes, stuck, unfinished_specks })
+    Comparison { strikes, stuck, doubtful_specks, .. } = result
+    identical(result, Comparison { ..whole, strikes, stuck, doubtful_specks })
   }
 
   // With a limit of 0, nor do those.
   claim if min_peak == 0 {
     result.strikes == whole.strikes
-      and result.unfinished_specks.is_empty()
+      and result.doubtful_specks.is_empty()
       and every at in 0..whole.strikes.size { result.stuck.has(at) == whole.stuck.has(at) }
   }
 
-  var strikes = List<Strike>(), stuck = Set<Size>(), unfinished_specks = List<Strike>()
+  var strikes = List<Strike>(), stuck = Set<Size>(), doubtful_specks = List<Strike>()
   for at, strike in whole.strikes {
     invariant strikes == whole.strikes[..at].filter(other => other.peak >= min_peak)
     invariant every position in stuck { position < strikes.size }
@@ -46,7 +48,7 @@ pub fn leave_out(whole: Comparison, min_peak: u32) -> Comparison {
     }
 
     if is_speck(strike, min_peak) {
-      if strike.end is none and not whole.stuck.has(at) { unfinished_specks.push(strike) }
+      if not is_dust(strike, min_peak) and not whole.stuck.has(at) { doubtful_specks.push(strike) }
       continue
     }
 
@@ -55,7 +57,7 @@ pub fn leave_out(whole: Comparison, min_peak: u32) -> Comparison {
     strikes.push(strike)
   }
 
-  Comparison { ..whole, strikes, stuck, unfinished_specks }
+  Comparison { ..whole, strikes, stuck, doubtful_specks }
 }
 
 // How many of the step's strikes `leave_out` takes away.

@@ -12,6 +12,8 @@ import ./tracing
 // Returns the positions of the strikes that are stuck contacts. An index doesn't say which those
 // are, and tracing again is slow, so it looks for them by their centers and their forces.
 pub fn among(strikes: [Strike], recording: Recording) -> Set<Size> {
+  claim every at in result { at < strikes.size and strikes[at].start == recording.start() }
+
   var lasting = List<Size>()
   for at, strike in strikes {
     if strike.start == recording.start() and strike.end is none { lasting.push(at) }
