@@ -608,6 +608,51 @@ test "with --find, the given time may overlap the step" with scenarios {
   })
 }
 
+fn expect_before_the_recording(result: CommandResult) {
+  expect result.exit_code == 1 and result.stdout == ""
+  expect result.stderr.contains("before the recording") and result.stderr.contains("--from later")
+}
+
+test "a repeat that fits best before a passage starts is refused, until --from is moved"
+    with scenarios {
+  dance = brisk([12, 17, 21, 26, 91, 95, 99], [31, 35, 39, 72, 77, 81, 86])
+  with_recording(passage.extract(dance, 10, 127), () => {
+    times = "--to 0.124 --repeat 0.010 --find"
+    expect_before_the_recording(compare_brisk("--from 0.067 {times}", marked_at: "0.010"))
+    expect compare_brisk("--from 0.070 {times}", marked_at: "0.010") == printed([
+      "repeat at 0.010, pace 100.0%, 7 of 7 on time",
+      "7 strikes in the step: 0 missing, 0 late, 0 weak, 0 uncertain",
+    ])
+  })
+}
+
+test "so is one that fits best before 0, and that comes before no repeat" with scenarios {
+  with_recording(brisk([14, 40, 73, 91], [3, 21, 84, 110]), () => {
+    expect_before_the_recording(compare_brisk("--from 0.060 --to 0.120 --repeat 0.002 --find"))
+  })
+}
+
+test "an exact repeat near a passage's start isn't given a pace and a late strike" with scenarios {
+  taps: List<(Time, Size)> = [
+    (1000, 35),
+    (1200, 35),
+    (1600, 28),
+    (1800, 35),
+    (1900, 28),
+    (2000, 28),
+    (2600, 35),
+  ]
+  dance = taps.flat_map(((start, column)) => {
+    wide_tap(start, start + 50, column, 36) + wide_tap(start + 3000, start + 3050, 63 - column, 36)
+  })
+
+  with_recording(sketch.pressed(square_mat, dance, 7000), () => {
+    expect run_command("mark in --at 0 --left 28,36 --right 35,36") == CommandResult {}
+    expect run_command("extract in --from 0.9 --to 7 -o part").exit_code == 0
+    expect_before_the_recording(run_command("compare part --from 3.8 --to 6 --repeat 0.9 --find"))
+  })
+}
+
 test "a found timing gives the same findings as it does by hand" (seed: u32) {
   var rng = random.new(seed), taps = List<Tap>()
   (repeat, percent) = (2000 + rng.below(300), 93 + rng.below(15))
