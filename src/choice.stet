@@ -14,6 +14,19 @@ spec fn Search.tries(self, timing: Timing) -> Bool {
     and @off_time(timing) <= 2 * @reach_ms
 }
 
+// It would be tried, if the recording had started sooner.
+spec fn Search.is_before_recording(self, timing: Timing) -> Bool {
+  @tries_pace(timing.pace)
+    and timing.repeat < @rough.recorded_from
+    and @off_time(timing) <= 2 * @reach_ms
+}
+
+spec fn Search.is_unbeaten_before_recording(self, best: Timing) -> Bool {
+  every other: Timing {
+    if @is_before_recording(other) { @score(other) <= @score(best) }
+  }
+}
+
 spec fn Search.tries_pace(self, pace: Pace) -> Bool {
   if @tries_several_paces() {
     900 <= pace.per_mille <= 1100

@@ -15,7 +15,8 @@ pub data Search {
   pace: Pace?,        // The only pace to try, if one was given.
 }
 
-pub data Timing { repeat: Time, pace: Pace }
+// Its time may be before the recording, and even below 0.
+pub data Timing { repeat: Int, pace: Pace }
 
 // The comparison at the best timing, and how many of all the step's strikes are on time in it.
 pub data Found { comparison: Comparison, on_time: Size, strike_count: Size }
@@ -52,6 +53,12 @@ pub fn Search.find(self) -> Found {
       and @is_a_repeat(best)
       and @are_counts(best, result.on_time, result.strike_count)
       and every other: Timing { not @is_rival(other, best) }
+  }
+
+  // Nor does any time before the recording fit better.
+  claim if succeeds {
+    best = Timing { repeat: result.comparison.repeat, pace: result.comparison.pace }
+    @is_unbeaten_before_recording(best)
   }
 
   // It gives nothing to compare while a strike of the step may be the repeat's.

@@ -183,6 +183,26 @@ test "a faultless repeat has no faults, wherever the step is said to meet it" (s
   }
 }
 
+test "a faultless repeat that comes first has no faults, wherever the recording starts" (
+  seed: u32,
+) {
+  var rng = random.new(seed), gaps = List.filled_by(6 + rng.below(4), i => 9 + 2 * i)
+  rng.shuffle(edit gaps)
+  once =
+    List.filled_by(gaps.size, i => tap(30 + gaps[..i].sum(), [Foot.left, :right][rng.below(2)]))
+  strikes = once + once.map(strike => tap(strike.start + 300, strike.foot.mirrored()))
+
+  // The moment that matches --from may be before the recording, and even below 0.
+  recorded_from = 29 - rng.below(30)
+  from = 300 + recorded_from - rng.below(16)
+  dance = Comparison { ..comparing(strikes), from, to: 600, recorded_from, recorded_to: 700 }
+  rough = Comparison { ..dance, repeat: recorded_from, window_ms: each(4, 15) }
+  found = Search { rough, reach_ms: 8, pace: none }.find() catch _ { return }
+  for finding in found.comparison.findings() {
+    expect finding.outcome is :repeated(again) and not again.is_late and not again.is_weak
+  }
+}
+
 // ## A slow model, from the rules
 
 fn Search.plain_answer(self) -> Text {
