@@ -25,6 +25,7 @@
 17. Dust never changes a finding or a found timing.
 18. I'm never told of a fault that a speck of half of `--min-peak` or more could explain by landing as a
     real tap.
+19. With `--find`, I'm never told of a fault when a time before the recording fits better.
 
 ## Other rules
 ### Strikes
@@ -81,13 +82,14 @@
 - Each is tried with every pace from 90.0 to 110.0, by tenths. If `--pace` is given, that alone is tried. Otherwise, if under six of the step's strikes count, 100 alone is.
 - A counting strike of the step scores the window less the distance from its due time to the nearest start of a counting strike on the other foot, outside the step, and at least 0. It's *on time* if that distance is at most `--late-ms`, early or late. Two may have the same nearest, here only.
 - The best timing has the highest total. Ties go to the pace nearest 100, then the lower pace, then the time nearest the given one, then the earlier time.
+- Times before the first frame, even below 0, are scored too, within twice the reach and at the same paces. If one scores higher than every timing in the recording, the error says "before the recording", gives the best of them, and says to move `--from` later. That comes before the other refusals. Otherwise, a tie included, those times play no part, even as rivals.
 - There's "no repeat" if half or fewer of all the step's strikes are on time in the best timing, if its time is beyond the reach, or if several paces were tried and its pace is 90.0 or 110.0. The error gives the first of those reasons that holds. An empty step has no repeat.
 - That error also gives the start of the first uncertain strike that lands in the step, or from the given time to the step's length after it, inclusive.
 - Otherwise there's "more than one" if another timing that was tried scores at least 90% of the best, and has the step's first counting strike due over a window from where the best has it. The error gives the best timing, and the best of those rivals.
 - At the best timing, a counting strike of the step *may be the repeat's* if it starts from when the step's first strike is due to when its last is due, inclusive, whether those two count or not.
 - It also may be if it's on the other foot from a counting strike of the step, starts within the window of that one's due time, and no counting strike on its own foot outside the step is nearer to that time. One that's just as near doesn't clear it.
 - A rushed treble isn't refused, and can get false faults, if its first strike lands before `--to` and before it's due, and its second is nearer to that due time.
-- If there's such a strike, and neither of the refusals above applies, the error says "inside the step". It gives the best timing and the first such strike's start, and says to move `--to`. If the best time is before `--from`, it gives the last, and says to move `--from`.
+- If there's such a strike, and none of the refusals above applies, the error says "inside the step". It gives the best timing and the first such strike's start, and says to move `--to`. If the best time is before `--from`, it gives the last, and says to move `--from`.
 - A refusal exits with 1, and prints only its error. A bad pace, `--search-ms` over 30,000 or without `--find`, and `--find` with a step over 60 s exit with 2.
 
 ### Files

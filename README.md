@@ -55,6 +55,9 @@ The last prints:
   fit, or if that fit is too far off or at 90% or 110%. If it names an uncertain strike too, add a mark
   there. It says "more than one" if another fit is nearly as good, as in an even rhythm. Then give the
   right one's time as `--repeat`, with a small `--search-ms`.
+- **It says "before the recording" if the repeat fits best there,** which can happen when the repeat comes
+  first. The moment that matches `--from` wasn't recorded, so move `--from` later, to just before the
+  step's first strike.
 - **It says "inside the step" if a strike of the step may be the repeat's,** as it does for 4.100 with
   `--to 4.3` above. Move `--to` back to that strike, or `--from` past it if the repeat comes first. A
   step that really ends that near to a missing first strike of the repeat is refused too, and has to be
@@ -180,12 +183,14 @@ tried, how they're scored and when they're refused.
   found. The search changes nothing else about the comparison.
 - That timing is the best of all that are to be tried, with ties broken as the rules say, and it's never
   one that should be refused.
+- It says "before the recording" exactly when a time before the first frame, within twice the reach,
+  scores higher than every timing in the recording.
 - The number "on time" is how many of the step's strikes have one on the other foot, outside the step,
   within `--late-ms` of when they're due. It ignores the pairing, so it can disagree with the findings.
-- A refusal names the best timing, and its reason is true. "More than one" names a real rival, and is
+- Any other refusal names the best timing, and its reason is true. "More than one" names a real rival, and is
   only said when "no repeat" doesn't apply.
 - The search never succeeds while a strike of the step may be the repeat's, as NOTES.md defines that.
-  It only says "inside the step" if there's such a strike, and neither other refusal applies. That
+  It only says "inside the step" if there's such a strike, and no other refusal applies. That
   names the first of them and `--to`, or the last and `--from` if the best time is before `--from`.
 - A doubtful strike, in the step or anywhere else, changes no score and is never on time.
 

@@ -628,7 +628,10 @@ test "a repeat that fits best before a passage starts is refused, until --from i
 
 test "so is one that fits best before 0, and that comes before no repeat" with scenarios {
   with_recording(brisk([14, 40, 73, 91], [3, 21, 84, 110]), () => {
-    expect_before_the_recording(compare_brisk("--from 0.060 --to 0.120 --repeat 0.002 --find"))
+    expect compare_brisk("--from 0.060 --to 0.120 --repeat 0.002 --find") == refused(
+      "the best fit, at -0.010 s and pace 100.0%, is before the recording, which starts at "
+        + "0.000 s. Move --from later, to just before the step's first strike"
+    )
   })
 }
 

@@ -98,6 +98,9 @@ pub fn timing(found: Found) -> Text {
 
 pub fn refusal(refused: Refusal) -> Text {
   match refused {
+    :before_recording(best, recorded_from) =>
+      "the best fit, {describe_timing(best)}, is before the recording, which starts at "
+        + "{seconds(recorded_from)} s. Move --from later, to just before the step's first strike"
     :no_repeat(best, why, first_uncertain) => {
       reason = match why {
         :few_on_time(on_time, strike_count) =>

@@ -7,11 +7,14 @@ import ./mirror { Comparison }
 import ./pace { Pace }
 import ./strike { Foot, Strike }
 
+// A search may reach back before the recording, and even below 0, by up to twice the longest Time.
+pub type RepeatTime = Int where -(1 << 33) <= it < 1 << 32
+
 // It scores repeats at the times from `first` to `last`. The comparison's own timing plays no part.
 pub type Scorer {
   pub readonly comparison: Comparison,
-  pub readonly first: Time,
-  pub readonly last: Time,
+  pub readonly first: RepeatTime,
+  pub readonly last: RepeatTime,
   pub readonly step: List<Strike>,  // The step's strikes that count, in order.
   left: Landings,
   right: Landings,
@@ -20,7 +23,7 @@ pub type Scorer {
   claim @left.are_of(@comparison, :left, @first, @last + 2 * (@comparison.to - @comparison.from))
   claim @right.are_of(@comparison, :right, @first, @last + 2 * (@comparison.to - @comparison.from))
 
-pub fn Scorer.new(comparison: Comparison, first: Time, last: Time) -> Scorer {
+pub fn Scorer.new(comparison: Comparison, first: RepeatTime, last: RepeatTime) -> Scorer {
   require first <= last
   proved require comparison.is_sorted()
   claim identical(result.comparison, comparison) and result.first == first and result.last == last

@@ -41,7 +41,7 @@ test "the totals are those of scoring each strike at each time" (seed: u32, any_
   var dance = rough_dance(seed)
   if each(false, true) { dance.window_ms = (1 << 32) - 1 }
   pace = each(same_pace, any_pace)
-  scorer = Scorer(dance, max(dance.repeat - 70, 0), dance.repeat + 70)
+  scorer = Scorer(dance, dance.repeat - 70, dance.repeat + 70)
   totals = scorer.totals(pace)
   expect totals.size == scorer.last - scorer.first + 1
   for i, total in totals {

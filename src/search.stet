@@ -5,7 +5,9 @@ part choice, proofs/search
 import ./mat { Time }
 import ./mirror { Comparison }
 import ./pace { Pace, same_pace }
-import ./scoring { Scorer, counting_step, is_nearest_repeat, on_time_count, total_score }
+import ./scoring {
+  RepeatTime, Scorer, counting_step, is_nearest_repeat, on_time_count, total_score,
+}
 import ./shifting { Span }
 import ./strike { Strike }
 
@@ -15,13 +17,13 @@ pub data Search {
   pace: Pace?,        // The only pace to try, if one was given.
 }
 
-// Its time may be before the recording, and even below 0.
-pub data Timing { repeat: Int, pace: Pace }
+pub data Timing { repeat: RepeatTime, pace: Pace }
 
 // The comparison at the best timing, and how many of all the step's strikes are on time in it.
 pub data Found { comparison: Comparison, on_time: Size, strike_count: Size }
 
 pub type Refusal =
+  | before_recording(best: Timing, recorded_from: Time)
   | no_repeat(best: Timing, why: Misfit, first_uncertain: Time?)
   | more_than_one(best: Timing, rival: Timing)
   | inside_step(best: Timing, stray: Strike, to_move: Bound)
@@ -74,6 +76,12 @@ pub fn Search.find(self) -> Found {
   }
 
   // It never refuses without the reason that it gives.
+  claim if fails :before_recording(early, _) {
+    @is_before_recording(early) and every other: Timing {
+      if @tries(other) { @score(other) < @score(early) }
+    }
+  }
+
   claim if fails :no_repeat(best, why, _) { @is_best(best) and @is_true(why, best) }
   claim if fails :more_than_one(best, rival) {
     @is_best(best) and @is_a_repeat(best) and @is_rival(rival, best)
@@ -87,6 +95,11 @@ pub fn Search.find(self) -> Found {
       and @clears_strays(stray, to_move, best)
   }
 
+  // A better fit before the recording comes before the other refusals.
+  claim if fails :no_repeat(best, _, _) | :more_than_one(best, _) | :inside_step(best, _, _) {
+    @is_unbeaten_before_recording(best)
+  }
+
   // Looking past the reach shows when what's within it is only the edge of a better fit.
   first = max(@rough.repeat - 2 * @reach_ms, @rough.recorded_from)
   last = min(@rough.repeat + 2 * @reach_ms, @rough.recorded_to)
@@ -94,6 +107,10 @@ pub fn Search.find(self) -> Found {
   paces = @paces(scorer.step.size)
   Scored { timing: best, total } =
     @best_where(scorer, paces, _ => true) else panic("the given time is always tried")
+
+  if @best_before_recording(paces) is some(early) and early.total > total {
+    fail Refusal.before_recording(early.timing, @rough.recorded_from)
+  }
 
   on_time = scorer.on_time(best.repeat, best.pace)
   strike_count = @rough.strikes.count(strike => @rough.is_in_step(strike))
@@ -122,6 +139,23 @@ pub fn Search.find(self) -> Found {
 
   comparison = Comparison { ..@rough, repeat: best.repeat, pace: best.pace }
   Found { comparison, on_time, strike_count }
+}
+
+// The best of the timings that are near enough to the given time, but before the first frame.
+fn Search.best_before_recording(self, paces: [Pace]) -> Scored? {
+  proved require @rough.is_sorted() and @rough.recorded_from <= @rough.repeat
+  proved require every pace: Pace { paces.has(pace) == @tries_pace(pace) }
+  claim if result is some(Scored { timing, total }) {
+    @is_before_recording(timing) and total == @score(timing)
+  }
+
+  claim every other: Timing {
+    if @is_before_recording(other) { @is_no_worse(result, other) }
+  }
+
+  (first, last) = (@rough.repeat - 2 * @reach_ms, @rough.recorded_from - 1)
+  if first > last { return none }
+  @best_where(Scorer(@rough, first, last), paces, _ => true)
 }
 
 // Why the best timing can't be taken for a repeat, if it can't.

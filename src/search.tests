@@ -19,6 +19,7 @@ fn Timing.words(self) -> Text { "{@repeat} at {@pace}" }
 fn Search.answer(self) -> Text {
   found = @find() catch refusal {
     return match refusal {
+      :before_recording(best, _) => "{best.words()}: before the recording"
       :no_repeat(best, :few_on_time(on_time, count), _) =>
         "{best.words()}: only {on_time} of {count}"
       :no_repeat(best, :beyond_reach(_, _), _) => "{best.words()}: too far"
@@ -100,6 +101,22 @@ test "a rival is over a window from the best, and has at least 90% of its score"
     == "200 at 100.0: or 209 at 100.0"
   expect searching(step, exact + [209, 229, 249, 269, 292], reach_ms: 5).answer()
     == "200 at 100.0: 5 of 5"
+}
+
+test "a time before the recording is refused if it scores higher, and otherwise plays no part" {
+  var search = searching([150], [48])
+  search.rough.repeat = 0
+  expect search.answer() == "-2 at 100.0: before the recording"
+
+  // It isn't the best or a rival if it ties, and it has to be within twice the reach.
+  expect search.plus(tap(56, :left)).answer() == "6 at 100.0: 1 of 1"
+  expect Search { ..search, reach_ms: 0 }.answer() == "0 at 100.0: only 0 of 1"
+
+  search.rough.recorded_from = 10
+  search.rough.repeat = 21
+  expect search.answer() == "1 at 100.0: before the recording"
+  search.rough.repeat = 22
+  expect search.answer() == "22 at 100.0: only 0 of 1"
 }
 
 test "the first uncertain strike is in the step, or within its length after the given time" {
@@ -215,13 +232,19 @@ fn Search.plain_answer(self) -> Text {
 
   var times: List<Int> = [given]
   for off in 1..=2 * @reach_ms { times.extend([given - off, given + off]) }
-  times.retain(time => dance.recorded_from <= time <= dance.recorded_to)
+  times.retain(time => time <= dance.recorded_to)
 
   // They're listed in the order that ties go, and the sort keeps that.
   var tried =
     paces.flat_map(pace => times.map(time => (time, pace, plain_score(dance, time, pace))))
   tried.sort_by(((_, _, (total, _))) => -total)
+  (top_time, top_pace, (top_total, _)) = tried[0]
+  tried.retain(((time, _, _)) => time >= dance.recorded_from)
   (time, pace, (total, on_time)) = tried[0]
+  if top_total > total {
+    return "{top_time} at {top_pace / 10}.{top_pace % 10}: before the recording"
+  }
+
   (best, count) = ("{time} at {pace / 10}.{pace % 10}", step_of(dance).size)
   if on_time <= count / 2 { return "{best}: only {on_time} of {count}" }
   if time < given - @reach_ms or time > given + @reach_ms { return "{best}: too far" }
