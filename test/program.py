@@ -2,9 +2,10 @@ import os
 import subprocess
 
 
-def steps(*arguments):
+def steps(*arguments, timeout=None):
     """Runs the built program, and returns the lines that it prints."""
-    done = subprocess.run([os.environ["PROGRAM"], *arguments], capture_output=True, text=True)
+    command = [os.environ["PROGRAM"], *arguments]
+    done = subprocess.run(command, capture_output=True, text=True, timeout=timeout)
     assert done.returncode == 0, done.stderr
     return done.stdout.splitlines()
 
