@@ -38,3 +38,15 @@ steps("mark", "noisy.mat", *dancer.MARK)
 starts = [float(line.split()[0]) for line in steps("strikes", "noisy.mat")[1:]]
 for to in 6, 60:
     assert compare("--to", str(to))[-1] == all_uncertain(to)
+
+# A mark gives a foot to the noise around it. So each foot has a few sure strikes among the rest, and
+# what they're paired with depends on all the others. The noise may be strikes, specks or dust.
+for at in "30.005", "89.005":
+    steps("mark", "noisy.mat", "--at", at, "--left", "16,32", "--right", "48,32")
+steps("index", "noisy.mat")
+listed = [line.split() for line in steps("strikes", "noisy.mat")[1:]]
+assert {foot for start, _, foot, *_ in listed if start == "30.000"} == {"left", "right", "uncertain"}
+for min_peak in 0, 20, 100:
+    count = sum(1 <= float(start) < 60 and int(peak) >= min_peak for start, *_, peak in listed)
+    totals = f"{count:,} strikes in the step: 0 missing, 0 late, 0 weak, "
+    assert any(line.startswith(totals) for line in compare("--to", "60", "--min-peak", str(min_peak)))
