@@ -219,7 +219,15 @@ tried, how they're scored and when they're refused.
 - The command line, what it passes to the proved code, and all that's printed.
 
 A recording is held in memory. An hour at 100 frames a second is about 40 MB, and indexing it takes
-half a second and 170 MB, with 8 MB more for each stuck cell. Comparing takes a few seconds more if a
-step has thousands of faults and some uncertain strikes, with no pause as long as two windows. Finding
-the repeat of a 60 s step of 400 strikes takes half a second, and that grows with the square of the
-strikes.
+half a second and 170 MB, with 8 MB more for each stuck cell. If there's dust, `compare` plays the
+frames four times, even with an index. Finding the repeat of a 60 s step of 400 strikes takes half a
+second, and that grows with the square of the strikes.
+
+A noisy mat makes many strikes. With 50 cells a frame just above the noise, a 59 s step has 250,000, and
+comparing takes half a second and 120 MB if they're all uncertain. **The worst cases** are where some of
+them have a foot, as they do beside a mark. A `--min-peak` that's above the noise avoids both.
+- The time grows with the step's strikes times the strikes in one window, and the memory with the square
+  of the window. That step takes 5 s and 140 MB, or 40 s and 760 MB with `--window-ms 1500`.
+- Each fault is checked against every uncertain strike, and every speck that isn't dust. That step takes
+  10 s with 3,000 faults. It's slowest when there's no pause as long as two windows, since the whole
+  run is then paired again for each fault.

@@ -36,7 +36,7 @@ pub type Outcome = repeated(Repeat) | missing | uncertain
 pub data Repeat { position: Size, is_late: Bool, is_weak: Bool }
 
 pub fn Comparison.findings(self) -> List<Finding> {
-  require every j in 0..@strikes.size, i in 0..j { @strikes[i].start <= @strikes[j].start }
+  proved require @is_sorted()
 
   // Every strike of the step has just one finding.
   claim every j in 0..result.size, i in 0..j { result[i].position < result[j].position }
@@ -123,9 +123,11 @@ fn Comparison.pairings(self, foot: Foot) -> Pairings {
 
   (sure, candidates) = (@candidates(foot, false), @candidates(foot, true))
   proof @far_doubts_change_no_partner(foot, sure, candidates)
+  partners = @partners(sure)
   Pairings {
-    sure: @partners(sure),
-    possible: @partners(candidates),
+    sure: partners,
+    // A noisy mat makes this slow, and only a sure strike's partner is ever looked up.
+    possible: if sure.step.is_empty() { partners } else { @partners(candidates) },
     sure_candidates: sure,
     unseen_rivals: @blind_spots(foot),
     unseen_repeats: @blind_spots(foot.mirrored()) + @unrecorded(),

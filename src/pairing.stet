@@ -14,6 +14,10 @@ type Score = (Int, Int)
 // only the counts from `first` to `last`, between which are the times in the latest one's window.
 data Row { first: Size, last: Size, scores: List<Score> }
 
+// The table for a noisy mat would fill gigabytes. So it's split into blocks of about this many
+// scores, and each block is worked out again from the row before it when it's needed.
+const scores_in_a_block = 1 << 20
+
 fn Row.score(self, count: Size) -> Score { @scores[min(count, @last) - @first] }
 
 spec fn Row.is_window_of(self, time: Int, actual: [Int], window_ms: Time) -> Bool {
@@ -82,7 +86,7 @@ pub fn pair(due: [Int], actual: [Int], window_ms: Time) -> List<Size?> {
 
   require due.is_sorted() and actual.is_sorted()
 
-  partners = best_pairing(due, actual, window_ms)
+  partners = best_pairing(due, actual, window_ms, scores_in_a_block)
   prove every other: List<Size?> {
     if is_pairing(due, actual, window_ms, other) {
       score_of(due, actual, other) <= score_of(due, actual, partners)
@@ -105,7 +109,7 @@ pub fn pair(due: [Int], actual: [Int], window_ms: Time) -> List<Size?> {
 }
 
 // Reads the pairs off the table of scores, from the last to the first.
-fn best_pairing(due: [Int], actual: [Int], window_ms: Time) -> List<Size?> {
+fn best_pairing(due: [Int], actual: [Int], window_ms: Time, block_size: Size) -> List<Size?> {
   proved require are_sorted(due, actual)
   claim is_pairing(due, actual, window_ms, result)
   claim every j in 0..result.size, i in 0..j {
@@ -115,12 +119,13 @@ fn best_pairing(due: [Int], actual: [Int], window_ms: Time) -> List<Size?> {
   claim score_of(due, actual, result) == best(due, actual, window_ms, due.size, actual.size)
   claim every i, partner in result { (partner else -1) == choice(due, actual, window_ms, i) }
 
-  rows = score_rows(due, actual, window_ms)
+  var rows = score_rows(due, actual, window_ms, block_size)
   var partners: List<Size?> = List.filled(due.size, none), count: Size = actual.size
   for i in reverse 0..due.size {
     spec made = score_of(due, actual, partners)
     spec left = best(due, actual, window_ms, i, count)
 
+    invariant rows.size == i + 1 and are_rows(rows, due, actual, window_ms)
     invariant every k, partner in partners {
       if partner is some(at) {
         i <= k and count <= at < actual.size and (actual[at] - due[k]).abs() <= window_ms
@@ -135,7 +140,9 @@ fn best_pairing(due: [Int], actual: [Int], window_ms: Time) -> List<Size?> {
         == if k < i { read_off(due, actual, window_ms, i, count, k) } else { partner else -1 }
     }
 
-    (above, row) = (rows[i], rows[i + 1])
+    some(some(row)) = rows.pop() else panic("the last row is always there")
+    restore_last(edit rows, due, actual, window_ms)
+    above = rows[i] else panic("it has just been restored")
     spec (score, before) = (best(due, actual, window_ms, i + 1, count), count)
     count = min(count, row.last)
     while count > row.first and row.score(count) == row.score(count - 1) {
@@ -160,15 +167,43 @@ fn best_pairing(due: [Int], actual: [Int], window_ms: Time) -> List<Size?> {
   partners
 }
 
-fn score_rows(due: [Int], actual: [Int], window_ms: Time) -> List<Row> {
+// Returns the last block of the table, and just the last row of each block before it.
+fn score_rows(due: [Int], actual: [Int], window_ms: Time, block_size: Size) -> List<Row?> {
   proved require are_sorted(due, actual)
-  claim result.size == due.size + 1
-  claim every i, time in due { result[i + 1].is_window_of(time, actual, window_ms) }
-  claim every i, row in result { row.is_best(due, actual, window_ms, i) }
+  claim result.size == due.size + 1 and are_rows(result, due, actual, window_ms)
 
-  var rows: List<Row> = [Row { first: 0, last: 0, scores: [(0, 0)] }]
-  for i in 0..due.size { rows.push(rows[i].next(due, actual, window_ms, i)) }
+  var rows: List<Row?> = [Row { first: 0, last: 0, scores: [(0, 0)] }]
+  var block_start = 1, score_count = 0
+  for i in 0..due.size {
+    invariant rows.size == i + 1 and are_rows(rows, due, actual, window_ms)
+
+    above = rows[i] else panic("the last row is always there")
+    row = above.next(due, actual, window_ms, i)
+    score_count += row.scores.size
+    if score_count > block_size {
+      for k in block_start..i + 1 { rows[k] = none }
+      block_start = i + 2
+      score_count = 0
+    }
+
+    rows.push(row)
+  }
+
   rows
+}
+
+// Works out again any rows at the end that were dropped.
+fn restore_last(edit rows: [Row?], due: [Int], actual: [Int], window_ms: Time) {
+  proved require are_sorted(due, actual) and are_rows(rows, due, actual, window_ms)
+  claim are_rows(rows, due, actual, window_ms)
+
+  kept = rows.find_last_where(row => row is not none) else panic("the first row is never dropped")
+  for i in kept..rows.size - 1 {
+    invariant are_rows(rows, due, actual, window_ms)
+
+    above = rows[i] else panic("it was kept, or has just been restored")
+    rows[i + 1] = above.next(due, actual, window_ms, i)
+  }
 }
 
 // The row that takes in the due time at `i`.
@@ -194,16 +229,19 @@ fn Row.next(self, due: [Int], actual: [Int], window_ms: Time, i: Size) -> Row {
     late_times_are_no_use(due, actual, window_ms, i + 1, last, count)
   }
 
-  var scores: List<Score> = [@score(first)]
+  var above = @score(first), latest = above
+  var scores = List.filled(last - first + 1, latest)
   for at in first..last {
-    invariant scores.size == at - first + 1
+    invariant scores.size == last - first + 1
+    invariant above == @score(at) and latest == scores[at - first]
     invariant every count in first..=at {
       scores[count - first] == best(due, actual, window_ms, i + 1, count)
     }
 
-    (pairs, offset) = @score(at)
-    paired = (pairs + 1, offset - (actual[at] - time).abs())
-    scores.push(max(paired, max(scores[at - first], @score(at + 1))))
+    paired = (above.0 + 1, above.1 - (actual[at] - time).abs())
+    above = @score(at + 1)
+    latest = max(latest, max(paired, above))
+    scores[at - first + 1] = latest
   }
 
   Row { first, last, scores }

@@ -46,3 +46,14 @@ test "no other pairing is better" (due_ticks: Ticks, actual_ticks: Ticks, window
 
   expect score == best_score(due, actual, window_ms)
 }
+
+test "the pairing is the same however the table is split into blocks" (
+  due_ticks: List<Tick>,
+  actual_ticks: List<Tick>,
+  window_ms: Tick,
+  block_size: Tick,
+) {
+  due = due_ticks.map(tick => Int(tick)).sorted()
+  actual = actual_ticks.map(tick => Int(tick)).sorted()
+  expect best_pairing(due, actual, window_ms, block_size) == pair(due, actual, window_ms)
+}

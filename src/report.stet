@@ -131,6 +131,8 @@ fn describe_timing(fit: Timing) -> Text { "at {seconds(fit.repeat)} s and pace {
 
 // Lists the strikes that are missing, late, weak or uncertain, and counts each kind.
 pub fn findings(comparison: Comparison) -> Text {
+  proved require comparison.is_sorted()
+
   all = comparison.findings()
   var lines: List<List<Text>> = [["step", "foot", "due", "foot", "in the repeat"]]
   for finding in all {

@@ -32,6 +32,16 @@ spec fn Row.is_best(self, due: [Int], actual: [Int], window_ms: Int, i: Int) -> 
     })
 }
 
+// Whether these are the first rows of that table, but for any that were dropped.
+spec fn are_rows(rows: [Row?], due: [Int], actual: [Int], window_ms: Time) -> Bool {
+  rows.size <= due.size + 1 and every i, kept in rows {
+    if kept is some(row) {
+      row.is_best(due, actual, window_ms, i)
+        and (i == 0 or row.is_window_of(due[i - 1], actual, window_ms))
+    }
+  }
+}
+
 proof fn early_times_are_no_use(due: [Int], actual: [Int], window_ms: Int, i: Int, count: Int) {
   require 0 <= i < due.size, 0 <= count <= actual.size
   require every at in 0..count { actual[at] < due[i] - window_ms }
