@@ -301,6 +301,38 @@ test "one that flickers puts them all in doubt, except in a passage that leaves 
   })
 }
 
+test "a stuck cell in a far corner doesn't make clear landings uncertain" with scenarios {
+  dance = wide_tap(1000, 1050, 38, 30) + wide_tap(1400, 1450, 25, 30) + wide_tap(2000, 2050, 25, 30)
+  with_recording(sketch.pressed(square_mat, dance + [press(0, 3501, 63, 20)], 3500), () => {
+    expect run_command("mark in --at 0 --left 25,36 --right 38,36") == CommandResult {}
+    expect run_command("strikes in").stdout.lines()[1..].map(line => line.words().get(2))
+      == ["uncertain", "right", "left", "left"]
+    expect run_command("compare in --from 0.9 --to 1.9 --min-peak 100") == printed([
+      " step  foot    due  foot   in the repeat",
+      "1.400  left  2.400  right  missing",
+      "2 strikes in the step: 1 missing, 0 late, 0 weak, 0 uncertain",
+    ])
+  })
+}
+
+test "nor does one that isn't a speck, though it still hides strikes if it changes" with scenarios {
+  dance = [press(0, 121, 30, 20), press(10, 15, 14), press(30, 35, 1), press(60, 65, 1)]
+  (flicker, finding, totals): (Pressure, Str, Str) = each(
+    (20, "missing", "1 missing, 0 late, 0 weak, 0 uncertain"),
+    (21, "uncertain", "0 missing, 0 late, 0 weak, 1 uncertain"),
+  )
+
+  presses = dance[..] + [press(100, 105, 30, flicker)]
+  with_recording(sketch.pressed(sketch.strip(31, 6), presses, 120), () => {
+    mark_toes("0", 3, 12)
+    expect run_command("compare in --from 0.005 --to 0.055 --late-ms 2 --window-ms 5") == printed([
+      " step  foot    due  foot   in the repeat",
+      "0.030  left  0.080  right  {finding}",
+      "2 strikes in the step: {totals}",
+    ])
+  })
+}
+
 // She taps with one foot or the other in every other frame, and her feet are marked between taps.
 // The left is in column 3, or in column 1, which touches the cell in column 0.
 fn tapping(columns: [Size], forces: [Str], corner_cell: Str) -> Recording {
