@@ -120,6 +120,36 @@ test "something that's lying far from the marked feet is neither" {
   expect feet([mark(0, 0, 3)], ["1..1......1", "1.........1", "1..1......1"]) == "LR?R"
 }
 
+test "it isn't a standing foot until a foot's contact joins it" {
+  start = [Mark { ..mark(0, 0, 9), span_mm: 80 }]
+  (rest, tap) = ("...........1", "..1........1")
+  expect feet(start, [rest, ".........1.1", rest, tap]) == "?RL"
+  expect feet(start, [rest, ".........1.1", ".........111", rest, tap]) == "??"
+}
+
+test "whatever it does out of her reach, it changes no strike's foot" (seed: u32) {
+  // She dances anywhere in the first 12 columns. It may slide, change its weight or go.
+  var rng = random.new(seed), alone = List<Text>(), watched = List<Text>(), place = 3
+  gone_at = 1 + rng.below(30)
+  for frame in 0..16 {
+    dance = List.filled_by(12, _ => if rng.below(20) == 0 { "1" } else { "." }).join("")
+    thing = if frame < gone_at { "{1 + rng.below(2)}" } else { "." }
+    alone.push(dance + ".".repeat(12))
+    watched.push(dance + ".".repeat(4 + place) + thing + ".".repeat(7 - place))
+    place = (place + rng.below(3) - 1).clamp(0, 7)
+  }
+
+  start = Mark { ..mark(0, 2, 9), span_mm: each(80, 250) }
+  [without, seen] = [alone, watched].map(drawings => {
+    var recording = sketch.drawn(drawings.map(drawing => drawing[..]))
+    recording.set_marks([start])
+    tracing.find_strikes(recording)
+  }) else panic("there are two")
+
+  expect seen.filter(strike => strike.cell.column < 12) == without
+  expect seen.filter(strike => strike.cell.column >= 12).map(strike => strike.foot) == [:uncertain]
+}
+
 test "a foot that touches something lying on the mat is lost if their contact spreads" {
   start = [Mark { ..mark(0, 0, 3), span_mm: 80 }]
   (apart, touching, after) = ("1..1.1..", "1..111..", "1..1....")

@@ -215,6 +215,12 @@ fn Stance.may_be_joined(self, mat: Mat, standing: Foot, contact: Contact) -> Boo
 
 // Judges by where the feet were last seen, which is all that a mat can tell of a foot in the air.
 fn Stance.likely_foot(self, mat: Mat, cell: Cell) -> Foot {
+  // Only a foot's own contact, or a shared one, can put a clearly nearer foot in doubt.
+  claim every foot in [Foot.left, :right] {
+    is_up = every owner in @owners { owner.foot != foot and owner != :shared }
+    if is_up and @is_clearly_nearer(foot, cell) { result == foot }
+  }
+
   (to_left, to_right) = (gap(cell, @left), gap(cell, @right))
   nearer = clearly_nearer(to_left, to_right)
 
