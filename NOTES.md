@@ -50,7 +50,7 @@
 - Where either foot would fit, both explanations are kept. If there are over 32, or none because it would take a third foot, the feet are lost.
 - A contact is shared when it's uncertain because it may hold both feet: their contacts joined, one may have landed against the other or with it, or a mark couldn't give it to either. So is a foot's contact that joins any uncertain one, and each part of a shared contact that comes apart.
 - The feet are lost when a shared contact presses a new cell more than 80 mm from everywhere that either foot was last seen or marked. A new cell is one that wasn't pressed in the frame before. The frame in which the contact becomes shared counts, and so does any one explanation. Exactly 80 mm loses nothing.
-- Something lying beyond the span of both marked feet isn't shared, and loses nothing, until a foot's contact joins it.
+- Something lying beyond the span of both marked feet isn't shared, loses nothing and is never taken for a standing foot, until a foot's contact joins it. It's still an uncertain strike, and hides strikes unless it's stuck. Each mark judges it afresh.
 - Once the feet are lost, every strike is uncertain until the next mark, and a passage that starts there has no opening mark.
 
 ### Comparing

@@ -39,8 +39,8 @@ The last prints:
   that touches something lying on the mat. Add a mark where the feet have parted. The frame that a
   mark describes never loses them, however wide its contacts are, so a wrong mark isn't noticed there.
 - **An old index stays until it's renewed,** and one from an earlier version may name the wrong foot
-  when the feet touch, or have too low a peak. Run `steps index` again. Extract an old passage again
-  too, since its opening mark may be wrong.
+  when the feet touch, have too low a peak, or be uncertain because of a far stuck cell. Run `steps index`
+  again. Extract an old passage again too, since its opening mark may be wrong.
 - **Put `--from` in the pause before the step's first strike,** and `--to` in the pause after its last.
   Without `--find`, a strike of the repeat that lands before `--to` is taken for part of the step.
 - **`--find` only needs a rough time for the repeat.** That's `--to`, or `--repeat` if it begins at
@@ -209,6 +209,7 @@ tried, how they're scored and when they're refused.
 - That the findings are that best pairing, beyond what's said above.
 - Which explanations are kept, and which foot they give a contact, on worked cases and simulated
   dancers. No real mat has been tried.
+- That something lying beyond the span of both marked feet changes no strike's foot, until one joins it.
 - Where a contact's center is, which other contacts are shared, and where each foot was last seen.
   That a touch loses nothing while its new cells stay within the 80 mm, and that strikes before the
   first mark are uncertain.

@@ -169,7 +169,8 @@ spec fn Stance.spots(self, foot: Foot) -> [Cell] {
   }
 }
 
-fn Stance.has_contact(self, foot: Foot) -> Bool { @owners.any(owner => owner.foot == foot) }
+// For an uncertain foot, that's a shared contact. One that's neither's is no foot at all.
+fn Stance.has_contact(self, foot: Foot) -> Bool { @owners.has(owner_of(foot)) }
 
 // Whether this cell would be under this foot, and not the other, where they were last seen.
 fn Stance.is_in_place_of(self, mat: Mat, foot: Foot, cell: Cell) -> Bool {
