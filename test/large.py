@@ -17,6 +17,11 @@ assert [line.split()[2] for line in steps("strikes", "long.mat")[1:]] == [s.foot
 assert steps("compare", "long.mat", "--from", "1", "--to", str(1 + half)) == [
     f"{4 * half:,} strikes in the step: 0 missing, 0 late, 0 weak, 0 uncertain"
 ]
+# At this limit, every strike is dust.
+assert steps("compare", "long.mat", "--from", "1", "--to", str(1 + half), "--min-peak", "99999") == [
+    "0 strikes in the step: 0 missing, 0 late, 0 weak, 0 uncertain",
+    f"specks left out of the step: {4 * half:,}",
+]
 steps("extract", "long.mat", "--from", "1", "--to", str(2 * half), "--out", "part.mat")
 at_end = ["--at", str(2 * half)]
 assert steps("frame", "part.mat", *at_end) == steps("frame", "long.mat", *at_end)
@@ -30,10 +35,11 @@ steps("mark", "dots.mat", "--at", "0", "--left", "0,0", "--right", "511,511")
 steps("index", "dots.mat")
 assert steps("info", "dots.mat")[-1] == "index   65,537 strikes"
 assert steps("compare", "dots.mat", "--from", "0", "--to", "0.002")[-1].endswith("65,536 uncertain")
-assert steps("compare", "dots.mat", "--from", "0", "--to", "0.002", "--min-peak", "10") == [
-    "0 strikes in the step: 0 missing, 0 late, 0 weak, 0 uncertain",
-    "specks left out of the step: 65,536",
-]
+for min_peak in "10", "19":  # They're soft taps, and then dust.
+    assert steps("compare", "dots.mat", "--from", "0", "--to", "0.002", "--min-peak", min_peak) == [
+        "0 strikes in the step: 0 missing, 0 late, 0 weak, 0 uncertain",
+        "specks left out of the step: 65,536",
+    ]
 assert steps("frame", "dots.mat", "--at", "0.004")[-1].startswith("contact at 256,256: 262,144 cells")
 
 # The dots are stuck, and a tap beside them isn't repeated. Then one of them flickers.
