@@ -1,5 +1,9 @@
 # Notes
 
+## Open questions
+- Should a passage's opening mark ignore dust? `extract` has no `--min-peak`, and the ticket says that passages keep dust. So dust before a passage can still swap the feet in its opening mark, or leave it with none, and `compare` can't undo that.
+- Should a frame that only records dust still count as a frame? It does, since a mat may write a frame with no changes. It only matters to a mark that's between two frames, which then describes that frame and not the one before it.
+
 ## Rules that must always hold
 1. An extracted passage begins with a full frame, and has exactly the pressures that I recorded.
 2. Indexing or marking my recording never changes or loses a pressure in it, even in a crash.

@@ -82,7 +82,8 @@ The last prints:
   peak is under half of `--min-peak`. `strikes`, the index and passages keep it, so their feet can differ
   from `compare`'s. That goes for a passage's opening mark too: if dust came before it, check it with `info`.
 - **Any other speck can still lose or swap the feet,** since they're followed as if it were a tap. If the
-  strikes after one are uncertain, or on the wrong foot, add a mark after it.
+  strikes after one are uncertain, or on the wrong foot, add a mark after it. A faint cell that touches a
+  foot is part of that foot's strike, and isn't dust, so a very noisy mat can still lose the feet.
 - **One cell that's trodden on or flickers can make every fault uncertain.** A contact is *stuck* if it
   has exactly the same cells and pressures from the first frame to the last, and then it hides no
   strike. Any other uncertain contact may hide one whenever it's down, and one change of pressure is
@@ -103,7 +104,7 @@ These hold whenever a command gives an answer. Only the reader is proved never t
 **It isn't proved that a strike gets the right foot,** or that it gets one at all. The rules about
 comparing take the feet as given, and a wrong foot can give a false fault with no warning. One speck that
 isn't dust can cause that, so check the feet in `strikes` if a fault surprises you. An index from
-another program or an earlier version is taken on trust too.
+another program or an earlier version is taken on trust too, unless it lists dust.
 
 **Recordings**
 - Rebuilding a frame gives each cell its last recorded pressure.
@@ -142,6 +143,8 @@ within 40 mm of where that foot was last seen.
   every frame, and no other cell is ever pressed beside them.
 
 **Specks**
+- Following the feet without dust changes nothing about a strike but its foot, and nothing at all if
+  there's no dust. If an index lists dust, the strikes are those that the frames give.
 - The findings and the search are given every strike but the specks. So a speck is never itself a fault
   or a repeat, and is never scored or counted by the search. The number of specks in the step is right.
 - Leaving out specks doesn't change which of the other strikes are stuck, or any of the times and
@@ -187,8 +190,8 @@ tried, how they're scored and when they're refused.
   scores higher than every timing in the recording.
 - The number "on time" is how many of the step's strikes have one on the other foot, outside the step,
   within `--late-ms` of when they're due. It ignores the pairing, so it can disagree with the findings.
-- Any other refusal names the best timing, and its reason is true. "More than one" names a real rival, and is
-  only said when "no repeat" doesn't apply.
+- Any other refusal names the best timing, and its reason is true. "More than one" names a real rival,
+  and is only said when "no repeat" doesn't apply.
 - The search never succeeds while a strike of the step may be the repeat's, as NOTES.md defines that.
   It only says "inside the step" if there's such a strike, and no other refusal applies. That
   names the first of them and `--to`, or the last and `--from` if the best time is before `--from`.
@@ -226,7 +229,7 @@ second, and that grows with the square of the strikes.
 
 A noisy mat makes many strikes. With 50 cells a frame just above the noise, a 59 s step has 250,000, and
 comparing takes half a second and 120 MB if they're all uncertain. **The worst cases** are where some of
-them have a foot, as they do beside a mark. A `--min-peak` that's above the noise avoids both.
+them have a foot, as they do beside a mark. A `--min-peak` that makes dust of the noise avoids both.
 - The time grows with the step's strikes times the strikes in one window, and the memory with the square
   of the window. That step takes 5 s and 140 MB, or 40 s and 760 MB with `--window-ms 1500`.
 - Each fault is checked against every uncertain strike, and every speck that isn't dust. That step takes

@@ -11,8 +11,9 @@ pub fn is_dust(strike: Strike, min_peak: u32) -> Bool {
 
 // All the recording's strikes. Those that aren't dust have the feet that they would without it.
 pub fn strikes_despite(recording: Recording, min_peak: u32) -> List<Strike> {
-  spec has_dust = tracing.strikes_of(recording)
-    .any(strike => { strike.end is not none and 2 * strike.peak < min_peak })
+  spec has_dust = any strike in tracing.strikes_of(recording) {
+    strike.end is not none and 2 * strike.peak < min_peak
+  }
 
   claim if not has_dust { result == tracing.strikes_of(recording) }
   claim if has_dust { differ_only_in_feet(result, tracing.find_strikes(recording)) }
