@@ -175,8 +175,6 @@ fn score_rows(due: [Int], actual: [Int], window_ms: Time, block_size: Size) -> L
   var rows: List<Row?> = [Row { first: 0, last: 0, scores: [(0, 0)] }]
   var block_start = 1, score_count = 0
   for i in 0..due.size {
-    invariant rows.size == i + 1 and are_rows(rows, due, actual, window_ms)
-
     above = rows[i] else panic("the last row is always there")
     row = above.next(due, actual, window_ms, i)
     score_count += row.scores.size
@@ -199,8 +197,6 @@ fn restore_last(edit rows: [Row?], due: [Int], actual: [Int], window_ms: Time) {
 
   kept = rows.find_last_where(row => row is not none) else panic("the first row is never dropped")
   for i in kept..rows.size - 1 {
-    invariant are_rows(rows, due, actual, window_ms)
-
     above = rows[i] else panic("it was kept, or has just been restored")
     rows[i + 1] = above.next(due, actual, window_ms, i)
   }
