@@ -1,35 +1,24 @@
 # Notes
 
-## Open questions
-- Should a passage's opening mark ignore dust? `extract` has no `--min-peak`, and the ticket says that passages keep dust. So dust before a passage can still swap the feet in its opening mark, or leave it with none, and `compare` can't undo that.
-- Should a frame that only records dust still count as a frame? It does, since a mat may write a frame with no changes. It only matters to a mark that's between two frames, which then describes that frame and not the one before it.
-
 ## Rules that must always hold
 1. An extracted passage begins with a full frame, and has exactly the pressures that I recorded.
 2. Indexing or marking my recording never changes or loses a pressure in it, even in a crash.
-3. One continuous contact is one strike, however many cells it touches.
-4. When my feet can't be told apart, the strike says "uncertain".
-5. I'm told that a strike was missing, late or weak only if it was, and never on the word of an
-   uncertain strike. One strike in my repeat never stands in for two in my step.
-6. A damaged recording is refused, and never read as some other dance.
-7. Once a shared contact spreads far enough to lose my feet, no strike names a foot until I mark
-   again, and I'm never told of a fault on the word of such a strike.
-8. I'm never told that a strike was missing, late or weak if its repeat could be hidden in an
-   uncertain contact that changed.
-9. A stuck contact is never taken to hide a strike after the first frame.
+3. A damaged recording is refused, and never read as some other dance.
+4. One continuous contact is one strike, however many cells it touches.
+5. When my feet can't be told apart, the strike says "uncertain". Once a shared contact spreads far
+   enough to lose them, no strike names a foot until I mark again.
+6. I'm told that a strike was missing, late or weak only if it was. So I'm never told that on the word
+   of an uncertain strike, or if its repeat could be hidden in an uncertain contact that changed, or if
+   a speck of half of `--min-peak` or more could explain it by landing as a real tap.
+7. One strike in my repeat never stands in for two in my step.
+8. A stuck contact is never taken to hide a strike after the first frame.
+9. A speck in my step is never reported as a fault, and dust never changes a finding or a found timing.
 10. With `--find`, I'm only told of faults against the best timing tried, and never when it should be
-    refused.
+    refused, as it is when a time before the recording fits better or a strike of the step may be the
+    repeat's. It only says "inside the step" when there's such a strike.
 11. A doubtful strike, in the step or the repeat, never adds to a score.
 12. A found timing gives the same findings as that `--repeat` and `--pace` by hand, wherever those are
     accepted.
-13. With `--find`, I'm never told of a fault while a strike of the step may be the repeat's.
-14. It only says "inside the step" when there's such a strike.
-15. A speck in my step is never reported as a fault.
-16. Without `--min-peak`, or with 0, no strike is left out, and the answer is the same either way.
-17. Dust never changes a finding or a found timing.
-18. I'm never told of a fault that a speck of half of `--min-peak` or more could explain by landing as a
-    real tap.
-19. With `--find`, I'm never told of a fault when a time before the recording fits better.
 
 ## Other rules
 ### Strikes
@@ -40,7 +29,7 @@
 
 ### Feet
 - A mark is a time and a cell for each foot, kept in the recording. The mat may write it, or a teacher adds it afterward.
-- A mark between two frames describes the earlier one.
+- A mark between two frames describes the earlier one. A frame that only records dust is a frame like any other.
 - A doubt gives "uncertain", which can last until the next mark.
 - A strike has a foot only if it was that foot's from start to end, so one that began before the first mark, or that a later mark contradicts, is uncertain.
 - A mark gives each contact to a foot that's marked within the span of it, if the other is at least twice as far away. That goes even for a stuck cell.
@@ -101,6 +90,7 @@
 - `strikes` and `compare` use the index if there is one, and otherwise work the strikes out. But if the index lists any dust, `compare` works them all out from the frames. Which contacts are stuck always comes from the frames.
 - `frame` shows only the rows and columns that have pressure, and one from each gap between them.
 - `extract` never replaces a file. A passage includes both of its ends, keeps the recording's clock and has no index.
-- A passage keeps the marks inside it, and starts with one of where the feet had got to, if a mark can say that exactly.
+- A passage keeps the marks inside it. If none is at its start, one opening mark is tried, which has the latest span and puts each foot at the center of the first contact that it last had, in the order of their cells. It's added only if there's just one explanation then, and the mark gives every contact the same owner and leaves each foot last seen in the same places. No other mark is tried, even if one would do.
+- An opening mark comes from following the feet with any dust, so dust before a passage can swap the feet in it, or leave it with none.
 - A file with a wrong checksum is refused whole, even if it's only cut short.
 - The exit code is 2 for a wrong command line and 1 for any other failure. Faults in the dancing give 0.
