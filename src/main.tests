@@ -3,7 +3,8 @@ import random
 import server/scenarios {
   CommandResult, check_all_or_nothing, check_concurrent, read_file_bytes, run_command, write_file,
 }
-import ./mat { Mat, Pressure }
+import ./mat { Mat, Pressure, Time }
+import ./pace { Pace }
 import ./sketch { Press, Tap }
 
 // Runs a test's commands on a machine that has this recording in the file "in".
@@ -369,8 +370,8 @@ test "a cell that's pressed throughout adds no fault, and hides none unless it's
     window_ms: 25,
   }
 
-  real = compare(tapping(columns, forces, "."), options)
-  seen = compare(tapping(columns, forces, "b"), options)
+  real = compare.answer(tapping(columns, forces, "."), options)
+  seen = compare.answer(tapping(columns, forces, "b"), options)
   if not places.has(1) { expect seen == real }
 
   real_lines = real.lines().map(line => line.words().list())
@@ -707,7 +708,7 @@ test "a found timing gives the same findings as it does by hand" (seed: u32) {
   recording.set_marks(List.filled_by(400, i => Mark { time: 10 * i, left, right, span_mm: 80 }))
   (from, to) = (Seconds { time: 1000 }, Seconds { time: 1950 })
   rough = Compare { from, to, repeat: none, pace: none, find: true, search_ms: none }
-  output = compare(recording, rough) catch Refusal(_) { return }
+  output = compare.answer(recording, rough) catch Refusal(_) { return }
   (heading, some(findings)) = output.cut('\n') else panic("no findings")
   words = heading.replace(",", "").replace("%", "").words().map(word => "{word}")
   by_hand = Compare {
@@ -717,7 +718,7 @@ test "a found timing gives the same findings as it does by hand" (seed: u32) {
     find: false,
   }
 
-  expect compare(recording, by_hand) == findings
+  expect compare.answer(recording, by_hand) == findings
 }
 
 // The left foot taps in column 3 and the right in column 8. Each tap has a peak of 90 and lasts
@@ -886,7 +887,7 @@ fn answer_for(taps: [Tap], options: Compare) -> Text {
 }
 
 fn answer(recording: Recording, options: Compare) -> Text {
-  compare(recording, options) catch e {
+  compare.answer(recording, options) catch e {
     Refusal(refusal) = e else panic("the times are in the recording")
     report.refusal(refusal)
   }
