@@ -1,16 +1,11 @@
 import random
 import ./mat { Cell }
-import ./sketch
+import ./sketch { mark, marked }
 import ./tracing
-
-fn mark(time: Time, left: Int, right: Int) -> Mark {
-  Mark { time, left: Cell { column: left, row: 0 }, right: Cell { column: right, row: 0 } }
-}
 
 // The strikes' feet, as L, R or ?. A cell is 50 mm, so a shoe is five cells long.
 fn feet(marks: [Mark], drawings: [Str]) -> Text {
-  var recording = sketch.drawn(drawings)
-  recording.set_marks(marks)
+  recording = marked(sketch.drawn(drawings), marks)
   tracing.find_strikes(recording).map(strike => ["L", "R", "?"][Int(strike.foot)]).join("")
 }
 
@@ -52,7 +47,7 @@ test "a landing beside the only standing foot could be either, until the other s
 test "if the heels stay up, a landing beside the standing foot is the other foot" {
   step_beside = ["1.......", "1..1....", "...1....", "1..1...."]
   expect feet([mark(0, 0, 7)], step_beside) == "L??"
-  expect feet([Mark { ..mark(0, 0, 7), span_mm: 100 }], step_beside) == "LRL"
+  expect feet([mark(0, 0, 7, span_mm: 100)], step_beside) == "LRL"
 }
 
 test "a landing midway between two lifted feet is uncertain, and they can be found again" {
@@ -103,7 +98,7 @@ test "one toe that lands between the lifted feet isn't taken for both, so it doe
 }
 
 test "if the heels stay up, a foot that lands against the other is noticed wherever it came from" {
-  expect feet([Mark { ..mark(0, 0, 8), span_mm: 80 }], ["21.......", "2111....."]) == "?"
+  expect feet([mark(0, 0, 8, span_mm: 80)], ["21.......", "2111....."]) == "?"
 }
 
 test "a heel that's lowered away from the other foot's place is still one foot" {
@@ -121,7 +116,7 @@ test "something that's lying far from the marked feet is neither" {
 }
 
 test "it isn't a standing foot until a foot's contact joins it" {
-  start = [Mark { ..mark(0, 0, 9), span_mm: 80 }]
+  start = [mark(0, 0, 9, span_mm: 80)]
   (rest, tap) = ("...........1", "..1........1")
   expect feet(start, [rest, ".........1.1", rest, tap]) == "?RL"
   expect feet(start, [rest, ".........1.1", ".........111", rest, tap]) == "??"
@@ -139,11 +134,9 @@ test "whatever it does out of her reach, it changes no strike's foot" (seed: u32
     place = (place + rng.below(3) - 1).clamp(0, 7)
   }
 
-  start = Mark { ..mark(0, 2, 9), span_mm: each(80, 250) }
+  start = mark(0, 2, 9, span_mm: each(80, 250))
   [without, seen] = [alone, watched].map(drawings => {
-    var recording = sketch.drawn(drawings.map(drawing => drawing[..]))
-    recording.set_marks([start])
-    tracing.find_strikes(recording)
+    tracing.find_strikes(marked(sketch.drawn(drawings.map(drawing => drawing[..])), [start]))
   }) else panic("there are two")
 
   expect seen.filter(strike => strike.cell.column < 12) == without
@@ -151,7 +144,7 @@ test "whatever it does out of her reach, it changes no strike's foot" (seed: u32
 }
 
 test "a foot that touches something lying on the mat is lost if their contact spreads" {
-  start = [Mark { ..mark(0, 0, 3), span_mm: 80 }]
+  start = [mark(0, 0, 3, span_mm: 80)]
   (apart, touching, after) = ("1..1.1..", "1..111..", "1..1....")
   expect feet(start, [apart, touching, "........", after]) == "L?LR"
   expect feet(start, [apart, touching, "1..1111.", "........", after]) == "????"
@@ -246,7 +239,6 @@ test "a wandering dancer's strike never gets the wrong foot" (seed: u32) {
     truth.add(["L", "R"][foot])
   }
 
-  found =
-    feet([Mark { ..mark(0, 4, 11), span_mm: each(80, 250) }], drawings.map(drawing => drawing[..]))
+  found = feet([mark(0, 4, 11, span_mm: each(80, 250))], drawings.map(drawing => drawing[..]))
   for i, foot in found.bytes { expect foot == '?' or foot == truth[i] }
 }

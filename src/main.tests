@@ -5,7 +5,7 @@ import server/scenarios {
 }
 import ./mat { Mat, Pressure, Time }
 import ./pace { Pace }
-import ./sketch { Press, Tap }
+import ./sketch { Press, Tap, mark, marked, toes_mm }
 
 // Runs a test's commands on a machine that has this recording in the file "in".
 fn with_recording(recording: Recording, scene: fn()) {
@@ -24,6 +24,15 @@ fn printed(lines: [Str]) -> CommandResult { CommandResult { stdout: lines.join("
 fn refused(message: Str) -> CommandResult {
   CommandResult { exit_code: 1, stderr: "steps: {message}\n" }
 }
+
+// Marks the feet in these columns of the first row.
+fn mark_feet(at: Str, left: Int, right: Int, span_mm: Length = heel_to_toe_mm) {
+  expect run_command("mark in --at {at} --left {left},0 --right {right},0 --span-mm {span_mm}")
+    == CommandResult {}
+}
+
+// The same, for a dancer whose heels stay up.
+fn mark_toes(at: Str, left: Int, right: Int) { mark_feet(at, left, right, toes_mm) }
 
 test "info describes a recording" with scenarios {
   with_recording(sketch.drawn(["1../...", "12./..."]), () => {
@@ -156,7 +165,7 @@ fn flawed_dance() -> Recording {
 
 test "compare lists the missing, late, weak and uncertain strikes" with scenarios {
   with_recording(flawed_dance(), () => {
-    expect run_command("mark in --at 0 --left 0,0 --right 8,0") == CommandResult {}
+    mark_feet("0", 0, 8)
     if each(false, true) { expect run_command("index in") == CommandResult {} }
     expect run_command("compare in --from 1 --to 2") == printed([
       " step  foot     due  foot   in the repeat",
@@ -240,7 +249,7 @@ test "nor is a heel that lands against toes that have stayed together" with scen
     (120, "............"),
   ]
   with_recording(sketch.timed(toes, cell_mm: 40), () => {
-    expect run_command("mark in --at 0 --left 4,0 --right 8,0 --span-mm 120") == CommandResult {}
+    mark_feet("0", 4, 8, span_mm: 120)
     expect_hidden_repeat()
   })
 }
@@ -339,16 +348,13 @@ test "nor does one that isn't a speck, though it still hides strikes if it chang
 fn tapping(columns: [Size], forces: [Str], corner_cell: Str) -> Recording {
   var drawings = List<Text>(), marks = List<Mark>()
   for i, column in columns {
-    left = Cell { column: if column == 1 { 2 } else { 3 }, row: 0 }
-    marks.push(Mark { time: 20 * i, left, right: Cell { column: 8, row: 0 }, span_mm: 80 })
+    marks.push(mark(20 * i, if column == 1 { 2 } else { 3 }, 8, toes_mm))
     drawings.push(corner_cell + ".".repeat(8))
     drawings.push(corner_cell + ".".repeat(column - 1) + forces[i] + ".".repeat(8 - column))
   }
 
   drawings.push(drawings[0])
-  var recording = sketch.drawn(drawings.map(drawing => drawing[..]))
-  recording.set_marks(marks)
-  recording
+  marked(sketch.drawn(drawings.map(drawing => drawing[..])), marks)
 }
 
 test "a cell that's pressed throughout adds no fault, and hides none unless it's trodden on" (
@@ -450,7 +456,7 @@ test "a stamp isn't weak because its arch comes down a frame after its heel and 
     rest,
   ]
   with_recording(sketch.drawn(stamps, frame_ms: 100), () => {
-    expect run_command("mark in --at 0 --left 1,0 --right 9,0") == CommandResult {}
+    mark_feet("0", 1, 9)
     expect run_command("compare in --from 0 --to 0.4")
       == printed(["1 strike in the step: 0 missing, 0 late, 0 weak, 0 uncertain"])
   })
@@ -703,9 +709,8 @@ test "a found timing gives the same findings as it does by hand" (seed: u32) {
     })
   }
 
-  var recording = sketch.tapped(taps, 4000)
-  (left, right) = (Cell { column: 0, row: 0 }, Cell { column: 8, row: 0 })
-  recording.set_marks(List.filled_by(400, i => Mark { time: 10 * i, left, right, span_mm: 80 }))
+  recording =
+    marked(sketch.tapped(taps, 4000), List.filled_by(400, i => mark(10 * i, 0, 8, toes_mm)))
   (from, to) = (Seconds { time: 1000 }, Seconds { time: 1950 })
   rough = Compare { from, to, repeat: none, pace: none, find: true, search_ms: none }
   output = compare.answer(recording, rough) catch Refusal(_) { return }
@@ -880,9 +885,8 @@ test "the specks are counted straight after the totals, before any hint" with sc
 
 // What compare says of these taps, or why it refuses. The feet are marked too often to be lost.
 fn answer_for(taps: [Tap], options: Compare) -> Text {
-  var recording = sketch.tapped(taps, 4000)
-  (left, right) = (Cell { column: 0, row: 0 }, Cell { column: 8, row: 0 })
-  recording.set_marks(List.filled_by(80, i => Mark { time: 50 * i, left, right, span_mm: 80 }))
+  recording =
+    marked(sketch.tapped(taps, 4000), List.filled_by(80, i => mark(50 * i, 0, 8, toes_mm)))
   answer(recording, options)
 }
 
@@ -1041,8 +1045,7 @@ test "dust never changes a finding or a found timing, wherever and whenever it l
     if not dance.any(tap => tap.meets(speck)) { faint.push(speck) }
   }
 
-  (left, right) = (Cell { column: 3, row: 0 }, Cell { column: 8, row: 0 })
-  marks = [0, 1 + rng.below(600)].map(time => Mark { time, left, right, span_mm: 80 })
+  marks = [0, 1 + rng.below(600)].map(time => mark(time, 3, 8, toes_mm))
   (mark_count, has_index) = (1 + rng.below(2), each(false, true))
   (from, to, find) = (Seconds { time: 90 }, Seconds { time: 290 }, each(false, true))
   rough = Compare { from, to, repeat: none, pace: none, find, search_ms: none }
@@ -1145,12 +1148,6 @@ test "extract saves a passage, and never replaces a file" with scenarios {
     expect run_command("extract in --from 0.01 --to 0 --out backward").exit_code == 2
     expect saved("in") == recording and read_file_bytes("long") is none
   })
-}
-
-// Marks the feet in the first row, for a dancer whose heels stay up.
-fn mark_toes(at: Str, left: Int, right: Int) {
-  expect run_command("mark in --at {at} --left {left},0 --right {right},0 --span-mm 80")
-    == CommandResult {}
 }
 
 test "feet that touch, shuffle along and part are lost" with scenarios {
@@ -1293,7 +1290,7 @@ test "a standing foot's contact that spreads to 40 mm from the lifted foot may h
     with scenarios {
   place = ["......", "....#.", ".####.", "......", "......"]
   with_recording(sketch.drawn(place, noise: 2, cell_mm: 40), () => {
-    expect run_command("mark in --at 0 --left 0,0 --right 4,0 --span-mm 120") == CommandResult {}
+    mark_feet("0", 0, 4, span_mm: 120)
     expect run_command("strikes in")
       == printed(["start    end  foot       cell  peak", "0.010  0.030  uncertain  4,0    200"])
   })
@@ -1303,7 +1300,7 @@ test "a landing that's 90 mm wide may hold both feet, and one that's 80 mm can't
   rest = ".........."
   wide = [rest, ".aaaaaaaii", rest, "aaaaaaaaii", rest, rest]
   with_recording(sketch.drawn(wide, noise: 1, cell_mm: 10), () => {
-    expect run_command("mark in --at 0 --left 0,0 --right 9,0 --span-mm 120") == CommandResult {}
+    mark_feet("0", 0, 9, span_mm: 120)
     expect run_command("strikes in") == printed([
       "start    end  foot       cell  peak",
       "0.010  0.020  right      7,0    250",

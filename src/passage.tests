@@ -1,12 +1,12 @@
 import random
-import ./mat { Cell, Mat, Pressure }
+import ./mat { Mat, Pressure }
 import ./recording { Change }
-import ./sketch
+import ./sketch { drawn, mark, marked }
 import ./strike { Strike }
 import ./tracing
 
 test "a passage that starts and ends between frames" {
-  recording = sketch.drawn(["1..", "12.", "123", ".23", "..3"])
+  recording = drawn(["1..", "12.", "123", ".23", "..3"])
   expect extract(recording, 15, 25).frames == [
     Frame { time: 15, readings: :full([1, 2, 0]) },
     Frame { time: 20, readings: :changes([Change { cell_number: 2, pressure: 3 }]) },
@@ -17,9 +17,7 @@ test "a passage that starts and ends between frames" {
 }
 
 test "a passage has the marks that are inside it" {
-  var recording = sketch.drawn(["..", "..", "..", ".."])
-  (left, right) = (Cell { column: 0, row: 0 }, Cell { column: 1, row: 0 })
-  recording.set_marks([10, 20, 21].map(time => Mark { time, left, right }))
+  recording = marked(drawn(["..", "..", "..", ".."]), [10, 20, 21].map(time => mark(time, 0, 1)))
   expect extract(recording, 10, 20).marks == recording.marks[..2]
 }
 
@@ -38,23 +36,15 @@ test "every passage has what was on the mat, noise and all" (
   for time in from..=to { expect passage.pressures_at(time) == states[time / 3][..] }
 }
 
-fn marked(drawings: [Str], left: Int, right: Int) -> Recording {
-  var recording = sketch.drawn(drawings)
-  recording.set_marks([
-    Mark { time: 0, left: Cell { column: left, row: 0 }, right: Cell { column: right, row: 0 } },
-  ])
-  recording
-}
-
 test "a passage starts with a mark of where the feet have got to, unless that's in doubt" {
-  recording = marked(["1.......1", ".1.......", ".........", "....1....", "........."], 0, 8)
-  expect extract(recording, 15, 40).marks
-    == [Mark { time: 15, left: Cell { column: 1, row: 0 }, right: Cell { column: 8, row: 0 } }]
+  steps = ["1.......1", ".1.......", ".........", "....1....", "........."]
+  recording = marked(drawn(steps), [mark(0, 0, 8)])
+  expect extract(recording, 15, 40).marks == [mark(15, 1, 8)]
   expect extract(recording, each(30, 40), 40).marks == []
 }
 
 test "a passage has no opening mark that would take something lying on the mat for the feet" {
-  recording = marked(["1.1.....1", ".1.1....1"], 0, 2)
+  recording = marked(drawn(["1.1.....1", ".1.1....1"]), [mark(0, 0, 2)])
   expect extract(recording, 5, 10).marks.size == 1
   expect extract(recording, 10, 10).marks == []
 }
@@ -69,7 +59,7 @@ test "a passage has the same strikes as the whole, with the same feet if it has 
     cells.join("")
   })
 
-  recording = marked(drawings.map(drawing => drawing[..]), 2, 7)
+  recording = marked(drawn(drawings.map(drawing => drawing[..])), [mark(0, 2, 7)])
   whole = tracing.find_strikes(recording)
   for from in 0..recording.end() by 5 {
     passage = extract(recording, from, recording.end())

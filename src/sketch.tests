@@ -1,6 +1,8 @@
 // Helpers that make recordings for the other tests.
-import ./mat { Length, Mat, Pressure, Time }
-import ./recording { Change, Frame, Recording }
+import ./mat { Cell, Length, Mat, Pressure, Time }
+import ./recording { Change, Frame, Mark, Recording, heel_to_toe_mm }
+
+// ## Frames
 
 // Records the mat as a real one would: a full frame, and then what has changed. Every fourth frame
 // is full again.
@@ -24,6 +26,8 @@ pub fn record(mat: Mat, moments: [(Time, List<Pressure>)]) -> Recording {
 
   Recording(mat, frames)
 }
+
+// ## Drawings
 
 // Makes a frame of each drawing. A drawing has a slash between its rows, and for each cell a dot, a
 // digit, a # for a pressure of 50, or a letter from a to i for 10 to 90.
@@ -51,6 +55,8 @@ fn pressures_in(drawing: Str) -> List<Pressure> {
     else => Pressure(c - '0')
   })
 }
+
+// ## Presses
 
 // One cell that's pressed from `start` until `end`.
 pub data Press { start: Time, end: Time, column: Size, pressure: Pressure = 90, row: Size = 0 }
@@ -86,4 +92,19 @@ pub fn tapped(taps: [Tap], end: Time) -> Recording {
   })
 
   pressed(strip(9), presses, end)
+}
+
+// ## Marks
+
+// Marks the feet in these columns of the first row.
+pub fn mark(time: Time, left: Int, right: Int, span_mm: Length = heel_to_toe_mm) -> Mark {
+  Mark { time, left: Cell { column: left, row: 0 }, right: Cell { column: right, row: 0 }, span_mm }
+}
+
+// The span of a dancer whose heels stay up.
+pub const toes_mm = 80
+
+pub fn marked(take recording: Recording, marks: [Mark]) -> Recording {
+  recording.set_marks(marks)
+  recording
 }
