@@ -5,7 +5,7 @@ import server/scenarios {
 }
 import ./mat { Mat, Pressure, Time }
 import ./pace { Pace }
-import ./sketch { Press, Tap, mark, marked, toes_mm }
+import ./sketch { Press, Tap, brisk, mark, marked, press, square_mat, toes_mm, wide_tap }
 
 // Runs a test's commands on a machine that has this recording in the file "in".
 fn with_recording(recording: Recording, scene: fn()) {
@@ -345,16 +345,15 @@ test "nor does one that isn't a speck, though it still hides strikes if it chang
 
 // She taps with one foot or the other in every other frame, and her feet are marked between taps.
 // The left is in column 3, or in column 1, which touches the cell in column 0.
-fn tapping(columns: [Size], forces: [Str], corner_cell: Str) -> Recording {
-  var drawings = List<Text>(), marks = List<Mark>()
+fn tapping(columns: [Size], pressures: [Pressure], corner_pressure: Pressure) -> Recording {
+  end = 20 * columns.size
+  var presses: List<Press> = [press(0, end + 1, 0, corner_pressure)], marks = List<Mark>()
   for i, column in columns {
     marks.push(mark(20 * i, if column == 1 { 2 } else { 3 }, 8, toes_mm))
-    drawings.push(corner_cell + ".".repeat(8))
-    drawings.push(corner_cell + ".".repeat(column - 1) + forces[i] + ".".repeat(8 - column))
+    presses.push(press(20 * i + 10, 20 * i + 20, column, pressures[i]))
   }
 
-  drawings.push(drawings[0])
-  marked(sketch.drawn(drawings.map(drawing => drawing[..])), marks)
+  marked(sketch.pressed(sketch.strip(9), presses, end), marks)
 }
 
 test "a cell that's pressed throughout adds no fault, and hides none unless it's trodden on" (
@@ -363,7 +362,7 @@ test "a cell that's pressed throughout adds no fault, and hides none unless it's
   var rng = random.new(seed)
   places: List<Size> = each([3, 8], [1, 3, 3, 8, 8, 8])
   columns = List.filled_by(24, _ => places[rng.below(places.size)])
-  forces: List<Str> = List.filled_by(24, _ => [".", "a", "#", "#"][rng.below(4)])
+  pressures = List.filled_by(24, _ => Pressure([0, 10, 50, 50][rng.below(4)]))
   (from, to) = (Seconds { time: 5 }, Seconds { time: 205 })
   options = Compare {
     from,
@@ -376,8 +375,8 @@ test "a cell that's pressed throughout adds no fault, and hides none unless it's
     window_ms: 25,
   }
 
-  real = compare.answer(tapping(columns, forces, "."), options)
-  seen = compare.answer(tapping(columns, forces, "b"), options)
+  real = compare.answer(tapping(columns, pressures, 0), options)
+  seen = compare.answer(tapping(columns, pressures, 20), options)
   if not places.has(1) { expect seen == real }
 
   real_lines = real.lines().map(line => line.words().list())
@@ -460,19 +459,6 @@ test "a stamp isn't weak because its arch comes down a frame after its heel and 
     expect run_command("compare in --from 0 --to 0.4")
       == printed(["1 strike in the step: 0 missing, 0 late, 0 weak, 0 uncertain"])
   })
-}
-
-// Taps that last 2 ms, by the left foot in column 3 and the right in column 8. The left's are weak
-// if they're listed in `weak` too. The recording ends at 0.127 s.
-fn brisk(left: [Time], right: [Time], weak: [Time] = []) -> Recording {
-  var drawings: List<(Time, Str)> = [(0, ".........."), (127, "..........")]
-  for time in left {
-    drawings.push((time, if weak.has(time) { "...b......" } else { "...#......" }))
-  }
-
-  for time in right { drawings.push((time, "........#.")) }
-  for time in left + right { drawings.push((time + 2, "..........")) }
-  sketch.timed(drawings.sorted())
 }
 
 // Marks the feet of a brisk dance, and compares it with limits to match.
@@ -726,35 +712,18 @@ test "a found timing gives the same findings as it does by hand" (seed: u32) {
   expect compare.answer(recording, by_hand) == findings
 }
 
-// The left foot taps in column 3 and the right in column 8. Each tap has a peak of 90 and lasts
-// 2 ms. Each speck is a time and a column, and has a peak of 10 for 1 ms.
-fn speckled(left: [Time], right: [Time], faint: [(Time, Size)]) -> Recording {
-  rest = ".".repeat(14)
-  var drawings: List<(Time, Text)> = [(0, rest), (126, rest)]
-  for (time, column) in left.map(time => (time, 3)) + right.map(time => (time, 8)) {
-    drawings.extend([(time, rest[..column] + "i" + rest[column + 1..]), (time + 2, rest)])
-  }
-
-  for (time, column) in faint {
-    drawings.extend([(time, rest[..column] + "a" + rest[column + 1..]), (time + 1, rest)])
-  }
-
-  drawings.sort()
-  sketch.timed(drawings.map(((time, drawing)) => (time, drawing[..])))
-}
-
-const speckled_times = "--from 0.005 --to 0.060 --repeat 0.065"
+const brisk_times = "--from 0.005 --to 0.060 --repeat 0.065"
 
 test "a speck in the step gets no line, but a peak of exactly --min-peak does" with scenarios {
-  with_recording(speckled([34, 70, 113], [10, 50, 94], [(22, 3)]), () => {
-    expect compare_brisk("{speckled_times} --min-peak 11") == printed([
+  with_recording(brisk([34, 70, 113], [10, 50, 94], specks: [(22, 3)]), () => {
+    expect compare_brisk("{brisk_times} --min-peak 11") == printed([
       " step  foot     due  foot  in the repeat",
       "0.050  right  0.110  left  late by 3 ms",
       "3 strikes in the step: 0 missing, 1 late, 0 weak, 0 uncertain",
       "specks left out of the step: 1",
     ])
     for option in ["--min-peak 10", "--min-peak 0", ""] {
-      expect compare_brisk("{speckled_times} {option}") == printed([
+      expect compare_brisk("{brisk_times} {option}") == printed([
         " step  foot     due  foot   in the repeat",
         "0.022  left   0.082  right  missing",
         "0.050  right  0.110  left   late by 3 ms",
@@ -765,10 +734,10 @@ test "a speck in the step gets no line, but a peak of exactly --min-peak does" w
 }
 
 test "a speck in the repeat doesn't make the tap beside it look weak" with scenarios {
-  with_recording(speckled([34, 72, 110], [10, 50, 94], [(70, 3)]), () => {
+  with_recording(brisk([34, 72, 110], [10, 50, 94], specks: [(70, 3)]), () => {
     mark_toes("0", 3, 8)
     if each(false, true) { expect run_command("index in") == CommandResult {} }
-    command = "compare in {speckled_times} --late-ms 2 --window-ms 5"
+    command = "compare in {brisk_times} --late-ms 2 --window-ms 5"
     expect run_command(command).stdout.contains("weak, at 11% of the force")
     expect run_command("{command} --min-peak 50")
       == printed(["3 strikes in the step: 0 missing, 0 late, 0 weak, 0 uncertain"])
@@ -777,9 +746,9 @@ test "a speck in the repeat doesn't make the tap beside it look weak" with scena
 
 test "nor does it stand in for a tap, or put a missing one in doubt" with scenarios {
   (column, finding) = each((Size(3), "weak"), (Size(5), "uncertain"))
-  with_recording(speckled([], [10], [(70, column)]), () => {
-    expect compare_brisk(speckled_times).stdout.contains("1 {finding}")
-    expect compare_brisk("{speckled_times} --min-peak 50") == printed([
+  with_recording(brisk([], [10], specks: [(70, column)]), () => {
+    expect compare_brisk(brisk_times).stdout.contains("1 {finding}")
+    expect compare_brisk("{brisk_times} --min-peak 50") == printed([
       " step  foot     due  foot  in the repeat",
       "0.010  right  0.070  left  missing",
       "1 strike in the step: 1 missing, 0 late, 0 weak, 0 uncertain",
@@ -788,9 +757,9 @@ test "nor does it stand in for a tap, or put a missing one in doubt" with scenar
 }
 
 test "uncertain specks are left out too, but strikes still lists them all" with scenarios {
-  with_recording(speckled([40, 80], [20, 100], [(5, 6), (30, 8), (60, 3)]), () => {
+  with_recording(brisk([40, 80], [20, 100], specks: [(5, 6), (30, 8), (60, 3)]), () => {
     mark_toes("0.008", 3, 8)
-    expect compare_brisk("{speckled_times} --min-peak 50") == printed([
+    expect compare_brisk("{brisk_times} --min-peak 50") == printed([
       "2 strikes in the step: 0 missing, 0 late, 0 weak, 0 uncertain",
       "specks left out of the step: 2",
     ])
@@ -808,7 +777,7 @@ test "uncertain specks are left out too, but strikes still lists them all" with 
 }
 
 test "--find doesn't count specks among the step's strikes" with scenarios {
-  with_recording(speckled([34, 70, 110], [10, 50, 94], [(16, 8), (22, 3), (42, 3)]), () => {
+  with_recording(brisk([34, 70, 110], [10, 50, 94], specks: [(16, 8), (22, 3), (42, 3)]), () => {
     times = "--from 0.005 --to 0.060 --repeat 0.060 --find"
     expect compare_brisk(times).stderr.contains("has only 3 of 6 on time")
     expect compare_brisk("{times} --min-peak 50") == printed([
@@ -822,7 +791,7 @@ test "--find doesn't count specks among the step's strikes" with scenarios {
 test "a step of nothing but specks has no repeat, and none of them is named" with scenarios {
   first: Size = each(8, 6)
   faint: List<(Time, Size)> = [(10, first), (34, 3), (50, 8), (70, 3), (94, 8), (110, 3)]
-  with_recording(speckled([], [], faint), () => {
+  with_recording(brisk([], [], specks: faint), () => {
     expect compare_brisk("--from 0.005 --to 0.060 --repeat 0.060 --find --min-peak 50") == refused(
       "no repeat was found: the best fit, at 0.060 s and pace 100.0%, has only 0 of 0 on time"
     )
@@ -830,7 +799,7 @@ test "a step of nothing but specks has no repeat, and none of them is named" wit
 }
 
 test "a speck isn't said to be inside the step" with scenarios {
-  with_recording(speckled([22, 34, 110], [10, 50, 82, 94], [(70, 3)]), () => {
+  with_recording(brisk([22, 34, 110], [10, 50, 82, 94], specks: [(70, 3)]), () => {
     times = "--from 0.005 --to 0.072 --repeat 0.065 --find"
     expect compare_brisk(times).stderr.contains("the strike at 0.070 s is inside the step")
     expect compare_brisk("{times} --min-peak 50") == printed([
@@ -873,13 +842,12 @@ test "a tap that lands against a speck makes it a strike, which may hide the rep
 }
 
 test "the specks are counted straight after the totals, before any hint" with scenarios {
-  with_recording(speckled([], [10], [(22, 3)]), () => {
-    expect run_command("compare in {speckled_times} --min-peak 50").stdout.lines().last_items(3)
-      == [
-        "1 strike in the step: 0 missing, 0 late, 0 weak, 1 uncertain",
-        "specks left out of the step: 1",
-        "The feet can't be followed until `steps mark` says where they start.",
-      ]
+  with_recording(brisk([], [10], specks: [(22, 3)]), () => {
+    expect run_command("compare in {brisk_times} --min-peak 50").stdout.lines().last_items(3) == [
+      "1 strike in the step: 0 missing, 0 late, 0 weak, 1 uncertain",
+      "specks left out of the step: 1",
+      "The feet can't be followed until `steps mark` says where they start.",
+    ]
   })
 }
 
@@ -949,23 +917,10 @@ test "a speck that isn't dust can still lose the feet" with scenarios {
     (126, ".............."),
   ]
   with_recording(sketch.timed(stance), () => {
-    expect compare_brisk("{speckled_times} --min-peak 21").stdout.contains("1 missing")
-    expect compare_brisk("{speckled_times} --min-peak 20").stdout.contains("0 weak, 1 uncertain")
+    expect compare_brisk("{brisk_times} --min-peak 21").stdout.contains("1 missing")
+    expect compare_brisk("{brisk_times} --min-peak 20").stdout.contains("0 weak, 1 uncertain")
     mark_toes("0.009", 3, 8)
-    expect compare_brisk("{speckled_times} --min-peak 20").stdout.contains("1 missing")
-  })
-}
-
-fn press(start: Time, end: Time, column: Size, pressure: Pressure = 90) -> Press {
-  Press { start, end, column, pressure }
-}
-
-// The mat of REVIEWS.md, on which a tap presses the 3 by 3 cells around one.
-const square_mat = Mat { columns: 64, rows: 64, cell_mm: 20, noise: 12 }
-
-fn wide_tap(start: Time, end: Time, column: Size, row: Size) -> List<Press> {
-  List.filled_by(9, i => {
-    Press { start, end, column: column - 1 + i % 3, row: row - 1 + i / 3, pressure: 500 }
+    expect compare_brisk("{brisk_times} --min-peak 20").stdout.contains("1 missing")
   })
 }
 
@@ -1082,7 +1037,7 @@ test "a soft tap puts a late strike in doubt if it's nearer, but not one that lo
   dance = taps.map(((start, column)) => press(start, start + 2, column)) + soft
   with_recording(sketch.pressed(sketch.strip(14), dance, 127), () => {
     mark_toes("0", 3, 8)
-    expect run_command("compare in {speckled_times} --late-ms 2 --window-ms 6 --min-peak 45")
+    expect run_command("compare in {brisk_times} --late-ms 2 --window-ms 6 --min-peak 45")
       == printed([
         " step  foot     due  foot  in the repeat",
         "0.008  right  0.068  left  uncertain",
@@ -1093,7 +1048,7 @@ test "a soft tap puts a late strike in doubt if it's nearer, but not one that lo
 }
 
 test "--min-peak is a whole number from 0 to 4294967295" with scenarios {
-  with_recording(speckled([], [], []), () => {
+  with_recording(brisk([], []), () => {
     expect compare_brisk("--from 0.005 --to 0.060 --min-peak 4294967295").exit_code == 0
     for wrong in ["1.5", "-1", "4294967296", "faint"] {
       result = compare_brisk("--from 0.005 --to 0.060 --min-peak {wrong}")

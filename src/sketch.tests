@@ -59,7 +59,11 @@ fn pressures_in(drawing: Str) -> List<Pressure> {
 // ## Presses
 
 // One cell that's pressed from `start` until `end`.
-pub data Press { start: Time, end: Time, column: Size, pressure: Pressure = 90, row: Size = 0 }
+pub data Press { start: Time, end: Time, column: Size, pressure: Pressure, row: Size = 0 }
+
+pub fn press(start: Time, end: Time, column: Size, pressure: Pressure = 90) -> Press {
+  Press { start, end, column, pressure }
+}
 
 // Records from 0 to `end`, with a frame wherever a press starts or ends, even one with no pressure.
 pub fn pressed(mat: Mat, presses: [Press], end: Time) -> Recording {
@@ -87,11 +91,32 @@ pub data Tap { start: Time, column: Size, pressure: Pressure = 100 }
 
 // Records taps on a strip of nine cells, from 0 to `end`.
 pub fn tapped(taps: [Tap], end: Time) -> Recording {
-  presses = taps.map(tap => {
-    Press { start: tap.start, end: tap.start + 40, column: tap.column, pressure: tap.pressure }
-  })
-
+  presses = taps.map(tap => press(tap.start, tap.start + 40, tap.column, tap.pressure))
   pressed(strip(9), presses, end)
+}
+
+// Records taps of 2 ms, by the left foot in column 3 and the right in column 8, until 0.127 s. Each
+// has a peak of 90, but the left's have 40% of that if they're listed in `weak` too. Each speck is
+// a time and a column, and has a peak of 10 for 1 ms.
+pub fn brisk(
+  left: [Time],
+  right: [Time],
+  weak: [Time] = [],
+  specks: [(Time, Size)] = [],
+) -> Recording {
+  taps = left.map(time => press(time, time + 2, 3, if weak.has(time) { 36 } else { 90 }))
+    + right.map(time => press(time, time + 2, 8))
+  pressed(strip(14), taps + specks.map(((time, column)) => press(time, time + 1, column, 10)), 127)
+}
+
+// A mat of a realistic size, whose cells are 20 mm.
+pub const square_mat = Mat { columns: 64, rows: 64, cell_mm: 20, noise: 12 }
+
+// A toe on that mat, which presses the 3 by 3 cells around one.
+pub fn wide_tap(start: Time, end: Time, column: Size, row: Size) -> List<Press> {
+  List.filled_by(9, i => {
+    Press { start, end, column: column - 1 + i % 3, row: row - 1 + i / 3, pressure: 500 }
+  })
 }
 
 // ## Marks
