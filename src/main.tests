@@ -5,34 +5,10 @@ import server/scenarios {
 }
 import ./mat { Mat, Pressure, Time }
 import ./pace { Pace }
+import ./scenes/terminal {
+  answer, compare_brisk, mark_feet, mark_toes, printed, refused, saved, with_recording,
+}
 import ./sketch { Press, Tap, brisk, mark, marked, press, square_mat, toes_mm, wide_tap }
-
-// Runs a test's commands on a machine that has this recording in the file "in".
-fn with_recording(recording: Recording, scene: fn()) {
-  scenarios.run(main, autostart: false, () => {
-    write_file("in", file_format.encode(recording))
-    scene()
-  })
-}
-
-fn saved(name: Str) -> Recording {
-  file_format.decode(read_file_bytes(name) else panic("no file"))
-}
-
-fn printed(lines: [Str]) -> CommandResult { CommandResult { stdout: lines.join("\n") + "\n" } }
-
-fn refused(message: Str) -> CommandResult {
-  CommandResult { exit_code: 1, stderr: "steps: {message}\n" }
-}
-
-// Marks the feet in these columns of the first row.
-fn mark_feet(at: Str, left: Int, right: Int, span_mm: Length = heel_to_toe_mm) {
-  expect run_command("mark in --at {at} --left {left},0 --right {right},0 --span-mm {span_mm}")
-    == CommandResult {}
-}
-
-// The same, for a dancer whose heels stay up.
-fn mark_toes(at: Str, left: Int, right: Int) { mark_feet(at, left, right, toes_mm) }
 
 test "info describes a recording" with scenarios {
   with_recording(sketch.drawn(["1../...", "12./..."]), () => {
@@ -461,12 +437,6 @@ test "a stamp isn't weak because its arch comes down a frame after its heel and 
   })
 }
 
-// Marks the feet of a brisk dance, and compares it with limits to match.
-fn compare_brisk(options: Str, marked_at: Str = "0") -> CommandResult {
-  mark_toes(marked_at, 3, 8)
-  run_command("compare in {options} --late-ms 1 --window-ms 4")
-}
-
 test "--pace stretches the due times" with scenarios {
   with_recording(brisk([17, 47, 66, 93], [7, 32, 80], weak: [93]), () => {
     expect compare_brisk("--from 0.002 --to 0.052 --repeat 0.060 --pace 110") == printed([
@@ -856,13 +826,6 @@ fn answer_for(taps: [Tap], options: Compare) -> Text {
   recording =
     marked(sketch.tapped(taps, 4000), List.filled_by(80, i => mark(50 * i, 0, 8, toes_mm)))
   answer(recording, options)
-}
-
-fn answer(recording: Recording, options: Compare) -> Text {
-  compare.answer(recording, options) catch e {
-    Refusal(refusal) = e else panic("the times are in the recording")
-    report.refusal(refusal)
-  }
 }
 
 test "with its dust left out, a dance gets the answer that it would without it" (seed: u32) {
