@@ -3,8 +3,8 @@
 import server/scenarios {
   CommandResult, check_all_or_nothing, check_concurrent, read_file_bytes, run_command, write_file,
 }
-import ./scenes/terminal { printed, refused, saved, with_recording }
-import ./sketch
+import ./scenes/terminal { mark_toes, printed, refused, saved, with_recording }
+import ./sketch { mark, marked, press, pressed, strip, toes_mm }
 
 // ## Looking at a recording
 
@@ -15,6 +15,21 @@ test "info describes a recording" with scenarios {
       "time    0.000 to 0.010 s",
       "frames  2, 1 of them full",
       "index   none",
+    ])
+  })
+}
+
+test "info lists the marks, and counts the strikes in the index" with scenarios {
+  taps = pressed(strip(10, 1), [press(10, 14, 8), press(30, 34, 3), press(60, 64, 3)], 120)
+  with_recording(marked(taps, [mark(0, 3, 8, toes_mm), mark(50, 2, 9, 120)]), () => {
+    expect run_command("index in") == CommandResult {}
+    expect run_command("info in") == printed([
+      "mat     10 by 1 cells of 50 mm, noise up to 1",
+      "time    0.000 to 0.120 s",
+      "frames  8, 2 of them full",
+      "mark    0.000 s: left at 3,0, right at 8,0, span 80 mm",
+      "mark    0.050 s: left at 2,0, right at 9,0, span 120 mm",
+      "index   3 strikes",
     ])
   })
 }
@@ -50,6 +65,23 @@ test "frame shows the rebuilt pressures and their contacts" with scenarios {
       expect run_command("frame in --at soon").exit_code == 2
     },
   )
+}
+
+test "frame shows one row or column from each gap, and noise that's in no contact" with scenarios {
+  rest = ".".repeat(10)
+  drawing = ".c......../..i5....../{rest}/{rest}/........d."
+  blank = [rest, rest, rest, rest, rest].join("/")
+  with_recording(sketch.drawn([blank, blank, drawing, blank], noise: 5, cell_mm: 20), () => {
+    expect run_command("frame in --at 0.029") == printed([
+      "     1   2  3  4   8",
+      "0:  30   .  .  .   .",
+      "1:   .  90  5  .   .",
+      "2:   .   .  .  .   .",
+      "4:   .   .  .  .  40",
+      "contact at 2,1: 2 cells, force 120",
+      "contact at 8,4: 1 cell, force 40",
+    ])
+  })
 }
 
 test "strikes lists each continuous contact once, with its foot once there's a mark"
@@ -125,6 +157,36 @@ test "strikes reads the index, and doesn't play the frames again" with scenarios
   recording.set_index([])
   with_recording(recording, () => {
     expect run_command("strikes in") == printed(["start  end  foot  cell  peak"])
+  })
+}
+
+fn three_taps() -> Recording {
+  pressed(strip(10, 1), [press(10, 14, 3, 70), press(20, 30, 8), press(50, 54, 3, 60)], 100)
+}
+
+test "a mark between two frames renews the index from the earlier, but has its own time"
+    with scenarios {
+  with_recording(three_taps(), () => {
+    expect run_command("index in") == CommandResult {}
+    mark_toes("0.025", 3, 8)
+    expect run_command("strikes in") == printed([
+      "start    end  foot       cell  peak",
+      "0.010  0.014  uncertain  3,0     70",
+      "0.020  0.030  right      8,0     90",
+      "0.050  0.054  left       3,0     60",
+    ])
+    expect run_command("unmark in --at 0.020") == refused("there's no mark at 0.020 s")
+  })
+}
+
+test "index refuses a file in which one pressure is damaged, and leaves it alone" with scenarios {
+  with_recording(three_taps(), () => {
+    var damaged = file_format.encode(three_taps())
+    damaged[damaged.find(90) else panic("that's the second tap's pressure")] = 91
+    write_file("in", damaged)
+    expect run_command("index in")
+      == refused("can't read the recording: it's damaged or incomplete: the checksum is wrong")
+    expect read_file_bytes("in") == damaged
   })
 }
 

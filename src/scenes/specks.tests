@@ -4,6 +4,7 @@ import server/scenarios { CommandResult, run_command }
 import ../compare { Compare }
 import ../mat { Mat, Pressure, Seconds, Time }
 import ../sketch { Press, Tap, brisk, mark, marked, press, square_mat, toes_mm, wide_tap }
+import ../strike { Strike }
 import ../tracing
 import ./terminal { answer, compare_brisk, mark_toes, printed, refused, with_recording }
 import ./unseen { corner }
@@ -163,6 +164,28 @@ test "dust is under half of --min-peak, and only compare follows the feet withou
     expect run_command("{command} --min-peak 20").stdout.contains("0.035  right")
     expect run_command("strikes in").stdout.lines()[2..4]
       == ["0.015  0.016  left   20,0    10", "0.035  0.040  right  3,0     90"]
+  })
+}
+
+test "an index's feet are kept for a soft tap, and worked out again once it's dust" with scenarios {
+  taps = [press(10, 14, 8), press(30, 31, 8, 10), press(60, 64, 3)]
+  var recording = marked(sketch.pressed(sketch.strip(10, 1), taps, 120), [mark(0, 3, 8, toes_mm)])
+
+  // This index wrongly gives the repeat to the right foot.
+  recording.set_index(tracing.find_strikes(recording)
+    .map(strike => Strike { ..strike, foot: :right }))
+  with_recording(recording, () => {
+    command = "compare in --from 0.005 --to 0.055 --late-ms 2 --window-ms 5"
+    expect run_command("{command} --min-peak 20") == printed([
+      " step  foot     due  foot  in the repeat",
+      "0.010  right  0.060  left  missing",
+      "1 strike in the step: 1 missing, 0 late, 0 weak, 0 uncertain",
+      "specks left out of the step: 1",
+    ])
+    expect run_command("{command} --min-peak 21") == printed([
+      "1 strike in the step: 0 missing, 0 late, 0 weak, 0 uncertain",
+      "specks left out of the step: 1",
+    ])
   })
 }
 
