@@ -1,4 +1,4 @@
-// Helpers that make dances for the tests of the search, and a slow, plain way to score them.
+// Helpers that make dances for the tests of the search.
 import random
 import ./mat { Cell, Time }
 import ./mirror { Comparison }
@@ -55,39 +55,4 @@ pub fn rough_dance(seed: u32) -> Comparison {
     repeat: given,
     window_ms: [2, 4, 4, 15][rng.below(4)],
   }
-}
-
-pub fn counts(dance: Comparison, strike: Strike) -> Bool {
-  is_cut_short = strike.end is none and dance.recorded_to - strike.start < dance.window_ms
-  not (strike.foot == :uncertain or strike.start == dance.recorded_from or is_cut_short)
-}
-
-pub fn step_of(dance: Comparison) -> List<Strike> {
-  dance.strikes.filter(strike => dance.from <= strike.start < dance.to)
-}
-
-pub fn plain_due(dance: Comparison, strike: Strike, repeat: Int, per_mille: Int) -> Int {
-  exact = (strike.start - dance.from) * per_mille
-  repeat + exact / 1000 + if exact % 1000 >= 500 { 1 } else { 0 }
-}
-
-// The total score, and how many strikes are on time.
-pub fn plain_score(dance: Comparison, repeat: Int, per_mille: Int) -> (Int, Int) {
-  var total = 0, on_time = 0
-  for strike in dance.strikes {
-    if not (dance.from <= strike.start < dance.to and counts(dance, strike)) { continue }
-    due = plain_due(dance, strike, repeat, per_mille)
-    var distance = Int.max_value()
-    for other in dance.strikes {
-      is_outside = other.start < dance.from or other.start >= dance.to
-      if is_outside and other.foot != strike.foot and counts(dance, other) {
-        distance = min(distance, (other.start - due).abs())
-      }
-    }
-
-    total += max(dance.window_ms - distance, 0)
-    if distance <= dance.late_ms { on_time += 1 }
-  }
-
-  (total, on_time)
 }

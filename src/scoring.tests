@@ -1,5 +1,6 @@
-import ./dances { comparing, plain_score, rough_dance, tap }
+import ./dances { comparing, rough_dance, tap }
 import ./pace { same_pace }
+import ./plain_search { plain_score }
 
 // The totals for repeats from 195 to 205 ms.
 fn totals(strikes: [Strike]) -> List<Int> { Scorer(comparing(strikes), 195, 205).totals(same_pace) }

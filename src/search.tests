@@ -1,6 +1,7 @@
 import random
-import ./dances { comparing, counts, plain_due, plain_score, rough_dance, step_of, tap }
+import ./dances { comparing, rough_dance, tap }
 import ./pace { PerMille }
+import ./plain_search { plain_answer, plain_due }
 import ./strike { Foot }
 
 // The right foot dances the step, and the left dances the rest.
@@ -220,66 +221,6 @@ test "a faultless repeat that comes first has no faults, wherever the recording 
   }
 }
 
-// ## A slow model, from the rules
-
-fn Search.plain_answer(self) -> Text {
-  (dance, given) = (@rough, @rough.repeat)
-  counting = step_of(dance).filter(strike => counts(dance, strike))
-  var paces: List<Int> = [@pace?.per_mille else 1000]
-  if @pace is none and counting.size >= 6 {
-    for off in 1..=100 { paces.extend([1000 - off, 1000 + off]) }
-  }
-
-  var times: List<Int> = [given]
-  for off in 1..=2 * @reach_ms { times.extend([given - off, given + off]) }
-  times.retain(time => time <= dance.recorded_to)
-
-  // They're listed in the order that ties go, and the sort keeps that.
-  var tried =
-    paces.flat_map(pace => times.map(time => (time, pace, plain_score(dance, time, pace))))
-  tried.sort_by(((_, _, (total, _))) => -total)
-  (top_time, top_pace, (top_total, _)) = tried[0]
-  tried.retain(((time, _, _)) => time >= dance.recorded_from)
-  (time, pace, (total, on_time)) = tried[0]
-  if top_total > total {
-    return "{top_time} at {top_pace / 10}.{top_pace % 10}: before the recording"
-  }
-
-  (best, count) = ("{time} at {pace / 10}.{pace % 10}", step_of(dance).size)
-  if on_time <= count / 2 { return "{best}: only {on_time} of {count}" }
-  if time < given - @reach_ms or time > given + @reach_ms { return "{best}: too far" }
-  if paces.size > 1 and pace is 900 | 1100 { return "{best}: extreme" }
-  for (other_time, other_pace, (other_total, _)) in tried {
-    gap = plain_due(dance, counting[0], other_time, other_pace)
-      - plain_due(dance, counting[0], time, pace)
-    if 100 * other_total >= 90 * total and gap.abs() > dance.window_ms {
-      return "{best}: or {other_time} at {other_pace / 10}.{other_pace % 10}"
-    }
-  }
-
-  strays = counting.filter(strike => may_be_the_repeats(dance, strike, time, pace))
-  starts = strays.map(strike => strike.start)
-  if time < dance.from and starts.max() is some(last) { return "{best}: move from for {last}" }
-  if starts.min() is some(first) { return "{best}: move to for {first}" }
-  "{best}: {on_time} of {count}"
-}
-
-fn may_be_the_repeats(dance: Comparison, strike: Strike, time: Int, pace: Int) -> Bool {
-  step = step_of(dance)
-  dues = step.map(original => plain_due(dance, original, time, pace))
-  if dues.any(due => due <= strike.start) and dues.any(due => due >= strike.start) { return true }
-  outside = dance.strikes.filter(other => counts(dance, other) and not step.has(other))
-  for i, original in step {
-    off = (strike.start - dues[i]).abs()
-    if not counts(dance, original) or original.foot == strike.foot { continue }
-    nearer =
-      outside.count(other => other.foot == strike.foot and (other.start - dues[i]).abs() < off)
-    if off <= dance.window_ms and nearer == 0 { return true }
-  }
-
-  false
-}
-
 test "the answer is that of trying every timing" (seed: u32) {
   var rng = random.new(~seed)
   pace = Pace { per_mille: [900, 1000, 850 + rng.below(300)][rng.below(3)] }
@@ -289,5 +230,5 @@ test "the answer is that of trying every timing" (seed: u32) {
     pace: if rng.below(4) == 0 { pace } else { none },
   }
 
-  expect search.answer() == search.plain_answer()
+  expect search.answer() == plain_answer(search)
 }
