@@ -1,26 +1,39 @@
-// Helpers that make dances for the tests of the search.
+// Helpers that make dances as lists of strikes, for the tests of comparing and of the search.
 import random
 import ./mat { Cell, Time }
 import ./mirror { Comparison }
 import ./strike { Foot, Strike }
 
-pub fn tap(start: Time, foot: Foot) -> Strike {
-  Strike { start, end: start + 2, foot, cell: Cell { column: 0, row: 0 }, peak: 100 }
+pub fn tap(start: Time, foot: Foot, peak: Size = 100) -> Strike {
+  Strike { start, end: start + 20, foot, cell: Cell { column: 0, row: 0 }, peak }
 }
 
-// The step is from 100 to 200 ms, and the repeat is expected to follow it.
+// The step is from 1 s to 2 s, and the repeat follows it.
 pub fn comparing(strikes: [Strike]) -> Comparison {
   Comparison {
     strikes: strikes.sorted_by(strike => strike.start),
     stuck: Set(),
     recorded_from: 0,
+    recorded_to: 4000,
+    from: 1000,
+    to: 2000,
+    repeat: 2000,
+    window_ms: 150,
+    late_ms: 30,
+    weak_percent: 70,
+  }
+}
+
+// The same in miniature, so that a slow model can try every timing. The step is from 100 to 200 ms.
+pub fn miniature(strikes: [Strike]) -> Comparison {
+  Comparison {
+    ..comparing(strikes),
     recorded_to: 500,
     from: 100,
     to: 200,
     repeat: 200,
     window_ms: 4,
     late_ms: 1,
-    weak_percent: 70,
   }
 }
 
@@ -44,12 +57,12 @@ pub fn rough_dance(seed: u32) -> Comparison {
 
   for edit strike in strikes {
     if rng.below(15) == 0 { strike.foot = :uncertain }
-    if rng.below(15) == 0 { strike.end = none }
+    strike.end = if rng.below(15) == 0 { none } else { strike.start + 2 }
   }
 
   starts = strikes.map(strike => strike.start)
   Comparison {
-    ..comparing(strikes),
+    ..miniature(strikes),
     recorded_from: min(starts.min() else 0, min(given, 100)),
     recorded_to: max(starts.max() else 0, max(given, 200)) + 2 + rng.below(3),
     repeat: given,

@@ -1,27 +1,8 @@
 import random
+import ./dances { comparing, tap }
 import ./mat { Cell }
 import ./pace { PerMille }
 import ./specks
-
-fn tap(start: Time, foot: Foot, peak: Size = 100) -> Strike {
-  Strike { start, end: start + 20, foot, cell: Cell { column: 0, row: 0 }, peak }
-}
-
-// The step is from 1 s to 2 s, and the repeat follows it.
-fn comparing(strikes: [Strike]) -> Comparison {
-  Comparison {
-    strikes: strikes.sorted_by(strike => strike.start),
-    stuck: Set(),
-    recorded_from: 0,
-    recorded_to: 4000,
-    from: 1000,
-    to: 2000,
-    repeat: 2000,
-    window_ms: 150,
-    late_ms: 30,
-    weak_percent: 70,
-  }
-}
 
 fn Comparison.verdicts(self) -> Text {
   @findings()

@@ -1,9 +1,9 @@
-import ./dances { comparing, rough_dance, tap }
+import ./dances { miniature, rough_dance, tap }
 import ./pace { same_pace }
 import ./plain_search { plain_score }
 
 // The totals for repeats from 195 to 205 ms.
-fn totals(strikes: [Strike]) -> List<Int> { Scorer(comparing(strikes), 195, 205).totals(same_pace) }
+fn totals(strikes: [Strike]) -> List<Int> { Scorer(miniature(strikes), 195, 205).totals(same_pace) }
 
 const nothing: List<Int> = List.filled(11, 0)
 
@@ -28,13 +28,13 @@ test "a doubtful strike scores nothing, in the step or in the repeat" {
   expect totals([tap(150, :uncertain), again, tap(250, :right), tap(250, :uncertain)]) == nothing
   expect totals([step, tap(250, :uncertain)]) == nothing
 
-  dance = comparing([step, Strike { ..again, end: none }])
+  dance = miniature([step, Strike { ..again, end: none }])
   cut = each(Comparison { ..dance, recorded_from: 150 }, Comparison { ..dance, recorded_to: 253 })
   expect Scorer(cut, 195, 205).totals(same_pace) == nothing
 }
 
 test "a strike is on time within --late-ms, early or late" {
-  scorer = Scorer(comparing([tap(150, :right), tap(250, :left)]), 200, 200)
+  scorer = Scorer(miniature([tap(150, :right), tap(250, :left)]), 200, 200)
   expect [198, 199, 200, 201, 202].map(time => scorer.on_time(time, same_pace)) == [0, 1, 1, 1, 0]
 }
 

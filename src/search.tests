@@ -1,5 +1,5 @@
 import random
-import ./dances { comparing, rough_dance, tap }
+import ./dances { miniature, rough_dance, tap }
 import ./pace { PerMille }
 import ./plain_search { plain_answer, plain_due }
 import ./strike { Foot }
@@ -7,7 +7,7 @@ import ./strike { Foot }
 // The right foot dances the step, and the left dances the rest.
 fn searching(step: [Time], rest: [Time], reach_ms: Time = 10) -> Search {
   strikes = step.map(time => tap(time, :right)) + rest.map(time => tap(time, :left))
-  Search { rough: comparing(strikes), reach_ms, pace: none }
+  Search { rough: miniature(strikes), reach_ms, pace: none }
 }
 
 fn Search.plus(self, strike: Strike) -> Search {
@@ -190,7 +190,7 @@ test "a faultless repeat has no faults, wherever the step is said to meet it" (s
   strikes[if is_backward { 0 } else { count }].start -= rng.below(5)
   (from, to) = (strikes[first].start, strikes[last].start + 1)
   repeat = if is_backward { from - length } else { from + length }
-  rough = Comparison { ..comparing(strikes), from, to, repeat, recorded_to: 1000 }
+  rough = Comparison { ..miniature(strikes), from, to, repeat, recorded_to: 1000 }
   found = Search { rough, reach_ms: 5, pace: none }.find() catch _ {
     expect taken > 0
     return
@@ -213,7 +213,7 @@ test "a faultless repeat that comes first has no faults, wherever the recording 
   // The moment that matches --from may be before the recording, and even below 0.
   recorded_from = 29 - rng.below(30)
   from = 300 + recorded_from - rng.below(16)
-  dance = Comparison { ..comparing(strikes), from, to: 600, recorded_from, recorded_to: 700 }
+  dance = Comparison { ..miniature(strikes), from, to: 600, recorded_from, recorded_to: 700 }
   rough = Comparison { ..dance, repeat: recorded_from, window_ms: each(4, 15) }
   found = Search { rough, reach_ms: 8, pace: none }.find() catch _ { return }
   for finding in found.comparison.findings() {

@@ -1,29 +1,26 @@
-import ./dances { comparing, rough_dance, tap }
-import ./mat { Time }
+import ./dances { miniature, rough_dance, tap }
 import ./strike { Foot }
-
-fn faint(start: Time, foot: Foot, peak: Size = 10) -> Strike { Strike { ..tap(start, foot), peak } }
 
 test "a speck is under the limit, whatever its foot" {
   foot = each(Foot.all)
-  dance = comparing([faint(110, foot, 9), faint(120, foot, 10), faint(210, foot, 9)])
-  expect leave_out(dance, 10).strikes == [faint(120, foot, 10)]
+  dance = miniature([tap(110, foot, 9), tap(120, foot, 10), tap(210, foot, 9)])
+  expect leave_out(dance, 10).strikes == [tap(120, foot, 10)]
 }
 
 test "the highest limit keeps a peak that's as high or higher" {
-  dance = comparing([-1, 0, 1].map(more => faint(110, :left, 4_294_967_295 + more)))
+  dance = miniature([-1, 0, 1].map(more => tap(110, :left, 4_294_967_295 + more)))
   expect leave_out(dance, 4_294_967_295).strikes == dance.strikes[1..]
 }
 
 test "a limit of 0 changes nothing" (seed: u32) {
   var dance = rough_dance(seed)
-  dance.strikes.insert(0, Strike { ..faint(dance.recorded_from, :uncertain, 0), end: none })
+  dance.strikes.insert(0, Strike { ..tap(dance.recorded_from, :uncertain, 0), end: none })
   if each(false, true) { dance.stuck.add(0) }
   expect leave_out(dance, 0) == dance
 }
 
 test "the same contacts are stuck when the specks before them have gone" {
-  lying = [10, 60, 10, 70].map(peak => Strike { ..faint(0, :uncertain, peak), end: none })
-  kept = leave_out(Comparison { ..comparing(lying), stuck: Set.of([0, 3]) }, 50)
+  lying = [10, 60, 10, 70].map(peak => Strike { ..tap(0, :uncertain, peak), end: none })
+  kept = leave_out(Comparison { ..miniature(lying), stuck: Set.of([0, 3]) }, 50)
   expect kept.strikes == [lying[1], lying[3]] and kept.stuck == Set.of([1])
 }

@@ -1,6 +1,7 @@
 // A simulated dancer whose feet touch and shuffle. She knows where they are, so these tests check
 // the answers against what she did, and share no rule with the code.
 import random
+import ./dances { comparing }
 import ./mat { Cell, Mat, Pressure, Time }
 import ./mirror { Comparison, Repeat }
 import ./passage
@@ -147,8 +148,7 @@ test "after a shuffle, no strike gets the wrong foot and an exact repeat has no 
 
   recording = dancer.recording()
   findings = Comparison {
-    strikes: tracing.find_strikes(recording),
-    stuck: Set(),
+    ..comparing(tracing.find_strikes(recording)),
     recorded_from: recording.start(),
     recorded_to: recording.end(),
     from,
