@@ -115,14 +115,14 @@ test "something that's lying far from the marked feet is neither" {
   expect feet([mark(0, 0, 3)], ["1..1......1", "1.........1", "1..1......1"]) == "LR?R"
 }
 
-test "it isn't a standing foot until a foot's contact joins it" {
+test "something lying far away isn't a standing foot until a foot's contact joins it" {
   start = [mark(0, 0, 9, span_mm: 80)]
   (rest, tap) = ("...........1", "..1........1")
   expect feet(start, [rest, ".........1.1", rest, tap]) == "?RL"
   expect feet(start, [rest, ".........1.1", ".........111", rest, tap]) == "??"
 }
 
-test "whatever it does out of her reach, it changes no strike's foot" (seed: u32) {
+test "whatever something does out of her reach, it changes no strike's foot" (seed: u32) {
   // She dances anywhere in the first 12 columns. It may slide, change its weight or go.
   var rng = random.new(seed), alone = List<Text>(), watched = List<Text>(), place = 3
   gone_at = 1 + rng.below(30)

@@ -91,12 +91,12 @@ test "a strike isn't late or weak if its real repeat may be hidden in a contact 
     == verdicts([step, extra])
 }
 
-test "nor if a nearer uncertain strike could be paired with another" {
+test "a strike isn't late if a nearer uncertain strike could be paired with another" {
   (step, late) = (tap(1500, :right), tap(2560, :left))
   expect verdicts([tap(1480, :uncertain), step, tap(2490, :uncertain), late]) == "? ?"
 }
 
-test "nor if a nearer repeat wouldn't have been recorded" {
+test "a strike isn't late or weak if a nearer repeat wouldn't have been recorded" {
   ending = comparing([tap(1500, :right), tap(2400, :left, 1)])
   expect Comparison { ..ending, recorded_to: 2599 }.verdicts() == "?"
   expect Comparison { ..ending, recorded_to: 2600 }.verdicts() == "weak"
@@ -117,7 +117,7 @@ test "a fault is uncertain if a strike that's hidden nearby would change its par
   expect verdicts([leaning, tap(1500, :right), tap(2430, :left), tap(2550, :left)]) == "? ?"
 }
 
-test "but it stands if the strikes between them are on time, or there's a pause" {
+test "a fault stands if on-time strikes or a pause lie between it and a hidden one" {
   step = [1100, 1500, 1600, 1700].map(start => tap(start, :right))
   on_time = comparing(step + [tap(2500, :left, 1), tap(2600, :left), tap(2700, :left)])
   expect Comparison { ..on_time, recorded_to: 2750 }.verdicts() == "missing weak ok ok"
@@ -406,7 +406,7 @@ test "a speck that's still down at the end may be the repeat, if it lands in tim
   expect comparing([step, unfinished(2500, foot), tap(2520, :left)]).verdicts_above_specks() == "ok"
 }
 
-test "an uncertain one may hide a repeat in the last window, unless it's stuck" {
+test "an uncertain, unfinished speck may hide a repeat in the last window, unless it's stuck" {
   dance = Comparison {
     ..comparing([unfinished(0, :uncertain), tap(1500, :right)]),
     recorded_to: 2799,
@@ -417,7 +417,7 @@ test "an uncertain one may hide a repeat in the last window, unless it's stuck" 
   expect Comparison { ..dance, stuck: Set.of([0]) }.verdicts_above_specks() == "missing"
 }
 
-test "one that was down in the first frame isn't a rival in the step" {
+test "an unfinished speck that was down in the first frame can't take a strike's repeat" {
   dance = comparing([unfinished(1000, :uncertain), tap(1100, :right), tap(2000, :left, 50)])
   expect Comparison { ..dance, recorded_from: 1000 }.verdicts_above_specks() == "weak"
   expect Comparison { ..dance, recorded_from: 999 }.verdicts_above_specks() == "?"
@@ -454,7 +454,7 @@ test "a speck that has lifted may be the repeat as it lands, unless it's dust" {
     == "missing"
 }
 
-test "it may be a rival in the step too, unless it's in the first frame" {
+test "a soft tap in the step may take a strike's repeat, unless it's in the first frame" {
   dance = comparing([tap(1000, :right, 5), tap(1100, :right), tap(2000, :left, 50)])
   expect Comparison { ..dance, recorded_from: 999 }.verdicts_above_specks() == "?"
   expect Comparison { ..dance, recorded_from: 1000 }.verdicts_above_specks() == "weak"

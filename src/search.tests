@@ -75,12 +75,12 @@ test "paces are tried if six strikes count, and the first and last of them are r
   expect search.answer() == "2000 at 100.0: only 1 of 6"
 }
 
-test "ties go to the time nearest the given one, and then to the earlier" {
+test "ties at one pace go to the time nearest the given one, and then to the earlier" {
   expect searching([150], [247, 251]).answer() == "201 at 100.0: 1 of 1"
   expect searching([150], [248, 252]).answer() == "198 at 100.0: 1 of 1"
 }
 
-test "before that, they go to the pace nearest 100, and then to the lower" {
+test "ties go first to the pace nearest 100, and then to the lower" {
   // Five strikes are at the very start, so the pace only moves the sixth.
   step: List<Time> = [100, 100, 100, 100, 100, 150]
   expect searching(step, [200, 252]).answer() == "200 at 103.0: 6 of 6"
@@ -142,7 +142,7 @@ test "a strike may be the repeat's from when the first is due, whether that one 
   expect search.plus(tap(190, :uncertain)).answer() == found
 }
 
-test "before that, it has to be on the other foot and in a counting strike's window" {
+test "a stray before the first is due has to be on the other foot and in a sure strike's window" {
   var search = overlapping()
   expect search.plus(tap(185, :left)).answer() == "180 at 100.0: 3 of 5"
   expect search.plus(tap(186, :left)).answer() == "180 at 100.0: move to for 186"
@@ -151,7 +151,7 @@ test "before that, it has to be on the other foot and in a counting strike's win
   expect search.plus(tap(186, :left)).answer() == "180 at 100.0: 3 of 5"
 }
 
-test "and only a nearer counting strike on its foot, outside the step, clears it" {
+test "only a nearer sure strike on its foot, outside the step, clears a stray" {
   var search = overlapping().plus(tap(187, :left))
   search.rough.to = 188
   search.rough.repeat = 180
@@ -161,7 +161,7 @@ test "and only a nearer counting strike on its foot, outside the step, clears it
   expect search.plus(tap(190, each(:right, :uncertain))).answer() == refused
 }
 
-test "if the repeat comes first, the last such strike is named, up to when the last is due" {
+test "if the repeat comes first, the last stray is named, up to when the last strike is due" {
   var search = searching([130, 143, 161, 170, 195], [40, 53, 71, 80]).plus(tap(101, :right))
   search.rough.repeat = 0
   search.pace = Pace { per_mille: 1000 }
@@ -169,7 +169,7 @@ test "if the repeat comes first, the last such strike is named, up to when the l
   expect search.plus(tap(start, :right)).answer() == "10 at 100.0: move from for {named}"
 }
 
-test "no repeat and more than one come before that" {
+test "no repeat and more than one come before inside the step" {
   search = overlapping().plus(tap(190, :left))
   expect Search { ..search, reach_ms: 19 }.answer() == "180 at 100.0: too far"
   expect overlapping([202, 216, 243]).plus(tap(190, :left)).answer()

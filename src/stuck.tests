@@ -11,13 +11,13 @@ test "a contact is stuck if it never changes, whatever happens elsewhere" {
   expect stuck_in(sketch.drawn(["12..3.5", "12.44.5", "12....5"])) == [0, 2]
 }
 
-test "one change is enough, in any frame, though its peak and its center stay the same" {
+test "one change unsticks a contact, in any frame, though its peak and its center stay the same" {
   var drawings: List<Str> = List.filled(6, "454.")
   drawings[each(0..6)] = each("444.", "535.", "4541", ".5..", "....")
   expect stuck_in(sketch.drawn(drawings)) == []
 }
 
-test "a cell that's pressed at its corner changes it, but noise beside it doesn't" {
+test "a cell that's pressed at a contact's corner unsticks it, but noise beside it doesn't" {
   expect stuck_in(sketch.drawn(["5./..", "5./.2", "5./.."], noise: 1)) == []
   expect stuck_in(sketch.drawn(["51/..", "5./11", "5./.."], noise: 1)) == [0]
 }
