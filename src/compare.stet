@@ -55,7 +55,9 @@ pub fn answer(recording: Recording, options: Compare) -> Text {
   claim before report.findings(listed) {
     every speck in dust.strikes_despite(recording, options.min_peak) {
       is_soft = speck.peak < options.min_peak <= 2 * speck.peak
-      if is_soft and speck.start > recording.start() { listed.doubtful_specks.has(speck) }
+      if is_soft and speck.start > recording.start() {
+        listed.soft_taps.has(speck) or listed.unfinished_specks.has(speck)
+      }
     }
   }
 

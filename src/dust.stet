@@ -1,13 +1,11 @@
 // Follows the feet as if the faintest specks had never been pressed.
 import ./contacts { Floor }
 import ./recording { Change, Frame, Readings, Recording }
+import ./specks
 import ./strike { Strike }
 import ./tracing
 
-// One that's still down at the end may not have reached its peak.
-pub fn is_dust(strike: Strike, min_peak: u32) -> Bool {
-  strike.end is not none and 2 * strike.peak < min_peak
-}
+fn is_dust(strike: Strike, min_peak: u32) -> Bool { specks.kind_of(strike, min_peak) == :dust }
 
 // All the recording's strikes. Those that aren't dust have the feet that they would without it.
 pub fn strikes_despite(recording: Recording, min_peak: u32) -> List<Strike> {

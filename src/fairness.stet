@@ -98,13 +98,14 @@ spec fn Comparison.may_conceal(self, foot: Foot, first: Int, last: Int) -> Bool 
 // Whether a tap of this foot could land between these times, and be part of a speck only because
 // it was soft or the recording ended.
 spec fn Comparison.may_pass_for_speck(self, foot: Foot, first: Int, last: Int) -> Bool {
-  any speck in @doubtful_specks {
-    lands = @recorded_from < speck.start and first <= speck.start <= last
-    if speck.foot == :uncertain {
-      lands or (speck.end is none and speck.start <= last and @recorded_to < last + @window_ms)
-    } else {
-      lands and speck.foot == foot
-    }
+  lands = any speck in @soft_taps + @unfinished_specks {
+    (speck.foot == foot or speck.foot == :uncertain)
+      and @recorded_from < speck.start
+      and first <= speck.start <= last
+  }
+
+  lands or any speck in @unfinished_specks {
+    speck.foot == :uncertain and speck.start <= last and @recorded_to < last + @window_ms
   }
 }
 

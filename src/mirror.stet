@@ -13,9 +13,9 @@ pub type Percent = Int where 0 <= it <= 100
 pub data Comparison {
   strikes: List<Strike>,  // The recording's strikes, but for any specks, in order of their starts.
   stuck: Set<Size>,  // The positions of those that never change, from the first frame to the last.
-  // The specks that are neither dust nor stuck. They aren't compared, but may be soft taps, or taps
-  // that hadn't reached their peaks by the end.
-  doubtful_specks: List<Strike> = [],
+  // The specks that aren't compared, but may be real taps. specks.stet sets out their kinds.
+  soft_taps: List<Strike> = [],
+  unfinished_specks: List<Strike> = [],
   recorded_from: Time,
   recorded_to: Time,
   // The step is the strikes that start at or after `from`, and before `to`.
@@ -198,13 +198,13 @@ fn Comparison.speck_spots(self, foot: Foot) -> List<Span> {
     }
   }
 
-  landings = @doubtful_specks
+  landings = (@soft_taps + @unfinished_specks)
     .filter(speck => speck.foot != foot.mirrored() and speck.start > @recorded_from)
     .map(speck => Span { first: speck.start, last: speck.start })
 
   last_window = @recorded_to - @window_ms + 1
-  endings = @doubtful_specks
-    .filter(speck => speck.foot == :uncertain and speck.end is none)
+  endings = @unfinished_specks
+    .filter(speck => speck.foot == :uncertain)
     .map(speck => Span { first: max(speck.start, last_window), last: Int.max_value() })
 
   landings + endings

@@ -7,6 +7,13 @@ test "a speck is under the limit, whatever its foot" {
   expect leave_out(dance, 10).strikes == [tap(120, foot, 10)]
 }
 
+test "a speck is unfinished while it's down, and otherwise dust under half of the limit" {
+  expect [4, 5, 9, 10].map(peak => kind_of(tap(0, :left, peak), 10))
+    == [:dust, :soft_tap, :soft_tap, none]
+  expect [4, 9, 10].map(peak => kind_of(Strike { ..tap(0, :left, peak), end: none }, 10))
+    == [:unfinished, :unfinished, none]
+}
+
 test "the highest limit keeps a peak that's as high or higher" {
   dance = miniature([-1, 0, 1].map(more => tap(110, :left, 4_294_967_295 + more)))
   expect leave_out(dance, 4_294_967_295).strikes == dance.strikes[1..]

@@ -100,8 +100,8 @@ proof fn Comparison.conceals_at_some_time(self, foot: Foot, first: Int, last: In
   require first <= last and @may_conceal(foot, first, last)
   claim any time in first..=last { @may_conceal(foot, time, time) }
 
-  // For a doubtful speck that lands between those times, the moment is its landing.
-  prove every speck in @doubtful_specks {
+  // For a speck that lands between those times, the moment is its landing.
+  prove every speck in @soft_taps + @unfinished_specks {
     if first <= speck.start <= last and @may_conceal(foot, speck.start, speck.start) {
       any moment in first..=last { @may_conceal(foot, moment, moment) }
     }
