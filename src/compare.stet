@@ -45,7 +45,7 @@ pub fn answer(recording: Recording, options: Compare) -> Text {
 
   // The search and the findings have every strike but the specks. So no speck is ever a fault, a
   // repeat, part of a score or named in a refusal.
-  spec taps = dust.strikes_despite(recording, options.min_peak)
+  spec taps = dust.strikes_despite_dust(recording, options.min_peak)
     .filter(strike => strike.peak >= options.min_peak)
   claim before Search.find(search) { search.rough.strikes == taps }
   claim before report.findings(listed) { listed.strikes == taps }
@@ -53,7 +53,7 @@ pub fn answer(recording: Recording, options: Compare) -> Text {
   // The findings allow for every speck of half of the limit or more that lands after the first
   // frame.
   claim before report.findings(listed) {
-    every speck in dust.strikes_despite(recording, options.min_peak) {
+    every speck in dust.strikes_despite_dust(recording, options.min_peak) {
       is_soft = speck.peak < options.min_peak <= 2 * speck.peak
       if is_soft and speck.start > recording.start() {
         listed.soft_taps.has(speck) or listed.unfinished_specks.has(speck)
@@ -75,7 +75,7 @@ pub fn answer(recording: Recording, options: Compare) -> Text {
 fn of_every_strike(recording: Recording, options: Compare) -> Comparison {
   (from, to, repeat) = (options.from.time, options.to.time, (options.repeat else options.to).time)
   for time in [from, to, repeat] { recording.check_has(time) }
-  strikes = dust.strikes_despite(recording, options.min_peak)
+  strikes = dust.strikes_despite_dust(recording, options.min_peak)
   Comparison {
     stuck: stuck.among(strikes, recording),
     strikes,

@@ -8,7 +8,7 @@ import ./tracing
 fn is_dust(strike: Strike, min_peak: u32) -> Bool { specks.kind_of(strike, min_peak) == :dust }
 
 // All the recording's strikes. Those that aren't dust have the feet that they would without it.
-pub fn strikes_despite(recording: Recording, min_peak: u32) -> List<Strike> {
+pub fn strikes_despite_dust(recording: Recording, min_peak: u32) -> List<Strike> {
   spec has_dust = any strike in tracing.strikes_of(recording) {
     strike.end is not none and 2 * strike.peak < min_peak
   }
@@ -20,17 +20,28 @@ pub fn strikes_despite(recording: Recording, min_peak: u32) -> List<Strike> {
   listed = tracing.strikes_of(recording)
   if not listed.any(strike => is_dust(strike, min_peak)) { return listed }
 
-  // Dust touches no other strike, so the rest are found again in the same order.
-  clean = tracing.find_strikes(swept(recording, min_peak))
+  // An index's feet were followed with the dust, and it doesn't say which cells to sweep. Only the
+  // frames do, and an index from elsewhere needn't match them, so it's set aside altogether.
   var strikes = if recording.index is none { listed } else { tracing.find_strikes(recording) }
-  var next = 0
-  for edit strike in strikes {
-    if is_dust(strike, min_peak) { continue }
-    strike.foot = clean[next].foot
-    next += 1
+  copy_feet(edit strikes, min_peak, tracing.find_strikes(swept(recording, min_peak)))
+  strikes
+}
+
+// Gives each strike that isn't dust the foot that it has among those of the swept recording.
+fn copy_feet(edit strikes: [Strike], min_peak: u32, clean: [Strike]) {
+  claim differ_only_in_feet(strikes, old strikes)
+
+  var kept = List<Size>()
+  for at, strike in strikes {
+    if not is_dust(strike, min_peak) { kept.push(at) }
   }
 
-  strikes
+  // Dust touches no other strike, so sweeping it leaves the rest as they were, in the same order.
+  if kept.size != clean.size { panic("sweeping only takes away the dust") }
+  for i, at in kept {
+    strikes[at].foot = clean[i].foot
+    if strikes[at] != clean[i] { panic("sweeping only changes a strike's foot") }
+  }
 }
 
 spec fn differ_only_in_feet(a: [Strike], b: [Strike]) -> Bool {
@@ -39,17 +50,15 @@ spec fn differ_only_in_feet(a: [Strike], b: [Strike]) -> Bool {
 
 // The same frames and marks, with no pressure wherever there was dust.
 fn swept(recording: Recording, min_peak: u32) -> Recording {
-  are_dust = tracing.contacts_where(recording, strike => is_dust(strike, min_peak))
-  var floor = Floor(recording.mat), frames = List<Frame>(), next = 0
+  dust_at = tracing.contacts_where(recording, strike => is_dust(strike, min_peak))
+  var floor = Floor(recording.mat), frames = List<Frame>()
   for frame in recording.frames {
     floor.advance(frame)
     var dusty = Set<Size>()
-    for contact in floor.contacts {
-      if are_dust[next] {
-        dusty.extend(contact.cells.map(cell => recording.mat.number_of(cell)))
+    if dust_at.get(frame.time) is some(positions) {
+      for at in positions {
+        dusty.extend(floor.contacts[at].cells.map(cell => recording.mat.number_of(cell)))
       }
-
-      next += 1
     }
 
     frames.push(Frame { time: frame.time, readings: blanked(frame.readings, dusty) })

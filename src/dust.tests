@@ -33,5 +33,6 @@ test "an index is trusted unless it lists dust" {
   traced = tracing.find_strikes(recording)
   indexed = traced.map(strike => Strike { ..strike, foot: :left })
   recording.set_index(indexed)
-  expect strikes_despite(recording, 8) == indexed and strikes_despite(recording, 9) == traced
+  expect strikes_despite_dust(recording, 8) == indexed
+    and strikes_despite_dust(recording, 9) == traced
 }

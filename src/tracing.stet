@@ -39,11 +39,23 @@ pub fn first_landings(recording: Recording) -> List<Size> {
   landings
 }
 
-// For each contact of each frame, in order, whether the strike that holds it passes a test.
-pub fn contacts_where(recording: Recording, passes: fn(Strike) -> Bool) -> List<Bool> {
-  var tracer = trace_all(recording)
+// The contacts whose strikes pass a test. For the time of each frame that has any, it gives their
+// positions in that frame's `Floor.contacts`.
+pub fn contacts_where(recording: Recording, passes: fn(Strike) -> Bool) -> Map<Time, List<Size>> {
+  var tracer = trace_all(recording), found = Map<Time, List<Size>>()
   tracer.set_peaks()
-  tracer.loads.map(load => passes(tracer.strike(tracer.root(load.id))))
+
+  // `advance` adds a load for each of a frame's contacts, in their order.
+  for loads in tracer.loads.chunks_by(load => load.time) {
+    var positions = List<Size>()
+    for position, load in loads {
+      if passes(tracer.strike(tracer.root(load.id))) { positions.push(position) }
+    }
+
+    if not positions.is_empty() { found[loads[0].time] = positions }
+  }
+
+  found
 }
 
 fn trace_all(recording: Recording) -> Tracer {

@@ -27,6 +27,12 @@ test "parts that join or come apart are one strike" {
   expect spans(["1.1", "1.1", "1..", "..."]) == [(0, 30), (0, 20)]
 }
 
+test "a strike's contacts are named by their frame's time and their position in it" {
+  recording = sketch.drawn(["1.2", "...", "2.1", "2.2", "..."])
+  expect contacts_where(recording, strike => strike.peak == 2)
+    == Map.of_pairs([(Time(0), [1]), (20, [0, 1]), (30, [0, 1])])
+}
+
 // ## A plain model, which sees the whole recording as one block of cells
 
 data Point { frame: Int, column: Int, row: Int, pressure: Int }
