@@ -31,12 +31,12 @@ spec fn Search.tries_pace(self, pace: Pace) -> Bool {
   if @tries_several_paces() {
     900 <= pace.per_mille <= 1100
   } else {
-    pace.per_mille == (@pace?.per_mille else 1000)
+    pace.per_mille == if @is_pace_given { @rough.timing.pace.per_mille } else { 1000 }
   }
 }
 
 spec fn Search.tries_several_paces(self) -> Bool {
-  @pace is none and counting_step(@rough).size >= 6
+  not @is_pace_given and counting_step(@rough).size >= 6
 }
 
 // Ties go to the pace nearest 100, the lower pace, the time nearest the given one, and the earlier.
@@ -48,17 +48,17 @@ spec fn Search.beats(self, a: Timing, b: Timing) -> Bool {
   a.repeat < b.repeat
 }
 
-spec fn Search.score(self, timing: Timing) -> Int {
-  total_score(@rough, timing.repeat, timing.pace)
-}
+spec fn Search.score(self, timing: Timing) -> Int { total_score(@rough, timing) }
 
-spec fn Search.off_time(self, timing: Timing) -> Int { (timing.repeat - @rough.repeat).abs() }
+spec fn Search.off_time(self, timing: Timing) -> Int {
+  (timing.repeat - @rough.timing.repeat).abs()
+}
 
 spec fn off_pace(timing: Timing) -> Int { (timing.pace.per_mille - 1000).abs() }
 
 // These count all of the step's strikes, doubtful or not.
 spec fn Search.are_counts(self, best: Timing, on_time: Int, strike_count: Int) -> Bool {
-  on_time == on_time_count(@rough, best.repeat, best.pace) and strike_count == @step_size()
+  on_time == on_time_count(@rough, best) and strike_count == @step_size()
 }
 
 spec fn Search.step_size(self) -> Int {
@@ -66,7 +66,7 @@ spec fn Search.step_size(self) -> Int {
 }
 
 spec fn Search.is_a_repeat(self, best: Timing) -> Bool {
-  2 * on_time_count(@rough, best.repeat, best.pace) > @step_size()
+  2 * on_time_count(@rough, best) > @step_size()
     and @off_time(best) <= @reach_ms
     and (not @tries_several_paces() or 900 < best.pace.per_mille < 1100)
 }
@@ -75,17 +75,17 @@ spec fn Search.is_true(self, why: Misfit, best: Timing) -> Bool {
   match why {
     :few_on_time(on_time, count) => @are_counts(best, on_time, count) and 2 * on_time <= count
     :beyond_reach(given, reach_ms) =>
-      given == @rough.repeat and reach_ms == @reach_ms and @off_time(best) > reach_ms
+      given == @rough.timing.repeat and reach_ms == @reach_ms and @off_time(best) > reach_ms
     :extreme_pace => @tries_several_paces() and best.pace.per_mille is 900 | 1100
   }
 }
 
 spec fn Search.is_rival(self, other: Timing, best: Timing) -> Bool {
   strike = counting_step(@rough).first() else return false
-  due = @rough.due_with(strike.start, best.repeat, best.pace)
+  due = @rough.due_with(strike.start, best)
   @tries(other)
     and 100 * @score(other) >= 90 * @score(best)
-    and (@rough.due_with(strike.start, other.repeat, other.pace) - due).abs() > @rough.window_ms
+    and (@rough.due_with(strike.start, other) - due).abs() > @rough.window_ms
 }
 
 // Whether it's a stray: a counting strike of the step that may be the repeat's.
@@ -93,7 +93,7 @@ spec fn Search.is_stray(self, strike: Strike, best: Timing) -> Bool {
   step = counting_step(@rough)
   step.has(strike)
     and (@is_during_repeat(strike, best) or any original in step {
-      due = @rough.due_with(original.start, best.repeat, best.pace)
+      due = @rough.due_with(original.start, best)
       is_nearest_repeat(@rough, strike, original, due)
     })
 }
@@ -102,9 +102,7 @@ spec fn Search.is_stray(self, strike: Strike, best: Timing) -> Bool {
 spec fn Search.is_during_repeat(self, strike: Strike, best: Timing) -> Bool {
   step = @rough.strikes.filter(other => @rough.from <= other.start < @rough.to)
   (some(first), some(last)) = (step.first(), step.last()) else return false
-  @rough.due_with(first.start, best.repeat, best.pace)
-    <= strike.start
-    <= @rough.due_with(last.start, best.repeat, best.pace)
+  @rough.due_with(first.start, best) <= strike.start <= @rough.due_with(last.start, best)
 }
 
 // It's the last stray if the repeat comes before the step, and otherwise the first.

@@ -9,6 +9,7 @@ import ./report
 import ./search { Search }
 import ./specks
 import ./stuck
+import ./timing { Timing }
 
 pub data Compare {
   from: Seconds,               // a moment just before the step's first strike
@@ -67,7 +68,7 @@ pub fn answer(recording: Recording, options: Compare) -> Text {
   footer = report.specks_left_out(specks.count_in_step(whole, options.min_peak)) + hint
   if not options.find { return report.findings(given) + footer }
   reach_ms = options.search_ms else (given.to - given.from) / 2
-  found = Search { rough: given, reach_ms, pace: options.pace }.find()
+  found = Search { rough: given, reach_ms, is_pace_given: options.pace is not none }.find()
   report.timing(found) + report.findings(found.comparison) + footer
 }
 
@@ -83,8 +84,7 @@ fn of_every_strike(recording: Recording, options: Compare) -> Comparison {
     recorded_to: recording.end(),
     from,
     to,
-    repeat,
-    pace: options.pace else same_pace,
+    timing: Timing { repeat, pace: options.pace else same_pace },
     window_ms: options.window_ms,
     late_ms: options.late_ms,
     weak_percent: options.weak_percent,

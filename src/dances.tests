@@ -3,6 +3,7 @@ import random
 import ./mat { Cell, Time }
 import ./mirror { Comparison }
 import ./strike { Foot, Strike }
+import ./timing { Timing }
 
 pub fn tap(start: Time, foot: Foot, peak: Size = 100) -> Strike {
   Strike { start, end: start + 20, foot, cell: Cell { column: 0, row: 0 }, peak }
@@ -17,7 +18,7 @@ pub fn comparing(strikes: [Strike]) -> Comparison {
     recorded_to: 4000,
     from: 1000,
     to: 2000,
-    repeat: 2000,
+    timing: Timing { repeat: 2000 },
     window_ms: 150,
     late_ms: 30,
     weak_percent: 70,
@@ -31,7 +32,7 @@ pub fn miniature(strikes: [Strike]) -> Comparison {
     recorded_to: 500,
     from: 100,
     to: 200,
-    repeat: 200,
+    timing: Timing { repeat: 200 },
     window_ms: 4,
     late_ms: 1,
   }
@@ -65,7 +66,7 @@ pub fn rough_dance(seed: u32) -> Comparison {
     ..miniature(strikes),
     recorded_from: min(starts.min() else 0, min(given, 100)),
     recorded_to: max(starts.max() else 0, max(given, 200)) + 2 + rng.below(3),
-    repeat: given,
+    timing: Timing { repeat: given },
     window_ms: [2, 4, 4, 15][rng.below(4)],
   }
 }

@@ -48,12 +48,14 @@ spec fn Comparison.may_use(self, finding: Finding, position: Int) -> Bool {
   }
 }
 
-spec fn Comparison.when_due(self, time: Int) -> Int { @due_with(time, @repeat, @pace) }
+spec fn Comparison.when_due(self, time: Int) -> Int { @due_with(time, @timing) }
 
 // The repeat's time plus (time - from) × pace, to the nearest millisecond, halves up.
-pub spec fn Comparison.due_with(self, time: Int, repeat: Int, pace: Pace) -> Int {
-  thousandths = (time - @from) * pace.per_mille
-  repeat + thousandths.floor_div(1000) + if thousandths.floor_mod(1000) >= 500 { 1 } else { 0 }
+pub spec fn Comparison.due_with(self, time: Int, timing: Timing) -> Int {
+  thousandths = (time - @from) * timing.pace.per_mille
+  timing.repeat
+    + thousandths.floor_div(1000)
+    + if thousandths.floor_mod(1000) >= 500 { 1 } else { 0 }
 }
 
 // Its foot is known, and neither end of the recording cut it short.

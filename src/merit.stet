@@ -1,19 +1,15 @@
 // What a timing is worth. This is written from the rules, and shares no helper with the code.
 part of scoring
 
-pub spec fn total_score(dance: Comparison, repeat: Int, pace: Pace) -> Int {
+pub spec fn total_score(dance: Comparison, timing: Timing) -> Int {
   counting_step(dance).sum(strike => {
-    score_among(
-      other_foot(dance, strike),
-      dance.window_ms,
-      dance.due_with(strike.start, repeat, pace),
-    )
+    score_among(other_foot(dance, strike), dance.window_ms, dance.due_with(strike.start, timing))
   })
 }
 
-pub spec fn on_time_count(dance: Comparison, repeat: Int, pace: Pace) -> Int {
+pub spec fn on_time_count(dance: Comparison, timing: Timing) -> Int {
   counting_step(dance).count(strike => {
-    has_within(other_foot(dance, strike), dance.late_ms, dance.due_with(strike.start, repeat, pace))
+    has_within(other_foot(dance, strike), dance.late_ms, dance.due_with(strike.start, timing))
   })
 }
 
@@ -67,12 +63,12 @@ spec fn has_within(starts: [Time], reach_ms: Int, due: Int) -> Bool {
 
 // Doubtful strikes can be added, moved or taken away, in the step or anywhere else, and no score
 // changes.
-pub proof fn doubtful_strikes_score_nothing(a: Comparison, b: Comparison, repeat: Int, pace: Pace) {
+pub proof fn doubtful_strikes_score_nothing(a: Comparison, b: Comparison, timing: Timing) {
   require a.from == b.from, a.to == b.to, a.window_ms == b.window_ms, a.late_ms == b.late_ms
   require counting(a) == counting(b)
 
-  claim total_score(a, repeat, pace) == total_score(b, repeat, pace)
-  claim on_time_count(a, repeat, pace) == on_time_count(b, repeat, pace)
+  claim total_score(a, timing) == total_score(b, timing)
+  claim on_time_count(a, timing) == on_time_count(b, timing)
 
   prove counting_step(a) == counting_step(b)
   prove counting_starts(a, :left) == counting_starts(b, :left)

@@ -3,10 +3,10 @@
 part fairness, proofs/mirror, proofs/runs
 
 import ./mat { Time }
-import ./pace { Pace, same_pace }
 import ./pairing
 import ./shifting { Span, Times, within }
 import ./strike { Foot, Strike }
+import ./timing { Timing }
 
 pub type Percent = Int where 0 <= it <= 100
 
@@ -21,8 +21,7 @@ pub data Comparison {
   // The step is the strikes that start at or after `from`, and before `to`.
   from: Time,
   to: Time,
-  repeat: Time,  // The moment of the repeat that matches `from`.
-  pace: Pace = same_pace,
+  timing: Timing,
   window_ms: Time,  // How far from its due time a strike's repeat is looked for.
   late_ms: Time,
   weak_percent: Percent,
@@ -72,7 +71,7 @@ pub fn Comparison.due(self, strike: Strike) -> Int { @due_at(strike.start) }
 fn Comparison.due_at(self, time: Int) -> Int {
   claim result == @when_due(time)
 
-  @repeat + @pace.stretch(time - @from)
+  @timing.due(time - @from)
 }
 
 // The moments of the step that are due from `earliest` to `latest`.
@@ -82,9 +81,10 @@ fn Comparison.due_between(self, earliest: Int, latest: Int) -> Span {
       == (@from <= time < @to and earliest <= @when_due(time) <= latest)
   }
 
+  Timing { repeat, pace } = @timing
   Span {
-    first: max(@from + @pace.least_lasting(earliest - @repeat), @from),
-    last: min(@from + @pace.least_lasting(latest + 1 - @repeat), @to) - 1,
+    first: max(@from + pace.least_lasting(earliest - repeat), @from),
+    last: min(@from + pace.least_lasting(latest + 1 - repeat), @to) - 1,
   }
 }
 
@@ -92,7 +92,8 @@ pub fn Comparison.is_in_step(self, strike: Strike) -> Bool { @from <= strike.sta
 
 // Whether it's outside the step, and could be in the window of some strike of the step.
 fn Comparison.is_near_repeat(self, strike: Strike) -> Bool {
-  not @is_in_step(strike) and @repeat - @window_ms <= strike.start <= @due_at(@to - 1) + @window_ms
+  not @is_in_step(strike)
+    and @timing.repeat - @window_ms <= strike.start <= @due_at(@to - 1) + @window_ms
 }
 
 // A strike that's down in the first frame may have landed earlier, and one that has only just

@@ -1,7 +1,7 @@
 import random
 import ./dances { comparing, tap }
 import ./mat { Cell }
-import ./pace { PerMille }
+import ./pace { Pace, PerMille }
 import ./specks
 
 fn Comparison.verdicts(self) -> Text {
@@ -49,7 +49,7 @@ test "the step includes its start and not its end, and can't repeat itself" {
 
 test "the repeat may come before the step" {
   strikes = [tap(540, :left), tap(1500, :right)]
-  expect Comparison { ..comparing(strikes), repeat: 0 }.verdicts() == "late"
+  expect Comparison { ..comparing(strikes), timing: Timing { repeat: 0 } }.verdicts() == "late"
 }
 
 test "an uncertain strike on either side is no evidence of a fault" {
@@ -101,7 +101,11 @@ test "a strike isn't late or weak if a nearer repeat wouldn't have been recorded
   expect Comparison { ..ending, recorded_to: 2599 }.verdicts() == "?"
   expect Comparison { ..ending, recorded_to: 2600 }.verdicts() == "weak"
 
-  opening = Comparison { ..comparing([tap(1100, :right), tap(160, :left)]), repeat: 0 }
+  opening = Comparison {
+    ..comparing([tap(1100, :right), tap(160, :left)]),
+    timing: Timing { repeat: 0 },
+  }
+
   expect Comparison { ..opening, recorded_from: 40 }.verdicts() == "?"
   expect Comparison { ..opening, recorded_from: 39 }.verdicts() == "late"
 }
@@ -170,7 +174,11 @@ test "the ends of the recording are no evidence of a fault" {
 }
 
 fn paced(per_mille: PerMille, strikes: [Strike]) -> Comparison {
-  Comparison { ..comparing(strikes), pace: Pace { per_mille }, recorded_to: 5000 }
+  Comparison {
+    ..comparing(strikes),
+    timing: Timing { repeat: 2000, pace: Pace { per_mille } },
+    recorded_to: 5000,
+  }
 }
 
 test "a window is around the paced due time, and the pace doesn't change its size" {
@@ -312,8 +320,9 @@ test "the findings depend on the due times, and not on the pace that gave them" 
   }
 
   dance.strikes.sort_by(strike => strike.start)
-  dance = Comparison { ..dance, to: 5000, repeat: 10_000, recorded_to: 20_000 }
-  var scaled = Comparison { ..dance, pace: Pace { per_mille } }
+  dance = Comparison { ..dance, to: 5000, timing: Timing { repeat: 10_000 }, recorded_to: 20_000 }
+  var scaled = copy dance
+  scaled.timing.pace = Pace { per_mille }
   for edit strike in scaled.strikes {
     if strike.start >= 5000 { continue }
     strike.start = 1000 + (strike.start - 1000) * 1000 / per_mille
@@ -370,10 +379,10 @@ test "a fault is one that she really made, whatever the mat didn't see" (seed: u
   var rng = random.new(seed), dance = plain_dance(seed)
   is_backward = each(false, true)
   if is_backward {
-    dance = Comparison { ..dance, from: 2100, to: 3000, repeat: 1100 }
+    dance = Comparison { ..dance, from: 2100, to: 3000, timing: Timing { repeat: 1100 } }
   }
 
-  dance.pace = Pace { per_mille: each(1000, 500 + rng.below(1501)) }
+  dance.timing.pace = Pace { per_mille: each(1000, 500 + rng.below(1501)) }
 
   // A touch is brief, or may last from the step until after its repeat.
   longest_ms: Time = each(400, 2500)
@@ -430,7 +439,7 @@ test "a fault is one that she really made, though the end makes specks of her la
   is_backward = each(false, true)
   for last in 2110..3000 by 10 {
     if is_backward {
-      dance = Comparison { ..dance, from: 2100, to: last, repeat: 1100 }
+      dance = Comparison { ..dance, from: 2100, to: last, timing: Timing { repeat: 1100 } }
     }
 
     real = dance.faults()
@@ -463,10 +472,10 @@ test "a soft tap in the step may take a strike's repeat, unless it's in the firs
 test "a fault stands whichever specks of half of --min-peak or more were real taps" (seed: u32) {
   var rng = random.new(~seed), dance = plain_dance(seed)
   if each(false, true) {
-    dance = Comparison { ..dance, from: 2000, to: 3000, repeat: 1000 }
+    dance = Comparison { ..dance, from: 2000, to: 3000, timing: Timing { repeat: 1000 } }
   }
 
-  dance.pace = Pace { per_mille: each(1000, 500 + rng.below(1501)) }
+  dance.timing.pace = Pace { per_mille: each(1000, 500 + rng.below(1501)) }
 
   // Every peak is from 50 to 100, so none is dust. The mat may not know a speck's foot.
   min_peak = u32(51 + rng.below(30))

@@ -41,10 +41,10 @@ pub fn plain_score(dance: Comparison, repeat: Int, per_mille: Int) -> (Int, Int)
 
 // The timing that's found or the refusal, in the words of `Search.answer` in search.tests.
 pub fn plain_answer(search: Search) -> Text {
-  (dance, given) = (search.rough, search.rough.repeat)
+  (dance, given) = (search.rough, search.rough.timing.repeat)
   counting = step_of(dance).filter(strike => counts(dance, strike))
-  var paces: List<Int> = [search.pace?.per_mille else 1000]
-  if search.pace is none and counting.size >= 6 {
+  var paces: List<Int> = [if search.is_pace_given { dance.timing.pace.per_mille } else { 1000 }]
+  if not search.is_pace_given and counting.size >= 6 {
     for off in 1..=100 { paces.extend([1000 - off, 1000 + off]) }
   }
 

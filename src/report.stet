@@ -4,8 +4,9 @@ import ./contacts { Floor }
 import ./mat { Cell, Time, seconds }
 import ./mirror { Comparison, Finding }
 import ./recording { Frame, Recording }
-import ./search { Found, Refusal, Timing }
+import ./search { Found, Refusal }
 import ./strike { Strike }
+import ./timing { Timing }
 
 pub fn summary(recording: Recording) -> Text {
   mat = recording.mat
@@ -91,7 +92,7 @@ pub fn strike_list(strikes: [Strike]) -> Text {
 }
 
 pub fn timing(found: Found) -> Text {
-  Comparison { repeat, pace, .. } = found.comparison
+  Timing { repeat, pace } = found.comparison.timing
   counts = "{found.on_time.with_commas()} of {found.strike_count.with_commas()}"
   "repeat at {seconds(repeat)}, pace {pace}%, {counts} on time\n"
 }

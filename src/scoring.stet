@@ -6,9 +6,7 @@ import ./mat { Time }
 import ./mirror { Comparison }
 import ./pace { Pace }
 import ./strike { Foot, Strike }
-
-// A search may reach back before the recording, and even below 0, by up to twice the longest Time.
-pub type RepeatTime = Int where -(1 << 33) <= it < 1 << 32
+import ./timing { RepeatTime, Timing }
 
 // It scores repeats at the times from `first` to `last`. The comparison's own timing plays no part.
 pub type Scorer {
@@ -52,25 +50,29 @@ fn sure_strikes(comparison: Comparison) -> List<Strike> {
 // between a few bends, so this adds up just the bends, and then draws the line through them.
 pub fn Scorer.totals(self, pace: Pace) -> List<Int> {
   claim result.size == @last - @first + 1
-  claim every i, total in result { total == total_score(@comparison, @first + i, pace) }
+  claim every i, total in result {
+    total == total_score(@comparison, Timing { repeat: @first + i, pace })
+  }
 
   var bends = List.filled(@last - @first + 1, 0)
   for at, strike in @step {
     invariant every i, bend in bends { bend == @bend_of(@step[..at], @first + i, pace) }
 
-    @repeats_of(strike).add_bends(edit bends, @due(strike, @first, pace))
+    @repeats_of(strike).add_bends(edit bends, @due(strike, Timing { repeat: @first, pace }))
   }
 
-  var totals = List<Int>(), before = @total(@first - 2, pace), latest = @total(@first - 1, pace)
+  var before = @total(Timing { repeat: @first - 2, pace })
+  var latest = @total(Timing { repeat: @first - 1, pace })
+  var totals = List<Int>()
   totals.reserve(bends.size)
   for at, bend in bends {
     // Each total follows from the two before it, and the bend there.
     invariant totals.size == at
-    invariant before == total_score(@comparison, @first + at - 2, pace)
-    invariant latest == total_score(@comparison, @first + at - 1, pace)
+    invariant before == @total_of(@step, @first + at - 2, pace)
+    invariant latest == @total_of(@step, @first + at - 1, pace)
 
     // So those that have been drawn are right.
-    invariant every i, total in totals { total == total_score(@comparison, @first + i, pace) }
+    invariant every i, total in totals { total == @total_of(@step, @first + i, pace) }
 
     total = 2 * latest - before + bend
     totals.push(total)
@@ -81,11 +83,11 @@ pub fn Scorer.totals(self, pace: Pace) -> List<Int> {
   totals
 }
 
-pub fn Scorer.on_time(self, repeat: Int, pace: Pace) -> Size {
-  claim result == on_time_count(@comparison, repeat, pace)
+pub fn Scorer.on_time(self, timing: Timing) -> Size {
+  claim result == on_time_count(@comparison, timing)
 
   @step.count(strike => {
-    distance = @repeats_of(strike).distance(@due(strike, repeat, pace))
+    distance = @repeats_of(strike).distance(@due(strike, timing))
     distance is some(ms) and ms <= @comparison.late_ms
   })
 }
@@ -102,16 +104,16 @@ pub fn Scorer.could_repeat(self, strike: Strike, original: Strike, due: Int) -> 
     and not (@repeats_of(original).distance(due) is some(ms) and ms < off_ms)
 }
 
-pub fn Scorer.due(self, strike: Strike, repeat: Int, pace: Pace) -> Int {
-  claim result == @comparison.due_with(strike.start, repeat, pace)
+pub fn Scorer.due(self, strike: Strike, timing: Timing) -> Int {
+  claim result == @comparison.due_with(strike.start, timing)
 
-  repeat + pace.stretch(strike.start - @comparison.from)
+  timing.due(strike.start - @comparison.from)
 }
 
-fn Scorer.total(self, repeat: Int, pace: Pace) -> Int {
-  claim result == total_score(@comparison, repeat, pace)
+fn Scorer.total(self, timing: Timing) -> Int {
+  claim result == total_score(@comparison, timing)
 
-  @step.sum(strike => @repeats_of(strike).score(@due(strike, repeat, pace)))
+  @step.sum(strike => @repeats_of(strike).score(@due(strike, timing)))
 }
 
 fn Scorer.repeats_of(self, strike: Strike) -> read Landings {

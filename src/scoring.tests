@@ -35,18 +35,20 @@ test "a doubtful strike scores nothing, in the step or in the repeat" {
 
 test "a strike is on time within --late-ms, early or late" {
   scorer = Scorer(miniature([tap(150, :right), tap(250, :left)]), 200, 200)
-  expect [198, 199, 200, 201, 202].map(time => scorer.on_time(time, same_pace)) == [0, 1, 1, 1, 0]
+  expect [198, 199, 200, 201, 202].map(time => scorer.on_time(Timing { repeat: time }))
+    == [0, 1, 1, 1, 0]
 }
 
 test "the totals are those of scoring each strike at each time" (seed: u32, any_pace: Pace) {
   var dance = rough_dance(seed)
   if each(false, true) { dance.window_ms = (1 << 32) - 1 }
   pace = each(same_pace, any_pace)
-  scorer = Scorer(dance, dance.repeat - 70, dance.repeat + 70)
+  scorer = Scorer(dance, dance.timing.repeat - 70, dance.timing.repeat + 70)
   totals = scorer.totals(pace)
   expect totals.size == scorer.last - scorer.first + 1
   for i, total in totals {
     time = scorer.first + i
-    expect (total, scorer.on_time(time, pace)) == plain_score(dance, time, pace.per_mille)
+    expect (total, scorer.on_time(Timing { repeat: time, pace }))
+      == plain_score(dance, time, pace.per_mille)
   }
 }

@@ -5,19 +5,16 @@ part choice, proofs/search
 import ./mat { Time }
 import ./mirror { Comparison }
 import ./pace { Pace, same_pace }
-import ./scoring {
-  RepeatTime, Scorer, counting_step, is_nearest_repeat, on_time_count, total_score,
-}
+import ./scoring { Scorer, counting_step, is_nearest_repeat, on_time_count, total_score }
 import ./shifting { Span }
 import ./strike { Strike }
+import ./timing { Timing }
 
 pub data Search {
-  rough: Comparison,  // Its `repeat` is the given time, and its `pace` plays no part.
-  reach_ms: Time,     // How far the repeat may be from the given time.
-  pace: Pace?,        // The only pace to try, if one was given.
-}
-
-pub data Timing { repeat: RepeatTime, pace: Pace }
+  rough: Comparison,    // It has the given time, and the given pace or else 100.
+  reach_ms: Time,       // How far the repeat may be from the given time.
+  is_pace_given: Bool,  // If so, no other is tried.
+} where is_pace_given or rough.timing.pace == same_pace
 
 // The comparison at the best timing, and how many of all the step's strikes are on time in it.
 pub data Found { comparison: Comparison, on_time: Size, strike_count: Size }
@@ -45,34 +42,21 @@ const strikes_for_a_pace = 6
 data Scored { timing: Timing, total: Int }
 
 pub fn Search.find(self) -> Found {
-  require @rough.recorded_from <= @rough.repeat <= @rough.recorded_to
+  require @rough.recorded_from <= @rough.timing.repeat <= @rough.recorded_to
   proved require @rough.is_sorted()
 
-  // It only gives the best timing, and never one that should be refused.
   claim if succeeds {
-    best = Timing { repeat: result.comparison.repeat, pace: result.comparison.pace }
+    best = result.comparison.timing
+
+    // It only gives the best timing, and never one that should be refused.
     @is_best(best)
+      and @is_unbeaten_before_recording(best)
       and @is_a_repeat(best)
+      and (every other: Timing { not @is_rival(other, best) })
+      and (every strike: Strike { not @is_stray(strike, best) })
       and @are_counts(best, result.on_time, result.strike_count)
-      and every other: Timing { not @is_rival(other, best) }
-  }
-
-  // Nor does any time before the recording fit better.
-  claim if succeeds {
-    best = Timing { repeat: result.comparison.repeat, pace: result.comparison.pace }
-    @is_unbeaten_before_recording(best)
-  }
-
-  // It gives nothing to compare while a strike of the step may be the repeat's.
-  claim if succeeds {
-    best = Timing { repeat: result.comparison.repeat, pace: result.comparison.pace }
-    every strike: Strike { not @is_stray(strike, best) }
-  }
-
-  // The comparison is the one that would be made by hand with that timing.
-  claim if succeeds {
-    Comparison { repeat, pace, .. } = result.comparison
-    identical(result.comparison, Comparison { ..@rough, repeat, pace })
+      // The comparison is the one that would be made by hand with that timing.
+      and identical(result.comparison, Comparison { ..@rough, timing: best })
   }
 
   // It never refuses without the reason that it gives.
@@ -101,8 +85,8 @@ pub fn Search.find(self) -> Found {
   }
 
   // Looking past the reach shows when what's within it is only the edge of a better fit.
-  first = max(@rough.repeat - 2 * @reach_ms, @rough.recorded_from)
-  last = min(@rough.repeat + 2 * @reach_ms, @rough.recorded_to)
+  first = max(@rough.timing.repeat - 2 * @reach_ms, @rough.recorded_from)
+  last = min(@rough.timing.repeat + 2 * @reach_ms, @rough.recorded_to)
   scorer = Scorer(@rough, first, last)
   paces = @paces(scorer.step.size)
   Scored { timing: best, total } =
@@ -112,16 +96,16 @@ pub fn Search.find(self) -> Found {
     fail Refusal.before_recording(early.timing, @rough.recorded_from)
   }
 
-  on_time = scorer.on_time(best.repeat, best.pace)
+  on_time = scorer.on_time(best)
   strike_count = @rough.strikes.count(strike => @rough.is_in_step(strike))
   if @misfit(best, on_time, strike_count, paces.size) is some(why) {
     fail Refusal.no_repeat(best, why, @first_uncertain())
   }
 
   opening = scorer.step[0]
-  due = scorer.due(opening, best.repeat, best.pace)
+  due = scorer.due(opening, best)
   elsewhere = @best_where(scorer, paces, timing => {
-    (scorer.due(opening, timing.repeat, timing.pace) - due).abs() > @rough.window_ms
+    (scorer.due(opening, timing) - due).abs() > @rough.window_ms
   })
 
   if elsewhere is some(rival) and 10 * rival.total >= 9 * total {
@@ -137,13 +121,13 @@ pub fn Search.find(self) -> Found {
 
   if stray is some(strike) { fail Refusal.inside_step(best, strike, to_move) }
 
-  comparison = Comparison { ..@rough, repeat: best.repeat, pace: best.pace }
+  comparison = Comparison { ..@rough, timing: best }
   Found { comparison, on_time, strike_count }
 }
 
 // The best of the timings that are near enough to the given time, but before the first frame.
 fn Search.best_before_recording(self, paces: [Pace]) -> Scored? {
-  proved require @rough.is_sorted() and @rough.recorded_from <= @rough.repeat
+  proved require @rough.is_sorted() and @rough.recorded_from <= @rough.timing.repeat
   proved require every pace: Pace { paces.has(pace) == @tries_pace(pace) }
   claim if result is some(Scored { timing, total }) {
     @is_before_recording(timing) and total == @score(timing)
@@ -153,7 +137,7 @@ fn Search.best_before_recording(self, paces: [Pace]) -> Scored? {
     if @is_before_recording(other) { @is_no_worse(result, other) }
   }
 
-  (first, last) = (@rough.repeat - 2 * @reach_ms, @rough.recorded_from - 1)
+  (first, last) = (@rough.timing.repeat - 2 * @reach_ms, @rough.recorded_from - 1)
   if first > last { return none }
   @best_where(Scorer(@rough, first, last), paces, _ => true)
 }
@@ -167,8 +151,8 @@ fn Search.misfit(
   pace_count: Size,
 ) -> Misfit? {
   if 2 * on_time <= strike_count { return :few_on_time(on_time, strike_count) }
-  if (best.repeat - @rough.repeat).abs() > @reach_ms {
-    return :beyond_reach(@rough.repeat, @reach_ms)
+  if (best.repeat - @rough.timing.repeat).abs() > @reach_ms {
+    return :beyond_reach(@rough.timing.repeat, @reach_ms)
   }
 
   is_extreme = best.pace == fastest_tried or best.pace == slowest_tried
@@ -182,10 +166,7 @@ fn Search.strays(self, scorer: Scorer, best: Timing) -> List<Strike> {
   claim every j in 0..result.size, i in 0..j { result[i].start <= result[j].start }
 
   step = @rough.strikes.filter(strike => @rough.is_in_step(strike))
-  due = Span {
-    first: scorer.due(step[0], best.repeat, best.pace),
-    last: scorer.due(step[step.size - 1], best.repeat, best.pace),
-  }
+  due = Span { first: scorer.due(step[0], best), last: scorer.due(step[step.size - 1], best) }
 
   // Every strike that counts lies between those two, so it's due between them too.
   prove every j in 0..step.size, i in 0..j { step[i].start <= step[j].start }
@@ -209,7 +190,7 @@ fn Search.may_be_the_repeats(
   proved require identical(scorer.comparison, @rough) and scorer.step.has(strike)
   proved require @is_during_repeat(strike, best) == (due.first <= strike.start <= due.last)
   proved require every original in scorer.step {
-    due.first <= @rough.due_with(original.start, best.repeat, best.pace) <= due.last
+    due.first <= @rough.due_with(original.start, best) <= due.last
   }
 
   claim result == @is_stray(strike, best)
@@ -219,16 +200,16 @@ fn Search.may_be_the_repeats(
   // Most strikes are outside every window, and needn't be tried against each.
   due.first - @rough.window_ms <= strike.start <= due.last + @rough.window_ms
     and scorer.step.any(original => {
-      scorer.could_repeat(strike, original, scorer.due(original, best.repeat, best.pace))
+      scorer.could_repeat(strike, original, scorer.due(original, best))
     })
 }
 
 // When the first uncertain strike lands, in the step or within its length after the given time.
 fn Search.first_uncertain(self) -> Time? {
-  Comparison { strikes, from, to, repeat, .. } = @rough
+  Comparison { strikes, from, to, timing, .. } = @rough
   first = strikes.first_where(strike => {
     strike.foot == :uncertain
-      and (@rough.is_in_step(strike) or 0 <= strike.start - repeat <= to - from)
+      and (@rough.is_in_step(strike) or 0 <= strike.start - timing.repeat <= to - from)
   })
 
   first?.start
@@ -239,8 +220,7 @@ fn Search.paces(self, counting_strikes: Size) -> List<Pace> {
   claim (result.size > 1) == @tries_several_paces()
   claim every pace: Pace { result.has(pace) == @tries_pace(pace) }
 
-  if @pace is some(given) { return [given] }
-  if counting_strikes < strikes_for_a_pace { return [same_pace] }
+  if @is_pace_given or counting_strikes < strikes_for_a_pace { return [@rough.timing.pace] }
   count = slowest_tried.per_mille - fastest_tried.per_mille + 1
   paces = List.filled_by(count, i => Pace { per_mille: fastest_tried.per_mille + i })
   prove every pace: Pace {
@@ -302,5 +282,5 @@ fn Search.best_where(
 fn Search.rank(self, scored: Scored) -> (Int, Int, Int, Int, Int) {
   Timing { repeat, pace } = scored.timing
   off_pace = (pace.per_mille - same_pace.per_mille).abs()
-  (-scored.total, off_pace, pace.per_mille, (repeat - @rough.repeat).abs(), repeat)
+  (-scored.total, off_pace, pace.per_mille, (repeat - @rough.timing.repeat).abs(), repeat)
 }

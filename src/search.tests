@@ -7,12 +7,17 @@ import ./strike { Foot }
 // The right foot dances the step, and the left dances the rest.
 fn searching(step: [Time], rest: [Time], reach_ms: Time = 10) -> Search {
   strikes = step.map(time => tap(time, :right)) + rest.map(time => tap(time, :left))
-  Search { rough: miniature(strikes), reach_ms, pace: none }
+  Search { rough: miniature(strikes), reach_ms, is_pace_given: false }
 }
 
 fn Search.plus(self, strike: Strike) -> Search {
   strikes = (@rough.strikes + [strike]).sorted_by(other => other.start)
   Search { ..self, rough: Comparison { ..@rough, strikes } }
+}
+
+fn Search.held_to(self, pace: Pace) -> Search {
+  timing = Timing { ..@rough.timing, pace }
+  Search { ..self, rough: Comparison { ..@rough, timing }, is_pace_given: true }
 }
 
 fn Timing.words(self) -> Text { "{@repeat} at {@pace}" }
@@ -30,8 +35,7 @@ fn Search.answer(self) -> Text {
     }
   }
 
-  Comparison { repeat, pace, .. } = found.comparison
-  "{repeat} at {pace}: {found.on_time} of {found.strike_count}"
+  "{found.comparison.timing.words()}: {found.on_time} of {found.strike_count}"
 }
 
 test "the repeat may be as far as the reach, and a better fit beyond it is refused" {
@@ -54,7 +58,13 @@ test "more than half of the step has to be on time, counting its doubtful strike
 
 test "paces are tried if six strikes count, and the first and last of them are refused" {
   var search = searching([100, 200, 300, 500, 800, 1100], [])
-  search.rough = Comparison { ..search.rough, to: 2000, repeat: 2000, recorded_to: 4000 }
+  search.rough = Comparison {
+    ..search.rough,
+    to: 2000,
+    timing: Timing { repeat: 2000 },
+    recorded_to: 4000,
+  }
+
   (per_mille, expected) = each(
     (900, "2000 at 90.0: extreme"),
     (901, "2000 at 90.1: 6 of 6"),
@@ -69,7 +79,7 @@ test "paces are tried if six strikes count, and the first and last of them are r
   expect search.answer() == expected
 
   pace = Pace { per_mille: PerMille(per_mille) }
-  expect Search { ..search, pace }.answer() == "2000 at {pace}: 6 of 6"
+  expect search.held_to(pace).answer() == "2000 at {pace}: 6 of 6"
 
   search.rough.strikes[5].foot = :uncertain
   expect search.answer() == "2000 at 100.0: only 1 of 6"
@@ -87,7 +97,13 @@ test "ties go first to the pace nearest 100, and then to the lower" {
   expect searching(step, [200, 248, 252]).answer() == "200 at 103.0: 6 of 6"
 
   var search = searching([100, 100, 100, 100, 100, 1100], [2000, 2990, 3010])
-  search.rough = Comparison { ..search.rough, to: 2000, repeat: 2000, recorded_to: 4000 }
+  search.rough = Comparison {
+    ..search.rough,
+    to: 2000,
+    timing: Timing { repeat: 2000 },
+    recorded_to: 4000,
+  }
+
   expect search.answer() == "2000 at 99.0: 6 of 6"
 }
 
@@ -106,7 +122,7 @@ test "a rival is over a window from the best, and has at least 90% of its score"
 
 test "a time before the recording is refused if it scores higher, and otherwise plays no part" {
   var search = searching([150], [48])
-  search.rough.repeat = 0
+  search.rough.timing.repeat = 0
   expect search.answer() == "-2 at 100.0: before the recording"
 
   // It isn't the best or a rival if it ties, and it has to be within twice the reach.
@@ -114,16 +130,16 @@ test "a time before the recording is refused if it scores higher, and otherwise 
   expect Search { ..search, reach_ms: 0 }.answer() == "0 at 100.0: only 0 of 1"
 
   search.rough.recorded_from = 10
-  search.rough.repeat = 21
+  search.rough.timing.repeat = 21
   expect search.answer() == "1 at 100.0: before the recording"
-  search.rough.repeat = 22
+  search.rough.timing.repeat = 22
   expect search.answer() == "22 at 100.0: only 0 of 1"
 }
 
 test "the first uncertain strike is in the step, or within its length after the given time" {
   start: Time = each(99, 100, 199, 200, 299, 300, 400, 401)
   var search = searching([150], []).plus(tap(start, :uncertain))
-  search.rough.repeat = 300
+  search.rough.timing.repeat = 300
   expect search.first_uncertain() == if start is 100 | 199 | 300 | 400 { start } else { none }
   expect search.plus(tap(120, :uncertain)).first_uncertain() == if start == 100 { 100 } else { 120 }
 }
@@ -154,7 +170,7 @@ test "a stray before the first is due has to be on the other foot and in a sure 
 test "only a nearer sure strike on its foot, outside the step, clears a stray" {
   var search = overlapping().plus(tap(187, :left))
   search.rough.to = 188
-  search.rough.repeat = 180
+  search.rough.timing.repeat = 180
   refused = "180 at 100.0: move to for 187"
   expect search.plus(tap(192, :left)).answer() == "180 at 100.0: 3 of 5"
   expect search.plus(tap(193, :left)).answer() == refused
@@ -163,8 +179,8 @@ test "only a nearer sure strike on its foot, outside the step, clears a stray" {
 
 test "if the repeat comes first, the last stray is named, up to when the last strike is due" {
   var search = searching([130, 143, 161, 170, 195], [40, 53, 71, 80]).plus(tap(101, :right))
-  search.rough.repeat = 0
-  search.pace = Pace { per_mille: 1000 }
+  search.rough.timing.repeat = 0
+  search = search.held_to(same_pace)
   (start, named): (Time, Time) = each((105, 105), (106, 101))
   expect search.plus(tap(start, :right)).answer() == "10 at 100.0: move from for {named}"
 }
@@ -190,8 +206,15 @@ test "a faultless repeat has no faults, wherever the step is said to meet it" (s
   strikes[if is_backward { 0 } else { count }].start -= rng.below(5)
   (from, to) = (strikes[first].start, strikes[last].start + 1)
   repeat = if is_backward { from - length } else { from + length }
-  rough = Comparison { ..miniature(strikes), from, to, repeat, recorded_to: 1000 }
-  found = Search { rough, reach_ms: 5, pace: none }.find() catch _ {
+  rough = Comparison {
+    ..miniature(strikes),
+    from,
+    to,
+    timing: Timing { repeat },
+    recorded_to: 1000,
+  }
+
+  found = Search { rough, reach_ms: 5, is_pace_given: false }.find() catch _ {
     expect taken > 0
     return
   }
@@ -214,8 +237,8 @@ test "a faultless repeat that comes first has no faults, wherever the recording 
   recorded_from = 29 - rng.below(30)
   from = 300 + recorded_from - rng.below(16)
   dance = Comparison { ..miniature(strikes), from, to: 600, recorded_from, recorded_to: 700 }
-  rough = Comparison { ..dance, repeat: recorded_from, window_ms: each(4, 15) }
-  found = Search { rough, reach_ms: 8, pace: none }.find() catch _ { return }
+  rough = Comparison { ..dance, timing: Timing { repeat: recorded_from }, window_ms: each(4, 15) }
+  found = Search { rough, reach_ms: 8, is_pace_given: false }.find() catch _ { return }
   for finding in found.comparison.findings() {
     expect finding.outcome is :repeated(again) and not again.is_late and not again.is_weak
   }
@@ -224,11 +247,7 @@ test "a faultless repeat that comes first has no faults, wherever the recording 
 test "the answer is that of trying every timing" (seed: u32) {
   var rng = random.new(~seed)
   pace = Pace { per_mille: [900, 1000, 850 + rng.below(300)][rng.below(3)] }
-  search = Search {
-    rough: rough_dance(seed),
-    reach_ms: rng.below(16),
-    pace: if rng.below(4) == 0 { pace } else { none },
-  }
-
+  var search = Search { rough: rough_dance(seed), reach_ms: rng.below(16), is_pace_given: false }
+  if rng.below(4) == 0 { search = search.held_to(pace) }
   expect search.answer() == plain_answer(search)
 }

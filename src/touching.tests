@@ -8,6 +8,7 @@ import ./passage
 import ./recording { Mark, Recording }
 import ./sketch
 import ./strike { Foot }
+import ./timing { Timing }
 import ./tracing
 
 // She stands on both toes and flattens her feet until they join, the right lands against the left,
@@ -153,7 +154,7 @@ test "after a shuffle, no strike gets the wrong foot and an exact repeat has no 
     recorded_to: recording.end(),
     from,
     to,
-    repeat,
+    timing: Timing { repeat },
     window_ms: 5,
     late_ms: 0,
     weak_percent: 100,

@@ -24,9 +24,10 @@ spec fn Landings.are_of(self, dance: Comparison, foot: Foot, first: Int, last: I
     and @has_bends(first, last)
 }
 
+// The bends are worked out for any time at all, which needn't fit in a Timing.
 spec fn Scorer.total_of(self, strikes: [Strike], repeat: Int, pace: Pace) -> Int {
   strikes.sum(strike => {
-    due = @comparison.due_with(strike.start, repeat, pace)
+    due = repeat + @comparison.due_with(strike.start, Timing { repeat: 0, pace })
     score_among(other_foot(@comparison, strike), @comparison.window_ms, due)
   })
 }
