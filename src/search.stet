@@ -84,33 +84,82 @@ pub fn Search.find(self) -> Found {
     @is_unbeaten_before_recording(best)
   }
 
-  // Looking past the reach shows when what's within it is only the edge of a better fit.
-  first = max(@rough.timing.repeat - 2 * @reach_ms, @rough.recorded_from)
-  last = min(@rough.timing.repeat + 2 * @reach_ms, @rough.recorded_to)
-  scorer = Scorer(@rough, first, last)
+  scorer = @scorer_between(@rough.recorded_from, @rough.recorded_to)
+    else panic("the given time is in the recording")
   paces = @paces(scorer.step.size)
-  Scored { timing: best, total } =
-    @best_where(scorer, paces, _ => true) else panic("the given time is always tried")
+  best = @best_where(scorer, paces, _ => true) else panic("the given time is always tried")
+  found = Found {
+    comparison: Comparison { ..@rough, timing: best.timing },
+    on_time: scorer.on_time(best.timing),
+    strike_count: @rough.strikes.count(strike => @rough.is_in_step(strike)),
+  }
 
-  if @best_before_recording(paces) is some(early) and early.total > total {
+  @check_not_before_recording(paces, best)
+  @check_is_a_repeat(paces, found)
+  @check_has_no_rival(scorer, paces, best)
+  @check_has_no_stray(scorer, best.timing)
+  found
+}
+
+// Scores the times from `first` to `last` that are within twice the reach, if there are any.
+// Looking past the reach shows when what's within it is only the edge of a better fit.
+fn Search.scorer_between(self, first: Int, last: Int) -> Scorer? {
+  proved require @rough.is_sorted()
+
+  given = @rough.timing.repeat
+  (earliest, latest) = (max(given - 2 * @reach_ms, first), min(given + 2 * @reach_ms, last))
+  if earliest > latest { none } else { Scorer(@rough, earliest, latest) }
+}
+
+fn Search.check_not_before_recording(self, paces: [Pace], best: Scored) {
+  proved require @rough.is_sorted() and best.total == @score(best.timing)
+  proved require every pace: Pace { paces.has(pace) == @tries_pace(pace) }
+  claim if succeeds { @is_unbeaten_before_recording(best.timing) }
+  claim if fails refusal {
+    refusal is :before_recording(early, _)
+      and @is_before_recording(early)
+      and @score(early) > best.total
+  }
+
+  scorer = @scorer_between(Int.min_value(), @rough.recorded_from - 1) else return
+  if @best_where(scorer, paces, _ => true) is some(early) and early.total > best.total {
     fail Refusal.before_recording(early.timing, @rough.recorded_from)
   }
+}
 
-  on_time = scorer.on_time(best)
-  strike_count = @rough.strikes.count(strike => @rough.is_in_step(strike))
-  if @misfit(best, on_time, strike_count, paces.size) is some(why) {
-    fail Refusal.no_repeat(best, why, @first_uncertain())
+fn Search.check_is_a_repeat(self, paces: [Pace], found: Found) {
+  (best, given) = (found.comparison.timing, @rough.timing.repeat)
+  why: Misfit = if 2 * found.on_time <= found.strike_count {
+    :few_on_time(found.on_time, found.strike_count)
+  } else if (best.repeat - given).abs() > @reach_ms {
+    :beyond_reach(given, @reach_ms)
+  } else if paces.size > 1 and (best.pace == fastest_tried or best.pace == slowest_tried) {
+    :extreme_pace
+  } else {
+    return
   }
 
+  fail Refusal.no_repeat(best, why, @first_uncertain())
+}
+
+// A rival is another timing that's nearly as good, and isn't just the best one nudged a little.
+fn Search.check_has_no_rival(self, scorer: Scorer, paces: [Pace], best: Scored) {
+  proved require identical(scorer.comparison, @rough)
+
   opening = scorer.step[0]
-  due = scorer.due(opening, best)
+  due = scorer.due(opening, best.timing)
   elsewhere = @best_where(scorer, paces, timing => {
     (scorer.due(opening, timing) - due).abs() > @rough.window_ms
   })
 
-  if elsewhere is some(rival) and 10 * rival.total >= 9 * total {
-    fail Refusal.more_than_one(best, rival.timing)
+  if elsewhere is some(rival) and 10 * rival.total >= 9 * best.total {
+    fail Refusal.more_than_one(best.timing, rival.timing)
   }
+}
+
+// It names the stray that the step's end has to be moved past to leave them all out.
+fn Search.check_has_no_stray(self, scorer: Scorer, best: Timing) {
+  proved require identical(scorer.comparison, @rough) and @rough.is_sorted()
 
   strays = @strays(scorer, best)
   (stray, to_move) = if best.repeat < @rough.from {
@@ -120,43 +169,6 @@ pub fn Search.find(self) -> Found {
   }
 
   if stray is some(strike) { fail Refusal.inside_step(best, strike, to_move) }
-
-  comparison = Comparison { ..@rough, timing: best }
-  Found { comparison, on_time, strike_count }
-}
-
-// The best of the timings that are near enough to the given time, but before the first frame.
-fn Search.best_before_recording(self, paces: [Pace]) -> Scored? {
-  proved require @rough.is_sorted() and @rough.recorded_from <= @rough.timing.repeat
-  proved require every pace: Pace { paces.has(pace) == @tries_pace(pace) }
-  claim if result is some(Scored { timing, total }) {
-    @is_before_recording(timing) and total == @score(timing)
-  }
-
-  claim every other: Timing {
-    if @is_before_recording(other) { @is_no_worse(result, other) }
-  }
-
-  (first, last) = (@rough.timing.repeat - 2 * @reach_ms, @rough.recorded_from - 1)
-  if first > last { return none }
-  @best_where(Scorer(@rough, first, last), paces, _ => true)
-}
-
-// Why the best timing can't be taken for a repeat, if it can't.
-fn Search.misfit(
-  self,
-  best: Timing,
-  on_time: Size,
-  strike_count: Size,
-  pace_count: Size,
-) -> Misfit? {
-  if 2 * on_time <= strike_count { return :few_on_time(on_time, strike_count) }
-  if (best.repeat - @rough.timing.repeat).abs() > @reach_ms {
-    return :beyond_reach(@rough.timing.repeat, @reach_ms)
-  }
-
-  is_extreme = best.pace == fastest_tried or best.pace == slowest_tried
-  if pace_count > 1 and is_extreme { :extreme_pace } else { none }
 }
 
 // The step's counting strikes that may be the repeat's, in order.
