@@ -57,7 +57,7 @@
 - A stuck contact whose foot is uncertain hides nothing after the first frame. It's still listed and compared as an uncertain strike that starts then.
 - Every other uncertain contact may hide any number of either foot's strikes, at any time that it's down, and so may the time before and after the recording. A strike isn't called missing, late or weak if any of those, in the step or in the repeat, would change its partner. One that looks right isn't put in doubt by hidden strikes.
 - A strike isn't called late or weak if its real repeat could be as near to the due time as the one that was found: if an uncertain contact that isn't stuck is on the mat then, or some of that time wasn't recorded. For "missing", that goes for the whole window.
-- A strike that's down in the first frame, or is still down at the end and landed less than a window before it, is compared as an uncertain one.
+- A strike is *doubtful* if it's uncertain, is down in the first frame, or is still down at the end and landed less than a window before it. It's then compared as an uncertain one. Any other is *sure*.
 - A repeat that's weak so far, and still down at the end, gives "uncertain", even if it's also late.
 
 ### Specks
@@ -70,17 +70,17 @@
 - If any specks start in the step, the line after the totals is `specks left out of the step: N`. A refusal doesn't have it.
 
 ### Finding the repeat
-- A *timing* is a repeat's time and a pace. The *given time* is `--repeat`, or else `--to`. The *reach* is `--search-ms`, or else half of `--to` − `--from`, rounded down. Only strikes that aren't doubtful *count*.
+- A *timing* is a repeat's time and a pace. The *given time* is `--repeat`, or else `--to`. The *reach* is `--search-ms`, or else half of `--to` − `--from`, rounded down.
 - Every millisecond of the recording within twice the reach of the given time is tried, even if the repeat would then overlap the step.
-- Each is tried with every pace from 90.0 to 110.0, by tenths. If `--pace` is given, that alone is tried. Otherwise, if under six of the step's strikes count, 100 alone is.
-- A counting strike of the step scores the window less the distance from its due time to the nearest start of a counting strike on the other foot, outside the step, and at least 0. It's *on time* if that distance is at most `--late-ms`, early or late. Two may have the same nearest, here only.
+- Each is tried with every pace from 90.0 to 110.0, by tenths. If `--pace` is given, that alone is tried. Otherwise, if under six of the step's strikes are sure, 100 alone is.
+- A sure strike of the step scores the window less the distance from its due time to the nearest start of a sure strike on the other foot, outside the step, and at least 0. It's *on time* if that distance is at most `--late-ms`, early or late. Two may have the same nearest, here only.
 - The best timing has the highest total. Ties go to the pace nearest 100, then the lower pace, then the time nearest the given one, then the earlier time.
 - Times before the first frame, even below 0, are scored too, within twice the reach and at the same paces. If one scores higher than every timing in the recording, the error says "before the recording", gives the best of them, and says to move `--from` later. That comes before the other refusals. Otherwise, a tie included, those times play no part, even as rivals.
 - There's "no repeat" if half or fewer of all the step's strikes are on time in the best timing, if its time is beyond the reach, or if several paces were tried and its pace is 90.0 or 110.0. The error gives the first of those reasons that holds. An empty step has no repeat.
 - That error also gives the start of the first uncertain strike that lands in the step, or from the given time to the step's length after it, inclusive.
-- Otherwise there's "more than one" if another timing that was tried scores at least 90% of the best, and has the step's first counting strike due over a window from where the best has it. The error gives the best timing, and the best of those rivals.
-- At the best timing, a counting strike of the step *may be the repeat's* if it starts from when the step's first strike is due to when its last is due, inclusive, whether those two count or not.
-- It also may be if it's on the other foot from a counting strike of the step, starts within the window of that one's due time, and no counting strike on its own foot outside the step is nearer to that time. One that's just as near doesn't clear it.
+- Otherwise there's "more than one" if another timing that was tried scores at least 90% of the best, and has the step's first sure strike due over a window from where the best has it. The error gives the best timing, and the best of those rivals.
+- At the best timing, a sure strike of the step *may be the repeat's* if it starts from when the step's first strike is due to when its last is due, inclusive, whether those two are sure or not.
+- It also may be if it's on the other foot from a sure strike of the step, starts within the window of that one's due time, and no sure strike on its own foot outside the step is nearer to that time. One that's just as near doesn't clear it.
 - A rushed treble isn't refused, and can get false faults, if its first strike lands before `--to` and before it's due, and its second is nearer to that due time.
 - If there's such a strike, and none of the refusals above applies, the error says "inside the step". It gives the best timing and the first such strike's start, and says to move `--to`. If the best time is before `--from`, it gives the last, and says to move `--from`.
 - A refusal exits with 1, and prints only its error. A bad pace, `--search-ms` over 30,000 or without `--find`, and `--find` with a step over 60 s exit with 2.

@@ -36,7 +36,7 @@ spec fn Search.tries_pace(self, pace: Pace) -> Bool {
 }
 
 spec fn Search.tries_several_paces(self) -> Bool {
-  not @is_pace_given and counting_step(@rough).size >= 6
+  not @is_pace_given and sure_step(@rough).size >= 6
 }
 
 // Ties go to the pace nearest 100, the lower pace, the time nearest the given one, and the earlier.
@@ -81,16 +81,16 @@ spec fn Search.is_true(self, why: Misfit, best: Timing) -> Bool {
 }
 
 spec fn Search.is_rival(self, other: Timing, best: Timing) -> Bool {
-  strike = counting_step(@rough).first() else return false
+  strike = sure_step(@rough).first() else return false
   due = @rough.due_with(strike.start, best)
   @tries(other)
     and 100 * @score(other) >= 90 * @score(best)
     and (@rough.due_with(strike.start, other) - due).abs() > @rough.window_ms
 }
 
-// Whether it's a stray: a counting strike of the step that may be the repeat's.
+// Whether it's a stray: a sure strike of the step that may be the repeat's.
 spec fn Search.is_stray(self, strike: Strike, best: Timing) -> Bool {
-  step = counting_step(@rough)
+  step = sure_step(@rough)
   step.has(strike)
     and (@is_during_repeat(strike, best) or any original in step {
       due = @rough.due_with(original.start, best)
@@ -98,7 +98,7 @@ spec fn Search.is_stray(self, strike: Strike, best: Timing) -> Bool {
     })
 }
 
-// From when the step's first strike is due to when its last is, whether those two count or not.
+// From when the step's first strike is due to when its last is, sure or not.
 spec fn Search.is_during_repeat(self, strike: Strike, best: Timing) -> Bool {
   step = @rough.strikes.filter(other => @rough.from <= other.start < @rough.to)
   (some(first), some(last)) = (step.first(), step.last()) else return false

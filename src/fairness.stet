@@ -6,9 +6,9 @@ spec fn Comparison.is_fair(self, finding: Finding) -> Bool {
   due = @when_due(strike.start)
   match finding.outcome {
     :uncertain => @has_cause_for_doubt(strike)
-    :missing => @is_trusted(strike) and @hides_no_repeat(strike, due, @window_ms)
+    :missing => @is_sure_by_rule(strike) and @hides_no_repeat(strike, due, @window_ms)
     :repeated(repeat) => @strikes.get(repeat.position) is some(again)
-      and @is_trusted(strike)
+      and @is_sure_by_rule(strike)
       and @may_repeat(again, strike)
       and repeat.is_late == (again.start > due + @late_ms)
       and repeat.is_weak == (100 * again.peak < @weak_percent * strike.peak)
@@ -59,15 +59,15 @@ pub spec fn Comparison.due_with(self, time: Int, timing: Timing) -> Int {
 }
 
 // Its foot is known, and neither end of the recording cut it short.
-pub spec fn Comparison.is_trusted(self, strike: Strike) -> Bool {
+pub spec fn Comparison.is_sure_by_rule(self, strike: Strike) -> Bool {
   strike.foot != :uncertain
     and @recorded_from < strike.start
     and (strike.end is not none or strike.start + @window_ms <= @recorded_to)
 }
 
-// Whether `other` is a trusted strike on the other foot, outside the step and within the window.
+// Whether `other` is a sure strike on the other foot, outside the step and within the window.
 spec fn Comparison.may_repeat(self, other: Strike, strike: Strike) -> Bool {
-  @is_trusted(other)
+  @is_sure_by_rule(other)
     and ((strike.foot, other.foot) is (:left, :right) | (:right, :left))
     and not (@from <= other.start < @to)
     and (other.start - @when_due(strike.start)).abs() <= @window_ms
@@ -84,11 +84,11 @@ spec fn Comparison.may_miss_repeat(self, foot: Foot, first: Int, last: Int) -> B
   first <= @recorded_from or @recorded_to < last or @may_conceal(other_foot, first, last)
 }
 
-// Whether a strike that can't be trusted could be this foot's between these times, or could hide
+// Whether a doubtful strike could be this foot's between these times, or could hide
 // one. An uncertain contact can hide one whenever it's down, unless it's stuck.
 spec fn Comparison.may_conceal(self, foot: Foot, first: Int, last: Int) -> Bool {
   @may_pass_for_speck(foot, first, last) or any at, other in @strikes {
-    lands = not @is_trusted(other) and first <= other.start <= last
+    lands = not @is_sure_by_rule(other) and first <= other.start <= last
     if other.foot == :uncertain {
       lands or (not @stuck.has(at) and lasts(other, last, first))
     } else {
@@ -116,10 +116,10 @@ spec fn lasts(strike: Strike, landed_by: Int, down_at: Int) -> Bool {
   strike.start <= landed_by and (strike.end is none or (strike.end is some(end) and down_at < end))
 }
 
-// It can't be trusted, or something unseen can reach its run. Or what may be its repeat is weak so
+// It's doubtful, or something unseen can reach its run. Or what may be its repeat is weak so
 // far, and hasn't lifted.
 spec fn Comparison.has_cause_for_doubt(self, strike: Strike) -> Bool {
-  not @is_trusted(strike) or @has_doubt_near_run(strike) or any other in @strikes {
+  not @is_sure_by_rule(strike) or @has_doubt_near_run(strike) or any other in @strikes {
     @may_repeat(other, strike)
       and other.end is none
       and 100 * other.peak < @weak_percent * strike.peak
@@ -138,12 +138,15 @@ spec fn Comparison.is_due_near(self, time: Int, first: Int, last: Int) -> Bool {
   @when_due(first) - 2 * @window_ms <= @when_due(time) <= @when_due(last) + 2 * @window_ms
 }
 
-// A run is one foot's trusted strikes in the step, each due within two windows of the next. So this
+// A run is one foot's sure strikes in the step, each due within two windows of the next. So this
 // stretch of the step holds whole runs if that foot has none that near on either side.
 spec fn Comparison.cuts_no_run(self, foot: Foot, first: Int, last: Int) -> Bool {
   every strike in @strikes {
     is_near = @is_due_near(strike.start, first, last)
-    if is_near and strike.foot == foot and @is_trusted(strike) and @from <= strike.start < @to {
+    if is_near
+        and strike.foot == foot
+        and @is_sure_by_rule(strike)
+        and @from <= strike.start < @to {
       first <= strike.start <= last
     }
   }

@@ -2,18 +2,18 @@
 part of scoring
 
 pub spec fn total_score(dance: Comparison, timing: Timing) -> Int {
-  counting_step(dance).sum(strike => {
+  sure_step(dance).sum(strike => {
     score_among(other_foot(dance, strike), dance.window_ms, dance.due_with(strike.start, timing))
   })
 }
 
 pub spec fn on_time_count(dance: Comparison, timing: Timing) -> Int {
-  counting_step(dance).count(strike => {
+  sure_step(dance).count(strike => {
     has_within(other_foot(dance, strike), dance.late_ms, dance.due_with(strike.start, timing))
   })
 }
 
-// It's on the other foot and in the window, and no counting strike on its foot outside the step is
+// It's on the other foot and in the window, and no sure strike on its foot outside the step is
 // nearer to when the original is due.
 pub spec fn is_nearest_repeat(
   dance: Comparison,
@@ -23,27 +23,27 @@ pub spec fn is_nearest_repeat(
 ) -> Bool {
   strike.foot != original.foot
     and (strike.start - due).abs() <= dance.window_ms
-    and every start in counting_starts(dance, strike.foot) {
+    and every start in sure_starts(dance, strike.foot) {
       (start - due).abs() >= (strike.start - due).abs()
     }
 }
 
 // The strikes that aren't doubtful.
-pub spec fn counting(dance: Comparison) -> [Strike] {
-  dance.strikes.filter(strike => dance.is_trusted(strike))
+pub spec fn all_sure(dance: Comparison) -> [Strike] {
+  dance.strikes.filter(strike => dance.is_sure_by_rule(strike))
 }
 
-pub spec fn counting_step(dance: Comparison) -> [Strike] {
-  counting(dance).filter(strike => dance.from <= strike.start < dance.to)
+pub spec fn sure_step(dance: Comparison) -> [Strike] {
+  all_sure(dance).filter(strike => dance.from <= strike.start < dance.to)
 }
 
-// The starts of the counting strikes that are on the other foot from this one, outside the step.
+// The starts of the sure strikes that are on the other foot from this one, outside the step.
 spec fn other_foot(dance: Comparison, strike: Strike) -> [Time] {
-  counting_starts(dance, if strike.foot == :left { :right } else { :left })
+  sure_starts(dance, if strike.foot == :left { :right } else { :left })
 }
 
-spec fn counting_starts(dance: Comparison, foot: Foot) -> [Time] {
-  counting(dance)
+spec fn sure_starts(dance: Comparison, foot: Foot) -> [Time] {
+  all_sure(dance)
     .filter(other => other.foot == foot and not (dance.from <= other.start < dance.to))
     .map(other => other.start)
 }
@@ -65,12 +65,12 @@ spec fn has_within(starts: [Time], reach_ms: Int, due: Int) -> Bool {
 // changes.
 pub proof fn doubtful_strikes_score_nothing(a: Comparison, b: Comparison, timing: Timing) {
   require a.from == b.from, a.to == b.to, a.window_ms == b.window_ms, a.late_ms == b.late_ms
-  require counting(a) == counting(b)
+  require all_sure(a) == all_sure(b)
 
   claim total_score(a, timing) == total_score(b, timing)
   claim on_time_count(a, timing) == on_time_count(b, timing)
 
-  prove counting_step(a) == counting_step(b)
-  prove counting_starts(a, :left) == counting_starts(b, :left)
-  prove counting_starts(a, :right) == counting_starts(b, :right)
+  prove sure_step(a) == sure_step(b)
+  prove sure_starts(a, :left) == sure_starts(b, :left)
+  prove sure_starts(a, :right) == sure_starts(b, :right)
 }

@@ -231,7 +231,7 @@ fn Comparison.could_hide_repeat(self, strike: Strike, again: Strike?, unseen: [S
 fn Comparison.could_shift(self, position: Size, pairings: Pairings) -> Bool {
   spec strike = @strikes[position]
   proved require position < @strikes.size and @are_pairings(pairings, strike.foot)
-  proved require @is_in_step(strike) and @is_trusted(strike)
+  proved require @is_in_step(strike) and @is_sure_by_rule(strike)
   claim if result { @has_doubt_near_run(strike) }
 
   run = @run_around(position, pairings.sure_candidates)

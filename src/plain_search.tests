@@ -4,7 +4,7 @@ import ./mirror { Comparison }
 import ./search { Search }
 import ./strike { Strike }
 
-fn counts(dance: Comparison, strike: Strike) -> Bool {
+fn plain_is_sure(dance: Comparison, strike: Strike) -> Bool {
   is_cut_short = strike.end is none and dance.recorded_to - strike.start < dance.window_ms
   not (strike.foot == :uncertain or strike.start == dance.recorded_from or is_cut_short)
 }
@@ -22,12 +22,12 @@ pub fn plain_due(dance: Comparison, strike: Strike, repeat: Int, per_mille: Int)
 pub fn plain_score(dance: Comparison, repeat: Int, per_mille: Int) -> (Int, Int) {
   var total = 0, on_time = 0
   for strike in dance.strikes {
-    if not (dance.from <= strike.start < dance.to and counts(dance, strike)) { continue }
+    if not (dance.from <= strike.start < dance.to and plain_is_sure(dance, strike)) { continue }
     due = plain_due(dance, strike, repeat, per_mille)
     var distance = Int.max_value()
     for other in dance.strikes {
       is_outside = other.start < dance.from or other.start >= dance.to
-      if is_outside and other.foot != strike.foot and counts(dance, other) {
+      if is_outside and other.foot != strike.foot and plain_is_sure(dance, other) {
         distance = min(distance, (other.start - due).abs())
       }
     }
@@ -42,9 +42,9 @@ pub fn plain_score(dance: Comparison, repeat: Int, per_mille: Int) -> (Int, Int)
 // The timing that's found or the refusal, in the words of `Search.answer` in search.tests.
 pub fn plain_answer(search: Search) -> Text {
   (dance, given) = (search.rough, search.rough.timing.repeat)
-  counting = step_of(dance).filter(strike => counts(dance, strike))
+  sure = step_of(dance).filter(strike => plain_is_sure(dance, strike))
   var paces: List<Int> = [if search.is_pace_given { dance.timing.pace.per_mille } else { 1000 }]
-  if not search.is_pace_given and counting.size >= 6 {
+  if not search.is_pace_given and sure.size >= 6 {
     for off in 1..=100 { paces.extend([1000 - off, 1000 + off]) }
   }
 
@@ -68,14 +68,13 @@ pub fn plain_answer(search: Search) -> Text {
   if time < given - search.reach_ms or time > given + search.reach_ms { return "{best}: too far" }
   if paces.size > 1 and pace is 900 | 1100 { return "{best}: extreme" }
   for (other_time, other_pace, (other_total, _)) in tried {
-    gap = plain_due(dance, counting[0], other_time, other_pace)
-      - plain_due(dance, counting[0], time, pace)
+    gap = plain_due(dance, sure[0], other_time, other_pace) - plain_due(dance, sure[0], time, pace)
     if 100 * other_total >= 90 * total and gap.abs() > dance.window_ms {
       return "{best}: or {other_time} at {other_pace / 10}.{other_pace % 10}"
     }
   }
 
-  strays = counting.filter(strike => may_be_the_repeats(dance, strike, time, pace))
+  strays = sure.filter(strike => may_be_the_repeats(dance, strike, time, pace))
   starts = strays.map(strike => strike.start)
   if time < dance.from and starts.max() is some(last) { return "{best}: move from for {last}" }
   if starts.min() is some(first) { return "{best}: move to for {first}" }
@@ -86,10 +85,10 @@ fn may_be_the_repeats(dance: Comparison, strike: Strike, time: Int, pace: Int) -
   step = step_of(dance)
   dues = step.map(original => plain_due(dance, original, time, pace))
   if dues.any(due => due <= strike.start) and dues.any(due => due >= strike.start) { return true }
-  outside = dance.strikes.filter(other => counts(dance, other) and not step.has(other))
+  outside = dance.strikes.filter(other => plain_is_sure(dance, other) and not step.has(other))
   for i, original in step {
     off = (strike.start - dues[i]).abs()
-    if not counts(dance, original) or original.foot == strike.foot { continue }
+    if not plain_is_sure(dance, original) or original.foot == strike.foot { continue }
     nearer =
       outside.count(other => other.foot == strike.foot and (other.start - dues[i]).abs() < off)
     if off <= dance.window_ms and nearer == 0 { return true }

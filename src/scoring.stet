@@ -13,11 +13,11 @@ pub type Scorer {
   pub readonly comparison: Comparison,
   pub readonly first: RepeatTime,
   pub readonly last: RepeatTime,
-  pub readonly step: List<Strike>,  // The step's strikes that count, in order.
+  pub readonly step: List<Strike>,  // The step's sure strikes, in order.
   left: Landings,
   right: Landings,
 }
-  claim @first <= @last and @step == counting_step(@comparison)
+  claim @first <= @last and @step == sure_step(@comparison)
   claim @left.are_of(@comparison, :left, @first, @last + 2 * (@comparison.to - @comparison.from))
   claim @right.are_of(@comparison, :right, @first, @last + 2 * (@comparison.to - @comparison.from))
 
@@ -39,7 +39,7 @@ pub fn Scorer.new(comparison: Comparison, first: RepeatTime, last: RepeatTime) -
 }
 
 fn sure_strikes(comparison: Comparison) -> List<Strike> {
-  claim result == counting(comparison)
+  claim result == all_sure(comparison)
 
   comparison.strikes.filter(strike => comparison.is_sure(strike))
 }
@@ -120,7 +120,7 @@ fn Scorer.repeats_of(self, strike: Strike) -> read Landings {
   if strike.foot == :left { @right } else { @left }
 }
 
-// One foot's strikes that count and are outside the step, as a strike that's due would find them.
+// One foot's sure strikes outside the step, as a strike that's due would find them.
 data Landings { starts: List<Time>, window_ms: Time, bends: List<Bend> }
 
 // How much more the score rises on reaching this time than it did a millisecond before.

@@ -5,7 +5,7 @@ part choice, proofs/search
 import ./mat { Time }
 import ./mirror { Comparison }
 import ./pace { Pace, same_pace }
-import ./scoring { Scorer, counting_step, is_nearest_repeat, on_time_count, total_score }
+import ./scoring { Scorer, sure_step, is_nearest_repeat, on_time_count, total_score }
 import ./shifting { Span }
 import ./strike { Strike }
 import ./timing { Timing }
@@ -36,7 +36,7 @@ pub type Misfit =
 const fastest_tried = Pace { per_mille: 900 }
 const slowest_tried = Pace { per_mille: 1100 }
 
-// With fewer strikes than this, some pace would fit by chance.
+// With fewer sure strikes than this, some pace would fit by chance.
 const strikes_for_a_pace = 6
 
 data Scored { timing: Timing, total: Int }
@@ -171,7 +171,7 @@ fn Search.check_has_no_stray(self, scorer: Scorer, best: Timing) {
   if stray is some(strike) { fail Refusal.inside_step(best, strike, to_move) }
 }
 
-// The step's counting strikes that may be the repeat's, in order.
+// The step's sure strikes that may be the repeat's, in order.
 fn Search.strays(self, scorer: Scorer, best: Timing) -> List<Strike> {
   proved require identical(scorer.comparison, @rough) and @rough.is_sorted()
   claim every strike: Strike { result.has(strike) == @is_stray(strike, best) }
@@ -180,7 +180,7 @@ fn Search.strays(self, scorer: Scorer, best: Timing) -> List<Strike> {
   step = @rough.strikes.filter(strike => @rough.is_in_step(strike))
   due = Span { first: scorer.due(step[0], best), last: scorer.due(step[step.size - 1], best) }
 
-  // Every strike that counts lies between those two, so it's due between them too.
+  // Every sure strike lies between those two, so it's due between them too.
   prove every j in 0..step.size, i in 0..j { step[i].start <= step[j].start }
   prove every original in scorer.step { step.has(original) and original.foot != :uncertain }
   prove every original in scorer.step {
@@ -227,12 +227,12 @@ fn Search.first_uncertain(self) -> Time? {
   first?.start
 }
 
-fn Search.paces(self, counting_strikes: Size) -> List<Pace> {
-  proved require counting_strikes == counting_step(@rough).size
+fn Search.paces(self, sure_count: Size) -> List<Pace> {
+  proved require sure_count == sure_step(@rough).size
   claim (result.size > 1) == @tries_several_paces()
   claim every pace: Pace { result.has(pace) == @tries_pace(pace) }
 
-  if @is_pace_given or counting_strikes < strikes_for_a_pace { return [@rough.timing.pace] }
+  if @is_pace_given or sure_count < strikes_for_a_pace { return [@rough.timing.pace] }
   count = slowest_tried.per_mille - fastest_tried.per_mille + 1
   paces = List.filled_by(count, i => Pace { per_mille: fastest_tried.per_mille + i })
   prove every pace: Pace {

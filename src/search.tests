@@ -56,7 +56,7 @@ test "more than half of the step has to be on time, counting its doubtful strike
   expect searching([], [210]).answer() == "200 at 100.0: only 0 of 0"
 }
 
-test "paces are tried if six strikes count, and the first and last of them are refused" {
+test "paces are tried if six strikes are sure, and the first and last of them are refused" {
   var search = searching([100, 200, 300, 500, 800, 1100], [])
   search.rough = Comparison {
     ..search.rough,
@@ -149,7 +149,7 @@ fn overlapping(rest: [Time] = []) -> Search {
   searching([110, 127, 141, 168], rest + [207, 221, 248], reach_ms: 20)
 }
 
-test "a strike may be the repeat's from when the first is due, whether that one counts or not" {
+test "a strike may be the repeat's from when the first is due, whether that one is sure or not" {
   (found, refused) = ("180 at 100.0: 3 of 5", "180 at 100.0: move to for 190")
   var search = overlapping()
   search.rough.strikes[0].foot = each(:right, :uncertain)

@@ -45,7 +45,7 @@ spec fn Comparison.are_candidates(
 spec fn Comparison.uses_the_nearest(self, partners: [Size?], foot: Foot) -> Bool {
   partners.size == @strikes.size and every i in 0..partners.size, at in 0..partners.size {
     strike = @strikes[i]
-    is_compared = strike.foot == foot and @is_in_step(strike) and @is_trusted(strike)
+    is_compared = strike.foot == foot and @is_in_step(strike) and @is_sure_by_rule(strike)
     if is_compared and @may_repeat(@strikes[at], strike) and not partners.has(at) {
       partners[i] is some(chosen)
         and chosen < partners.size

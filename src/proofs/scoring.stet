@@ -18,7 +18,7 @@ spec fn Landings.has_bends(self, first: Int, last: Int) -> Bool {
 }
 
 spec fn Landings.are_of(self, dance: Comparison, foot: Foot, first: Int, last: Int) -> Bool {
-  @starts == counting_starts(dance, foot)
+  @starts == sure_starts(dance, foot)
     and @starts.is_sorted()
     and @window_ms == dance.window_ms
     and @has_bends(first, last)
