@@ -33,7 +33,7 @@ spec fn Comparison.overlooks_nothing(self, finding: Finding, findings: [Finding]
     }
 
     if is_better and @may_repeat(other, strike) {
-      any rival in findings { @may_use(rival, at) }
+      any taker in findings { @may_use(taker, at) }
     }
   }
 }
@@ -133,13 +133,13 @@ spec fn Comparison.has_doubt_near_run(self, strike: Strike) -> Bool {
   }
 }
 
-// Whether this moment of the step is due within two windows of when this stretch is.
+// Whether this moment of the step is due within two windows of when this period is.
 spec fn Comparison.is_due_near(self, time: Int, first: Int, last: Int) -> Bool {
   @when_due(first) - 2 * @window_ms <= @when_due(time) <= @when_due(last) + 2 * @window_ms
 }
 
 // A run is one foot's sure strikes in the step, each due within two windows of the next. So this
-// stretch of the step holds whole runs if that foot has none that near on either side.
+// period of the step holds whole runs if that foot has none that near on either side.
 spec fn Comparison.cuts_no_run(self, foot: Foot, first: Int, last: Int) -> Bool {
   every strike in @strikes {
     is_near = @is_due_near(strike.start, first, last)
@@ -152,8 +152,8 @@ spec fn Comparison.cuts_no_run(self, foot: Foot, first: Int, last: Int) -> Bool 
   }
 }
 
-// This foot could strike unseen at a moment of the step that's due near this stretch, or the other
-// could within one window of when the stretch is due.
+// This foot could strike unseen at a moment of the step that's due near this period, or the other
+// could within one window of when the period is due.
 spec fn Comparison.is_in_reach_of_doubt(self, foot: Foot, first: Int, last: Int) -> Bool {
   @may_miss_repeat(foot, @when_due(first) - @window_ms, @when_due(last) + @window_ms)
     or any time in @from..@to {

@@ -4,7 +4,7 @@ part fairness, proofs/mirror, proofs/runs
 
 import ./mat { Time }
 import ./pairing
-import ./shifting { Span, Times, within }
+import ./shifting { Period, Times, within }
 import ./strike { Foot, Strike }
 import ./timing { Timing }
 
@@ -75,14 +75,14 @@ fn Comparison.due_at(self, time: Int) -> Int {
 }
 
 // The moments of the step that are due from `earliest` to `latest`.
-fn Comparison.due_between(self, earliest: Int, latest: Int) -> Span {
+fn Comparison.due_between(self, earliest: Int, latest: Int) -> Period {
   claim every time: Int {
     (result.first <= time <= result.last)
       == (@from <= time < @to and earliest <= @when_due(time) <= latest)
   }
 
   Timing { repeat, pace } = @timing
-  Span {
+  Period {
     first: max(@from + pace.least_lasting(earliest - repeat), @from),
     last: min(@from + pace.least_lasting(latest + 1 - repeat), @to) - 1,
   }
@@ -112,9 +112,9 @@ data Pairings {
   sure: List<Size?>,
   possible: List<Size?>,
   sure_candidates: Candidates,
-  // When that foot could have struck unseen, and when the other could.
-  unseen_rivals: List<Span>,
-  unseen_repeats: List<Span>,
+  // When that foot could have struck unseen in the step, and when the other could in the repeat.
+  unseen_originals: List<Period>,
+  unseen_repeats: List<Period>,
 }
 
 fn Comparison.pairings(self, foot: Foot) -> Pairings {
@@ -130,8 +130,8 @@ fn Comparison.pairings(self, foot: Foot) -> Pairings {
     // A noisy mat makes this slow, and only a sure strike's partner is ever looked up.
     possible: if sure.step.is_empty() { partners } else { @partners(candidates) },
     sure_candidates: sure,
-    unseen_rivals: @blind_spots(foot),
-    unseen_repeats: @blind_spots(foot.mirrored()) + @unrecorded(),
+    unseen_originals: @blind_periods(foot),
+    unseen_repeats: @blind_periods(foot.mirrored()) + @unrecorded(),
   }
 }
 
@@ -172,26 +172,26 @@ fn Comparison.repeat_of(self, strike: Strike, position: Size) -> Repeat {
 
 // When this foot could have struck without making a sure strike. A foot leaves no sign of its own
 // if it lands against an uncertain contact, but nothing has landed against one that's stuck.
-fn Comparison.blind_spots(self, foot: Foot) -> List<Span> {
+fn Comparison.blind_periods(self, foot: Foot) -> List<Period> {
   proved require foot != :uncertain
   claim every first: Int, last: Int {
     if first <= last { meet(result, first, last) == @may_conceal(foot, first, last) }
   }
 
   doubtful = @positions_where(strike => strike.foot != foot.mirrored() and not @is_sure(strike))
-  spans = doubtful.map(at => {
+  periods = doubtful.map(at => {
     Strike { start, end, .. } = @strikes[at]
     may_hide = @strikes[at].foot == :uncertain and not @stuck.has(at)
     last_down = if end is some(time) { max(start, time - 1) } else { Int.max_value() }
-    Span { first: start, last: if may_hide { last_down } else { start } }
+    Period { first: start, last: if may_hide { last_down } else { start } }
   })
 
-  spans + @speck_spots(foot)
+  periods + @speck_periods(foot)
 }
 
 // When this foot could have begun a tap that passes for a speck. It may have landed as that speck,
 // or against an uncertain one too near to the end to show its weight.
-fn Comparison.speck_spots(self, foot: Foot) -> List<Span> {
+fn Comparison.speck_periods(self, foot: Foot) -> List<Period> {
   proved require foot != :uncertain
   claim every first: Int, last: Int {
     if first <= last {
@@ -201,30 +201,30 @@ fn Comparison.speck_spots(self, foot: Foot) -> List<Span> {
 
   landings = (@soft_taps + @unfinished_specks)
     .filter(speck => speck.foot != foot.mirrored() and speck.start > @recorded_from)
-    .map(speck => Span { first: speck.start, last: speck.start })
+    .map(speck => Period { first: speck.start, last: speck.start })
 
   last_window = @recorded_to - @window_ms + 1
   endings = @unfinished_specks
     .filter(speck => speck.foot == :uncertain)
-    .map(speck => Span { first: max(speck.start, last_window), last: Int.max_value() })
+    .map(speck => Period { first: max(speck.start, last_window), last: Int.max_value() })
 
   landings + endings
 }
 
 // When a landing wouldn't have been recorded.
-fn Comparison.unrecorded(self) -> List<Span> {
+fn Comparison.unrecorded(self) -> List<Period> {
   [
-    Span { first: Int.min_value(), last: @recorded_from },
-    Span { first: @recorded_to + 1, last: Int.max_value() },
+    Period { first: Int.min_value(), last: @recorded_from },
+    Period { first: @recorded_to + 1, last: Int.max_value() },
   ]
 }
 
 // Whether the real repeat could be as near to its time as the one that was found, or anywhere in
 // the window if none was.
-fn Comparison.could_hide_repeat(self, strike: Strike, again: Strike?, unseen: [Span]) -> Bool {
+fn Comparison.could_hide_repeat(self, strike: Strike, again: Strike?, unseen: [Period]) -> Bool {
   due = @due(strike)
   reach = if again is some(found) { (found.start - due).abs() } else { @window_ms }
-  unseen.any(span => span.meets(due - reach, due + reach))
+  unseen.any(period => period.meets(due - reach, due + reach))
 }
 
 // Whether unseen strikes, in the step or in the repeat, could give this strike another partner.
@@ -238,17 +238,20 @@ fn Comparison.could_shift(self, position: Size, pairings: Pairings) -> Bool {
   (earliest, latest) = @windows_of(run.step)
   repeats = within(pairings.unseen_repeats, earliest, latest)
 
-  // A rival only matters if its window overlaps one of the run's.
+  // An unseen strike of the step only matters if its window overlaps one of the run's.
   near = @due_between(earliest - @window_ms, latest + @window_ms)
-  rivals = within(pairings.unseen_rivals, near.first, near.last)
-  if rivals.is_empty() and repeats.is_empty() { return false }
+  originals = within(pairings.unseen_originals, near.first, near.last)
+  if originals.is_empty() and repeats.is_empty() { return false }
   spec (first, last) = (@strikes[run.step[0]].start, @strikes[run.step[run.step.size - 1]].start)
-  proof if not rivals.is_empty() { @conceals_at_some_time(strike.foot, near.first, near.last) }
+  proof if not originals.is_empty() { @conceals_at_some_time(strike.foot, near.first, near.last) }
   proof @doubt_is_near_run(position, pairings, first, last)
 
   due = Times {
     seen: run.step.map(at => @due(@strikes[at])),
-    unseen: rivals.map(span => Span { first: @due_at(span.first), last: @due_at(span.last) }),
+    unseen: originals.map(period => Period {
+      first: @due_at(period.first),
+      last: @due_at(period.last),
+    }),
   }
 
   // The step can't repeat itself.
@@ -278,7 +281,7 @@ fn Comparison.run_around(self, position: Size, candidates: Candidates) -> Candid
 
   step = candidates.step
   var first = step.partition_point(at => at < position), last = first
-  while first > 0 and @are_rivals(step[first - 1], step[first]) {
+  while first > 0 and @have_overlapping_windows(step[first - 1], step[first]) {
     // It never crosses a gap of over two windows, and nor does the next loop.
     invariant every from: Time, to: Time {
       if @is_apart(step, from, to) and @starts_between(position, from, to) {
@@ -289,7 +292,7 @@ fn Comparison.run_around(self, position: Size, candidates: Candidates) -> Candid
     first -= 1
   }
 
-  while last + 1 < step.size and @are_rivals(step[last], step[last + 1]) { last += 1 }
+  while last + 1 < step.size and @have_overlapping_windows(step[last], step[last + 1]) { last += 1 }
 
   (earliest, latest) = @windows_of(step[first..=last])
   from = candidates.others.partition_point(at => @strikes[at].start < earliest)
@@ -297,7 +300,7 @@ fn Comparison.run_around(self, position: Size, candidates: Candidates) -> Candid
   Candidates { step: step[first..=last], others: candidates.others[from..to] }
 }
 
-fn Comparison.are_rivals(self, earlier: Size, later: Size) -> Bool {
+fn Comparison.have_overlapping_windows(self, earlier: Size, later: Size) -> Bool {
   @due(@strikes[later]) - @due(@strikes[earlier]) <= 2 * @window_ms
 }
 

@@ -191,7 +191,7 @@ test "a window is around the paced due time, and the pace doesn't change its siz
   expect paced(per_mille, [step, tap(due + 150, :uncertain)]).verdicts() == "?"
 }
 
-test "a hidden strike of the step is a rival if it would be due within two windows" {
+test "a hidden strike of the step may take a repeat if it would be due within two windows" {
   // It lands 598 ms after the other, but at this pace they're due 299 ms apart.
   quick = [tap(1100, :right), tap(2200, :left)]
   expect paced(500, quick + [tap(1698, :uncertain)]).verdicts() == "? ?"

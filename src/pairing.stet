@@ -82,7 +82,7 @@ pub fn pair(due: [Int], actual: [Int], window_ms: Time) -> List<Size?> {
   }
 
   // Ties are always broken in the same way, so what's beyond a pause makes no difference.
-  claim every i, partner in result { (partner else -1) == choice(due, actual, window_ms, i) }
+  claim every i, partner in result { (partner else -1) == partner_of(due, actual, window_ms, i) }
 
   require due.is_sorted() and actual.is_sorted()
 
@@ -117,7 +117,7 @@ fn best_pairing(due: [Int], actual: [Int], window_ms: Time, block_size: Size) ->
   }
 
   claim score_of(due, actual, result) == best(due, actual, window_ms, due.size, actual.size)
-  claim every i, partner in result { (partner else -1) == choice(due, actual, window_ms, i) }
+  claim every i, partner in result { (partner else -1) == partner_of(due, actual, window_ms, i) }
 
   var rows = score_rows(due, actual, window_ms, block_size)
   var partners: List<Size?> = List.filled(due.size, none), count: Size = actual.size
@@ -136,7 +136,7 @@ fn best_pairing(due: [Int], actual: [Int], window_ms: Time, block_size: Size) ->
       == best(due, actual, window_ms, due.size, actual.size)
 
     invariant every k, partner in partners {
-      choice(due, actual, window_ms, k)
+      partner_of(due, actual, window_ms, k)
         == if k < i { read_off(due, actual, window_ms, i, count, k) } else { partner else -1 }
     }
 

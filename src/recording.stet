@@ -48,7 +48,7 @@ pub spec fn are_sound(mat: Mat, frames: [Frame]) -> Bool {
 
 spec fn are_sound_marks(mat: Mat, frames: [Frame], marks: [Mark]) -> Bool {
   (every i in 1..marks.size { marks[i - 1].time < marks[i].time })
-    and (every mark in marks { mark.fits(mat) and spans(frames, mark.time) })
+    and (every mark in marks { mark.fits(mat) and covers(frames, mark.time) })
 }
 
 spec fn is_sound_index(mat: Mat, frames: [Frame], index: List<Strike>?) -> Bool {
@@ -60,7 +60,7 @@ spec fn is_sound_index(mat: Mat, frames: [Frame], index: List<Strike>?) -> Bool 
     })
 }
 
-spec fn spans(frames: [Frame], time: Int) -> Bool {
+spec fn covers(frames: [Frame], time: Int) -> Bool {
   frames.size > 0 and frames[0].time <= time <= frames[frames.size - 1].time
 }
 

@@ -6,7 +6,7 @@ import ./mat { Time }
 import ./mirror { Comparison }
 import ./pace { Pace, same_pace }
 import ./scoring { Scorer, sure_step, is_nearest_repeat, on_time_count, total_score }
-import ./shifting { Span }
+import ./shifting { Period }
 import ./strike { Strike }
 import ./timing { Timing }
 
@@ -178,7 +178,7 @@ fn Search.strays(self, scorer: Scorer, best: Timing) -> List<Strike> {
   claim every j in 0..result.size, i in 0..j { result[i].start <= result[j].start }
 
   step = @rough.strikes.filter(strike => @rough.is_in_step(strike))
-  due = Span { first: scorer.due(step[0], best), last: scorer.due(step[step.size - 1], best) }
+  due = Period { first: scorer.due(step[0], best), last: scorer.due(step[step.size - 1], best) }
 
   // Every sure strike lies between those two, so it's due between them too.
   prove every j in 0..step.size, i in 0..j { step[i].start <= step[j].start }
@@ -197,7 +197,7 @@ fn Search.may_be_the_repeats(
   scorer: Scorer,
   strike: Strike,
   best: Timing,
-  due: Span,
+  due: Period,
 ) -> Bool {
   proved require identical(scorer.comparison, @rough) and scorer.step.has(strike)
   proved require @is_during_repeat(strike, best) == (due.first <= strike.start <= due.last)

@@ -5,25 +5,25 @@ import ./mat { Time }
 import ./pairing
 
 // The times from `first` to `last`, inclusive.
-pub data Span { first: Int, last: Int }
+pub data Period { first: Int, last: Int }
 
-pub fn Span.meets(self, first: Int, last: Int) -> Bool { max(@first, first) <= min(@last, last) }
+pub fn Period.meets(self, first: Int, last: Int) -> Bool { max(@first, first) <= min(@last, last) }
 
-// The parts of these spans that are from `first` to `last`.
-pub fn within(spans: [Span], first: Int, last: Int) -> List<Span> {
-  claim result.is_empty() == every span in spans { not span.meets(first, last) }
+// The parts of these periods that are from `first` to `last`.
+pub fn within(periods: [Period], first: Int, last: Int) -> List<Period> {
+  claim result.is_empty() == every period in periods { not period.meets(first, last) }
 
-  spans
-    .filter(span => span.meets(first, last))
-    .map(span => Span { first: max(span.first, first), last: min(span.last, last) })
+  periods
+    .filter(period => period.meets(first, last))
+    .map(period => Period { first: max(period.first, first), last: min(period.last, last) })
 }
 
-// The times that are known, in order, and the spans that could hold any number of others.
-pub data Times { seen: List<Int>, unseen: List<Span> }
+// The times that are known, in order, and the periods that could hold any number of others.
+pub data Times { seen: List<Int>, unseen: List<Period> }
 
 // Whether the due time at this position could have a partner, when it has none among those seen.
 pub fn could_be_paired(due: Times, actual: Times, position: Size, window_ms: Time) -> Bool {
-  // It has its best chance with every unseen repeat, and no unseen rival.
+  // It has its best chance with every unseen repeat, and no unseen strike in the step.
   repeats = nearest(actual.unseen, due.seen, window_ms)
   pairing.pair(due.seen, (actual.seen + repeats).sorted(), window_ms)[position] is not none
 }
@@ -36,10 +36,10 @@ pub fn could_be_parted(
   partner: Size,
   window_ms: Time,
 ) -> Bool {
-  // Later rivals and earlier repeats pull its partner one way, and the rest pull it the other.
-  [true, false].any(has_later_rivals => {
-    (all_due, at) = due.filled(position, has_later_rivals, actual.seen, window_ms)
-    (all_actual, found) = actual.filled(partner, not has_later_rivals, due.seen, window_ms)
+  // Later originals and earlier repeats pull its partner one way, and the rest pull it the other.
+  [true, false].any(has_later_originals => {
+    (all_due, at) = due.filled(position, has_later_originals, actual.seen, window_ms)
+    (all_actual, found) = actual.filled(partner, not has_later_originals, due.seen, window_ms)
     pairing.pair(all_due, all_actual, window_ms)[at] != found
   })
 }
@@ -62,12 +62,12 @@ fn Times.filled(
   ((@seen + earlier).sorted(), position + earlier.size)
 }
 
-// For each target, the nearest time to it in each span that meets its window. No other time there
+// For each target, the nearest time to it in each period that meets its window. No other time there
 // would make it a better partner.
-fn nearest(spans: [Span], targets: [Int], window_ms: Time) -> List<Int> {
-  spans.flat_map(span => {
-    from = targets.partition_point(time => time + window_ms < span.first)
-    to = targets.partition_point(time => time - window_ms <= span.last)
-    targets[from..to].map(time => time.clamp(span.first, span.last))
+fn nearest(periods: [Period], targets: [Int], window_ms: Time) -> List<Int> {
+  periods.flat_map(period => {
+    from = targets.partition_point(time => time + window_ms < period.first)
+    to = targets.partition_point(time => time - window_ms <= period.last)
+    targets[from..to].map(time => time.clamp(period.first, period.last))
   })
 }

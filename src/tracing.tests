@@ -2,7 +2,7 @@ import random
 import ./mat { Cell, Mat, Pressure }
 import ./sketch
 
-fn spans(drawings: [Str]) -> List<(Time, Time?)> {
+fn starts_and_ends(drawings: [Str]) -> List<(Time, Time?)> {
   find_strikes(sketch.drawn(drawings)).map(strike => (strike.start, strike.end))
 }
 
@@ -14,17 +14,17 @@ test "a foot that rolls from toe to heel is one strike" {
 }
 
 test "a toe that slides a cell at a time is one strike" {
-  expect spans(["1../...", ".../.1.", "..1/..."]) == [(0, none)]
+  expect starts_and_ends(["1../...", ".../.1.", "..1/..."]) == [(0, none)]
 }
 
 test "two taps on one cell are two strikes" {
-  expect spans(["1", ".", "1", "."]) == [(0, 10), (20, 30)]
+  expect starts_and_ends(["1", ".", "1", "."]) == [(0, 10), (20, 30)]
 }
 
 test "parts that join or come apart are one strike" {
-  expect spans(["..1", "1.1", "111", "..."]) == [(0, 30)]
-  expect spans(["111", "1.1", "..1", "..."]) == [(0, 30)]
-  expect spans(["1.1", "1.1", "1..", "..."]) == [(0, 30), (0, 20)]
+  expect starts_and_ends(["..1", "1.1", "111", "..."]) == [(0, 30)]
+  expect starts_and_ends(["111", "1.1", "..1", "..."]) == [(0, 30)]
+  expect starts_and_ends(["1.1", "1.1", "1..", "..."]) == [(0, 30), (0, 20)]
 }
 
 test "a strike's contacts are named by their frame's time and their position in it" {

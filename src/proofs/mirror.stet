@@ -21,7 +21,7 @@ spec fn Comparison.are_pairings(self, pairings: Pairings, foot: Foot) -> Bool {
     })
     and (every first: Int, last: Int {
       if first <= last {
-        meet(pairings.unseen_rivals, first, last) == @may_conceal(foot, first, last)
+        meet(pairings.unseen_originals, first, last) == @may_conceal(foot, first, last)
           and meet(pairings.unseen_repeats, first, last) == @may_miss_repeat(foot, first, last)
       }
     })
@@ -63,8 +63,8 @@ spec fn Comparison.accounts_for(self, findings: [Finding], partners: [Size?]) ->
   }
 }
 
-spec fn meet(spans: [Span], first: Int, last: Int) -> Bool {
-  any span in spans { max(span.first, first) <= min(span.last, last) }
+spec fn meet(periods: [Period], first: Int, last: Int) -> Bool {
+  any period in periods { max(period.first, first) <= min(period.last, last) }
 }
 
 // How far the strike at one position is from when the repeat of another was due.
@@ -87,7 +87,7 @@ spec fn Comparison.starts_between(self, position: Size, first: Int, last: Int) -
   position < @strikes.size and first <= @strikes[position].start <= last
 }
 
-// None of these strikes starts just outside this stretch, and is due within two windows of it.
+// None of these strikes starts just outside this period, and is due within two windows of it.
 spec fn Comparison.is_apart(self, positions: [Size], first: Int, last: Int) -> Bool {
   every at in positions {
     if at < @strikes.size and @is_due_near(@strikes[at].start, first, last) {
@@ -115,7 +115,7 @@ proof fn Comparison.conceals_at_some_time(self, foot: Foot, first: Int, last: In
   }
 }
 
-// A doubt within reach of the run is within reach of any stretch that holds it.
+// A doubt within reach of the run is within reach of any period that holds it.
 proof fn Comparison.doubt_is_near_run(
   self,
   position: Size,

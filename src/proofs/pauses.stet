@@ -2,7 +2,7 @@
 part of pairing
 
 // The position of the partner that `pair` gives the due time at `k`, or -1 if it has none.
-pub spec fn choice(due: [Int], actual: [Int], window_ms: Int, k: Int) -> Int {
+pub spec fn partner_of(due: [Int], actual: [Int], window_ms: Int, k: Int) -> Int {
   read_off(due, actual, window_ms, due.size, actual.size, k)
 }
 
@@ -75,8 +75,8 @@ pub proof fn paired_as_if_alone(
   require from.due <= k < to.due and from.actual <= to.actual
 
   spec alone =
-    choice(due[from.due..to.due], actual[from.actual..to.actual], window_ms, k - from.due)
-  claim choice(due, actual, window_ms, k) == if alone < 0 { -1 } else { from.actual + alone }
+    partner_of(due[from.due..to.due], actual[from.actual..to.actual], window_ms, k - from.due)
+  claim partner_of(due, actual, window_ms, k) == if alone < 0 { -1 } else { from.actual + alone }
 
   later_are_ignored(due, actual, window_ms, to, due.size, actual.size, k)
   earlier_are_ignored(due, actual, window_ms, from, to, to.due, to.actual, k)

@@ -3,7 +3,7 @@ part of mirror
 
 // The position of the partner that `partners` gives `step[i]`, or -1 if it has none.
 spec fn Comparison.partner_among(self, step: [Size], others: [Size], i: Int) -> Int {
-  others.get(pairing.choice(@due_times(step), @starts(others), @window_ms, i)) else -1
+  others.get(pairing.partner_of(@due_times(step), @starts(others), @window_ms, i)) else -1
 }
 
 spec fn Comparison.start_of(self, position: Size) -> Int { @strikes.get(position)?.start else 0 }
