@@ -106,6 +106,9 @@ pub fn Comparison.is_sure(self, strike: Strike) -> Bool {
 // The positions of some strikes of the step, and of the strikes that could repeat them.
 data Candidates { step: List<Size>, others: List<Size> }
 
+// Which of a foot's strikes are candidates. The doubtful ones include any that may be that foot's.
+type Pool = sure_only | with_doubtful
+
 // For each position in `strikes`, the position of its repeat. One foot's strikes are paired twice,
 // without the doubtful strikes and with them, to find out whether those make a difference.
 data Pairings {
@@ -122,7 +125,7 @@ fn Comparison.pairings(self, foot: Foot) -> Pairings {
   claim @are_pairings(result, foot)
   claim @uses_the_nearest(result.sure, foot)
 
-  (sure, candidates) = (@candidates(foot, false), @candidates(foot, true))
+  (sure, candidates) = (@candidates(foot, :sure_only), @candidates(foot, :with_doubtful))
   proof @far_doubts_change_no_partner(foot, sure, candidates)
   partners = @partners(sure)
   Pairings {
@@ -311,15 +314,13 @@ fn Comparison.windows_of(self, step: [Size]) -> (Int, Int) {
 }
 
 // The step's strikes on this foot, and the strikes on the other.
-fn Comparison.candidates(self, foot: Foot, includes_doubtful: Bool) -> Candidates {
-  claim @are_candidates(result, foot, includes_doubtful)
+fn Comparison.candidates(self, foot: Foot, pool: Pool) -> Candidates {
+  claim @are_candidates(result, foot, pool)
 
   Candidates {
-    step: @positions_where(strike => {
-      @is_in_step(strike) and @takes_part(strike, foot, includes_doubtful)
-    }),
+    step: @positions_where(strike => { @is_in_step(strike) and @takes_part(strike, foot, pool) }),
     others: @positions_where(strike => {
-      @is_near_repeat(strike) and @takes_part(strike, foot.mirrored(), includes_doubtful)
+      @is_near_repeat(strike) and @takes_part(strike, foot.mirrored(), pool)
     }),
   }
 }
@@ -372,11 +373,10 @@ fn Comparison.partners(self, candidates: Candidates) -> List<Size?> {
   partners
 }
 
-fn Comparison.takes_part(self, strike: Strike, foot: Foot, includes_doubtful: Bool) -> Bool {
-  if includes_doubtful {
-    strike.foot != foot.mirrored()
-  } else {
-    strike.foot == foot and @is_sure(strike)
+fn Comparison.takes_part(self, strike: Strike, foot: Foot, pool: Pool) -> Bool {
+  match pool {
+    :sure_only => strike.foot == foot and @is_sure(strike)
+    :with_doubtful => strike.foot != foot.mirrored()
   }
 }
 

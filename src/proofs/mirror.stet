@@ -14,7 +14,7 @@ spec fn Comparison.are_pairings(self, pairings: Pairings, foot: Foot) -> Bool {
       }
     })
     and (every j in 0..sure.size, i in 0..j { sure[i] is none or sure[i] != sure[j] })
-    and @are_candidates(pairings.sure_candidates, foot, false)
+    and @are_candidates(pairings.sure_candidates, foot, :sure_only)
     and pairings.possible.size == sure.size
     and (every at in pairings.sure_candidates.step {
       @has_doubt_near_run(@strikes[at]) or pairings.possible[at] == sure[at]
@@ -27,17 +27,11 @@ spec fn Comparison.are_pairings(self, pairings: Pairings, foot: Foot) -> Bool {
     })
 }
 
-spec fn Comparison.are_candidates(
-  self,
-  candidates: Candidates,
-  foot: Foot,
-  includes_doubtful: Bool,
-) -> Bool {
+spec fn Comparison.are_candidates(self, candidates: Candidates, foot: Foot, pool: Pool) -> Bool {
   Candidates { step, others } = candidates
   @has_in_order(step) and @has_in_order(others) and every at, strike in @strikes {
-    step.has(at) == (@is_in_step(strike) and @takes_part(strike, foot, includes_doubtful))
-      and others.has(at)
-        == (@is_near_repeat(strike) and @takes_part(strike, foot.mirrored(), includes_doubtful))
+    step.has(at) == (@is_in_step(strike) and @takes_part(strike, foot, pool))
+      and others.has(at) == (@is_near_repeat(strike) and @takes_part(strike, foot.mirrored(), pool))
   }
 }
 

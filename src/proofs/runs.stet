@@ -45,7 +45,7 @@ proof fn Comparison.far_doubts_change_no_partner(
   all: Candidates,
 ) {
   require foot != :uncertain and @is_sorted()
-  require @are_candidates(sure, foot, false) and @are_candidates(all, foot, true)
+  require @are_candidates(sure, foot, :sure_only) and @are_candidates(all, foot, :with_doubtful)
   claim every i, at in sure.step {
     @has_doubt_near_run(@strikes[at]) or @keeps_partner(sure, all, i)
   }
@@ -69,7 +69,7 @@ proof fn Comparison.clear_run_has_same_partners(
   i: Int,
 ) {
   require foot != :uncertain and @is_sorted()
-  require @are_candidates(sure, foot, false) and @are_candidates(all, foot, true)
+  require @are_candidates(sure, foot, :sure_only) and @are_candidates(all, foot, :with_doubtful)
   require 0 <= i < sure.step.size and @from <= first <= @start_of(sure.step[i]) <= last < @to
   require @cuts_no_run(foot, first, last) and not @is_in_reach_of_doubt(foot, first, last)
   claim @keeps_partner(sure, all, i)
