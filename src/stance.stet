@@ -15,13 +15,13 @@ pub const max_stances = 32
 
 pub data FeetLost {}
 
-// What makes a contact. One that's shared may hold both feet. One that's neither's lay beyond the
-// span of both marked feet, and no foot has joined it since.
+// What makes a contact.
 pub table Owner | foot: Foot {
   left          | :left
   right         | :right
-  shared        | :uncertain
-  neither       | :uncertain
+  shared        | :uncertain  // It may hold both feet.
+  neither       | :uncertain  // It lay beyond both marked feet's span, and no foot has joined it.
+  undecided     | :uncertain  // It has just landed, and `share_out` has yet to give it to a foot.
 }
 
 // The owner of a contact that's known to hold a foot.
@@ -104,19 +104,20 @@ fn Stance.is_near_a_foot(self, mat: Mat, cell: Cell) -> Bool {
 }
 
 // A contact keeps its owner, and is shared if it joins those of different owners. A new landing is
-// neither's until it's given to a foot, unless it may be both.
+// undecided until it's given to a foot, unless it may be both.
 fn Stance.heir(self, mat: Mat, contact: Contact) -> Owner {
   claim if result != :shared {
     every parent in contact.parents { @owners[parent] == result }
   }
 
   claim if contact.parents.is_empty() {
-    (result == :shared) == (@are_both_up() and @is_wide_enough_for_both(mat, contact))
+    may_be_both = @are_both_up() and @is_wide_enough_for_both(mat, contact)
+    result == if may_be_both { :shared } else { :undecided }
   }
 
   // A standing foot's contact that spreads into the lifted foot's place may hold both.
   claim every parent in contact.parents, cell in contact.new_cells {
-    lifted = (@owners.get(parent) else :neither).foot.mirrored()
+    lifted = (@owners.get(parent)?.foot else :uncertain).mirrored()
     is_up = every owner in @owners { owner.foot != lifted }
     if contact.growth is not none and is_up and @is_place_of(mat, lifted, cell) {
       result == :shared
@@ -124,7 +125,7 @@ fn Stance.heir(self, mat: Mat, contact: Contact) -> Owner {
   }
 
   if contact.parents.is_empty() {
-    return if @may_be_both(mat, contact) { :shared } else { :neither }
+    return if @may_be_both(mat, contact) { :shared } else { :undecided }
   }
 
   owner = @owners[contact.parents[0]]
@@ -247,7 +248,7 @@ fn Stance.share_out(
 
   var ways: List<List<Owner>> = [inherited]
   for i, contact in contacts {
-    if not contact.parents.is_empty() or inherited[i] == :shared { continue }
+    if inherited[i] != :undecided { continue }
     likely = likely_foot(contact.center)
     for owners in replace(edit ways, []) {
       for foot in [Foot.left, :right] {
