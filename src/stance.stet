@@ -13,6 +13,8 @@ const max_spread_mm = 80
 // With more ways than this to explain the contacts, the feet are lost.
 pub const max_stances = 32
 
+const both_feet: List<Foot> = [:left, :right]
+
 pub data FeetLost {}
 
 // What makes a contact.
@@ -71,10 +73,10 @@ pub fn Stance.successors(self, mat: Mat, contacts: [Contact]) -> List<Stance> {
     if not contact.new_cells.all(cell => @is_near_a_foot(mat, cell)) { fail FeetLost {} }
   }
 
-  var ways = @share_out(mat, contacts, inherited, cell => @likely_foot(mat, cell))
+  var ways = @share_out(mat, contacts, inherited, cell => @likely_feet(mat, cell))
 
   // If the likely foot can't be there, then nearness is no guide.
-  if ways.is_empty() { ways = @share_out(mat, contacts, inherited, _ => :uncertain) }
+  if ways.is_empty() { ways = @share_out(mat, contacts, inherited, _ => both_feet) }
   ways.map(owners => @moved(contacts, owners))
 }
 
@@ -170,8 +172,12 @@ spec fn Stance.spots(self, foot: Foot) -> [Cell] {
   }
 }
 
-// For an uncertain foot, that's a shared contact. One that's neither's is no foot at all.
-fn Stance.has_contact(self, foot: Foot) -> Bool { @owners.has(owner_of(foot)) }
+// Whether this foot has a contact of its own.
+fn Stance.is_standing(self, foot: Foot) -> Bool {
+  proved require foot != :uncertain
+
+  @owners.any(owner => owner.foot == foot)
+}
 
 // Whether this cell would be under this foot, and not the other, where they were last seen.
 fn Stance.is_in_place_of(self, mat: Mat, foot: Foot, cell: Cell) -> Bool {
@@ -193,7 +199,7 @@ fn Stance.nearer_foot(self, cell: Cell) -> Foot {
 fn Stance.may_be_both(self, mat: Mat, landing: Contact) -> Bool {
   claim result == (@are_both_up() and @is_wide_enough_for_both(mat, landing))
 
-  if @has_contact(:left) or @has_contact(:right) { return false }
+  if @is_standing(:left) or @is_standing(:right) { return false }
   heavier = @nearer_foot(landing.center)
   landing.cells.any(cell => {
     [Foot.left, :right].any(foot => foot != heavier and @is_in_place_of(mat, foot, cell))
@@ -206,7 +212,7 @@ fn Stance.may_be_both(self, mat: Mat, landing: Contact) -> Bool {
 fn Stance.may_be_joined(self, mat: Mat, standing: Foot, contact: Contact) -> Bool {
   growth = contact.growth else return false
   lifted = standing.mirrored()
-  if standing == :uncertain or @has_contact(lifted) { return false }
+  if standing == :uncertain or @is_standing(lifted) { return false }
 
   // The standing foot may spread in the same frame, and draw the center of the growth toward it.
   if contact.new_cells.any(cell => @is_in_place_of(mat, lifted, cell)) { return true }
@@ -215,32 +221,33 @@ fn Stance.may_be_joined(self, mat: Mat, standing: Foot, contact: Contact) -> Boo
   clearly_nearer(to_left, to_right) == lifted or not is_within(mat, to_standing, @span_mm)
 }
 
-// Judges by where the feet were last seen, which is all that a mat can tell of a foot in the air.
-fn Stance.likely_foot(self, mat: Mat, cell: Cell) -> Foot {
+// The feet that are likely to have landed on this cell. It judges by where they were last seen,
+// which is all that a mat can tell of a foot in the air.
+fn Stance.likely_feet(self, mat: Mat, cell: Cell) -> List<Foot> {
   // Only a foot's own contact, or a shared one, can put a clearly nearer foot in doubt.
   claim every foot in [Foot.left, :right] {
     is_up = every owner in @owners { owner.foot != foot and owner != :shared }
-    if is_up and @is_clearly_nearer(foot, cell) { result == foot }
+    if is_up and @is_clearly_nearer(foot, cell) { result == [foot] }
   }
 
   (to_left, to_right) = (gap(cell, @left), gap(cell, @right))
   nearer = clearly_nearer(to_left, to_right)
+  if nearer == :uncertain { return both_feet }
 
   // Beside a standing foot, this could be its heel or toe, or the other foot crossing over.
-  may_be_standing = @has_contact(nearer) or @has_contact(:uncertain)
+  may_be_standing = @is_standing(nearer) or @owners.has(:shared)
   has_room = not is_within(mat, min(to_left, to_right), shoe_width_mm)
-  if may_be_standing and has_room and not @has_contact(nearer.mirrored()) { return :uncertain }
-  nearer
+  if may_be_standing and has_room and not @is_standing(nearer.mirrored()) { return both_feet }
+  [nearer]
 }
 
 // Returns each way to give the new landings to the feet, in which neither spans too much.
-// It tries both feet wherever `likely_foot` is uncertain.
 fn Stance.share_out(
   self,
   mat: Mat,
   contacts: [Contact],
   inherited: [Owner],
-  likely_foot: fn(Cell) -> Foot,
+  feet_to_try: fn(Cell) -> List<Foot>,
 ) -> List<List<Owner>> {
   claim if succeeds {
     every way in result { shares_the_same(way, inherited) }
@@ -249,10 +256,9 @@ fn Stance.share_out(
   var ways: List<List<Owner>> = [inherited]
   for i, contact in contacts {
     if inherited[i] != :undecided { continue }
-    likely = likely_foot(contact.center)
+    feet = feet_to_try(contact.center)
     for owners in replace(edit ways, []) {
-      for foot in [Foot.left, :right] {
-        if likely == foot.mirrored() { continue }
+      for foot in feet {
         spots = centers_of(foot, contacts, owners)
         if spots.all(spot => is_within(mat, gap(contact.center, [spot]), @span_mm)) {
           var way = copy owners
