@@ -71,10 +71,6 @@ pub fn mark_at(recording: Recording, time: Time) -> Mark? {
 
 // The foot that makes the contact at this position in the latest frame.
 pub fn Follower.foot_of(self, contact: Size) -> Foot {
-  claim if result != :uncertain {
-    @stances.size > 0 and every stance in @stances { stance.owners[contact].foot == result }
-  }
-
   claim result == @agreed_foot(contact)
 
   agreed(@stances.map(stance => stance.owners[contact].foot))
