@@ -50,15 +50,14 @@ spec fn differ_only_in_feet(a: [Strike], b: [Strike]) -> Bool {
 
 // The same frames and marks, with no pressure wherever there was dust.
 fn swept(recording: Recording, min_peak: u32) -> Recording {
-  dust_at = tracing.contacts_where(recording, strike => is_dust(strike, min_peak))
-  var floor = Floor(recording.mat), frames = List<Frame>()
-  for frame in recording.frames {
+  dust = tracing.contacts_where(recording, strike => is_dust(strike, min_peak))
+  var floor = Floor(recording.mat), frames = List<Frame>(), dusty = Set<Size>()
+  for i, frame in recording.frames {
     floor.advance(frame)
-    var dusty = Set<Size>()
-    if dust_at.get(frame.time) is some(positions) {
-      for at in positions {
-        dusty.extend(floor.contacts[at].cells.map(cell => recording.mat.number_of(cell)))
-      }
+    dusty.clear()
+    for position, contact in floor.contacts {
+      if not dust.has(i, position) { continue }
+      for cell in contact.cells { dusty.add(recording.mat.number_of(cell)) }
     }
 
     frames.push(Frame { time: frame.time, readings: blanked(frame.readings, dusty) })

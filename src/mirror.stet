@@ -202,16 +202,19 @@ fn Comparison.speck_periods(self, foot: Foot) -> List<Period> {
     }
   }
 
-  landings = (@soft_taps + @unfinished_specks)
-    .filter(speck => speck.foot != foot.mirrored() and speck.start > @recorded_from)
-    .map(speck => Period { first: speck.start, last: speck.start })
-
   last_window = @recorded_to - @window_ms + 1
   endings = @unfinished_specks
     .filter(speck => speck.foot == :uncertain)
     .map(speck => Period { first: max(speck.start, last_window), last: Int.max_value() })
 
-  landings + endings
+  @landings_of(@soft_taps, foot) + @landings_of(@unfinished_specks, foot) + endings
+}
+
+// When those of these specks that may be this foot's were seen to land.
+fn Comparison.landings_of(self, specks: [Strike], foot: Foot) -> List<Period> {
+  specks
+    .filter(speck => speck.foot != foot.mirrored() and speck.start > @recorded_from)
+    .map(speck => Period { first: speck.start, last: speck.start })
 }
 
 // When a landing wouldn't have been recorded.

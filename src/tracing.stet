@@ -39,23 +39,27 @@ pub fn first_landings(recording: Recording) -> List<Size> {
   landings
 }
 
-// The contacts whose strikes pass a test. For the time of each frame that has any, it gives their
-// positions in that frame's `Floor.contacts`.
-pub fn contacts_where(recording: Recording, passes: fn(Strike) -> Bool) -> Map<Time, List<Size>> {
-  var tracer = trace_all(recording), found = Map<Time, List<Size>>()
+// Some of a recording's contacts.
+pub type ContactSet {
+  flags: List<Bool>,         // One for each load, which `advance` adds in the contacts' order.
+  frame_starts: List<Size>,  // Where each frame's flags begin.
+}
+
+// Whether it has the contact at this position in `Floor.contacts`, in the frame with this number.
+pub fn ContactSet.has(self, frame: Size, position: Size) -> Bool {
+  @flags[@frame_starts[frame] + position]
+}
+
+// The contacts whose strikes pass a test.
+pub fn contacts_where(recording: Recording, passes: fn(Strike) -> Bool) -> ContactSet {
+  var tracer = trace_all(recording)
   tracer.set_peaks()
-
-  // `advance` adds a load for each of a frame's contacts, in their order.
-  for loads in tracer.loads.chunks_by(load => load.time) {
-    var positions = List<Size>()
-    for position, load in loads {
-      if passes(tracer.strike(tracer.root(load.id))) { positions.push(position) }
-    }
-
-    if not positions.is_empty() { found[loads[0].time] = positions }
+  ContactSet {
+    flags: tracer.loads.map(load => passes(tracer.strike(tracer.root(load.id)))),
+    frame_starts: recording.frames.map(frame => {
+      tracer.loads.partition_point(load => load.time < frame.time)
+    }),
   }
-
-  found
 }
 
 fn trace_all(recording: Recording) -> Tracer {

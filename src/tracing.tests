@@ -27,10 +27,10 @@ test "parts that join or come apart are one strike" {
   expect starts_and_ends(["1.1", "1.1", "1..", "..."]) == [(0, 30), (0, 20)]
 }
 
-test "a strike's contacts are named by their frame's time and their position in it" {
+test "a strike's contacts are named by their frame and their position in it" {
   recording = sketch.drawn(["1.2", "...", "2.1", "2.2", "..."])
-  expect contacts_where(recording, strike => strike.peak == 2)
-    == Map.of_pairs([(Time(0), [1]), (20, [0, 1]), (30, [0, 1])])
+  found = contacts_where(recording, strike => strike.peak == 2)
+  expect not found.has(0, 0) and found.has(0, 1) and found.has(each(2, 3), each(0, 1))
 }
 
 // ## A plain model, which sees the whole recording as one block of cells
