@@ -58,7 +58,8 @@ pub fn Follower.play(edit self, recording: Recording, position: Size, until: Tim
 }
 
 // Returns a mark from which the feet would be followed just as they are from this time on. There's
-// none if they're in doubt then, since a mark would pass off a guess as a fact.
+// none if they're in doubt then, since a mark would pass off a guess as a fact. It only tries the
+// first place where each foot was last seen, so it may find none though another mark would do.
 pub fn mark_at(recording: Recording, time: Time) -> Mark? {
   claim if result is some(mark) { mark.time == time and mark.fits(recording.mat) }
 

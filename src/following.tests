@@ -212,7 +212,7 @@ test "neither foot is favored" (seed: u32) {
 }
 
 // The dancer goes anywhere but against the other foot, or to where it was while it's in the air.
-// Those are the two moves that README.md says a mat can't see.
+// README.md lists those among the moves that a mat can't see.
 test "a wandering dancer's strike never gets the wrong foot" (seed: u32) {
   var rng = random.new(seed), places = [4, 11], is_down = [false, false]
   var drawings = List<Text>(), truth = ""
