@@ -119,6 +119,9 @@ fn Search.check_not_before_recording(self, paces: [Pace], best: Scored) {
     refusal is :before_recording(early, _)
       and @is_before_recording(early)
       and @score(early) > best.total
+      and every other: Timing {
+        if @is_before_recording(other) and other != early { @beats(early, other) }
+      }
   }
 
   scorer = @scorer_between(Int.min_value(), @rough.recorded_from - 1) else return
